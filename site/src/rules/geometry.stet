@@ -1,0 +1,86 @@
+// Places in the yard, in whole millimetres. Stand in the doorway and look out: x runs from the left
+// fence to the right one, and y runs from the house to the street.
+
+pub data Point { x: Int, y: Int }
+
+pub type Turn = straight | left | right
+
+pub table Heading | dx: Int | dy: Int {
+  streetward      | 0       | 1
+  rightward       | 1       | 0
+  houseward       | 0       | -1
+  leftward        | -1      | 0
+}
+
+pub table turned(heading: Heading, turn: Turn) -> Heading {
+  _           | :straight => heading
+  :streetward | :left     => :leftward
+  :streetward | :right    => :rightward
+  :rightward  | :left     => :streetward
+  :rightward  | :right    => :houseward
+  :houseward  | :left     => :rightward
+  :houseward  | :right    => :leftward
+  :leftward   | :left     => :houseward
+  :leftward   | :right    => :streetward
+}
+
+// A place, and the way that someone there is facing.
+pub data Pose { at: Point, heading: Heading }
+
+// The point that's `ahead` in front and `right` to the right. Either may be negative.
+pub fn Pose.offset(self, ahead: Int, right: Int = 0) -> Point {
+  (dx, dy) = (@heading.dx, @heading.dy)
+  Point { x: @at.x + ahead * dx + right * dy, y: @at.y + ahead * dy - right * dx }
+}
+
+pub fn Pose.forward(self, distance: Int) -> Pose { Pose { ..self, at: @offset(distance) } }
+
+pub fn Pose.turn(self, turn: Turn) -> Pose { Pose { ..self, heading: turned(@heading, turn) } }
+
+// The rectangle straight ahead, centred from side to side. An odd width is rounded up.
+pub fn Pose.area_ahead(self, length: Int, width: Int) -> Area {
+  half = width.ceil_div(2)
+  Area.between(@offset(0, right: -half), @offset(length, right: half))
+}
+
+// A rectangle that's square to the house.
+pub data Area { left: Int, near: Int, right: Int, far: Int }
+
+pub fn Area.between(a: Point, b: Point) -> Area {
+  Area { left: min(a.x, b.x), near: min(a.y, b.y), right: max(a.x, b.x), far: max(a.y, b.y) }
+}
+
+pub fn Area.grown(self, by: Int) -> Area {
+  Area { left: @left - by, near: @near - by, right: @right + by, far: @far + by }
+}
+
+pub fn Area.centre(self) -> Point { Point { x: (@left + @right) / 2, y: (@near + @far) / 2 } }
+
+// Two areas that only touch along an edge don't overlap.
+pub fn Area.overlaps(self, other: Area) -> Bool {
+  @left < other.right and other.left < @right and @near < other.far and other.near < @far
+}
+
+pub fn Area.contains(self, other: Area) -> Bool {
+  @left <= other.left and other.right <= @right and @near <= other.near and other.far <= @far
+}
+
+test "left and right are those of someone who faces the way they're going" {
+  door = Pose { at: Point { x: 3000, y: 0 }, heading: :streetward }
+  expect door.offset(1000, right: 200) == Point { x: 3200, y: 1000 }
+  expect door.turn(:left).offset(1000, right: 200) == Point { x: 2000, y: 200 }
+  expect door.turn(:right).turn(:right).offset(1000, right: 200) == Point { x: 2800, y: -1000 }
+}
+
+test "a right turn faces what was on the right, and a left turn undoes it" (heading: Heading) {
+  pose = Pose { at: Point { x: 0, y: 0 }, heading }
+  expect pose.turn(:right).offset(5) == pose.offset(0, right: 5)
+  expect pose.turn(:right).turn(:left) == pose
+}
+
+test "areas may touch without overlapping" {
+  square = Area { left: 0, near: 0, right: 10, far: 10 }
+  expect not square.overlaps(Area { ..square, left: 10, right: 20 })
+  expect square.overlaps(Area { ..square, left: 9, right: 20 })
+  expect square.contains(square) and not square.contains(square.grown(1))
+}
