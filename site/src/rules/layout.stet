@@ -1,0 +1,78 @@
+// Snaps the pieces together from the door, and carries the height down them.
+import ./geometry { Area, Point, Pose }
+import ./parts { Piece, ramp_width, total_drop }
+import ./survey { Survey }
+
+// A piece in its place. `entry` is the middle of the edge that's nearer the door, and `top` is the
+// deck's level there.
+pub data Placed { piece: Piece, entry: Pose, top: Int }
+
+pub fn Placed.bottom(self) -> Int { @top - @piece.drop() }
+
+pub fn Placed.area(self) -> Area { @entry.area_ahead(@piece.length(), @piece.width()) }
+
+// The middle of the square at the far end, which is where a wheelchair turns on a landing.
+pub fn Placed.pivot(self) -> Pose { @entry.forward(@piece.length() - @piece.width() / 2) }
+
+// Where the next piece snaps on.
+pub fn Placed.exit(self) -> Pose { @pivot().turn(@piece.turn()).forward(@piece.width() / 2) }
+
+// The deck's level above a point of this piece, to the millimetre.
+pub fn Placed.deck_at(self, point: Point) -> Int {
+  (from, heading) = (@entry.at, @entry.heading)
+  along = (point.x - from.x) * heading.dx + (point.y - from.y) * heading.dy
+  @top - @piece.drop() * along / @piece.length()
+}
+
+// `end` is the middle of the ramp's open edge, and `deck` and `ground` are the levels there.
+pub data Layout { placed: List<Placed>, threshold: Int, end: Pose, deck: Int, ground: Int }
+
+pub fn Layout.height_lost(self) -> Int { @threshold - @deck }
+
+// This is negative if the ramp has gone below the ground.
+pub fn Layout.drop_remaining(self) -> Int { @deck - @ground }
+
+pub fn lay_out(survey: Survey, pieces: [Piece]) -> Layout {
+  // The section drops add up exactly to the height lost.
+  claim result.threshold == survey.threshold()
+  claim result.height_lost() == total_drop(pieces)
+
+  // The remaining drop is measured to the ground where the ramp actually ends.
+  claim result.end
+    == if result.placed.last() is some(last) { last.exit() } else { survey.door.pose() }
+  claim result.drop_remaining()
+    == survey.threshold() - total_drop(pieces) - survey.ground.level_at(result.end.at)
+
+  // The ramp is made of these pieces, and has no gap or step at the door or at any joint.
+  claim result.placed.map(placed => placed.piece) == pieces
+  claim is_joined(survey, result.placed)
+  claim if result.placed.last() is some(last) { last.bottom() == result.deck }
+
+  threshold = survey.threshold()
+  var placed = List<Placed>(), end = survey.door.pose(), deck = threshold
+  for piece in pieces {
+    next = Placed { piece, entry: end, top: deck }
+    (end, deck) = (next.exit(), next.bottom())
+    placed.push(next)
+  }
+
+  Layout { placed, threshold, end, deck, ground: survey.ground.level_at(end.at) }
+}
+
+spec fn is_joined(survey: Survey, placed: [Placed]) -> Bool {
+  every i in 0..placed.size {
+    if i == 0 {
+      placed[i].entry == survey.door.pose() and placed[i].top == survey.threshold()
+    } else {
+      placed[i].entry == placed[i - 1].exit() and placed[i].top == placed[i - 1].bottom()
+    }
+  }
+}
+
+// The next piece always starts on the edge of this one, facing away from it, whichever way it
+// turns.
+pub proof fn exits_at_an_edge(placed: Placed) {
+  spec (area, exit) = (placed.area(), placed.exit())
+  claim area.contains(exit.area_ahead(0, ramp_width))
+  claim not area.overlaps(exit.area_ahead(1, ramp_width))
+}

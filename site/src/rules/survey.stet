@@ -1,0 +1,60 @@
+// What the surveyor measures on site, in millimetres.
+import ./geometry { Area, Point, Pose }
+import ./ground { Ground }
+
+pub type Distance = Int where 0 <= it <= 30_000, "Enter from 0 to 30000 mm."
+pub type Extent = Int where 100 <= it <= 30_000, "Enter from 100 to 30000 mm."
+pub type StepHeight = Int where 0 <= it <= 2000, "Enter from 0 to 2000 mm."
+pub type DoorWidth = Int where 600 <= it <= 1200, "Enter from 600 to 1200 mm."
+pub type GateWidth = Int where 600 <= it <= 4000, "Enter from 600 to 4000 mm."
+
+pub type Swing = inward | outward
+pub type Hinge = left | right
+
+// `step` is the height of the threshold above the ground at the middle of the door, and `centre` is
+// measured from the left fence. An outward door swings over the ramp.
+pub data Door { step: StepHeight, centre: Distance, width: DoorWidth, swing: Swing, hinge: Hinge }
+
+pub type Fence = left | street | right
+
+// `centre` is measured from the left fence if the gate is on the street, and otherwise from the
+// house. An inward gate swings into the yard.
+pub data Gate { fence: Fence, centre: Distance, width: GateWidth, swing: Swing }
+
+// Something that can't be built over, such as a drain cover. `left` and `near` are its distances
+// from the left fence and from the house.
+pub data Obstacle { name: Text, left: Distance, near: Distance, width: Extent, depth: Extent }
+
+pub data Survey { ground: Ground, door: Door, gate: Gate, obstacles: List<Obstacle> = [] }
+
+// The middle of the threshold, facing out.
+pub fn Door.pose(self) -> Pose {
+  Pose { at: Point { x: @centre, y: 0 }, heading: :streetward }
+}
+
+// How far the door reaches over the top landing as it opens.
+pub fn Door.reach(self) -> Int {
+  if @swing == :outward { @width } else { 0 }
+}
+
+pub fn Obstacle.area(self) -> Area {
+  Area { left: @left, near: @near, right: @left + @width, far: @near + @depth }
+}
+
+// The level of the threshold, which is where the ramp starts.
+pub fn Survey.threshold(self) -> Int { @ground.level_at(@door.pose().at) + @door.step }
+
+// The middle of the gateway, facing into the yard.
+pub fn Survey.gate_pose(self) -> Pose {
+  match @gate.fence {
+    :left => Pose { at: Point { x: 0, y: @gate.centre }, heading: :rightward }
+    :right => Pose { at: Point { x: @ground.width, y: @gate.centre }, heading: :leftward }
+    :street => Pose { at: Point { x: @gate.centre, y: @ground.depth }, heading: :houseward }
+  }
+}
+
+// The square that the gate sweeps as it opens, if that's inside the yard.
+pub fn Survey.gate_sweep(self) -> Area? {
+  if @gate.swing == :outward { return none }
+  @gate_pose().area_ahead(@gate.width, @gate.width)
+}
