@@ -1,0 +1,13 @@
+// The ways in which a ramp can be wrong. A piece is named by its position in the ramp, from 0.
+
+// The sections from `from` up to, but not including, `to`.
+pub data Flight { from: Size, to: Size }
+
+pub type Fault =
+  | too_steep(piece: Size, steepest: Int)
+  | flight_too_long(flight: Flight, length: Int)
+  | flight_drops_too_far(flight: Flight, drop: Int)
+  | no_top_landing
+  | landing_too_short(piece: Size, level: Int)
+  | door_swings_over(piece: Size, level: Int, needed: Int)
+  | no_room_to_turn(piece: Size, room: Int)

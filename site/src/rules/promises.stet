@@ -1,0 +1,73 @@
+// What it means for a ramp to obey the limits. These definitions never run. They're written apart
+// from the checks, which are proved to agree with them.
+import ./limits { Limits }
+import ./parts { Piece }
+import ./survey { Door }
+
+// The pieces from `from` up to `to` are sections, and there's no section on either side of them.
+pub spec fn is_flight(pieces: [Piece], from: Int, to: Int) -> Bool {
+  0 <= from < to <= pieces.size
+    and (every i in from..to { pieces[i].is_section() })
+    and (from == 0 or not pieces[from - 1].is_section())
+    and (to == pieces.size or not pieces[to].is_section())
+}
+
+// Some band allows both the flight's length and the slope of each section, and the flight doesn't
+// drop too far.
+pub spec fn is_allowed_flight(flight: [Piece], limits: Limits) -> Bool {
+  flight.sum(piece => piece.drop()) <= limits.flight_drop and any band in limits.bands {
+    flight.sum(piece => piece.length()) <= band.longest
+      and every piece in flight { piece.drop() * band.ratio <= piece.length() }
+  }
+}
+
+pub spec fn obeys_slope_limits(pieces: [Piece], limits: Limits) -> Bool {
+  every from in 0..pieces.size {
+    every to in from + 1..=pieces.size {
+      if is_flight(pieces, from, to) { is_allowed_flight(pieces[from..to], limits) }
+    }
+  }
+}
+
+// How much level deck leads in a straight line to the far end of the landing at `index`, leaving
+// out what the door swings over.
+pub spec fn level_length(pieces: [Piece], door: Door, index: Int) -> Int {
+  require 0 <= index < pieces.size
+
+  if index == 0 {
+    return pieces[0].length() - if door.swing == :outward { door.width } else { 0 }
+  }
+
+  if pieces[index - 1] is :landing(_, :straight) {
+    return pieces[index].length() + level_length(pieces, door, index - 1)
+  }
+
+  pieces[index].length()
+}
+
+// A landing is long enough wherever the ramp turns or starts down from it, and a turn has room for
+// the turning circle, clear of the door.
+pub spec fn is_allowed_landing(pieces: [Piece], door: Door, limits: Limits, index: Int) -> Bool {
+  require 0 <= index < pieces.size
+
+  :landing(landing, turn) = pieces[index] else return true
+  level = level_length(pieces, door, index)
+  if turn != :straight {
+    return level >= limits.landing_length
+      and level >= limits.turning_circle
+      and landing.length >= limits.turning_circle
+      and landing.width >= limits.turning_circle
+  }
+
+  if index + 1 < pieces.size and pieces[index + 1].is_section() {
+    level >= limits.landing_length
+  } else {
+    true
+  }
+}
+
+// The door opens on to a landing, and every landing is allowed.
+pub spec fn obeys_landing_limits(pieces: [Piece], door: Door, limits: Limits) -> Bool {
+  (pieces.is_empty() or not pieces[0].is_section())
+    and every index in 0..pieces.size { is_allowed_landing(pieces, door, limits, index) }
+}
