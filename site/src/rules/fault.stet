@@ -1,4 +1,5 @@
 // The ways in which a ramp can be wrong. A piece is named by its position in the ramp, from 0.
+import ./stock { Part }
 
 // The sections from `from` up to, but not including, `to`.
 pub data Flight { from: Size, to: Size }
@@ -11,3 +12,5 @@ pub type Fault =
   | landing_too_short(piece: Size, level: Int)
   | door_swings_over(piece: Size, level: Int, needed: Int)
   | no_room_to_turn(piece: Size, room: Int)
+  | short_of(part: Part, needed: Int)
+  | leg_too_tall(piece: Size, height: Int)

@@ -1,7 +1,9 @@
 // What it means for a ramp to obey the limits. These definitions never run. They're written apart
 // from the checks, which are proved to agree with them.
+import ./legs { Leg, LegSize }
 import ./limits { Limits }
-import ./parts { Piece }
+import ./parts { Landing, Piece, Section }
+import ./stock { Stock }
 import ./survey { Door }
 
 // The pieces from `from` up to `to` are sections, and there's no section on either side of them.
@@ -70,4 +72,22 @@ pub spec fn is_allowed_landing(pieces: [Piece], door: Door, limits: Limits, inde
 pub spec fn obeys_landing_limits(pieces: [Piece], door: Door, limits: Limits) -> Bool {
   (pieces.is_empty() or not pieces[0].is_section())
     and every index in 0..pieces.size { is_allowed_landing(pieces, door, limits, index) }
+}
+
+// The depot has every section, landing and leg, and no leg is taller than the tallest that's made.
+pub spec fn is_in_stock(pieces: [Piece], legs: [Leg], stock: Stock) -> Bool {
+  (every section: Section {
+    pieces.count(piece => piece is :section(used, _) and used == section)
+      <= stock.count(:section(section))
+  })
+    and (every landing: Landing {
+      pieces.count(piece => piece is :landing(used, _) and used == landing)
+        <= stock.count(:landing(landing))
+    })
+    and (every size: LegSize {
+      legs.count(leg => size.shortest <= leg.height <= size.tallest) <= stock.count(:leg(size))
+    })
+    and every leg in legs {
+      any size: LegSize { leg.height <= size.tallest }
+    }
 }

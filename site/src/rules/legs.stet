@@ -1,0 +1,58 @@
+// Where the legs stand, and how tall each one is. A landing has a leg at each corner. A section
+// hooks on to the piece above it, so it only has a pair at its lower end.
+import ./geometry { Point }
+import ./ground { Ground }
+import ./layout { Placed }
+
+// Each size of leg adjusts over a range of heights, from the ground to the top of the deck. A deck
+// that's lower than the shortest leg is bedded on the ground.
+pub table LegSize | shortest: Int | tallest: Int | label: Str {
+  stub            | 30            | 149          | "Stub leg"
+  short           | 150           | 299          | "Short leg"
+  medium          | 300           | 599          | "Medium leg"
+  tall            | 600           | 1199         | "Tall leg"
+}
+
+pub fn LegSize.fits(self, height: Int) -> Bool { @shortest <= height <= @tallest }
+
+// The corners are named as someone going down the ramp would see them.
+pub table Corner | is_at_end: Bool | side: Int | label: Str {
+  start_left     | false           | -1        | "start, left"
+  start_right    | false           | 1         | "start, right"
+  end_left       | true            | -1        | "end, left"
+  end_right      | true            | 1         | "end, right"
+}
+
+pub data Leg { piece: Size, corner: Corner, at: Point, height: Int }
+
+// This is none if the deck is too low to need a leg, or too high for any.
+pub fn Leg.size(self) -> LegSize? { LegSize.all.first_where(size => size.fits(@height)) }
+
+pub fn Leg.is_too_tall(self) -> Bool { @height > LegSize.tall.tallest }
+
+pub fn leg_at(ground: Ground, placed: Placed, piece: Size, corner: Corner) -> Leg {
+  // A leg reaches from the ground under that very corner to the deck above it.
+  claim ground.level_at(result.at) + result.height == placed.deck_at(result.at)
+
+  (ahead, deck) = if corner.is_at_end {
+    (placed.piece.length(), placed.bottom())
+  } else {
+    (0, placed.top)
+  }
+
+  at = placed.entry.offset(ahead, right: corner.side * placed.piece.width() / 2)
+  Leg { piece, corner, at, height: deck - ground.level_at(at) }
+}
+
+pub fn legs_under(ground: Ground, ramp: [Placed]) -> List<Leg> {
+  var legs = List<Leg>()
+  for piece, placed in ramp {
+    for corner in Corner.all {
+      if corner.is_at_end or not placed.piece.is_section() {
+        legs.push(leg_at(ground, placed, piece, corner))
+      }
+    }
+  }
+
+  legs
+}
