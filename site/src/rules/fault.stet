@@ -14,3 +14,8 @@ pub type Fault =
   | no_room_to_turn(piece: Size, room: Int)
   | short_of(part: Part, needed: Int)
   | leg_too_tall(piece: Size, height: Int)
+  | outside_yard(piece: Size)
+  | hits_obstacle(piece: Size, obstacle: Size)
+  | crosses(piece: Size, earlier: Size)
+  | blocks_gate(piece: Size)
+  | in_the_ground(piece: Size, depth: Int)

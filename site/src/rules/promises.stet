@@ -1,10 +1,12 @@
 // What it means for a ramp to obey the limits. These definitions never run. They're written apart
 // from the checks, which are proved to agree with them.
+import ./geometry { Area }
+import ./layout { Placed }
 import ./legs { Leg, LegSize }
 import ./limits { Limits }
 import ./parts { Landing, Piece, Section }
 import ./stock { Stock }
-import ./survey { Door }
+import ./survey { Door, Survey }
 
 // The pieces from `from` up to `to` are sections, and there's no section on either side of them.
 pub spec fn is_flight(pieces: [Piece], from: Int, to: Int) -> Bool {
@@ -90,4 +92,28 @@ pub spec fn is_in_stock(pieces: [Piece], legs: [Leg], stock: Stock) -> Bool {
     and every leg in legs {
       any size: LegSize { leg.height <= size.tallest }
     }
+}
+
+// An area is inside the fences, and has no obstacle and none of these pieces in it.
+pub spec fn is_open(survey: Survey, ramp: [Placed], area: Area) -> Bool {
+  survey.ground.area().contains(area)
+    and (every obstacle in survey.obstacles { not obstacle.area().overlaps(area) })
+    and every placed in ramp { not placed.area().overlaps(area) }
+}
+
+pub spec fn lets_the_gate_open(survey: Survey, area: Area) -> Bool {
+  if survey.gate_sweep() is some(sweep) { not sweep.overlaps(area) } else { true }
+}
+
+// A piece stands in the open, and is bedded into the ground by no more than `lip`.
+pub spec fn has_room(survey: Survey, earlier: [Placed], placed: Placed, lip: Int) -> Bool {
+  is_open(survey, earlier, placed.area())
+    and lets_the_gate_open(survey, placed.area())
+    and every point in survey.ground.key_points(placed.area()) {
+      survey.ground.level_at(point) - placed.deck_at(point) <= lip
+    }
+}
+
+pub spec fn fits_the_yard(survey: Survey, ramp: [Placed], lip: Int) -> Bool {
+  every index in 0..ramp.size { has_room(survey, ramp[..index], ramp[index], lip) }
 }
