@@ -19,3 +19,12 @@ pub type Fault =
   | crosses(piece: Size, earlier: Size)
   | blocks_gate(piece: Size)
   | in_the_ground(piece: Size, depth: Int)
+  | lip_at_foot(height: Int)
+  | no_room_at_foot
+  | steep_at_foot
+  | no_way_to_gate
+  | door_off_wall
+  | gate_off_fence
+  | gate_too_narrow
+  | gate_obstructed
+  | steep_at_gate

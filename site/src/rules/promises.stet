@@ -1,12 +1,15 @@
 // What it means for a ramp to obey the limits. These definitions never run. They're written apart
 // from the checks, which are proved to agree with them.
-import ./geometry { Area }
-import ./layout { Placed }
-import ./legs { Leg, LegSize }
+import ./arrival { foot_area }
+import ./geometry { Area, Point }
+import ./job { Job }
+import ./layout { Layout, Placed, lay_out }
+import ./legs { Leg, LegSize, legs_under }
 import ./limits { Limits }
-import ./parts { Landing, Piece, Section }
+import ./parts { Landing, Piece, Section, ramp_width }
 import ./stock { Stock }
 import ./survey { Door, Survey }
+import ./way { Way, gateway, swathe }
 
 // The pieces from `from` up to `to` are sections, and there's no section on either side of them.
 pub spec fn is_flight(pieces: [Piece], from: Int, to: Int) -> Bool {
@@ -116,4 +119,52 @@ pub spec fn has_room(survey: Survey, earlier: [Placed], placed: Placed, lip: Int
 
 pub spec fn fits_the_yard(survey: Survey, ramp: [Placed], lip: Int) -> Bool {
   every index in 0..ramp.size { has_room(survey, ramp[..index], ramp[index], lip) }
+}
+
+// Both corners of the foot meet the ground, and beyond them is open, gentle ground to stop on.
+pub spec fn has_landing_at_foot(survey: Survey, limits: Limits, layout: Layout) -> Bool {
+  area = foot_area(layout.end, limits)
+  left = survey.ground.level_at(layout.end.offset(0, right: -ramp_width / 2))
+  right = survey.ground.level_at(layout.end.offset(0, right: ramp_width / 2))
+  -limits.lip <= layout.deck - left <= limits.lip
+    and -limits.lip <= layout.deck - right <= limits.lip
+    and is_open(survey, layout.placed, area)
+    and lets_the_gate_open(survey, area)
+    and survey.ground.is_gentle(area, limits.ground_ratio)
+}
+
+// A path of the full width leads from `from` to the gate, over open, gentle ground.
+pub spec fn is_clear_way(
+  survey: Survey,
+  limits: Limits,
+  ramp: [Placed],
+  from: Point,
+  points: [Point],
+) -> Bool {
+  points.first() == from
+    and points.last() == gateway(survey, limits)
+    and every i in 1..points.size {
+      is_open(survey, ramp, swathe(points[i - 1], points[i], limits))
+        and survey.ground.is_gentle(swathe(points[i - 1], points[i], limits), limits.ground_ratio)
+    }
+}
+
+// All of the above, for a ramp that goes from the door to the ground.
+pub spec fn is_sound_ramp(job: Job, pieces: [Piece], way: Way?) -> Bool {
+  (survey, limits) = (job.survey, job.limits)
+  layout = lay_out(survey, pieces)
+  some(found) = way else return false
+  obeys_slope_limits(pieces, limits)
+    and obeys_landing_limits(pieces, survey.door, limits)
+    and is_in_stock(pieces, legs_under(survey.ground, layout.placed), job.stock)
+    and fits_the_yard(survey, layout.placed, limits.lip)
+    and has_landing_at_foot(survey, limits, layout)
+    and is_clear_way(
+      survey,
+      limits,
+      layout.placed,
+      foot_area(layout.end, limits).centre(),
+      found.points,
+    )
+    and survey.gate.width >= limits.path_width
 }

@@ -1,0 +1,64 @@
+// Checks what happens once the ramp is down: rolling off its foot, and getting to the gate.
+import ./fault { Fault }
+import ./geometry { Area, Pose }
+import ./layout { Layout }
+import ./limits { Limits }
+import ./parts { ramp_width }
+import ./promises { has_landing_at_foot }
+import ./survey { Survey }
+import ./way { gateway, is_unobstructed, swathe }
+
+// The ground beyond the foot is the last landing, and a wheelchair has to be able to turn there.
+pub fn foot_area(foot: Pose, limits: Limits) -> Area {
+  claim result.contains(foot.area_ahead(limits.landing_length, ramp_width))
+  claim result.contains(foot.area_ahead(limits.turning_circle, limits.turning_circle))
+
+  width = max(ramp_width, limits.turning_circle)
+  foot.area_ahead(max(width, limits.landing_length), width)
+}
+
+// The larger of the gaps between the deck and the ground at the two corners of the foot.
+pub fn lip_at_foot(survey: Survey, layout: Layout) -> Int {
+  left = survey.ground.level_at(layout.end.offset(0, right: -ramp_width / 2))
+  right = survey.ground.level_at(layout.end.offset(0, right: ramp_width / 2))
+  max((layout.deck - left).abs(), (layout.deck - right).abs())
+}
+
+pub fn foot_faults(survey: Survey, limits: Limits, layout: Layout) -> List<Fault> {
+  claim result.is_empty() == has_landing_at_foot(survey, limits, layout)
+
+  var faults = List<Fault>()
+  lip = lip_at_foot(survey, layout)
+  if lip > limits.lip { faults.push(:lip_at_foot(lip)) }
+
+  area = foot_area(layout.end, limits)
+  is_swept = survey.gate_sweep() is some(sweep) and sweep.overlaps(area)
+  if is_swept or not is_unobstructed(survey, layout.placed, area) {
+    faults.push(:no_room_at_foot)
+  } else if not survey.ground.is_gentle(area, limits.ground_ratio) {
+    faults.push(:steep_at_foot)
+  }
+
+  faults
+}
+
+// What's wrong with the site itself, which no ramp could put right.
+pub fn site_faults(survey: Survey, limits: Limits) -> List<Fault> {
+  (yard, door, gate) = (survey.ground.area(), survey.door, survey.gate)
+  var faults = List<Fault>()
+  if not yard.contains(door.pose().area_ahead(0, door.width)) { faults.push(:door_off_wall) }
+
+  stop = gateway(survey, limits)
+  standing = swathe(stop, stop, limits)
+  if not yard.contains(survey.gate_pose().area_ahead(0, gate.width)) {
+    faults.push(:gate_off_fence)
+  } else if gate.width < limits.path_width {
+    faults.push(:gate_too_narrow)
+  } else if not is_unobstructed(survey, [], standing) {
+    faults.push(:gate_obstructed)
+  } else if not survey.ground.is_gentle(standing, limits.ground_ratio) {
+    faults.push(:steep_at_gate)
+  }
+
+  faults
+}

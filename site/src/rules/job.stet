@@ -1,0 +1,13 @@
+// Everything that's entered for one address.
+import ./limits { Limits }
+import ./parts { Piece }
+import ./stock { Stock }
+import ./survey { Survey }
+
+pub data Job {
+  address: Text = "",
+  survey: Survey,
+  limits: Limits,
+  stock: Stock,
+  pieces: List<Piece> = [],
+}

@@ -1,0 +1,50 @@
+// Puts a ramp through every check. A ramp that's built by hand and one that's offered both come
+// here.
+import ./arrival { foot_area, foot_faults, site_faults }
+import ./fault { Fault }
+import ./job { Job }
+import ./landings { landing_faults }
+import ./layout { Layout, lay_out }
+import ./legs { Leg, legs_under }
+import ./parts { Piece }
+import ./promises { is_sound_ramp }
+import ./room { room_faults }
+import ./slopes { slope_faults }
+import ./stock { stock_faults }
+import ./way { Way, find_way }
+
+// The foot and the way to the gate are only checked once the ramp `has_landed`.
+pub data Review {
+  layout: Layout,
+  legs: List<Leg>,
+  has_landed: Bool,
+  way: Way?,
+  faults: List<Fault>,
+}
+
+pub fn Review.is_finished(self) -> Bool { @has_landed and @faults.is_empty() }
+
+// Reviews these pieces in place of the job's own.
+pub fn review(job: Job, pieces: [Piece]) -> Review {
+  claim result.layout == lay_out(job.survey, pieces)
+  claim if result.is_finished() { is_sound_ramp(job, pieces, result.way) }
+
+  (survey, limits) = (job.survey, job.limits)
+  layout = lay_out(survey, pieces)
+  legs = legs_under(survey.ground, layout.placed)
+  var faults = site_faults(survey, limits)
+    + slope_faults(pieces, limits)
+    + landing_faults(pieces, survey.door, limits)
+    + room_faults(survey, layout.placed, limits.lip)
+    + stock_faults(pieces, legs, job.stock)
+
+  has_landed = not pieces.is_empty() and layout.drop_remaining().abs() <= limits.lip
+  if not has_landed {
+    return Review { layout, legs, has_landed, way: none, faults }
+  }
+
+  faults.append(foot_faults(survey, limits, layout))
+  way = find_way(survey, limits, layout.placed, foot_area(layout.end, limits).centre())
+  if way is none { faults.push(:no_way_to_gate) }
+  Review { layout, legs, has_landed, way, faults }
+}
