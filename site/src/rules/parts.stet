@@ -44,6 +44,11 @@ pub fn Piece.turn(self) -> Turn {
   if self is :landing(_, turn) { turn } else { :straight }
 }
 
+// A landing stays level.
+pub fn Piece.with_drop(self, drop: Drop) -> Piece {
+  if self is :section(section, _) { :section(section, drop) } else { self }
+}
+
 pub fn total_length(pieces: [Piece]) -> Int { pieces.sum(piece => piece.length()) }
 
 pub fn total_drop(pieces: [Piece]) -> Int { pieces.sum(piece => piece.drop()) }
