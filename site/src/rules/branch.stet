@@ -1,0 +1,128 @@
+// A ramp that the search is part of the way through. Its new sections are all flat, since they're
+// only graded once it's known where the ramp ends.
+import ./geometry { Area, Pose, Turn }
+import ./grading { open_flight }
+import ./job { Job }
+import ./landings { landing_faults }
+import ./layout { Placed, lay_out }
+import ./limits { Ratio }
+import ./parts { Landing, Piece, Section, ramp_width, total_drop, total_length }
+import ./stock { Part, needed, part_for }
+import ./way { is_unobstructed }
+
+// Every section is a multiple of this length.
+const step = 600
+
+// `lowest` is where the deck would be if each new section were as steep as it may be.
+pub data Branch { pieces: List<Piece>, placed: List<Placed>, end: Pose, length: Int, lowest: Int }
+
+pub fn Branch.start(job: Job, pieces: [Piece]) -> Branch {
+  layout = lay_out(job.survey, pieces)
+  Branch {
+    pieces,
+    placed: layout.placed,
+    end: layout.end,
+    length: total_length(pieces),
+    lowest: layout.deck,
+  }
+}
+
+// How far above the ground it would still be, at best.
+pub fn Branch.shortfall(self, job: Job) -> Int { @lowest - job.survey.ground.level_at(@end.at) }
+
+pub fn Branch.has_room_for(self, job: Job, area: Area) -> Bool {
+  if job.survey.gate_sweep() is some(sweep) and sweep.overlaps(area) { return false }
+  is_unobstructed(job.survey, @placed, area)
+}
+
+fn Branch.spare(self, job: Job, part: Part) -> Int {
+  job.stock.count(part) - needed(part, @pieces, [])
+}
+
+fn Branch.add(edit self, piece: Piece) {
+  placed = Placed { piece, entry: @end, top: @lowest }
+  @end = placed.exit()
+  @length += piece.length()
+  @pieces.push(piece)
+  @placed.push(placed)
+}
+
+// This branch with a flight of each length that fits, is allowed and is in stock.
+pub fn Branch.with_flights(self, job: Job, ratio: Ratio) -> List<Branch> {
+  begun = open_flight(@pieces)
+  spare = Section.all.map(section => @spare(job, :section(section)))
+  var branches = List<Branch>()
+  for length in step..=job.limits.longest_flight() by step {
+    steepest = job.limits.steepest_for(total_length(begun) + length) else break
+    if begun.any(piece => piece.drop() * steepest > piece.length()) { break }
+    if not @has_room_for(job, @end.area_ahead(length, ramp_width)) { break }
+
+    sections = sections_for(length, spare) else continue
+    var branch = copy self
+    for section in sections { branch.add(:section(section, 0)) }
+    by_slope = sections.sum(section => section.length / max(steepest, ratio))
+    branch.lowest -= min(by_slope, job.limits.flight_drop - total_drop(begun))
+    branches.push(branch)
+  }
+
+  branches
+}
+
+// Makes up a length, using long sections where it can. `spare` has a count for each of the shortest
+// so many sizes.
+fn sections_for(length: Int, spare: [Int]) -> List<Section>? {
+  if length == 0 { return [] }
+  available = try spare.last()
+  longest = Section.all[spare.size - 1]
+  for count in reverse 0..=min(available, length / longest.length) {
+    rest = sections_for(length - count * longest.length, spare[..spare.size - 1]) else continue
+    return List.filled(count, longest) + rest
+  }
+
+  none
+}
+
+// One way of joining two flights, such as a U-turn to the left. It lists the sets of landings that
+// the limits allow for that, from the shortest.
+pub data Joint { choices: List<List<Piece>> }
+
+// The joints that can follow `before` and lead to a section, with one for each list of turns.
+pub fn joints_after(job: Job, before: [Piece], patterns: [List<Turn>]) -> List<Joint> {
+  patterns.map(turns => {
+    allowed = landings_for(turns).filter(landings => {
+      landing_faults(before + landings + [Piece.section(:s600, 0)], job.survey.door, job.limits)
+        .is_empty()
+    })
+
+    Joint { choices: allowed.sorted_by(landings => total_length(landings)) }
+  })
+}
+
+fn landings_for(turns: [Turn]) -> List<List<Piece>> {
+  turn = turns.first() else return [[]]
+  landings_for(turns[1..])
+    .flat_map(rest => Landing.all.map(landing => [Piece.landing(landing, turn)] + rest))
+}
+
+// This branch with the first of a joint's choices that's in stock and fits.
+pub fn Branch.with_joint(self, job: Job, joint: Joint) -> Branch? {
+  landings = try joint.choices.first_where(choice => @can_take(job, choice))
+  var branch = copy self
+  for landing in landings { branch.add(landing) }
+  branch
+}
+
+fn Branch.can_take(self, job: Job, landings: [Piece]) -> Bool {
+  var entry = @end
+  for piece in landings {
+    part = part_for(piece)
+    placed = Placed { piece, entry, top: @lowest }
+    if needed(part, landings, []) > @spare(job, part) or not @has_room_for(job, placed.area()) {
+      return false
+    }
+
+    entry = placed.exit()
+  }
+
+  true
+}

@@ -1,0 +1,105 @@
+// Looks for short ways to finish a ramp. It adds a flight at a time, and carries on with only the
+// most promising branches, so it can miss a finish that exists. Nothing here needs to be trusted,
+// since whatever it proposes is checked before it's offered.
+import ./arrival { foot_area }
+import ./branch { Branch, Joint, joints_after }
+import ./geometry { Pose, Turn }
+import ./grading { graded }
+import ./job { Job }
+import ./limits { Ratio }
+import ./parts { Piece, total_length }
+import ./review { review }
+
+const max_flights = 7
+const branches_kept = 400
+const reviews_per_round = 200
+
+// A finish that's this much longer than the shortest isn't worth offering.
+const longest_detour = 4500
+
+const usual_turns: List<List<Turn>> = [
+  [:straight],
+  [:left],
+  [:right],
+  [:left, :left],
+  [:right, :right],
+  [:straight, :straight],
+]
+
+// At the start, the last flight may go on without a landing, and it may take two to clear the door.
+const first_turns: List<List<Turn>> = [[], [:straight, :left], [:straight, :right]] + usual_turns
+
+type Search {
+  job: Job,
+  kept: Size,
+  ratio: Ratio,
+  found: Map<List<Turn>, List<Piece>> = Map(),
+  bound: Int = Int.max_value(),
+}
+
+// Whole ramps that begin with the job's first `kept` pieces, and are no steeper than 1 in `ratio`
+// after that. No two make the same turns.
+pub fn propose(job: Job, kept: Size, ratio: Ratio) -> List<List<Piece>> {
+  require kept <= job.pieces.size
+
+  var search = Search { job, kept, ratio }
+  start = Branch.start(job, job.pieces[..kept])
+  var branches =
+    joints_after(job, start.pieces, first_turns).filter_map(joint => start.with_joint(job, joint))
+  search.try_endings(branches)
+
+  joints = joints_after(job, [:landing(:long, :straight), :section(:s600, 0)], usual_turns)
+  for _ in 0..max_flights {
+    flown = branches.flat_map(branch => branch.with_flights(job, ratio))
+    search.try_endings(flown)
+    branches = search.most_promising(search.join(search.most_promising(flown), joints))
+  }
+
+  search.found.values().filter(pieces => total_length(pieces) <= search.bound)
+}
+
+fn Search.join(self, branches: [Branch], joints: [Joint]) -> List<Branch> {
+  branches.flat_map(branch => joints.filter_map(joint => branch.with_joint(@job, joint)))
+}
+
+// Keeps one branch for each place, which spreads the search over the yard.
+fn Search.most_promising(self, take branches: List<Branch>) -> List<Branch> {
+  branches.retain(branch => branch.length < @bound)
+  branches.sort_by(branch => branch.length + max(0, branch.shortfall(@job)) * @ratio)
+  var places = Set<Pose>(), best = List<Branch>()
+  for branch in take branches {
+    if best.size == branches_kept { break }
+    if places.has(branch.end) { continue }
+    places.add(branch.end)
+    best.push(branch)
+  }
+
+  best
+}
+
+// Grades and reviews the branches that could end where they are, from the shortest.
+fn Search.try_endings(edit self, branches: [Branch]) {
+  var reviews = 0
+  for branch in branches.filter(it => @could_end(it)).sorted_by(it => it.length) {
+    if branch.length > @bound or reviews == reviews_per_round { break }
+
+    turns = branch.pieces.map(piece => piece.turn()).filter(turn => turn != :straight)
+    if @found.get(turns) is some(rival) and total_length(rival) <= branch.length { continue }
+
+    pieces = graded(@job, branch.pieces, @kept, @ratio) else continue
+    reviews += 1
+    if review(@job, pieces).is_finished() {
+      @found[turns] = pieces
+      @bound = min(@bound, branch.length + longest_detour)
+    }
+  }
+}
+
+// A quick test, which saves reviewing most of the branches.
+fn Search.could_end(self, branch: Branch) -> Bool {
+  foot = foot_area(branch.end, @job.limits)
+  branch.pieces.size > @kept
+    and branch.shortfall(@job) <= 0
+    and branch.has_room_for(@job, foot)
+    and @job.survey.ground.is_gentle(foot, @job.limits.ground_ratio)
+}
