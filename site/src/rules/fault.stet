@@ -28,3 +28,8 @@ pub type Fault =
   | gate_too_narrow
   | gate_obstructed
   | steep_at_gate
+
+// Whether carrying the ramp on to somewhere else might put this right.
+pub fn Fault.is_about_the_ending(self) -> Bool {
+  self is :lip_at_foot(_) | :no_room_at_foot | :steep_at_foot | :no_way_to_gate
+}

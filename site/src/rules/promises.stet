@@ -151,6 +151,7 @@ pub spec fn is_clear_way(
 
 // All of the above, for a ramp that goes from the door to the ground.
 pub spec fn is_sound_ramp(job: Job, pieces: [Piece], way: Way?) -> Bool {
+  opaque
   (survey, limits) = (job.survey, job.limits)
   layout = lay_out(survey, pieces)
   some(found) = way else return false

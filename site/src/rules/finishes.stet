@@ -1,0 +1,98 @@
+// The finishes that the page offers. The search proposes them, and a proved check decides.
+import ./grading { graded }
+import ./job { Job }
+import ./layout { lay_out }
+import ./limits { Ratio }
+import ./parts { Piece, total_length }
+import ./promises { is_sound_ramp }
+import ./review { review }
+import ./search { propose }
+import ./way { Way }
+
+// How many shorter beginnings are tried when a ramp has led into a dead end.
+const retreats = 3
+
+// `pieces` is the whole ramp from the door, and its first `kept` are the job's own, unchanged.
+pub data Finish { pieces: List<Piece>, kept: Size, way: Way }
+
+pub fn Finish.length(self) -> Int { total_length(@pieces) }
+
+pub fn Finish.turns(self) -> Int { @pieces.count(piece => piece.turn() != :straight) }
+
+// Whether this has the same parts as `pieces`, in the same places, and only their drops differ.
+pub fn Finish.only_regrades(self, pieces: [Piece]) -> Bool {
+  @pieces.map(piece => piece.with_drop(0)) == pieces.map(piece => piece.with_drop(0))
+}
+
+pub spec fn keeps_promises(job: Job, finish: Finish) -> Bool {
+  opaque
+  is_sound_ramp(job, finish.pieces, finish.way)
+    and lay_out(job.survey, finish.pieces).drop_remaining() == 0
+    and finish.kept <= min(finish.pieces.size, job.pieces.size)
+    and finish.pieces[..finish.kept] == job.pieces[..finish.kept]
+}
+
+// Ways to finish the job's ramp, whose new sections are no steeper than 1 in `ratio`.
+pub fn find_finishes(job: Job, ratio: Ratio) -> List<Finish> {
+  // Each obeys every slope and landing limit, uses only parts in stock, and ends on the ground.
+  claim every finish in result { keeps_promises(job, finish) }
+
+  accepted(job, proposals(job, ratio))
+}
+
+// A whole ramp, and how many of the job's pieces it's meant to keep.
+data Proposal { pieces: List<Piece>, kept: Size }
+
+fn accepted(job: Job, proposed: [Proposal]) -> List<Finish> {
+  claim every finish in result { keeps_promises(job, finish) }
+
+  var finishes = List<Finish>()
+  for proposal in proposed {
+    invariant every done in finishes { keeps_promises(job, done) }
+
+    finish = checked(job, proposal.pieces, proposal.kept) else continue
+    prove keeps_promises(job, finish)
+    finishes.push(finish)
+  }
+
+  finishes
+}
+
+fn checked(job: Job, pieces: [Piece], kept: Size) -> Finish? {
+  claim if result is some(finish) { keeps_promises(job, finish) }
+
+  if kept > min(pieces.size, job.pieces.size) or pieces[..kept] != job.pieces[..kept] {
+    return none
+  }
+
+  found = review(job, pieces)
+  if not found.is_finished() or found.layout.drop_remaining() != 0 { return none }
+  Finish { pieces, kept, way: try found.way }
+}
+
+// Pieces are only taken off if nothing else is found.
+fn proposals(job: Job, ratio: Ratio) -> List<Proposal> {
+  if graded(job, job.pieces, 0, ratio) is some(regraded) and review(job, regraded).is_finished() {
+    return [Proposal { pieces: regraded, kept: 0 }]
+  }
+
+  for kept in beginnings(job) {
+    ramps = propose(job, kept, ratio)
+    if not ramps.is_empty() { return ramps.map(pieces => Proposal { pieces, kept }) }
+  }
+
+  []
+}
+
+// The numbers of pieces that are worth keeping, from the most. The last resort is to start again.
+fn beginnings(job: Job) -> List<Size> {
+  var sizes = List<Size>()
+  for kept in reverse 0..=job.pieces.size {
+    if sizes.size > retreats and kept > 0 { continue }
+    if review(job, job.pieces[..kept]).faults.all(fault => fault.is_about_the_ending()) {
+      sizes.push(kept)
+    }
+  }
+
+  sizes
+}

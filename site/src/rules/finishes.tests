@@ -1,0 +1,54 @@
+import ./helpers { falling_job }
+import ./survey { Swing }
+
+const top = Piece.landing(:turning, :right)
+
+test "every finish carries on from the pieces that are there" {
+  job = Job { ..falling_job(), pieces: [top, :section(:s1200, 100)] }
+  finishes = find_finishes(job, 12)
+  expect finishes.size > 1
+  expect finishes.all(finish => finish.kept == 2 and finish.pieces[..2] == job.pieces)
+}
+
+test "if the parts are long enough already, only their legs are reset" {
+  job = Job { ..falling_job(step: 130), pieces: [top, :section(:s2400, 60)] }
+  [finish] = find_finishes(job, 12) else panic("there should be one finish")
+  expect finish.pieces == [top, :section(:s2400, 145)] and finish.only_regrades(job.pieces)
+}
+
+test "a piece that breaks a limit is taken off" {
+  job = Job { ..falling_job(), pieces: [top, :section(:s1200, 100), :section(:s600, 90)] }
+  finishes = find_finishes(job, 12)
+  expect not finishes.is_empty() and finishes.all(finish => finish.kept == 2)
+}
+
+test "a dead end is backed out of" {
+  // This stops 250 short of the left fence, where nothing more will fit.
+  job = Job {
+    ..falling_job(step: 400),
+    pieces: [:landing(:turning, :left), :section(:s2400, 200), :section(:s600, 50)],
+  }
+
+  finishes = find_finishes(job, 12)
+  expect not finishes.is_empty() and finishes.all(finish => finish.kept == 1)
+}
+
+test "nothing is offered where no ramp would help" {
+  var job = falling_job()
+  job.survey.gate.width = 800
+  expect find_finishes(job, 12) == []
+}
+
+// The proofs would still hold if nothing were ever offered, so that's tested.
+test "an open yard always has a finish, at the slope that was asked for" (
+  step: u8,
+  swing: Swing,
+  is_gentle: Bool,
+) {
+  var job = falling_job(step: Int(step) * 2)
+  job.survey.door.swing = swing
+  ratio = if is_gentle { 15 } else { 12 }
+  finishes = find_finishes(job, ratio)
+  expect not finishes.is_empty()
+  expect finishes.all(finish => finish.pieces.all(piece => piece.drop() * ratio <= piece.length()))
+}
