@@ -1,0 +1,22 @@
+.plan { display: block; width: 100%; height: 100%; }
+path, circle { vector-effect: non-scaling-stroke; stroke-linejoin: round; }
+text { text-anchor: middle; dominant-baseline: central; fill: var(--ink); }
+
+.lawn { fill: var(--lawn); }
+.shade { fill: var(--lawn-shade); }
+.fence { fill: none; stroke: var(--timber); stroke-width: 4; }
+.gateway { stroke: var(--paper); stroke-width: 6; }
+.sweep { fill: none; stroke: var(--timber); stroke-width: 1.5; }
+.sweep.door { stroke: var(--front-door); stroke-width: 2; }
+.floor { fill: var(--floor); }
+.wall { fill: var(--brick); }
+
+.peg circle { fill: var(--lawn-ink); }
+.peg text { fill: var(--lawn-ink); }
+.obstacle path { fill: var(--obstacle); stroke: var(--timber); stroke-width: 1; }
+
+.piece .deck { fill: var(--deck); stroke: var(--steel); stroke-width: 1.5; }
+.piece.landing .deck { fill: var(--landing); }
+.treads { fill: none; stroke: var(--steel); stroke-opacity: 0.2; }
+.piece .number { font-size: 280px; font-weight: 700; }
+.piece .slope { font-size: 200px; }

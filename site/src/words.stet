@@ -1,0 +1,30 @@
+// How measurements and parts are written.
+import ./rules/parts { Piece }
+
+pub fn mm(millimetres: Int) -> Text { "{millimetres} mm" }
+
+// To the nearest tenth of a metre.
+pub fn metres(millimetres: Int) -> Text { "{tenths((millimetres + 50) / 100)} m" }
+
+// A level, with its sign.
+pub fn level(millimetres: Int) -> Text {
+  if millimetres > 0 { "+{millimetres}" } else if millimetres < 0 { "−{-millimetres}" } else { "0" }
+}
+
+// The ratio is rounded down, so that a slope never reads as gentler than it is.
+pub fn slope(piece: Piece) -> Text {
+  if piece.drop() == 0 { "level" } else { "1:{tenths(piece.length() * 10 / piece.drop())}" }
+}
+
+fn tenths(count: Int) -> Text {
+  if count % 10 == 0 { "{count / 10}" } else { "{count / 10}.{count % 10}" }
+}
+
+expect slope(:section(:s2400, 200)) == "1:12"
+expect slope(:section(:s2400, 201)) == "1:11.9"
+expect slope(:section(:s600, 0)) == "level"
+
+expect [metres(4800), metres(6000), metres(1249), metres(1250)]
+  == ["4.8 m", "6 m", "1.2 m", "1.3 m"]
+
+expect [level(20), level(0), level(-70)] == ["+20", "0", "−70"]
