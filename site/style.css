@@ -6,6 +6,9 @@
   --font-size: 14px;
   --radius: 8px;
 
+  --good: light-dark(#1c7440, #62cf8e);
+  --bad: light-dark(#bf2f24, #ff8c80);
+
   /* The colours of the drawings. */
   --paper: light-dark(#f6f3ec, #1b1d1f);
   --ink: light-dark(#22303c, #e9edf1);
@@ -33,6 +36,12 @@
 .top h1 { display: flex; align-items: center; gap: 0.5rem; margin: 0; font-size: 1.1rem; white-space: nowrap; }
 .top h1 svg { box-sizing: content-box; padding: 0.3rem; border-radius: 0.4rem; color: white; background: #1560a8; }
 
-.bench { display: grid; height: calc(100dvh - 3.4rem); min-height: 36rem; }
+.tools { display: flex; gap: 0.25rem; margin-inline-start: auto; }
+
+.bench { display: grid; grid-template-columns: 20rem minmax(0, 1fr) 20rem; border-bottom: 1px solid var(--border); height: calc(100dvh - 3.4rem); min-height: 36rem; }
 .stage { display: flex; flex-direction: column; min-width: 0; min-height: 0; background: var(--paper); }
 .picture { position: relative; flex: 1; min-height: 0; }
+.controls, .verdict { padding: 0.75rem 1rem 1rem; overflow-y: auto; }
+.controls { border-inline-end: 1px solid var(--border); }
+.verdict { border-inline-start: 1px solid var(--border); }
+.bench h2 { margin: 1rem 0 0.5rem; font-size: 0.95rem; }

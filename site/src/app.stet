@@ -1,22 +1,56 @@
 // A planner for wheelchair ramps that are built from stock parts.
 import icons { Icon }
 import extra/zoomable { Zoomable }
+import widgets/tooltips
 import ./desk
 import ./drawing/plan { Plan }
+import ./panels/gauge { Gauge }
+import ./panels/piece_list { PieceList }
+import ./panels/tray { Tray }
 
 view Page() {
   <div class="app">
     <header class="top">
       <h1><Icon name={icons.accessibility}/>"Ramp to the Front Door"</h1>
+      <div class="tools">
+        <button
+          class="ghost icon"
+          aria-label="Undo"
+          data-tip="Undo"
+          disabled={not desk.can_undo}
+          on.click={desk.undo_change()}
+        >
+          <Icon name={icons.undo_2}/>
+        </button>
+        <button
+          class="ghost icon"
+          aria-label="Redo"
+          data-tip="Redo"
+          disabled={not desk.can_redo}
+          on.click={desk.redo_change()}
+        >
+          <Icon name={icons.redo_2}/>
+        </button>
+      </div>
     </header>
-    <main class="bench">
-      <section class="stage" aria-label="Drawings">
-        <div class="picture">
-          <Zoomable label="The plan" fills={true}>
-            <Plan survey={desk.survey} reviewed={desk.reviewed}/>
-          </Zoomable>
-        </div>
-      </section>
+    <main>
+      <div class="bench">
+        <section class="controls" aria-label="Parts and measurements">
+          <Tray/>
+          <PieceList/>
+        </section>
+        <section class="stage" aria-label="Drawings">
+          <div class="picture">
+            <Zoomable label="The plan" fills={true}>
+              <Plan survey={desk.survey} reviewed={desk.reviewed}/>
+            </Zoomable>
+          </div>
+        </section>
+        <section class="verdict" aria-label="Checks and finishes">
+          <Gauge/>
+        </section>
+      </div>
     </main>
+    <tooltips.Tooltips/>
   </div>
 }

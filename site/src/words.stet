@@ -1,5 +1,7 @@
 // How measurements and parts are written.
+import ./rules/geometry { Turn }
 import ./rules/parts { Piece }
+import ./rules/stock { Part, part_for }
 
 pub fn mm(millimetres: Int) -> Text { "{millimetres} mm" }
 
@@ -14,6 +16,22 @@ pub fn level(millimetres: Int) -> Text {
 // The ratio is rounded down, so that a slope never reads as gentler than it is.
 pub fn slope(piece: Piece) -> Text {
   if piece.drop() == 0 { "level" } else { "1:{tenths(piece.length() * 10 / piece.drop())}" }
+}
+
+pub fn part_name(part: Part) -> Text {
+  match part {
+    :section(section) => "{section.length} section"
+    :landing(landing) => landing.label
+    :leg(size) => size.label
+  }
+}
+
+pub fn piece_name(piece: Piece) -> Text { part_name(part_for(piece)) }
+
+pub table turn_name(turn: Turn) -> Str {
+  :straight => "straight on"
+  :left     => "turn left"
+  :right    => "turn right"
 }
 
 fn tenths(count: Int) -> Text {

@@ -13,10 +13,11 @@ const wall_thickness = 220
 
 pub view Plan(survey: Survey, reviewed: Review) {
   live ground = survey.ground
+  live door = survey.door
 
   // Labels outside the ramp grow with the yard, so that they stay the same size on the screen.
   live text_size = max(@ground.width, @ground.depth + 2000) / 44
-  live frame = Area { ..@ground.area().grown(@text_size * 2), near: -max(1300, @text_size * 4) }
+  live frame = frame_for(survey, reviewed, @text_size)
 
   <svg
     class="plan"
@@ -27,7 +28,6 @@ pub view Plan(survey: Survey, reviewed: Review) {
   >
     <Lawn ground={@ground}/>
     <Boundary survey={survey}/>
-    <Pegs ground={@ground} text_size={@text_size}/>
     for i, obstacle in survey.obstacles key i {
       centre = obstacle.area().centre()
       <g class="obstacle">
@@ -35,9 +35,31 @@ pub view Plan(survey: Survey, reviewed: Review) {
         <text x={centre.x} y={-centre.y}>{obstacle.name}</text>
       </g>
     }
-    for i, placed in reviewed.layout.placed key i { <Piece placed={placed} number={i + 1}/> }
     <House survey={survey} bottom={@frame.near}/>
+    <Pegs ground={@ground} text_size={@text_size}/>
+    for i, placed in reviewed.layout.placed key i { <Piece placed={placed} number={i + 1}/> }
+    <path
+      class="sweep door"
+      d={shapes.sweep(@door.pose(), @door.width, @door.hinge, @door.swing == :outward)}
+    />
   </svg>
+}
+
+// What has to be in view: the yard and its labels, the door, the gate, and any piece that strays.
+fn frame_for(survey: Survey, reviewed: Review, text_size: Int) -> Area {
+  yard = survey.ground.area()
+  var frame = Area {
+    ..yard.grown(text_size * 7 / 2),
+    near: -max(1300, text_size * 3),
+    far: yard.far + text_size * 2,
+  }
+
+  if survey.gate.swing == :outward {
+    frame = frame.around(survey.gate_pose().area_ahead(-survey.gate.width - text_size, 0))
+  }
+
+  for placed in reviewed.layout.placed { frame = frame.around(placed.area().grown(text_size)) }
+  frame
 }
 
 view Lawn(ground: Ground) {
@@ -58,12 +80,12 @@ view Boundary(survey: Survey) {
   />
 }
 
-// Each label is set in from its peg, toward the middle of the yard.
+// The labels go outside the yard where they can, so that nothing is built over them.
 view Pegs(ground: Ground, text_size: Int) {
   for i, level in ground.levels key i {
     peg = ground.peg(i)
-    x = peg.x + [1, 0, -1][i % 3] * text_size * 2
-    y = peg.y + [1, 1, -1][i / 3] * text_size
+    x = peg.x + [-1, 0, 1][i % 3] * text_size * 7 / 4
+    y = peg.y + [-wall_thickness - text_size, if i == 4 { text_size } else { 0 }, text_size][i / 3]
     <g class="peg">
       <circle cx={peg.x} cy={-peg.y} r={text_size / 5}/>
       <text x={x} y={-y}>{words.level(level)}</text>
@@ -80,10 +102,6 @@ view House(survey: Survey, bottom: Int) {
   <path
     class="floor"
     d={shapes.outline(@door.pose().area_ahead(-wall_thickness - 10, @door.width))}
-  />
-  <path
-    class="sweep door"
-    d={shapes.sweep(@door.pose(), @door.width, @door.hinge, @door.swing == :outward)}
   />
 }
 

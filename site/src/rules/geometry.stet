@@ -54,6 +54,16 @@ pub fn Area.grown(self, by: Int) -> Area {
   Area { left: @left - by, near: @near - by, right: @right + by, far: @far + by }
 }
 
+// The smallest area that holds both.
+pub fn Area.around(self, other: Area) -> Area {
+  Area {
+    left: min(@left, other.left),
+    near: min(@near, other.near),
+    right: max(@right, other.right),
+    far: max(@far, other.far),
+  }
+}
+
 pub fn Area.centre(self) -> Point { Point { x: (@left + @right) / 2, y: (@near + @far) / 2 } }
 
 // Two areas that only touch along an edge don't overlap.

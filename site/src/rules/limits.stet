@@ -54,6 +54,13 @@ pub fn Limits.longest_flight(self) -> Int {
   @bands.map(band => band.longest).max() else panic("there's always a band")
 }
 
+// The slopes to choose among for new sections, from the steepest that any band allows.
+pub fn Limits.slope_choices(self) -> List<Ratio> {
+  steepest = @steepest_for(0) else panic("there's always a band")
+  gentler: List<Ratio> = [12, 15, 20, 25]
+  [steepest] + gentler.filter(ratio => ratio > steepest)
+}
+
 test "a flight gets the steepest band that it's short enough for, in whatever order they're entered" {
   var limits = Limits.usual()
   for _ in 0..2 {
