@@ -22,6 +22,9 @@
   --front-door: light-dark(#1560a8, #6fb1f0);
   --deck: light-dark(#fbfcfd, #58636e);
   --landing: light-dark(#d9e2ea, #424d58);
+  --faulty-deck: light-dark(#fbd9d4, #6e342f);
+  --marker: #ffb71b;
+  --path: light-dark(rgb(255 253 240 / 0.55), rgb(255 253 240 / 0.14));
   --steel: light-dark(#44566a, #b7c4d1);
 }
 

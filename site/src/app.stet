@@ -4,6 +4,7 @@ import extra/zoomable { Zoomable }
 import widgets/tooltips
 import ./desk
 import ./drawing/plan { Plan }
+import ./panels/checklist { Checklist }
 import ./panels/gauge { Gauge }
 import ./panels/piece_list { PieceList }
 import ./panels/tray { Tray }
@@ -42,12 +43,13 @@ view Page() {
         <section class="stage" aria-label="Drawings">
           <div class="picture">
             <Zoomable label="The plan" fills={true}>
-              <Plan survey={desk.survey} reviewed={desk.reviewed}/>
+              <Plan survey={desk.survey} limits={desk.limits} reviewed={desk.reviewed}/>
             </Zoomable>
           </div>
         </section>
         <section class="verdict" aria-label="Checks and finishes">
           <Gauge/>
+          <Checklist/>
         </section>
       </div>
     </main>

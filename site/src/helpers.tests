@@ -11,3 +11,10 @@ pub fn enter(tab: BrowserTab, label: Str, text: Str) {
 pub fn headline(tab: BrowserTab) -> Text { tab.texts(css(".headline")).join("") }
 
 pub fn piece_names(tab: BrowserTab) -> List<Text> { tab.texts(css(".pieces .name")) }
+
+pub fn problems(tab: BrowserTab) -> List<Text> { tab.texts(css(".problems li")) }
+
+// The names of the checks whose outcome is "passes", "broken" or "waiting".
+pub fn checks_that(tab: BrowserTab, outcome: Str) -> List<Text> {
+  tab.texts(css(".checks .is-{outcome} span:not(.sr-only)"))
+}

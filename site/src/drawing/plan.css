@@ -20,3 +20,14 @@ text { text-anchor: middle; dominant-baseline: central; fill: var(--ink); }
 .treads { fill: none; stroke: var(--steel); stroke-opacity: 0.2; }
 .piece .number { font-size: 280px; font-weight: 700; }
 .piece .slope { font-size: 200px; }
+.piece.faulty .deck { fill: var(--faulty-deck); stroke: var(--bad); stroke-width: 2.5; }
+.turning { fill: none; stroke: var(--steel); stroke-dasharray: 3 4; stroke-opacity: 0.7; }
+
+.open-end path { stroke: var(--marker); stroke-width: 5; stroke-linecap: round; }
+.open-end rect { fill: var(--marker); }
+.open-end text { fill: #2b1d00; font-weight: 700; }
+
+.foot { fill: var(--path); stroke: var(--good); stroke-width: 1.5; stroke-dasharray: 5 4; }
+.foot.faulty { fill: var(--faulty-deck); fill-opacity: 0.6; stroke: var(--bad); }
+.swathe { fill: none; stroke: var(--path); stroke-linecap: square; stroke-linejoin: miter; vector-effect: none; }
+.way { fill: none; stroke: var(--good); stroke-width: 3; stroke-linecap: round; stroke-dasharray: 0 8; }

@@ -1,7 +1,9 @@
 // The yard and the ramp from above.
+import ../rules/arrival { foot_area }
 import ../rules/geometry { Area }
 import ../rules/ground { Ground }
-import ../rules/layout { Placed }
+import ../rules/layout { Layout, Placed }
+import ../rules/limits { Limits }
 import ../rules/parts { ramp_width }
 import ../rules/review { Review }
 import ../rules/survey { Survey }
@@ -11,7 +13,7 @@ import ./shapes
 
 const wall_thickness = 220
 
-pub view Plan(survey: Survey, reviewed: Review) {
+pub view Plan(survey: Survey, limits: Limits, reviewed: Review) {
   live ground = survey.ground
   live door = survey.door
 
@@ -37,11 +39,22 @@ pub view Plan(survey: Survey, reviewed: Review) {
     }
     <House survey={survey} bottom={@frame.near}/>
     <Pegs ground={@ground} text_size={@text_size}/>
-    for i, placed in reviewed.layout.placed key i { <Piece placed={placed} number={i + 1}/> }
+    if reviewed.has_landed { <Arrival reviewed={reviewed} limits={limits}/> }
+    for i, placed in reviewed.layout.placed key i {
+      <Piece
+        placed={placed}
+        number={i + 1}
+        turning_circle={limits.turning_circle}
+        class.faulty={reviewed.faults.any(fault => fault.blames(i))}
+      />
+    }
     <path
       class="sweep door"
       d={shapes.sweep(@door.pose(), @door.width, @door.hinge, @door.swing == :outward)}
     />
+    if not reviewed.has_landed {
+      <OpenEnd layout={reviewed.layout} text_size={@text_size}/>
+    }
   </svg>
 }
 
@@ -105,15 +118,58 @@ view House(survey: Survey, bottom: Int) {
   />
 }
 
-view Piece(placed: Placed, number: Int) {
+view Piece(placed: Placed, number: Int, turning_circle: Int, ...g) {
   live centre = placed.area().centre()
 
-  <g class="piece" class.landing={not placed.piece.is_section()}>
+  <g class="piece" class.landing={not placed.piece.is_section()} ...>
     <path class="deck" d={shapes.outline(placed.area())}/>
     if placed.piece.is_section() { <path class="treads" d={treads(placed)}/> }
+    if placed.piece.turn() != :straight {
+      pivot = placed.pivot().at
+      <circle class="turning" cx={pivot.x} cy={-pivot.y} r={turning_circle / 2}/>
+    }
     <text class="number" x={@centre.x} y={-@centre.y - 130}>"{number}"</text>
     <text class="slope" x={@centre.x} y={-@centre.y + 170}>{words.slope(placed.piece)}</text>
   </g>
+}
+
+// The edge that the next piece snaps on to, and how high it is.
+view OpenEnd(layout: Layout, text_size: Int) {
+  live reach = if layout.end.heading.dx == 0 { text_size * 3 / 2 } else { text_size * 3 }
+  live label = layout.end.offset(@reach)
+
+  <g class="open-end">
+    <path d={shapes.across(layout.end, ramp_width)}/>
+    <rect
+      x={@label.x - text_size * 5 / 2}
+      y={-@label.y - text_size}
+      width={text_size * 5}
+      height={text_size * 2}
+      rx={text_size}
+    />
+    <text x={@label.x} y={-@label.y}>
+      if layout.drop_remaining() < 0 {
+        "{words.level(layout.drop_remaining())} mm"
+      } else {
+        {words.mm(layout.drop_remaining())}
+      }
+    </text>
+  </g>
+}
+
+// The ground that has to be clear at the foot, and the way from there to the gate.
+view Arrival(reviewed: Review, limits: Limits) {
+  live is_faulty = reviewed.faults.any(fault => fault is :no_room_at_foot | :steep_at_foot)
+
+  if reviewed.way is some(way) {
+    <path class="swathe" d={shapes.line(way.points)} stroke-width={limits.path_width}/>
+  }
+  <path
+    class="foot"
+    class.faulty={@is_faulty}
+    d={shapes.outline(foot_area(reviewed.layout.end, limits))}
+  />
+  if reviewed.way is some(way) { <path class="way" d={shapes.line(way.points)}/> }
 }
 
 // Shallow arrowheads, which point down the slope.

@@ -5,3 +5,4 @@ b { font-variant-numeric: tabular-nums; }
 small { color: var(--muted-foreground); }
 input { min-width: 0; text-align: end; }
 select, .input { width: 100%; }
+.faulty :is(b, .name, small) { color: var(--bad); }

@@ -27,7 +27,7 @@ pub view PieceList() {
 view Row(index: Size, piece: Piece) {
   fn replace_with(changed: Piece) { desk.change(job => job.pieces[index] = changed) }
 
-  <li>
+  <li class.faulty={desk.reviewed.faults.any(fault => fault.blames(index))}>
     <b>"{index + 1}"</b>
     <span class="name">
       {words.piece_name(piece)}
@@ -41,7 +41,7 @@ view Row(index: Size, piece: Piece) {
           value={drop}
           on.change={replace_with(:section(section, value))}
         />
-        "mm"
+        <span>"mm"</span>
       </span>
       :landing(landing, turn) => <select
         aria-label="Way off piece {index + 1}"

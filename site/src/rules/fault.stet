@@ -33,3 +33,20 @@ pub type Fault =
 pub fn Fault.is_about_the_ending(self) -> Bool {
   self is :lip_at_foot(_) | :no_room_at_foot | :steep_at_foot | :no_way_to_gate
 }
+
+// Whether this is the fault of the piece at `index`.
+pub fn Fault.blames(self, index: Size) -> Bool {
+  match self {
+    :flight_too_long(flight, _) | :flight_drops_too_far(flight, _) =>
+      flight.from <= index < flight.to
+    :too_steep(piece, _) | :landing_too_short(piece, _) | :door_swings_over(piece, _, _) =>
+      piece == index
+    :no_room_to_turn(piece, _) | :leg_too_tall(piece, _) | :outside_yard(piece) => piece == index
+    :hits_obstacle(piece, _)
+      | :crosses(piece, _)
+      | :blocks_gate(piece)
+      | :in_the_ground(piece, _) => piece == index
+    :no_top_landing => index == 0
+    else => false
+  }
+}

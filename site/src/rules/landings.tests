@@ -40,3 +40,8 @@ test "landings round a corner don't add up" {
   pieces: List<Piece> = [:landing(:large, :left), :landing(:turning, :straight), section]
   expect landing_faults(pieces, inward, limits) == [:landing_too_short(1, 1500)]
 }
+
+test "one fault on a landing doesn't hide another" {
+  expect faults_of(outward, [:landing(:rest, :left)])
+    == [:no_room_to_turn(0, 1200), :door_swings_over(0, 300, 1500)]
+}
