@@ -23,6 +23,7 @@
   --deck: light-dark(#fbfcfd, #58636e);
   --landing: light-dark(#d9e2ea, #424d58);
   --faulty-deck: light-dark(#fbd9d4, #6e342f);
+  --ghost: light-dark(#bfdcf8, #2a5683);
   --marker: #ffb71b;
   --path: light-dark(rgb(255 253 240 / 0.55), rgb(255 253 240 / 0.14));
   --steel: light-dark(#44566a, #b7c4d1);

@@ -5,9 +5,11 @@ import widgets/tooltips
 import ./desk
 import ./drawing/plan { Plan }
 import ./panels/checklist { Checklist }
+import ./panels/finish_list { FinishList }
 import ./panels/gauge { Gauge }
 import ./panels/piece_list { PieceList }
 import ./panels/tray { Tray }
+import ./scene
 
 view Page() {
   <div class="app">
@@ -43,13 +45,14 @@ view Page() {
         <section class="stage" aria-label="Drawings">
           <div class="picture">
             <Zoomable label="The plan" fills={true}>
-              <Plan survey={desk.survey} limits={desk.limits} reviewed={desk.reviewed}/>
+              <Plan scene={scene.shown}/>
             </Zoomable>
           </div>
         </section>
         <section class="verdict" aria-label="Checks and finishes">
           <Gauge/>
           <Checklist/>
+          <FinishList/>
         </section>
       </div>
     </main>

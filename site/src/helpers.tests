@@ -1,6 +1,6 @@
 // Steps and questions that the page tests share. The first job is 14 Larch Road, whose threshold is
 // at level +427, since the ground at its door is at +7.
-import test_tabs { BrowserTab, css }
+import test_tabs { BrowserTab, css, wait }
 
 // Types in a field and leaves it.
 pub fn enter(tab: BrowserTab, label: Str, text: Str) {
@@ -17,4 +17,15 @@ pub fn problems(tab: BrowserTab) -> List<Text> { tab.texts(css(".problems li")) 
 // The names of the checks whose outcome is "passes", "broken" or "waiting".
 pub fn checks_that(tab: BrowserTab, outcome: Str) -> List<Text> {
   tab.texts(css(".checks .is-{outcome} span:not(.sr-only)"))
+}
+
+// What each finish on offer says, once the search has caught up.
+pub fn offered(tab: BrowserTab) -> List<Text> {
+  wait(1s)
+  tab.texts(css(".offer strong"))
+}
+
+pub fn accept_first_offer(tab: BrowserTab) {
+  wait(1s)
+  tab.click(css(".offer:first-of-type"))
 }

@@ -19,7 +19,8 @@ text { text-anchor: middle; dominant-baseline: central; fill: var(--ink); }
 .piece.landing .deck { fill: var(--landing); }
 .treads { fill: none; stroke: var(--steel); stroke-opacity: 0.2; }
 .piece .number { font-size: 280px; font-weight: 700; }
-.piece .slope { font-size: 200px; }
+.piece .slope { font-size: 175px; }
+.piece.ghost .deck { fill: var(--ghost); fill-opacity: 0.85; stroke: var(--front-door); stroke-dasharray: 5 3; }
 .piece.faulty .deck { fill: var(--faulty-deck); stroke: var(--bad); stroke-width: 2.5; }
 .turning { fill: none; stroke: var(--steel); stroke-dasharray: 3 4; stroke-opacity: 0.7; }
 

@@ -7,19 +7,22 @@ import ../rules/limits { Limits }
 import ../rules/parts { ramp_width }
 import ../rules/review { Review }
 import ../rules/survey { Survey }
+import ../scene { Scene }
 import ../words
 import ./contours
 import ./shapes
 
 const wall_thickness = 220
 
-pub view Plan(survey: Survey, limits: Limits, reviewed: Review) {
-  live ground = survey.ground
-  live door = survey.door
+pub view Plan(scene: Scene) {
+  live survey = scene.survey
+  live reviewed = scene.reviewed
+  live ground = @survey.ground
+  live door = @survey.door
 
   // Labels outside the ramp grow with the yard, so that they stay the same size on the screen.
   live text_size = max(@ground.width, @ground.depth + 2000) / 44
-  live frame = frame_for(survey, reviewed, @text_size)
+  live frame = frame_for(@survey, @reviewed.layout.placed[..scene.solid], @text_size)
 
   <svg
     class="plan"
@@ -29,37 +32,38 @@ pub view Plan(survey: Survey, limits: Limits, reviewed: Review) {
     font-size={@text_size}
   >
     <Lawn ground={@ground}/>
-    <Boundary survey={survey}/>
-    for i, obstacle in survey.obstacles key i {
+    <Boundary survey={@survey}/>
+    for i, obstacle in @survey.obstacles key i {
       centre = obstacle.area().centre()
       <g class="obstacle">
         <path d={shapes.outline(obstacle.area())}/>
         <text x={centre.x} y={-centre.y}>{obstacle.name}</text>
       </g>
     }
-    <House survey={survey} bottom={@frame.near}/>
+    <House survey={@survey} bottom={@frame.near}/>
     <Pegs ground={@ground} text_size={@text_size}/>
-    if reviewed.has_landed { <Arrival reviewed={reviewed} limits={limits}/> }
-    for i, placed in reviewed.layout.placed key i {
+    if @reviewed.has_landed { <Arrival reviewed={@reviewed} limits={scene.limits}/> }
+    for i, placed in @reviewed.layout.placed key i {
       <Piece
         placed={placed}
         number={i + 1}
-        turning_circle={limits.turning_circle}
-        class.faulty={reviewed.faults.any(fault => fault.blames(i))}
+        turning_circle={scene.limits.turning_circle}
+        class.ghost={i >= scene.solid}
+        class.faulty={@reviewed.faults.any(fault => fault.blames(i))}
       />
     }
     <path
       class="sweep door"
       d={shapes.sweep(@door.pose(), @door.width, @door.hinge, @door.swing == :outward)}
     />
-    if not reviewed.has_landed {
-      <OpenEnd layout={reviewed.layout} text_size={@text_size}/>
+    if not @reviewed.has_landed {
+      <OpenEnd layout={@reviewed.layout} text_size={@text_size}/>
     }
   </svg>
 }
 
 // What has to be in view: the yard and its labels, the door, the gate, and any piece that strays.
-fn frame_for(survey: Survey, reviewed: Review, text_size: Int) -> Area {
+fn frame_for(survey: Survey, ramp: [Placed], text_size: Int) -> Area {
   yard = survey.ground.area()
   var frame = Area {
     ..yard.grown(text_size * 7 / 2),
@@ -71,7 +75,7 @@ fn frame_for(survey: Survey, reviewed: Review, text_size: Int) -> Area {
     frame = frame.around(survey.gate_pose().area_ahead(-survey.gate.width - text_size, 0))
   }
 
-  for placed in reviewed.layout.placed { frame = frame.around(placed.area().grown(text_size)) }
+  for placed in ramp { frame = frame.around(placed.area().grown(text_size)) }
   frame
 }
 

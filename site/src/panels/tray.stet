@@ -5,9 +5,8 @@ import ../rules/geometry { Turn }
 import ../rules/grading { next_section }
 import ../rules/parts { Landing, Piece, Section }
 import ../rules/stock { Part, needed }
+import ../scene
 import ../words
-
-fn snap_on(piece: Piece) { desk.change(job => job.pieces.push(piece)) }
 
 pub view Tray() {
   <h2>"Snap on a section"</h2>
@@ -45,9 +44,10 @@ pub view Tray() {
 }
 
 view SectionButton(section: Section) {
-  live piece = next_section(desk.job, section, desk.ratio)
-
-  <button aria-label="Add {section.length} section" on.click={snap_on(@piece)}>
+  <SnapButton
+    aria-label="Add {section.length} section"
+    piece={next_section(desk.job, section, desk.ratio)}
+  >
     <span
       class="wedge"
       style.width="{section.length / 24}%"
@@ -55,23 +55,32 @@ view SectionButton(section: Section) {
     ></span>
     "{section.length}"
     <small><Spare part={:section(section)}/></small>
-  </button>
+  </SnapButton>
 }
 
 view LandingButton(landing: Landing, turn: Turn) {
-  live piece = Piece.landing(landing, turn)
-
-  <button
+  <SnapButton
     class="icon"
     aria-label="{landing.label}, {words.turn_name(turn)}"
     data-tip={words.turn_name(turn)}
-    on.click={snap_on(@piece)}
+    piece={:landing(landing, turn)}
   >
     match turn {
       :left => <Icon name={icons.corner_up_left}/>
       :straight => <Icon name={icons.arrow_up}/>
       :right => <Icon name={icons.corner_up_right}/>
     }
+  </SnapButton>
+}
+
+view SnapButton(piece: Piece, children: view(), ...button) {
+  <button
+    on.click={desk.change(job => job.pieces.push(piece))}
+    on.pointerenter={scene.try_out(desk.pieces + [piece], desk.pieces.size)}
+    on.pointerleave={scene.end_preview()}
+    ...
+  >
+    children()
   </button>
 }
 

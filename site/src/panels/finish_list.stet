@@ -1,0 +1,89 @@
+// The ways to finish the ramp, or the news that it's finished.
+import ../desk
+import ../drawing/thumbnail { Thumbnail }
+import ../offers
+import ../rules/finishes { Finish }
+import ../rules/parts { Piece, total_length }
+import ../rules/shortlist { merits }
+import ../scene
+import ../words
+
+pub view FinishList() {
+  <div id="finishes" tabindex="-1">
+    if desk.reviewed.is_finished() { <Finished/> } else { <Offers/> }
+  </div>
+}
+
+view Finished() {
+  <div class="done">
+    <h2>"It reaches the ground gently enough"</h2>
+    <p>
+      "{words.metres(total_length(desk.pieces))} of ramp, {steepness(desk.pieces)}."
+      if desk.reviewed.way is some(way) {
+        " Then it's about {words.metres(way.length())} to the gate."
+      }
+    </p>
+  </div>
+}
+
+view Offers() {
+  <h2>"Ways to finish"</h2>
+  match offers.current {
+    none => <div class="skeleton" role="status" aria-label="Looking for ways to finish"></div>
+    some([]) => <p class="no-finish">
+      "No finish was found at 1:{desk.ratio}, even from the door. Put right anything that's wrong with the site, or see whether more stock or more room would help."
+    </p>
+    some(finishes) => for i, finish in finishes key i {
+      <Offer finish={finish} rivals={finishes}/>
+    }
+  }
+}
+
+view Offer(finish: Finish, rivals: [Finish]) {
+  live only_regrades = finish.only_regrades(desk.pieces)
+  live added = finish.pieces[finish.kept..]
+  live removed = desk.pieces.size - finish.kept
+
+  fn accept() {
+    offers.accept(finish)
+    Window.focus("finishes")
+  }
+
+  <button
+    class="plain offer"
+    on.click={accept()}
+    on.pointerenter={scene.try_out(finish.pieces, finish.kept)}
+    on.pointerleave={scene.end_preview()}
+    on.focus={scene.try_out(finish.pieces, finish.kept)}
+    on.blur={scene.end_preview()}
+  >
+    <Thumbnail survey={desk.survey} finish={finish}/>
+    <span class="about">
+      if @only_regrades {
+        <strong>"Just reset the legs"</strong>
+      } else {
+        <strong>
+          "Add {@added.size.with_noun("piece", "pieces")}, {words.metres(total_length(@added))}"
+        </strong>
+        if @removed > 0 {
+          <span class="warning">"Takes off {last_pieces(@removed, finish.kept)} first"</span>
+        }
+      }
+      <small>{steepness(finish.pieces)}</small>
+      <small>"Then {words.metres(finish.way.length())} to the gate"</small>
+      <span class="merits">
+        for merit in merits(finish, rivals) { <span class="badge primary">{merit.label}</span> }
+      </span>
+    </span>
+  </button>
+}
+
+fn last_pieces(count: Int, kept: Int) -> Text {
+  if count == 1 { "piece {kept + 1}" } else { "pieces {kept + 1} to {kept + count}" }
+}
+
+fn steepness(pieces: [Piece]) -> Text {
+  steepest =
+    pieces.filter(piece => piece.drop() > 0).min_by(piece => piece.length() * 10 / piece.drop())
+  if steepest is some(piece) { "{words.slope(piece)} at steepest" } else { "all level" }
+}

@@ -1,0 +1,80 @@
+import test_tabs { css, open_tab }
+import ../helpers { accept_first_offer, checks_that, enter, headline, offered, piece_names }
+
+with test_tabs
+
+test "a finish does what its card says" {
+  tab = open_tab("/")
+  expect offered(tab) == ["Add 4 pieces, 5.7 m", "Add 4 pieces, 6.6 m", "Add 6 pieces, 8.1 m"]
+  expect tab.texts(css(".offer:first-of-type small"))
+    == ["1:12 at steepest", "Then 7.2 m to the gate"]
+  expect tab.texts(css(".offer .merits")) == ["Shortest Fewest turns", "", "Nearest the gate"]
+  expect tab.count(css(".offer:first-of-type .added")) == 4
+
+  // It ends at (7500, 5100), where the ground is at −102, so 329 remains after the first 200.
+  accept_first_offer(tab)
+  expect [2, 3, 5, 6].map(number => tab.value("Drop of piece {number}"))
+    == ["200", "47", "188", "94"]
+  expect headline(tab) == "0 mm left to drop" and checks_that(tab, "passes").size == 8
+  expect tab.texts(css(".done p"))
+    == ["9.6 m of ramp, 1:12 at steepest. Then it's about 7.2 m to the gate."]
+  expect offered(tab) == []
+
+  tab.click("Undo")
+  expect piece_names(tab).size == 2 and offered(tab).size == 3
+}
+
+test "pointing at a finish or a part shows it on the plan, and changes nothing" {
+  tab = open_tab("/")
+  expect offered(tab).size == 3
+  tab.hover(css(".offer:first-of-type"))
+  expect tab.texts(css(".plan .ghost .number")) == ["3", "4", "5", "6"]
+  tab.hover("Add 600 section")
+  expect tab.texts(css(".plan .ghost .number")) == ["3"]
+  expect headline(tab) == "247 mm left to drop"
+  tab.hover(css("h1"))
+  expect tab.count(css(".plan .ghost")) == 0 and tab.is_disabled("Undo")
+}
+
+test "a preview ends when its finish is taken, or goes away" {
+  tab = open_tab("/")
+  accept_first_offer(tab)
+  expect tab.count(css(".plan .ghost")) == 0
+  tab.click("Undo")
+  expect tab.count(css(".plan .ghost")) == 0
+}
+
+test "finishes for an earlier ramp or slope are withdrawn at once" {
+  tab = open_tab("/")
+  expect offered(tab).size == 3
+  tab.click("Add 600 section")
+  expect tab.count(css(".offer")) == 0 and not offered(tab).is_empty()
+  tab.click("1:15")
+  expect tab.count(css(".offer")) == 0
+}
+
+test "finishes follow the chosen slope" {
+  tab = open_tab("/")
+  tab.click("Clear")
+  tab.click("1:15")
+  accept_first_offer(tab)
+  slopes = tab.texts(css(".pieces small")).map(text => text.trim()[2..].to_float() else 0.0)
+  expect not slopes.is_empty() and slopes.all(ratio => ratio >= 15.0)
+}
+
+test "a finish says so if it takes a piece off" {
+  tab = open_tab("/")
+  tab.click("Rest landing, turn left")
+  expect not offered(tab).is_empty()
+  expect tab.texts(css(".offer:first-of-type .warning")) == ["Takes off piece 3 first"]
+}
+
+test "a ramp that's only a little out has its legs reset" {
+  tab = open_tab("/")
+  accept_first_offer(tab)
+  parts = piece_names(tab).size
+  enter(tab, "Drop of piece 6", "50")
+  expect headline(tab) == "44 mm left to drop" and offered(tab) == ["Just reset the legs"]
+  accept_first_offer(tab)
+  expect headline(tab) == "0 mm left to drop" and piece_names(tab).size == parts
+}

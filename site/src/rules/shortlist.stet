@@ -1,0 +1,48 @@
+// Picks a few finishes that differ in ways that matter.
+import ./finishes { Finish }
+
+const most_offers = 3
+
+pub table Merit | label: Str {
+  shortest      | "Shortest"
+  fewest_turns  | "Fewest turns"
+  nearest_gate  | "Nearest the gate"
+}
+
+// Less is better.
+table cost(merit: Merit, finish: Finish) -> Int {
+  :shortest     | _ => finish.length()
+  :fewest_turns | _ => finish.turns()
+  :nearest_gate | _ => finish.way.length()
+}
+
+// The best finish for each merit, topped up with the next shortest. The shortest comes first.
+pub fn shortlist(finishes: [Finish]) -> List<Finish> {
+  claim every finish in result { finishes.has(finish) }
+
+  ranked = finishes.sorted_by(finish => (finish.length(), finish.pieces.size, finish.way.length()))
+  var chosen = Set<Size>()
+  for merit in Merit.all {
+    least = ranked.map(finish => cost(merit, finish)).min() else break
+    if ranked.find_where(finish => cost(merit, finish) == least) is some(best) { chosen.add(best) }
+  }
+
+  for index in 0..ranked.size {
+    if chosen.size < most_offers { chosen.add(index) }
+  }
+
+  var picked = List<Finish>()
+  for index, finish in ranked {
+    if chosen.has(index) { picked.push(finish) }
+  }
+
+  picked
+}
+
+// The ways in which no rival is better than this finish, and some rival is worse.
+pub fn merits(finish: Finish, rivals: [Finish]) -> List<Merit> {
+  Merit.all.filter(merit => {
+    rivals.all(rival => cost(merit, rival) >= cost(merit, finish))
+      and rivals.any(rival => cost(merit, rival) > cost(merit, finish))
+  })
+}

@@ -1,0 +1,27 @@
+import ./geometry { Point }
+import ./parts { Piece }
+import ./way { Way }
+
+fn finish(sections: Size, turns: Size, to_gate: Int) -> Finish {
+  Finish {
+    pieces: List.filled(turns, Piece.landing(:turning, :left))
+      + List.filled(sections, Piece.section(:s2400, 0)),
+    kept: 0,
+    way: Way { points: [Point { x: 0, y: 0 }, Point { x: 0, y: to_gate }] },
+  }
+}
+
+test "the best for each merit beats one that's merely short" {
+  (short, second, plain, near) =
+    (finish(1, 2, 900), finish(1, 3, 900), finish(4, 1, 900), finish(3, 2, 100))
+  picked = shortlist([plain, second, near, short])
+  expect picked == [short, near, plain]
+  expect picked.map(one => merits(one, picked)) == [[:shortest], [:nearest_gate], [:fewest_turns]]
+}
+
+test "if one finish is best at everything, the next shortest make up the number" {
+  all = [finish(4, 1, 900), finish(3, 1, 900), finish(2, 1, 900), finish(1, 1, 100)]
+  expect shortlist(all) == [all[3], all[2], all[1]]
+  expect merits(all[3], all) == [:shortest, :nearest_gate]
+  expect shortlist([]) == []
+}
