@@ -45,7 +45,17 @@
 .bench { display: grid; grid-template-columns: 20rem minmax(0, 1fr) 20rem; border-bottom: 1px solid var(--border); height: calc(100dvh - 3.4rem); min-height: 36rem; }
 .stage { display: flex; flex-direction: column; min-width: 0; min-height: 0; background: var(--paper); }
 .picture { position: relative; flex: 1; min-height: 0; }
-.controls, .verdict { padding: 0.75rem 1rem 1rem; overflow-y: auto; }
-.controls { border-inline-end: 1px solid var(--border); }
-.verdict { border-inline-start: 1px solid var(--border); }
+.controls { display: flex; flex-direction: column; min-height: 0; border-inline-end: 1px solid var(--border); }
+.controls [role="tablist"] { flex: none; padding: 0.25rem 1rem 0; }
+.step { position: relative; margin: 0; padding: 0 1rem 1rem; overflow-y: auto; }
+.verdict { padding: 0.75rem 1rem 1rem; overflow-y: auto; border-inline-start: 1px solid var(--border); }
 .bench h2 { margin: 1rem 0 0.5rem; font-size: 0.95rem; }
+
+/* The forms. */
+.pairs { display: grid; grid-template-columns: repeat(2, minmax(0, 1fr)); align-items: end; gap: 0.5rem; }
+.step label { gap: 0.125rem; font-size: 0.85rem; font-weight: 400; }
+.step :is(.input, select) { width: 100%; }
+.step .input input { min-width: 0; text-align: end; }
+.hint { margin: 0.75rem 0 0.5rem; font-size: 0.85rem; color: var(--muted-foreground); }
+h2 + .hint { margin-top: -0.25rem; }
+.add { width: 100%; }

@@ -1,14 +1,14 @@
 // A planner for wheelchair ramps that are built from stock parts.
 import icons { Icon }
 import extra/zoomable { Zoomable }
+import widgets/toasts
 import widgets/tooltips
 import ./desk
 import ./drawing/plan { Plan }
 import ./panels/checklist { Checklist }
+import ./panels/controls { Controls }
 import ./panels/finish_list { FinishList }
 import ./panels/gauge { Gauge }
-import ./panels/piece_list { PieceList }
-import ./panels/tray { Tray }
 import ./scene
 
 view Page() {
@@ -39,8 +39,7 @@ view Page() {
     <main>
       <div class="bench">
         <section class="controls" aria-label="Parts and measurements">
-          <Tray/>
-          <PieceList/>
+          <Controls/>
         </section>
         <section class="stage" aria-label="Drawings">
           <div class="picture">
@@ -56,6 +55,7 @@ view Page() {
         </section>
       </div>
     </main>
+    <toasts.ToastList/>
     <tooltips.Tooltips/>
   </div>
 }

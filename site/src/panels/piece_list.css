@@ -3,6 +3,4 @@ header { display: flex; align-items: baseline; justify-content: space-between; }
 li { display: grid; grid-template-columns: 1.25rem 1fr 5.75rem auto; align-items: center; gap: 0.25rem; margin: 0; }
 b { font-variant-numeric: tabular-nums; }
 small { color: var(--muted-foreground); }
-input { min-width: 0; text-align: end; }
-select, .input { width: 100%; }
 .faulty :is(b, .name, small) { color: var(--bad); }

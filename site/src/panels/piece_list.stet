@@ -4,6 +4,7 @@ import ../desk
 import ../rules/geometry { Turn }
 import ../rules/parts { Piece }
 import ../words
+import ./measure { Number }
 
 pub view PieceList() {
   <header>
@@ -34,15 +35,12 @@ view Row(index: Size, piece: Piece) {
       if piece.is_section() { <small>" {words.slope(piece)}"</small> }
     </span>
     match piece {
-      :section(section, drop) => <span class="input">
-        <input
-          inputmode="numeric"
-          aria-label="Drop of piece {index + 1}"
-          value={drop}
-          on.change={replace_with(:section(section, value))}
-        />
-        <span>"mm"</span>
-      </span>
+      :section(section, drop) => <Number
+        label="Drop of piece {index + 1}"
+        unit="mm"
+        amount={drop}
+        on.enter={replace_with(:section(section, value))}
+      />
       :landing(landing, turn) => <select
         aria-label="Way off piece {index + 1}"
         value={turn}

@@ -1,0 +1,36 @@
+// The panel beside the drawings, which has a tab for building and one for each thing that's
+// entered.
+import widgets/tabs
+import ./piece_list { PieceList }
+import ./survey_form { SurveyForm }
+import ./tray { Tray }
+
+pub table Step | label: Str {
+  survey       | "Survey"
+  build        | "Build"
+}
+
+var step = Step.build
+
+pub fn show(chosen: Step) { @step = chosen }
+
+pub view Controls() {
+  <tabs.Tabs
+    id="steps"
+    aria-label="Steps"
+    items={Step.all}
+    selected={@step}
+    on.select={show(value)}
+  >
+    view label(tab) { {tab.label} }
+  </tabs.Tabs>
+  <tabs.Panel id="steps" key={@step} class="step">
+    match @step {
+      :survey => <SurveyForm/>
+      :build => {
+        <Tray/>
+        <PieceList/>
+      }
+    }
+  </tabs.Panel>
+}
