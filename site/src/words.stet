@@ -1,6 +1,6 @@
 // How measurements and parts are written.
 import ./rules/geometry { Turn }
-import ./rules/parts { Piece }
+import ./rules/parts { Piece, ramp_width }
 import ./rules/stock { Part, part_for }
 
 pub fn mm(millimetres: Int) -> Text { "{millimetres} mm" }
@@ -23,6 +23,14 @@ pub fn part_name(part: Part) -> Text {
     :section(section) => "{section.length} section"
     :landing(landing) => landing.label
     :leg(size) => size.label
+  }
+}
+
+pub fn part_size(part: Part) -> Text {
+  match part {
+    :section(section) => "{ramp_width} × {section.length} mm"
+    :landing(landing) => "{landing.width} × {landing.length} mm"
+    :leg(size) => "{size.shortest} to {size.tallest} mm"
   }
 }
 

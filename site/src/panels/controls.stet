@@ -1,12 +1,17 @@
 // The panel beside the drawings, which has a tab for building and one for each thing that's
 // entered.
 import widgets/tabs
+import ../desk
+import ./depot_form { DepotForm }
+import ./limits_form { LimitsForm }
 import ./piece_list { PieceList }
 import ./survey_form { SurveyForm }
 import ./tray { Tray }
 
 pub table Step | label: Str {
   survey       | "Survey"
+  limits       | "Limits"
+  depot        | "Depot"
   build        | "Build"
 }
 
@@ -27,6 +32,8 @@ pub view Controls() {
   <tabs.Panel id="steps" key={@step} class="step">
     match @step {
       :survey => <SurveyForm/>
+      :limits => <LimitsForm limits={desk.limits}/>
+      :depot => <DepotForm/>
       :build => {
         <Tray/>
         <PieceList/>
