@@ -5,6 +5,7 @@ import widgets/toasts
 import widgets/tooltips
 import ./desk
 import ./drawing/plan { Plan }
+import ./drawing/profile { Profile }
 import ./panels/checklist { Checklist }
 import ./panels/controls { Controls }
 import ./panels/finish_list { FinishList }
@@ -47,6 +48,7 @@ view Page() {
               <Plan scene={scene.shown}/>
             </Zoomable>
           </div>
+          <Profile scene={scene.shown}/>
         </section>
         <section class="verdict" aria-label="Checks and finishes">
           <Gauge/>

@@ -3,7 +3,9 @@ import ./rules/geometry { Turn }
 import ./rules/parts { Piece, ramp_width }
 import ./rules/stock { Part, part_for }
 
-pub fn mm(millimetres: Int) -> Text { "{millimetres} mm" }
+pub fn mm(millimetres: Int) -> Text {
+  if millimetres < 0 { "−{-millimetres} mm" } else { "{millimetres} mm" }
+}
 
 // To the nearest tenth of a metre.
 pub fn metres(millimetres: Int) -> Text { "{tenths((millimetres + 50) / 100)} m" }

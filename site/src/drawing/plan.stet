@@ -151,13 +151,7 @@ view OpenEnd(layout: Layout, text_size: Int) {
       height={text_size * 2}
       rx={text_size}
     />
-    <text x={@label.x} y={-@label.y}>
-      if layout.drop_remaining() < 0 {
-        "{words.level(layout.drop_remaining())} mm"
-      } else {
-        {words.mm(layout.drop_remaining())}
-      }
-    </text>
+    <text x={@label.x} y={-@label.y}>{words.mm(layout.drop_remaining())}</text>
   </g>
 }
 

@@ -1,0 +1,24 @@
+import test_tabs { css, open_tab }
+import ../helpers { accept_first_offer }
+
+with test_tabs
+
+test "the side view carries the deck down from the threshold, and marks the drop that remains" {
+  tab = open_tab("/")
+
+  // 9 m takes 526 units, and the 447 mm from the threshold to the lowest ground takes 82.
+  expect tab.attribute(css(".span.level .deck"), "d") == "M44 26L131.6 26"
+  expect tab.attribute(css(".span:not(.level) .deck"), "d") == "M131.6 26L271.9 62.6"
+  expect tab.attribute(css(".remaining path"), "d") == "M271.9 62.6V108"
+  expect tab.texts(css(".remaining")) == ["247 mm"]
+
+  accept_first_offer(tab)
+  expect tab.count(css(".span")) == 6 and tab.count(css(".remaining")) == 0
+}
+
+test "with no ramp, the side view shows the whole doorstep" {
+  tab = open_tab("/")
+  tab.click("Clear")
+  expect tab.attribute(css(".remaining path"), "d") == "M44 26V108"
+  expect tab.texts(css(".remaining")) == ["420 mm"]
+}
