@@ -42,7 +42,7 @@
 
 .tools { display: flex; gap: 0.25rem; margin-inline-start: auto; }
 
-.bench { display: grid; grid-template-columns: 20rem minmax(0, 1fr) 20rem; border-bottom: 1px solid var(--border); height: calc(100dvh - 3.4rem); min-height: 36rem; }
+.bench { display: grid; grid-template-columns: 20rem minmax(0, 1fr) 20rem; border-bottom: 1px solid var(--border); height: calc(100dvh - 7.25rem); min-height: 36rem; }
 .stage { display: flex; flex-direction: column; min-width: 0; min-height: 0; background: var(--paper); }
 .picture { position: relative; flex: 1; min-height: 0; }
 .controls { display: flex; flex-direction: column; min-height: 0; border-inline-end: 1px solid var(--border); }
@@ -59,3 +59,11 @@
 .hint { margin: 0.75rem 0 0.5rem; font-size: 0.85rem; color: var(--muted-foreground); }
 h2 + .hint { margin-top: -0.25rem; }
 .add { width: 100%; }
+
+/* A printout is the drawings and the job sheet. */
+@media print {
+  .tools, .controls, .verdict, .picture button { display: none; }
+  .top { padding-inline: 0; }
+  .bench { display: block; height: auto; min-height: 0; }
+  .picture { flex: none; height: 11cm; }
+}

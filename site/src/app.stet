@@ -10,6 +10,7 @@ import ./panels/checklist { Checklist }
 import ./panels/controls { Controls }
 import ./panels/finish_list { FinishList }
 import ./panels/gauge { Gauge }
+import ./panels/job_sheet { JobSheet }
 import ./scene
 
 view Page() {
@@ -56,6 +57,7 @@ view Page() {
           <FinishList/>
         </section>
       </div>
+      <JobSheet/>
     </main>
     <toasts.ToastList/>
     <tooltips.Tooltips/>

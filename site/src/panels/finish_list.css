@@ -11,3 +11,4 @@
 .done { margin-top: 1rem; padding: 0.875rem; border-radius: var(--radius); background: color-mix(in srgb, var(--good) 12%, transparent); }
 .done h2 { margin: 0; color: var(--good); }
 .done p { margin: 0.375rem 0 0; }
+.done button { width: 100%; margin-top: 0.75rem; }

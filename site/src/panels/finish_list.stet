@@ -23,6 +23,9 @@ view Finished() {
         " Then it's about {words.metres(way.length())} to the gate."
       }
     </p>
+    <button class="primary" on.click={Window.scroll_to("sheet")}>
+      "See the parts and leg heights"
+    </button>
   </div>
 }
 

@@ -1,0 +1,19 @@
+.sheet { max-width: 90rem; margin-inline: auto; padding: 1.25rem 1rem 3rem; }
+header { display: flex; align-items: center; justify-content: space-between; gap: 1rem; }
+h2 { margin: 0; font-size: 1.4rem; overflow-wrap: anywhere; }
+h3 { margin: 1rem 0 0.5rem; font-size: 1rem; }
+.standing { margin: 0.25rem 0 0; color: var(--bad); }
+.standing.ready { color: var(--good); }
+
+.tables { display: flex; flex-wrap: wrap; gap: 0 2rem; }
+.parts { flex: 1 1 24rem; min-width: 0; }
+.legs { flex: 2 1 48rem; min-width: 0; }
+.legs p { margin: 0.5rem 0 0; }
+small { color: var(--muted-foreground); }
+
+@media print {
+  .sheet { padding: 0.5rem 0 0; }
+  button { display: none; }
+  .tables { display: block; }
+  .parts { break-inside: avoid; }
+}

@@ -1,0 +1,118 @@
+// What the depot and the fitters need: the parts to load, and the height to set each leg to.
+import icons { Icon }
+import extra/data_table { column }
+import ../checks
+import ../desk
+import ../sheet_rows
+import ../words
+
+const part_columns = [
+  column("part", "Part", sortable: false),
+  column("size", "Size", sortable: false),
+  column("needed", "Needed", sortable: false, numeric: true),
+  column("stocked", "In depot", sortable: false, numeric: true),
+]
+
+const piece_columns = [
+  column("piece", "Piece", sortable: false),
+  column("setting", "Set to", sortable: false),
+  column("drop", "Drop", sortable: false, numeric: true),
+  column("deck", "Ends at", sortable: false, numeric: true),
+  column("start_left", "Start left", sortable: false, numeric: true),
+  column("start_right", "Start right", sortable: false, numeric: true),
+  column("end_left", "End left", sortable: false, numeric: true),
+  column("end_right", "End right", sortable: false, numeric: true),
+]
+
+// A sheet is printed whole, so its tables have no second page.
+const one_page = data_table.Query { page_size: 1000 }
+
+pub view JobSheet() {
+  <section class="sheet" id="sheet" aria-label="Job sheet">
+    <header>
+      <h2>
+        "Job sheet" if not desk.job.address.is_blank() { " for {desk.job.address}" }
+      </h2>
+      <button on.click={Window.print()}><Icon name={icons.printer}/>"Print"</button>
+    </header>
+    <Standing/>
+    <div class="tables">
+      <Parts/>
+      <Legs/>
+    </div>
+  </section>
+}
+
+// A sheet can be printed at any time, so it has to say whether it's fit to build from.
+view Standing() {
+  if desk.reviewed.is_finished() {
+    <p class="standing ready">
+      "This ramp meets every limit that was entered, and its parts are in stock."
+    </p>
+  } else {
+    <p class="standing">
+      "Not ready to build."
+      if not desk.reviewed.has_landed { " The ramp doesn't end at the ground." }
+      for i, fault in desk.reviewed.faults key i { " {checks.explain(fault, desk.job)}" }
+    </p>
+  }
+}
+
+view Parts() {
+  live rows = sheet_rows.part_rows(desk.job, desk.reviewed)
+  live table = data_table.table(@rows, row => row.part, part_columns, one_page)
+
+  <div class="parts">
+    <h3>"Parts to load"</h3>
+    <data_table.Table
+      table={@table}
+      label="Parts to load"
+      empty="There are no parts yet."
+      cards={false}
+    >
+      view cell(row, field) {
+        if field == "stocked" and row.short > 0 {
+          <strong class="danger">"{row.stocked}, so {row.short} short"</strong>
+        } else {
+          {@table.cell_text(row, field)}
+        }
+      }
+    </data_table.Table>
+  </div>
+}
+
+view Legs() {
+  live layout = desk.reviewed.layout
+  live rows = sheet_rows.piece_rows(desk.reviewed)
+  live table = data_table.table(@rows, row => "{row.number}", piece_columns, one_page)
+
+  <div class="legs">
+    <h3>"Drops and leg heights"</h3>
+    <data_table.Table
+      table={@table}
+      label="Drops and leg heights"
+      empty="There are no pieces yet."
+      cards={false}
+    >
+      view cell(row, field) {
+        text = @table.cell_text(row, field)
+        if field == "piece" {
+          <b>"{row.number} "</b>
+          {text}
+        } else if (field.starts_with("start_") or field.starts_with("end_"))
+            and text.cut(' ') is (height, some(size)) {
+          <b>{height}</b>
+          <small>" {size}"</small>
+        } else {
+          {text}
+        }
+      }
+    </data_table.Table>
+    <p class="total">
+      "The sections drop {words.mm(@layout.height_lost())} in all, from {words.level(@layout.threshold)} at the threshold to {words.level(@layout.deck)}. The ground there is at {words.level(@layout.ground)}."
+    </p>
+    <p class="muted">
+      "Heights are in mm, from the ground to the top of the deck. Left and right are as you go down. A section hooks on to the piece above, so it only has legs at its end."
+    </p>
+  </div>
+}

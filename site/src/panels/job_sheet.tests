@@ -1,0 +1,67 @@
+import test_tabs { BrowserTab, css, open_tab }
+import ../helpers { accept_first_offer, enter }
+
+with test_tabs
+
+fn rows(tab: BrowserTab, table: Str) -> List<Text> {
+  tab.texts(css(".{table} tbody tr:has(td + td)"))
+}
+
+test "the sheet lists each piece's drop and legs, and the drops add up to the height lost" {
+  tab = open_tab("/")
+  accept_first_offer(tab)
+
+  // Each height is the deck's level less the ground's at that corner. The first is 427 − 10.
+  expect rows(tab, "legs") == [
+    "1 Turning landing turn right 0 +427 417 medium 424 medium 441 medium 449 medium",
+    "2 2400 section 1:12 200 +227 258 short 237 short",
+    "3 600 section 1:12.7 47 +180 214 short 193 short",
+    "4 Turning landing turn left 0 +180 216 short 190 short 223 short 197 short",
+    "5 2400 section 1:12.7 188 −8 71 stub 76 stub",
+    "6 1200 section 1:12.7 94 −102 3 dug in 3 bedded",
+  ]
+  expect tab.texts(css(".total")) == [
+    "The sections drop 529 mm in all, from +427 at the threshold to −102. The ground there is at −102.",
+  ]
+}
+
+test "the sheet lists the parts to load, legs included" {
+  tab = open_tab("/")
+  accept_first_offer(tab)
+  expect rows(tab, "parts") == [
+    "600 section 1200 × 600 mm 1 4",
+    "1200 section 1200 × 1200 mm 1 4",
+    "2400 section 1200 × 2400 mm 2 3",
+    "Turning landing 1500 × 1500 mm 2 4",
+    "Stub leg 30 to 149 mm 2 16",
+    "Short leg 150 to 299 mm 8 16",
+    "Medium leg 300 to 599 mm 4 16",
+  ]
+  expect tab.count(css(".standing.ready")) == 1
+}
+
+test "a sheet that isn't fit to build from says so" {
+  tab = open_tab("/")
+  tab.click("Depot")
+  enter(tab, "Medium legs in stock", "1")
+  expect tab.texts(css(".standing")) == [
+    "Not ready to build. The ramp doesn't end at the ground. Medium leg: this takes 4, and the depot has 1.",
+  ]
+  expect rows(tab, "parts").last() == "Medium leg 300 to 599 mm 4 1, so 3 short"
+
+  tab.click("Survey")
+  enter(tab, "Doorstep height", "1190")
+  expect rows(tab, "legs")[0].ends_with("1187 tall 1194 tall 1211 too tall 1219 too tall")
+}
+
+test "with no ramp, the tables say that they're empty" {
+  tab = open_tab("/")
+  tab.click("Clear")
+  expect tab.is_visible("There are no parts yet.") and tab.is_visible("There are no pieces yet.")
+}
+
+test "a long ramp is listed whole" {
+  tab = open_tab("/")
+  for _ in 0..28 { tab.click("Add 600 section") }
+  expect rows(tab, "legs").size == 30
+}
