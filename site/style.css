@@ -40,6 +40,7 @@
 .top h1 { display: flex; align-items: center; gap: 0.5rem; margin: 0; font-size: 1.1rem; white-space: nowrap; }
 .top h1 svg { box-sizing: content-box; padding: 0.3rem; border-radius: 0.4rem; color: white; background: #1560a8; }
 
+.tagline { margin: 0; color: var(--muted-foreground); }
 .tools { display: flex; gap: 0.25rem; margin-inline-start: auto; }
 
 .bench { display: grid; grid-template-columns: 20rem minmax(0, 1fr) 20rem; border-bottom: 1px solid var(--border); height: calc(100dvh - 7.25rem); min-height: 36rem; }
@@ -62,7 +63,7 @@ h2 + .hint { margin-top: -0.25rem; }
 
 /* A printout is the drawings and the job sheet. */
 @media print {
-  .tools, .controls, .verdict, .picture button { display: none; }
+  .tagline, .tools, .controls, .verdict, .picture button { display: none; }
   .top { padding-inline: 0; }
   .bench { display: block; height: auto; min-height: 0; }
   .picture { flex: none; height: 11cm; }

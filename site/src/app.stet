@@ -1,6 +1,7 @@
 // A planner for wheelchair ramps that are built from stock parts.
 import icons { Icon }
 import extra/zoomable { Zoomable }
+import widgets/shortcuts { Command }
 import widgets/toasts
 import widgets/tooltips
 import ./desk
@@ -11,32 +12,34 @@ import ./panels/controls { Controls }
 import ./panels/finish_list { FinishList }
 import ./panels/gauge { Gauge }
 import ./panels/job_sheet { JobSheet }
+import ./panels/toolbar { Toolbar }
 import ./scene
 
+type Shortcut = undo | redo
+
+const commands = [
+  Command { id: Shortcut.undo, label: "Undo", keys: "mod+z" },
+  Command { id: Shortcut.redo, label: "Redo", keys: "mod+shift+z" },
+]
+
 view Page() {
-  <div class="app">
+  var listener = shortcuts.Listener()
+
+  fn press(key: KeyEvent) {
+    shortcut = @listener.press(key, commands) else return
+    match shortcut {
+      :undo => desk.undo_change()
+      :redo => desk.redo_change()
+    }
+  }
+
+  <div class="app" on.keydown={press(event)}>
     <header class="top">
       <h1><Icon name={icons.accessibility}/>"Ramp to the Front Door"</h1>
-      <div class="tools">
-        <button
-          class="ghost icon"
-          aria-label="Undo"
-          data-tip="Undo"
-          disabled={not desk.can_undo}
-          on.click={desk.undo_change()}
-        >
-          <Icon name={icons.undo_2}/>
-        </button>
-        <button
-          class="ghost icon"
-          aria-label="Redo"
-          data-tip="Redo"
-          disabled={not desk.can_redo}
-          on.click={desk.redo_change()}
-        >
-          <Icon name={icons.redo_2}/>
-        </button>
-      </div>
+      <p class="tagline">
+        "Snap on parts until the ramp meets the ground, or pick a way to finish."
+      </p>
+      <Toolbar/>
     </header>
     <main>
       <div class="bench">

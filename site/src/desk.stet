@@ -1,13 +1,18 @@
-// The job that's open, and what's worked out from it. Every change to it goes through `change`.
+// The job that's open, and what's worked out from it. Every change to it goes through `change`, and
+// is saved in the browser at once.
+import storage
 import extra/undo
 import ./examples
 import ./rules/job { Job }
 import ./rules/limits { Ratio }
 import ./rules/review
 
-pub var job = examples.first_job()
 var history = undo.History<Job>.new(max_steps: 200)
 
+// After another tab has changed the job, an undo here would throw its work away.
+live store = storage.slot("job", examples.first_job(), on.outside_change: @history.clear())
+
+pub live job = @store.value
 pub live survey = @job.survey
 pub live limits = @job.limits
 pub live pieces = @job.pieces
@@ -15,11 +20,21 @@ pub live reviewed = review.review(@job, @pieces)
 pub live can_undo = @history.can_undo()
 pub live can_redo = @history.can_redo()
 
-pub fn change(make_change: fn(edit Job)) { @history.change(edit @job, make_change) }
+pub fn change(make_change: fn(edit Job)) {
+  var changed = copy @job
+  @history.change(edit changed, make_change)
+  @store.set(changed)
+}
 
-pub fn undo_change() { @history.undo(edit @job) }
+pub fn undo_change() {
+  var earlier = copy @job
+  if @history.undo(edit earlier) { @store.set(earlier) }
+}
 
-pub fn redo_change() { @history.redo(edit @job) }
+pub fn redo_change() {
+  var later = copy @job
+  if @history.redo(edit later) { @store.set(later) }
+}
 
 // The slope of new sections. If the limits change so that the chosen one isn't among the choices,
 // it goes back to the steepest.

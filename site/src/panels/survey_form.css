@@ -5,3 +5,4 @@
 .obstacle { margin-bottom: 0.75rem; padding-bottom: 0.75rem; border-bottom: 1px solid var(--border); }
 .obstacle .whole { display: flex; gap: 0.25rem; }
 .obstacle .whole input { flex: 1; font-weight: 600; }
+.address { margin-top: 0.75rem; }

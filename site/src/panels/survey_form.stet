@@ -10,6 +10,14 @@ const peg_columns = ["left", "centre", "right"]
 fn amend(make_change: fn(edit Survey)) { desk.change(job => make_change(edit job.survey)) }
 
 pub view SurveyForm() {
+  <label class="address">
+    "Address"
+    <input
+      maxlength="80"
+      value={desk.job.address}
+      on.change={desk.change(job => job.address = value.trim())}
+    />
+  </label>
   <p class="hint">
     "Left and right are as you see them from the doorway, looking out. Measure to the middle of the door and the gate."
   </p>

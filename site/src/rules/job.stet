@@ -1,4 +1,5 @@
 // Everything that's entered for one address.
+import json { Json }
 import ./limits { Limits }
 import ./parts { Piece }
 import ./stock { Stock }
@@ -11,3 +12,5 @@ pub data Job {
   stock: Stock,
   pieces: List<Piece> = [],
 }
+
+pub Job is Json

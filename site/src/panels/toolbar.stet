@@ -1,0 +1,82 @@
+// Starting, opening and saving a job, and undoing a change.
+import browser
+import icons { Icon }
+import json
+import uploads
+import widgets/menus
+import widgets/toasts
+import ../desk
+import ../examples { Example }
+import ../rules/job { Job }
+import ./controls
+
+// A job's file is a few kilobytes, so one that's far larger has been chosen by mistake.
+const largest_file = 100_000
+
+// The limits and the stock belong to the team, and so carry over from one address to the next.
+fn start(example: Example) {
+  survey = examples.survey_of(example)
+  desk.change(job => job = Job { ..job, address: example.address, survey, pieces: [] })
+  controls.show(if example == :blank { :survey } else { :build })
+  toasts.show("Started a new job. Undo brings back the last one.")
+}
+
+action open_file(file: File) {
+  queue if running
+
+  text = if Files.size(file) <= largest_file { await Files.read_text(file) } else { none }
+  if text is some(saved) and json.try_decode<Job>(saved) is some(opened) {
+    desk.change(job => job = opened)
+    toasts.show("Opened the job, with the limits and the stock that were saved in it.")
+  } else {
+    toasts.show("That file isn't a job that was saved from this page.", kind: :error)
+  }
+}
+
+fn save_file() {
+  name = if desk.job.address.is_blank() { "Ramp" } else { desk.job.address }
+  Files.download(File([json.encode(desk.job)], "{name}.json"))
+}
+
+pub view Toolbar() {
+  <div class="tools">
+    <menus.Menu class="ghost" aria-label="New job">
+      view label() {
+        <Icon name={icons.file_plus}/><span class="wide-only">"New job"</span>
+      }
+      for example in Example.all {
+        <menus.MenuItem on.click={start(example)}>{example.title}</menus.MenuItem>
+      }
+    </menus.Menu>
+    <uploads.FileButton
+      class="ghost"
+      aria-label="Open"
+      accept=".json"
+      multiple={false}
+      on.files={for file in value { open_file(file) }}
+    >
+      <Icon name={icons.folder_open}/><span class="wide-only">"Open"</span>
+    </uploads.FileButton>
+    <button class="ghost" aria-label="Download" on.click={save_file()}>
+      <Icon name={icons.download}/><span class="wide-only">"Download"</span>
+    </button>
+    <button
+      class="ghost icon"
+      aria-label="Undo"
+      data-tip="Undo"
+      disabled={not desk.can_undo}
+      on.click={desk.undo_change()}
+    >
+      <Icon name={icons.undo_2}/>
+    </button>
+    <button
+      class="ghost icon"
+      aria-label="Redo"
+      data-tip="Redo"
+      disabled={not desk.can_redo}
+      on.click={desk.redo_change()}
+    >
+      <Icon name={icons.redo_2}/>
+    </button>
+  </div>
+}

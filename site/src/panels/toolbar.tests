@@ -1,0 +1,88 @@
+import test_tabs { BrowserTab, css, open_tab, wait }
+import ../helpers { accept_first_offer, enter, headline, piece_names }
+
+with test_tabs
+
+fn start_job(tab: BrowserTab, example: Example) {
+  tab.click("New job")
+  tab.click(example.title)
+}
+
+fn open(tab: BrowserTab, bytes: [u8]) {
+  tab.add_file("job.json", "application/json", bytes)
+  tab.type(css("input[type=file]"), "job.json")
+  wait(1s)
+}
+
+test "the job is still there after a reload" {
+  tab = open_tab("/")
+  tab.click("Add 1200 section")
+  tab.click("Survey")
+  enter(tab, "Address", " 9 Elm Close ")
+  tab.reload()
+  expect headline(tab) == "153 mm left to drop" and tab.is_visible("Job sheet for 9 Elm Close")
+}
+
+test "work goes on when the browser can't save" {
+  tab = open_tab("/")
+  tab.set_storage_full(true)
+  tab.click("Add 600 section")
+  tab.click("Add 600 section")
+  expect headline(tab) == "153 mm left to drop"
+}
+
+test "two tabs share the job, and an undo in one doesn't erase the other's work" {
+  (first, second) = (open_tab("/"), open_tab("/"))
+  first.click("Add 600 section")
+  second.click("Add 1200 section")
+  expect piece_names(first).size == 4 and first.is_disabled("Undo")
+}
+
+test "the keys undo and redo" {
+  tab = open_tab("/")
+  tab.click("Add 1200 section")
+  tab.press("ctrl+z")
+  expect piece_names(tab).size == 2
+  tab.press("ctrl+shift+z")
+  expect piece_names(tab).size == 3
+}
+
+test "a new job keeps the limits and the stock, and can be undone" {
+  tab = open_tab("/")
+  tab.click("Depot")
+  enter(tab, "Rest landings in stock", "7")
+  start_job(tab, :blank)
+  expect tab.value("Address") == "" and headline(tab) == "300 mm left to drop"
+  tab.click("Depot")
+  expect tab.value("Rest landings in stock") == "7"
+  tab.click("Undo")
+  expect headline(tab) == "247 mm left to drop"
+}
+
+test "every example can be finished" {
+  tab = open_tab("/")
+  for example in Example.all {
+    start_job(tab, example)
+    accept_first_offer(tab)
+    expect headline(tab) == "0 mm left to drop" and tab.count(css(".standing.ready")) == 1
+  }
+}
+
+test "a downloaded job opens again" {
+  tab = open_tab("/")
+  tab.click("Add 1200 section")
+  tab.click("Download")
+  [saved] = tab.downloads() else panic("there should be one download")
+  expect saved.name == "14 Larch Road.json"
+  start_job(tab, :mill_lane)
+  open(tab, saved.body)
+  expect headline(tab) == "153 mm left to drop"
+}
+
+test "a file that isn't a job, or is out of range, changes nothing" {
+  tab = open_tab("/")
+  too_high = json.encode(examples.first_job()).replace(`"step":420`, `"step":42000`)
+  for text in ["", "a shopping list", "\{}", too_high] { open(tab, text.bytes) }
+  expect tab.is_visible("That file isn't a job that was saved from this page.")
+  expect tab.is_disabled("Undo")
+}
