@@ -45,7 +45,6 @@
 
 .bench { display: grid; grid-template-columns: 20rem minmax(0, 1fr) 20rem; border-bottom: 1px solid var(--border); height: calc(100dvh - 7.25rem); min-height: 36rem; }
 .stage { display: flex; flex-direction: column; min-width: 0; min-height: 0; background: var(--paper); }
-.picture { position: relative; flex: 1; min-height: 0; }
 .controls { display: flex; flex-direction: column; min-height: 0; border-inline-end: 1px solid var(--border); }
 .controls [role="tablist"] { flex: none; padding: 0.25rem 1rem 0; }
 .step { position: relative; margin: 0; padding: 0 1rem 1rem; overflow-y: auto; }
@@ -63,8 +62,7 @@ h2 + .hint { margin-top: -0.25rem; }
 
 /* A printout is the drawings and the job sheet. */
 @media print {
-  .tagline, .tools, .controls, .verdict, .picture button { display: none; }
+  .tagline, .tools, .controls, .verdict { display: none; }
   .top { padding-inline: 0; }
   .bench { display: block; height: auto; min-height: 0; }
-  .picture { flex: none; height: 11cm; }
 }

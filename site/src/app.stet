@@ -1,19 +1,16 @@
 // A planner for wheelchair ramps that are built from stock parts.
 import icons { Icon }
-import extra/zoomable { Zoomable }
 import widgets/shortcuts { Command }
 import widgets/toasts
 import widgets/tooltips
 import ./desk
-import ./drawing/plan { Plan }
-import ./drawing/profile { Profile }
 import ./panels/checklist { Checklist }
 import ./panels/controls { Controls }
 import ./panels/finish_list { FinishList }
 import ./panels/gauge { Gauge }
 import ./panels/job_sheet { JobSheet }
+import ./panels/stage { Stage }
 import ./panels/toolbar { Toolbar }
-import ./scene
 
 type Shortcut = undo | redo
 
@@ -46,14 +43,7 @@ view Page() {
         <section class="controls" aria-label="Parts and measurements">
           <Controls/>
         </section>
-        <section class="stage" aria-label="Drawings">
-          <div class="picture">
-            <Zoomable label="The plan" fills={true}>
-              <Plan scene={scene.shown}/>
-            </Zoomable>
-          </div>
-          <Profile scene={scene.shown}/>
-        </section>
+        <section class="stage" aria-label="Drawings"><Stage/></section>
         <section class="verdict" aria-label="Checks and finishes">
           <Gauge/>
           <Checklist/>

@@ -1,6 +1,12 @@
 // Steps and questions that the page tests share. The first job is 14 Larch Road, whose threshold is
 // at level +427, since the ground at its door is at +7.
-import test_tabs { BrowserTab, css, wait }
+import test_tabs { BrowserTab, css, open_tab, wait }
+
+pub fn open_plan() -> BrowserTab {
+  tab = open_tab("/")
+  tab.click("Plan")
+  tab
+}
 
 // Types in a field and leaves it.
 pub fn enter(tab: BrowserTab, label: Str, text: Str) {

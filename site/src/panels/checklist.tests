@@ -1,10 +1,10 @@
-import test_tabs { css, open_tab }
-import ../helpers { checks_that, enter, headline, problems }
+import test_tabs { css }
+import ../helpers { checks_that, enter, headline, open_plan, problems }
 
 with test_tabs
 
 test "nothing passes before there's a ramp to judge" {
-  tab = open_tab("/")
+  tab = open_plan()
   expect checks_that(tab, "waiting") == ["Meets the ground", "Way to the gate"]
   expect tab.texts(css(".open-end")) == ["247 mm"]
   tab.click("Clear")
@@ -12,7 +12,7 @@ test "nothing passes before there's a ramp to judge" {
 }
 
 test "a ramp that's finished by hand passes every check, and shows its way to the gate" {
-  tab = open_tab("/")
+  tab = open_plan()
   for button in ["Turning landing, turn left", "Add 2400 section", "Add 1800 section"] {
     tab.click(button)
   }
@@ -32,7 +32,7 @@ test "a ramp that's finished by hand passes every check, and shows its way to th
 }
 
 test "a section that's too steep is named, and marked on the plan" {
-  tab = open_tab("/")
+  tab = open_plan()
   enter(tab, "Drop of piece 2", "201")
   expect problems(tab)
     == ["Piece 2 slopes at 1:11.9, and the limit for a flight this long is 1:12."]
@@ -41,7 +41,7 @@ test "a section that's too steep is named, and marked on the plan" {
 }
 
 test "turning on a small landing, and running out of the yard, are both caught" {
-  tab = open_tab("/")
+  tab = open_plan()
   tab.click("Rest landing, turn right")
   tab.click("Add 600 section")
   expect problems(tab)
@@ -51,14 +51,14 @@ test "turning on a small landing, and running out of the yard, are both caught" 
 }
 
 test "a ramp with no top landing isn't said to clear the door" {
-  tab = open_tab("/")
+  tab = open_plan()
   tab.click("Remove piece 1")
   expect problems(tab) == ["The door has to open on to a level landing."]
   expect checks_that(tab, "waiting").has("Door swing")
 }
 
 test "an obstacle and a shortage are each named" {
-  tab = open_tab("/")
+  tab = open_plan()
   tab.type("Way off piece 1", "left")
   expect problems(tab) == ["Piece 2 goes outside the yard."]
   tab.click("Remove piece 2")

@@ -5,6 +5,7 @@ import ../desk
 import ./depot_form { DepotForm }
 import ./limits_form { LimitsForm }
 import ./piece_list { PieceList }
+import ./stage
 import ./survey_form { SurveyForm }
 import ./tray { Tray }
 
@@ -17,7 +18,12 @@ pub table Step | label: Str {
 
 var step = Step.build
 
-pub fn show(chosen: Step) { @step = chosen }
+pub fn show(chosen: Step) {
+  @step = chosen
+
+  // The survey's fields are laid out as the plan is, and only the plan shows the levels.
+  if chosen == :survey { stage.show_plan() }
+}
 
 pub view Controls() {
   <tabs.Tabs

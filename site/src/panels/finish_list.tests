@@ -1,10 +1,12 @@
-import test_tabs { css, open_tab }
-import ../helpers { accept_first_offer, checks_that, enter, headline, offered, piece_names }
+import test_tabs { css }
+import ../helpers {
+  accept_first_offer, checks_that, enter, headline, open_plan, offered, piece_names,
+}
 
 with test_tabs
 
 test "a finish does what its card says" {
-  tab = open_tab("/")
+  tab = open_plan()
   expect offered(tab) == ["Add 4 pieces, 5.7 m", "Add 4 pieces, 6.6 m", "Add 6 pieces, 8.1 m"]
   expect tab.texts(css(".offer:first-of-type small"))
     == ["1:12 at steepest", "Then 7.2 m to the gate"]
@@ -25,7 +27,7 @@ test "a finish does what its card says" {
 }
 
 test "pointing at a finish or a part shows it on the plan, and changes nothing" {
-  tab = open_tab("/")
+  tab = open_plan()
   expect offered(tab).size == 3
   tab.hover(css(".offer:first-of-type"))
   expect tab.texts(css(".plan .ghost .number")) == ["3", "4", "5", "6"]
@@ -37,7 +39,7 @@ test "pointing at a finish or a part shows it on the plan, and changes nothing" 
 }
 
 test "a preview ends when its finish is taken, or goes away" {
-  tab = open_tab("/")
+  tab = open_plan()
   accept_first_offer(tab)
   expect tab.count(css(".plan .ghost")) == 0
   tab.click("Undo")
@@ -45,7 +47,7 @@ test "a preview ends when its finish is taken, or goes away" {
 }
 
 test "finishes for an earlier ramp or slope are withdrawn at once" {
-  tab = open_tab("/")
+  tab = open_plan()
   expect offered(tab).size == 3
   tab.click("Add 600 section")
   expect tab.count(css(".offer")) == 0 and not offered(tab).is_empty()
@@ -54,7 +56,7 @@ test "finishes for an earlier ramp or slope are withdrawn at once" {
 }
 
 test "finishes follow the chosen slope" {
-  tab = open_tab("/")
+  tab = open_plan()
   tab.click("Clear")
   tab.click("1:15")
   accept_first_offer(tab)
@@ -63,14 +65,14 @@ test "finishes follow the chosen slope" {
 }
 
 test "a finish says so if it takes a piece off" {
-  tab = open_tab("/")
+  tab = open_plan()
   tab.click("Rest landing, turn left")
   expect not offered(tab).is_empty()
   expect tab.texts(css(".offer:first-of-type .warning")) == ["Takes off piece 3 first"]
 }
 
 test "a ramp that's only a little out has its legs reset" {
-  tab = open_tab("/")
+  tab = open_plan()
   accept_first_offer(tab)
   parts = piece_names(tab).size
   enter(tab, "Drop of piece 6", "50")

@@ -1,0 +1,104 @@
+// The yard and the ramp in three dimensions, to scale.
+import ../rules/arrival { foot_area }
+import ../rules/ground { Ground }
+import ../rules/layout { Layout }
+import ../rules/parts { ramp_width }
+import ../rules/survey { Obstacle }
+import ../scene { Scene }
+import ../words
+import ./camera { Camera, corners }
+import ./contours { Spot }
+import ./deck { Deck }
+import ./scenery { Facade, Pickets, Terrain, footprint, on_ground }
+
+const obstacle_height = 220
+
+pub view Model(scene: Scene, angle: Int, ...svg) {
+  live camera = Camera.at(angle)
+  live survey = scene.survey
+  live ground = @survey.ground
+  live ramp = scene.reviewed.layout.placed
+  live areas =
+    @ramp.map(placed => placed.area()) + @survey.obstacles.map(obstacle => obstacle.area())
+
+  <svg
+    class="model"
+    viewBox={@camera.view_box(bounds(scene), 350.0)}
+    role="img"
+    aria-label="The ramp from the street"
+    ...
+  >
+    <Terrain ground={@ground} camera={@camera}/>
+    <Facade survey={@survey} camera={@camera}/>
+    <Pickets survey={@survey} fence={@camera.far_fence()} camera={@camera}/>
+    if scene.reviewed.way is some(way) {
+      <path
+        class="foot"
+        d={@camera.shape(footprint(@ground, foot_area(scene.reviewed.layout.end, scene.limits)))}
+      />
+      <path class="way" d={@camera.line(way.points.map(point => on_ground(@ground, point)))}/>
+    }
+    <path
+      class="shadow"
+      d={@ramp.map(placed => @camera.shape(footprint(@ground, placed.area()))).join("")}
+    />
+    for index in @camera.back_to_front(@areas) {
+      if @ramp.get(index) is some(placed) {
+        <Deck
+          placed={placed}
+          legs={scene.reviewed.legs.filter(leg => leg.piece == index)}
+          ground={@ground}
+          camera={@camera}
+          class.ghost={index >= scene.solid}
+          class.faulty={scene.reviewed.faults.any(fault => fault.blames(index))}
+        />
+      } else {
+        <Block obstacle={@survey.obstacles[index - @ramp.size]} ground={@ground} camera={@camera}/>
+      }
+    }
+    <Pickets survey={@survey} fence={@camera.near_fence()} camera={@camera}/>
+    <Pickets survey={@survey} fence={:street} camera={@camera}/>
+    if not scene.reviewed.has_landed {
+      <OpenEnd
+        layout={scene.reviewed.layout}
+        size={F64(@ground.width + @ground.depth) / 58.0}
+        camera={@camera}
+      />
+    }
+  </svg>
+}
+
+// What has to be in view.
+fn bounds(scene: Scene) -> List<Spot> {
+  solid = scene.reviewed.layout.placed[..scene.solid]
+  scenery.outline(scene.survey)
+    + solid.flat_map(placed => footprint(scene.survey.ground, placed.area()))
+}
+
+// The survey doesn't give an obstacle's height, so it's drawn as a low block.
+view Block(obstacle: Obstacle, ground: Ground, camera: Camera) {
+  live top =
+    corners(obstacle.area()).map(corner => on_ground(ground, corner, above: obstacle_height))
+  live middle = on_ground(ground, obstacle.area().centre(), above: obstacle_height)
+
+  <g class="block">
+    <path class="side" d={camera.sides(@top, footprint(ground, obstacle.area()))}/>
+    <path d={camera.shape(@top)}/>
+    <text x={camera.x(@middle)} y={camera.y(@middle)}>{obstacle.name}</text>
+  </g>
+}
+
+// The gap between the end of the ramp and the ground, with its height.
+view OpenEnd(layout: Layout, size: F64, camera: Camera) {
+  live ends = [-ramp_width / 2, ramp_width / 2].map(side => layout.end.offset(0, right: side))
+  live gap = @ends.map(end => Spot.of(end, layout.deck))
+    + @ends.reversed().map(end => Spot.of(end, layout.ground))
+  live x = camera.x(Spot.of(layout.end.at, layout.ground))
+  live y = camera.y(Spot.of(layout.end.at, layout.ground)) + size * 2.2
+
+  <g class="open-end">
+    <path d={camera.shape(@gap)}/>
+    <rect x={@x - size * 2.5} y={@y - size} width={size * 5.0} height={size * 2.0} rx={size}/>
+    <text x={@x} y={@y} font-size={size}>{words.mm(layout.drop_remaining())}</text>
+  </g>
+}

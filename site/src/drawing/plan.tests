@@ -1,0 +1,16 @@
+import test_tabs { css }
+import ../helpers { open_plan }
+
+with test_tabs
+
+test "the plan shows the surveyed yard, and each piece where it stands" {
+  tab = open_plan()
+  expect tab.texts(css(".peg text"))
+    == ["+20", "0", "−20", "−40", "−70", "−90", "−110", "−130", "−160"]
+  expect tab.texts(css(".plan .obstacle")) == ["Bins", "Rose bed"]
+  expect tab.texts(css(".plan .slope")) == ["level", "1:12"]
+  expect tab.attribute(css(".plan .piece.landing .deck"), "d") == "M2250 0H3750V-1500H2250Z"
+  expect tab.attribute(css(".plan .piece:not(.landing) .deck"), "d")
+    == "M3750 -150H6150V-1350H3750Z"
+  expect tab.attribute(css(".plan .gateway"), "d") == "M2500 -8000L1500 -8000"
+}
