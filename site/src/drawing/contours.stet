@@ -14,6 +14,11 @@ pub fn Spot.of(point: Point, level: Int) -> Spot {
   Spot { x: F64(point.x), y: F64(point.y), z: F64(level) }
 }
 
+// The spot that's this share of the way to another.
+pub fn Spot.toward(self, to: Spot, share: F64) -> Spot {
+  Spot { x: @x + (to.x - @x) * share, y: @y + (to.y - @y) * share, z: @z + (to.z - @z) * share }
+}
+
 pub data Contour { key level: Int, patches: List<List<Spot>> }
 
 // The difference in level from one contour to the next.
@@ -59,12 +64,7 @@ fn part_below(corners: [Spot], level: F64) -> List<Spot> {
     to = corners[(i + 1) % corners.size]
     if from.z < level { kept.push(from) }
     if (from.z < level) != (to.z < level) {
-      share = (level - from.z) / (to.z - from.z)
-      kept.push(Spot {
-        x: from.x + (to.x - from.x) * share,
-        y: from.y + (to.y - from.y) * share,
-        z: level,
-      })
+      kept.push(from.toward(to, (level - from.z) / (to.z - from.z)))
     }
   }
 

@@ -13,8 +13,8 @@ import ./scenery { Facade, Pickets, Terrain, footprint, on_ground }
 
 const obstacle_height = 220
 
-pub view Model(scene: Scene, angle: Int, ...svg) {
-  live camera = Camera.at(angle)
+// Its children are drawn in the yard, in front of the ramp.
+pub view Model(scene: Scene, camera: Camera, children: view(), ...svg) {
   live survey = scene.survey
   live ground = @survey.ground
   live ramp = scene.reviewed.layout.placed
@@ -23,46 +23,47 @@ pub view Model(scene: Scene, angle: Int, ...svg) {
 
   <svg
     class="model"
-    viewBox={@camera.view_box(bounds(scene), 350.0)}
+    viewBox={camera.view_box(bounds(scene), 350.0)}
     role="img"
     aria-label="The ramp from the street"
     ...
   >
-    <Terrain ground={@ground} camera={@camera}/>
-    <Facade survey={@survey} camera={@camera}/>
-    <Pickets survey={@survey} fence={@camera.far_fence()} camera={@camera}/>
+    <Terrain ground={@ground} camera={camera}/>
+    <Facade survey={@survey} camera={camera}/>
+    <Pickets survey={@survey} fence={camera.far_fence()} camera={camera}/>
     if scene.reviewed.way is some(way) {
       <path
         class="foot"
-        d={@camera.shape(footprint(@ground, foot_area(scene.reviewed.layout.end, scene.limits)))}
+        d={camera.shape(footprint(@ground, foot_area(scene.reviewed.layout.end, scene.limits)))}
       />
-      <path class="way" d={@camera.line(way.points.map(point => on_ground(@ground, point)))}/>
+      <path class="way" d={camera.line(way.points.map(point => on_ground(@ground, point)))}/>
     }
     <path
       class="shadow"
-      d={@ramp.map(placed => @camera.shape(footprint(@ground, placed.area()))).join("")}
+      d={@ramp.map(placed => camera.shape(footprint(@ground, placed.area()))).join("")}
     />
-    for index in @camera.back_to_front(@areas) {
+    for index in camera.back_to_front(@areas) {
       if @ramp.get(index) is some(placed) {
         <Deck
           placed={placed}
           legs={scene.reviewed.legs.filter(leg => leg.piece == index)}
           ground={@ground}
-          camera={@camera}
+          camera={camera}
           class.ghost={index >= scene.solid}
           class.faulty={scene.reviewed.faults.any(fault => fault.blames(index))}
         />
       } else {
-        <Block obstacle={@survey.obstacles[index - @ramp.size]} ground={@ground} camera={@camera}/>
+        <Block obstacle={@survey.obstacles[index - @ramp.size]} ground={@ground} camera={camera}/>
       }
     }
-    <Pickets survey={@survey} fence={@camera.near_fence()} camera={@camera}/>
-    <Pickets survey={@survey} fence={:street} camera={@camera}/>
+    children()
+    <Pickets survey={@survey} fence={camera.near_fence()} camera={camera}/>
+    <Pickets survey={@survey} fence={:street} camera={camera}/>
     if not scene.reviewed.has_landed {
       <OpenEnd
         layout={scene.reviewed.layout}
         size={F64(@ground.width + @ground.depth) / 58.0}
-        camera={@camera}
+        camera={camera}
       />
     }
   </svg>

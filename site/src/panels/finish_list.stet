@@ -1,12 +1,15 @@
 // The ways to finish the ramp, or the news that it's finished.
+import icons { Icon }
 import ../desk
 import ../drawing/thumbnail { Thumbnail }
 import ../offers
+import ../ride
 import ../rules/finishes { Finish }
 import ../rules/parts { Piece, total_length }
 import ../rules/shortlist { merits }
 import ../scene
 import ../words
+import ./stage
 
 pub view FinishList() {
   <div id="finishes" tabindex="-1">
@@ -15,6 +18,12 @@ pub view FinishList() {
 }
 
 view Finished() {
+  fn try_the_ride() {
+    stage.show_model()
+    Window.scroll_into_view("picture")
+    ride.go()
+  }
+
   <div class="done">
     <h2>"It reaches the ground gently enough"</h2>
     <p>
@@ -26,6 +35,7 @@ view Finished() {
     <button class="primary" on.click={Window.scroll_to("sheet")}>
       "See the parts and leg heights"
     </button>
+    <button on.click={try_the_ride()}><Icon name={icons.accessibility}/>"Try the ride home"</button>
   </div>
 }
 

@@ -1,9 +1,13 @@
 // The drawings: the plan or the model, and the side view under it.
 import extra/gestures
 import extra/zoomable { Zoomable }
+import ../desk
+import ../drawing/camera { Camera }
 import ../drawing/model { Model }
 import ../drawing/plan { Plan }
 import ../drawing/profile { Profile }
+import ../drawing/rider { Rider }
+import ../ride
 import ../scene
 
 // How far the model turns each way. Any further, and the house would be edge on.
@@ -17,7 +21,7 @@ pub fn show_plan() { @shows_model = false }
 pub fn show_model() { @shows_model = true }
 
 pub view Stage() {
-  <div class="picture">
+  <div class="picture" id="picture">
     // The plan is always there, since it's what gets printed.
     <div class="plan-frame" class.covered={@shows_model}>
       <Zoomable label="The plan" fills={true}><Plan scene={scene.shown}/></Zoomable>
@@ -32,6 +36,7 @@ pub view Stage() {
 }
 
 view TurningModel() {
+  live camera = Camera.at(@angle)
   var pointers = gestures.Pointers.new()
 
   // What has been dragged, but doesn't yet make a whole degree.
@@ -48,12 +53,16 @@ view TurningModel() {
   <div class="model-frame">
     <Model
       scene={scene.shown}
-      angle={@angle}
+      camera={@camera}
       on.pointerdown={@pointers.press(event)}
       on.pointermove={drag(event)}
       on.pointerup={@pointers.lift(event)}
       on.pointercancel={@pointers.cancel(event)}
-    />
+    >
+      if ride.route is some(journey) and scene.shown.reviewed == desk.reviewed {
+        <Rider journey={journey} travelled={ride.travelled} camera={@camera}/>
+      }
+    </Model>
     <input
       type="range"
       aria-label="Turn the model"
