@@ -43,7 +43,7 @@
 .tagline { margin: 0; color: var(--muted-foreground); }
 .tools { display: flex; gap: 0.25rem; margin-inline-start: auto; }
 
-.bench { display: grid; grid-template-columns: 20rem minmax(0, 1fr) 20rem; border-bottom: 1px solid var(--border); height: calc(100dvh - 7.25rem); min-height: 36rem; }
+.bench { display: grid; grid-template-columns: 20rem minmax(0, 1fr) 20rem; border-bottom: 1px solid var(--border); height: calc(100dvh - 6.9rem); min-height: 36rem; }
 .stage { display: flex; flex-direction: column; min-width: 0; min-height: 0; background: var(--paper); }
 .controls { display: flex; flex-direction: column; min-height: 0; border-inline-end: 1px solid var(--border); }
 .controls [role="tablist"] { flex: none; padding: 0.25rem 1rem 0; }
@@ -59,6 +59,27 @@
 .hint { margin: 0.75rem 0 0.5rem; font-size: 0.85rem; color: var(--muted-foreground); }
 h2 + .hint { margin-top: -0.25rem; }
 .add { width: 100%; }
+
+@media screen and (width < 75rem) {
+  .tagline { display: none; }
+}
+
+/* On a tablet or a phone, the picture stays in sight while the panels scroll under it. */
+@media screen and (width < 66rem) {
+  .bench { display: flex; flex-wrap: wrap; height: auto; }
+  .stage { position: sticky; top: 0; z-index: 1; order: -1; width: 100%; height: 46dvh; border-bottom: 1px solid var(--border); }
+  .controls, .verdict { flex: 1 1 20rem; min-width: 0; border: 0; }
+  .bench :is(.controls, .verdict) * { scroll-margin-top: 48dvh; }
+}
+
+@media screen and (width < 66rem) and (height < 36rem) {
+  .stage { position: static; height: 85dvh; }
+}
+
+@media screen and (width < 30rem) {
+  .top { flex-wrap: wrap; gap: 0; justify-content: center; }
+  .tools { flex: 1 0 100%; justify-content: space-between; }
+}
 
 /* A printout is the drawings and the job sheet. */
 @media print {

@@ -1,4 +1,4 @@
-.profile { display: block; flex: none; width: 100%; max-height: 12rem; border-top: 1px solid var(--border); font-size: 12px; }
+.profile { display: block; flex: none; width: 100%; max-height: 9.5rem; border-top: 1px solid var(--border); font-size: 12px; }
 text { fill: var(--ink); text-anchor: middle; }
 .earth { fill: var(--lawn); }
 .wall { fill: var(--brick); }
@@ -9,4 +9,8 @@ text { fill: var(--ink); text-anchor: middle; }
 .faulty .deck { stroke: var(--bad); }
 .remaining path { stroke: var(--marker); stroke-width: 4; }
 .remaining text { text-anchor: start; dominant-baseline: central; font-weight: 700; }
-.caption { text-anchor: end; font-size: 10.5px; fill: var(--lawn-ink); }
+.caption { text-anchor: end; font-size: 0.875em; fill: var(--lawn-ink); }
+
+@media screen and (width < 66rem) {
+  .profile { max-height: 6.5rem; font-size: 15px; }
+}

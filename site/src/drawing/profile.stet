@@ -12,6 +12,9 @@ const margin_right = 70
 const margin_top = 26
 const margin_bottom = 22
 
+// The house and the ground run on past each side, to fill a frame that's wider than the drawing.
+const bleed = 1000
+
 // The ramp is drawn as if it were at least this long, so that it can be seen to grow.
 const least_length = 9000
 
@@ -89,10 +92,11 @@ pub view Profile(scene: Scene) {
     aria-label="The ramp from the side"
   >
     <path class="earth" d={earth(@line, @scale)}/>
-    <path class="wall" d="M0 {@scale.y(@door.deck)}H{margin_left}V{@scale.y(@door.ground)}H0Z"/>
-    <text class="step" x={margin_left / 2} y={@scale.y(@door.deck) - 7.0}>
-      "{scene.survey.door.step}"
-    </text>
+    <path
+      class="wall"
+      d="M{-bleed} {@scale.y(@door.deck)}H{margin_left}V{@scale.y(@door.ground)}H{-bleed}Z"
+    />
+    <text x={margin_left / 2} y={@scale.y(@door.deck) - 7.0}>"{scene.survey.door.step}"</text>
     for i, piece in @pieces key i {
       <Span
         from={piece[0]}
@@ -119,7 +123,7 @@ pub view Profile(scene: Scene) {
 // The ground is drawn level beyond each end of the ramp.
 fn earth(line: [Station], scale: Scale) -> Text {
   surface = line.map(station => "L{scale.x(station.along)} {scale.y(station.ground)}").join("")
-  "M0 {height}V{scale.y(line[0].ground)}{surface}H{width}V{height}Z"
+  "M{-bleed} {height}V{scale.y(line[0].ground)}{surface}H{width + bleed}V{height}Z"
 }
 
 view Span(from: Station, to: Station, scale: Scale, number: Int, ...g) {

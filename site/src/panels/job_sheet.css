@@ -9,6 +9,7 @@ h3 { margin: 1rem 0 0.5rem; font-size: 1rem; }
 .parts { flex: 1 1 24rem; min-width: 0; }
 .legs { flex: 2 1 48rem; min-width: 0; }
 .legs p { margin: 0.5rem 0 0; }
+.parts :global(td) { white-space: normal; }
 small { color: var(--muted-foreground); }
 
 @media print {

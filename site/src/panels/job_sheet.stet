@@ -88,12 +88,7 @@ view Legs() {
 
   <div class="legs">
     <h3>"Drops and leg heights"</h3>
-    <data_table.Table
-      table={@table}
-      label="Drops and leg heights"
-      empty="There are no pieces yet."
-      cards={false}
-    >
+    <data_table.Table table={@table} label="Drops and leg heights" empty="There are no pieces yet.">
       view cell(row, field) {
         text = @table.cell_text(row, field)
         if field == "piece" {

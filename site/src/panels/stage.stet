@@ -29,7 +29,7 @@ pub view Stage() {
     if @shows_model { <TurningModel/> }
     <div class="segmented switch" role="group" aria-label="Drawing">
       <button aria-pressed={not @shows_model} on.click={show_plan()}>"Plan"</button>
-      <button aria-pressed={@shows_model} on.click={show_model()}>"From the street"</button>
+      <button aria-pressed={@shows_model} on.click={show_model()}>"3D"</button>
     </div>
   </div>
   <Profile scene={scene.shown}/>
