@@ -4,20 +4,22 @@ import ./desk
 import ./rules/finishes { Finish, find_finishes }
 import ./rules/job { Job }
 import ./rules/limits { Ratio }
+import ./rules/shortage { Shortage, parts_to_order }
 import ./rules/shortlist { shortlist }
 
-// Finishes are only good for the very job that they were found for.
-data Found { job: Job, ratio: Ratio, finishes: List<Finish> }
+pub type Answer = searching | found(List<Finish>) | nothing(to_order: List<Shortage>)
 
-var found: Found? = none
+// An answer is only good for the very job and slope that it was found for.
+data Searched { job: Job, ratio: Ratio, answer: Answer }
 
-// This is none while the search is catching up with a change.
-pub live current: List<Finish>? = if @found is some(last)
+var latest: Searched? = none
+
+pub live current: Answer = if @latest is some(last)
     and last.job == desk.job
     and last.ratio == desk.ratio {
-  last.finishes
+  last.answer
 } else {
-  none
+  :searching
 }
 
 task search {
@@ -27,15 +29,18 @@ task search {
   // Stopping a search ends its worker, so let a burst of clicks finish first.
   await sleep(100ms)
   (job, ratio) = (desk.job, desk.ratio)
-  finishes = await worker.run(() => best_finishes(job, ratio)) else best_finishes(job, ratio)
-  @found = Found { job, ratio, finishes }
+  answer = await worker.run(() => answer_for(job, ratio)) else answer_for(job, ratio)
+  @latest = Searched { job, ratio, answer }
 }
 
-fn best_finishes(job: Job, ratio: Ratio) -> List<Finish> { shortlist(find_finishes(job, ratio)) }
+fn answer_for(job: Job, ratio: Ratio) -> Answer {
+  finishes = shortlist(find_finishes(job, ratio))
+  if finishes.is_empty() { :nothing(parts_to_order(job, ratio)) } else { :found(finishes) }
+}
 
 // Does nothing if the job has changed since this finish was offered.
 pub fn accept(finish: Finish) {
-  if @current is some(finishes) and finishes.has(finish) {
+  if @current is :found(finishes) and finishes.has(finish) {
     desk.change(job => job.pieces = finish.pieces)
   }
 }

@@ -6,6 +6,7 @@ import ../offers
 import ../ride
 import ../rules/finishes { Finish }
 import ../rules/parts { Piece, total_length }
+import ../rules/shortage { Shortage }
 import ../rules/shortlist { merits }
 import ../scene
 import ../words
@@ -42,14 +43,31 @@ view Finished() {
 view Offers() {
   <h2>"Ways to finish"</h2>
   match offers.current {
-    none => <div class="skeleton" role="status" aria-label="Looking for ways to finish"></div>
-    some([]) => <p class="no-finish">
-      "No finish was found at 1:{desk.ratio}, even from the door. Put right anything that's wrong with the site, or see whether more stock or more room would help."
-    </p>
-    some(finishes) => for i, finish in finishes key i {
+    :searching => <div class="skeleton" role="status" aria-label="Looking for ways to finish"></div>
+    :nothing(to_order) => <NoFinish to_order={to_order}/>
+    :found(finishes) => for i, finish in finishes key i {
       <Offer finish={finish} rivals={finishes}/>
     }
   }
+}
+
+view NoFinish(to_order: List<Shortage>) {
+  <div class="no-finish">
+    if to_order.is_empty() {
+      <p>
+        "No finish was found at 1:{desk.ratio}, even from the door, and more stock didn't help. The yard may be too small or too steep for these limits, or the way to the gate may be blocked."
+      </p>
+    } else {
+      <p>
+        "No finish was found at 1:{desk.ratio} with what's in the depot. There'd be one with these as well:"
+      </p>
+      <ul>
+        for shortage in to_order key shortage.part {
+          <li>"{shortage.count} × {words.part_name(shortage.part)}"</li>
+        }
+      </ul>
+    }
+  </div>
 }
 
 view Offer(finish: Finish, rivals: [Finish]) {

@@ -80,3 +80,12 @@ test "a ramp that's only a little out has its legs reset" {
   accept_first_offer(tab)
   expect headline(tab) == "0 mm left to drop" and piece_names(tab).size == parts
 }
+
+test "when stock is what's lacking, ordering what the page says makes a finish possible" {
+  tab = open_plan()
+  tab.click("Depot")
+  enter(tab, "Medium legs in stock", "1")
+  expect offered(tab) == [] and tab.texts(css(".no-finish li")) == ["3 × Medium leg"]
+  enter(tab, "Medium legs in stock", "4")
+  expect not offered(tab).is_empty()
+}
