@@ -17,4 +17,5 @@ small { color: var(--muted-foreground); }
   button { display: none; }
   .tables { display: block; }
   .parts { break-inside: avoid; }
+  .sheet :global(:is(th, td)) { height: auto; padding-block: 0.2rem; font-size: 9pt; }
 }
