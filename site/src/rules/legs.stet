@@ -16,11 +16,11 @@ pub table LegSize | shortest: Int | tallest: Int | label: Str {
 pub fn LegSize.fits(self, height: Int) -> Bool { @shortest <= height <= @tallest }
 
 // The corners are named as someone going down the ramp would see them.
-pub table Corner | is_at_end: Bool | side: Int | label: Str {
-  start_left     | false           | -1        | "start, left"
-  start_right    | false           | 1         | "start, right"
-  end_left       | true            | -1        | "end, left"
-  end_right      | true            | 1         | "end, right"
+pub table Corner | is_at_end: Bool | side: Int {
+  start_left     | false           | -1
+  start_right    | false           | 1
+  end_left       | true            | -1
+  end_right      | true            | 1
 }
 
 pub data Leg { piece: Size, corner: Corner, at: Point, height: Int }
@@ -30,9 +30,8 @@ pub fn Leg.size(self) -> LegSize? { LegSize.all.first_where(size => size.fits(@h
 
 pub fn Leg.is_too_tall(self) -> Bool { @height > LegSize.tall.tallest }
 
-pub fn leg_at(ground: Ground, placed: Placed, piece: Size, corner: Corner) -> Leg {
-  // A leg reaches from the ground under that very corner to the deck above it.
-  claim ground.level_at(result.at) + result.height == placed.deck_at(result.at)
+fn leg_at(ground: Ground, placed: Placed, piece: Size, corner: Corner) -> Leg {
+  claim result.piece == piece and reaches_deck(ground, placed, result)
 
   (ahead, deck) = if corner.is_at_end {
     (placed.piece.length(), placed.bottom())
@@ -45,14 +44,33 @@ pub fn leg_at(ground: Ground, placed: Placed, piece: Size, corner: Corner) -> Le
 }
 
 pub fn legs_under(ground: Ground, ramp: [Placed]) -> List<Leg> {
+  // No leg is left off the list, and each has its right height.
+  claim result.size == ramp.sum(placed => if placed.piece.is_section() { 2 } else { 4 })
+  claim every leg in result {
+    leg.piece < ramp.size and reaches_deck(ground, ramp[leg.piece], leg)
+  }
+
   var legs = List<Leg>()
   for piece, placed in ramp {
-    for corner in Corner.all {
-      if corner.is_at_end or not placed.piece.is_section() {
-        legs.push(leg_at(ground, placed, piece, corner))
-      }
+    invariant legs.size == ramp[..piece].sum(done => if done.piece.is_section() { 2 } else { 4 })
+    invariant every leg in legs {
+      leg.piece < ramp.size and reaches_deck(ground, ramp[leg.piece], leg)
     }
+
+    if not placed.piece.is_section() {
+      legs.push(leg_at(ground, placed, piece, :start_left))
+      legs.push(leg_at(ground, placed, piece, :start_right))
+    }
+
+    legs.push(leg_at(ground, placed, piece, :end_left))
+    legs.push(leg_at(ground, placed, piece, :end_right))
   }
 
   legs
+}
+
+// A leg reaches from the ground where it stands to the deck above.
+spec fn reaches_deck(ground: Ground, placed: Placed, leg: Leg) -> Bool {
+  opaque
+  ground.level_at(leg.at) + leg.height == placed.deck_at(leg.at)
 }

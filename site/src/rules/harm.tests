@@ -1,0 +1,137 @@
+// The proofs share the ground's shape and the geometry with the code. So these tests walk over each
+// finish with a tape and a level of their own, in yards that are made up.
+import ./geometry { Area, Point }
+import ./helpers { falling_job }
+import ./survey { Fence, Obstacle, Swing }
+
+type Small = Int where 0 <= it <= 20
+
+data Yard {
+  size: Small,
+  step: Small,
+  door: Small,
+  swing: Swing,
+  gate: Fence,
+  humps: [Small; 9],
+  drain: (Small, Small),
+}
+
+fn job_for(yard: Yard) -> Job {
+  var job = falling_job(step: 100 + yard.step * 25)
+  job.survey.ground.width = 7001 + yard.size * 150
+  job.survey.ground.depth = 9000 - yard.size * 100
+  for i, hump in yard.humps { job.survey.ground.levels[i] += hump * 9 }
+  job.survey.door.centre = 1000 + yard.door * 250
+  job.survey.door.swing = yard.swing
+  job.survey.gate.fence = yard.gate
+  job.survey.gate.centre = 6000
+  job.survey.obstacles = [
+    Obstacle {
+      name: "Drain",
+      left: yard.drain.0 * 300,
+      near: 1600 + yard.drain.1 * 200,
+      width: 500,
+      depth: 500,
+    },
+  ]
+  job
+}
+
+// Each peg counts for less the further away it is, and for nothing at the next peg.
+fn level(job: Job, x: Int, y: Int) -> F64 {
+  ground = job.survey.ground
+  var total = 0.0
+  for i, peg_level in ground.levels {
+    total += F64(peg_level) * weight(x, ground.width, i % 3) * weight(y, ground.depth, i / 3)
+  }
+
+  total
+}
+
+fn weight(at: Int, side: Int, peg: Int) -> F64 {
+  max(0.0, 1.0 - (2.0 * F64(at) / F64(side) - F64(peg)).abs())
+}
+
+fn points_inside(area: Area) -> List<Point> {
+  var points = List<Point>()
+  for x in area.left + 50..area.right by 200 {
+    for y in area.near + 50..area.far by 200 { points.push(Point { x, y }) }
+  }
+
+  points
+}
+
+fn is_inside(point: Point, area: Area) -> Bool {
+  area.left < point.x < area.right and area.near < point.y < area.far
+}
+
+test "a finish stays above the ground, covers nothing twice and ends on the ground" (yard: Yard) {
+  set_time_limit(2m)
+  job = job_for(yard)
+  for finish in find_finishes(job, 12) {
+    layout = lay_out(job.survey, finish.pieces)
+    threshold = level(job, job.survey.door.centre, 0) + F64(job.survey.door.step)
+    ground = level(job, layout.end.at.x, layout.end.at.y)
+    expect (threshold - F64(total_drop(finish.pieces)) - ground).abs() <= 1.1
+
+    taken = layout.placed.map(placed => placed.area()) + [job.survey.obstacles[0].area()]
+    for placed in layout.placed {
+      for point in points_inside(placed.area()) {
+        expect is_inside(point, job.survey.ground.area())
+        expect taken.count(area => is_inside(point, area)) == 1
+        expect level(job, point.x, point.y) <= F64(placed.deck_at(point) + job.limits.lip) + 1.5
+      }
+    }
+  }
+}
+
+test "ground is gentle just when no step across it is steep" (
+  yard: Yard,
+  left: Small,
+  near: Small,
+  ratio: Small,
+) {
+  job = job_for(yard)
+  area = Area {
+    left: 2000 + left * 100,
+    near: 2000 + near * 100,
+    right: 3500 + left * 100,
+    far: 3500 + near * 100,
+  }
+
+  var steepest = 0.0
+  for x in area.left..=area.right by 25 {
+    for y in area.near..=area.far by 25 {
+      (beside, behind) =
+        (if x == area.right { x - 1 } else { x + 1 }, if y == area.far { y - 1 } else { y + 1 })
+      here = level(job, x, y)
+      steepest = max(
+        steepest,
+        max((level(job, beside, y) - here).abs(), (level(job, x, behind) - here).abs()),
+      )
+    }
+  }
+
+  // The samples are 25 apart, so they can't settle ground that's within a hair of the limit.
+  share_of_limit = steepest * F64(15 + ratio)
+  if (share_of_limit - 1.0).abs() > 0.02 {
+    expect job.survey.ground.is_gentle(area, 15 + ratio) == (share_of_limit < 1.0)
+  }
+}
+
+test "the made-up yards have finishes to walk over" {
+  for n in 0..=4 {
+    humps: [Small; 9] = [n, 0, 2 * n, 3, 9, n, 0, 12, 4]
+    yard = Yard {
+      size: 5 * n,
+      step: 4 * n,
+      door: 20 - 3 * n,
+      swing: :outward,
+      gate: :left,
+      humps,
+      drain: (n, 10),
+    }
+
+    expect not find_finishes(job_for(yard), 12).is_empty()
+  }
+}
