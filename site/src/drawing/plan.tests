@@ -14,3 +14,11 @@ test "the plan shows the surveyed yard, and each piece where it stands" {
     == "M3750 -150H6150V-1350H3750Z"
   expect tab.attribute(css(".plan .gateway"), "d") == "M2500 -8000L1500 -8000"
 }
+
+test "the plan shows the turning circle and the gate's swing to scale" {
+  tab = open_plan()
+  expect ["cx", "cy", "r"].map(name => tab.attribute(css(".plan .turning"), name))
+    == ["3000", "-750", "750"]
+  expect tab.attribute(css(".sweep.gate"), "d")
+    == "M2500 -8000L2500 -7000A1000 1000 0 0 1 1500 -8000"
+}

@@ -12,6 +12,9 @@ test "the side view carries the deck down from the threshold, and marks the drop
   expect tab.attribute(css(".remaining path"), "d") == "M271.9 62.6V108"
   expect tab.texts(css(".remaining")) == ["247 mm"]
 
+  // The line follows the turn, so the landing ends at its side, where the ground is at −9.
+  expect tab.attribute(css(".span.level .leg"), "d") == "M131.6 26V105.9"
+
   accept_first_offer(tab)
   expect tab.count(css(".span")) == 6 and tab.count(css(".remaining")) == 0
 }

@@ -9,6 +9,7 @@ test "each section carries the height down, and the drop is measured to the grou
   // At (6150, 750) the ground is at −20, and the deck is at 427 − 200.
   expect headline(tab) == "247 mm left to drop"
   expect tab.texts(css(".sum dd")) == ["420", "+ 27", "− 200"]
+  expect tab.attribute(css(".gauge .bar div"), "style")?.contains("44%") == true
 
   // At (7350, 750) it's at −26.
   tab.click("Add 1200 section")

@@ -71,3 +71,14 @@ test "a survey that no ramp could suit says why" {
   job.survey.obstacles = [Obstacle { name: "Bin", left: 8000, near: 9300, width: 500, depth: 500 }]
   expect review(job, []).faults == [:gate_obstructed]
 }
+
+test "the way may go through a gap that's exactly the narrowest path" {
+  var job = falling_job(step: 200)
+  job.survey.obstacles = [
+    Obstacle { name: "Wall", left: 6000, near: 0, width: 200, depth: 8000 },
+    Obstacle { name: "Wall", left: 6000, near: 8900, width: 200, depth: 1100 },
+  ]
+  expect review(job, straight_out).is_finished()
+  job.survey.obstacles[1].near = 8899
+  expect review(job, straight_out).faults == [:no_way_to_gate]
+}

@@ -19,6 +19,9 @@ pub fn Way.length(self) -> Int {
 
 // The ground that a wheelchair covers between two corners of a path.
 pub fn swathe(from: Point, to: Point, limits: Limits) -> Area {
+  claim result.right - result.left >= (to.x - from.x).abs() + limits.path_width
+  claim result.far - result.near >= (to.y - from.y).abs() + limits.path_width
+
   Area.between(from, to).grown(limits.path_width.ceil_div(2))
 }
 
