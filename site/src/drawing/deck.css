@@ -9,3 +9,4 @@ path { stroke-linejoin: round; }
 .landing .deck { fill: var(--landing); }
 .treads { stroke: var(--line); stroke-width: 12; stroke-opacity: 0.25; }
 .rails { fill: none; stroke: var(--line); stroke-width: 32; stroke-linecap: round; }
+text { fill: var(--ink); stroke: var(--deck); stroke-width: 60; paint-order: stroke; font-size: 300px; font-weight: 700; text-anchor: middle; dominant-baseline: central; }

@@ -15,10 +15,11 @@ pub fn on_deck(placed: Placed, point: Point, above: Int = 0) -> Spot {
   Spot.of(point, placed.deck_at(point) + above)
 }
 
-pub view Deck(placed: Placed, legs: List<Leg>, ground: Ground, camera: Camera, ...g) {
+pub view Deck(placed: Placed, number: Int, legs: List<Leg>, ground: Ground, camera: Camera, ...g) {
   live top = corners(placed.area()).map(corner => on_deck(placed, corner))
   live underside =
     corners(placed.area()).map(corner => on_deck(placed, corner, above: -deck_thickness))
+  live middle = on_deck(placed, placed.area().centre())
   live standing = legs.filter(leg => leg.height > 0)
 
   <g class="piece" class.landing={not placed.piece.is_section()} ...>
@@ -40,6 +41,7 @@ pub view Deck(placed: Placed, legs: List<Leg>, ground: Ground, camera: Camera, .
       class="rails"
       d={railed_edges(placed).map(((from, to)) => rail(placed, from, to, camera)).join("")}
     />
+    <text x={camera.x(@middle)} y={camera.y(@middle)}>"{number}"</text>
   </g>
 }
 

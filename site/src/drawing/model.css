@@ -8,7 +8,7 @@ text { text-anchor: middle; dominant-baseline: central; }
 
 .block path { fill: var(--obstacle); stroke: var(--timber); stroke-width: 14; }
 .block .side { fill: var(--timber); }
-.block text { font-size: 240px; fill: var(--ink); }
+.name { font-size: 240px; fill: var(--ink); stroke: var(--obstacle); stroke-width: 110; stroke-linejoin: round; paint-order: stroke; }
 
 .open-end path { fill: var(--marker); fill-opacity: 0.75; stroke: var(--marker); stroke-width: 30; }
 .open-end rect { fill: var(--marker); }

@@ -46,6 +46,7 @@ pub view Model(scene: Scene, camera: Camera, children: view(), ...svg) {
       if @ramp.get(index) is some(placed) {
         <Deck
           placed={placed}
+          number={index + 1}
           legs={scene.reviewed.legs.filter(leg => leg.piece == index)}
           ground={@ground}
           camera={camera}
@@ -59,6 +60,10 @@ pub view Model(scene: Scene, camera: Camera, children: view(), ...svg) {
     children()
     <Pickets survey={@survey} fence={camera.near_fence()} camera={camera}/>
     <Pickets survey={@survey} fence={:street} camera={camera}/>
+    for i, obstacle in @survey.obstacles key i {
+      middle = on_ground(@ground, obstacle.area().centre(), above: obstacle_height)
+      <text class="name" x={camera.x(middle)} y={camera.y(middle)}>{obstacle.name}</text>
+    }
     if not scene.reviewed.has_landed {
       <OpenEnd
         layout={scene.reviewed.layout}
@@ -80,12 +85,10 @@ fn bounds(scene: Scene) -> List<Spot> {
 view Block(obstacle: Obstacle, ground: Ground, camera: Camera) {
   live top =
     corners(obstacle.area()).map(corner => on_ground(ground, corner, above: obstacle_height))
-  live middle = on_ground(ground, obstacle.area().centre(), above: obstacle_height)
 
   <g class="block">
     <path class="side" d={camera.sides(@top, footprint(ground, obstacle.area()))}/>
     <path d={camera.shape(@top)}/>
-    <text x={camera.x(@middle)} y={camera.y(@middle)}>{obstacle.name}</text>
   </g>
 }
 

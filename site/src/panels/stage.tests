@@ -18,6 +18,7 @@ test "the model shows previews and faults, as the plan does" {
   tab.hover("Rest landing, turn left")
   expect tab.count(css(".model .ghost.faulty")) == 1
   tab.click("Rest landing, turn left")
+  expect tab.texts(css(".model .faulty text")) == ["3"]
   expect tab.count(css(".model .ghost")) == 0 and tab.count(css(".model .faulty")) == 1
 }
 
