@@ -53,6 +53,7 @@ fn accepted(job: Job, proposed: [Proposal]) -> List<Finish> {
     finish = checked(job, proposal.pieces, proposal.kept) else continue
     prove keeps_promises(job, finish)
     finishes.push(finish)
+    prove keeps_promises(job, finishes[finishes.size - 1])
   }
 
   finishes

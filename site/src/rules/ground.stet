@@ -53,8 +53,6 @@ fn level_among(x: Between, y: Between, corners: [Level; 4]) -> Int {
   claim if x.after == 0 and y.after == 0 { result == corners[3] }
 
   (near, far) = (x.blend(corners[0], corners[1]), x.blend(corners[2], corners[3]))
-  prove lowest * x.span() <= near <= highest * x.span()
-  prove lowest * x.span() <= far <= highest * x.span()
   (total, weight) = (y.blend(near, far), x.span() * y.span())
   prove lowest * weight <= total <= highest * weight
   (2 * total + weight).floor_div(2 * weight)

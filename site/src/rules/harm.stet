@@ -44,7 +44,7 @@ proof fn section_is_allowed(pieces: [Piece], limits: Limits, index: Int, from: I
   } else if to < pieces.size and pieces[to].is_section() {
     section_is_allowed(pieces, limits, index, from, to + 1)
   } else {
+    // It can't be widened any more.
     prove is_flight(pieces, from, to)
-    prove pieces[from..to][index - from] == pieces[index]
   }
 }

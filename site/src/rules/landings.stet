@@ -48,7 +48,6 @@ fn line_of_landings(pieces: [Piece], index: Size, door: Door) -> (Int, Int) {
 
   var first = index, length = pieces[index].length()
   while first > 0 and pieces[first - 1] is :landing(_, :straight) {
-    invariant first <= index and length >= pieces[index].length()
     invariant level_length(pieces, door, index)
       == level_length(pieces, door, first) + length - pieces[first].length()
 

@@ -52,11 +52,6 @@ pub fn legs_under(ground: Ground, ramp: [Placed]) -> List<Leg> {
 
   var legs = List<Leg>()
   for piece, placed in ramp {
-    invariant legs.size == ramp[..piece].sum(done => if done.piece.is_section() { 2 } else { 4 })
-    invariant every leg in legs {
-      leg.piece < ramp.size and reaches_deck(ground, ramp[leg.piece], leg)
-    }
-
     if not placed.piece.is_section() {
       legs.push(leg_at(ground, placed, piece, :start_left))
       legs.push(leg_at(ground, placed, piece, :start_right))

@@ -58,8 +58,6 @@ pub fn stock_faults(pieces: [Piece], legs: [Leg], stock: Stock) -> List<Fault> {
   claim result.is_empty() == is_in_stock(pieces, legs, stock)
 
   short = catalogue.filter(part => needed(part, pieces, legs) > stock.count(part))
-  prove every part: Part { catalogue.has(part) }
-  prove short.is_empty() == every part: Part { needed(part, pieces, legs) <= stock.count(part) }
   too_tall = legs.filter(leg => leg.is_too_tall())
   prove too_tall.is_empty() == every leg in legs {
     any size: LegSize { leg.height <= size.tallest }
