@@ -51,12 +51,19 @@ fn accepted(job: Job, proposed: [Proposal]) -> List<Finish> {
     invariant every done in finishes { keeps_promises(job, done) }
 
     finish = checked(job, proposal.pieces, proposal.kept) else continue
-    prove keeps_promises(job, finish)
-    finishes.push(finish)
-    prove keeps_promises(job, finishes[finishes.size - 1])
+    offer(job, edit finishes, finish)
   }
 
   finishes
+}
+
+// As a function of its own, this step is much quicker to prove.
+fn offer(job: Job, edit finishes: List<Finish>, take finish: Finish) {
+  proved require keeps_promises(job, finish)
+  proved require every done in finishes { keeps_promises(job, done) }
+  claim every done in finishes { keeps_promises(job, done) }
+
+  finishes.push(finish)
 }
 
 fn checked(job: Job, pieces: [Piece], kept: Size) -> Finish? {
