@@ -23,7 +23,7 @@ Everything is in whole millimetres. Left and right are as you see them on the wa
 - **Slopes.** A flight is a run of sections between landings. Its length and every section's slope have to meet one of the entered slopes, and it mustn't drop more than the limit.
 - **Landings.** The door opens on to one. Wherever the ramp turns or starts down, there's the entered length of level deck, not counting what an outward door sweeps. Landings in a straight line count together. A turn also needs room for the turning circle.
 - **Room.** Each piece is inside the yard, and clear of obstacles, other pieces and the gate's swing. It may be bedded into the ground by no more than the entered lip.
-- **The foot.** Both its corners meet the ground to within the lip. Beyond it is clear, gentle ground to stop and turn on, and a path of the entered width leads from there to the gate.
+- **The foot.** Both its corners meet the ground to within the lip. Beyond it is clear, gentle ground to stop and turn on, and a path of the entered width leads from there to the gate. The ground's steepness is taken down its line of fall, whichever way that runs.
 - **Stock.** Sections, landings and legs all count.
 
 ## What's proved

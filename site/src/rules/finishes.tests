@@ -1,3 +1,4 @@
+import ../examples
 import ./helpers { falling_job }
 import ./survey { Swing }
 
@@ -37,6 +38,18 @@ test "nothing is offered where no ramp would help" {
   var job = falling_job()
   job.survey.gate.width = 800
   expect find_finishes(job, 12) == []
+}
+
+test "nothing is offered on ground that's only too steep on the diagonal" {
+  // It's 1:41 along the house and 1:20 away from it, but 1:18 down its line of fall.
+  var job = Job { ..falling_job(), survey: examples.survey_of(:blank) }
+  job.survey.door.step = 150
+  job.survey.ground.levels = [0, -96, -192, -200, -296, -392, -400, -496, -592]
+  expect find_finishes(job, 12) == []
+  expect review(job, []).faults == [:steep_at_gate]
+
+  job.limits.ground_ratio = 18
+  expect not find_finishes(job, 12).is_empty()
 }
 
 // The proofs would still hold if nothing were ever offered, so that's tested.

@@ -2,6 +2,7 @@
 // halfway along each side and in the middle. Between the pegs, the ground is taken to change
 // evenly.
 import ./geometry { Area, Point }
+import ./limits { Ratio }
 
 pub type Span = Int where 2000 <= it <= 30_000, "Enter from 2000 to 30000 mm."
 pub type Level = Int where -5000 <= it <= 5000, "Enter from -5000 to 5000 mm."
@@ -16,8 +17,10 @@ pub fn Ground.peg(self, index: Int) -> Point {
   Point { x: @width * (index % 3) / 2, y: @depth * (index / 3) / 2 }
 }
 
+type Half = Int where 0 <= it <= 1
+
 // Which half of a side a position is in, and its distances from the pegs before and after it.
-data Between { half: Int, before: Int, after: Int }
+data Between { half: Half, before: Int, after: Int }
 
 fn Between.span(self) -> Int { @before + @after }
 
@@ -36,11 +39,15 @@ fn locate(position: Int, side: Span) -> Between {
 // The level to the nearest millimetre. Beyond a fence, it's the level at that fence.
 pub fn Ground.level_at(self, point: Point) -> Int {
   (x, y) = (locate(point.x, @width), locate(point.y, @depth))
-  first = y.half * 3 + x.half
-  level_among(x, y, [@levels[first], @levels[first + 1], @levels[first + 3], @levels[first + 4]])
+  level_among(x, y, @corners(x.half, y.half))
 }
 
-// The four corners are the near pair of pegs and then the far pair.
+// The levels around a quarter of the yard: the near pair of pegs, and then the far pair.
+fn Ground.corners(self, column: Half, row: Half) -> [Level; 4] {
+  first = row * 3 + column
+  [@levels[first], @levels[first + 1], @levels[first + 3], @levels[first + 4]]
+}
+
 fn level_among(x: Between, y: Between, corners: [Level; 4]) -> Int {
   proved require x.before >= 0 and x.after >= 0 and x.span() > 0
   proved require y.before >= 0 and y.after >= 0 and y.span() > 0
@@ -66,32 +73,45 @@ pub fn Ground.key_points(self, area: Area) -> List<Point> {
   List.filled_by(9, i => Point { x: xs[i % 3], y: ys[i / 3] })
 }
 
-// Whether an area is nowhere steeper than 1 in `ratio`, along the house or away from it. The slope
-// jumps at a line of pegs, so an area that lies across one is tried on both sides of it.
-pub fn Ground.is_gentle(self, area: Area, ratio: Int) -> Bool {
-  for x in ends_of(area.left, area.right, @width) {
-    for y in ends_of(area.near, area.far, @depth) {
-      first = y.half * 3 + x.half
-      (a, b, c, d) = (@levels[first], @levels[first + 1], @levels[first + 3], @levels[first + 4])
-      rise = max(y.blend(b - a, d - c).abs(), x.blend(c - a, d - b).abs())
-      if rise * ratio > x.span() * y.span() { return false }
-    }
-  }
-
-  true
+// Whether an area is nowhere steeper than 1 in `ratio`, down its line of fall. The slope jumps at a
+// line of pegs, so an area that lies across one is tried on both sides of it.
+pub fn Ground.is_gentle(self, area: Area, ratio: Ratio) -> Bool {
+  @is_gentle_in(0, 0, area, ratio)
+    and @is_gentle_in(1, 0, area, ratio)
+    and @is_gentle_in(0, 1, area, ratio)
+    and @is_gentle_in(1, 1, area, ratio)
 }
 
-// Both ends of the part of `from..to` that's in each half of a side.
-fn ends_of(from: Int, to: Int, side: Span) -> List<Between> {
-  var ends = List<Between>()
-  for half, (start, end) in [(0, side / 2), (side / 2, Int(side))] {
-    if to <= start or from >= end { continue }
-    for at in [max(from, start), min(to, end)] {
-      ends.push(Between { half, before: at - start, after: end - at })
-    }
-  }
+// The part of an area that's among four pegs is steepest at one of its corners.
+fn Ground.is_gentle_in(self, column: Half, row: Half, area: Area, ratio: Ratio) -> Bool {
+  (left, right) = ends_in(column, area.left, area.right, @width) else return true
+  (near, far) = ends_in(row, area.near, area.far, @depth) else return true
+  corners = @corners(column, row)
+  is_gentle_among(left, near, corners, ratio)
+    and is_gentle_among(right, near, corners, ratio)
+    and is_gentle_among(left, far, corners, ratio)
+    and is_gentle_among(right, far, corners, ratio)
+}
 
-  ends
+// Both ends of the part of `from..to` that's in one half of a side, if any of it is.
+fn ends_in(half: Half, from: Int, to: Int, side: Span) -> (Between, Between)? {
+  (start, end) = if half == 0 { (0, side / 2) } else { (side / 2, Int(side)) }
+  if to <= start or from >= end { return none }
+
+  (first, last) = (max(from, start), min(to, end))
+  (
+    Between { half, before: first - start, after: end - first },
+    Between { half, before: last - start, after: end - last },
+  )
+}
+
+fn is_gentle_among(x: Between, y: Between, corners: [Level; 4], ratio: Ratio) -> Bool {
+  (a, b, c, d) = (corners[0], corners[1], corners[2], corners[3])
+  (across, out) = (y.blend(b - a, d - c) * ratio, x.blend(c - a, d - b) * ratio)
+  most = x.span() * y.span()
+
+  // Ground that's too steep in either direction alone would overflow the squares.
+  across.abs() <= most and out.abs() <= most and across * across + out * out <= most * most
 }
 
 // The ground agrees with the survey at every peg.

@@ -39,3 +39,25 @@ test "ground that's exactly at the limit is gentle, wherever it's measured" (nea
   expect even.is_gentle(area, 20)
   expect not even.is_gentle(area, 21)
 }
+
+test "ground is judged down its line of fall, whichever way that runs" {
+  // It falls 30 in 1000 along the house and 40 in 1000 away from it, which makes 50 in 1000.
+  tilted = Ground {
+    width: 2000,
+    depth: 2000,
+    levels: [0, -30, -60, -40, -70, -100, -80, -110, -140],
+  }
+
+  expect tilted.is_gentle(tilted.area(), 20)
+  expect not tilted.is_gentle(tilted.area(), 21)
+}
+
+test "the steepest ground that can be entered is refused without overflowing" {
+  cliffs = Ground {
+    width: 30_000,
+    depth: 30_000,
+    levels: [5000, -5000, 5000, -5000, 5000, -5000, 5000, -5000, 5000],
+  }
+
+  expect not cliffs.is_gentle(cliffs.area(), 100)
+}

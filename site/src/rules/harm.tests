@@ -85,7 +85,7 @@ test "a finish stays above the ground, covers nothing twice and ends on the grou
   }
 }
 
-test "ground is gentle just when no step across it is steep" (
+test "ground is gentle just when it's nowhere steep down its line of fall" (
   yard: Yard,
   left: Small,
   near: Small,
@@ -105,10 +105,8 @@ test "ground is gentle just when no step across it is steep" (
       (beside, behind) =
         (if x == area.right { x - 1 } else { x + 1 }, if y == area.far { y - 1 } else { y + 1 })
       here = level(job, x, y)
-      steepest = max(
-        steepest,
-        max((level(job, beside, y) - here).abs(), (level(job, x, behind) - here).abs()),
-      )
+      (across, out) = (level(job, beside, y) - here, level(job, x, behind) - here)
+      steepest = max(steepest, (across * across + out * out).sqrt())
     }
   }
 
