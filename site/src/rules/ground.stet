@@ -3,6 +3,9 @@
 // evenly.
 import ./geometry { Area, Point }
 import ./limits { Ratio }
+import ./surface { Quarter, is_level_at, is_nowhere_steep, quarter }
+
+part proofs/ground
 
 pub type Span = Int where 2000 <= it <= 30_000, "Enter from 2000 to 30000 mm."
 pub type Level = Int where -5000 <= it <= 5000, "Enter from -5000 to 5000 mm."
@@ -18,9 +21,10 @@ pub fn Ground.peg(self, index: Int) -> Point {
 }
 
 type Half = Int where 0 <= it <= 1
+type Gap = Int where 0 <= it <= 15_000
 
 // Which half of a side a position is in, and its distances from the pegs before and after it.
-data Between { half: Half, before: Int, after: Int }
+data Between { half: Half, before: Gap, after: Gap }
 
 fn Between.span(self) -> Int { @before + @after }
 
@@ -38,8 +42,16 @@ fn locate(position: Int, side: Span) -> Between {
 
 // The level to the nearest millimetre. Beyond a fence, it's the level at that fence.
 pub fn Ground.level_at(self, point: Point) -> Int {
+  claim is_level_at(self, point.x, point.y, result)
+
   (x, y) = (locate(point.x, @width), locate(point.y, @depth))
-  level_among(x, y, @corners(x.half, y.half))
+  level = level_among(x, y, @corners(x.half, y.half))
+  if 0 <= point.x <= @width and 0 <= point.y <= @depth {
+    proof rounds(quarter(self, x.half, y.half), point.x, point.y, x, y, @corners(x.half, y.half))
+    proof quarters_agree(self, x.half, y.half, point.x, point.y, level)
+  }
+
+  level
 }
 
 // The levels around a quarter of the yard: the near pair of pegs, and then the far pair.
@@ -49,8 +61,7 @@ fn Ground.corners(self, column: Half, row: Half) -> [Level; 4] {
 }
 
 fn level_among(x: Between, y: Between, corners: [Level; 4]) -> Int {
-  proved require x.before >= 0 and x.after >= 0 and x.span() > 0
-  proved require y.before >= 0 and y.after >= 0 and y.span() > 0
+  proved require x.span() > 0 and y.span() > 0
   spec lowest = min(min(corners[0], corners[1]), min(corners[2], corners[3]))
   spec highest = max(max(corners[0], corners[1]), max(corners[2], corners[3]))
   claim lowest <= result <= highest
@@ -76,6 +87,10 @@ pub fn Ground.key_points(self, area: Area) -> List<Point> {
 // Whether an area is nowhere steeper than 1 in `ratio`, down its line of fall. The slope jumps at a
 // line of pegs, so an area that lies across one is tried on both sides of it.
 pub fn Ground.is_gentle(self, area: Area, ratio: Ratio) -> Bool {
+  claim if area.left <= area.right and area.near <= area.far {
+    result == is_nowhere_steep(self, area, ratio)
+  }
+
   @is_gentle_in(0, 0, area, ratio)
     and @is_gentle_in(1, 0, area, ratio)
     and @is_gentle_in(0, 1, area, ratio)
@@ -84,9 +99,14 @@ pub fn Ground.is_gentle(self, area: Area, ratio: Ratio) -> Bool {
 
 // The part of an area that's among four pegs is steepest at one of its corners.
 fn Ground.is_gentle_in(self, column: Half, row: Half, area: Area, ratio: Ratio) -> Bool {
+  claim if area.left <= area.right and area.near <= area.far {
+    result == quarter(self, column, row).is_gentle_over(area, ratio)
+  }
+
   (left, right) = ends_in(column, area.left, area.right, @width) else return true
   (near, far) = ends_in(row, area.near, area.far, @depth) else return true
   corners = @corners(column, row)
+  proof corners_decide(quarter(self, column, row), area, left, right, near, far, corners, ratio)
   is_gentle_among(left, near, corners, ratio)
     and is_gentle_among(right, near, corners, ratio)
     and is_gentle_among(left, far, corners, ratio)

@@ -8,6 +8,7 @@ import ./legs { Leg, LegSize, legs_under }
 import ./limits { Limits }
 import ./parts { Landing, Piece, Section, ramp_width }
 import ./stock { Stock }
+import ./surface { is_nowhere_steep }
 import ./survey { Door, Survey }
 import ./way { Way, gateway, swathe }
 
@@ -130,7 +131,7 @@ pub spec fn has_landing_at_foot(survey: Survey, limits: Limits, layout: Layout) 
     and -limits.lip <= layout.deck - right <= limits.lip
     and is_open(survey, layout.placed, area)
     and lets_the_gate_open(survey, area)
-    and survey.ground.is_gentle(area, limits.ground_ratio)
+    and is_nowhere_steep(survey.ground, area, limits.ground_ratio)
 }
 
 // A path of the full width leads from `from` to the gate, over open, gentle ground.
@@ -145,7 +146,11 @@ pub spec fn is_clear_way(
     and points.last() == gateway(survey, limits)
     and every i in 1..points.size {
       is_open(survey, ramp, swathe(points[i - 1], points[i], limits))
-        and survey.ground.is_gentle(swathe(points[i - 1], points[i], limits), limits.ground_ratio)
+        and is_nowhere_steep(
+          survey.ground,
+          swathe(points[i - 1], points[i], limits),
+          limits.ground_ratio,
+        )
     }
 }
 
