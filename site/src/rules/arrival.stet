@@ -1,9 +1,10 @@
 // Checks what happens once the ramp is down: rolling off its foot, and getting to the gate.
 import ./fault { Fault }
-import ./geometry { Area, Pose }
+import ./geometry { Area, Point, Pose }
 import ./layout { Layout }
 import ./limits { Limits }
 import ./parts { ramp_width }
+import ./places { is_in, is_in_strip }
 import ./promises { has_landing_at_foot }
 import ./survey { Survey }
 import ./way { gateway, is_unobstructed, swathe }
@@ -12,6 +13,10 @@ import ./way { gateway, is_unobstructed, swathe }
 pub fn foot_area(foot: Pose, limits: Limits) -> Area {
   claim result.contains(foot.area_ahead(limits.landing_length, ramp_width))
   claim result.contains(foot.area_ahead(limits.turning_circle, limits.turning_circle))
+  spec across = max(ramp_width, limits.turning_circle)
+  claim every point: Point {
+    is_in(result, point) == is_in_strip(foot, max(across, limits.landing_length), across, point)
+  }
 
   width = max(ramp_width, limits.turning_circle)
   foot.area_ahead(max(width, limits.landing_length), width)

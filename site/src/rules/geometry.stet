@@ -1,5 +1,6 @@
 // Places in the yard, in whole millimetres. Stand in the doorway and look out: x runs from the left
 // fence to the right one, and y runs from the house to the street.
+import ./places { ahead_of, has_square, has_turned, is_in, is_in_strip, right_of }
 
 pub data Point { x: Int, y: Int }
 
@@ -29,6 +30,8 @@ pub data Pose { at: Point, heading: Heading }
 
 // The point that's `ahead` in front and `right` to the right. Either may be negative.
 pub fn Pose.offset(self, ahead: Int, right: Int = 0) -> Point {
+  claim ahead_of(self, result) == ahead and right_of(self, result) == right
+
   (dx, dy) = (@heading.dx, @heading.dy)
   Point { x: @at.x + ahead * dx + right * dy, y: @at.y + ahead * dy - right * dx }
 }
@@ -39,6 +42,12 @@ pub fn Pose.turn(self, turn: Turn) -> Pose { Pose { ..self, heading: turned(@hea
 
 // The rectangle straight ahead, centred from side to side. An odd width is rounded up.
 pub fn Pose.area_ahead(self, length: Int, width: Int) -> Area {
+  claim if length >= 0 and width >= 0 {
+    every point: Point {
+      is_in(result, point) == is_in_strip(self, length, width, point)
+    }
+  }
+
   half = width.ceil_div(2)
   Area.between(@offset(0, right: -half), @offset(length, right: half))
 }
@@ -64,14 +73,35 @@ pub fn Area.around(self, other: Area) -> Area {
   }
 }
 
-pub fn Area.centre(self) -> Point { Point { x: (@left + @right) / 2, y: (@near + @far) / 2 } }
+pub fn Area.centre(self) -> Point {
+  claim (2 * result.x - @left - @right).abs() <= 1 and (2 * result.y - @near - @far).abs() <= 1
+
+  Point { x: (@left + @right) / 2, y: (@near + @far) / 2 }
+}
 
 // Two areas that only touch along an edge don't overlap.
 pub fn Area.overlaps(self, other: Area) -> Bool {
+  spec first = Point { x: max(@left, other.left), y: max(@near, other.near) }
+  claim if @left < @right and @near < @far and other.left < other.right and other.near < other.far {
+    result == any point: Point { has_square(self, point) and has_square(other, point) }
+  }
+
+  prove if has_square(self, first) { is_in(self, first) }
   @left < other.right and other.left < @right and @near < other.far and other.near < @far
 }
 
 pub fn Area.contains(self, other: Area) -> Bool {
+  claim if other.left <= other.right and other.near <= other.far {
+    result == every point: Point {
+      if is_in(other, point) { is_in(self, point) }
+    }
+  }
+
+  prove if other.left <= other.right and other.near <= other.far {
+    is_in(other, Point { x: other.left, y: other.near })
+      and is_in(other, Point { x: other.right, y: other.far })
+  }
+
   @left <= other.left and other.right <= @right and @near <= other.near and other.far <= @far
 }
 

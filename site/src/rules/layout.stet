@@ -1,6 +1,7 @@
 // Snaps the pieces together from the door, and carries the height down them.
 import ./geometry { Area, Point, Pose }
 import ./parts { Piece, ramp_width, total_drop }
+import ./places { ahead_of, has_turned, is_in, is_under, right_of }
 import ./survey { Survey }
 
 // A piece in its place. `entry` is the middle of the edge that's nearer the door, and `top` is the
@@ -9,16 +10,36 @@ pub data Placed { piece: Piece, entry: Pose, top: Int }
 
 pub fn Placed.bottom(self) -> Int { @top - @piece.drop() }
 
-pub fn Placed.area(self) -> Area { @entry.area_ahead(@piece.length(), @piece.width()) }
+pub fn Placed.area(self) -> Area {
+  claim every point: Point { is_in(result, point) == is_under(self, point) }
+
+  @entry.area_ahead(@piece.length(), @piece.width())
+}
 
 // The middle of the square at the far end, which is where a wheelchair turns on a landing.
 pub fn Placed.pivot(self) -> Pose { @entry.forward(@piece.length() - @piece.width() / 2) }
 
 // Where the next piece snaps on.
-pub fn Placed.exit(self) -> Pose { @pivot().turn(@piece.turn()).forward(@piece.width() / 2) }
+pub fn Placed.exit(self) -> Pose {
+  spec length = @piece.length()
+  spec half = @piece.width() / 2
+  claim has_turned(@entry, @piece.turn(), result)
+  claim (ahead_of(@entry, result.at), right_of(@entry, result.at)) == match @piece.turn() {
+    :straight => (length, 0)
+    :left => (length - half, -half)
+    :right => (length - half, half)
+  }
+
+  @pivot().turn(@piece.turn()).forward(@piece.width() / 2)
+}
 
 // The deck's level above a point of this piece, to the millimetre.
 pub fn Placed.deck_at(self, point: Point) -> Int {
+  // It falls evenly from the top, and is rounded up.
+  spec length = @piece.length()
+  spec fall = @piece.drop() * ahead_of(@entry, point)
+  claim if is_under(self, point) { 0 <= fall - (@top - result) * length < length }
+
   (from, heading) = (@entry.at, @entry.heading)
   along = (point.x - from.x) * heading.dx + (point.y - from.y) * heading.dy
   @top - @piece.drop() * along / @piece.length()

@@ -1,6 +1,8 @@
 // What the surveyor measures on site, in millimetres.
 import ./geometry { Area, Point, Pose }
 import ./ground { Ground }
+import ./places { along_from_gate, in_from_gate, is_in, is_inside_obstacle }
+import ./surface { is_level_at }
 
 pub type Distance = Int where 0 <= it <= 30_000, "Enter from 0 to 30000 mm."
 pub type Extent = Int where 100 <= it <= 30_000, "Enter from 100 to 30000 mm."
@@ -42,7 +44,11 @@ pub fn Obstacle.area(self) -> Area {
 }
 
 // The level of the threshold, which is where the ramp starts.
-pub fn Survey.threshold(self) -> Int { @ground.level_at(@door.pose().at) + @door.step }
+pub fn Survey.threshold(self) -> Int {
+  claim is_level_at(@ground, @door.centre, 0, result - @door.step)
+
+  @ground.level_at(@door.pose().at) + @door.step
+}
 
 // The middle of the gateway, facing into the yard.
 pub fn Survey.gate_pose(self) -> Pose {
@@ -55,6 +61,15 @@ pub fn Survey.gate_pose(self) -> Pose {
 
 // The square that the gate sweeps as it opens, if that's inside the yard.
 pub fn Survey.gate_sweep(self) -> Area? {
+  claim (result is not none) == (@gate.swing == :inward)
+  claim if result is some(sweep) {
+    every point: Point {
+      is_in(sweep, point)
+        == (0 <= in_from_gate(self, point) <= @gate.width
+          and 2 * along_from_gate(self, point).abs() <= @gate.width + 1)
+    }
+  }
+
   if @gate.swing == :outward { return none }
   @gate_pose().area_ahead(@gate.width, @gate.width)
 }

@@ -2,6 +2,7 @@
 import ./geometry { Area, Point }
 import ./layout { Placed }
 import ./limits { Limits }
+import ./places { along_from_gate, in_from_gate, is_beside, is_in }
 import ./promises { is_clear_way }
 import ./survey { Survey }
 
@@ -21,12 +22,18 @@ pub fn Way.length(self) -> Int {
 pub fn swathe(from: Point, to: Point, limits: Limits) -> Area {
   claim result.right - result.left >= (to.x - from.x).abs() + limits.path_width
   claim result.far - result.near >= (to.y - from.y).abs() + limits.path_width
+  claim every point: Point {
+    is_in(result, point) == is_beside(from, to, limits.path_width, point)
+  }
 
   Area.between(from, to).grown(limits.path_width.ceil_div(2))
 }
 
 // Where a wheelchair stands, just inside the gate.
 pub fn gateway(survey: Survey, limits: Limits) -> Point {
+  claim along_from_gate(survey, result) == 0
+  claim 0 <= 2 * in_from_gate(survey, result) - limits.path_width <= 1
+
   survey.gate_pose().offset(limits.path_width.ceil_div(2))
 }
 

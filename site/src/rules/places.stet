@@ -1,0 +1,88 @@
+// Where things are in the yard, said a point at a time. These definitions never run, and call none
+// of the code's geometry, which is proved to agree with them.
+import ./geometry { Area, Point, Pose, Turn }
+import ./layout { Placed }
+import ./survey { Obstacle, Survey }
+
+// How far a point is in front of someone.
+pub spec fn ahead_of(pose: Pose, point: Point) -> Int {
+  match pose.heading {
+    :streetward => point.y - pose.at.y
+    :houseward => pose.at.y - point.y
+    :rightward => point.x - pose.at.x
+    :leftward => pose.at.x - point.x
+  }
+}
+
+// How far it is to their right. Facing the right fence, that's the side that the house is on.
+pub spec fn right_of(pose: Pose, point: Point) -> Int {
+  match pose.heading {
+    :streetward => point.x - pose.at.x
+    :houseward => pose.at.x - point.x
+    :rightward => pose.at.y - point.y
+    :leftward => point.y - pose.at.y
+  }
+}
+
+// After a right turn, what was on the right is in front.
+pub spec fn has_turned(before: Pose, turn: Turn, after: Pose) -> Bool {
+  (was, now) = (before.heading, after.heading)
+  match turn {
+    :straight => now == was
+    :right => (was, now) is (:streetward, :rightward)
+      | (:rightward, :houseward)
+      | (:houseward, :leftward)
+      | (:leftward, :streetward)
+    :left => (now, was) is (:streetward, :rightward)
+      | (:rightward, :houseward)
+      | (:houseward, :leftward)
+      | (:leftward, :streetward)
+  }
+}
+
+// Edges count, here and below, unless a definition says "inside".
+pub spec fn is_in(area: Area, point: Point) -> Bool {
+  area.left <= point.x <= area.right and area.near <= point.y <= area.far
+}
+
+// The area has the square millimetre that's to the right of this point and beyond it.
+pub spec fn has_square(area: Area, point: Point) -> Bool {
+  area.left <= point.x < area.right and area.near <= point.y < area.far
+}
+
+// Half of an odd width is rounded up.
+pub spec fn is_in_strip(pose: Pose, length: Int, width: Int, point: Point) -> Bool {
+  0 <= ahead_of(pose, point) <= length and 2 * right_of(pose, point).abs() <= width + 1
+}
+
+pub spec fn is_under(placed: Placed, point: Point) -> Bool {
+  is_in_strip(placed.entry, placed.piece.length(), placed.piece.width(), point)
+}
+
+// The point is within half of `width` of the stretch between two corners of a path.
+pub spec fn is_beside(from: Point, to: Point, width: Int, point: Point) -> Bool {
+  2 * max(min(from.x, to.x) - point.x, point.x - max(from.x, to.x)) <= width + 1
+    and 2 * max(min(from.y, to.y) - point.y, point.y - max(from.y, to.y)) <= width + 1
+}
+
+pub spec fn is_in_yard(survey: Survey, point: Point) -> Bool {
+  0 <= point.x <= survey.ground.width and 0 <= point.y <= survey.ground.depth
+}
+
+pub spec fn is_inside_obstacle(obstacle: Obstacle, point: Point) -> Bool {
+  0 < point.x - obstacle.left < obstacle.width and 0 < point.y - obstacle.near < obstacle.depth
+}
+
+// How far a point is into the yard from the fence that has the gate.
+pub spec fn in_from_gate(survey: Survey, point: Point) -> Int {
+  match survey.gate.fence {
+    :left => point.x
+    :right => survey.ground.width - point.x
+    :street => survey.ground.depth - point.y
+  }
+}
+
+// How far it is along that fence from the middle of the gate.
+pub spec fn along_from_gate(survey: Survey, point: Point) -> Int {
+  (if survey.gate.fence == :street { point.x } else { point.y }) - survey.gate.centre
+}
