@@ -1,7 +1,9 @@
 // Where things are in the yard, said a point at a time. These definitions never run, and call none
 // of the code's geometry, which is proved to agree with them.
 import ./geometry { Area, Point, Pose, Turn }
+import ./ground { Ground }
 import ./layout { Placed }
+import ./surface { Quarter, quarter }
 import ./survey { Obstacle, Survey }
 
 // How far a point is in front of someone.
@@ -57,6 +59,34 @@ pub spec fn is_in_strip(pose: Pose, length: Int, width: Int, point: Point) -> Bo
 
 pub spec fn is_under(placed: Placed, point: Point) -> Bool {
   is_in_strip(placed.entry, placed.piece.length(), placed.piece.width(), point)
+}
+
+// How far the ground is above the deck with nothing rounded, multiplied by the quarter's size and
+// the piece's length.
+pub spec fn excess(patch: Quarter, placed: Placed, point: Point) -> Int {
+  opaque
+  length = placed.piece.length()
+  deck = placed.top * length - placed.piece.drop() * ahead_of(placed.entry, point)
+  patch.height(point.x, point.y) * length - deck * patch.size()
+}
+
+// The deck is less than `lip` + 1.5 mm into the ground here. That allows for levels in whole
+// millimetres, which can hide half of one in the ground's and nearly one in the deck's.
+pub spec fn is_shallow(patch: Quarter, placed: Placed, lip: Int, point: Point) -> Bool {
+  2 * excess(patch, placed, point) < (2 * lip + 3) * patch.size() * placed.piece.length()
+}
+
+pub spec fn is_above_ground(ground: Ground, placed: Placed, lip: Int) -> Bool {
+  opaque
+  every column in 0..2 {
+    every row in 0..2 {
+      every point: Point {
+        if is_under(placed, point) and quarter(ground, column, row).has(point.x, point.y) {
+          is_shallow(quarter(ground, column, row), placed, lip, point)
+        }
+      }
+    }
+  }
 }
 
 // The point is within half of `width` of the stretch between two corners of a path.

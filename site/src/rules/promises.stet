@@ -7,6 +7,7 @@ import ./layout { Layout, Placed, lay_out }
 import ./legs { Leg, LegSize, legs_under }
 import ./limits { Limits }
 import ./parts { Landing, Piece, Section, ramp_width }
+import ./places { is_above_ground }
 import ./stock { Stock }
 import ./surface { is_nowhere_steep }
 import ./survey { Door, Survey }
@@ -109,10 +110,12 @@ pub spec fn lets_the_gate_open(survey: Survey, area: Area) -> Bool {
   if survey.gate_sweep() is some(sweep) { not sweep.overlaps(area) } else { true }
 }
 
-// A piece stands in the open, and is bedded into the ground by no more than `lip`.
+// A piece stands in the open, and is bedded into the ground by no more than `lip`. That's said of
+// every point under it, and in whole millimetres of the nine that are measured.
 pub spec fn has_room(survey: Survey, earlier: [Placed], placed: Placed, lip: Int) -> Bool {
   is_open(survey, earlier, placed.area())
     and lets_the_gate_open(survey, placed.area())
+    and is_above_ground(survey.ground, placed, lip)
     and every point in survey.ground.key_points(placed.area()) {
       survey.ground.level_at(point) - placed.deck_at(point) <= lip
     }

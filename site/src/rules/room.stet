@@ -1,10 +1,15 @@
 // Checks that each piece has room to stand: inside the fences, clear of everything else, and above
 // the ground.
 import ./fault { Fault }
+import ./geometry { Point }
 import ./ground { Ground }
 import ./layout { Placed }
+import ./places { ahead_of, excess, is_above_ground, is_in, is_shallow, is_under }
 import ./promises { fits_the_yard, has_room }
+import ./surface { Quarter, quarter }
 import ./survey { Survey }
+
+part proofs/room
 
 pub fn room_faults(survey: Survey, ramp: [Placed], lip: Int) -> List<Fault> {
   claim result.is_empty() == fits_the_yard(survey, ramp, lip)
@@ -34,7 +39,10 @@ pub fn room_fault(survey: Survey, earlier: [Placed], placed: Placed, lip: Int) -
   if survey.gate_sweep() is some(sweep) and sweep.overlaps(area) { return :blocks_gate(index) }
 
   depth = depth_in_ground(survey.ground, placed)
-  if depth > lip { :in_the_ground(index, depth) } else { none }
+  if depth > lip { return :in_the_ground(index, depth) }
+
+  proof nine_points_are_enough(survey.ground, placed, lip)
+  none
 }
 
 // How far the ground rises above the deck. It's negative if the deck is clear of the ground.
