@@ -2,14 +2,15 @@
 // from the checks, which are proved to agree with them.
 import ./arrival { foot_area }
 import ./geometry { Area, Point }
+import ./ground { Ground }
 import ./job { Job }
 import ./layout { Layout, Placed, lay_out }
-import ./legs { Leg, LegSize, legs_under }
+import ./legs { Corner, Leg, LegSize, legs_under }
 import ./limits { Limits }
 import ./parts { Landing, Piece, Section, ramp_width }
-import ./places { is_above_ground }
+import ./places { ahead_of, is_above_ground, right_of }
 import ./stock { Stock }
-import ./surface { is_nowhere_steep }
+import ./surface { is_level_at, is_nowhere_steep }
 import ./survey { Door, Survey }
 import ./way { Way, gateway, swathe }
 
@@ -79,6 +80,40 @@ pub spec fn is_allowed_landing(pieces: [Piece], door: Door, limits: Limits, inde
 pub spec fn obeys_landing_limits(pieces: [Piece], door: Door, limits: Limits) -> Bool {
   (pieces.is_empty() or not pieces[0].is_section())
     and every index in 0..pieces.size { is_allowed_landing(pieces, door, limits, index) }
+}
+
+// A section hooks on to the piece above it, and every other corner stands on a leg.
+pub spec fn needs_leg(piece: Piece, corner: Corner) -> Bool {
+  piece is :landing(_, _) or corner is :end_left | :end_right
+}
+
+// The leg is at the corner that it's listed for, and is as tall as the deck is above the ground.
+pub spec fn props_up(ground: Ground, placed: Placed, leg: Leg) -> Bool {
+  opaque
+  (ahead, drop) = if leg.corner is :end_left | :end_right {
+    (placed.piece.length(), placed.piece.drop())
+  } else {
+    (0, 0)
+  }
+
+  side = if leg.corner is :start_left | :end_left { -1 } else { 1 }
+  ahead_of(placed.entry, leg.at) == ahead
+    and 2 * right_of(placed.entry, leg.at) == side * placed.piece.width()
+    and is_level_at(ground, leg.at.x, leg.at.y, placed.top - drop - leg.height)
+}
+
+// There's one leg for each corner that needs it, and no other.
+pub spec fn are_legs_of(ground: Ground, ramp: [Placed], legs: [Leg]) -> Bool {
+  opaque
+  (every leg in legs {
+    leg.piece < ramp.size and props_up(ground, ramp[leg.piece], leg)
+  })
+    and every index in 0..ramp.size {
+      every corner: Corner {
+        legs.count(leg => leg.piece == index and leg.corner == corner)
+          == if needs_leg(ramp[index].piece, corner) { 1 } else { 0 }
+      }
+    }
 }
 
 // The depot has every section, landing and leg, and no leg is taller than the tallest that's made.
@@ -162,10 +197,12 @@ pub spec fn is_sound_ramp(job: Job, pieces: [Piece], way: Way?) -> Bool {
   opaque
   (survey, limits) = (job.survey, job.limits)
   layout = lay_out(survey, pieces)
+  legs = legs_under(survey.ground, layout.placed)
   some(found) = way else return false
   obeys_slope_limits(pieces, limits)
     and obeys_landing_limits(pieces, survey.door, limits)
-    and is_in_stock(pieces, legs_under(survey.ground, layout.placed), job.stock)
+    and are_legs_of(survey.ground, layout.placed, legs)
+    and is_in_stock(pieces, legs, job.stock)
     and fits_the_yard(survey, layout.placed, limits.lip)
     and has_landing_at_foot(survey, limits, layout)
     and is_clear_way(

@@ -7,7 +7,7 @@ import ./landings { landing_faults }
 import ./layout { Layout, lay_out }
 import ./legs { Leg, legs_under }
 import ./parts { Piece }
-import ./promises { is_sound_ramp }
+import ./promises { are_legs_of, is_sound_ramp }
 import ./room { room_faults }
 import ./slopes { slope_faults }
 import ./stock { stock_faults }
@@ -27,6 +27,7 @@ pub fn Review.is_finished(self) -> Bool { @has_landed and @faults.is_empty() }
 // Reviews these pieces in place of the job's own.
 pub fn review(job: Job, pieces: [Piece]) -> Review {
   claim result.layout == lay_out(job.survey, pieces)
+  claim are_legs_of(job.survey.ground, result.layout.placed, result.legs)
   claim if result.is_finished() { is_sound_ramp(job, pieces, result.way) }
 
   (survey, limits) = (job.survey, job.limits)
