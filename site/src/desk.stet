@@ -26,6 +26,8 @@ pub fn change(make_change: fn(edit Job)) {
   @store.set(changed)
 }
 
+pub fn open(opened: Job) { change(job => job = opened) }
+
 pub fn undo_change() {
   var earlier = copy @job
   if @history.undo(edit earlier) { @store.set(earlier) }

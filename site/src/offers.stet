@@ -1,25 +1,17 @@
 // The finishes on offer. They're searched for in a worker, so that the page never waits.
 import worker
 import ./desk
-import ./rules/finishes { Finish, find_finishes }
-import ./rules/job { Job }
-import ./rules/limits { Ratio }
-import ./rules/shortage { Shortage, parts_to_order }
-import ./rules/shortlist { shortlist }
-
-pub type Answer = searching | found(List<Finish>) | nothing(to_order: List<Shortage>)
-
-// An answer is only good for the very job and slope that it was found for.
-data Searched { job: Job, ratio: Ratio, answer: Answer }
+import ./rules/answer { Answer, Searched }
+import ./rules/finishes { Finish }
+import ./rules/review { review }
 
 var latest: Searched? = none
 
-pub live current: Answer = if @latest is some(last)
-    and last.job == desk.job
-    and last.ratio == desk.ratio {
-  last.answer
-} else {
-  :searching
+pub live current: Answer = @latest?.answer(desk.job, desk.ratio) else :searching
+
+// `answer` is proved for whichever job it's given, and this checks that it's given the open one.
+tested claim if @current is :found(finishes) {
+  finishes.all(finish => review(desk.job, finish.pieces).is_finished())
 }
 
 task search {
@@ -29,18 +21,20 @@ task search {
   // Stopping a search ends its worker, so let a burst of clicks finish first.
   await sleep(100ms)
   (job, ratio) = (desk.job, desk.ratio)
-  answer = await worker.run(() => answer_for(job, ratio)) else answer_for(job, ratio)
-  @latest = Searched { job, ratio, answer }
-}
-
-fn answer_for(job: Job, ratio: Ratio) -> Answer {
-  finishes = shortlist(find_finishes(job, ratio))
-  if finishes.is_empty() { :nothing(parts_to_order(job, ratio)) } else { :found(finishes) }
+  @latest = await worker.run(() => Searched(job, ratio)) else Searched(job, ratio)
 }
 
 // Does nothing if the job has changed since this finish was offered.
 pub fn accept(finish: Finish) {
-  if @current is :found(finishes) and finishes.has(finish) {
-    desk.change(job => job.pieces = finish.pieces)
+  // The job only ever becomes what `Searched.accept` made of the one that's open.
+  claim before desk.open(opened) {
+    any Searched.accept(_, job, _, chosen) returned some(finished) {
+      identical(job, old desk.job) and chosen == finish and identical(opened, finished)
+    }
   }
+
+  claim never uses desk.change except [desk.open]
+
+  finished = @latest?.accept(desk.job, desk.ratio, finish) else return
+  desk.open(finished)
 }

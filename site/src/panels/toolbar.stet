@@ -26,7 +26,7 @@ action open_file(file: File) {
 
   text = if Files.size(file) <= largest_file { await Files.read_text(file) } else { none }
   if text is some(saved) and json.try_decode<Job>(saved) is some(opened) {
-    desk.change(job => job = opened)
+    desk.open(opened)
     toasts.show("Opened the job, with the limits and the stock that were saved in it.")
   } else {
     toasts.show("That file isn't a job that was saved from this page.", kind: :error)

@@ -1,0 +1,45 @@
+// What the page offers and accepts. A search takes a while, and the job may have changed by the
+// time it ends, so its finishes are kept with the job that they were found for.
+import ./finishes { Finish, find_finishes, keeps_promises }
+import ./job { Job }
+import ./limits { Ratio }
+import ./shortage { Shortage, parts_to_order }
+import ./shortlist { shortlist }
+
+pub type Answer = searching | found(List<Finish>) | nothing(to_order: List<Shortage>)
+
+// The fields are private, so a finish only gets to the page through `answer` and `accept`.
+pub type Searched { job: Job, ratio: Ratio, finishes: List<Finish>, to_order: List<Shortage> }
+  claim every finish in @finishes { keeps_promises(@job, finish) }
+
+pub fn Searched.new(job: Job, ratio: Ratio) -> Searched {
+  claim result.job == job and result.ratio == ratio
+
+  finishes = shortlist(find_finishes(job, ratio))
+  to_order = if finishes.is_empty() { parts_to_order(job, ratio) } else { [] }
+  Searched { job, ratio, finishes, to_order }
+}
+
+// What to show beside this job and slope, which may not be the ones that were searched.
+pub fn Searched.answer(self, job: Job, ratio: Ratio) -> Answer {
+  claim if result is :found(finishes) {
+    every finish in finishes { keeps_promises(job, finish) }
+  }
+
+  claim (result is :searching) == (job != @job or ratio != @ratio)
+  claim if result is not :searching and not @finishes.is_empty() { result == :found(@finishes) }
+
+  if job != @job or ratio != @ratio { return :searching }
+  if @finishes.is_empty() { :nothing(@to_order) } else { :found(@finishes) }
+}
+
+// The job with this finish as its ramp, or none if the finish isn't on offer for it.
+pub fn Searched.accept(self, job: Job, ratio: Ratio, finish: Finish) -> Job? {
+  claim (result is not none) == (@answer(job, ratio) is :found(finishes) and finishes.has(finish))
+  claim if result is some(finished) {
+    keeps_promises(job, finish) and identical(finished, Job { ..job, pieces: finish.pieces })
+  }
+
+  :found(finishes) = @answer(job, ratio) else return none
+  if finishes.has(finish) { Job { ..job, pieces: finish.pieces } } else { none }
+}
