@@ -5,7 +5,7 @@ import ./layout { Layout }
 import ./limits { Limits }
 import ./parts { ramp_width }
 import ./places { is_in, is_in_strip }
-import ./promises { has_landing_at_foot }
+import ./promises { has_landing_at_foot, has_usable_gate }
 import ./survey { Survey }
 import ./way { gateway, is_unobstructed, swathe }
 
@@ -49,6 +49,8 @@ pub fn foot_faults(survey: Survey, limits: Limits, layout: Layout) -> List<Fault
 
 // What's wrong with the site itself, which no ramp could put right.
 pub fn site_faults(survey: Survey, limits: Limits) -> List<Fault> {
+  claim if result.is_empty() { has_usable_gate(survey, limits) }
+
   (yard, door, gate) = (survey.ground.area(), survey.door, survey.gate)
   var faults = List<Fault>()
   if not yard.contains(door.pose().area_ahead(0, door.width)) { faults.push(:door_off_wall) }

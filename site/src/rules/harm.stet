@@ -1,15 +1,23 @@
-// What would hurt the tenant or the fitters, said without the words of the checks. No offered
-// finish does any of it.
-import ./finishes { Finish, find_finishes }
+// What would hurt the tenant or the fitters, said without the words of the checks. No finish that
+// keeps the promises does any of it, and so none that's offered does.
+import ./finishes { Finish, keeps_promises }
+import ./geometry { Area, Point }
 import ./job { Job }
-import ./layout { lay_out }
-import ./limits { Limits, Ratio }
+import ./layout { Placed, lay_out }
+import ./limits { Limits }
 import ./parts { Piece, total_drop }
-import ./promises { is_flight, obeys_slope_limits }
+import ./places {
+  ahead_of, along_from_gate, in_from_gate, is_in, is_in_yard, is_inside_obstacle, is_under,
+  is_inside_piece, is_beside, right_of,
+}
+import ./promises { has_room, is_open, is_flight, obeys_slope_limits }
+import ./arrival { foot_area }
+import ./way { swathe }
+import ./survey { Survey }
 import ./stock { part_for }
 
-pub proof fn does_no_harm(job: Job, ratio: Ratio, finish: Finish, index: Int) {
-  require find_finishes(job, ratio).has(finish) and 0 <= index < finish.pieces.size
+pub proof fn does_no_harm(job: Job, finish: Finish, index: Int) {
+  require keeps_promises(job, finish) and 0 <= index < finish.pieces.size
 
   spec (survey, piece) = (job.survey, finish.pieces[index])
   spec end = lay_out(survey, finish.pieces).end.at
@@ -30,6 +38,100 @@ pub proof fn does_no_harm(job: Job, ratio: Ratio, finish: Finish, index: Int) {
   if piece.is_section() {
     section_is_allowed(finish.pieces, job.limits, index, index, index + 1)
   }
+}
+
+// The door never swings out over a slope or an edge.
+pub proof fn door_opens_over_level_deck(job: Job, finish: Finish, point: Point) {
+  spec door = job.survey.door
+  spec ramp = lay_out(job.survey, finish.pieces).placed
+
+  require keeps_promises(job, finish)
+  require 0 <= point.y <= door.width and 2 * (point.x - door.centre).abs() <= door.width
+
+  claim is_under(ramp[0], point)
+    and ramp[0].top == job.survey.threshold()
+    and ramp[0].piece.drop() == 0
+}
+
+// The deck is never over a fence, on a drain, on another piece or where the gate would hit it.
+pub proof fn stands_clear(job: Job, finish: Finish, index: Int, point: Point) {
+  spec survey = job.survey
+  spec ramp = lay_out(survey, finish.pieces).placed
+
+  require keeps_promises(job, finish) and 0 <= index < ramp.size
+  require ramp.all(placed => placed.area() returns _) and survey.gate_sweep() returns _
+  require is_under(ramp[index], point)
+
+  claim is_free(survey, ramp[..index], point)
+  claim not is_hit_by_gate(survey, point)
+
+  prove has_room(survey, ramp[..index], ramp[index], job.limits.lip)
+  open_is_free(survey, ramp[..index], ramp[index].area(), point)
+  leaf_stays_in_square(survey, point)
+  if survey.gate_sweep() is some(sweep) and is_hit_by_gate(survey, point) {
+    prove is_in(sweep, Point { x: point.x - 1, y: point.y - 1 })
+      and is_in(sweep, Point { x: point.x + 1, y: point.y + 1 })
+    prove is_in(ramp[index].area(), point)
+  }
+}
+
+// She can turn right round at the foot, and nothing stands on her way from there to the gate.
+pub proof fn gets_to_the_gate(job: Job, finish: Finish, point: Point) {
+  spec layout = lay_out(job.survey, finish.pieces)
+  spec corners = finish.way.points
+  spec circle = job.limits.turning_circle
+
+  require keeps_promises(job, finish) and layout.placed.all(placed => placed.area() returns _)
+  require foot_area(layout.end, job.limits) returns _
+  require every i in 1..corners.size { swathe(corners[i - 1], corners[i], job.limits) returns _ }
+
+  claim if 0 <= ahead_of(layout.end, point) <= circle
+      and 2 * right_of(layout.end, point).abs() <= circle {
+    is_free(job.survey, layout.placed, point)
+  }
+
+  claim every i in 1..corners.size {
+    if is_beside(corners[i - 1], corners[i], job.limits.path_width, point) {
+      is_free(job.survey, layout.placed, point)
+    }
+  }
+
+  open_is_free(job.survey, layout.placed, foot_area(layout.end, job.limits), point)
+  prove every i in 1..corners.size {
+    if is_beside(corners[i - 1], corners[i], job.limits.path_width, point) {
+      is_free(job.survey, layout.placed, point)
+    }
+  } by {
+    open_is_free(job.survey, layout.placed, swathe(corners[i - 1], corners[i], job.limits), point)
+  }
+}
+
+// A point is in the yard, and there's no obstacle and none of these pieces on it.
+spec fn is_free(survey: Survey, ramp: [Placed], point: Point) -> Bool {
+  is_in_yard(survey, point)
+    and (every obstacle in survey.obstacles { not is_inside_obstacle(obstacle, point) })
+    and every placed in ramp { not is_inside_piece(placed, point) }
+}
+
+// An inward gate passes over a quarter of a circle, and may hang from either post.
+spec fn is_hit_by_gate(survey: Survey, point: Point) -> Bool {
+  (inward, along) = (2 * in_from_gate(survey, point), 2 * along_from_gate(survey, point))
+  width = survey.gate.width
+  survey.gate.swing == :inward and inward > 0 and any from_post in [width + along, width - along] {
+    from_post > 0 and from_post * from_post + inward * inward < 4 * width * width
+  }
+}
+
+proof fn leaf_stays_in_square(survey: Survey, point: Point) {
+  claim if is_hit_by_gate(survey, point) {
+    0 < in_from_gate(survey, point) < survey.gate.width
+      and 2 * along_from_gate(survey, point).abs() < survey.gate.width
+  }
+}
+
+proof fn open_is_free(survey: Survey, ramp: [Placed], area: Area, point: Point) {
+  require is_open(survey, ramp, area) and ramp.all(placed => placed.area() returns _)
+  claim if is_in(area, point) { is_free(survey, ramp, point) }
 }
 
 // Widens a run of sections until it's a whole flight, which the limits then speak of.

@@ -1,6 +1,6 @@
 // The proofs share the ground's shape and the geometry with the code. So these tests walk over each
 // finish with a tape and a level of their own, in yards that are made up.
-import ./geometry { Area, Point }
+import ./finishes { find_finishes }
 import ./helpers { falling_job }
 import ./survey { Fence, Obstacle, Swing }
 

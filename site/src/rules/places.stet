@@ -61,6 +61,11 @@ pub spec fn is_under(placed: Placed, point: Point) -> Bool {
   is_in_strip(placed.entry, placed.piece.length(), placed.piece.width(), point)
 }
 
+pub spec fn is_inside_piece(placed: Placed, point: Point) -> Bool {
+  0 < ahead_of(placed.entry, point) < placed.piece.length()
+    and 2 * right_of(placed.entry, point).abs() < placed.piece.width()
+}
+
 // How far the ground is above the deck with nothing rounded, multiplied by the quarter's size and
 // the piece's length.
 pub spec fn excess(patch: Quarter, placed: Placed, point: Point) -> Int {

@@ -192,6 +192,13 @@ pub spec fn is_clear_way(
     }
 }
 
+// The gateway is wide enough, and all of it is in the fence.
+pub spec fn has_usable_gate(survey: Survey, limits: Limits) -> Bool {
+  gate = survey.gate
+  fence = if gate.fence == :street { survey.ground.width } else { survey.ground.depth }
+  gate.width >= limits.path_width and gate.width <= 2 * gate.centre <= 2 * fence - gate.width
+}
+
 // All of the above, for a ramp that goes from the door to the ground.
 pub spec fn is_sound_ramp(job: Job, pieces: [Piece], way: Way?) -> Bool {
   opaque
@@ -199,7 +206,8 @@ pub spec fn is_sound_ramp(job: Job, pieces: [Piece], way: Way?) -> Bool {
   layout = lay_out(survey, pieces)
   legs = legs_under(survey.ground, layout.placed)
   some(found) = way else return false
-  obeys_slope_limits(pieces, limits)
+  not pieces.is_empty()
+    and obeys_slope_limits(pieces, limits)
     and obeys_landing_limits(pieces, survey.door, limits)
     and are_legs_of(survey.ground, layout.placed, legs)
     and is_in_stock(pieces, legs, job.stock)
@@ -212,5 +220,5 @@ pub spec fn is_sound_ramp(job: Job, pieces: [Piece], way: Way?) -> Bool {
       foot_area(layout.end, limits).centre(),
       found.points,
     )
-    and survey.gate.width >= limits.path_width
+    and has_usable_gate(survey, limits)
 }
