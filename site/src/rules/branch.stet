@@ -8,34 +8,30 @@ import ./layout { Placed, lay_out }
 import ./limits { Ratio }
 import ./parts { Landing, Piece, Section, ramp_width, total_drop, total_length }
 import ./stock { Part, needed, part_for }
-import ./way { is_unobstructed }
 
 // Every section is a multiple of this length.
 const step = 600
 
-// `lowest` is where the deck would be if each new section were as steep as it may be.
-pub data Branch { pieces: List<Piece>, placed: List<Placed>, end: Pose, length: Int, lowest: Int }
+// `lowest` is where the deck would be if each new section were as steep as it may be. `taken`
+// has everything that it can't run into, its own pieces included.
+pub data Branch { pieces: List<Piece>, taken: List<Area>, end: Pose, length: Int, lowest: Int }
 
 pub fn Branch.start(job: Job, pieces: [Piece]) -> Branch {
   layout = lay_out(job.survey, pieces)
-  Branch {
-    pieces,
-    placed: layout.placed,
-    end: layout.end,
-    length: total_length(pieces),
-    lowest: layout.deck,
-  }
+  var taken = layout.placed.map(placed => placed.area())
+    + job.survey.obstacles.map(obstacle => obstacle.area())
+  if job.survey.gate_sweep() is some(swing) { taken.push(swing) }
+  Branch { pieces, taken, end: layout.end, length: total_length(pieces), lowest: layout.deck }
 }
 
 // How far above the ground it would still be, at best.
 pub fn Branch.shortfall(self, job: Job) -> Int { @lowest - job.survey.ground.level_at(@end.at) }
 
 pub fn Branch.has_room_for(self, job: Job, area: Area) -> Bool {
-  if job.survey.gate_sweep() is some(sweep) and sweep.overlaps(area) { return false }
-  is_unobstructed(job.survey, @placed, area)
+  job.survey.ground.area().contains(area) and not @taken.any(other => other.overlaps(area))
 }
 
-fn Branch.spare(self, job: Job, part: Part) -> Int {
+pub fn Branch.spare(self, job: Job, part: Part) -> Int {
   job.stock.count(part) - needed(part, @pieces, [])
 }
 
@@ -44,15 +40,16 @@ fn Branch.add(edit self, piece: Piece) {
   @end = placed.exit()
   @length += piece.length()
   @pieces.push(piece)
-  @placed.push(placed)
+  @taken.push(placed.area())
 }
 
-// This branch with a flight of each length that fits, is allowed and is in stock.
-pub fn Branch.with_flights(self, job: Job, ratio: Ratio) -> List<Branch> {
+// This branch with a flight of each length that fits, is allowed and is in stock. None is
+// longer than `bound` in all.
+pub fn Branch.with_flights(self, job: Job, ratio: Ratio, bound: Int) -> List<Branch> {
   begun = open_flight(@pieces)
   spare = Section.all.map(section => @spare(job, :section(section)))
   var branches = List<Branch>()
-  for length in step..=job.limits.longest_flight() by step {
+  for length in step..=min(job.limits.longest_flight(), bound - @length) by step {
     steepest = job.limits.steepest_for(total_length(begun) + length) else break
     if begun.any(piece => piece.drop() * steepest > piece.length()) { break }
     if not @has_room_for(job, @end.area_ahead(length, ramp_width)) { break }

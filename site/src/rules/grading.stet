@@ -5,6 +5,9 @@ import ./limits { Limits, Ratio }
 import ./parts { Drop, Piece, Section, total_drop, total_length }
 import ./slopes { flight_from }
 
+// An even slope is the easiest ride, but dropping late keeps the deck higher over a hump.
+pub type Spread = even | late
+
 // Splits `total` in proportion to the capacities. What rounding takes from one share is carried to
 // the next, so not a millimetre is lost.
 pub fn share_out(total: Int, capacities: [Drop]) -> List<Drop> {
@@ -28,6 +31,11 @@ pub fn share_out(total: Int, capacities: [Drop]) -> List<Drop> {
   shares
 }
 
+// Fills the last capacity first.
+fn share_out_late(total: Int, capacities: [Drop]) -> List<Drop> {
+  List.filled_by(capacities.size, i => (total - capacities[i + 1..].sum()).clamp(0, capacities[i]))
+}
+
 // The most that each piece after the first `kept` may drop, if none is to be steeper than 1 in
 // `ratio` or than the limits allow.
 fn capacities(pieces: [Piece], kept: Size, limits: Limits, ratio: Ratio) -> List<Drop> {
@@ -47,7 +55,13 @@ fn capacities(pieces: [Piece], kept: Size, limits: Limits, ratio: Ratio) -> List
 
 // Leaves the first `kept` pieces alone, and slopes the rest so that the ramp just meets the ground.
 // Returns none if they can't drop that far, or would have to climb.
-pub fn graded(job: Job, pieces: [Piece], kept: Size, ratio: Ratio) -> List<Piece>? {
+pub fn graded(
+  job: Job,
+  pieces: [Piece],
+  kept: Size,
+  ratio: Ratio,
+  spread: Spread = :even,
+) -> List<Piece>? {
   require kept <= pieces.size
 
   layout = lay_out(job.survey, pieces)
@@ -55,7 +69,7 @@ pub fn graded(job: Job, pieces: [Piece], kept: Size, ratio: Ratio) -> List<Piece
   most = capacities(pieces, kept, job.limits, ratio)
   if not (0 <= to_lose <= most.sum()) { return none }
 
-  drops = share_out(to_lose, most)
+  drops = if spread == :even { share_out(to_lose, most) } else { share_out_late(to_lose, most) }
   List.filled_by(pieces.size, i => if i < kept { pieces[i] } else { pieces[i].with_drop(drops[i]) })
 }
 

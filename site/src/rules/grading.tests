@@ -17,6 +17,11 @@ test "grading shares the drop among the new sections, and leaves the others alon
   expect drops(graded(falling_job(step: 175), pieces, 0, 12)) == [0, 76, 76, 38]
 }
 
+test "a late grading keeps the deck up for as long as it can" {
+  pieces = [top, flat, flat, :section(:s600, 0)]
+  expect drops(graded(falling_job(step: 115), pieces, 0, 12, spread: :late)) == [0, 0, 80, 50]
+}
+
 test "grading gives up if the sections can't drop far enough, or have dropped too far" {
   expect drops(graded(falling_job(step: 85), [top, flat], 0, 12)) == [0, 100]
   expect graded(falling_job(step: 86), [top, flat], 0, 12) is none

@@ -15,7 +15,7 @@ pub fn landing_faults(pieces: [Piece], door: Door, limits: Limits) -> List<Fault
   faults
 }
 
-fn faults_at(pieces: [Piece], index: Size, door: Door, limits: Limits) -> List<Fault> {
+pub fn faults_at(pieces: [Piece], index: Size, door: Door, limits: Limits) -> List<Fault> {
   require index < pieces.size
   claim result.is_empty() == is_allowed_landing(pieces, door, limits, index)
 

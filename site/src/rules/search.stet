@@ -1,6 +1,7 @@
 // Looks for short ways to finish a ramp. It adds a flight at a time, and carries on with only the
-// most promising branches, so it can miss a finish that exists. Nothing here needs to be trusted,
-// since whatever it proposes is checked before it's offered.
+// most promising branches, which finds long ramps and a choice of them. A sweep then looks for a
+// shorter one that it missed. Nothing here needs to be trusted, since whatever it proposes is
+// checked before it's offered.
 import ./arrival { foot_area }
 import ./branch { Branch, Joint, joints_after }
 import ./geometry { Pose, Turn }
@@ -9,6 +10,7 @@ import ./job { Job }
 import ./limits { Ratio }
 import ./parts { Piece, total_length }
 import ./review { review }
+import ./sweep { shortest_under }
 
 const max_flights = 7
 const branches_kept = 400
@@ -50,10 +52,13 @@ pub fn propose(job: Job, kept: Size, ratio: Ratio) -> List<List<Piece>> {
 
   joints = joints_after(job, [:landing(:long, :straight), :section(:s600, 0)], usual_turns)
   for _ in 0..max_flights {
-    flown = branches.flat_map(branch => branch.with_flights(job, ratio))
+    flown = branches.flat_map(branch => branch.with_flights(job, ratio, search.bound))
     search.try_endings(flown)
     branches = search.most_promising(search.join(search.most_promising(flown), joints))
   }
+
+  to_beat = search.found.values().map(pieces => total_length(pieces)).min() else Int.max_value()
+  if shortest_under(job, kept, ratio, to_beat) is some(pieces) { search.record(pieces) }
 
   search.found.values().filter(pieces => total_length(pieces) <= search.bound)
 }
@@ -83,16 +88,23 @@ fn Search.try_endings(edit self, branches: [Branch]) {
   for branch in branches.filter(it => @could_end(it)).sorted_by(it => it.length) {
     if branch.length > @bound or reviews == reviews_per_round { break }
 
-    turns = branch.pieces.map(piece => piece.turn()).filter(turn => turn != :straight)
-    if @found.get(turns) is some(rival) and total_length(rival) <= branch.length { continue }
+    if @found.get(turns_of(branch.pieces)) is some(rival) and total_length(rival) <= branch.length {
+      continue
+    }
 
     pieces = graded(@job, branch.pieces, @kept, @ratio) else continue
     reviews += 1
-    if review(@job, pieces).is_finished() {
-      @found[turns] = pieces
-      @bound = min(@bound, branch.length + longest_detour)
-    }
+    if review(@job, pieces).is_finished() { @record(pieces) }
   }
+}
+
+fn Search.record(edit self, pieces: [Piece]) {
+  @found[turns_of(pieces)] = pieces
+  @bound = min(@bound, total_length(pieces) + longest_detour)
+}
+
+fn turns_of(pieces: [Piece]) -> List<Turn> {
+  pieces.map(piece => piece.turn()).filter(turn => turn != :straight)
 }
 
 // A quick test, which saves reviewing most of the branches.

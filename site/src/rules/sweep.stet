@@ -1,0 +1,236 @@
+// Tries every arrangement of landings and flights, from the shortest. There are too many for a long
+// ramp, so it gives up after a set amount of work. Nothing here needs to be trusted, since whatever
+// it proposes is checked before it's offered.
+import ./arrival { foot_area }
+import ./branch { Branch }
+import ./geometry { Area, Pose, Turn }
+import ./grading { Spread, graded }
+import ./ground { Ground }
+import ./job { Job }
+import ./landings { faults_at }
+import ./layout { Placed }
+import ./limits { Ratio }
+import ./parts { Landing, Piece, Section, ramp_width }
+import ./review { review }
+
+// Work is counted in arrangements. Grading or reviewing one takes as long as trying several.
+const usual_work = 50_000
+const work_of_grading = 10
+const work_of_review = 50
+
+// Each pass allows this much more length than the last.
+const widening = 900
+
+// A flight is laid out in the shortest sections, and only made up from stock if it may end a ramp.
+const unit = Section.s600
+
+type Sweep {
+  job: Job,
+  kept: Size,
+  ratio: Ratio,
+  // The most that a flight can drop, by its number of units.
+  drops: List<Int>,
+  highest_ground: Int,
+  ground_rise: Int,
+  spare_sections: List<Int>,
+  // These four follow the arrangement that's being tried.
+  pieces: List<Piece>,
+  taken: List<Area>,
+  spare_landings: List<Int>,
+  spare_units: Int,
+  work_left: Int,
+  longest: Int = 0,
+  // Whether this pass left anything out for being too long.
+  was_cut_short: Bool = true,
+  best: List<Piece>? = none,
+}
+
+// Where an arrangement has got to. `lowest` is where the deck would be if each new section were as
+// steep as it may be.
+data Tip { end: Pose, length: Int, lowest: Int }
+
+// The shortest ramp that adds to the job's first `kept` pieces, and is shorter than `to_beat`.
+pub fn shortest_under(
+  job: Job,
+  kept: Size,
+  ratio: Ratio,
+  to_beat: Int,
+  work: Int = usual_work,
+) -> List<Piece>? {
+  require kept <= job.pieces.size
+
+  start = Branch.start(job, job.pieces[..kept])
+  sections = Section.all.map(section => start.spare(job, :section(section)))
+  var sweep = Sweep {
+    job,
+    kept,
+    ratio,
+    drops: flight_drops(job, ratio),
+    highest_ground: job.survey.ground.levels.max() else panic("there are nine pegs"),
+    ground_rise: most_rise_in_a_metre(job.survey.ground),
+    spare_sections: sections,
+    pieces: start.pieces,
+    taken: start.taken,
+    spare_landings: Landing.all.map(landing => start.spare(job, :landing(landing))),
+    spare_units: Section.all.sum(section => sections[Int(section)] * section.length / unit.length),
+    work_left: work,
+  }
+
+  tip = Tip { end: start.end, length: start.length, lowest: start.lowest }
+  var reach = start.length
+  while sweep.best is none and sweep.was_cut_short and sweep.work_left > 0 and reach < to_beat - 1 {
+    reach = min(reach + widening, to_beat - 1)
+    (sweep.longest, sweep.was_cut_short) = (reach, false)
+    if kept > 0 { sweep.add_flights(tip) }
+    sweep.add_landings(tip)
+  }
+
+  sweep.best
+}
+
+fn flight_drops(job: Job, ratio: Ratio) -> List<Int> {
+  List.filled_by(job.limits.longest_flight() / unit.length + 1, units => {
+    length = units * unit.length
+    steepest = job.limits.steepest_for(length) else panic("some band allows this length")
+    min(length / max(steepest, ratio), job.limits.flight_drop)
+  })
+}
+
+// A ramp only runs along the house or away from it, so the line of fall doesn't matter here.
+fn most_rise_in_a_metre(ground: Ground) -> Int {
+  var most = 0
+  for peg, level in ground.levels {
+    across = if peg % 3 > 0 { (level - ground.levels[peg - 1]).abs() } else { 0 }
+    out = if peg >= 3 { (level - ground.levels[peg - 3]).abs() } else { 0 }
+    most = max(most, (across * 1000).ceil_div(ground.width / 2))
+    most = max(most, (out * 1000).ceil_div(ground.depth / 2))
+  }
+
+  most
+}
+
+fn Sweep.add_landings(edit self, tip: Tip) {
+  for index, landing in Landing.all {
+    if @spare_landings[index] <= 0 or not @allows(tip.length + landing.length) { continue }
+    area = tip.end.area_ahead(landing.length, landing.width)
+    if not @has_room_for(area) { continue }
+
+    @spare_landings[index] -= 1
+    @taken.push(area)
+    for turn in Turn.all {
+      placed = Placed { piece: :landing(landing, turn), entry: tip.end, top: tip.lowest }
+      next = Tip { ..tip, end: placed.exit(), length: tip.length + landing.length }
+      @pieces.push(placed.piece)
+      if @is_allowed(@pieces.size - 1) and @visit(next) {
+        @add_flights(next)
+        @add_landings(next)
+      }
+
+      _ = @pieces.pop()
+    }
+
+    _ = @taken.pop()
+    @spare_landings[index] += 1
+  }
+}
+
+fn Sweep.add_flights(edit self, tip: Tip) {
+  before = @pieces.size
+  for units in 1..min(@drops.size, @spare_units + 1) {
+    length = units * unit.length
+    if not @allows(tip.length + length) { break }
+    area = tip.end.area_ahead(length, ramp_width)
+    @pieces.push(:section(unit, 0))
+    if not @has_room_for(area) or (units == 1 and not @is_allowed(before - 1)) { break }
+
+    next = Tip {
+      end: tip.end.forward(length),
+      length: tip.length + length,
+      lowest: tip.lowest - @drops[units],
+    }
+
+    @spare_units -= units
+    @taken.push(area)
+    if @visit(next) { @add_landings(next) }
+    _ = @taken.pop()
+    @spare_units += units
+  }
+
+  @pieces.truncate(before)
+}
+
+fn Sweep.allows(edit self, length: Int) -> Bool {
+  if length > @longest { @was_cut_short = true }
+  length <= @longest and @work_left > 0
+}
+
+fn Sweep.is_allowed(self, index: Size) -> Bool {
+  faults_at(@pieces, index, @job.survey.door, @job.limits).is_empty()
+}
+
+fn Sweep.has_room_for(self, area: Area) -> Bool {
+  @job.survey.ground.area().contains(area) and not @taken.any(other => other.overlaps(area))
+}
+
+// Tries ending the ramp here, and says whether it's worth carrying on.
+fn Sweep.visit(edit self, tip: Tip) -> Bool {
+  @work_left -= 1
+  level = @job.survey.ground.level_at(tip.end.at)
+  if tip.lowest <= level {
+    if @suits_a_foot(tip.end, level) { @try_ending(tip.length) }
+    return true
+  }
+
+  // At best, the deck goes on falling at its full slope, and the ground rises to meet it. Rounding
+  // may save it a millimetre.
+  to_meet = (tip.lowest - level - 1) * @ratio * 1000 / (1000 + @ground_rise * @ratio)
+  to_highest = (tip.lowest - @highest_ground) * @ratio
+  to_highest <= @spare_units * unit.length and @allows(tip.length + max(to_meet, to_highest))
+}
+
+// A quick test, which saves reviewing most of the arrangements.
+fn Sweep.suits_a_foot(self, end: Pose, level: Int) -> Bool {
+  area = foot_area(end, @job.limits)
+  @has_room_for(area)
+    and @job.survey.ground.is_gentle(area, @job.limits.ground_ratio)
+    and [-ramp_width / 2, ramp_width / 2].all(side => {
+      (@job.survey.ground.level_at(end.offset(0, right: side)) - level).abs() <= @job.limits.lip
+    })
+}
+
+fn Sweep.try_ending(edit self, length: Int) {
+  @work_left -= work_of_grading
+  added = from_stock(@pieces[@kept..], @spare_sections, Section.all.size) else return
+  flat = @pieces[..@kept] + added
+  for spread in Spread.all {
+    pieces = graded(@job, flat, @kept, @ratio, spread: spread) else return
+    @work_left -= work_of_review
+    found = review(@job, pieces)
+    if found.is_finished() { (@best, @longest) = (pieces, length - 1) }
+    if found.is_finished() or found.way is none { return }
+  }
+}
+
+// Makes up each flight from the spare sections, using long ones where that leaves enough for the
+// later flights. The first flight may only use the shortest so many `sizes`.
+fn from_stock(shape: [Piece], spare: [Int], sizes: Size) -> List<Piece>? {
+  first = shape.first() else return []
+  if not first.is_section() {
+    return [first] + try from_stock(shape[1..], spare, Section.all.size)
+  }
+
+  flight = shape.find_where(piece => not piece.is_section()) else shape.size
+  for size in reverse 0..sizes {
+    section = Section.all[size]
+    units = section.length / unit.length
+    if spare[size] <= 0 or units > flight { continue }
+
+    var left = copy spare
+    left[size] -= 1
+    if from_stock(shape[units..], left, size + 1) is some(rest) {
+      return [Piece.section(section, 0)] + rest
+    }
+  }
+
+  none
+}

@@ -1,0 +1,145 @@
+import random
+import ./exhaustive { shortest_of_all }
+import ./finishes { find_finishes }
+import ./helpers { falling_job }
+import ./limits { Band }
+import ./parts { total_length }
+import ./stock { catalogue }
+import ./survey { Door, Fence, Gate, Obstacle, Survey, Swing }
+
+fn shortest_offer(job: Job, ratio: Ratio = 12) -> Int? {
+  find_finishes(job, ratio)
+    .filter(finish => finish.kept == job.pieces.size)
+    .map(finish => finish.length())
+    .min()
+}
+
+test "a larger top landing is used if it makes the ramp shorter" {
+  survey = Survey {
+    ground: Ground {
+      width: 10_088,
+      depth: 5651,
+      levels: [11, 95, 218, -95, 23, 126, -171, -86, 26],
+    },
+    door: Door { step: 388, centre: 6748, width: 900, swing: :inward, hinge: :left },
+    gate: Gate { fence: :right, centre: 1056, width: 1080, swing: :inward },
+    obstacles: [Obstacle { name: "Drain", left: 8992, near: 2681, width: 600, depth: 600 }],
+  }
+
+  job = Job { ..falling_job(), survey }
+  right = Piece.landing(:turning, :right)
+  by_hand: List<Piece> = [
+    :landing(:turning, :straight),
+    :section(:s2400, 199),
+    right,
+    right,
+    :section(:s2400, 198),
+  ]
+  expect review(job, by_hand).is_finished()
+  expect shortest_offer(job) == 9300
+  expect shortest_of_all(job, 12, 9299) is none
+}
+
+test "the drop is left until late if an even slope would run into a rise" {
+  survey = Survey {
+    ground: Ground {
+      width: 8238,
+      depth: 7872,
+      levels: [14, -70, -162, -114, -205, -272, -246, -293, -362],
+    },
+    door: Door { step: 259, centre: 6841, width: 900, swing: :outward, hinge: :left },
+    gate: Gate { fence: :right, centre: 3896, width: 1000, swing: :inward },
+    obstacles: [Obstacle { name: "Drain", left: 3219, near: 2385, width: 600, depth: 600 }],
+  }
+
+  job = Job { ..falling_job(), survey }
+  pieces = shortest_under(job, 0, 12, 8101) else panic("there's a ramp of 8.1 m")
+  expect pieces.map(piece => piece.drop()) == [0, 132, 50, 0, 100]
+  even = graded(job, pieces, 0, 12) else panic("the same parts drop as far")
+  expect review(job, even).faults.any(fault => fault is :in_the_ground(_, _))
+}
+
+test "a flight leaves the short section for a later one that needs it" {
+  (short, rest) = (Piece.section(:s600, 0), Piece.landing(:rest, :straight))
+  shape = List.filled(5, short) + [rest, short]
+  expect from_stock(shape, [1, 1, 1, 1], 4)?.map(piece => piece.length()) == [1800, 1200, 1200, 600]
+  expect from_stock(shape, [1, 0, 1, 1], 4) is none
+}
+
+test "the sweep gives up once its work is spent" {
+  expect shortest_under(falling_job(), 0, 12, 20_000) is not none
+  expect shortest_under(falling_job(), 0, 12, 20_000, work: 10) is none
+}
+
+type Twist = plain | scarce | begun | strict
+
+// A yard that tilts and has bumps, with a drain somewhere in it.
+fn made_up_job(seed: Int, twist: Twist) -> Job {
+  var rng = random.stream(seed, Int(twist))
+  var job = falling_job(step: rng.between(20, 350))
+  edit survey = job.survey
+  (width, depth) = (rng.between(5000, 12_000), rng.between(4000, 10_000))
+  (across, out) = (rng.between(-22, 22) * width, rng.between(-36, 25) * depth)
+  (survey.ground.width, survey.ground.depth) = (width, depth)
+  for peg in 0..9 {
+    survey.ground.levels[peg] = (across * (peg % 3) + out * (peg / 3)) / 2000 + rng.between(-25, 25)
+  }
+
+  survey.door.centre = rng.between(900, width - 900)
+  survey.door.swing = Swing.all[rng.below(2)]
+  survey.gate.fence = Fence.all[rng.below(3)]
+  survey.gate.centre =
+    rng.between(600, (if survey.gate.fence == :street { width } else { depth }) - 600)
+  (left, near) = (rng.below(width), rng.between(1000, depth))
+  survey.obstacles = [Obstacle { name: "Drain", left, near, width: 600, depth: 600 }]
+
+  match twist {
+    :plain => {}
+    :scarce => for part in catalogue {
+      if part is not :leg(_) { job.stock.counts[part] = rng.below(3) }
+    }
+    :begun => job.pieces = [:landing(:long, Turn.all[rng.below(3)]), :section(:s600, rng.below(51))]
+    :strict => {
+      job.limits.bands = [Band { ratio: 12, longest: 1200 }, Band { ratio: 15, longest: 3000 }]
+      job.limits.landing_length = 1500
+      job.limits.flight_drop = 150
+    }
+  }
+
+  job
+}
+
+// Beyond about this length, the plain search is too slow for a test, and the sweep may give up.
+const longest_compared = 8400
+
+test "the shortest offer is as short as any ramp that passes the checks" {
+  set_time_limit(5m)
+  twist = each(Twist.all)
+  var with_a_ramp = 0
+  for seed in 0..60 {
+    job = made_up_job(seed, twist)
+    ratio = if seed % 4 == 0 { 15 } else { 12 }
+
+    // These get a reset of their legs or a fresh start, and so nothing is added to them.
+    start = review(job, job.pieces)
+    if start.faults.any(fault => not fault.is_about_the_ending()) { continue }
+    if graded(job, job.pieces, 0, ratio) is some(reset) and review(job, reset).is_finished() {
+      continue
+    }
+
+    expected = shortest_of_all(job, ratio, longest_compared).map(pieces => total_length(pieces))
+    offered = shortest_offer(job, ratio: ratio)
+    if expected is not none {
+      with_a_ramp += 1
+      expect (seed, offered) == (seed, expected)
+    } else {
+      expect offered is not some(length) or length > longest_compared
+    }
+
+    // The other search would hide most of the sweep's mistakes, so it's compared alone too.
+    swept = shortest_under(job, job.pieces.size, ratio, longest_compared + 1)
+    expect (seed, swept.map(pieces => total_length(pieces))) == (seed, expected)
+  }
+
+  expect with_a_ramp >= 10
+}
