@@ -19,20 +19,33 @@ table cost(merit: Merit, finish: Finish) -> Int {
 // The best finish for each merit, topped up with the next shortest. The shortest comes first.
 pub fn shortlist(finishes: [Finish]) -> List<Finish> {
   claim every finish in result { finishes.has(finish) }
+  claim result.is_empty() == finishes.is_empty()
+  claim if result.first() is some(first) {
+    every finish in finishes { first.length() <= finish.length() }
+  }
 
   ranked = finishes.sorted_by(finish => (finish.length(), finish.pieces.size, finish.way.length()))
   var chosen = Set<Size>()
+
+  // The shortest is always offered, whatever the merits are.
+  if not ranked.is_empty() { chosen.add(0) }
   for merit in Merit.all {
+    invariant ranked.is_empty() or chosen.has(0)
+
     least = ranked.map(finish => cost(merit, finish)).min() else break
     if ranked.find_where(finish => cost(merit, finish) == least) is some(best) { chosen.add(best) }
   }
 
   for index in 0..ranked.size {
+    invariant ranked.is_empty() or chosen.has(0)
+
     if chosen.size < most_offers { chosen.add(index) }
   }
 
   var picked = List<Finish>()
   for index, finish in ranked {
+    invariant if index == 0 { picked.is_empty() } else { picked.first() == ranked[0] }
+
     if chosen.has(index) { picked.push(finish) }
   }
 
