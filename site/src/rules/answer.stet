@@ -15,9 +15,17 @@ pub type Searched { job: Job, ratio: Ratio, finishes: List<Finish>, to_order: Li
 pub fn Searched.new(job: Job, ratio: Ratio) -> Searched {
   claim result.job == job and result.ratio == ratio
 
-  finishes = shortlist(find_finishes(job, ratio))
+  finishes = best_of(job, find_finishes(job, ratio))
   to_order = if finishes.is_empty() { parts_to_order(job, ratio) } else { [] }
   Searched { job, ratio, finishes, to_order }
+}
+
+// As a function of its own, this step is much quicker to prove.
+fn best_of(job: Job, found: [Finish]) -> List<Finish> {
+  proved require every finish in found { keeps_promises(job, finish) }
+  claim every finish in result { keeps_promises(job, finish) }
+
+  shortlist(found)
 }
 
 // What to show beside this job and slope, which may not be the ones that were searched.

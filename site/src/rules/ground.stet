@@ -3,6 +3,7 @@
 // evenly.
 import ./geometry { Area, Point }
 import ./limits { Ratio }
+import ./places { is_in }
 import ./surface { Quarter, is_level_at, is_nowhere_steep, quarter }
 
 part proofs/ground
@@ -14,7 +15,13 @@ pub type Level = Int where -5000 <= it <= 5000, "Enter from -5000 to 5000 mm."
 // They may be measured from any datum, and a larger one is higher.
 pub data Ground { width: Span, depth: Span, levels: [Level; 9] }
 
-pub fn Ground.area(self) -> Area { Area { left: 0, near: 0, right: @width, far: @depth } }
+pub fn Ground.area(self) -> Area {
+  claim every point: Point {
+    is_in(result, point) == (0 <= point.x <= @width and 0 <= point.y <= @depth)
+  }
+
+  Area { left: 0, near: 0, right: @width, far: @depth }
+}
 
 pub fn Ground.peg(self, index: Int) -> Point {
   Point { x: @width * (index % 3) / 2, y: @depth * (index / 3) / 2 }

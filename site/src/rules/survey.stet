@@ -1,7 +1,7 @@
 // What the surveyor measures on site, in millimetres.
 import ./geometry { Area, Point, Pose }
 import ./ground { Ground }
-import ./places { along_from_gate, in_from_gate, is_in, is_inside_obstacle }
+import ./places { along_from_gate, in_from_gate, is_in }
 import ./surface { is_level_at }
 
 pub type Distance = Int where 0 <= it <= 30_000, "Enter from 0 to 30000 mm."
@@ -40,6 +40,10 @@ pub fn Door.reach(self) -> Int {
 }
 
 pub fn Obstacle.area(self) -> Area {
+  claim every point: Point {
+    is_in(result, point) == (0 <= point.x - @left <= @width and 0 <= point.y - @near <= @depth)
+  }
+
   Area { left: @left, near: @near, right: @left + @width, far: @near + @depth }
 }
 
