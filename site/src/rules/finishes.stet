@@ -48,6 +48,7 @@ fn accepted(job: Job, proposed: [Proposal]) -> List<Finish> {
 
   var finishes = List<Finish>()
   for proposal in proposed {
+    // The prover can find this by itself, but only after a long search.
     invariant every done in finishes { keeps_promises(job, done) }
 
     finish = checked(job, proposal.pieces, proposal.kept) else continue

@@ -86,6 +86,7 @@ pub fn Area.overlaps(self, other: Area) -> Bool {
     result == any point: Point { has_square(self, point) and has_square(other, point) }
   }
 
+  // If they share any square, they share the first.
   prove if has_square(self, first) { is_in(self, first) }
   @left < other.right and other.left < @right and @near < other.far and other.near < @far
 }

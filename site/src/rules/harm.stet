@@ -96,6 +96,7 @@ pub proof fn gets_to_the_gate(job: Job, finish: Finish, point: Point) {
     }
   }
 
+  // The turning circle is within the foot's area, and the path within its swathes.
   open_is_free(job.survey, layout.placed, foot_area(layout.end, job.limits), point)
   prove every i in 1..corners.size {
     if is_beside(corners[i - 1], corners[i], job.limits.path_width, point) {

@@ -30,8 +30,6 @@ pub fn shortlist(finishes: [Finish]) -> List<Finish> {
   // The shortest is always offered, whatever the merits are.
   if not ranked.is_empty() { chosen.add(0) }
   for merit in Merit.all {
-    invariant ranked.is_empty() or chosen.has(0)
-
     least = ranked.map(finish => cost(merit, finish)).min() else break
     if ranked.find_where(finish => cost(merit, finish) == least) is some(best) { chosen.add(best) }
   }

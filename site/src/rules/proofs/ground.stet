@@ -45,6 +45,7 @@ proof fn quarters_agree(ground: Ground, column: Half, row: Half, x: Int, y: Int,
   }
 
   if y == ground.depth / 2 {
+    // There's a pair of quarters on the left, and another on the right.
     agree_end_to_end(quarter(ground, 0, 0), quarter(ground, 0, 1), x, y, level)
     agree_end_to_end(quarter(ground, 1, 0), quarter(ground, 1, 1), x, y, level)
   }
@@ -228,11 +229,6 @@ proof fn lies_between(first: Int, middle: Int, last: Int, step: Int, before: Int
     and middle == first + step * before
     and last == middle + step * after
   claim square(middle) <= square(first) or square(middle) <= square(last)
-
-  prove first <= middle <= last or last <= middle <= first
-
-  squares_grow(middle, first)
-  squares_grow(middle, last)
 }
 
 proof fn squares_grow(a: Int, b: Int) {

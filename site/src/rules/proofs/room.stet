@@ -32,32 +32,6 @@ proof fn rounding(patch: Quarter, placed: Placed, lip: Int, point: Point, level:
   require 0 <= fall - (placed.top - deck) * length < length
 
   claim if level - deck <= lip { is_shallow(patch, placed, lip, point) }
-
-  spec size = patch.size()
-  spec ground_error = patch.height(point.x, point.y) - level * size
-  spec deck_error = fall - (placed.top - deck) * length
-  prove excess(patch, placed, point)
-    == (level - deck) * size * length + ground_error * length + deck_error * size
-  errors_are_small(level - deck, lip, size, length, ground_error, deck_error)
-}
-
-proof fn errors_are_small(
-  depth: Int,
-  lip: Int,
-  size: Int,
-  length: Int,
-  ground_error: Int,
-  deck_error: Int,
-) {
-  spec exact = depth * size * length + ground_error * length + deck_error * size
-
-  require size > 0 and -size <= 2 * ground_error <= size and 0 <= deck_error < length
-
-  claim if depth <= lip { 2 * exact < (2 * lip + 3) * size * length }
-
-  prove -size * length <= 2 * ground_error * length <= size * length
-  prove 0 <= deck_error * size < size * length
-  if depth <= lip { mul_monotonic(depth, lip, size * length) }
 }
 
 proof fn worst_at_an_end(patch: Quarter, placed: Placed, first: Point, middle: Point, last: Point) {
@@ -70,14 +44,9 @@ proof fn worst_at_an_end(patch: Quarter, placed: Placed, first: Point, middle: P
   spec after = last.x - middle.x + last.y - middle.y
   spec (a, b, c) =
     (excess(patch, placed, first), excess(patch, placed, middle), excess(patch, placed, last))
-  prove b * (before + after) == a * after + c * before by { cases placed.entry.heading }
-  prove if before == 0 { first == middle }
-  blend_is_between(a, b, c, before, after)
-}
 
-proof fn blend_is_between(a: Int, b: Int, c: Int, before: Int, after: Int) {
-  require before >= 0 and after >= 0 and b * (before + after) == a * after + c * before
-  claim before == 0 or b <= max(a, c)
+  // The middle value is an average of the other two.
+  prove b * (before + after) == a * after + c * before
 }
 
 proof fn clear_in_quarter(
