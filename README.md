@@ -21,27 +21,34 @@ The job is saved in the browser, and can be downloaded and opened as a file. Ctr
 Everything is in whole millimetres. Left and right are as you see them on the way out of the house.
 
 - **Slopes.** A flight is a run of sections between landings. Its length and every section's slope have to meet one of the entered slopes, and it mustn't drop more than the limit.
-- **Landings.** The door opens on to one. Wherever the ramp turns or starts down, there's the entered length of level deck, not counting what an outward door sweeps. Landings in a straight line count together. A turn also needs room for the turning circle.
+- **Landings.** The door opens on to one. Wherever the ramp turns or starts down, there's the entered length of level deck, not counting what an outward door sweeps. That's measured in the direction that the ramp arrives from the door, and landings in a straight line count together. A turn also needs room for the turning circle.
 - **Room.** Each piece is inside the yard, and clear of obstacles, other pieces and the gate's swing. It may be bedded into the ground by no more than the entered lip.
 - **The foot.** Both its corners meet the ground to within the lip. Beyond it is clear, gentle ground to stop and turn on, and a path of the entered width leads from there to the gate. The ground's steepness is taken down its line of fall, whichever way that runs.
 - **Stock.** Sections, landings and legs all count.
 
 ## What's proved
 
-The proofs are about the code in site/src/rules, for any call that returns. promises.stet there states the rules above, and harm.stet what must never happen.
+The proofs are about the code in site/src/rules, for any call that returns. promises.stet there states the rules above, and harm.stet what must never happen. surface.stet and places.stet say what the ground is and where things lie, without calling the code that works those out.
 
 - **An offered finish obeys all of those rules,** so it meets every entered slope and landing limit and uses only parts in stock. It ends exactly on the ground, and leaves the pieces that it keeps unchanged. The search itself isn't proved: each thing that it proposes is checked on every call, by a check that is.
+- **That holds for the list that the page is given, and for what it accepts.** A finish is withdrawn once the job or the slope differs from the one that was searched. Accepting one changes only the open job's pieces, and does nothing if it isn't on offer. The list starts with the shortest finish that was found.
 - **The section drops add up exactly to the height lost,** and there's no step or gap at the door or at any joint.
 - **The remaining drop is measured to the ground where the ramp actually ends,** at the middle of its open edge.
 - A ramp that's built by hand is only called finished if it obeys the same rules. The checks on slopes, landings, room, the foot's landing and stock are also proved to find fault only where a rule is broken.
-- Each listed leg reaches from the ground where it stands to the deck. There are four for each landing and two for each section.
-- The ground agrees with the survey at each peg, and is never higher or lower than all of them.
+- **Each piece has its own legs:** one at each corner of a landing, one at each lower corner of a section, and no others. Each is as tall as the deck is above the ground there. Stock is counted from that list, and every height from 30 to 1199 takes exactly one size of leg.
+- **The ground's level** anywhere in the yard is the even blend of the four pegs around it, to the nearest millimetre. It agrees with the survey at each peg, and is never higher or lower than all of them. An area is called gentle just when no point of it is too steep down its line of fall.
+- **Where things lie.** The fences, obstacles, pieces, the foot's landing, the path and the gate's swing each cover just the points that they should, and two of them overlap just when they share some ground. No point of a finish is over a fence, on an obstacle or another piece, or where the gate would hit it from either post. The door opens over level deck, and nothing stands on the turning circle at the foot or on the way to the gate.
+- **No point of a deck is too far into the ground.** Nine points under each piece are held to the lip in whole millimetres. With nothing rounded, every point is then less than the lip plus 1.5 mm into it.
+
+The promises still share the catalogue with the code (each part's size, each leg's range), and the lookups of a piece's size, drop and turn and of a part's count. The proof about accepting a finish rests on Stet's experimental model of a page, and stops where the job is handed to desk.stet to be saved.
 
 ## What's only tested
 
-- That the search finds a finish, and a short one. It can miss one that exists, and "Shortest" compares only those that it found. The same goes for the way to the gate, which may have two bends at most, and for the parts to order.
-- What the rules are stated in terms of: the ground's level between the pegs, how steep it is, where a piece, a leg or the gate's swing lies, whether two rectangles overlap, and that nine points under a piece are enough to tell if it's in the ground. Most of these are also compared with a separate calculation, on generated yards.
-- The page: its fields, figures, drawings, job sheet, saving and undo, and that a finish is withdrawn as soon as the job changes.
+- **That the search finds a finish, and the shortest.** The tests compare it with a plain search of every ramp up to 8.4 m, in 240 made-up jobs, some with little stock, strict limits or a ramp already begun. It can still miss one, and "Shortest" compares only those that it found:
+  - It stops trying every arrangement after a set amount of work, which happens mostly with ramps over 9 m. In one run of 2000 jobs with ramps up to 9.6 m, 1252 had one, and it missed the shortest in 2.
+  - It makes up each arrangement from one choice of sections, and slopes it evenly or else as late as it can. Another choice might clear a hump, or get round a shortage of one size of leg.
+- That the way to the gate is found, which may have two bends at most. The plain search uses the same code for that. Also the parts to order, and that a finish's new sections are no steeper than the slope that was chosen under Build.
+- The page: its fields, figures, drawings, job sheet, saving and undo, and that its cards show and accept the finishes in that list. After every event in a page test, each finish on offer is reviewed against the open job.
 
 ## What it assumes
 
@@ -52,7 +59,7 @@ The proofs are about the code in site/src/rules, for any call that returns. prom
 
 ## The code
 
-site/src/rules has the rules, with no page in them. drawing has the plan, the model and the side view, and panels has the rest of the screen. desk.stet holds the job, and offers.stet runs the search in a worker.
+site/src/rules has the rules, with no page in them, and their longer proofs are in proofs there. drawing has the plan, the model and the side view, and panels has the rest of the screen. desk.stet holds the job, and offers.stet runs the search in a worker.
 
 It uses Stet's look, data_table, zoomable, gestures, undo, uploads, icons, tabs, menus, toasts, tooltips and shortcuts. These parts were left out:
 
