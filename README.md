@@ -36,7 +36,7 @@ The proofs are about the code in site/src/rules, for any call that returns. prom
 - **The remaining drop is measured to the ground where the ramp actually ends,** at the middle of its open edge.
 - A ramp that's built by hand is only called finished if it obeys the same rules. The checks on slopes, landings, room, the foot's landing and stock are also proved to find fault only where a rule is broken.
 - **Each piece has its own legs:** one at each corner of a landing, one at each lower corner of a section, and no others. Each is as tall as the deck is above the ground there. Stock is counted from that list, and every height from 30 to 1199 takes exactly one size of leg.
-- **The ground's level** anywhere in the yard is the even blend of the four pegs around it, to the nearest millimetre. It agrees with the survey at each peg, and is never higher or lower than all of them. An area is called gentle just when no point of it is too steep down its line of fall.
+- **The ground's level** anywhere in the yard is the even blend of the four pegs around it, to the nearest millimetre. It agrees with the survey at each peg, and is never higher or lower than all of them. An area is called gentle just when no point of it in the yard is too steep down its line of fall.
 - **Where things lie.** The fences, obstacles, pieces, the foot's landing, the path and the gate's swing each cover just the points that they should, and two of them overlap just when they share some ground. No point of a finish is over a fence, on an obstacle or another piece, or where the gate would hit it from either post. The door opens over level deck, and nothing stands on the turning circle at the foot or on the way to the gate.
 - **No point of a deck is too far into the ground.** Nine points under each piece are held to the lip in whole millimetres. With nothing rounded, every point is then less than the lip plus 1.5 mm into it.
 
@@ -44,8 +44,8 @@ The promises still share the catalogue with the code (each part's size, each leg
 
 ## What's only tested
 
-- **That the search finds a finish, and the shortest.** The tests compare it with a plain search of every ramp up to 8.4 m, in 240 made-up jobs, some with little stock, strict limits or a ramp already begun. It can still miss one, and "Shortest" compares only those that it found:
-  - It stops trying every arrangement after a set amount of work, which happens mostly with ramps over 9 m. In one run of 2000 jobs with ramps up to 9.6 m, 1252 had one, and it missed the shortest in 2.
+- **That the search finds a finish, and the shortest.** The tests compare it with a plain search of every ramp up to 8.4 m, in made-up jobs, some with little stock, strict limits or a ramp already begun. It can still miss one, and "Shortest" compares only those that it found:
+  - It stops trying every arrangement after a set amount of work, which happens mostly with ramps over 9 m. In one longer run, 1252 made-up jobs had a ramp of up to 9.6 m, and it missed the shortest in 2.
   - It makes up each arrangement from one choice of sections, and slopes it evenly or else as late as it can. Another choice might clear a hump, or get round a shortage of one size of leg.
 - That the way to the gate is found, which may have two bends at most. The plain search uses the same code for that. Also the parts to order, and that a finish's new sections are no steeper than the slope that was chosen under Build.
 - The page: its fields, figures, drawings, job sheet, saving and undo, and that its cards show and accept the finishes in that list. After every event in a page test, each finish on offer is reviewed against the open job.

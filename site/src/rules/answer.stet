@@ -14,6 +14,7 @@ pub type Searched { job: Job, ratio: Ratio, finishes: List<Finish>, to_order: Li
 
 pub fn Searched.new(job: Job, ratio: Ratio) -> Searched {
   claim result.job == job and result.ratio == ratio
+  claim result.finishes == shortlist(find_finishes(job, ratio))
 
   finishes = best_of(job, find_finishes(job, ratio))
   to_order = if finishes.is_empty() { parts_to_order(job, ratio) } else { [] }

@@ -1,5 +1,6 @@
 // What would hurt the tenant or the fitters, said without the words of the checks. No finish that
 // keeps the promises does any of it, and so none that's offered does.
+import ./arrival { foot_area }
 import ./finishes { Finish, keeps_promises }
 import ./geometry { Area, Point }
 import ./job { Job }
@@ -11,10 +12,9 @@ import ./places {
   is_inside_piece, is_beside, right_of,
 }
 import ./promises { has_room, is_open, is_flight, obeys_slope_limits }
-import ./arrival { foot_area }
-import ./way { swathe }
-import ./survey { Survey }
 import ./stock { part_for }
+import ./survey { Survey }
+import ./way { swathe }
 
 pub proof fn does_no_harm(job: Job, finish: Finish, index: Int) {
   require keeps_promises(job, finish) and 0 <= index < finish.pieces.size
