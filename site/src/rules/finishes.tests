@@ -65,3 +65,11 @@ test "an open yard always has a finish, at the slope that was asked for" (
   expect not finishes.is_empty()
   expect finishes.all(finish => finish.pieces.all(piece => piece.drop() * ratio <= piece.length()))
 }
+
+test "a high step is offered a finish when a wide door opens out and landings have to be long" {
+  var job = falling_job(step: 800)
+  job.limits.landing_length = 1500
+  job.survey.door.swing = :outward
+  job.survey.door.width = 1000
+  expect not find_finishes(job, 12).is_empty()
+}
