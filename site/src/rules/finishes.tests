@@ -1,6 +1,7 @@
 import ../examples
 import ./helpers { falling_job }
-import ./survey { Swing }
+import ./stock { catalogue }
+import ./survey { DoorWidth, Swing }
 
 const top = Piece.landing(:turning, :right)
 
@@ -71,5 +72,29 @@ test "a high step is offered a finish when a wide door opens out and landings ha
   job.limits.landing_length = 1500
   job.survey.door.swing = :outward
   job.survey.door.width = 1000
+  expect not find_finishes(job, 12).is_empty()
+}
+
+// This is as long as the longest landing that's made.
+type LandingLength = Int where 600 <= it <= 2400
+
+// The step is too high for one flight, and for the sweep to make up for the other search.
+test "with room and parts to spare, there's a finish whatever the door and the landings' length" (
+  width: DoorWidth,
+  swing: Swing,
+  landing_length: LandingLength,
+  has_to_turn: Bool,
+) {
+  set_time_limit(2m)
+  var job = falling_job(step: 900)
+  (job.survey.ground.width, job.survey.ground.depth) = if has_to_turn {
+    (30_000, 7000)
+  } else {
+    (9000, 30_000)
+  }
+
+  (job.survey.door.width, job.survey.door.swing) = (width, swing)
+  job.limits.landing_length = landing_length
+  for part in catalogue { job.stock.counts[part] = 99 }
   expect not find_finishes(job, 12).is_empty()
 }
