@@ -86,13 +86,16 @@ pub data Joint { choices: List<List<Piece>> }
 // The joints that can follow `before` and lead to a section, with one for each list of turns.
 pub fn joints_after(job: Job, before: [Piece], patterns: [List<Turn>]) -> List<Joint> {
   patterns.map(turns => {
-    allowed = landings_for(turns).filter(landings => {
-      landing_faults(before + landings + [Piece.section(:s600, 0)], job.survey.door, job.limits)
-        .is_empty()
-    })
-
+    allowed = landings_for(turns).filter(landings => can_follow(job, before, landings))
     Joint { choices: allowed.sorted_by(landings => total_length(landings)) }
   })
+}
+
+// A joint isn't blamed for what's wrong already, so `before` may be just the end of a ramp.
+fn can_follow(job: Job, before: [Piece], landings: [Piece]) -> Bool {
+  (door, limits) = (job.survey.door, job.limits)
+  landing_faults(before + landings + [Piece.section(:s600, 0)], door, limits)
+    == landing_faults(before, door, limits)
 }
 
 fn landings_for(turns: [Turn]) -> List<List<Piece>> {

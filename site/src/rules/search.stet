@@ -50,7 +50,7 @@ pub fn propose(job: Job, kept: Size, ratio: Ratio) -> List<List<Piece>> {
     joints_after(job, start.pieces, first_turns).filter_map(joint => start.with_joint(job, joint))
   search.try_endings(branches)
 
-  joints = joints_after(job, [:landing(:long, :straight), :section(:s600, 0)], usual_turns)
+  joints = joints_after(job, [:section(:s600, 0)], usual_turns)
   for _ in 0..max_flights {
     flown = branches.flat_map(branch => branch.with_flights(job, ratio, search.bound))
     search.try_endings(flown)
