@@ -82,3 +82,24 @@ test "the way may go through a gap that's exactly the narrowest path" {
   job.survey.obstacles[1].near = 8899
   expect review(job, straight_out).faults == [:no_way_to_gate]
 }
+
+test "a landing that's long enough on the way in has to be long enough for the flight that leaves it" {
+  var job = falling_job(step: 100)
+  job.limits.landing_length = 1800
+
+  // The long landing is 2400 from the door, but only 1500 behind the flight on its right.
+  found = review(job, [:landing(:long, :right), :section(:s1800, 133)])
+  expect found.has_landed and not found.is_finished()
+  expect review(job, [:landing(:large, :right), :section(:s1800, 118)]).is_finished()
+}
+
+test "a landing that ends the ramp has to be long enough too" {
+  var job = falling_job(step: 0)
+  job.survey.ground.levels = [0; 9]
+  job.survey.door.swing = :outward
+
+  // The door sweeps all but 300 of the rest landing.
+  found = review(job, [:landing(:rest, :straight)])
+  expect found.has_landed and not found.is_finished()
+  expect review(job, [:landing(:long, :straight)]).is_finished()
+}
