@@ -34,7 +34,7 @@ fn try_each_piece(job: Job, ratio: Int, before: [Piece], longest: Int, edit best
   }
 }
 
-const every_piece: List<Piece> = Section.all.map(section => Piece.section(section, 0))
+pub const every_piece: List<Piece> = Section.all.map(section => Piece.section(section, 0))
   + Landing.all.flat_map(landing => Turn.all.map(turn => Piece.landing(landing, turn)))
 
 // No more pieces, and no choice of drops, could put these right.

@@ -40,6 +40,26 @@ pub proof fn does_no_harm(job: Job, finish: Finish, index: Int) {
   }
 }
 
+// A landing with no other beside it gives her the council's length to stop on, whether she comes
+// to it from above or from below, and even if it's the last piece.
+pub proof fn has_room_to_stop(job: Job, finish: Finish, index: Int) {
+  spec pieces = finish.pieces
+
+  require keeps_promises(job, finish) and 0 <= index < pieces.size
+  require not pieces[index].is_section()
+  require index == 0 or pieces[index - 1].is_section()
+  require index == pieces.size - 1 or pieces[index + 1].is_section()
+
+  spec swept = if index == 0 and job.survey.door.swing == :outward {
+    job.survey.door.width
+  } else {
+    0
+  }
+
+  claim pieces[index].length() - swept >= job.limits.landing_length
+  claim if pieces[index].turn() != :straight { pieces[index].width() >= job.limits.landing_length }
+}
+
 // The door never swings out over a slope or an edge.
 pub proof fn door_opens_over_level_deck(job: Job, finish: Finish, point: Point) {
   spec door = job.survey.door

@@ -1,7 +1,10 @@
 // The proofs share the ground's shape and the geometry with the code. So these tests walk over each
 // finish with a tape and a level of their own, in yards that are made up.
+import ./exhaustive { every_piece }
 import ./finishes { find_finishes }
+import ./geometry { Pose }
 import ./helpers { falling_job }
+import ./review { review }
 import ./survey { Fence, Obstacle, Swing }
 
 type Small = Int where 0 <= it <= 20
@@ -132,4 +135,54 @@ test "the made-up yards have finishes to walk over" {
 
     expect not find_finishes(job_for(yard), 12).is_empty()
   }
+}
+
+// Runs a tape ahead of `start`, or behind it if `direction` is −1.
+fn is_level_for_a_landing(job: Job, ramp: [Placed], start: Pose, direction: Int) -> Bool {
+  door = job.survey.door
+  swept = door.pose().area_ahead(if door.swing == :outward { door.width } else { 0 }, door.width)
+  for distance in 50..job.limits.landing_length by 100 {
+    point = start.offset(direction * distance)
+    is_on_a_landing =
+      ramp.any(placed => not placed.piece.is_section() and is_inside(point, placed.area().grown(1)))
+    if not is_on_a_landing or is_inside(point, swept) { return false }
+  }
+
+  true
+}
+
+test "wherever she comes on to a finished ramp's landings, there's level deck to stop on" {
+  set_time_limit(2m)
+
+  // With no step and no fall, any pieces end on the ground.
+  var job = falling_job(step: 0)
+  job.survey.ground.levels = [0; 9]
+  job.survey.door.swing = each(Swing.all)
+  job.limits.landing_length = each(1200, 1500, 1800, 2400)
+  clear_of_door = job.survey.door.pose().forward(job.survey.door.reach())
+  choices = every_piece.filter(piece => piece is :landing(_, _) | :section(:s600, _))
+  var ramps: List<List<Piece>> = [[]], finished = 0
+  for _ in 0..3 {
+    ramps = ramps.flat_map(before => choices.map(piece => before + [piece]))
+    for pieces in ramps {
+      found = review(job, pieces)
+      if not found.is_finished() { continue }
+
+      finished += 1
+      ramp = found.layout.placed
+      expect is_level_for_a_landing(job, ramp, clear_of_door, 1)
+      for index, placed in ramp {
+        if placed.piece.is_section() { continue }
+        if index > 0 and pieces[index - 1].is_section() {
+          expect is_level_for_a_landing(job, ramp, placed.entry, 1)
+        }
+
+        if pieces.get(index + 1) is not some(:landing(_, _)) {
+          expect is_level_for_a_landing(job, ramp, placed.exit(), -1)
+        }
+      }
+    }
+  }
+
+  expect finished >= 10
 }
