@@ -25,6 +25,7 @@ fn check_for(fault: Fault) -> Check {
   match fault {
     :too_steep(_, _) | :flight_too_long(_, _) | :flight_drops_too_far(_, _) => :slopes
     :no_top_landing | :landing_too_short(_, _) => :landings
+    :landing_too_narrow(_, _) | :last_landing_too_short(_, _) => :landings
     :door_swings_over(_, _, _) => :door
     :no_room_to_turn(_, _) => :turning
     :outside_yard(_) | :hits_obstacle(_, _) | :crosses(_, _) | :blocks_gate(_) => :yard
@@ -49,6 +50,10 @@ pub fn outcome(check: Check, reviewed: Review) -> Outcome {
     :foot | :gate => false
   }
 
+  // If the top landing is also the last, the door's swing may be what makes it too short.
+  ends_short = reviewed.faults.any(fault => fault is :last_landing_too_short(_, _))
+  if check == :door and ends_short and not has_left_top { return :waiting }
+
   if is_judged or (reviewed.has_landed and not reviewed.faults.has(:no_top_landing)) {
     :passes
   } else {
@@ -65,6 +70,8 @@ pub fn explain(fault: Fault, job: Job) -> Text {
       "{flight_name(flight)} drops {mm(drop)}, and needs a landing within {mm(limits.flight_drop)}."
     :no_top_landing => "The door has to open on to a level landing."
     :landing_too_short(at, level) => "{piece(at)} gives {mm(level)} of level deck, and a landing needs {mm(limits.landing_length)}."
+    :landing_too_narrow(at, width) => "{piece(at)} gives {mm(width)} of level deck in line with the flight below it, and a landing needs {mm(limits.landing_length)}."
+    :last_landing_too_short(at, level) => "{piece(at)} ends the ramp with {mm(level)} of clear, level deck, and a landing needs {mm(limits.landing_length)}."
     :door_swings_over(at, level, needed) =>
       "{piece(at)} has {mm(level)} clear of the door's swing, and needs {mm(needed)}."
     :no_room_to_turn(at, room) =>

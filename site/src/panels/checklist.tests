@@ -1,5 +1,5 @@
 import test_tabs { css }
-import ../helpers { checks_that, enter, headline, open_plan, problems }
+import ../helpers { checks_that, enter, headline, offered, open_plan, problems }
 
 with test_tabs
 
@@ -68,4 +68,32 @@ test "an obstacle and a shortage are each named" {
   tab.click("Clear")
   for _ in 0..2 { tab.click("Long landing, straight on") }
   expect problems(tab) == ["Long landing: this takes 2, and the depot has 1."]
+}
+
+test "a landing that's too narrow for the flight that leaves it is named" {
+  tab = open_plan()
+  tab.click("Clear")
+  for button in ["Long landing, turn right", "Add 600 section"] { tab.click(button) }
+  tab.click("Limits")
+  enter(tab, "Shortest landing", "1501")
+  expect problems(tab) == [
+    "Piece 1 gives 1500 mm of level deck in line with the flight below it, and a landing needs 1501 mm.",
+  ]
+  expect checks_that(tab, "broken") == ["Landings"]
+  expect tab.texts(css(".plan .faulty .number")) == ["1"]
+}
+
+test "a landing on the ground isn't said to clear a door that sweeps it, and can be added to" {
+  tab = open_plan()
+  tab.click("New job")
+  tab.click("A blank survey")
+  enter(tab, "Doorstep height", "0")
+  tab.type("Door opens", "outward")
+  tab.click("Build")
+  tab.click("Rest landing, straight on")
+  expect problems(tab)
+    == ["Piece 1 ends the ramp with 300 mm of clear, level deck, and a landing needs 1200 mm."]
+  expect checks_that(tab, "broken") == ["Landings"]
+    and checks_that(tab, "waiting") == ["Door swing"]
+  expect offered(tab).first() == "Add 1 piece, 1.2 m" and tab.count(css(".offer .warning")) == 0
 }

@@ -86,9 +86,22 @@ pub data Joint { choices: List<List<Piece>> }
 // The joints that can follow `before` and lead to a section, with one for each list of turns.
 pub fn joints_after(job: Job, before: [Piece], patterns: [List<Turn>]) -> List<Joint> {
   patterns.map(turns => {
-    allowed = landings_for(turns).filter(landings => can_follow(job, before, landings))
+    allowed = landings_for(turns)
+      .flat_map(landings => widened(job, landings))
+      .filter(landings => can_follow(job, before, landings))
     Joint { choices: allowed.sorted_by(landings => total_length(landings)) }
   })
+}
+
+// A turn that's too narrow to start down from needs another landing at its side.
+fn widened(job: Job, landings: [Piece]) -> List<List<Piece>> {
+  if landings.last() is some(last)
+      and last.turn() != :straight
+      and last.width() < job.limits.landing_length {
+    Landing.all.map(landing => landings + [Piece.landing(landing, :straight)])
+  } else {
+    [landings]
+  }
 }
 
 // A joint isn't blamed for what's wrong already, so `before` may be just the end of a ramp.

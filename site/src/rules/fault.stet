@@ -10,6 +10,8 @@ pub type Fault =
   | flight_drops_too_far(flight: Flight, drop: Int)
   | no_top_landing
   | landing_too_short(piece: Size, level: Int)
+  | landing_too_narrow(piece: Size, width: Int)
+  | last_landing_too_short(piece: Size, level: Int)
   | door_swings_over(piece: Size, level: Int, needed: Int)
   | no_room_to_turn(piece: Size, room: Int)
   | short_of(part: Part, needed: Int)
@@ -31,7 +33,11 @@ pub type Fault =
 
 // Whether carrying the ramp on to somewhere else might put this right.
 pub fn Fault.is_about_the_ending(self) -> Bool {
-  self is :lip_at_foot(_) | :no_room_at_foot | :steep_at_foot | :no_way_to_gate
+  self is :last_landing_too_short(_, _)
+    | :lip_at_foot(_)
+    | :no_room_at_foot
+    | :steep_at_foot
+    | :no_way_to_gate
 }
 
 // Whether this is the fault of the piece at `index`.
@@ -41,6 +47,7 @@ pub fn Fault.blames(self, index: Size) -> Bool {
       flight.from <= index < flight.to
     :too_steep(piece, _) | :landing_too_short(piece, _) | :door_swings_over(piece, _, _) =>
       piece == index
+    :landing_too_narrow(piece, _) | :last_landing_too_short(piece, _) => piece == index
     :no_room_to_turn(piece, _) | :leg_too_tall(piece, _) | :outside_yard(piece) => piece == index
     :hits_obstacle(piece, _)
       | :crosses(piece, _)

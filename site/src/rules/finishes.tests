@@ -88,7 +88,7 @@ test "with room and parts to spare, there's a finish whatever the door and the l
   set_time_limit(2m)
   var job = falling_job(step: 900)
   (job.survey.ground.width, job.survey.ground.depth) = if has_to_turn {
-    (30_000, 7000)
+    (30_000, 9000)
   } else {
     (9000, 30_000)
   }

@@ -2,7 +2,7 @@
 import ./fault { Fault }
 import ./limits { Limits }
 import ./parts { Piece }
-import ./promises { is_allowed_landing, level_length, obeys_landing_limits }
+import ./promises { has_allowed_ending, is_allowed_landing, level_length, obeys_landing_limits }
 import ./survey { Door }
 
 pub fn landing_faults(pieces: [Piece], door: Door, limits: Limits) -> List<Fault> {
@@ -21,13 +21,18 @@ pub fn faults_at(pieces: [Piece], index: Size, door: Door, limits: Limits) -> Li
 
   :landing(landing, turn) = pieces[index] else return []
   turns = turn != :straight
+  starts_down = pieces.get(index + 1) is some(:section(_, _))
 
   // Landings in a line count as one, which is judged where it ends.
-  if not turns and pieces.get(index + 1) is not some(:section(_, _)) { return [] }
+  if not turns and not starts_down { return [] }
 
   var faults = List<Fault>()
   (length, swept) = line_of_landings(pieces, index, door)
-  if length < limits.landing_length { faults.push(:landing_too_short(index, length)) }
+  if length < limits.landing_length {
+    faults.push(:landing_too_short(index, length))
+  } else if turns and starts_down and landing.width < limits.landing_length {
+    faults.push(:landing_too_narrow(index, landing.width))
+  }
 
   room = min(landing.width, landing.length)
   if turns and room < limits.turning_circle { faults.push(:no_room_to_turn(index, room)) }
@@ -38,6 +43,17 @@ pub fn faults_at(pieces: [Piece], index: Size, door: Door, limits: Limits) -> Li
   }
 
   faults
+}
+
+// This is for a ramp that's on the ground. Until then, its last landing may still be added to.
+pub fn ending_faults(pieces: [Piece], door: Door, limits: Limits) -> List<Fault> {
+  claim result.is_empty() == has_allowed_ending(pieces, door, limits)
+
+  some(:landing(landing, turn)) = pieces.last() else return []
+  last = pieces.size - 1
+  (length, swept) = line_of_landings(pieces, last, door)
+  level = if turn == :straight { length - swept } else { landing.width }
+  if level < limits.landing_length { [:last_landing_too_short(last, level)] } else { [] }
 }
 
 // The length of the line of landings that ends at `index`, and how much of it the door sweeps.

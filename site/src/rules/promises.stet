@@ -55,25 +55,37 @@ pub spec fn level_length(pieces: [Piece], door: Door, index: Int) -> Int {
   pieces[index].length()
 }
 
-// A landing is long enough wherever the ramp turns or starts down from it, and a turn has room for
-// the turning circle, clear of the door.
+// How much level deck is straight behind the edge that the ramp leaves this landing by.
+pub spec fn level_behind_exit(pieces: [Piece], door: Door, index: Int) -> Int {
+  require 0 <= index < pieces.size
+
+  if pieces[index].turn() == :straight {
+    level_length(pieces, door, index)
+  } else {
+    pieces[index].width()
+  }
+}
+
+// A landing is long enough on the way in to a turn and on the way out to a flight, and a turn has
+// room for the turning circle, clear of the door.
 pub spec fn is_allowed_landing(pieces: [Piece], door: Door, limits: Limits, index: Int) -> Bool {
   require 0 <= index < pieces.size
 
   :landing(landing, turn) = pieces[index] else return true
   level = level_length(pieces, door, index)
-  if turn != :straight {
-    return level >= limits.landing_length
-      and level >= limits.turning_circle
-      and landing.length >= limits.turning_circle
-      and landing.width >= limits.turning_circle
-  }
+  can_turn = level >= limits.landing_length
+    and level >= limits.turning_circle
+    and landing.length >= limits.turning_circle
+    and landing.width >= limits.turning_circle
+  starts_down = index + 1 < pieces.size and pieces[index + 1].is_section()
+  (turn == :straight or can_turn)
+    and (not starts_down or level_behind_exit(pieces, door, index) >= limits.landing_length)
+}
 
-  if index + 1 < pieces.size and pieces[index + 1].is_section() {
-    level >= limits.landing_length
-  } else {
-    true
-  }
+// A landing that leads to the ground is as long as one that leads to a flight.
+pub spec fn has_allowed_ending(pieces: [Piece], door: Door, limits: Limits) -> Bool {
+  pieces.last() is not some(:landing(_, _))
+    or level_behind_exit(pieces, door, pieces.size - 1) >= limits.landing_length
 }
 
 // The door opens on to a landing, and every landing is allowed.
@@ -209,6 +221,7 @@ pub spec fn is_sound_ramp(job: Job, pieces: [Piece], way: Way?) -> Bool {
   not pieces.is_empty()
     and obeys_slope_limits(pieces, limits)
     and obeys_landing_limits(pieces, survey.door, limits)
+    and has_allowed_ending(pieces, survey.door, limits)
     and are_legs_of(survey.ground, layout.placed, legs)
     and is_in_stock(pieces, legs, job.stock)
     and fits_the_yard(survey, layout.placed, limits.lip)

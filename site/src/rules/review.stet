@@ -3,7 +3,7 @@
 import ./arrival { foot_area, foot_faults, site_faults }
 import ./fault { Fault }
 import ./job { Job }
-import ./landings { landing_faults }
+import ./landings { ending_faults, landing_faults }
 import ./layout { Layout, lay_out }
 import ./legs { Leg, legs_under }
 import ./parts { Piece }
@@ -13,7 +13,7 @@ import ./slopes { slope_faults }
 import ./stock { stock_faults }
 import ./way { Way, find_way }
 
-// The foot and the way to the gate are only checked once the ramp `has_landed`.
+// The last landing, the foot and the way to the gate are only checked once the ramp `has_landed`.
 pub data Review {
   layout: Layout,
   legs: List<Leg>,
@@ -44,6 +44,7 @@ pub fn review(job: Job, pieces: [Piece]) -> Review {
     return Review { layout, legs, has_landed, way: none, faults }
   }
 
+  faults.append(ending_faults(pieces, survey.door, limits))
   faults.append(foot_faults(survey, limits, layout))
   way = find_way(survey, limits, layout.placed, foot_area(layout.end, limits).centre())
   if way is none { faults.push(:no_way_to_gate) }

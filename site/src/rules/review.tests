@@ -89,7 +89,7 @@ test "a landing that's long enough on the way in has to be long enough for the f
 
   // The long landing is 2400 from the door, but only 1500 behind the flight on its right.
   found = review(job, [:landing(:long, :right), :section(:s1800, 133)])
-  expect found.has_landed and not found.is_finished()
+  expect found.has_landed and found.faults == [:landing_too_narrow(0, 1500)]
   expect review(job, [:landing(:large, :right), :section(:s1800, 118)]).is_finished()
 }
 
@@ -100,6 +100,6 @@ test "a landing that ends the ramp has to be long enough too" {
 
   // The door sweeps all but 300 of the rest landing.
   found = review(job, [:landing(:rest, :straight)])
-  expect found.has_landed and not found.is_finished()
+  expect found.has_landed and found.faults == [:last_landing_too_short(0, 300)]
   expect review(job, [:landing(:long, :straight)]).is_finished()
 }
