@@ -29,6 +29,16 @@ test "a fall across the foot leaves a lip at one corner" {
   expect review(falling_job(step: 104), pieces).faults == [:lip_at_foot(16)]
 }
 
+test "a dip under the foot leaves a lip between its corners" {
+  // The ground falls 1 in 40 from each side to a line that's 300 to the right of the door.
+  var job = falling_job(step: 15)
+  job.survey.ground.levels = [125, 0, 125, 125, 0, 125, 125, 0, 125]
+  job.survey.door.centre = 4700
+
+  // The deck is at +23, and the ground at the foot's corners is at +23 and +8.
+  expect review(job, [:landing(:rest, :straight)]).faults == [:lip_at_foot(23)]
+}
+
 test "the foot needs room to stop and turn" {
   var job = falling_job(step: 200)
   job.survey.obstacles = [Obstacle { name: "Post", left: 4700, near: 7700, width: 100, depth: 100 }]
