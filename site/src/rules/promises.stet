@@ -172,13 +172,17 @@ pub spec fn fits_the_yard(survey: Survey, ramp: [Placed], lip: Int) -> Bool {
   every index in 0..ramp.size { has_room(survey, ramp[..index], ramp[index], lip) }
 }
 
-// Both corners of the foot meet the ground, and beyond them is open, gentle ground to stop on.
+// The foot meets the ground all along its edge, wherever a wheel may cross it.
+pub spec fn meets_the_ground(ground: Ground, layout: Layout, lip: Int) -> Bool {
+  every right in -ramp_width / 2..=ramp_width / 2 {
+    -lip <= layout.deck - ground.level_at(layout.end.offset(0, right: right)) <= lip
+  }
+}
+
+// Beyond that edge is open, gentle ground to stop on.
 pub spec fn has_landing_at_foot(survey: Survey, limits: Limits, layout: Layout) -> Bool {
   area = foot_area(layout.end, limits)
-  left = survey.ground.level_at(layout.end.offset(0, right: -ramp_width / 2))
-  right = survey.ground.level_at(layout.end.offset(0, right: ramp_width / 2))
-  -limits.lip <= layout.deck - left <= limits.lip
-    and -limits.lip <= layout.deck - right <= limits.lip
+  meets_the_ground(survey.ground, layout, limits.lip)
     and is_open(survey, layout.placed, area)
     and lets_the_gate_open(survey, area)
     and is_nowhere_steep(survey.ground, area, limits.ground_ratio)
