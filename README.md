@@ -23,7 +23,7 @@ Everything is in whole millimetres. Left and right are as you see them on the wa
 - **Slopes.** A flight is a run of sections between landings. Its length and every section's slope have to meet one of the entered slopes, and it mustn't drop more than the limit.
 - **Landings.** The door opens on to one. There's the entered length of level deck on the way in to each turn, and behind each flight, so a landing that turns between two flights has to be that long both ways. A landing that ends the ramp needs it too. What an outward door sweeps doesn't count. Landings in a straight line count together, but not round a corner. A turn also needs room for the turning circle.
 - **Room.** Each piece is inside the yard, and clear of obstacles, other pieces and the gate's swing. It may be bedded into the ground by no more than the entered lip.
-- **The foot.** Both its corners meet the ground to within the lip. Beyond it is clear, gentle ground to stop and turn on, and a path of the entered width leads from there to the gate. The ground's steepness is taken down its line of fall, whichever way that runs.
+- **The foot.** It meets the ground to within the lip, all along the 1200 of its edge. Beyond it is clear, gentle ground to stop and turn on, and a path of the entered width leads from there to the gate. The ground's steepness is taken down its line of fall, whichever way that runs.
 - **Stock.** Sections, landings and legs all count.
 
 ## What's proved

@@ -86,7 +86,7 @@ pub fn explain(fault: Fault, job: Job) -> Text {
     :blocks_gate(at) => "{piece(at)} stops the gate from opening."
     :in_the_ground(at, depth) => "{piece(at)} goes {mm(depth)} into the ground."
     :lip_at_foot(height) =>
-      "A corner of the foot misses the ground by {mm(height)}, and the limit is {mm(limits.lip)}."
+      "Part of the foot misses the ground by {mm(height)}, and the limit is {mm(limits.lip)}."
     :no_room_at_foot => "There's no room to stop and turn at the foot."
     :steep_at_foot => "The ground at the foot is steeper than 1:{limits.ground_ratio}."
     :no_way_to_gate => "No way to the gate was found that's {mm(limits.path_width)} wide and no steeper than 1:{limits.ground_ratio}."

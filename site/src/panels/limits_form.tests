@@ -40,7 +40,7 @@ test "each limit is applied to a finished ramp as soon as it's entered" {
     (
       "Largest lip at the foot",
       "2",
-      "A corner of the foot misses the ground by 3 mm, and the limit is 2 mm.",
+      "Part of the foot misses the ground by 3 mm, and the limit is 2 mm.",
     ),
   ] {
     enter(tab, label, text)

@@ -1,13 +1,16 @@
 // Checks what happens once the ramp is down: rolling off its foot, and getting to the gate.
 import ./fault { Fault }
 import ./geometry { Area, Point, Pose }
+import ./ground { Ground, stays_between_key_points }
 import ./layout { Layout }
 import ./limits { Limits }
 import ./parts { ramp_width }
-import ./places { is_in, is_in_strip }
-import ./promises { has_landing_at_foot, has_usable_gate }
+import ./places { is_in, is_in_strip, right_of }
+import ./promises { has_landing_at_foot, has_usable_gate, meets_the_ground }
 import ./survey { Survey }
 import ./way { gateway, is_unobstructed, swathe }
+
+part proofs/arrival
 
 // The ground beyond the foot is the last landing, and a wheelchair has to be able to turn there.
 pub fn foot_area(foot: Pose, limits: Limits) -> Area {
@@ -22,18 +25,19 @@ pub fn foot_area(foot: Pose, limits: Limits) -> Area {
   foot.area_ahead(max(width, limits.landing_length), width)
 }
 
-// The larger of the gaps between the deck and the ground at the two corners of the foot.
-pub fn lip_at_foot(survey: Survey, layout: Layout) -> Int {
-  left = survey.ground.level_at(layout.end.offset(0, right: -ramp_width / 2))
-  right = survey.ground.level_at(layout.end.offset(0, right: ramp_width / 2))
-  max((layout.deck - left).abs(), (layout.deck - right).abs())
+// The largest gap between the deck and the ground along the edge of the foot.
+fn lip_at_foot(ground: Ground, layout: Layout) -> Int {
+  points = ground.key_points(layout.end.area_ahead(0, ramp_width))
+  gaps = points.map(point => (layout.deck - ground.level_at(point)).abs())
+  gaps.max() else panic("an area has nine key points")
 }
 
 pub fn foot_faults(survey: Survey, limits: Limits, layout: Layout) -> List<Fault> {
   claim result.is_empty() == has_landing_at_foot(survey, limits, layout)
 
   var faults = List<Fault>()
-  lip = lip_at_foot(survey, layout)
+  lip = lip_at_foot(survey.ground, layout)
+  proof key_points_decide(survey.ground, layout, limits.lip)
   if lip > limits.lip { faults.push(:lip_at_foot(lip)) }
 
   area = foot_area(layout.end, limits)

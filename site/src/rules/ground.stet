@@ -152,3 +152,30 @@ pub proof fn stays_between_pegs(ground: Ground, point: Point, lowest: Int, highe
   require ground.levels.all(level => lowest <= level <= highest)
   claim lowest <= ground.level_at(point) <= highest
 }
+
+// No point of an area is higher than all its key points, or lower.
+pub proof fn stays_between_key_points(
+  ground: Ground,
+  area: Area,
+  point: Point,
+  lowest: Int,
+  highest: Int,
+) {
+  require is_in(area, point)
+    and 0 <= area.left
+    and area.right <= ground.width
+    and 0 <= area.near
+    and area.far <= ground.depth
+  require every key in ground.key_points(area) { lowest <= ground.level_at(key) <= highest }
+  claim lowest <= ground.level_at(point) <= highest
+
+  spec column = if point.x <= ground.width / 2 { 0 } else { 1 }
+  spec row = if point.y <= ground.depth / 2 { 0 } else { 1 }
+  spec keys = ground.key_points(area)
+  spec (near_left, near_right) = (keys[3 * row + column], keys[3 * row + column + 1])
+  spec (far_left, far_right) = (keys[3 * row + column + 3], keys[3 * row + column + 4])
+  spec (near, far) = (Point { ..point, y: near_left.y }, Point { ..point, y: far_left.y })
+  level_is_between(ground, column, row, near_left, near, near_right)
+  level_is_between(ground, column, row, far_left, far, far_right)
+  level_is_between(ground, column, row, near, point, far)
+}

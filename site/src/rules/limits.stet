@@ -21,7 +21,7 @@ pub data Limits {
   // These are for the ground, from the foot of the ramp to the gate.
   ground_ratio: Ratio,
   path_width: PathWidth,
-  // How far a corner of the foot may be above or below the ground.
+  // How far any part of the foot may be above or below the ground.
   lip: Lip,
 } where 1 <= bands.size <= max_bands
 

@@ -172,14 +172,14 @@ pub spec fn fits_the_yard(survey: Survey, ramp: [Placed], lip: Int) -> Bool {
   every index in 0..ramp.size { has_room(survey, ramp[..index], ramp[index], lip) }
 }
 
-// The foot meets the ground all along its edge, wherever a wheel may cross it.
+// The deck is within `lip` of the ground all along its open edge, wherever a wheel may cross it.
 pub spec fn meets_the_ground(ground: Ground, layout: Layout, lip: Int) -> Bool {
   every right in -ramp_width / 2..=ramp_width / 2 {
     -lip <= layout.deck - ground.level_at(layout.end.offset(0, right: right)) <= lip
   }
 }
 
-// Beyond that edge is open, gentle ground to stop on.
+// The foot meets the ground, and beyond it is open, gentle ground to stop on.
 pub spec fn has_landing_at_foot(survey: Survey, limits: Limits, layout: Layout) -> Bool {
   area = foot_area(layout.end, limits)
   meets_the_ground(survey.ground, layout, limits.lip)

@@ -46,9 +46,10 @@ pub spec fn Quarter.height(self, x: Int, y: Int) -> Int {
     + @far_right * (x - @left) * (y - @near)
 }
 
+// Half a millimetre is rounded up.
 pub spec fn Quarter.rounds_to(self, x: Int, y: Int, level: Int) -> Bool {
   opaque
-  -@size() <= 2 * (level * @size() - @height(x, y)) <= @size()
+  -@size() < 2 * (level * @size() - @height(x, y)) <= @size()
 }
 
 // This is the ground's level at a point of the yard, to the nearest millimetre.

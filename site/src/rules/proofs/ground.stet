@@ -84,7 +84,7 @@ proof fn agree_end_to_end(a: Quarter, b: Quarter, x: Int, y: Int, level: Int) {
 proof fn scales(patch: Quarter, x: Int, y: Int, level: Int, factor: Int, error: Int, side: Int) {
   require factor > 0 and patch.size() == factor * side
   require level * patch.size() - patch.height(x, y) == factor * error
-  claim patch.rounds_to(x, y, level) == (-side <= 2 * error <= side)
+  claim patch.rounds_to(x, y, level) == (-side < 2 * error <= side)
 }
 
 proof fn corners_decide(
@@ -234,4 +234,64 @@ proof fn lies_between(first: Int, middle: Int, last: Int, step: Int, before: Int
 proof fn squares_grow(a: Int, b: Int) {
   claim square(a) >= 0 and square(b) >= 0
   claim if a.abs() <= b.abs() { square(a) <= square(b) } else { square(a) > square(b) }
+}
+
+// Within a quarter, the ground changes evenly along any line that's square to the house.
+proof fn changes_evenly(patch: Quarter, first: Point, middle: Point, last: Point) {
+  require is_on_the_way(first, middle, last)
+
+  spec (a, b, c) =
+    (patch.height(first.x, first.y), patch.height(middle.x, middle.y), patch.height(last.x, last.y))
+  claim min(a, c) <= b <= max(a, c)
+
+  spec before = middle.x - first.x + middle.y - first.y
+  spec after = last.x - middle.x + last.y - middle.y
+  prove b * (before + after) == a * after + c * before
+  average_is_between(a, b, c, before, after)
+}
+
+proof fn average_is_between(a: Int, b: Int, c: Int, before: Int, after: Int) {
+  require before >= 0 and after >= 0 and b * (before + after) == a * after + c * before
+  claim before + after == 0 or min(a, c) <= b <= max(a, c)
+}
+
+spec fn is_on_the_way(first: Point, middle: Point, last: Point) -> Bool {
+  (first.y == middle.y == last.y and first.x <= middle.x <= last.x)
+    or (first.x == middle.x == last.x and first.y <= middle.y <= last.y)
+}
+
+proof fn rounding_keeps_order(
+  patch: Quarter,
+  low: Point,
+  high: Point,
+  low_level: Int,
+  high_level: Int,
+) {
+  require patch.size() > 0
+  require patch.rounds_to(low.x, low.y, low_level) and patch.rounds_to(high.x, high.y, high_level)
+  claim if patch.height(low.x, low.y) <= patch.height(high.x, high.y) { low_level <= high_level }
+}
+
+proof fn level_is_between(
+  ground: Ground,
+  column: Half,
+  row: Half,
+  first: Point,
+  middle: Point,
+  last: Point,
+) {
+  spec patch = quarter(ground, column, row)
+
+  require is_on_the_way(first, middle, last)
+    and patch.has(first.x, first.y)
+    and patch.has(last.x, last.y)
+
+  spec (a, b, c) = (ground.level_at(first), ground.level_at(middle), ground.level_at(last))
+  claim min(a, c) <= b <= max(a, c)
+
+  changes_evenly(patch, first, middle, last)
+  rounding_keeps_order(patch, first, middle, a, b)
+  rounding_keeps_order(patch, middle, first, b, a)
+  rounding_keeps_order(patch, last, middle, c, b)
+  rounding_keeps_order(patch, middle, last, b, c)
 }
