@@ -1,5 +1,5 @@
-import test_tabs { BrowserTab, css, open_tab }
-import ../helpers { accept_first_offer, enter }
+import test_tabs { BrowserTab, css, open_tab, wait }
+import ../helpers { accept_first_offer, enter, open_plan }
 
 with test_tabs
 
@@ -64,4 +64,23 @@ test "a long ramp is listed whole" {
   tab = open_tab("/")
   for _ in 0..28 { tab.click("Add 600 section") }
   expect rows(tab, "legs").size == 30
+}
+
+test "the printed plan shows the whole yard, even after zooming in" {
+  tab = open_plan()
+  tab.click("Zoom in")
+  wait(1s)
+  tab.set_printing(true)
+  (yard, side_view) = (tab.bounding_box(css(".plan .fence")), tab.bounding_box(css(".profile")))
+  expect yard.y >= 0.0 and yard.y + yard.height <= side_view.y
+}
+
+test "the printed plan leaves out a finish that's only being pointed at" {
+  tab = open_plan()
+  wait(1s)
+
+  // A real printout doesn't move the pointer, but `set_printing` would take the card from under it.
+  tab.fire_event(css(".offer:first-of-type"), "pointerenter")
+  tab.set_printing(true)
+  expect tab.texts(css(".plan .number")) == ["1", "2"]
 }
