@@ -1,4 +1,4 @@
-import test_tabs { BrowserTab, css, open_tab, wait }
+import test_tabs { BoundingBox, BrowserTab, css, open_tab, wait }
 import ../helpers { accept_first_offer, enter, open_plan }
 
 with test_tabs
@@ -83,4 +83,53 @@ test "the printed plan leaves out a finish that's only being pointed at" {
   tab.fire_event(css(".offer:first-of-type"), "pointerenter")
   tab.set_printing(true)
   expect tab.texts(css(".plan .number")) == ["1", "2"]
+}
+
+type Browsing =
+  | turn_model
+  | show_plan
+  | zoom_in
+  | pan
+  | point_at_part
+  | point_at_finish
+  | open_survey
+
+fn browse(tab: BrowserTab, step: Browsing) {
+  match step {
+    :turn_model => {
+      tab.click("3D")
+      tab.type("Turn the model", "-40")
+    }
+    :show_plan => tab.click("Plan")
+    :zoom_in => {
+      tab.click("Plan")
+      tab.click("Zoom in")
+    }
+    :pan => {
+      browse(tab, :zoom_in)
+      tab.press_in("The plan", "left")
+    }
+    :point_at_part => tab.fire_event("Long landing, turn left", "pointerenter")
+    :point_at_finish => tab.fire_event(css(".offer:last-of-type"), "pointerenter")
+    :open_survey => tab.click("Survey")
+  }
+
+  wait(1s)
+}
+
+// All the words, and where each drawing has the fence and the decks.
+fn printout(tab: BrowserTab) -> (List<Text>, List<BoundingBox>) {
+  tab.set_printing(true)
+  printed = (tab.texts(css("main")), tab.bounding_boxes(css(".fence, .deck")))
+  tab.set_printing(false)
+  printed
+}
+
+test "a printout depends on the job alone, and not on how it's being looked at" {
+  set_time_limit(2m)
+  tab = open_tab("/")
+  wait(1s)
+  untouched = printout(tab)
+  browse(tab, each(Browsing.all))
+  expect printout(tab) == untouched
 }
