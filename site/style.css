@@ -81,9 +81,8 @@ h2 + .hint { margin-top: -0.25rem; }
   .tools { flex: 1 0 100%; justify-content: space-between; }
 }
 
-/* A printout is the drawings and the job sheet. */
+/* A printout is the job sheet. */
 @media print {
-  .tagline, .tools, .controls, .verdict { display: none; }
+  .tagline, .tools, .bench { display: none; }
   .top { padding-inline: 0; }
-  .bench { display: block; height: auto; min-height: 0; }
 }

@@ -13,20 +13,17 @@ data Preview { pieces: List<Piece>, kept: Size }
 
 var preview: Preview? = none
 
+pub live own = Scene {
+  survey: desk.survey,
+  limits: desk.limits,
+  reviewed: desk.reviewed,
+  solid: desk.pieces.size,
+}
+
 pub live shown = if @preview is some(trial) {
-  Scene {
-    survey: desk.survey,
-    limits: desk.limits,
-    reviewed: review(desk.job, trial.pieces),
-    solid: trial.kept,
-  }
+  Scene { ..@own, reviewed: review(desk.job, trial.pieces), solid: trial.kept }
 } else {
-  Scene {
-    survey: desk.survey,
-    limits: desk.limits,
-    reviewed: desk.reviewed,
-    solid: desk.pieces.size,
-  }
+  @own
 }
 
 pub fn try_out(pieces: [Piece], kept: Size) { @preview = Preview { pieces, kept } }

@@ -20,15 +20,15 @@ test "a ramp that's finished by hand passes every check, and shows its way to th
   // The foot is at (6900, 5700), where the ground is at −108. Before it, the deck is at +27.
   expect tab.value("Drop of piece 5") == "135"
   expect problems(tab) == ["There's no room to stop and turn at the foot."]
-  expect tab.count(css(".foot.faulty")) == 1
+  expect tab.count(css(".stage .foot.faulty")) == 1
 
   tab.click("Remove piece 5")
   tab.click("Turning landing, turn left")
   tab.click("Add 1800 section")
   expect headline(tab) == "0 mm left to drop"
   expect checks_that(tab, "passes").size == 8 and problems(tab) == []
-  expect tab.attribute(css(".plan .foot"), "d") == "M2850 -3900H4350V-5400H2850Z"
-  expect tab.attribute(css(".plan .way"), "d") == "M3600 -4650L3600 -4650L3600 -7550L2000 -7550"
+  expect tab.attribute(css(".stage .foot"), "d") == "M2850 -3900H4350V-5400H2850Z"
+  expect tab.attribute(css(".stage .way"), "d") == "M3600 -4650L3600 -4650L3600 -7550L2000 -7550"
 }
 
 test "a section that's too steep is named, and marked on the plan" {

@@ -12,7 +12,13 @@ h3 { margin: 1rem 0 0.5rem; font-size: 1rem; }
 .parts :global(td) { white-space: normal; }
 small { color: var(--muted-foreground); }
 
+@media screen {
+  .drawings { display: none; }
+}
+
 @media print {
+  .drawings { margin-top: 0.5rem; break-inside: avoid; }
+  .from-above { height: 11cm; }
   .sheet { padding: 0.5rem 0 0; }
   button { display: none; }
   .tables { display: block; }

@@ -3,6 +3,9 @@ import icons { Icon }
 import extra/data_table { column }
 import ../checks
 import ../desk
+import ../drawing/plan { Plan }
+import ../drawing/profile { Profile }
+import ../scene
 import ../sheet_rows
 import ../words
 
@@ -36,6 +39,11 @@ pub view JobSheet() {
       <button on.click={Window.print()}><Icon name={icons.printer}/>"Print"</button>
     </header>
     <Standing/>
+    // Paper has drawings of its own, since those on the screen may be zoomed or show a preview.
+    <div class="drawings">
+      <div class="from-above"><Plan scene={scene.own}/></div>
+      <Profile scene={scene.own}/>
+    </div>
     <div class="tables">
       <Parts/>
       <Legs/>

@@ -3,12 +3,4 @@
 .model-frame { background: linear-gradient(light-dark(#dcebf5, #16212e), var(--paper) 80%); }
 .switch { position: absolute; inset: auto auto 0.5rem 0.5rem; }
 input { position: absolute; inset: auto 0.75rem 0.5rem auto; width: 7rem; }
-
-@media screen {
-  .covered { visibility: hidden; }
-}
-
-@media print {
-  .picture { flex: none; height: 11cm; }
-  .model-frame, .switch, .picture :global(button) { display: none; }
-}
+.covered { visibility: hidden; }

@@ -22,7 +22,7 @@ pub fn show_model() { @shows_model = true }
 
 pub view Stage() {
   <div class="picture" id="picture">
-    // The plan is always there, since it's what gets printed.
+    // The plan stays under the model, so that it keeps its zoom.
     <div class="plan-frame" class.covered={@shows_model}>
       <Zoomable label="The plan" fills={true}><Plan scene={scene.shown}/></Zoomable>
     </div>

@@ -19,13 +19,13 @@ test "the doorstep, the door's place and the yard's size each change the drop" {
   // The door's ground is now at 0, and the end's, at (7650, 750), is at −27.
   enter(tab, "Door from left fence", "4500")
   expect headline(tab) == "327 mm left to drop"
-  expect tab.attribute(css(".plan .landing .deck"), "d") == "M3750 0H5250V-1500H3750Z"
+  expect tab.attribute(css(".stage .landing .deck"), "d") == "M3750 0H5250V-1500H3750Z"
 
   // The end is now halfway between −14 at the house and −84 at the middle pegs.
   enter(tab, "House to street", "3000")
   expect headline(tab) == "349 mm left to drop"
   enter(tab, "Width", "7000")
-  expect tab.attribute(css(".plan .fence"), "d") == "M0 0H7000V-3000H0Z"
+  expect tab.attribute(css(".stage .fence"), "d") == "M0 0H7000V-3000H0Z"
 }
 
 test "each level goes to its own peg" {
@@ -61,11 +61,11 @@ test "a door that opens outward needs a longer top landing, which the finishes h
   tab.type("Door opens", "outward")
   expect problems(tab) == ["Piece 1 has 600 mm clear of the door's swing, and needs 1500 mm."]
   expect checks_that(tab, "broken") == ["Door swing"]
-  expect tab.attribute(css(".sweep.door"), "d") == "M2550 0L2550 -900A900 900 0 0 1 3450 0"
+  expect tab.attribute(css(".stage .sweep.door"), "d") == "M2550 0L2550 -900A900 900 0 0 1 3450 0"
 
   tab.type("Hinges", "right")
   enter(tab, "Door width", "800")
-  expect tab.attribute(css(".sweep.door"), "d") == "M3400 0L3400 -800A800 800 0 0 0 2600 0"
+  expect tab.attribute(css(".stage .sweep.door"), "d") == "M3400 0L3400 -800A800 800 0 0 0 2600 0"
 
   expect not offered(tab).is_empty()
   expect tab.texts(css(".offer:first-of-type .warning")) == ["Takes off pieces 1 to 2 first"]
@@ -79,7 +79,7 @@ test "the gate can be in any fence, and the ramp mustn't block it" {
   tab.type("Gate is in the", "right")
   enter(tab, "Gate from house", "1600")
   enter(tab, "Gate width", "3000")
-  expect tab.attribute(css(".plan .gateway"), "d") == "M9000 -100L9000 -3100"
+  expect tab.attribute(css(".stage .gateway"), "d") == "M9000 -100L9000 -3100"
   expect problems(tab) == ["Piece 2 stops the gate from opening."]
   tab.type("Gate opens", "outward")
   expect problems(tab) == []
@@ -104,7 +104,7 @@ test "an obstacle can be added, moved under the ramp and removed" {
     tab.press("enter")
   }
 
-  expect tab.attribute(css(".plan g.obstacle:nth-of-type(3) path"), "d")
+  expect tab.attribute(css(".stage g.obstacle:nth-of-type(3) path"), "d")
     == "M5000 -1000H5700V-1400H5000Z"
   expect problems(tab) == ["Piece 2 runs into “Manhole”."]
   tab.click("Remove obstacle 1")
