@@ -46,6 +46,14 @@ test "a preview ends when its finish is taken, or goes away" {
   expect tab.count(css(".plan .ghost")) == 0
 }
 
+test "a part's preview ends when the keyboard leaves the Build tab" {
+  tab = open_plan()
+  tab.hover("Add 600 section")
+  expect tab.count(css(".plan .ghost")) == 1
+  tab.press_in("Build", "left")
+  expect tab.is_visible("600 sections in stock") and tab.count(css(".plan .ghost")) == 0
+}
+
 test "finishes for an earlier ramp or slope are withdrawn at once" {
   tab = open_plan()
   expect offered(tab).size == 3
