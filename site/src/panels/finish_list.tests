@@ -54,6 +54,29 @@ test "a part's preview ends when the keyboard leaves the Build tab" {
   expect tab.is_visible("600 sections in stock") and tab.count(css(".plan .ghost")) == 0
 }
 
+test "whatever the keyboard changes, nothing is left of what was being pointed at" {
+  tab = open_plan()
+  tab.click("Add 600 section")
+  expect not offered(tab).is_empty()
+
+  // This pointer never leaves, as a real one doesn't when its button goes away.
+  pointed_at = each("Add 600 section", "Long landing, turn left", css(".offer:last-of-type"))
+  tab.fire_event(pointed_at, "pointerenter")
+  expect tab.count(css(".plan .ghost")) > 0
+
+  (control, key) = each(
+    ("1:20", "enter"),
+    ("Build", "left"),
+    ("Build", "home"),
+    ("Undo", "enter"),
+    ("Remove piece 2", "enter"),
+    ("Clear", "enter"),
+  )
+
+  tab.press_in(control, key)
+  expect tab.count(css(".plan .ghost")) == 0
+}
+
 test "finishes for an earlier ramp or slope are withdrawn at once" {
   tab = open_plan()
   expect offered(tab).size == 3
