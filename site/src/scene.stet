@@ -32,7 +32,7 @@ pub fn end_preview() { @preview = none }
 
 // A button that goes away never hears the pointer leave it.
 task end_preview_on_change {
-  restart on desk.job
+  restart on desk.job, desk.ratio
 
   end_preview()
 }

@@ -2,6 +2,7 @@
 // entered.
 import widgets/tabs
 import ../desk
+import ../scene
 import ./depot_form { DepotForm }
 import ./limits_form { LimitsForm }
 import ./piece_list { PieceList }
@@ -20,6 +21,9 @@ var step = Step.build
 
 pub fn show(chosen: Step) {
   @step = chosen
+
+  // The tray's buttons go away with its tab.
+  scene.end_preview()
 
   // The survey's fields are laid out as the plan is, and only the plan shows the levels.
   if chosen == :survey { stage.show_plan() }
