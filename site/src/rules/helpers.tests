@@ -1,9 +1,11 @@
-// A yard that's easy to work out by hand, for the tests of the rules.
+// Yards for the tests of the rules: one that's easy to work out by hand, and many that are made up.
+import random
+import ./geometry { Turn }
 import ./ground { Ground }
 import ./job { Job }
-import ./limits { Limits }
-import ./stock { Stock }
-import ./survey { Door, Gate, Survey }
+import ./limits { Band, Limits }
+import ./stock { Stock, catalogue }
+import ./survey { Door, Fence, Gate, Obstacle, Survey, Swing }
 
 // It's 10 m square, and falls 1 in 50 toward the street. The door is 4 m from the left fence.
 pub fn falling_yard(step: Int = 300) -> Survey {
@@ -20,4 +22,42 @@ pub fn falling_yard(step: Int = 300) -> Survey {
 
 pub fn falling_job(step: Int = 300) -> Job {
   Job { survey: falling_yard(step: step), limits: Limits.usual(), stock: Stock.usual() }
+}
+
+pub type Twist = plain | scarce | begun | strict
+
+// A yard that tilts and has bumps, with a drain somewhere in it.
+pub fn made_up_job(seed: Int, twist: Twist) -> Job {
+  var rng = random.stream(seed, Int(twist))
+  var job = falling_job(step: rng.between(20, 350))
+  edit survey = job.survey
+  (width, depth) = (rng.between(5000, 12_000), rng.between(4000, 10_000))
+  (across, out) = (rng.between(-22, 22) * width, rng.between(-36, 25) * depth)
+  (survey.ground.width, survey.ground.depth) = (width, depth)
+  for peg in 0..9 {
+    survey.ground.levels[peg] = (across * (peg % 3) + out * (peg / 3)) / 2000 + rng.between(-25, 25)
+  }
+
+  survey.door.centre = rng.between(900, width - 900)
+  survey.door.swing = Swing.all[rng.below(2)]
+  survey.gate.fence = Fence.all[rng.below(3)]
+  survey.gate.centre =
+    rng.between(600, (if survey.gate.fence == :street { width } else { depth }) - 600)
+  (left, near) = (rng.below(width), rng.between(1000, depth))
+  survey.obstacles = [Obstacle { name: "Drain", left, near, width: 600, depth: 600 }]
+
+  match twist {
+    :plain => {}
+    :scarce => for part in catalogue {
+      if part is not :leg(_) { job.stock.counts[part] = rng.below(3) }
+    }
+    :begun => job.pieces = [:landing(:long, Turn.all[rng.below(3)]), :section(:s600, rng.below(51))]
+    :strict => {
+      job.limits.bands = [Band { ratio: 12, longest: 1200 }, Band { ratio: 15, longest: 3000 }]
+      job.limits.landing_length = 1500
+      job.limits.flight_drop = 150
+    }
+  }
+
+  job
 }

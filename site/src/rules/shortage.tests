@@ -1,5 +1,5 @@
 import ./ground { Ground }
-import ./helpers { falling_job }
+import ./helpers { falling_job, made_up_job }
 import ./legs { LegSize }
 import ./survey { Door, Gate, Obstacle, Survey }
 
@@ -32,4 +32,26 @@ test "a long ramp that was only short of legs is offered once they've come" {
   order = parts_to_order(job, 12)
   expect order == [Shortage { part: :leg(:short), count: 2 }]
   expect not find_finishes(restocked(job, order), 12).is_empty()
+}
+
+test "whatever the depot lacks, there's a finish once the order has come" {
+  set_time_limit(3m)
+  only_lacks_legs = each(true, false)
+  var orders = 0
+  for seed in 0..40 {
+    var job = made_up_job(seed, :plain)
+
+    // The search is at its least sure with a long ramp.
+    job.survey.door.step += 800
+    for part in catalogue {
+      if part is :leg(_) or not only_lacks_legs { job.stock.counts[part] = seed % 3 }
+    }
+
+    order = parts_to_order(job, 12)
+    if order.is_empty() { continue }
+    orders += 1
+    expect (seed, find_finishes(restocked(job, order), 12).is_empty()) == (seed, false)
+  }
+
+  expect orders >= 10
 }

@@ -1,11 +1,8 @@
-import random
 import ./exhaustive { shortest_of_all }
 import ./finishes { find_finishes }
-import ./helpers { falling_job }
-import ./limits { Band }
+import ./helpers { Twist, falling_job, made_up_job }
 import ./parts { total_length }
-import ./stock { catalogue }
-import ./survey { Door, Fence, Gate, Obstacle, Survey, Swing }
+import ./survey { Door, Gate, Obstacle, Survey }
 
 fn shortest_offer(job: Job, ratio: Ratio = 12) -> Int? {
   find_finishes(job, ratio)
@@ -69,44 +66,6 @@ test "a flight leaves the short section for a later one that needs it" {
 test "the sweep gives up once its work is spent" {
   expect shortest_under(falling_job(), 0, 12, 20_000) is not none
   expect shortest_under(falling_job(), 0, 12, 20_000, work: 10) is none
-}
-
-type Twist = plain | scarce | begun | strict
-
-// A yard that tilts and has bumps, with a drain somewhere in it.
-fn made_up_job(seed: Int, twist: Twist) -> Job {
-  var rng = random.stream(seed, Int(twist))
-  var job = falling_job(step: rng.between(20, 350))
-  edit survey = job.survey
-  (width, depth) = (rng.between(5000, 12_000), rng.between(4000, 10_000))
-  (across, out) = (rng.between(-22, 22) * width, rng.between(-36, 25) * depth)
-  (survey.ground.width, survey.ground.depth) = (width, depth)
-  for peg in 0..9 {
-    survey.ground.levels[peg] = (across * (peg % 3) + out * (peg / 3)) / 2000 + rng.between(-25, 25)
-  }
-
-  survey.door.centre = rng.between(900, width - 900)
-  survey.door.swing = Swing.all[rng.below(2)]
-  survey.gate.fence = Fence.all[rng.below(3)]
-  survey.gate.centre =
-    rng.between(600, (if survey.gate.fence == :street { width } else { depth }) - 600)
-  (left, near) = (rng.below(width), rng.between(1000, depth))
-  survey.obstacles = [Obstacle { name: "Drain", left, near, width: 600, depth: 600 }]
-
-  match twist {
-    :plain => {}
-    :scarce => for part in catalogue {
-      if part is not :leg(_) { job.stock.counts[part] = rng.below(3) }
-    }
-    :begun => job.pieces = [:landing(:long, Turn.all[rng.below(3)]), :section(:s600, rng.below(51))]
-    :strict => {
-      job.limits.bands = [Band { ratio: 12, longest: 1200 }, Band { ratio: 15, longest: 3000 }]
-      job.limits.landing_length = 1500
-      job.limits.flight_drop = 150
-    }
-  }
-
-  job
 }
 
 // Beyond about this length, the plain search is too slow for a test, and the sweep may give up.
