@@ -7,6 +7,7 @@ import ./parts { Piece, total_length }
 import ./promises { is_sound_ramp }
 import ./review { review }
 import ./search { propose }
+import ./stock { Stock, catalogue }
 import ./way { Way }
 
 // How many shorter beginnings are tried when a ramp has led into a dead end.
@@ -38,6 +39,12 @@ pub fn find_finishes(job: Job, ratio: Ratio) -> List<Finish> {
   claim every finish in result { keeps_promises(job, finish) }
 
   accepted(job, proposals(job, ratio))
+}
+
+// What could be built if nothing were out of stock. It's the same whatever the job's stock is.
+pub fn finishes_from_full_depot(job: Job, ratio: Ratio) -> List<Finish> {
+  full = Job { ..job, stock: Stock { counts: Map.of(catalogue, part => (part, 999)) } }
+  accepted(full, continuations(full, ratio))
 }
 
 // A whole ramp, and how many of the job's pieces it's meant to keep.
@@ -79,8 +86,18 @@ fn checked(job: Job, pieces: [Piece], kept: Size) -> Finish? {
   Finish { pieces, kept, way: try found.way }
 }
 
-// Pieces are only taken off if nothing else is found.
 fn proposals(job: Job, ratio: Ratio) -> List<Proposal> {
+  found = continuations(job, ratio)
+  if not found.is_empty() { return found }
+
+  // The search takes other turns with other stock. An order is for one of these, so they have to be
+  // tried once it has come.
+  finishes_from_full_depot(job, ratio)
+    .map(finish => Proposal { pieces: finish.pieces, kept: finish.kept })
+}
+
+// Pieces are only taken off if nothing else is found.
+fn continuations(job: Job, ratio: Ratio) -> List<Proposal> {
   if graded(job, job.pieces, 0, ratio) is some(regraded) and review(job, regraded).is_finished() {
     return [Proposal { pieces: regraded, kept: 0 }]
   }

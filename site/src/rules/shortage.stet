@@ -1,17 +1,16 @@
 // Works out whether it's the depot that stands in the way, when no finish is found.
-import ./finishes { find_finishes }
+import ./finishes { finishes_from_full_depot }
 import ./job { Job }
 import ./limits { Ratio }
 import ./review { review }
-import ./stock { Part, Stock, catalogue }
+import ./stock { Part }
 
 pub data Shortage { part: Part, count: Int }
 
 // The fewest extra parts among the finishes that a full depot would allow. It's empty if even that
 // has none.
 pub fn parts_to_order(job: Job, ratio: Ratio) -> List<Shortage> {
-  full = Job { ..job, stock: Stock { counts: Map.of(catalogue, part => (part, 999)) } }
-  orders = find_finishes(full, ratio).map(finish => {
+  orders = finishes_from_full_depot(job, ratio).map(finish => {
     review(job, finish.pieces).faults.filter_map(fault => {
       :short_of(part, needed) = fault else return none
       Shortage { part, count: needed - job.stock.count(part) }

@@ -1,6 +1,8 @@
+import ./finishes { find_finishes }
 import ./ground { Ground }
 import ./helpers { falling_job, made_up_job }
 import ./legs { LegSize }
+import ./stock { catalogue }
 import ./survey { Door, Gate, Obstacle, Survey }
 
 fn restocked(job: Job, order: [Shortage]) -> Job {
