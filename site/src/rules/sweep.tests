@@ -56,6 +56,23 @@ test "the drop is left until late if an even slope would run into a rise" {
   expect review(job, even).faults.any(fault => fault is :in_the_ground(_, _))
 }
 
+test "a cramped yard is offered a ramp, though it takes a long sweep to find one" {
+  survey = Survey {
+    ground: Ground {
+      width: 5785,
+      depth: 5962,
+      levels: [-10, -7, 8, -85, -115, -131, -192, -175, -224],
+    },
+    door: Door { step: 216, centre: 2393, width: 900, swing: :outward, hinge: :left },
+    gate: Gate { fence: :left, centre: 1036, width: 1000, swing: :inward },
+  }
+
+  job = Job { ..falling_job(), survey }
+  pieces = shortest_under(job, 0, 12, 20_000, work: 5_000_000) else panic("there's a ramp")
+  expect review(job, pieces).is_finished()
+  expect shortest_offer(job) == total_length(pieces)
+}
+
 test "a flight leaves the short section for a later one that needs it" {
   (short, rest) = (Piece.section(:s600, 0), Piece.landing(:rest, :straight))
   shape = List.filled(5, short) + [rest, short]
