@@ -119,3 +119,20 @@ test "the shortest offer is as short as any ramp that passes the checks" {
 
   expect with_a_ramp >= 10
 }
+
+// The sweep agrees with the plain search, and with no limit on its work it can go further.
+test "a job that's offered nothing has no ramp of up to 12 m" {
+  set_time_limit(5m)
+  higher_by = each(0, 250)
+  var refused = 0
+  for seed in 0..150 {
+    var job = made_up_job(seed, :plain)
+    job.survey.door.step += higher_by
+    if not review(job, []).faults.is_empty() or shortest_offer(job) is not none { continue }
+
+    refused += 1
+    expect (seed, shortest_under(job, 0, 12, 12_001, work: Int.max_value())) == (seed, none)
+  }
+
+  expect refused >= 5
+}
