@@ -8,10 +8,14 @@ import ./promises { is_sound_ramp }
 import ./review { review }
 import ./search { propose }
 import ./stock { Stock, catalogue }
+import ./sweep { shortest_under }
 import ./way { Way }
 
 // How many shorter beginnings are tried when a ramp has led into a dead end.
 const retreats = 3
+
+// Being told that no ramp fits is worse than a wait, so the sweep gets this much work before that.
+const last_resort_work = 1_000_000
 
 // `pieces` is the whole ramp from the door, and its first `kept` are the job's own, unchanged.
 pub data Finish { pieces: List<Piece>, kept: Size, way: Way }
@@ -92,8 +96,15 @@ fn proposals(job: Job, ratio: Ratio) -> List<Proposal> {
 
   // The search takes other turns with other stock. An order is for one of these, so they have to be
   // tried once it has come.
-  finishes_from_full_depot(job, ratio)
-    .map(finish => Proposal { pieces: finish.pieces, kept: finish.kept })
+  in_stock = finishes_from_full_depot(job, ratio).filter(finish => review(job, finish.pieces).is_finished())
+  if not in_stock.is_empty() {
+    return in_stock.map(finish => Proposal { pieces: finish.pieces, kept: finish.kept })
+  }
+
+  // No ramp can put right what's wrong with the site.
+  if not review(job, []).faults.is_empty() { return [] }
+  pieces = shortest_under(job, 0, ratio, Int.max_value(), work: last_resort_work) else return []
+  [Proposal { pieces, kept: 0 }]
 }
 
 // Pieces are only taken off if nothing else is found.
