@@ -96,7 +96,8 @@ fn proposals(job: Job, ratio: Ratio) -> List<Proposal> {
 
   // The search takes other turns with other stock. An order is for one of these, so they have to be
   // tried once it has come.
-  in_stock = finishes_from_full_depot(job, ratio).filter(finish => review(job, finish.pieces).is_finished())
+  in_stock =
+    finishes_from_full_depot(job, ratio).filter(finish => review(job, finish.pieces).is_finished())
   if not in_stock.is_empty() {
     return in_stock.map(finish => Proposal { pieces: finish.pieces, kept: finish.kept })
   }

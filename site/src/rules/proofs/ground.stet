@@ -40,6 +40,7 @@ proof fn quarters_agree(ground: Ground, column: Half, row: Half, x: Int, y: Int,
   claim is_level_at(ground, x, y, level)
 
   if x == ground.width / 2 {
+    // There's a pair of quarters by the house, and another by the street.
     agree_side_by_side(quarter(ground, 0, 0), quarter(ground, 1, 0), x, y, level)
     agree_side_by_side(quarter(ground, 0, 1), quarter(ground, 1, 1), x, y, level)
   }
@@ -246,7 +247,6 @@ proof fn changes_evenly(patch: Quarter, first: Point, middle: Point, last: Point
 
   spec before = middle.x - first.x + middle.y - first.y
   spec after = last.x - middle.x + last.y - middle.y
-  prove b * (before + after) == a * after + c * before
   average_is_between(a, b, c, before, after)
 }
 
@@ -290,6 +290,8 @@ proof fn level_is_between(
   claim min(a, c) <= b <= max(a, c)
 
   changes_evenly(patch, first, middle, last)
+
+  // Either end may be the higher one, so the middle is compared with each both ways round.
   rounding_keeps_order(patch, first, middle, a, b)
   rounding_keeps_order(patch, middle, first, b, a)
   rounding_keeps_order(patch, last, middle, c, b)
