@@ -7,6 +7,13 @@ A planner for modular wheelchair ramps. It snaps stock sections and landings tog
     stet prove          # proves the claims
     stet release        # writes the site to site/dist
 
+## Questions for the owner
+
+- **Should landings count together round a corner?** They don't, so a small landing beside a turn is refused though the deck there is level for long enough. With a shortest landing over 1800, every turn between flights then takes two long landings. Counting the corner would take fewer parts.
+- **How much room does the path need?** It may have two right-angled bends, with only the path's width to turn in. Allowing more bends gave a finish in 5 more of 1000 made-up yards. Asking for the turning circle at each bend would refuse some that pass now.
+- **Should an order be the least that would do?** It's for a ramp that a full depot would build. So it's enough, but where several parts are short it often lists one that the stock could stand in for.
+- **Should the browser keep more than one job?** It keeps one, which all its tabs share. **New job** and **Open** replace it, and Undo can't bring it back after a reload, so download a job to keep it. A browser that's killed can lose its last minute of changes.
+
 ## Using it
 
 1. Enter the **Survey** (door, nine ground levels, gate, things to keep clear), the council's **Limits** and the **Depot**'s stock. **New job** has a blank survey and three examples.
@@ -14,7 +21,7 @@ A planner for modular wheelchair ramps. It snaps stock sections and landings tog
 3. Or pick one of the **Ways to finish**. Pointing at one previews it. A finish keeps your pieces if it can, and says so if it has to take some off or reset their legs. If the depot is what's lacking, the page says what to order.
 4. Print the **job sheet**, which has the plan, the parts to load and each leg's height.
 
-The job is saved in the browser, and can be downloaded and opened as a file. Ctrl+Z undoes any change to it.
+The job is saved in the browser, and can be downloaded and opened as a file. Ctrl+Z undoes any change to it, except in a text field, where it undoes the typing. An entry is taken on Enter, or when its field is left.
 
 ## The rules
 
@@ -35,6 +42,8 @@ The proofs are about the code in site/src/rules, for any call that returns. prom
 - **The section drops add up exactly to the height lost,** and there's no step or gap at the door or at any joint.
 - **The remaining drop is measured to the ground where the ramp actually ends,** at the middle of its open edge.
 - A ramp that's built by hand is only called finished if it obeys the same rules. The checks on slopes, landings, room, the foot's landing and stock are also proved to find fault only where a rule is broken.
+- **A landing that stands alone is the entered length,** from above and from below, even if it ends the ramp. For landings side by side, the rule above is proved, and a test runs a tape over them.
+- **No point of the foot's edge misses the ground by more than the lip,** in whole millimetres.
 - **Each piece has its own legs:** one at each corner of a landing, one at each lower corner of a section, and no others. Each is as tall as the deck is above the ground there. Stock is counted from that list, and every height from 30 to 1199 takes exactly one size of leg.
 - **The ground's level** anywhere in the yard is the even blend of the four pegs around it, to the nearest millimetre. It agrees with the survey at each peg, and is never higher or lower than all of them. An area is called gentle just when no point of it in the yard is too steep down its line of fall.
 - **Where things lie.** The fences, obstacles, pieces, the foot's landing, the path and the gate's swing each cover just the points that they should, and two of them overlap just when they share some ground. No point of a finish is over a fence, on an obstacle or another piece, or where the gate would hit it from either post. The door opens over level deck, and nothing stands on the turning circle at the foot or on the way to the gate.
@@ -46,9 +55,10 @@ The promises still share the catalogue with the code (each part's size, each leg
 
 - **That the search finds a finish, and the shortest.** The tests compare it with a plain search of every ramp up to 8.4 m, in made-up jobs, some with little stock, strict limits or a ramp already begun. It can still miss one, and "Shortest" compares only those that it found:
   - It stops trying every arrangement after a set amount of work, which happens mostly with ramps over 9 m. In one longer run, 1252 made-up jobs had a ramp of up to 9.6 m, and it missed the shortest in 2.
+  - Before it offers nothing, it tries from the door for twenty times as long, which can take a few seconds. The tests check that no made-up job that's then refused has a ramp of up to 12 m. In a run of 1000 jobs with steps up to 900, 291 were refused, and far more work found a ramp for 10 of those.
   - It makes up each arrangement from one choice of sections, and slopes it evenly or else as late as it can. Another choice might clear a hump, or get round a shortage of one size of leg.
-- That the way to the gate is found, which may have two bends at most. The plain search uses the same code for that. Also the parts to order, and that a finish's new sections are no steeper than the slope that was chosen under Build.
-- The page: its fields, figures, drawings, job sheet, saving and undo, and that its cards show and accept the finishes in that list. After every event in a page test, each finish on offer is reviewed against the open job.
+- That the way to the gate is found, which may have two bends at most. The plain search uses the same code for that. Also that there's a finish once the parts to order have come, and that a finish's new sections are no steeper than the slope that was chosen under Build.
+- The page: its fields, figures, drawings, job sheet, printout, saving and undo, and that its cards show and accept the finishes in that list. After every event in a page test, each finish on offer is reviewed against the open job.
 
 ## What it assumes
 
