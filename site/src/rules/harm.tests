@@ -51,8 +51,11 @@ fn level(job: Job, x: Int, y: Int) -> F64 {
   total
 }
 
+// The middle peg stands on a whole millimetre, so the halves of an odd side aren't quite equal.
 fn weight(at: Int, side: Int, peg: Int) -> F64 {
-  max(0.0, 1.0 - (2.0 * F64(at) / F64(side) - F64(peg)).abs())
+  middle = side / 2
+  pegs_along = 1.0 + F64(at - middle) / F64(if at < middle { middle } else { side - middle })
+  max(0.0, 1.0 - (pegs_along - F64(peg)).abs())
 }
 
 fn points_inside(area: Area) -> List<Point> {
@@ -94,6 +97,16 @@ test "ground is gentle just when it's nowhere steep down its line of fall" (
   near: Small,
   ratio: Small,
 ) {
+  compare_steepness(yard, left, near, ratio)
+}
+
+test "steep ground doesn't count against an area that only touches it, in a yard of odd width" {
+  humps: [Small; 9] = [0, 6, 0, 17, 4, 0, 0, 0, 0]
+  yard = Yard { size: 0, step: 0, door: 0, swing: :outward, gate: :left, humps, drain: (0, 0) }
+  compare_steepness(yard, 15, 0, 18)
+}
+
+fn compare_steepness(yard: Yard, left: Small, near: Small, ratio: Small) {
   job = job_for(yard)
   area = Area {
     left: 2000 + left * 100,
