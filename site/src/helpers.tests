@@ -1,10 +1,20 @@
 // Steps and questions that the page tests share. The first job is 14 Larch Road, whose threshold is
 // at level +427, since the ground at its door is at +7.
-import test_tabs { BrowserTab, css, open_tab, wait }
+import json
+import test_tabs { BrowserTab, css, open_blank_tab, open_tab, wait }
+import ./rules/job { Job }
 
 pub fn open_plan() -> BrowserTab {
   tab = open_tab("/")
   tab.click("Plan")
+  tab
+}
+
+// As if this job had been entered on an earlier visit.
+pub fn open_job(job: Job) -> BrowserTab {
+  tab = open_blank_tab()
+  tab.store(:local, "job", json.encode(job))
+  tab.visit("/")
   tab
 }
 

@@ -1,7 +1,8 @@
 import test_tabs { css }
 import ../helpers {
-  accept_first_offer, checks_that, enter, headline, open_plan, offered, piece_names,
+  accept_first_offer, checks_that, enter, headline, open_job, open_plan, offered, piece_names,
 }
+import ../rules/helpers as yards { level_job }
 
 with test_tabs
 
@@ -119,4 +120,16 @@ test "when stock is what's lacking, ordering what the page says makes a finish p
   expect offered(tab) == [] and tab.texts(css(".no-finish li")) == ["3 × Medium leg"]
   enter(tab, "Medium legs in stock", "4")
   expect not offered(tab).is_empty()
+}
+
+test "with no short legs, a 6 m ramp is offered that steps over their heights" {
+  (width, middle) = each((3000, 1500), (8000, 4000))
+  var job = level_job(width, 9000, 400, middle, middle)
+  job.stock.counts[:leg(:short)] = 0
+  tab = open_job(job)
+  expect offered(tab).first() == "Add 4 pieces, 6 m" and tab.count(css(".no-finish")) == 0
+
+  accept_first_offer(tab)
+  expect [2, 3, 4].map(number => tab.value("Drop of piece {number}")) == ["100", "200", "100"]
+  expect checks_that(tab, "passes").size == 8
 }

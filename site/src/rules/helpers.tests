@@ -24,6 +24,14 @@ pub fn falling_job(step: Int = 300) -> Job {
   Job { survey: falling_yard(step: step), limits: Limits.usual(), stock: Stock.usual() }
 }
 
+// "A blank survey" with these sizes. The door and the gate are measured from the left fence.
+pub fn level_job(width: Int, depth: Int, step: Int, door: Int, gate: Int) -> Job {
+  var job = falling_job(step: step)
+  job.survey.ground = Ground { width, depth, levels: [0; 9] }
+  (job.survey.door.centre, job.survey.gate.centre) = (door, gate)
+  job
+}
+
 pub type Twist = plain | scarce | begun | strict
 
 // A yard that tilts and has bumps, with a drain somewhere in it.
