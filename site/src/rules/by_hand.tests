@@ -1,0 +1,91 @@
+// Ramps that a surveyor might build by hand, in depots with no leg to spare. They owe their
+// sections and drops to chance, so they show what a search has to be able to match.
+import random
+import ./finishes { find_finishes }
+import ./helpers { Twist, made_up_job }
+import ./job { Job }
+import ./layout { lay_out }
+import ./legs { LegSize }
+import ./parts { Piece, Section, total_length }
+import ./review { review }
+
+// `ramp` passes every check, and begins with the job's own pieces.
+pub data ByHand { job: Job, ramp: List<Piece> }
+
+pub fn built_by_hand(seed: Int, twist: Twist, higher_by: Int = 0) -> ByHand? {
+  var rng = random.stream(seed, Twist.all.size)
+  var job = made_up_job(seed, twist)
+  job.survey.door.step += higher_by
+
+  // A gentler finish says where the landings can go, and leaves some play in the drops.
+  gentle = try find_finishes(job, 13 + seed % 3).min_by(finish => finish.length())
+  if gentle.kept != job.pieces.size { return none }
+
+  var ramps = List<List<Piece>>()
+  for _ in 0..60 {
+    flat = job.pieces + cut_at_random(edit rng, gentle.pieces[gentle.kept..])
+    ramp = sloped_at_random(edit rng, job, flat) else continue
+    if review(job, ramp).is_finished() { ramps.push(ramp) }
+  }
+
+  // The hardest to match is the one that's most sparing with some size of leg.
+  scarce = LegSize.all[rng.below(3)]
+  best = try ramps.min_by(ramp => legs_of(scarce, job, ramp))
+  for size in LegSize.all { job.stock.counts[:leg(size)] = legs_of(size, job, best) }
+  ByHand { job, ramp: best }
+}
+
+fn legs_of(size: LegSize, job: Job, ramp: [Piece]) -> Int {
+  review(job, ramp).legs.count(leg => size.fits(leg.height))
+}
+
+fn cut_at_random(edit rng: random.Rng, pieces: [Piece]) -> List<Piece> {
+  var cut = List<Piece>(), uncut = 0
+  for index, piece in pieces {
+    if piece.is_section() { uncut += piece.length() } else { cut.push(piece) }
+    if pieces.get(index + 1) is some(:section(_, _)) { continue }
+
+    while uncut > 0 {
+      section = Section.all[rng.below(min(uncut / 600, Section.all.size))]
+      cut.push(:section(section, 0))
+      uncut -= section.length
+    }
+  }
+
+  cut
+}
+
+// Starts with each new section at 1:12, and eases some off until the ramp just meets the ground.
+fn sloped_at_random(edit rng: random.Rng, job: Job, flat: [Piece]) -> List<Piece>? {
+  kept = job.pieces.size
+  var ramp = job.pieces + flat[kept..].map(piece => piece.with_drop(piece.length() / 12))
+  var too_far = -lay_out(job.survey, ramp).drop_remaining()
+  while too_far > 0 {
+    index = kept + rng.below(ramp.size - kept)
+    eased = min(min(too_far, ramp[index].drop()), rng.between(1, 60))
+    ramp[index] = ramp[index].with_drop(ramp[index].drop() - eased)
+    too_far -= eased
+  }
+
+  if too_far == 0 { ramp } else { none }
+}
+
+test "with just the legs for a ramp that was built by hand, one as short is offered" {
+  set_time_limit(3m)
+  twist = each(Twist.all)
+  var compared = 0
+  for seed in 0..120 {
+    built = built_by_hand(seed, twist, higher_by: seed % 2 * 120) else continue
+
+    // Beyond about this length, the search may stop before it has tried every arrangement.
+    if total_length(built.ramp) > 8400 { continue }
+    compared += 1
+    as_short = find_finishes(built.job, 12).filter(finish => {
+      finish.kept == built.job.pieces.size and finish.length() <= total_length(built.ramp)
+    })
+
+    expect (seed, as_short.is_empty()) == (seed, false)
+  }
+
+  expect compared >= 10
+}
