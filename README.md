@@ -33,6 +33,14 @@ Everything is in whole millimetres. Left and right are as you see them on the wa
 - **The foot.** It meets the ground to within the lip, all along the 1200 of its edge. Beyond it is clear, gentle ground to stop and turn on, and a path of the entered width leads from there to the gate. The ground's steepness is taken down its line of fall, whichever way that runs.
 - **Stock.** Sections, landings and legs all count.
 
+## What the search tries
+
+An *arrangement* is a ramp's landings and the lengths of its flights. The search makes each one up from long sections, and slopes it evenly or else as late as it can.
+
+- **If that's short of legs, it's refitted.** A refit tries every way of cutting the new flights into the sections in stock, with every drop in whole millimetres, from level to the chosen slope. It keeps the deck as high as the legs allow, so the slope may be uneven.
+- **The limit of that.** A refit leaves the kept pieces alone, and only judges the ground at the legs. If the first ramp that suits the legs runs into a crest between two of them, that arrangement is given up. Refits also stop after a set amount of work, and take the shortest arrangements first.
+- **Keeping your pieces.** If they can only be kept by a refit, shorter finishes that take some off are offered too, and the one that keeps most says so.
+
 ## What's proved
 
 The proofs are about the code in site/src/rules, for any call that returns. promises.stet there states the rules above, and harm.stet what must never happen. surface.stet and places.stet say what the ground is and where things lie, without calling the code that works those out.
@@ -56,7 +64,7 @@ The promises still share the catalogue with the code (each part's size, each leg
 - **That the search finds a finish, and the shortest.** The tests compare it with a plain search of every ramp up to 8.4 m, in made-up jobs, some with little stock, strict limits or a ramp already begun. It can still miss one, and "Shortest" compares only those that it found:
   - It stops trying every arrangement after a set amount of work, which happens mostly with ramps over 9 m. In one longer run, 1252 made-up jobs had a ramp of up to 9.6 m, and it missed the shortest in 2.
   - Before it offers nothing, it tries from the door for twenty times as long, which can take a few seconds. The tests check that no made-up job that's then refused has a ramp of up to 12 m. In a run of 1000 jobs with steps up to 900, 291 were refused, and far more work found a ramp for 10 of those.
-  - It makes up each arrangement from one choice of sections, and slopes it evenly or else as late as it can. Another choice might clear a hump, or get round a shortage of one size of leg.
+- That it gets round a shortage of legs. The tests cut and slope ramps at random, leave just the legs for one, and expect an offer that's as short, up to 8.4 m.
 - That the way to the gate is found, which may have two bends at most. The plain search uses the same code for that. Also that there's a finish once the parts to order have come, and that a finish's new sections are no steeper than the slope that was chosen under Build.
 - The page: its fields, figures, drawings, job sheet, printout, saving and undo, and that its cards show and accept the finishes in that list. After every event in a page test, each finish on offer is reviewed against the open job.
 

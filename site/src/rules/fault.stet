@@ -40,6 +40,11 @@ pub fn Fault.is_about_the_ending(self) -> Bool {
     | :no_way_to_gate
 }
 
+// Whether other sections and drops, between the same landings, might put this right.
+pub fn Fault.is_about_heights(self) -> Bool {
+  self is :short_of(:leg(_), _) | :leg_too_tall(_, _) | :in_the_ground(_, _)
+}
+
 // Whether this is the fault of the piece at `index`.
 pub fn Fault.blames(self, index: Size) -> Bool {
   match self {

@@ -48,7 +48,7 @@ pub fn find_finishes(job: Job, ratio: Ratio) -> List<Finish> {
 // What could be built if nothing were out of stock. It's the same whatever the job's stock is.
 pub fn finishes_from_full_depot(job: Job, ratio: Ratio) -> List<Finish> {
   full = Job { ..job, stock: Stock { counts: Map.of(catalogue, part => (part, 999)) } }
-  accepted(full, continuations(full, ratio))
+  accepted(full, continuations(full, ratio).proposals)
 }
 
 // A whole ramp, and how many of the job's pieces it's meant to keep.
@@ -90,36 +90,51 @@ fn checked(job: Job, pieces: [Piece], kept: Size) -> Finish? {
   Finish { pieces, kept, way: try found.way }
 }
 
+// Getting round a shortage of legs can make a ramp much longer. So the search isn't settled by a
+// ramp that had to be refitted, and goes on to look for a shorter one.
+type Gathered { proposals: List<Proposal> = [], is_settled: Bool = false }
+
+fn Gathered.to_beat(self) -> Int {
+  @proposals.map(proposal => total_length(proposal.pieces)).min() else Int.max_value()
+}
+
+fn Gathered.add_shorter(edit self, more: [Proposal]) {
+  to_beat = @to_beat()
+  @proposals.append(more.filter(proposal => total_length(proposal.pieces) < to_beat))
+}
+
 fn proposals(job: Job, ratio: Ratio) -> List<Proposal> {
-  found = continuations(job, ratio)
-  if not found.is_empty() { return found }
+  var found = continuations(job, ratio)
+  if found.is_settled { return found.proposals }
 
   // The search takes other turns with other stock. An order is for one of these, so they have to be
   // tried once it has come.
   in_stock =
     finishes_from_full_depot(job, ratio).filter(finish => review(job, finish.pieces).is_finished())
-  if not in_stock.is_empty() {
-    return in_stock.map(finish => Proposal { pieces: finish.pieces, kept: finish.kept })
-  }
+  found.add_shorter(in_stock.map(finish => Proposal { pieces: finish.pieces, kept: finish.kept }))
 
   // No ramp can put right what's wrong with the site.
-  if not review(job, []).faults.is_empty() { return [] }
-  pieces = shortest_under(job, 0, ratio, Int.max_value(), work: last_resort_work) else return []
-  [Proposal { pieces, kept: 0 }]
+  if not in_stock.is_empty() or not review(job, []).faults.is_empty() { return found.proposals }
+  swept = shortest_under(job, 0, ratio, found.to_beat(), work: last_resort_work)
+  if swept.best is some(pieces) { found.add_shorter([Proposal { pieces, kept: 0 }]) }
+  found.proposals
 }
 
-// Pieces are only taken off if nothing else is found.
-fn continuations(job: Job, ratio: Ratio) -> List<Proposal> {
+// Pieces are only taken off while the search isn't settled.
+fn continuations(job: Job, ratio: Ratio) -> Gathered {
   if graded(job, job.pieces, 0, ratio) is some(regraded) and review(job, regraded).is_finished() {
-    return [Proposal { pieces: regraded, kept: 0 }]
+    return Gathered { proposals: [Proposal { pieces: regraded, kept: 0 }], is_settled: true }
   }
 
+  var found = Gathered {}
   for kept in beginnings(job) {
-    ramps = propose(job, kept, ratio)
-    if not ramps.is_empty() { return ramps.map(pieces => Proposal { pieces, kept }) }
+    proposed = propose(job, kept, ratio)
+    found.add_shorter(proposed.ramps.map(pieces => Proposal { pieces, kept }))
+    found.is_settled = not proposed.are_all_refitted
+    if found.is_settled { break }
   }
 
-  []
+  found
 }
 
 // The numbers of pieces that are worth keeping, from the most. The last resort is to start again.

@@ -1,5 +1,5 @@
 import ../examples
-import ./helpers { falling_job }
+import ./helpers { falling_job, level_job }
 import ./stock { catalogue }
 import ./survey { DoorWidth, Swing }
 
@@ -33,6 +33,15 @@ test "a dead end is backed out of" {
 
   finishes = find_finishes(job, 12)
   expect not finishes.is_empty() and finishes.all(finish => finish.kept == 1)
+}
+
+test "a refit that keeps her pieces doesn't hide a shorter finish that takes one off" {
+  var job = level_job(8000, 9000, 400, 4000, 4000)
+  job.pieces = [:landing(:rest, :straight), :section(:s1200, 40)]
+  job.stock.counts[:leg(:short)] = 0
+  finishes = find_finishes(job, 12)
+  shortest = [1, 2].map(kept => finishes.filter(it => it.kept == kept).map(it => it.length()).min())
+  expect shortest == [6000, 8700]
 }
 
 test "nothing is offered where no ramp would help" {

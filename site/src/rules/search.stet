@@ -9,12 +9,14 @@ import ./grading { graded }
 import ./job { Job }
 import ./limits { Ratio }
 import ./parts { Piece, total_length }
+import ./refit { refitted }
 import ./review { review }
 import ./sweep { shortest_under }
 
 const max_flights = 7
 const branches_kept = 400
 const reviews_per_round = 200
+const refit_work = 200_000
 
 // A finish that's this much longer than the shortest isn't worth offering.
 const longest_detour = 4500
@@ -37,11 +39,15 @@ type Search {
   ratio: Ratio,
   found: Map<List<Turn>, List<Piece>> = Map(),
   bound: Int = Int.max_value(),
+  // Ramps that were short of legs, and that other sections and drops may put right.
+  misfits: List<List<Piece>> = [],
 }
+
+pub data Proposed { ramps: List<List<Piece>>, are_all_refitted: Bool }
 
 // Whole ramps that begin with the job's first `kept` pieces, and are no steeper than 1 in `ratio`
 // after that. No two make the same turns.
-pub fn propose(job: Job, kept: Size, ratio: Ratio) -> List<List<Piece>> {
+pub fn propose(job: Job, kept: Size, ratio: Ratio) -> Proposed {
   require kept <= job.pieces.size
 
   var search = Search { job, kept, ratio }
@@ -57,10 +63,18 @@ pub fn propose(job: Job, kept: Size, ratio: Ratio) -> List<List<Piece>> {
     branches = search.most_promising(search.join(search.most_promising(flown), joints))
   }
 
-  to_beat = search.found.values().map(pieces => total_length(pieces)).min() else Int.max_value()
-  if shortest_under(job, kept, ratio, to_beat) is some(pieces) { search.record(pieces) }
+  var are_all_refitted = search.found.is_empty()
+  search.refit_misfits()
 
-  search.found.values().filter(pieces => total_length(pieces) <= search.bound)
+  to_beat = search.found.values().map(pieces => total_length(pieces)).min() else Int.max_value()
+  swept = shortest_under(job, kept, ratio, to_beat)
+  if swept.best is some(pieces) {
+    search.record(pieces)
+    if not swept.is_refitted { are_all_refitted = false }
+  }
+
+  ramps = search.found.values().filter(pieces => total_length(pieces) <= search.bound)
+  Proposed { ramps, are_all_refitted }
 }
 
 fn Search.join(self, branches: [Branch], joints: [Joint]) -> List<Branch> {
@@ -87,15 +101,32 @@ fn Search.try_endings(edit self, branches: [Branch]) {
   var reviews = 0
   for branch in branches.filter(it => @could_end(it)).sorted_by(it => it.length) {
     if branch.length > @bound or reviews == reviews_per_round { break }
-
-    if @found.get(turns_of(branch.pieces)) is some(rival) and total_length(rival) <= branch.length {
-      continue
-    }
+    if @has_rival(branch.pieces) { continue }
 
     pieces = graded(@job, branch.pieces, @kept, @ratio) else continue
     reviews += 1
-    if review(@job, pieces).is_finished() { @record(pieces) }
+    found = review(@job, pieces)
+    if found.is_finished() {
+      @record(pieces)
+    } else if found.faults.any(fault => fault is :short_of(:leg(_), _))
+        and found.faults.all(fault => fault.is_about_heights()) {
+      @misfits.push(pieces)
+    }
   }
+}
+
+fn Search.refit_misfits(edit self) {
+  var work = refit_work
+  for misfit in @misfits.sorted_by(pieces => total_length(pieces)) {
+    if total_length(misfit) > @bound or work <= 0 { break }
+    if @has_rival(misfit) { continue }
+    if refitted(@job, misfit, @kept, @ratio, edit work) is some(pieces) { @record(pieces) }
+  }
+}
+
+// Whether a ramp has been found that makes the same turns, and is no longer.
+fn Search.has_rival(self, pieces: [Piece]) -> Bool {
+  @found.get(turns_of(pieces)) is some(rival) and total_length(rival) <= total_length(pieces)
 }
 
 fn Search.record(edit self, pieces: [Piece]) {

@@ -2,7 +2,7 @@ import ./helpers { falling_job }
 import ./stock { Stock }
 
 fn shortest(job: Job, ratio: Ratio = 12) -> List<Piece>? {
-  propose(job, job.pieces.size, ratio).min_by(pieces => total_length(pieces))
+  propose(job, job.pieces.size, ratio).ramps.min_by(pieces => total_length(pieces))
 }
 
 test "a low step takes one short flight along the house" {

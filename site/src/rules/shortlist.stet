@@ -7,6 +7,7 @@ pub table Merit | label: Str {
   shortest      | "Shortest"
   fewest_turns  | "Fewest turns"
   nearest_gate  | "Nearest the gate"
+  most_kept     | "Keeps most of yours"
 }
 
 // Less is better.
@@ -14,6 +15,7 @@ table cost(merit: Merit, finish: Finish) -> Int {
   :shortest     | _ => finish.length()
   :fewest_turns | _ => finish.turns()
   :nearest_gate | _ => finish.way.length()
+  :most_kept    | _ => -finish.kept
 }
 
 // The best finish for each merit, topped up with the next shortest. The shortest comes first.

@@ -25,3 +25,9 @@ test "if one finish is best at everything, the next shortest make up the number"
   expect merits(all[3], all) == [:shortest, :nearest_gate]
   expect shortlist([]) == []
 }
+
+test "a finish that keeps more of the surveyor's pieces is offered, though it's the longest" {
+  keeping = Finish { ..finish(5, 1, 900), kept: 2 }
+  picked = shortlist([keeping, finish(3, 1, 900), finish(2, 1, 900), finish(1, 1, 900)])
+  expect picked.last() == keeping and merits(keeping, picked) == [:most_kept]
+}

@@ -11,6 +11,7 @@ import ./landings { faults_at }
 import ./layout { Placed }
 import ./limits { Ratio }
 import ./parts { Landing, Piece, Section, ramp_width }
+import ./refit { refitted }
 import ./review { review }
 
 // Work is counted in arrangements. Grading or reviewing one takes as long as trying several.
@@ -39,11 +40,18 @@ type Sweep {
   spare_landings: List<Int>,
   spare_units: Int,
   work_left: Int,
+  // Refits have as much work again, so that they never cost the sweep a ramp that needs none.
+  refit_work_left: Int,
+  // The passes so far have tried every arrangement up to this length.
+  done: Int,
   longest: Int = 0,
   // Whether this pass left anything out for being too long.
   was_cut_short: Bool = true,
   best: List<Piece>? = none,
+  is_refitted: Bool = false,
 }
+
+pub data Swept { best: List<Piece>?, is_refitted: Bool }
 
 // Where an arrangement has got to. `lowest` is where the deck would be if each new section were as
 // steep as it may be.
@@ -56,7 +64,7 @@ pub fn shortest_under(
   ratio: Ratio,
   to_beat: Int,
   work: Int = usual_work,
-) -> List<Piece>? {
+) -> Swept {
   require kept <= job.pieces.size
 
   start = Branch.start(job, job.pieces[..kept])
@@ -74,18 +82,23 @@ pub fn shortest_under(
     spare_landings: Landing.all.map(landing => start.spare(job, :landing(landing))),
     spare_units: Section.all.sum(section => sections[Int(section)] * section.length / unit.length),
     work_left: work,
+    refit_work_left: work,
+    done: start.length,
   }
 
   tip = Tip { end: start.end, length: start.length, lowest: start.lowest }
-  var reach = start.length
-  while sweep.best is none and sweep.was_cut_short and sweep.work_left > 0 and reach < to_beat - 1 {
-    reach = min(reach + widening, to_beat - 1)
+  while sweep.best is none
+      and sweep.was_cut_short
+      and sweep.work_left > 0
+      and sweep.done < to_beat - 1 {
+    reach = min(sweep.done + widening, to_beat - 1)
     (sweep.longest, sweep.was_cut_short) = (reach, false)
     if kept > 0 { sweep.add_flights(tip) }
     sweep.add_landings(tip)
+    sweep.done = reach
   }
 
-  sweep.best
+  Swept { best: sweep.best, is_refitted: sweep.is_refitted }
 }
 
 fn flight_drops(job: Job, ratio: Ratio) -> List<Int> {
@@ -202,12 +215,22 @@ fn Sweep.try_ending(edit self, length: Int) {
   @work_left -= work_of_grading
   added = from_stock(@pieces[@kept..], @spare_sections, Section.all.size) else return
   flat = @pieces[..@kept] + added
+  var may_refit = true
   for spread in Spread.all {
-    pieces = graded(@job, flat, @kept, @ratio, spread: spread) else return
+    pieces = graded(@job, flat, @kept, @ratio, spread: spread) else break
     @work_left -= work_of_review
     found = review(@job, pieces)
-    if found.is_finished() { (@best, @longest) = (pieces, length - 1) }
+    if found.is_finished() {
+      (@best, @is_refitted, @longest) = (pieces, false, length - 1)
+    }
+
     if found.is_finished() or found.way is none { return }
+    may_refit = found.faults.all(fault => fault.is_about_heights())
+  }
+
+  if not may_refit or length <= @done or @refit_work_left <= 0 { return }
+  if refitted(@job, flat, @kept, @ratio, edit @refit_work_left) is some(pieces) {
+    (@best, @is_refitted, @longest) = (pieces, true, length - 1)
   }
 }
 

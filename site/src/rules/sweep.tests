@@ -50,7 +50,7 @@ test "the drop is left until late if an even slope would run into a rise" {
   }
 
   job = Job { ..falling_job(), survey }
-  pieces = shortest_under(job, 0, 12, 8101) else panic("there's a ramp of 8.1 m")
+  pieces = shortest_under(job, 0, 12, 8101).best else panic("there's a ramp of 8.1 m")
   expect pieces.map(piece => piece.drop()) == [0, 132, 50, 0, 100]
   even = graded(job, pieces, 0, 12) else panic("the same parts drop as far")
   expect review(job, even).faults.any(fault => fault is :in_the_ground(_, _))
@@ -68,7 +68,7 @@ test "a cramped yard is offered a ramp, though it takes a long sweep to find one
   }
 
   job = Job { ..falling_job(), survey }
-  pieces = shortest_under(job, 0, 12, 20_000, work: 5_000_000) else panic("there's a ramp")
+  pieces = shortest_under(job, 0, 12, 20_000, work: 5_000_000).best else panic("there's a ramp")
   expect review(job, pieces).is_finished()
   expect shortest_offer(job) == total_length(pieces)
 }
@@ -81,8 +81,8 @@ test "a flight leaves the short section for a later one that needs it" {
 }
 
 test "the sweep gives up once its work is spent" {
-  expect shortest_under(falling_job(), 0, 12, 20_000) is not none
-  expect shortest_under(falling_job(), 0, 12, 20_000, work: 10) is none
+  expect shortest_under(falling_job(), 0, 12, 20_000).best is not none
+  expect shortest_under(falling_job(), 0, 12, 20_000, work: 10).best is none
 }
 
 // Beyond about this length, the plain search is too slow for a test, and the sweep may give up.
@@ -113,7 +113,7 @@ test "the shortest offer is as short as any ramp that passes the checks" {
     }
 
     // The other search would hide most of the sweep's mistakes, so it's compared alone too.
-    swept = shortest_under(job, job.pieces.size, ratio, longest_compared + 1)
+    swept = shortest_under(job, job.pieces.size, ratio, longest_compared + 1).best
     expect (seed, swept.map(pieces => total_length(pieces))) == (seed, expected)
   }
 
@@ -131,7 +131,7 @@ test "a job that's offered nothing has no ramp of up to 12 m" {
     if not review(job, []).faults.is_empty() or shortest_offer(job) is not none { continue }
 
     refused += 1
-    expect (seed, shortest_under(job, 0, 12, 12_001, work: Int.max_value())) == (seed, none)
+    expect (seed, shortest_under(job, 0, 12, 12_001, work: Int.max_value()).best) == (seed, none)
   }
 
   expect refused >= 5

@@ -1,0 +1,235 @@
+// Cuts a ramp's flights into other sections, and gives them other drops, to suit the legs in stock.
+// The landings and the foot stay where they are. Nothing here needs to be trusted, since whatever
+// it proposes is checked before it's offered.
+import ./grading { open_flight }
+import ./job { Job }
+import ./layout { lay_out }
+import ./legs { LegSize, legs_under }
+import ./parts { Piece, Section, total_drop, total_length }
+import ./review { review }
+import ./slopes { flight_from }
+import ./stock { needed }
+
+// Every section is a whole number of these.
+const unit = Section.s600
+
+// Work is counted as the sweep counts it.
+const work_of_station = 10
+const work_of_step = 5
+
+// A number for each size of leg, or of section.
+type Counts = [Int; 4]
+
+// Levels of the deck, from `low` to `high`.
+data Levels { low: Int, high: Int }
+
+// Levels at a station that all take the same `legs`. However the ramp goes on, it needs at least
+// `fewest` of each size from here to the foot.
+data Choice { levels: Levels, legs: Counts, fewest: Counts }
+
+// A place where a section could end, with the landings that follow it there. The flight that leads
+// to it may be as steep as 1 in `ratio`, and `grounds` has the level under each of its legs.
+data Station {
+  ratio: Int,
+  landings: List<Piece> = [],
+  grounds: List<Int> = [],
+  choices: List<Choice> = [],
+}
+
+// How far a try has got. The deck can be at any of the `levels`, and its flight mustn't go below
+// `flight_floor`.
+data Progress { station: Size, levels: Levels, flight_floor: Int, legs: Counts, sections: Counts }
+
+// A section, and the highest that the deck can be at the station where it starts.
+data Step { section: Section, from: Size, highest: Int }
+
+type Refit {
+  stations: List<Station>,
+  flight_drop: Int,
+  steps: List<Step> = [],
+  tried: Set<Progress> = Set(),
+}
+
+// A ramp that passes every check, and differs from this one only in the sections after the first
+// `kept` pieces. If `work` isn't positive afterwards, none only means that it gave up.
+pub fn refitted(job: Job, pieces: [Piece], kept: Size, ratio: Int, edit work: Int) -> List<Piece>? {
+  require kept <= pieces.size
+
+  begun = pieces[..kept]
+  start = lay_out(job.survey, begun)
+  (top, foot) = (start.deck, lay_out(job.survey, pieces).ground)
+  var stations = try stations_along(job, begun + in_units(pieces[kept..]), kept, ratio)
+  work -= stations.size * work_of_station
+
+  legs = legs_under(job.survey.ground, start.placed)
+  (sizes, sections) = (LegSize.all, Section.all)
+  spare_legs = counts(i => job.stock.count(:leg(sizes[i])) - needed(:leg(sizes[i]), [], legs))
+  spare_sections =
+    counts(i => job.stock.count(:section(sections[i])) - needed(:section(sections[i]), begun, []))
+  add_choices(edit stations, Levels { low: foot, high: top }, job.limits.lip, spare_sections)
+
+  flight_drop = job.limits.flight_drop
+  var refit = Refit { stations, flight_drop }
+  at_start = Progress {
+    station: 0,
+    levels: Levels { low: top, high: top },
+    flight_floor: top + total_drop(open_flight(begun)) - flight_drop,
+    legs: spare_legs,
+    sections: spare_sections,
+  }
+
+  if not refit.reaches_foot(at_start, edit work) { return none }
+  ramp = begun + refit.pieces(foot)
+  if review(job, ramp).is_finished() { ramp } else { none }
+}
+
+fn counts(of: fn(Size) -> Int) -> Counts { [of(0), of(1), of(2), of(3)] }
+
+fn units_in(section: Section) -> Size { section.length / unit.length }
+
+fn in_units(pieces: [Piece]) -> List<Piece> {
+  pieces.flat_map(piece => {
+    :section(section, _) = piece else return [piece]
+    List.filled(units_in(section), Piece.section(unit, 0))
+  })
+}
+
+// The first is where the kept pieces end, and there's another after each unit.
+fn stations_along(job: Job, flat: [Piece], kept: Size, ratio: Int) -> List<Station>? {
+  layout = lay_out(job.survey, flat)
+  var stations: List<Station> = [Station { ratio }]
+  var steepest = ratio
+  for index, piece in flat {
+    if flight_from(flat, index) is some(flight) {
+      steepest = max(ratio, try job.limits.steepest_for(total_length(flat[flight.from..flight.to])))
+    }
+
+    if index < kept { continue }
+    if piece.is_section() { stations.push(Station { ratio: steepest }) }
+    edit station = stations[stations.size - 1]
+    if not piece.is_section() { station.landings.push(piece) }
+    for leg in legs_under(job.survey.ground, layout.placed[index..index + 1]) {
+      station.grounds.push(layout.deck - leg.height)
+    }
+  }
+
+  stations
+}
+
+// The sections in stock that can start at this station without passing a landing or the foot,
+// from the longest.
+fn sections_from(stations: [Station], from: Size, spare: Counts) -> List<Section> {
+  Section.all.reversed().filter(section => {
+    to = from + units_in(section)
+    spare[Int(section)] > 0
+      and to < stations.size
+      and stations[from + 1..to].all(station => station.landings.is_empty())
+  })
+}
+
+// Works back from the foot, and leaves out the levels from which there's no way down to it.
+fn add_choices(edit stations: List<Station>, ends: Levels, lip: Int, spare: Counts) {
+  most_drops = stations.map(station => unit.length.ceil_div(station.ratio))
+  for at in reverse 0..stations.size {
+    grounds = copy stations[at].grounds
+    var low = max(ends.low, ends.high - most_drops[1..at + 1].sum())
+    var high = min(ends.high, ends.low + most_drops[at + 1..].sum())
+    for ground in grounds {
+      (low, high) = (max(low, ground - lip), min(high, ground + LegSize.tall.tallest))
+    }
+
+    for levels in split_by_legs(Levels { low, high }, grounds) {
+      onward = fewest_after(stations, at, levels, spare) else continue
+      legs = counts(i => grounds.count(ground => LegSize.all[i].fits(levels.low - ground)))
+      stations[at].choices.push(Choice { levels, legs, fewest: counts(i => legs[i] + onward[i]) })
+    }
+  }
+}
+
+// Splits these levels wherever a leg changes size. The highest come first.
+fn split_by_legs(levels: Levels, grounds: [Int]) -> List<Levels> {
+  changes = grounds.flat_map(ground => LegSize.all.map(size => ground + size.shortest))
+  var parts = List<Levels>(), high = levels.high
+  while high >= levels.low {
+    low = changes.filter(level => levels.low < level <= high).max() else levels.low
+    parts.push(Levels { low, high })
+    high = low - 1
+  }
+
+  parts
+}
+
+// Each size is taken by itself, so no one ramp may manage with so few of them all.
+fn fewest_after(stations: [Station], at: Size, levels: Levels, spare: Counts) -> Counts? {
+  if at == stations.size - 1 { return [0; 4] }
+
+  var fewest: Counts? = none
+  for section in sections_from(stations, at, spare) {
+    next = stations[at + units_in(section)]
+    reached = Levels { ..levels, low: levels.low - section.length / next.ratio }
+    for choice in next.choices {
+      if common(reached, choice.levels) is none { continue }
+      so_far = fewest else choice.fewest
+      fewest = counts(i => min(so_far[i], choice.fewest[i]))
+    }
+  }
+
+  fewest
+}
+
+fn common(a: Levels, b: Levels) -> Levels? {
+  (low, high) = (max(a.low, b.low), min(a.high, b.high))
+  if low <= high { Levels { low, high } } else { none }
+}
+
+// If there's a way down from here, this leaves it in `steps`, from the foot up.
+fn Refit.reaches_foot(edit self, at: Progress, edit work: Int) -> Bool {
+  work -= work_of_step
+  if work <= 0 or @tried.has(at) { return false }
+
+  station = @stations[at.station]
+  for choice in station.choices {
+    levels = common(at.levels, choice.levels) else continue
+    if LegSize.all.any(size => choice.fewest[Int(size)] > at.legs[Int(size)]) { continue }
+    if at.station == @stations.size - 1 { return true }
+
+    var flight_floor = levels.low - @flight_drop
+    if station.landings.is_empty() { flight_floor = max(flight_floor, at.flight_floor) }
+    for section in sections_from(@stations, at.station, at.sections) {
+      to = at.station + units_in(section)
+      low = max(flight_floor, levels.low - section.length / @stations[to].ratio)
+      legs = counts(i => at.legs[i] - choice.legs[i])
+      sections = counts(i => at.sections[i] - if i == Int(section) { 1 } else { 0 })
+      next = Progress {
+        station: to,
+        levels: Levels { ..levels, low },
+        flight_floor,
+        legs,
+        sections,
+      }
+
+      if @reaches_foot(next, edit work) {
+        @steps.push(Step { section, from: at.station, highest: levels.high })
+        return true
+      }
+    }
+  }
+
+  @tried.add(at)
+  false
+}
+
+// Climbs back up the steps, keeping the deck as far out of the ground as its legs allow.
+fn Refit.pieces(self, foot: Int) -> List<Piece> {
+  var pieces = List<Piece>(), level = foot, flight_foot = foot
+  for step in @steps {
+    below = @stations[step.from + units_in(step.section)]
+    if not below.landings.is_empty() { flight_foot = level }
+    top = min(step.highest, flight_foot + @flight_drop)
+    drop = min(top - level, step.section.length / below.ratio)
+    pieces = [Piece.section(step.section, drop)] + below.landings + pieces
+    level += drop
+  }
+
+  @stations[0].landings + pieces
+}
