@@ -77,7 +77,7 @@ The promises still share the catalogue with the code (each part's size, each leg
 
 ## The code
 
-site/src/rules has the rules, with no page in them, and their longer proofs are in proofs there. drawing has the plan, the model and the side view, and panels has the rest of the screen. desk.stet holds the job, and offers.stet runs the search in a worker.
+site/src/rules has the rules, with no page in them, and their longer proofs are in proofs there. drawing has the plan, the model and the side view, and panels has the rest of the screen. desk.stet holds the job, and offers.stet runs the search in a worker, as Wasm.
 
 It uses Stet's look, data_table, zoomable, gestures, undo, uploads, icons, tabs, menus, toasts, tooltips and shortcuts. These parts were left out:
 

@@ -1,5 +1,6 @@
 // A planner for wheelchair ramps that are built from stock parts.
 import icons { Icon }
+import site
 import widgets/shortcuts { Command }
 import widgets/toasts
 import widgets/tooltips
@@ -11,6 +12,9 @@ import ./panels/gauge { Gauge }
 import ./panels/job_sheet { JobSheet }
 import ./panels/stage { Stage }
 import ./panels/toolbar { Toolbar }
+
+// The search is several times as fast as Wasm.
+const config = site.Config { wasm: ["site/src/rules/finishes"] }
 
 type Shortcut = undo | redo
 

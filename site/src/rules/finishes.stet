@@ -38,7 +38,7 @@ pub spec fn keeps_promises(job: Job, finish: Finish) -> Bool {
 }
 
 // Ways to finish the job's ramp, whose new sections are no steeper than 1 in `ratio`.
-pub fn find_finishes(job: Job, ratio: Ratio) -> List<Finish> {
+export fn find_finishes(job: Job, ratio: Ratio) -> List<Finish> {
   // Each obeys every slope and landing limit, uses only parts in stock, and ends on the ground.
   claim every finish in result { keeps_promises(job, finish) }
 
@@ -46,7 +46,7 @@ pub fn find_finishes(job: Job, ratio: Ratio) -> List<Finish> {
 }
 
 // What could be built if nothing were out of stock. It's the same whatever the job's stock is.
-pub fn finishes_from_full_depot(job: Job, ratio: Ratio) -> List<Finish> {
+export fn finishes_from_full_depot(job: Job, ratio: Ratio) -> List<Finish> {
   full = Job { ..job, stock: Stock { counts: Map.of(catalogue, part => (part, 999)) } }
   accepted(full, continuations(full, ratio).proposals)
 }
