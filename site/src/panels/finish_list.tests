@@ -1,8 +1,8 @@
-import test_tabs { css }
+import test_tabs { becomes_true, css }
 import ../helpers {
   accept_first_offer, checks_that, enter, headline, open_job, open_plan, offered, piece_names,
 }
-import ../rules/helpers as yards { level_job }
+import ../rules/helpers as yards { cramped_job, level_job }
 
 with test_tabs
 
@@ -132,4 +132,23 @@ test "with no short legs, a 6 m ramp is offered that steps over their heights" {
   accept_first_offer(tab)
   expect [2, 3, 4].map(number => tab.value("Drop of piece {number}")) == ["100", "200", "100"]
   expect checks_that(tab, "passes").size == 8
+}
+
+test "a ramp that the first search misses is offered after Keep looking" {
+  (is_shallow, length) = each((false, "17.7 m"), (true, "17.1 m"))
+  tab = open_job(cramped_job(is_shallow))
+  expect offered(tab) == [] and tab.has_text(css(".no-finish"), "a ramp may still fit")
+  expect tab.count(css(".no-finish li")) == if is_shallow { 0 } else { 1 }
+
+  tab.click("Keep looking")
+  expect becomes_true(1s, () => tab.count(css(".offer")) == 1)
+  expect tab.count(css(".no-finish")) == 0
+  accept_first_offer(tab)
+  expect checks_that(tab, "passes").size == 8 and tab.has_text(css(".done"), "{length} of ramp")
+}
+
+test "a yard with no room for a ramp is told that the search ran to its end" {
+  tab = open_job(level_job(3000, 3000, 600, 1500, 1500))
+  expect offered(tab) == [] and tab.count(css(".no-finish li")) == 0
+  expect tab.has_text(css(".no-finish"), "ran to its end") and not tab.is_visible("Keep looking")
 }

@@ -32,6 +32,19 @@ pub fn level_job(width: Int, depth: Int, step: Int, door: Int, gate: Int) -> Job
   job
 }
 
+// Each has a ramp of over 17 m in stock, which takes a long search to find.
+pub fn cramped_job(is_shallow: Bool) -> Job {
+  var job = if is_shallow {
+    level_job(8500, 6500, 700, 1500, 1000)
+  } else {
+    level_job(8000, 8000, 800, 3500, 5500)
+  }
+
+  job.survey.door.swing = :outward
+  job.survey.ground.levels = [0, 0, 0, -100, -100, -100, -200, -200, -200]
+  job
+}
+
 pub type Twist = plain | scarce | begun | strict
 
 // A yard that tilts and has bumps, with a drain somewhere in it.
