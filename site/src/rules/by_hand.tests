@@ -1,12 +1,15 @@
-// Ramps that a surveyor might build by hand, in depots with no leg to spare. They owe their
-// sections and drops to chance, so they show what a search has to be able to match.
+// Ramps that a surveyor might build by hand, with no leg or no room to spare. They're made by
+// chance, so they show what a search has to be able to match.
 import random
+import ./answer { Searched }
+import ./arrival { foot_area }
 import ./finishes { find_finishes }
-import ./helpers { Twist, made_up_job }
+import ./geometry { Turn }
+import ./helpers { Twist, level_job, made_up_job }
 import ./job { Job }
 import ./layout { lay_out }
 import ./legs { LegSize }
-import ./parts { Piece, Section, total_length }
+import ./parts { Landing, Piece, Section, total_drop, total_length }
 import ./review { review }
 
 // `ramp` passes every check, and begins with the job's own pieces.
@@ -70,6 +73,33 @@ fn sloped_at_random(edit rng: random.Rng, job: Job, flat: [Piece]) -> List<Piece
   if too_far == 0 { ramp } else { none }
 }
 
+// A long ramp that winds at random, in a yard that's only just large enough for it.
+pub fn fenced_in(seed: Int) -> ByHand? {
+  var rng = random.new(seed)
+  var ramp: List<Piece> = [:landing(:long, Turn.all[rng.below(3)])]
+  for flight in 0..5 {
+    if flight > 0 { ramp.push(:landing(:turning, Turn.all[rng.between(1, 2)])) }
+    for _ in 0..rng.between(0, 3) {
+      section = Section.all[rng.below(4)]
+      ramp.push(:section(section, section.length / 12))
+    }
+  }
+
+  var job = level_job(30_000, 30_000, min(total_drop(ramp), 2000), 15_000, 0)
+  layout = lay_out(job.survey, ramp)
+  var used = foot_area(layout.end, job.limits)
+  for placed in layout.placed { used = used.around(placed.area()) }
+
+  (left, right) = (rng.below(1200), rng.below(1200))
+  job.survey.ground.width = left + used.right - used.left + right
+  job.survey.ground.depth = used.far + rng.below(1200)
+  job.survey.door.centre += left - used.left
+  (job.survey.door.swing, job.survey.gate.swing) = (:outward, :outward)
+  job.survey.gate.centre = rng.between(500, job.survey.ground.width - 500)
+  for size in LegSize.all { job.stock.counts[:leg(size)] = legs_of(size, job, ramp) }
+  if review(job, ramp).is_finished() { ByHand { job, ramp } } else { none }
+}
+
 test "with just the legs for a ramp that was built by hand, one as short is offered" {
   set_time_limit(3m)
   twist = each(Twist.all)
@@ -88,4 +118,16 @@ test "with just the legs for a ramp that was built by hand, one as short is offe
   }
 
   expect compared >= 10
+}
+
+test "a yard with a ramp that was built by hand is never refused for good" {
+  set_time_limit(3m)
+  var compared = 0
+  for seed in 0..400 {
+    built = fenced_in(seed) else continue
+    compared += 1
+    expect (seed, Searched(built.job, 12).answer(built.job, 12) is :nothing(_)) == (seed, false)
+  }
+
+  expect compared >= 30
 }
