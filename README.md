@@ -18,7 +18,7 @@ A planner for modular wheelchair ramps. It snaps stock sections and landings tog
 
 1. Enter the **Survey** (door, nine ground levels, gate, things to keep clear), the council's **Limits** and the **Depot**'s stock. **New job** has a blank survey and three examples.
 2. Under **Build**, snap on sections and landings. The page shows the drop that's left, and says what's wrong with which piece.
-3. Or pick one of the **Ways to finish**. Pointing at one previews it. A finish keeps your pieces if it can, and says so if it has to take some off or reset their legs. If the depot is what's lacking, the page says what to order.
+3. Or pick one of the **Ways to finish**. Pointing at one previews it. A finish keeps your pieces if it can, and says so if it has to take some off or reset their legs. If the depot is what's lacking, the page says what to order. If it offers nothing and the search stopped early, press **Keep looking**.
 4. Print the **job sheet**, which has the plan, the parts to load and each leg's height.
 
 The job is saved in the browser, and can be downloaded and opened as a file. Ctrl+Z undoes any change to it, except in a text field, where it undoes the typing. An entry is taken on Enter, or when its field is left.
@@ -40,6 +40,8 @@ An *arrangement* is a ramp's landings and the lengths of its flights. The search
 - **If that's short of legs, it's refitted.** A refit tries every way of cutting the new flights into the sections in stock, with every drop in whole millimetres, from level to the chosen slope. It keeps the deck as high as the legs allow, so the slope may be uneven.
 - **The limit of that.** A refit leaves the kept pieces alone, and only judges the ground at the legs. If the first ramp that suits the legs runs into a crest between two of them, that arrangement is given up. Refits also stop after a set amount of work, and take the shortest arrangements first.
 - **Keeping your pieces.** If they can only be kept by a refit, shorter finishes that take some off are offered too, and the one that keeps most says so.
+- **When nothing is offered,** the page says whether the search ran to its end or stopped early. At its end, it has tried every arrangement from the door at the chosen slope, and those that keep steeper pieces of yours. It only looks for ramps that end exactly on the ground.
+- **Keep looking** carries on until it finds a finish, runs to its end or you press **Stop**, and after Stop it picks up where it was. In a large yard its end may be hours away. A change to the job or the slope ends it, and drops what it found.
 
 ## What's proved
 
@@ -63,7 +65,8 @@ The promises still share the catalogue with the code (each part's size, each leg
 
 - **That the search finds a finish, and the shortest.** The tests compare it with a plain search of every ramp up to 8.4 m, in made-up jobs, some with little stock, strict limits or a ramp already begun. It can still miss one, and "Shortest" compares only those that it found:
   - It stops trying every arrangement after a set amount of work, which happens mostly with ramps over 9 m. In one longer run, 1252 made-up jobs had a ramp of up to 9.6 m, and it missed the shortest in 2.
-  - Before it offers nothing, it tries from the door for twenty times as long, which can take a few seconds. The tests check that no made-up job that's then refused has a ramp of up to 12 m. In a run of 1000 jobs with steps up to 900, 291 were refused, and far more work found a ramp for 10 of those.
+  - Before it offers nothing, it tries from the door for twenty times as long. The tests check that no made-up job that's then offered nothing has a ramp of up to 12 m.
+- That a search that ran to its end has missed nothing. The tests wind ramps of about 20 m at random, fence them in, and expect a finish at once or after Keep looking.
 - That it gets round a shortage of legs. The tests cut and slope ramps at random, leave just the legs for one, and expect an offer that's as short, up to 8.4 m.
 - That the way to the gate is found, which may have two bends at most. The plain search uses the same code for that. Also that there's a finish once the parts to order have come, and that a finish's new sections are no steeper than the slope that was chosen under Build.
 - The page: its fields, figures, drawings, job sheet, printout, saving and undo, and that its cards show and accept the finishes in that list. After every event in a page test, each finish on offer is reviewed against the open job.

@@ -7,7 +7,11 @@ import ./rules/review { review }
 
 var latest: Searched? = none
 
-pub live current: Answer = @latest?.answer(desk.job, desk.ratio) else :searching
+// What Keep looking has made of the latest search.
+var further: Searched? = none
+
+live searched = if @further is none { @latest } else { @further }
+pub live current: Answer = @searched?.answer(desk.job, desk.ratio) else :searching
 
 // `answer` is proved for whichever job it's given, and this checks that it's given the open one.
 tested claim if @current is :found(finishes) {
@@ -24,6 +28,27 @@ task search {
   @latest = await worker.run(() => Searched(job, ratio)) else Searched(job, ratio)
 }
 
+// After a stop, it carries on from where it had got to.
+pub action keep_looking() {
+  skip if running
+
+  while @current is :nothing_yet(_) {
+    // With no worker, this is the page's chance to draw and to hear Stop.
+    await sleep(20ms)
+    so_far = @searched else return
+    @further = await worker.run(() => so_far.gone_on()) else so_far.gone_on()
+  }
+}
+
+pub fn stop_looking() { keep_looking.stop() }
+
+task forget_on_change {
+  restart on desk.job, desk.ratio
+
+  stop_looking()
+  @further = none
+}
+
 // Does nothing if the job has changed since this finish was offered.
 pub fn accept(finish: Finish) {
   // The job only ever becomes what `Searched.accept` made of the one that's open.
@@ -35,6 +60,6 @@ pub fn accept(finish: Finish) {
 
   claim never uses desk.change except [desk.open]
 
-  finished = @latest?.accept(desk.job, desk.ratio, finish) else return
+  finished = @searched?.accept(desk.job, desk.ratio, finish) else return
   desk.open(finished)
 }

@@ -1,6 +1,7 @@
 #finishes { outline: none; }
 .skeleton { height: 6.5rem; }
 .no-finish p { margin: 0 0 0.5rem; color: var(--muted-foreground); }
+.looking { margin-bottom: 0.75rem; }
 
 .offer { display: flex; align-items: center; gap: 0.75rem; width: 100%; margin-top: 0.5rem; padding: 0.5rem; border: 1px solid var(--border); border-radius: var(--radius); background: var(--card); text-align: start; cursor: pointer; }
 .offer:hover { border-color: var(--primary); box-shadow: 0 0 0 1px var(--primary); }

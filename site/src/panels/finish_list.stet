@@ -44,30 +44,56 @@ view Offers() {
   <h2>"Ways to finish"</h2>
   match offers.current {
     :searching => <div class="skeleton" role="status" aria-label="Looking for ways to finish"></div>
-    :nothing(to_order) => <NoFinish to_order={to_order}/>
+    :nothing_yet(to_order) => <NothingYet to_order={to_order}/>
+    :nothing(to_order) => <Nothing to_order={to_order}/>
     :found(finishes) => for i, finish in finishes key i {
       <Offer finish={finish} rivals={finishes}/>
     }
   }
 }
 
-view NoFinish(to_order: List<Shortage>) {
+view NothingYet(to_order: List<Shortage>) {
+  live is_looking = offers.keep_looking.running
+
   <div class="no-finish">
+    <p>
+      "No finish has been found at 1:{desk.ratio} with what's in the depot. The search stopped early, so a ramp may still fit."
+    </p>
+    <div class="row looking">
+      <button on.click={if @is_looking { offers.stop_looking() } else { offers.keep_looking() }}>
+        if @is_looking { "Stop" } else { "Keep looking" }
+      </button>
+      <span class="row" role="status">
+        if @is_looking { <span class="spinner"></span>"Looking for a ramp…" }
+      </span>
+    </div>
+    <Order to_order={to_order}/>
+  </div>
+}
+
+view Nothing(to_order: List<Shortage>) {
+  <div class="no-finish">
+    <p>
+      "No finish was found at 1:{desk.ratio} with what's in the depot, even from the door. The search ran to its end."
+    </p>
     if to_order.is_empty() {
       <p>
-        "No finish was found at 1:{desk.ratio}, even from the door, and more stock didn't help. The yard may be too small or too steep for these limits, or the way to the gate may be blocked."
+        "Nothing was found with more stock either. The yard may be too small or too steep for these limits, or the way to the gate may be blocked."
       </p>
-    } else {
-      <p>
-        "No finish was found at 1:{desk.ratio} with what's in the depot. There'd be one with these as well:"
-      </p>
-      <ul>
-        for shortage in to_order key shortage.part {
-          <li>"{shortage.count} × {words.part_name(shortage.part)}"</li>
-        }
-      </ul>
     }
+    <Order to_order={to_order}/>
   </div>
+}
+
+view Order(to_order: List<Shortage>) {
+  if not to_order.is_empty() {
+    <p>"There'd be a finish with these as well:"</p>
+    <ul>
+      for shortage in to_order key shortage.part {
+        <li>"{shortage.count} × {words.part_name(shortage.part)}"</li>
+      }
+    </ul>
+  }
 }
 
 view Offer(finish: Finish, rivals: [Finish]) {

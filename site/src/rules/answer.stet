@@ -1,24 +1,48 @@
 // What the page offers and accepts. A search takes a while, and the job may have changed by the
 // time it ends, so its finishes are kept with the job that they were found for.
-import ./finishes { Finish, find_finishes, keeps_promises }
+import ./finishes { Finish, find_finishes, first_look, further_look, keeps_promises }
 import ./job { Job }
 import ./limits { Ratio }
 import ./shortage { Shortage, parts_to_order }
 import ./shortlist { shortlist }
+import ./sweep { Bookmark }
 
-pub type Answer = searching | found(List<Finish>) | nothing(to_order: List<Shortage>)
+// `nothing` is only said of a search that ran to its end.
+pub type Answer =
+  | searching
+  | found(List<Finish>)
+  | nothing_yet(to_order: List<Shortage>)
+  | nothing(to_order: List<Shortage>)
 
 // The fields are private, so a finish only gets to the page through `answer` and `accept`.
-pub type Searched { job: Job, ratio: Ratio, finishes: List<Finish>, to_order: List<Shortage> }
+pub type Searched {
+  job: Job,
+  ratio: Ratio,
+  finishes: List<Finish>,
+  bookmarks: List<Bookmark>,
+  to_order: List<Shortage>,
+}
   claim every finish in @finishes { keeps_promises(@job, finish) }
 
 pub fn Searched.new(job: Job, ratio: Ratio) -> Searched {
   claim result.job == job and result.ratio == ratio
   claim result.finishes == shortlist(find_finishes(job, ratio))
 
-  finishes = best_of(job, find_finishes(job, ratio))
+  outcome = first_look(job, ratio)
+  finishes = best_of(job, outcome.finishes)
   to_order = if finishes.is_empty() { parts_to_order(job, ratio) } else { [] }
-  Searched { job, ratio, finishes, to_order }
+  Searched { job, ratio, finishes, bookmarks: outcome.bookmarks, to_order }
+}
+
+pub fn Searched.can_go_on(self) -> Bool { @finishes.is_empty() and not @bookmarks.is_empty() }
+
+// The same search, after another stretch of work.
+pub fn Searched.gone_on(self) -> Searched {
+  require @can_go_on()
+  claim result.job == @job and result.ratio == @ratio
+
+  outcome = further_look(@job, @ratio, @bookmarks)
+  Searched { ..self, finishes: best_of(@job, outcome.finishes), bookmarks: outcome.bookmarks }
 }
 
 // As a function of its own, this step is much quicker to prove.
@@ -37,8 +61,10 @@ pub fn Searched.answer(self, job: Job, ratio: Ratio) -> Answer {
 
   claim (result is :searching) == (job != @job or ratio != @ratio)
   claim if result is not :searching and not @finishes.is_empty() { result == :found(@finishes) }
+  claim if result is not :searching { (result is :nothing_yet(_)) == @can_go_on() }
 
   if job != @job or ratio != @ratio { return :searching }
+  if @can_go_on() { return :nothing_yet(@to_order) }
   if @finishes.is_empty() { :nothing(@to_order) } else { :found(@finishes) }
 }
 

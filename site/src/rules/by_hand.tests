@@ -126,7 +126,9 @@ test "a yard with a ramp that was built by hand is never refused for good" {
   for seed in 0..400 {
     built = fenced_in(seed) else continue
     compared += 1
-    expect (seed, Searched(built.job, 12).answer(built.job, 12) is :nothing(_)) == (seed, false)
+    var searched = Searched(built.job, 12)
+    while searched.can_go_on() { searched = searched.gone_on() }
+    expect (seed, searched.answer(built.job, 12) is :found(_)) == (seed, true)
   }
 
   expect compared >= 30

@@ -8,13 +8,14 @@ import ./promises { is_sound_ramp }
 import ./review { review }
 import ./search { propose }
 import ./stock { Stock, catalogue }
-import ./sweep { shortest_under }
+import ./sweep { Bookmark, sweep_from }
 import ./way { Way }
 
 // How many shorter beginnings are tried when a ramp has led into a dead end.
 const retreats = 3
 
 // Being told that no ramp fits is worse than a wait, so the sweep gets this much work before that.
+// It gets as much again each time that it's asked to look further.
 const last_resort_work = 1_000_000
 
 // `pieces` is the whole ramp from the door, and its first `kept` are the job's own, unchanged.
@@ -37,13 +38,28 @@ pub spec fn keeps_promises(job: Job, finish: Finish) -> Bool {
     and finish.pieces[..finish.kept] == job.pieces[..finish.kept]
 }
 
-// Ways to finish the job's ramp, whose new sections are no steeper than 1 in `ratio`.
-export fn find_finishes(job: Job, ratio: Ratio) -> List<Finish> {
-  // Each obeys every slope and landing limit, uses only parts in stock, and ends on the ground.
-  claim every finish in result { keeps_promises(job, finish) }
+// If there are no `finishes`, the search can go on from its `bookmarks`, or else it ran to its end.
+pub data Outcome { finishes: List<Finish>, bookmarks: List<Bookmark> }
 
-  accepted(job, proposals(job, ratio))
+// Ways to finish the job's ramp, whose new sections are no steeper than 1 in `ratio`.
+export fn first_look(job: Job, ratio: Ratio) -> Outcome {
+  // Each obeys every slope and landing limit, uses only parts in stock, and ends on the ground.
+  claim every finish in result.finishes { keeps_promises(job, finish) }
+
+  found = proposals(job, ratio)
+  Outcome { finishes: accepted(job, found.proposals), bookmarks: found.bookmarks }
 }
+
+export fn further_look(job: Job, ratio: Ratio, bookmarks: List<Bookmark>) -> Outcome {
+  claim every finish in result.finishes { keeps_promises(job, finish) }
+
+  var found = Gathered {}
+  found.sweep(job, ratio, bookmarks)
+  Outcome { finishes: accepted(job, found.proposals), bookmarks: found.bookmarks }
+}
+
+// What's found without Keep looking.
+pub fn find_finishes(job: Job, ratio: Ratio) -> List<Finish> { first_look(job, ratio).finishes }
 
 // What could be built if nothing were out of stock. It's the same whatever the job's stock is.
 export fn finishes_from_full_depot(job: Job, ratio: Ratio) -> List<Finish> {
@@ -92,7 +108,11 @@ fn checked(job: Job, pieces: [Piece], kept: Size) -> Finish? {
 
 // Getting round a shortage of legs can make a ramp much longer. So the search isn't settled by a
 // ramp that had to be refitted, and goes on to look for a shorter one.
-type Gathered { proposals: List<Proposal> = [], is_settled: Bool = false }
+type Gathered {
+  proposals: List<Proposal> = [],
+  is_settled: Bool = false,
+  bookmarks: List<Bookmark> = [],
+}
 
 fn Gathered.to_beat(self) -> Int {
   @proposals.map(proposal => total_length(proposal.pieces)).min() else Int.max_value()
@@ -103,21 +123,44 @@ fn Gathered.add_shorter(edit self, more: [Proposal]) {
   @proposals.append(more.filter(proposal => total_length(proposal.pieces) < to_beat))
 }
 
-fn proposals(job: Job, ratio: Ratio) -> List<Proposal> {
+// Takes these sweeps in turn, until one finds a ramp or stops early.
+fn Gathered.sweep(edit self, job: Job, ratio: Ratio, bookmarks: [Bookmark]) {
+  for index, bookmark in bookmarks {
+    swept = sweep_from(bookmark, job, ratio, @to_beat(), last_resort_work)
+    if swept.best is some(pieces) {
+      @proposals.push(Proposal { pieces, kept: bookmark.kept })
+      return
+    }
+
+    if swept.stopped_at is some(stopped_at) {
+      @bookmarks = [stopped_at] + bookmarks[index + 1..]
+      return
+    }
+  }
+}
+
+fn proposals(job: Job, ratio: Ratio) -> Gathered {
   var found = continuations(job, ratio)
-  if found.is_settled { return found.proposals }
+  if found.is_settled { return found }
 
   // The search takes other turns with other stock. An order is for one of these, so they have to be
   // tried once it has come.
   in_stock =
     finishes_from_full_depot(job, ratio).filter(finish => review(job, finish.pieces).is_finished())
   found.add_shorter(in_stock.map(finish => Proposal { pieces: finish.pieces, kept: finish.kept }))
+  if in_stock.is_empty() { found.sweep(job, ratio, last_resorts(job, ratio)) }
+  found
+}
 
-  // No ramp can put right what's wrong with the site.
-  if not in_stock.is_empty() or not review(job, []).faults.is_empty() { return found.proposals }
-  swept = shortest_under(job, 0, ratio, found.to_beat(), work: last_resort_work)
-  if swept.best is some(pieces) { found.add_shorter([Proposal { pieces, kept: 0 }]) }
-  found.proposals
+// A sweep from the door comes to every ramp, but for those that keep a piece that's steeper than
+// it would choose. There are none of these if the site itself is at fault.
+fn last_resorts(job: Job, ratio: Ratio) -> List<Bookmark> {
+  beginnings(job)
+    .reversed()
+    .filter(
+      kept => kept == 0 or job.pieces[..kept].any(piece => piece.drop() * ratio > piece.length())
+    )
+    .map(kept => Bookmark { kept })
 }
 
 // Pieces are only taken off while the search isn't settled.

@@ -1,6 +1,6 @@
 // Tries every arrangement of landings and flights, from the shortest. There are too many for a long
-// ramp, so it gives up after a set amount of work. Nothing here needs to be trusted, since whatever
-// it proposes is checked before it's offered.
+// ramp, so it stops after a set amount of work, and leaves a bookmark to carry on from. Whatever it
+// proposes is checked before it's offered.
 import ./arrival { foot_area }
 import ./branch { Branch }
 import ./geometry { Area, Pose, Turn }
@@ -46,12 +46,25 @@ type Sweep {
   done: Int,
   longest: Int = 0,
   // Whether this pass left anything out for being too long.
-  was_cut_short: Bool = true,
+  was_cut_short: Bool,
   best: List<Piece>? = none,
   is_refitted: Bool = false,
+  // Until it's back at this arrangement, the sweep skips what an earlier one has tried.
+  skip_to: List<Piece>?,
+  stopped_at: Bookmark? = none,
 }
 
-pub data Swept { best: List<Piece>?, is_refitted: Bool }
+// A sweep that adds to the first `kept` pieces has tried everything up to the length `done`, and
+// had come to this `arrangement` in its next pass.
+pub data Bookmark {
+  kept: Size,
+  done: Int = 0,
+  arrangement: List<Piece>? = none,
+  was_cut_short: Bool = false,
+}
+
+// If there's neither a ramp nor a bookmark, it has tried every arrangement.
+pub data Swept { best: List<Piece>?, is_refitted: Bool, stopped_at: Bookmark? }
 
 // Where an arrangement has got to. `lowest` is where the deck would be if each new section were as
 // steep as it may be.
@@ -65,8 +78,13 @@ pub fn shortest_under(
   to_beat: Int,
   work: Int = usual_work,
 ) -> Swept {
-  require kept <= job.pieces.size
+  sweep_from(Bookmark { kept }, job, ratio, to_beat, work)
+}
 
+pub fn sweep_from(bookmark: Bookmark, job: Job, ratio: Ratio, to_beat: Int, work: Int) -> Swept {
+  require bookmark.kept <= job.pieces.size
+
+  kept = bookmark.kept
   start = Branch.start(job, job.pieces[..kept])
   sections = Section.all.map(section => start.spare(job, :section(section)))
   var sweep = Sweep {
@@ -83,22 +101,22 @@ pub fn shortest_under(
     spare_units: Section.all.sum(section => sections[Int(section)] * section.length / unit.length),
     work_left: work,
     refit_work_left: work,
-    done: start.length,
+    done: max(start.length, bookmark.done),
+    was_cut_short: bookmark.was_cut_short,
+    skip_to: bookmark.arrangement,
   }
 
   tip = Tip { end: start.end, length: start.length, lowest: start.lowest }
-  while sweep.best is none
-      and sweep.was_cut_short
-      and sweep.work_left > 0
-      and sweep.done < to_beat - 1 {
+  while sweep.best is none and sweep.work_left > 0 and sweep.done < to_beat - 1 {
     reach = min(sweep.done + widening, to_beat - 1)
-    (sweep.longest, sweep.was_cut_short) = (reach, false)
+    sweep.longest = reach
     if kept > 0 { sweep.add_flights(tip) }
     sweep.add_landings(tip)
-    sweep.done = reach
+    if not sweep.was_cut_short { break }
+    (sweep.done, sweep.was_cut_short) = (reach, false)
   }
 
-  Swept { best: sweep.best, is_refitted: sweep.is_refitted }
+  Swept { best: sweep.best, is_refitted: sweep.is_refitted, stopped_at: sweep.stopped_at }
 }
 
 fn flight_drops(job: Job, ratio: Ratio) -> List<Int> {
@@ -187,7 +205,41 @@ fn Sweep.has_room_for(self, area: Area) -> Bool {
 
 // Tries ending the ramp here, and says whether it's worth carrying on.
 fn Sweep.visit(edit self, tip: Tip) -> Bool {
+  if @skip_to is some(bookmarked) { return @catch_up(copy bookmarked, tip) }
+
+  is_promising = @try_tip(tip)
+  if (@work_left <= 0 or @refit_work_left <= 0) and @stopped_at is none {
+    @stopped_at = Bookmark {
+      kept: @kept,
+      done: @done,
+      arrangement: @pieces,
+      was_cut_short: @was_cut_short,
+    }
+  }
+
+  is_promising
+}
+
+fn Sweep.catch_up(edit self, bookmarked: [Piece], tip: Tip) -> Bool {
+  if @pieces.size > bookmarked.size or @pieces != bookmarked[..@pieces.size] { return false }
+  if @pieces.size < bookmarked.size { return true }
+
+  // This one gets all the work that it needs, or the sweep might never get past it.
+  (work, refit_work) = (@work_left, @refit_work_left)
+  (@skip_to, @work_left, @refit_work_left) = (none, Int.max_value(), Int.max_value())
+  is_promising = @try_tip(tip)
+  (@work_left, @refit_work_left) = (work, refit_work)
+  is_promising
+}
+
+fn Sweep.try_tip(edit self, tip: Tip) -> Bool {
   @work_left -= 1
+
+  // The top landing's height is fixed, so if it can't stand, nor can any ramp that starts with it.
+  if @pieces.size == 1 and review(@job, @pieces).faults.any(fault => fault.is_about_heights()) {
+    return false
+  }
+
   level = @job.survey.ground.level_at(tip.end.at)
   if tip.lowest <= level {
     if @suits_a_foot(tip.end, level) { @try_ending(tip.length) }

@@ -1,6 +1,7 @@
+import ./by_hand { built_by_hand }
 import ./exhaustive { shortest_of_all }
 import ./finishes { find_finishes }
-import ./helpers { Twist, falling_job, made_up_job }
+import ./helpers { Twist, falling_job, level_job, made_up_job }
 import ./parts { total_length }
 import ./survey { Door, Gate, Obstacle, Survey }
 
@@ -83,6 +84,47 @@ test "a flight leaves the short section for a later one that needs it" {
 test "the sweep gives up once its work is spent" {
   expect shortest_under(falling_job(), 0, 12, 20_000).best is not none
   expect shortest_under(falling_job(), 0, 12, 20_000, work: 10).best is none
+}
+
+// The length of the ramp that it finds, and how many stretches of work that took.
+fn swept_in_stretches(job: Job, work: Int) -> (Int?, Int) {
+  var bookmark = Bookmark { kept: job.pieces.size }, stretches = 0
+  loop {
+    swept = sweep_from(bookmark, job, 12, Int.max_value(), work)
+    stretches += 1
+    if swept.best is some(pieces) { return (total_length(pieces), stretches) }
+    bookmark = swept.stopped_at else return (none, stretches)
+  }
+}
+
+test "a sweep that's stopped after every step misses nothing" {
+  set_time_limit(2m)
+  twist = each(Twist.all)
+  var compared = 0
+  for seed in 0..50 {
+    built = built_by_hand(seed, twist) else continue
+    if total_length(built.ramp) > 8400 { continue }
+
+    // It offers the first ramp that it comes to, which may not be the shortest of that pass.
+    compared += 1
+    shortest = swept_in_stretches(built.job, Int.max_value()).0 else panic("there's a ramp")
+    expect swept_in_stretches(built.job, 1).0 is some(length)
+      and shortest <= length < shortest + 900
+  }
+
+  expect compared >= 5
+}
+
+test "a sweep that's stopped after every step still comes to an end" {
+  job = level_job(4500, 4500, 500, 2000, 2000)
+  expect swept_in_stretches(job, Int.max_value()) == (none, 1)
+  expect swept_in_stretches(job, 1) is (none, stretches) and stretches > 100
+}
+
+test "a sweep ends at once if there are no legs for a top landing" {
+  var job = falling_job(step: 900)
+  job.stock.counts[:leg(:tall)] = 3
+  expect swept_in_stretches(job, 100) == (none, 1)
 }
 
 // Beyond about this length, the plain search is too slow for a test, and the sweep may give up.
