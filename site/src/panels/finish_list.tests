@@ -3,6 +3,7 @@ import ../helpers {
   accept_first_offer, checks_that, enter, headline, open_job, open_plan, offered, piece_names,
 }
 import ../rules/helpers as yards { cramped_job, level_job }
+import ../rules/stock { catalogue }
 
 with test_tabs
 
@@ -120,6 +121,21 @@ test "when stock is what's lacking, ordering what the page says makes a finish p
   expect offered(tab) == [] and tab.texts(css(".no-finish li")) == ["3 × Medium leg"]
   enter(tab, "Medium legs in stock", "4")
   expect not offered(tab).is_empty()
+}
+
+test "no landing is ordered when the one on the shelf would do" {
+  var job = level_job(8000, 8000, 200, 4000, 4000)
+  for part in catalogue {
+    if part is not :leg(_) {
+      job.stock.counts[part] = if part == :landing(:large) { 1 } else { 0 }
+    }
+  }
+
+  tab = open_job(job)
+  expect offered(tab) == [] and tab.texts(css(".no-finish li")) == ["1 × 2400 section"]
+  tab.click("Depot")
+  enter(tab, "2400 sections in stock", "1")
+  expect offered(tab).first() == "Add 2 pieces, 4.2 m"
 }
 
 test "with no short legs, a 6 m ramp is offered that steps over their heights" {
