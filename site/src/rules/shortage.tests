@@ -1,11 +1,12 @@
+import random
 import ./finishes { find_finishes }
 import ./ground { Ground }
-import ./helpers { falling_job, made_up_job }
+import ./helpers { Twist, falling_job, made_up_job }
 import ./legs { LegSize }
 import ./stock { catalogue }
 import ./survey { Door, Gate, Obstacle, Survey }
 
-fn restocked(job: Job, order: [Shortage]) -> Job {
+fn with_order(job: Job, order: [Shortage]) -> Job {
   var more = copy job
   for shortage in order {
     more.stock.counts[shortage.part] = job.stock.count(shortage.part) + shortage.count
@@ -33,7 +34,7 @@ test "a long ramp that was only short of legs is offered once they've come" {
 
   order = parts_to_order(job, 12)
   expect order == [Shortage { part: :leg(:short), count: 2 }]
-  expect not find_finishes(restocked(job, order), 12).is_empty()
+  expect not find_finishes(with_order(job, order), 12).is_empty()
 }
 
 test "whatever the depot lacks, there's a finish once the order has come" {
@@ -52,8 +53,38 @@ test "whatever the depot lacks, there's a finish once the order has come" {
     order = parts_to_order(job, 12)
     if order.is_empty() { continue }
     orders += 1
-    expect (seed, find_finishes(restocked(job, order), 12).is_empty()) == (seed, false)
+    expect (seed, find_finishes(with_order(job, order), 12).is_empty()) == (seed, false)
   }
 
   expect orders >= 10
+}
+
+test "with any one item taken off an order, nothing is offered" {
+  set_time_limit(5m)
+  twist = each(Twist.all)
+  var orders = 0
+  for seed in 0..16 {
+    var rng = random.new(seed), job = made_up_job(seed, twist)
+    for part in catalogue {
+      if rng.below(3) > 0 {
+        job.stock.counts[part] = rng.below(if part is :leg(_) { 5 } else { 2 })
+      }
+    }
+
+    if not find_finishes(job, 12).is_empty() { continue }
+    order = parts_to_order(job, 12)
+    if order.is_empty() { continue }
+
+    orders += 1
+    stocked = with_order(job, order)
+    expect (seed, find_finishes(stocked, 12).is_empty()) == (seed, false)
+    for shortage in order {
+      var fewer = copy stocked
+      fewer.stock.counts[shortage.part] = stocked.stock.count(shortage.part) - 1
+      expect shortage.count > 0
+      expect (seed, shortage.part, find_finishes(fewer, 12).size) == (seed, shortage.part, 0)
+    }
+  }
+
+  expect orders >= 5
 }
