@@ -11,7 +11,6 @@ A planner for modular wheelchair ramps. It snaps stock sections and landings tog
 
 - **Should landings count together round a corner?** They don't, so a small landing beside a turn is refused though the deck there is level for long enough. With a shortest landing over 1800, every turn between flights then takes two long landings. Counting the corner would take fewer parts.
 - **How much room does the path need?** It may have two right-angled bends, with only the path's width to turn in. Allowing more bends gave a finish in 5 more of 1000 made-up yards. Asking for the turning circle at each bend would refuse some that pass now.
-- **Should an order be the least that would do?** It's for a ramp that a full depot would build. So it's enough, but where several parts are short it often lists one that the stock could stand in for.
 - **Should the browser keep more than one job?** It keeps one, which all its tabs share. **New job** and **Open** replace it, and Undo can't bring it back after a reload, so download a job to keep it. A browser that's killed can lose its last minute of changes.
 
 ## Using it
@@ -49,6 +48,7 @@ The proofs are about the code in site/src/rules, for any call that returns. prom
 
 - **An offered finish obeys all of those rules,** so it meets every entered slope and landing limit and uses only parts in stock. It ends exactly on the ground, and leaves the pieces that it keeps unchanged. The search itself isn't proved: each thing that it proposes is checked on every call, by a check that is.
 - **That holds for the list that the page is given, and for what it accepts.** A finish is withdrawn once the job or the slope differs from the one that was searched. Accepting one changes only the open job's pieces, and does nothing if it isn't on offer. The list starts with the shortest finish that was found.
+- **An order is enough, and has nothing to spare.** With it added to the stock the search finds a finish, and with any one item fewer it finds none, both without Keep looking. That's checked on every call, by searching again. It needn't be the smallest such order.
 - **The section drops add up exactly to the height lost,** and there's no step or gap at the door or at any joint.
 - **The remaining drop is measured to the ground where the ramp actually ends,** at the middle of its open edge.
 - A ramp that's built by hand is only called finished if it obeys the same rules. The checks on slopes, landings, room, the foot's landing and stock are also proved to find fault only where a rule is broken.
@@ -68,7 +68,7 @@ The promises still share the catalogue with the code (each part's size, each leg
   - Before it offers nothing, it tries from the door for twenty times as long. The tests check that no made-up job that's then offered nothing has a ramp of up to 12 m.
 - That a search that ran to its end has missed nothing. The tests wind ramps of about 20 m at random, fence them in, and expect a finish at once or after Keep looking.
 - That it gets round a shortage of legs. The tests cut and slope ramps at random, leave just the legs for one, and expect an offer that's as short, up to 8.4 m.
-- That the way to the gate is found, which may have two bends at most. The plain search uses the same code for that. Also that there's a finish once the parts to order have come, and that a finish's new sections are no steeper than the slope that was chosen under Build.
+- That the way to the gate is found, which may have two bends at most. The plain search uses the same code for that. Also that an order is given when the depot is what's lacking, and that a finish's new sections are no steeper than the slope that was chosen under Build.
 - The page: its fields, figures, drawings, job sheet, printout, saving and undo, and that its cards show and accept the finishes in that list. After every event in a page test, each finish on offer is reviewed against the open job.
 
 ## What it assumes

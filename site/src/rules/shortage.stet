@@ -42,13 +42,46 @@ spec fn count_of(part: Part, order: [Shortage]) -> Int {
   order.sum(shortage => if shortage.part == part { shortage.count } else { 0 })
 }
 
-// The fewest extra parts among the finishes that a full depot would allow. It's empty if even that
-// has none.
+// It starts from what's lacking for a ramp that a full depot would build, and takes items off for
+// as long as the rest would do. It's empty if even a full depot has no finish.
 pub fn parts_to_order(job: Job, ratio: Ratio) -> List<Shortage> {
   // An order is enough, and has nothing to spare.
   claim result.is_empty() or is_enough(job, ratio, result)
   claim every line in 0..result.size { not is_enough(job, ratio, one_fewer(result, line)) }
 
+  var order = full_depot_order(job, ratio), line: Size = 0
+  if order.is_empty() or not is_enough(job, ratio, order) { return [] }
+
+  loop {
+    invariant is_enough(job, ratio, order)
+
+    line = line_to_spare(job, ratio, order, line) else return order
+    order = one_fewer(order, line)
+  }
+}
+
+// The search can find with less stock what it missed with more, so every line is tried each time.
+// Those before `first` have been tried already, and are the least likely.
+fn line_to_spare(job: Job, ratio: Ratio, order: [Shortage], first: Size) -> Size? {
+  claim if result is some(line) {
+    line < order.size and is_enough(job, ratio, one_fewer(order, line))
+  } else {
+    every line in 0..order.size { not is_enough(job, ratio, one_fewer(order, line)) }
+  }
+
+  for line in first..order.size {
+    if is_enough(job, ratio, one_fewer(order, line)) { return line }
+  }
+
+  for line in 0..min(first, order.size) {
+    if is_enough(job, ratio, one_fewer(order, line)) { return line }
+  }
+
+  none
+}
+
+// The fewest extra parts among the finishes that a full depot would allow.
+fn full_depot_order(job: Job, ratio: Ratio) -> List<Shortage> {
   orders = finishes_from_full_depot(job, ratio).map(finish => {
     review(job, finish.pieces).faults.filter_map(fault => {
       :short_of(part, needed) = fault else return none
