@@ -1,4 +1,4 @@
-import test_tabs { BrowserTab, css, open_tab, wait }
+import test_tabs { BrowserTab, css, open_tab, role, wait }
 import ../helpers { accept_first_offer, enter, headline, piece_names }
 
 with test_tabs
@@ -12,6 +12,19 @@ fn open(tab: BrowserTab, bytes: [u8]) {
   tab.add_file("job.json", "application/json", bytes)
   tab.type(css("input[type=file]"), "job.json")
   wait(1s)
+}
+
+// What's listed under Earlier jobs.
+fn earlier_jobs(tab: BrowserTab) -> List<Text> {
+  tab.click("Earlier jobs")
+  listed = tab.texts(role(:menuitem))
+  tab.press("escape")
+  listed
+}
+
+fn choose_earlier(tab: BrowserTab, name: Str) {
+  tab.click("Earlier jobs")
+  tab.click(role(:menuitem, name))
 }
 
 test "the job is still there after a reload" {
@@ -85,4 +98,31 @@ test "a file that isn't a job, or is out of range, changes nothing" {
   for text in ["", "a shopping list", "\{}", too_high] { open(tab, text.bytes) }
   expect tab.is_visible("That file isn't a job that was saved from this page.")
   expect tab.is_disabled("Undo")
+}
+
+test "a survey that was replaced comes back whole after a reload" {
+  tab = open_tab("/")
+  start_job(tab, :blank)
+  enter(tab, "Address", "9 Elm Row")
+  enter(tab, "Doorstep height", "450")
+  tab.click("Build")
+  tab.click("Rest landing, straight on")
+  start_job(tab, :blank)
+  tab.reload()
+  expect earlier_jobs(tab) == ["9 Elm Row", "14 Larch Road"]
+
+  choose_earlier(tab, "9 Elm Row")
+  expect headline(tab) == "450 mm left to drop" and piece_names(tab).size == 1
+  expect earlier_jobs(tab) == ["No address", "14 Larch Road"]
+}
+
+test "the last ten jobs are listed, from the newest" {
+  tab = open_tab("/")
+  tab.click("Survey")
+  for number in 1..=11 {
+    enter(tab, "Address", "{number}")
+    start_job(tab, :blank)
+  }
+
+  expect earlier_jobs(tab) == ["11", "10", "9", "8", "7", "6", "5", "4", "3", "2"]
 }
