@@ -1,5 +1,5 @@
 import test_tabs { BrowserTab, css, open_tab, role, wait }
-import ../helpers { accept_first_offer, enter, headline, piece_names }
+import ../helpers { accept_first_offer, enter, headline, open_job, piece_names }
 
 with test_tabs
 
@@ -125,4 +125,68 @@ test "the last ten jobs are listed, from the newest" {
   }
 
   expect earlier_jobs(tab) == ["11", "10", "9", "8", "7", "6", "5", "4", "3", "2"]
+}
+
+// These jobs differ only in their addresses, so that a model can know each by its name.
+type Name = ash | elm | oak
+type Act = start | open(Name) | choose(u8) | rename(Name) | undo | redo | reload
+type Acts = List<Act> where it.size <= 12
+data Model { open: Text, earlier: List<Text> = [] }
+
+fn job_at(address: Str) -> Job {
+  Job { ..examples.first_job(), address, survey: examples.survey_of(:blank), pieces: [] }
+}
+
+fn replaced(model: Model, by: Str) -> Model {
+  Model { open: by, earlier: [model.open] + model.earlier.filter(other => other != model.open) }
+}
+
+test "whatever is started, opened, chosen or undone, no job is lost or listed twice" (acts: Acts) {
+  set_time_limit(2m)
+  tab = open_job(job_at("first"))
+  var model = Model { open: "first" }, past = List<Model>(), future = List<Model>()
+  for act in [Act.start, :rename(:ash), :open(:elm)] + acts + [Act.reload] {
+    before = copy model
+    match act {
+      :start => {
+        start_job(tab, :blank)
+        model = replaced(model, "No address")
+      }
+      :open(name) => {
+        open(tab, json.encode(job_at(name.name)).bytes)
+        model = replaced(model, name.name)
+      }
+      :choose(place) => if not model.earlier.is_empty() {
+        chosen = model.earlier.remove(Int(place) % model.earlier.size)
+        choose_earlier(tab, chosen)
+        model = replaced(model, chosen)
+      }
+      :rename(name) => {
+        tab.click("Survey")
+        enter(tab, "Address", name.name)
+        model.open = name.name
+      }
+      :undo => if past.pop() is some(previous) {
+        tab.click("Undo")
+        future.push(replace(edit model, previous))
+      }
+      :redo => if future.pop() is some(next) {
+        tab.click("Redo")
+        past.push(replace(edit model, next))
+      }
+      :reload => {
+        tab.reload()
+        (past, future) = ([], [])
+      }
+    }
+
+    if act is not :undo | :redo and model != before {
+      past.push(before)
+      future.clear()
+    }
+
+    tab.click("Survey")
+    expect tab.value("Address") == model.open.replace("No address", "")
+    expect earlier_jobs(tab) == model.earlier
+  }
 }
