@@ -7,12 +7,6 @@ A planner for modular wheelchair ramps. It snaps stock sections and landings tog
     stet prove          # proves the claims
     stet release        # writes the site to site/dist
 
-## Questions for the owner
-
-- **Should landings count together round a corner?** They don't, so a small landing beside a turn is refused though the deck there is level for long enough. With a shortest landing over 1800, every turn between flights then takes two long landings. Counting the corner would take fewer parts.
-- **How much room does the path need?** It may have two right-angled bends, with only the path's width to turn in. Allowing more bends gave a finish in 5 more of 1000 made-up yards. Asking for the turning circle at each bend would refuse some that pass now.
-- **Should the browser keep more than one job?** It keeps one, which all its tabs share. **New job** and **Open** replace it, and Undo can't bring it back after a reload, so download a job to keep it. A browser that's killed can lose its last minute of changes.
-
 ## Using it
 
 1. Enter the **Survey** (door, nine ground levels, gate, things to keep clear), the council's **Limits** and the **Depot**'s stock. **New job** has a blank survey and three examples.
@@ -21,6 +15,8 @@ A planner for modular wheelchair ramps. It snaps stock sections and landings tog
 4. Print the **job sheet**, which has the plan, the parts to load and each leg's height.
 
 The job is saved in the browser, and can be downloaded and opened as a file. Ctrl+Z undoes any change to it, except in a text field, where it undoes the typing. An entry is taken on Enter, or when its field is left.
+
+**New job** and **Open** keep the job that they replace. The last ten are under **Earlier jobs**, newest first, and identical ones are listed once. Choosing one opens it with its own limits and stock, takes it off the list, and keeps the one that it replaces. Undo puts the list back too. If the browser can't save the list, it leaves the saved job alone until it can, so a reload then goes back to that one. All of a browser's tabs share the job and the list, and a browser that's killed can lose its last minute of changes.
 
 ## The rules
 
@@ -49,6 +45,7 @@ The proofs are about the code in site/src/rules, for any call that returns. prom
 - **An offered finish obeys all of those rules,** so it meets every entered slope and landing limit and uses only parts in stock. It ends exactly on the ground, and leaves the pieces that it keeps unchanged. The search itself isn't proved: each thing that it proposes is checked on every call, by a check that is.
 - **That holds for the list that the page is given, and for what it accepts.** A finish is withdrawn once the job or the slope differs from the one that was searched. Accepting one changes only the open job's pieces, and does nothing if it isn't on offer. The list starts with the shortest finish that was found.
 - **An order is enough, and has nothing to spare.** With it added to the stock the search finds a finish, and with any one item fewer it finds none, both without Keep looking. That's checked on every call, by searching again. It needn't be the smallest such order.
+- **A job that's replaced goes to the top of the earlier jobs,** and is listed once. The others keep their order, and only the oldest is dropped, when there would be eleven. That the buttons do this, and that it's saved, is only tested.
 - **The section drops add up exactly to the height lost,** and there's no step or gap at the door or at any joint.
 - **The remaining drop is measured to the ground where the ramp actually ends,** at the middle of its open edge.
 - A ramp that's built by hand is only called finished if it obeys the same rules. The checks on slopes, landings, room, the foot's landing and stock are also proved to find fault only where a rule is broken.
@@ -69,7 +66,7 @@ The promises still share the catalogue with the code (each part's size, each leg
 - That a search that ran to its end has missed nothing. The tests wind ramps of about 20 m at random, fence them in, and expect a finish at once or after Keep looking.
 - That it gets round a shortage of legs. The tests cut and slope ramps at random, leave just the legs for one, and expect an offer that's as short, up to 8.4 m.
 - That the way to the gate is found, which may have two bends at most. The plain search uses the same code for that. Also that an order is given when the depot is what's lacking, and that a finish's new sections are no steeper than the slope that was chosen under Build.
-- The page: its fields, figures, drawings, job sheet, printout, saving and undo, and that its cards show and accept the finishes in that list. After every event in a page test, each finish on offer is reviewed against the open job.
+- The page: its fields, figures, drawings, job sheet, printout, saving, undo, Keep looking and Stop, and that its cards show and accept the finishes in that list. After every event in a page test, each finish on offer is reviewed against the open job.
 
 ## What it assumes
 
@@ -80,7 +77,7 @@ The promises still share the catalogue with the code (each part's size, each leg
 
 ## The code
 
-site/src/rules has the rules, with no page in them, and their longer proofs are in proofs there. drawing has the plan, the model and the side view, and panels has the rest of the screen. desk.stet holds the job, and offers.stet runs the search in a worker, as Wasm.
+site/src/rules has the rules, with no page in them, and their longer proofs are in proofs there. drawing has the plan, the model and the side view, and panels has the rest of the screen. desk.stet holds the jobs, and offers.stet runs the search in a worker, as Wasm.
 
 It uses Stet's look, data_table, zoomable, gestures, undo, uploads, icons, tabs, menus, toasts, tooltips and shortcuts. These parts were left out:
 

@@ -1,18 +1,24 @@
-// The job that's open, and what's worked out from it. Every change to it goes through `change`, and
-// is saved in the browser at once.
+// The job that's open, the earlier ones, and what's worked out from them. Every change goes through
+// `save`, which writes it to the browser's storage at once.
 import storage
 import extra/undo
 import ./examples
 import ./rules/job { Job }
+import ./rules/jobs { Jobs }
 import ./rules/limits { Ratio }
 import ./rules/review
 
-var history = undo.History<Job>.new(max_steps: 200)
+// The list is undone with the job, or undoing the choice of an earlier job would lose that one.
+var history = undo.History<Jobs>.new(max_steps: 200)
 
-// After another tab has changed the job, an undo here would throw its work away.
-live store = storage.slot("job", examples.first_job(), on.outside_change: @history.clear())
+// The open job, while saving it would overwrite one that the list couldn't save.
+var unsaved: Job? = none
 
-pub live job = @store.value
+live store = storage.slot("job", examples.first_job(), on.outside_change: follow_other_tab())
+live earlier_store = storage.slot("earlier", List<Job>(), on.outside_change: follow_other_tab())
+
+pub live job = @unsaved else @store.value
+pub live earlier = @earlier_store.value
 pub live survey = @job.survey
 pub live limits = @job.limits
 pub live pieces = @job.pieces
@@ -20,22 +26,55 @@ pub live reviewed = review.review(@job, @pieces)
 pub live can_undo = @history.can_undo()
 pub live can_redo = @history.can_redo()
 
-pub fn change(make_change: fn(edit Job)) {
-  var changed = copy @job
-  @history.change(edit changed, make_change)
-  @store.set(changed)
+// After another tab has changed the jobs, an undo here would throw its work away.
+fn follow_other_tab() {
+  @history.clear()
+  @unsaved = none
 }
 
-pub fn open(opened: Job) { change(job => job = opened) }
+fn all_jobs() -> Jobs { Jobs { open: @job, earlier: @earlier } }
+
+fn save(jobs: Jobs) {
+  if jobs.earlier != @earlier or @earlier_store.has_failed { @earlier_store.set(jobs.earlier) }
+  @unsaved = if @earlier_store.has_failed { jobs.open } else { none }
+  if @unsaved is none { @store.set(jobs.open) }
+}
+
+fn change_jobs(make_change: fn(edit Jobs)) {
+  var changed = all_jobs()
+  @history.change(edit changed, make_change)
+  save(changed)
+}
+
+pub fn change(make_change: fn(edit Job)) { change_jobs(jobs => make_change(edit jobs.open)) }
+
+// For another version of the open job, which doesn't put this one among the earlier jobs.
+pub fn revise(revised: Job) { change(job => job = revised) }
+
+pub fn open(opened: Job) {
+  catch_up()
+  change_jobs(jobs => jobs.replace_open(opened))
+}
+
+pub fn return_to(chosen: Job) {
+  catch_up()
+  change_jobs(jobs => jobs.return_to(chosen))
+}
+
+// A tab that was frozen may not have heard of another's work, which it's about to replace.
+fn catch_up() {
+  @store.read_again()
+  @earlier_store.read_again()
+}
 
 pub fn undo_change() {
-  var earlier = copy @job
-  if @history.undo(edit earlier) { @store.set(earlier) }
+  var jobs = all_jobs()
+  if @history.undo(edit jobs) { save(jobs) }
 }
 
 pub fn redo_change() {
-  var later = copy @job
-  if @history.redo(edit later) { @store.set(later) }
+  var jobs = all_jobs()
+  if @history.redo(edit jobs) { save(jobs) }
 }
 
 // The slope of new sections. If the limits change so that the chosen one isn't among the choices,

@@ -52,14 +52,16 @@ task forget_on_change {
 // Does nothing if the job has changed since this finish was offered.
 pub fn accept(finish: Finish) {
   // The job only ever becomes what `Searched.accept` made of the one that's open.
-  claim before desk.open(opened) {
+  claim before desk.revise(revised) {
     any Searched.accept(_, job, _, chosen) returned some(finished) {
-      identical(job, old desk.job) and chosen == finish and identical(opened, finished)
+      identical(job, old desk.job) and chosen == finish and identical(revised, finished)
     }
   }
 
-  claim never uses desk.change except [desk.open]
+  claim never uses desk.change except [desk.revise]
+  claim never uses desk.open
+  claim never uses desk.return_to
 
   finished = @searched?.accept(desk.job, desk.ratio, finish) else return
-  desk.open(finished)
+  desk.revise(finished)
 }

@@ -13,12 +13,14 @@ import ./controls
 // A job's file is a few kilobytes, so one that's far larger has been chosen by mistake.
 const largest_file = 100_000
 
+const news_of_opening = "Opened the job, with the limits and the stock that were saved in it."
+
 // The limits and the stock belong to the team, and so carry over from one address to the next.
 fn start(example: Example) {
   survey = examples.survey_of(example)
-  desk.change(job => job = Job { ..job, address: example.address, survey, pieces: [] })
+  desk.open(Job { ..desk.job, address: example.address, survey, pieces: [] })
   controls.show(if example == :blank { :survey } else { :build })
-  toasts.show("Started a new job. Undo brings back the last one.")
+  toasts.show("Started a new job. The last one is under Earlier jobs.")
 }
 
 action open_file(file: File) {
@@ -27,10 +29,15 @@ action open_file(file: File) {
   text = if Files.size(file) <= largest_file { await Files.read_text(file) } else { none }
   if text is some(saved) and json.try_decode<Job>(saved) is some(opened) {
     desk.open(opened)
-    toasts.show("Opened the job, with the limits and the stock that were saved in it.")
+    toasts.show(news_of_opening)
   } else {
     toasts.show("That file isn't a job that was saved from this page.", kind: :error)
   }
+}
+
+fn return_to(job: Job) {
+  desk.return_to(job)
+  toasts.show(news_of_opening)
 }
 
 fn save_file() {
@@ -46,6 +53,19 @@ pub view Toolbar() {
       }
       for example in Example.all {
         <menus.MenuItem on.click={start(example)}>{example.title}</menus.MenuItem>
+      }
+    </menus.Menu>
+    <menus.Menu class="ghost" aria-label="Earlier jobs">
+      view label() {
+        <Icon name={icons.history}/><span class="wide-only">"Earlier jobs"</span>
+      }
+      for i, job in desk.earlier key i {
+        <menus.MenuItem on.click={return_to(job)}>
+          if job.address.is_blank() { "No address" } else { {job.address} }
+        </menus.MenuItem>
+      }
+      if desk.earlier.is_empty() {
+        <p class="no-jobs">"New job and Open keep the job that they replace here."</p>
       }
     </menus.Menu>
     <uploads.FileButton

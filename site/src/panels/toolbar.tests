@@ -1,3 +1,4 @@
+import random
 import test_tabs { BrowserTab, css, open_tab, role, wait }
 import ../helpers { accept_first_offer, enter, headline, open_job, piece_names }
 
@@ -129,23 +130,40 @@ test "the last ten jobs are listed, from the newest" {
 
 // These jobs differ only in their addresses, so that a model can know each by its name.
 type Name = ash | elm | oak
-type Act = start | open(Name) | choose(u8) | rename(Name) | undo | redo | reload
-type Acts = List<Act> where it.size <= 12
+type Act = start | open(Name) | choose(Size) | rename(Name) | undo | redo | reload
 data Model { open: Text, earlier: List<Text> = [] }
 
 fn job_at(address: Str) -> Job {
   Job { ..examples.first_job(), address, survey: examples.survey_of(:blank), pieces: [] }
 }
 
+fn drawn_acts(seed: Int) -> List<Act> {
+  var rng = random.new(seed)
+  List.filled_by(24, _ => {
+    name = Name.all[rng.below(3)]
+    acts: List<Act> = [
+      :start,
+      :open(name),
+      :choose(rng.below(12)),
+      :rename(name),
+      :undo,
+      :undo,
+      :redo,
+      :reload,
+    ]
+    acts[rng.below(acts.size)]
+  })
+}
+
 fn replaced(model: Model, by: Str) -> Model {
   Model { open: by, earlier: [model.open] + model.earlier.filter(other => other != model.open) }
 }
 
-test "whatever is started, opened, chosen or undone, no job is lost or listed twice" (acts: Acts) {
+test "whatever is started, opened, chosen or undone, no job is lost or listed twice" {
   set_time_limit(2m)
   tab = open_job(job_at("first"))
   var model = Model { open: "first" }, past = List<Model>(), future = List<Model>()
-  for act in [Act.start, :rename(:ash), :open(:elm)] + acts + [Act.reload] {
+  for act in drawn_acts(each(0..6)) + [Act.reload] {
     before = copy model
     match act {
       :start => {
@@ -157,7 +175,7 @@ test "whatever is started, opened, chosen or undone, no job is lost or listed tw
         model = replaced(model, name.name)
       }
       :choose(place) => if not model.earlier.is_empty() {
-        chosen = model.earlier.remove(Int(place) % model.earlier.size)
+        chosen = model.earlier.remove(place % model.earlier.size)
         choose_earlier(tab, chosen)
         model = replaced(model, chosen)
       }
@@ -189,4 +207,54 @@ test "whatever is started, opened, chosen or undone, no job is lost or listed tw
     expect tab.value("Address") == model.open.replace("No address", "")
     expect earlier_jobs(tab) == model.earlier
   }
+}
+
+test "choosing from a full list drops no other job" {
+  tab = open_job(job_at("0"))
+  for number in 1..=10 { open(tab, json.encode(job_at("{number}")).bytes) }
+  choose_earlier(tab, "5")
+  expect earlier_jobs(tab) == ["10", "9", "8", "7", "6", "4", "3", "2", "1", "0"]
+}
+
+test "taking a finish doesn't list the job as an earlier one" {
+  tab = open_tab("/")
+  accept_first_offer(tab)
+  expect earlier_jobs(tab) == []
+}
+
+test "a job that couldn't be put on the list isn't overwritten until it has been" {
+  tab = open_job(job_at("ash"))
+  tab.set_storage_full(true)
+  start_job(tab, :blank)
+  enter(tab, "Address", "elm")
+  start_job(tab, :mill_lane)
+  expect earlier_jobs(tab) == ["elm", "ash"] and tab.is_visible("Job sheet for 3 Mill Lane")
+
+  tab.set_storage_full(false)
+  if each(true, false) {
+    tab.click("Long landing, turn left")
+    tab.reload()
+    expect earlier_jobs(tab) == ["elm", "ash"] and tab.is_visible("Job sheet for 3 Mill Lane")
+  } else {
+    tab.reload()
+    expect earlier_jobs(tab) == [] and tab.is_visible("Job sheet for ash")
+  }
+}
+
+test "two tabs share the list, and each keeps the job that the other had open" {
+  first = open_job(job_at("ash"))
+  second = open_tab("/")
+  start_job(first, :mill_lane)
+  start_job(second, :hill_view)
+  expect earlier_jobs(first) == ["3 Mill Lane", "ash"] and first.is_disabled("Undo")
+}
+
+test "a tab that missed another's work doesn't lose it by starting a job" {
+  tab = open_job(job_at("ash"))
+  tab.store(:local, "job", json.encode(job_at("elm")), is_heard: false)
+  tab.store(:local, "earlier", json.encode([job_at("ash"), job_at("oak")]), is_heard: false)
+  start_job(tab, :blank)
+  expect earlier_jobs(tab) == ["elm", "ash", "oak"]
+  tab.click("Undo")
+  expect earlier_jobs(tab) == ["ash", "oak"] and tab.is_visible("Job sheet for elm")
 }
