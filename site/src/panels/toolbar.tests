@@ -1,5 +1,5 @@
 import random
-import test_tabs { BrowserTab, css, open_tab, role, wait }
+import test_tabs { BrowserTab, css, open_blank_tab, open_tab, role, wait }
 import ../helpers { accept_first_offer, enter, headline, open_job, piece_names }
 
 with test_tabs
@@ -257,4 +257,25 @@ test "a tab that missed another's work doesn't lose it by starting a job" {
   expect earlier_jobs(tab) == ["elm", "ash", "oak"]
   tab.click("Undo")
   expect earlier_jobs(tab) == ["ash", "oak"] and tab.is_visible("Job sheet for elm")
+}
+
+test "the page says so if what was saved can't be read" {
+  (key, notice) = each(
+    ("job", "The saved job couldn't be read, so this is an example."),
+    ("earlier", "The list of earlier jobs couldn't be read."),
+  )
+
+  too_high = json.encode(job_at("ash")).replace(`"step":300`, `"step":30000`)
+  tab = open_blank_tab()
+  tab.store(:local, key, each("a shopping list", "\{}", too_high))
+  tab.visit("/")
+  expect tab.texts(css(".unreadable")) == [notice]
+
+  start_job(tab, :blank)
+  tab.reload()
+  expect tab.count(css(".unreadable")) == 0
+}
+
+test "nothing is said to be unreadable on a first visit" {
+  expect open_tab("/").count(css(".unreadable")) == 0
 }
