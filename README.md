@@ -16,7 +16,7 @@ A planner for modular wheelchair ramps. It snaps stock sections and landings tog
 
 The job is saved in the browser, and can be downloaded and opened as a file. Ctrl+Z undoes any change to it, except in a text field, where it undoes the typing. An entry is taken on Enter, or when its field is left.
 
-**New job** and **Open** keep the job that they replace. The last ten are under **Earlier jobs**, newest first, and identical ones are listed once. Choosing one opens it with its own limits and stock, takes it off the list, and keeps the one that it replaces. Undo puts the list back too. If the browser can't save the list, it leaves the saved job alone until it can, so a reload then goes back to that one. All of a browser's tabs share the job and the list, and a browser that's killed can lose its last minute of changes.
+**New job** and **Open** keep the job that they replace. The last ten are under **Earlier jobs**, newest first, and identical ones are listed once. Choosing one opens it with its own limits and stock, takes it off the list, and keeps the one that it replaces. Undo puts the list back too. If the browser can't save the list, it leaves the saved job alone until it can, so a reload then goes back to that one. If the saved job or the list can't be read, the page says so until a new one is saved. All of a browser's tabs share the job and the list, and a browser that's killed can lose its last minute of changes.
 
 ## The rules
 

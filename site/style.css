@@ -43,6 +43,7 @@
 .tagline { margin: 0; color: var(--muted-foreground); }
 .tools { display: flex; gap: 0.25rem; margin-inline-start: auto; }
 .no-jobs { max-width: 14rem; margin: 0.5rem; color: var(--muted-foreground); }
+.unreadable { margin: 0.5rem 1rem; }
 
 .bench { display: grid; grid-template-columns: 20rem minmax(0, 1fr) 20rem; border-bottom: 1px solid var(--border); height: calc(100dvh - 6.9rem); min-height: 36rem; }
 .stage { display: flex; flex-direction: column; min-width: 0; min-height: 0; background: var(--paper); }

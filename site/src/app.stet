@@ -43,6 +43,12 @@ view Page() {
       <Toolbar/>
     </header>
     <main>
+      if desk.is_job_unreadable {
+        <Unreadable>"The saved job couldn't be read, so this is an example."</Unreadable>
+      }
+      if desk.is_list_unreadable {
+        <Unreadable>"The list of earlier jobs couldn't be read."</Unreadable>
+      }
       <div class="bench">
         <section class="controls" aria-label="Parts and measurements">
           <Controls/>
@@ -59,4 +65,8 @@ view Page() {
     <toasts.ToastList/>
     <tooltips.Tooltips/>
   </div>
+}
+
+view Unreadable(children: view()) {
+  <p class="alert warning unreadable" role="alert">children()</p>
 }

@@ -19,6 +19,8 @@ live earlier_store = storage.slot("earlier", List<Job>(), on.outside_change: fol
 
 pub live job = @unsaved else @store.value
 pub live earlier = @earlier_store.value
+pub live is_job_unreadable = @store.is_unreadable
+pub live is_list_unreadable = @earlier_store.is_unreadable
 pub live survey = @job.survey
 pub live limits = @job.limits
 pub live pieces = @job.pieces
