@@ -62,7 +62,7 @@
 h2 + .hint { margin-top: -0.25rem; }
 .add { width: 100%; }
 
-@media screen and (width < 75rem) {
+@media screen and (width < 80rem) {
   .tagline { display: none; }
 }
 
@@ -78,7 +78,7 @@ h2 + .hint { margin-top: -0.25rem; }
   .stage { position: static; height: 85dvh; }
 }
 
-@media screen and (width < 30rem) {
+@media screen and (width < 34rem) {
   .top { flex-wrap: wrap; gap: 0; justify-content: center; }
   .tools { flex: 1 0 100%; justify-content: space-between; }
 }

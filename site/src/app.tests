@@ -22,3 +22,11 @@ test "on a phone, nothing is cut off, and the picture stays in sight while parts
   tab.click("Remove piece 3")
   expect tab.bounding_box(css(".stage")).y >= 0.0
 }
+
+test "the toolbar fits at any width" {
+  tab = open_tab("/")
+  for width in 320..1400 by 40 {
+    tab.resize(width, 740)
+    expect (width, tab.overflows_horizontally(css("html"))) == (width, false)
+  }
+}
