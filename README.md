@@ -35,7 +35,7 @@ An *arrangement* is a ramp's landings and the lengths of its flights. The search
 - **If that's short of legs, it's refitted.** A refit tries every way of cutting the new flights into the sections in stock, with every drop in whole millimetres, from level to the chosen slope. It keeps the deck as high as the legs allow, so the slope may be uneven.
 - **The limit of that.** A refit leaves the kept pieces alone, and only judges the ground at the legs. If the first ramp that suits the legs runs into a crest between two of them, that arrangement is given up. Refits also stop after a set amount of work, and take the shortest arrangements first.
 - **Keeping your pieces.** If they can only be kept by a refit, shorter finishes that take some off are offered too, and the one that keeps most says so.
-- **When nothing is offered,** the page says whether the search ran to its end or stopped early. At its end, it has tried every arrangement from the door at the chosen slope, and those that keep steeper pieces of yours. It only looks for ramps that end exactly on the ground.
+- **When nothing is offered,** the page says whether the search ran to its end or stopped early. At its end, it has tried every arrangement from the door at the chosen slope, and those that keep your steeper pieces, taking up to three off. It only looks for ramps that end exactly on the ground.
 - **Keep looking** carries on until it finds a finish, runs to its end or you press **Stop**, and after Stop it picks up where it was. In a large yard its end may be hours away. A change to the job or the slope ends it, and drops what it found.
 
 ## What's proved
@@ -64,7 +64,7 @@ The promises still share the catalogue with the code (each part's size, each leg
   - It stops trying every arrangement after a set amount of work, which happens mostly with ramps over 9 m. In one longer run, 1252 made-up jobs had a ramp of up to 9.6 m, and it missed the shortest in 2.
   - Before it offers nothing, it tries from the door for twenty times as long. The tests check that no made-up job that's then offered nothing has a ramp of up to 12 m.
 - That a search that ran to its end has missed nothing. The tests wind ramps of about 20 m at random, fence them in, and expect a finish at once or after Keep looking.
-- That it gets round a shortage of legs. The tests cut and slope ramps at random, leave just the legs for one, and expect an offer that's as short, up to 8.4 m.
+- That it gets round a shortage of legs. The tests cut and slope ramps at random, leave just the legs for one, and expect an offer that's as short, up to 8.4 m. In a longer run with no limit on length, 5 of 2038 got no first offer that was as short, and none was refused for good.
 - That the way to the gate is found, which may have two bends at most. The plain search uses the same code for that. Also that an order is given when the depot is what's lacking, and that a finish's new sections are no steeper than the slope that was chosen under Build.
 - The page: its fields, figures, drawings, job sheet, printout, saving, undo, Keep looking and Stop, and that its cards show and accept the finishes in that list. After every event in a page test, each finish on offer is reviewed against the open job.
 

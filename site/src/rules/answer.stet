@@ -27,6 +27,7 @@ pub type Searched {
 pub fn Searched.new(job: Job, ratio: Ratio) -> Searched {
   claim result.job == job and result.ratio == ratio
   claim result.finishes == shortlist(find_finishes(job, ratio))
+  claim if result.finishes.is_empty() { result.to_order == parts_to_order(job, ratio) }
 
   outcome = first_look(job, ratio)
   finishes = best_of(job, outcome.finishes)
@@ -39,7 +40,7 @@ pub fn Searched.can_go_on(self) -> Bool { @finishes.is_empty() and not @bookmark
 // The same search, after another stretch of work.
 pub fn Searched.gone_on(self) -> Searched {
   require @can_go_on()
-  claim result.job == @job and result.ratio == @ratio
+  claim result.job == @job and result.ratio == @ratio and result.to_order == @to_order
 
   outcome = further_look(@job, @ratio, @bookmarks)
   Searched { ..self, finishes: best_of(@job, outcome.finishes), bookmarks: outcome.bookmarks }
@@ -62,6 +63,7 @@ pub fn Searched.answer(self, job: Job, ratio: Ratio) -> Answer {
   claim (result is :searching) == (job != @job or ratio != @ratio)
   claim if result is not :searching and not @finishes.is_empty() { result == :found(@finishes) }
   claim if result is not :searching { (result is :nothing_yet(_)) == @can_go_on() }
+  claim if result is :nothing_yet(to_order) | :nothing(to_order) { to_order == @to_order }
 
   if job != @job or ratio != @ratio { return :searching }
   if @can_go_on() { return :nothing_yet(@to_order) }

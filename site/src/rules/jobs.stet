@@ -23,8 +23,10 @@ pub fn Jobs.replace_open(edit self, take job: Job) {
 }
 
 // It comes off the list first, which leaves room for the job that it replaces.
-pub fn Jobs.return_to(edit self, take job: Job) {
+pub fn Jobs.return_to(edit self, job: Job) {
   claim identical(@open, job) and @earlier.first() == old @open
+  spec others = (old @earlier).filter(other => other != job).filter(other => other != old @open)
+  claim @earlier[1..] == others[..min(others.size, 9)]
   claim every i in 1..@earlier.size { @earlier[i] != job }
 
   @earlier.retain(other => other != job)

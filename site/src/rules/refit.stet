@@ -51,7 +51,8 @@ type Refit {
 }
 
 // A ramp that passes every check, and differs from this one only in the sections after the first
-// `kept` pieces. If `work` isn't positive afterwards, none only means that it gave up.
+// `kept` pieces. It gives up when its `work` is spent, or if the first ramp that suits the legs
+// runs into the ground between them.
 pub fn refitted(job: Job, pieces: [Piece], kept: Size, ratio: Int, edit work: Int) -> List<Piece>? {
   require kept <= pieces.size
 
