@@ -59,7 +59,11 @@ export fn further_look(job: Job, ratio: Ratio, bookmarks: List<Bookmark>) -> Out
 }
 
 // What's found without Keep looking.
-pub fn find_finishes(job: Job, ratio: Ratio) -> List<Finish> { first_look(job, ratio).finishes }
+pub fn find_finishes(job: Job, ratio: Ratio) -> List<Finish> {
+  claim every finish in result { keeps_promises(job, finish) }
+
+  first_look(job, ratio).finishes
+}
 
 // What could be built if nothing were out of stock. It's the same whatever the job's stock is.
 export fn finishes_from_full_depot(job: Job, ratio: Ratio) -> List<Finish> {
