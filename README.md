@@ -28,6 +28,16 @@ Everything is in whole millimetres. Left and right are as you see them on the wa
 - **The foot.** It meets the ground to within the lip, all along the 1200 of its edge. Beyond it is clear, gentle ground to stop and turn on, and a path of the entered width leads from there to the gate. The ground's steepness is taken down its line of fall, whichever way that runs.
 - **Stock.** Sections, landings and legs all count.
 
+### Groundworks
+
+**Allow groundworks** is off in a new job, and in one that was saved before there was a switch. Switching it off removes the pad.
+
+- **The pad** is the area beyond the foot, made level, and needs the same room. It stays at the foot and keeps its level as the ramp changes. The remaining drop is measured to it, and the foot meets it to within the lip. The ramp and its legs still stand on natural ground.
+- **The path.** A pad has a laid path to the gate in place of the way, with the same width and room, and two bends at most. It's level across its width. It's also level over the square at each bend, over the last square inside the gate, and along any length where it overlaps the pad or runs against its edge. Between those it slopes evenly, no steeper than the limit for ground, and with no step.
+- **The gate.** The last square is at the natural level at the middle of the gate. At the fence it's within the lip of the ground, right across the path.
+- **Dig and fill.** The ground under the pad and the path may be of any steepness, but no point is dug or filled beyond **Deepest dig** or **Highest fill**. A depth is the exact gap between the paving and the ground, to the nearest millimetre.
+- **Digging is a last resort.** If a finish is offered at once with the switch off, the offers are the same with it on. Otherwise the search also looks for finishes that end exactly on a pad, and the one that moves least earth, dug plus filled, comes first. Accepting a finish sets or removes the pad.
+
 ## What the search tries
 
 An *arrangement* is a ramp's landings and the lengths of its flights. The search makes each one up from long sections, and slopes it evenly or else as late as it can.
