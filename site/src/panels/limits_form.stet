@@ -55,6 +55,19 @@ pub view LimitsForm(limits: Limits) {
       on.enter={amend(it => it.lip = value)}
     />
   </div>
+  <h2>"Groundworks"</h2>
+  <div class="pairs">
+    <Measure
+      label="Deepest dig"
+      amount={limits.deepest_dig}
+      on.enter={amend(it => it.deepest_dig = value)}
+    />
+    <Measure
+      label="Highest fill"
+      amount={limits.highest_fill}
+      on.enter={amend(it => it.highest_fill = value)}
+    />
+  </div>
 }
 
 // The new band is a copy of the last, so that adding it allows nothing that wasn't allowed before.

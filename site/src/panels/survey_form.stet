@@ -37,6 +37,17 @@ pub view SurveyForm() {
   </div>
   <Levels/>
   <GateFields gate={desk.survey.gate}/>
+  <h2>"Groundworks"</h2>
+  <p class="hint">"On steep ground, a crew can level a pad at the foot and lay a path to the gate."</p>
+  <label>
+    <input
+      type="checkbox"
+      role="switch"
+      checked={desk.job.groundworks != :off}
+      on.change={desk.change(job => job.groundworks = if checked { :allowed } else { :off })}
+    />
+    "Allow groundworks"
+  </label>
   <h2>"Keep clear"</h2>
   for index, obstacle in desk.survey.obstacles key index {
     <ObstacleFields index={index} obstacle={obstacle}/>

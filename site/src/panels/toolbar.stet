@@ -18,7 +18,7 @@ const news_of_opening = "Opened the job, with the limits and the stock that were
 // The limits and the stock belong to the team, and so carry over from one address to the next.
 fn start(example: Example) {
   survey = examples.survey_of(example)
-  desk.open(Job { ..desk.job, address: example.address, survey, pieces: [] })
+  desk.open(Job { ..desk.job, address: example.address, survey, pieces: [], groundworks: :off })
   controls.show(if example == :blank { :survey } else { :build })
   toasts.show("Started a new job. The last one is under Earlier jobs.")
 }

@@ -8,6 +8,7 @@ pub type FlightDrop = Int where 50 <= it <= 2000, "Enter from 50 to 2000 mm."
 pub type Clearance = Int where 600 <= it <= 3000, "Enter from 600 to 3000 mm."
 pub type PathWidth = Int where 600 <= it <= 1200, "Enter from 600 to 1200 mm."
 pub type Lip = Int where 0 <= it <= 25, "Enter from 0 to 25 mm."
+pub type EarthDepth = Int where 0 <= it <= 600, "Enter from 0 to 600 mm."
 
 // A flight is a run of sections between landings. One that's no longer than `longest` may be as
 // steep as 1 in `ratio`.
@@ -23,6 +24,9 @@ pub data Limits {
   path_width: PathWidth,
   // How far any part of the foot may be above or below the ground.
   lip: Lip,
+  // These are for a pad and its path.
+  deepest_dig: EarthDepth = 300,
+  highest_fill: EarthDepth = 300,
 } where 1 <= bands.size <= max_bands
 
 // A starting point, which the surveyor replaces with her own council's figures.
