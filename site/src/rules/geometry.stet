@@ -36,6 +36,20 @@ pub fn Pose.offset(self, ahead: Int, right: Int = 0) -> Point {
   Point { x: @at.x + ahead * dx + right * dy, y: @at.y + ahead * dy - right * dx }
 }
 
+// How far a point is in front. It's negative if the point is behind.
+pub fn Pose.distance_ahead(self, point: Point) -> Int {
+  claim result == ahead_of(self, point)
+
+  (point.x - @at.x) * @heading.dx + (point.y - @at.y) * @heading.dy
+}
+
+// How far in front an area begins and ends.
+pub fn Pose.extent_of(self, area: Area) -> (Int, Int) {
+  a = @distance_ahead(Point { x: area.left, y: area.near })
+  b = @distance_ahead(Point { x: area.right, y: area.far })
+  (min(a, b), max(a, b))
+}
+
 pub fn Pose.forward(self, distance: Int) -> Pose { Pose { ..self, at: @offset(distance) } }
 
 pub fn Pose.turn(self, turn: Turn) -> Pose { Pose { ..self, heading: turned(@heading, turn) } }
@@ -71,6 +85,17 @@ pub fn Area.around(self, other: Area) -> Area {
     right: max(@right, other.right),
     far: max(@far, other.far),
   }
+}
+
+// The points that are in both, which may be no more than an edge or a corner.
+pub fn Area.shared_with(self, other: Area) -> Area? {
+  claim every point: Point {
+    (result is some(shared) and is_in(shared, point)) == (is_in(self, point) and is_in(other, point))
+  }
+
+  (left, right) = (max(@left, other.left), min(@right, other.right))
+  (near, far) = (max(@near, other.near), min(@far, other.far))
+  if left <= right and near <= far { Area { left, near, right, far } } else { none }
 }
 
 pub fn Area.centre(self) -> Point {

@@ -61,6 +61,14 @@ pub fn Ground.level_at(self, point: Point) -> Int {
   level
 }
 
+// The level in units of which a millimetre has so many `parts`, rounded down.
+pub fn Ground.fine_level_at(self, point: Point, parts: Int) -> Int {
+  (x, y) = (locate(point.x, @width), locate(point.y, @depth))
+  corners = @corners(x.half, y.half)
+  total = y.blend(x.blend(corners[0], corners[1]), x.blend(corners[2], corners[3]))
+  (total * parts).floor_div(x.span() * y.span())
+}
+
 // The levels around a quarter of the yard: the near pair of pegs, and then the far pair.
 fn Ground.corners(self, column: Half, row: Half) -> [Level; 4] {
   first = row * 3 + column

@@ -1,0 +1,50 @@
+// A rectangle of paving: the pad, or one stretch of a laid path with the square at each end.
+import ./geometry { Area, Point, Pose }
+import ./ground { Ground }
+
+pub type Run = Int where it > 0
+
+// It's level across its width. From its `entry` it stays at the level `start` for the length `lead`,
+// slopes evenly for the length `run`, and then stays at `end` for the length `trail`.
+pub data Slab {
+  entry: Pose,
+  width: Size,
+  lead: Size = 0,
+  run: Run,
+  trail: Size = 0,
+  start: Int,
+  end: Int,
+}
+
+pub fn Slab.length(self) -> Int { @lead + @run + @trail }
+
+pub fn Slab.area(self) -> Area { @entry.area_ahead(@length(), @width) }
+
+// Each of these is flat.
+pub fn Slab.parts(self) -> [Area; 3] {
+  [
+    @entry.area_ahead(@lead, @width),
+    @entry.forward(@lead).area_ahead(@run, @width),
+    @entry.forward(@lead + @run).area_ahead(@trail, @width),
+  ]
+}
+
+// The finished level, multiplied by the run so that nothing is rounded.
+pub fn Slab.height_at(self, point: Point) -> Int {
+  @start * @run + (@end - @start) * (@entry.distance_ahead(point) - @lead).clamp(0, @run)
+}
+
+// The finished level, to the nearest millimetre.
+pub fn Slab.level_at(self, point: Point) -> Int {
+  (2 * @height_at(point) + @run).floor_div(2 * @run)
+}
+
+// How far the ground has to be dug, to the nearest millimetre. It's negative where it's filled.
+pub fn Slab.dig_at(self, ground: Ground, point: Point) -> Int {
+  (ground.fine_level_at(point, 2 * @run) - 2 * @height_at(point) + @run).floor_div(2 * @run)
+}
+
+// The deepest dig and the highest fill are among these.
+pub fn Slab.key_digs(self, ground: Ground) -> List<Int> {
+  @parts().flat_map(part => ground.key_points(part).map(point => @dig_at(ground, point)))
+}
