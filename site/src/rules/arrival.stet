@@ -25,10 +25,9 @@ pub fn foot_area(foot: Pose, limits: Limits) -> Area {
   foot.area_ahead(max(width, limits.landing_length), width)
 }
 
-// The largest gap between the deck and the ground along the edge of the foot.
-fn lip_at_foot(ground: Ground, layout: Layout) -> Int {
-  points = ground.key_points(layout.end.area_ahead(0, ramp_width))
-  gaps = points.map(point => (layout.deck - ground.level_at(point)).abs())
+// The largest gap between a level edge and the ground.
+pub fn lip_along(ground: Ground, edge: Area, level: Int) -> Int {
+  gaps = ground.key_points(edge).map(point => (level - ground.level_at(point)).abs())
   gaps.max() else panic("an area has nine key points")
 }
 
@@ -36,7 +35,7 @@ pub fn foot_faults(survey: Survey, limits: Limits, layout: Layout) -> List<Fault
   claim result.is_empty() == has_landing_at_foot(survey, limits, layout)
 
   var faults = List<Fault>()
-  lip = lip_at_foot(survey.ground, layout)
+  lip = lip_along(survey.ground, layout.end.area_ahead(0, ramp_width), layout.deck)
   proof key_points_decide(survey.ground, layout, limits.lip)
   if lip > limits.lip { faults.push(:lip_at_foot(lip)) }
 

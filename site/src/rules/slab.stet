@@ -1,6 +1,7 @@
 // A rectangle of paving: the pad, or one stretch of a laid path with the square at each end.
 import ./geometry { Area, Point, Pose }
 import ./ground { Ground }
+import ./limits { Limits }
 
 pub type Run = Int where it > 0
 
@@ -39,6 +40,19 @@ pub fn Slab.level_at(self, point: Point) -> Int {
   (2 * @height_at(point) + @run).floor_div(2 * @run)
 }
 
+// The finished level over a part of the slab, or none if it slopes there.
+pub fn Slab.level_over(self, area: Area) -> Int? {
+  (from, to) = @entry.extent_of(area)
+  if @start == @end or to <= @lead { return @start }
+  if from >= @lead + @run { @end } else { none }
+}
+
+// Wherever they overlap or touch, both are level, and at the same level.
+pub fn Slab.is_flush_with(self, other: Slab) -> Bool {
+  shared = @area().shared_with(other.area()) else return true
+  @level_over(shared) is some(level) and other.level_over(shared) == level
+}
+
 // How far the ground has to be dug, to the nearest millimetre. It's negative where it's filled.
 pub fn Slab.dig_at(self, ground: Ground, point: Point) -> Int {
   (ground.fine_level_at(point, 2 * @run) - 2 * @height_at(point) + @run).floor_div(2 * @run)
@@ -47,4 +61,8 @@ pub fn Slab.dig_at(self, ground: Ground, point: Point) -> Int {
 // The deepest dig and the highest fill are among these.
 pub fn Slab.key_digs(self, ground: Ground) -> List<Int> {
   @parts().flat_map(part => ground.key_points(part).map(point => @dig_at(ground, point)))
+}
+
+pub fn Slab.is_within(self, ground: Ground, limits: Limits) -> Bool {
+  @key_digs(ground).all(dig => -limits.highest_fill <= dig <= limits.deepest_dig)
 }

@@ -63,6 +63,9 @@ pub fn Survey.gate_pose(self) -> Pose {
   }
 }
 
+// The natural level at the middle of the gate, which is where a laid path ends.
+pub fn Survey.gate_level(self) -> Int { @ground.level_at(@gate_pose().at) }
+
 // The square that the gate sweeps as it opens, if that's inside the yard.
 pub fn Survey.gate_sweep(self) -> Area? {
   claim (result is not none) == (@gate.swing == :inward)
