@@ -82,3 +82,32 @@ pub fn made_up_job(seed: Int, twist: Twist) -> Job {
 
   job
 }
+
+// "A blank survey" that falls 1 in 16.7 to the street, with groundworks allowed.
+pub fn steep_job() -> Job {
+  var job = Job { ..level_job(8000, 8000, 100, 1500, 6500), groundworks: :allowed }
+  job.survey.ground.levels = [0, 0, 0, -240, -240, -240, -480, -480, -480]
+  job
+}
+
+// A made-up yard that's tilted by between 1:20 and 1:12, mostly down to its gate.
+pub fn made_up_steep_job(seed: Int, twist: Twist) -> Job {
+  var rng = random.stream(seed, 99)
+  var job = Job { ..made_up_job(seed, twist), groundworks: :allowed }
+  edit ground = job.survey.ground
+  tilt = rng.between(50, 83) * if rng.below(4) == 0 { 1 } else { -1 }
+  for index in 0..9 {
+    peg = ground.peg(index)
+    toward_gate = match job.survey.gate.fence {
+      :street => peg.y
+      :right => peg.x
+      :left => -peg.x
+    }
+
+    ground.levels[index] = toward_gate * tilt / 1000 + rng.between(-40, 40)
+  }
+
+  (job.limits.deepest_dig, job.limits.highest_fill) = (rng.between(40, 300), rng.between(40, 300))
+  job.limits.path_width = rng.between(800, 1000)
+  job
+}

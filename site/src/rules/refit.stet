@@ -5,6 +5,7 @@ import ./grading { open_flight }
 import ./job { Job }
 import ./layout { lay_out }
 import ./legs { LegSize, legs_under }
+import ./levels { Levels, common }
 import ./parts { Piece, Section, total_drop, total_length }
 import ./review { review }
 import ./slopes { flight_from }
@@ -19,9 +20,6 @@ const work_of_step = 5
 
 // A number for each size of leg, or of section.
 type Counts = [Int; 4]
-
-// Levels of the deck, from `low` to `high`.
-data Levels { low: Int, high: Int }
 
 // Levels at a station that all take the same `legs`. However the ramp goes on, it needs at least
 // `fewest` of each size from here to the foot.
@@ -176,11 +174,6 @@ fn fewest_after(stations: [Station], at: Size, levels: Levels, spare: Counts) ->
   }
 
   fewest
-}
-
-fn common(a: Levels, b: Levels) -> Levels? {
-  (low, high) = (max(a.low, b.low), min(a.high, b.high))
-  if low <= high { Levels { low, high } } else { none }
 }
 
 // If there's a way down from here, this leaves it in `steps`, from the foot up.

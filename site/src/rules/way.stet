@@ -67,13 +67,15 @@ fn is_passable(survey: Survey, limits: Limits, ramp: [Placed], way: Way) -> Bool
 }
 
 // A way with two bends is fixed by where its middle stretch runs. That's only worth trying in line
-// with an end, or close beside something that may be in the way. The shortest come first.
-fn ways_to_try(
+// with an end, or close beside something that may be in the way, unless there are `more` points to
+// run it through. The shortest come first.
+pub fn ways_to_try(
   survey: Survey,
   limits: Limits,
   ramp: [Placed],
   from: Point,
   to: Point,
+  more: [Point] = [],
 ) -> List<Way> {
   middle = survey.ground.area().centre()
   edges = ramp.map(placed => placed.area())
@@ -85,6 +87,11 @@ fn ways_to_try(
     beside = edge.grown(limits.path_width.ceil_div(2))
     for x in [beside.left, beside.right] { xs.add(x) }
     for y in [beside.near, beside.far] { ys.add(y) }
+  }
+
+  for point in more {
+    xs.add(point.x)
+    ys.add(point.y)
   }
 
   var ways = List<Way>()
