@@ -1,6 +1,8 @@
 // Sorts a review's faults under the headings that the surveyor sees, and says each in a sentence.
 import ./rules/fault { Fault, Flight }
 import ./rules/job { Job }
+import ./rules/limits { Limits }
+import ./rules/path { Hitch }
 import ./rules/review { Review }
 import ./words { mm }
 
@@ -32,6 +34,8 @@ fn check_for(fault: Fault) -> Check {
     :in_the_ground(_, _) | :door_off_wall => :yard
     :short_of(_, _) | :leg_too_tall(_, _) => :stock
     :lip_at_foot(_) | :no_room_at_foot | :steep_at_foot => :foot
+    :pad_dug_too_deep(_) | :pad_filled_too_high(_) => :foot
+    :no_path(_) | :lip_at_gate(_) => :gate
     :no_way_to_gate | :gate_off_fence | :gate_too_narrow | :gate_obstructed | :steep_at_gate =>
       :gate
   }
@@ -90,12 +94,30 @@ pub fn explain(fault: Fault, job: Job) -> Text {
     :no_room_at_foot => "There's no room to stop and turn at the foot."
     :steep_at_foot => "The ground at the foot is steeper than 1:{limits.ground_ratio}."
     :no_way_to_gate => "No way to the gate was found that's {mm(limits.path_width)} wide and no steeper than 1:{limits.ground_ratio}."
+    :pad_dug_too_deep(depth) =>
+      "The pad needs {mm(depth)} of dig, and the limit is {mm(limits.deepest_dig)}."
+    :pad_filled_too_high(height) =>
+      "The pad needs {mm(height)} of fill, and the limit is {mm(limits.highest_fill)}."
+    :no_path(hitch) => "No path from the pad to the gate was found. {explain_hitch(hitch, limits)}"
     :door_off_wall => "The door is beyond the edge of the yard."
     :gate_off_fence => "The gate is beyond the end of its fence."
     :gate_too_narrow =>
       "The gate is {mm(job.survey.gate.width)} wide, and the limit is {mm(limits.path_width)}."
     :gate_obstructed => "There's no room for a wheelchair just inside the gate."
+    :steep_at_gate if job.groundworks != :off => "The ground at the gate is steeper than 1:{limits.ground_ratio}, so it needs a pad and a laid path."
     :steep_at_gate => "The ground at the gate is steeper than 1:{limits.ground_ratio}."
+    :lip_at_gate(height) => "The ground across the gate misses a level path by {mm(height)}, and the largest lip is {mm(limits.lip)}."
+  }
+}
+
+fn explain_hitch(hitch: Hitch, limits: Limits) -> Text {
+  (dig, fill) = ("{mm(limits.deepest_dig)} of dig", "{mm(limits.highest_fill)} of fill")
+  match hitch {
+    :room => "There's no room for one that's {mm(limits.path_width)} wide."
+    :steepness => "It would be steeper than 1:{limits.ground_ratio}."
+    :dig => "It would need more than {dig}."
+    :fill => "It would need more than {fill}."
+    :dig_and_fill => "It would need more than {dig}, and more than {fill}."
   }
 }
 

@@ -11,7 +11,8 @@ test "any job that can be entered can be reviewed, explained and listed" (job: J
   expect Check.all.all(check => outcome(check, reviewed) == :passes) == reviewed.is_finished()
   expect sheet_rows.piece_rows(reviewed).sum(row => row.drop) == reviewed.layout.height_lost()
   expect contours(job.survey.ground).size <= 10
-  expect find_finishes(job, 12).all(finish => review(job, finish.pieces).is_finished())
+  expect find_finishes(job, 12)
+    .all(finish => review(finish.applied_to(job), finish.pieces).is_finished())
 }
 
 test "the faults that are hard to reach by clicking are explained too" {

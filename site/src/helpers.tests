@@ -2,7 +2,8 @@
 // at level +427, since the ground at its door is at +7.
 import json
 import test_tabs { BrowserTab, css, open_blank_tab, open_tab, wait }
-import ./rules/job { Job }
+import ./rules/helpers as yards { level_job, steep_job }
+import ./rules/job { Groundworks, Job }
 
 pub fn open_plan() -> BrowserTab {
   tab = open_tab("/")
@@ -16,6 +17,24 @@ pub fn open_job(job: Job) -> BrowserTab {
   tab.store(:local, "job", json.encode(job))
   tab.visit("/")
   tab
+}
+
+// A 2 m yard that's level, and a ramp that stops 100 above it.
+pub fn short_ramp(groundworks: Groundworks) -> Job {
+  Job { ..level_job(2000, 8000, 300, 1000, 1000), pieces: [:landing(:rest, :straight), :section(:s2400, 200)], groundworks }
+}
+
+// A finished job whose path is dug through a crest.
+pub fn over_a_crest() -> Job {
+  var job = Job { ..level_job(2000, 8000, 200, 1000, 1000), groundworks: :pad(160) }
+  job.survey.ground.levels = [0, 0, 0, 240, 240, 240, 0, 0, 0]
+  job.pieces = [:landing(:rest, :straight), :section(:s1200, 40)]
+  job
+}
+
+// A finished job whose path runs across the fall, to one bend by the gate.
+pub fn across_a_slope() -> Job {
+  Job { ..steep_job(), pieces: [:landing(:rest, :straight), :section(:s2400, 200), :section(:s2400, 200)], groundworks: :pad(-300) }
 }
 
 // Types in a field and leaves it.

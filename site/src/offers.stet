@@ -15,7 +15,7 @@ pub live current: Answer = @searched?.answer(desk.job, desk.ratio) else :searchi
 
 // `answer` is proved for whichever job it's given, and this checks that it's given the open one.
 tested claim if @current is :found(finishes) {
-  finishes.all(finish => review(desk.job, finish.pieces).is_finished())
+  finishes.all(finish => review(finish.applied_to(desk.job), finish.pieces).is_finished())
 }
 
 task search {

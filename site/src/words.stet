@@ -1,5 +1,6 @@
 // How measurements and parts are written.
 import ./rules/geometry { Turn }
+import ./rules/layout { Layout }
 import ./rules/parts { Piece, ramp_width }
 import ./rules/stock { Part, part_for }
 
@@ -37,6 +38,11 @@ pub fn part_size(part: Part) -> Text {
 }
 
 pub fn piece_name(piece: Piece) -> Text { part_name(part_for(piece)) }
+
+// What the ramp ends on.
+pub fn surface_name(layout: Layout) -> Text {
+  if layout.pad is none { "ground" } else { "pad" }
+}
 
 pub table turn_name(turn: Turn) -> Str {
   :straight => "straight on"

@@ -5,6 +5,7 @@ import ../desk
 import ../scene
 import ./depot_form { DepotForm }
 import ./limits_form { LimitsForm }
+import ./pad_form { PadForm }
 import ./piece_list { PieceList }
 import ./stage
 import ./survey_form { SurveyForm }
@@ -47,6 +48,7 @@ pub view Controls() {
       :build => {
         <Tray/>
         <PieceList/>
+        if desk.job.groundworks != :off { <PadForm/> }
       }
     }
   </tabs.Panel>

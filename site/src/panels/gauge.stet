@@ -9,7 +9,8 @@ pub view Gauge() {
 
   // How much lower the ground is at the end of the ramp than at the door.
   live fall = @layout.threshold - @step - @layout.ground
-  live percent = (@layout.height_lost() * 100 / max(1, @step + @fall)).clamp(0, 100)
+  live raised = @layout.surface() - @layout.ground
+  live percent = (@layout.height_lost() * 100 / max(1, @step + @fall - @raised)).clamp(0, 100)
 
   <div
     class="gauge"
@@ -18,7 +19,7 @@ pub view Gauge() {
   >
     <p class="headline" role="status">
       <strong>{mm(@remaining.abs())}</strong>
-      if @remaining < 0 { " below the ground" } else { " left to drop" }
+      if @remaining < 0 { " below the {words.surface_name(@layout)}" } else { " left to drop" }
     </p>
     <div class="bar"><div style.width="{@percent}%"></div></div>
     <dl class="sum">
@@ -35,6 +36,15 @@ pub view Gauge() {
           if @fall < 0 { "− {-@fall}" } else { "+ {@fall}" }
         </dd>
       </div>
+      if @layout.pad is not none {
+        <div>
+          if @raised < 0 {
+            <dt>"Pad is below the ground there"</dt><dd>"+ {-@raised}"</dd>
+          } else {
+            <dt>"Pad is above the ground there"</dt><dd>"− {@raised}"</dd>
+          }
+        </div>
+      }
       <div><dt>"Sections drop"</dt><dd>"− {@layout.height_lost()}"</dd></div>
     </dl>
   </div>

@@ -60,7 +60,7 @@ view Standing() {
   } else {
     <p class="standing">
       "Not ready to build."
-      if not desk.reviewed.has_landed { " The ramp doesn't end at the ground." }
+      if not desk.reviewed.has_landed { " The ramp doesn't end at the {words.surface_name(desk.reviewed.layout)}." }
       for i, fault in desk.reviewed.faults key i { " {checks.explain(fault, desk.job)}" }
     </p>
   }
@@ -113,6 +113,7 @@ view Legs() {
     </data_table.Table>
     <p class="total">
       "The sections drop {words.mm(@layout.height_lost())} in all, from {words.level(@layout.threshold)} at the threshold to {words.level(@layout.deck)}. The ground there is at {words.level(@layout.ground)}."
+      if @layout.pad is some(level) { " The pad is at {words.level(level)}." }
     </p>
     <p class="muted">
       "Heights are in mm, from the ground to the top of the deck. Left and right are as you go down. A section hooks on to the piece above, so it only has legs at its end."

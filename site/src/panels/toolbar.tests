@@ -1,6 +1,6 @@
 import random
 import test_tabs { BrowserTab, css, open_blank_tab, open_tab, role, wait }
-import ../helpers { accept_first_offer, enter, headline, open_job, piece_names }
+import ../helpers { accept_first_offer, across_a_slope, enter, headline, open_job, piece_names }
 
 with test_tabs
 
@@ -91,6 +91,15 @@ test "a downloaded job opens again" {
   start_job(tab, :mill_lane)
   open(tab, saved.body)
   expect headline(tab) == "153 mm left to drop"
+}
+
+test "a new job has no pad, and a downloaded one keeps its own" {
+  tab = open_job(across_a_slope())
+  tab.click("Download")
+  start_job(tab, :larch_road)
+  expect not tab.is_visible("Pad level")
+  open(tab, tab.downloads()[0].body)
+  expect tab.value("Pad level") == "-300" and headline(tab) == "0 mm left to drop"
 }
 
 test "a file that isn't a job, or is out of range, changes nothing" {

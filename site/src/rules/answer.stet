@@ -74,9 +74,9 @@ pub fn Searched.answer(self, job: Job, ratio: Ratio) -> Answer {
 pub fn Searched.accept(self, job: Job, ratio: Ratio, finish: Finish) -> Job? {
   claim (result is not none) == (@answer(job, ratio) is :found(finishes) and finishes.has(finish))
   claim if result is some(finished) {
-    keeps_promises(job, finish) and identical(finished, Job { ..job, pieces: finish.pieces })
+    keeps_promises(job, finish) and identical(finished, Job { ..job.with_pad(none), pieces: finish.pieces })
   }
 
   :found(finishes) = @answer(job, ratio) else return none
-  if finishes.has(finish) { Job { ..job, pieces: finish.pieces } } else { none }
+  if finishes.has(finish) { finish.applied_to(job) } else { none }
 }

@@ -2,9 +2,10 @@
 import ./fault { Fault }
 import ./geometry { Area, Point, Pose }
 import ./ground { Ground, stays_between_key_points }
-import ./layout { Layout }
+import ./layout { Layout, Placed }
 import ./limits { Limits }
 import ./parts { ramp_width }
+import ./paving { lip_at_gate }
 import ./places { is_in, is_in_strip, right_of }
 import ./promises { has_landing_at_foot, has_usable_gate, meets_the_ground }
 import ./survey { Survey }
@@ -40,8 +41,7 @@ pub fn foot_faults(survey: Survey, limits: Limits, layout: Layout) -> List<Fault
   if lip > limits.lip { faults.push(:lip_at_foot(lip)) }
 
   area = foot_area(layout.end, limits)
-  is_swept = survey.gate_sweep() is some(sweep) and sweep.overlaps(area)
-  if is_swept or not is_unobstructed(survey, layout.placed, area) {
+  if not has_room_at_foot(survey, layout.placed, area) {
     faults.push(:no_room_at_foot)
   } else if not survey.ground.is_gentle(area, limits.ground_ratio) {
     faults.push(:steep_at_foot)
@@ -50,8 +50,13 @@ pub fn foot_faults(survey: Survey, limits: Limits, layout: Layout) -> List<Fault
   faults
 }
 
+pub fn has_room_at_foot(survey: Survey, ramp: [Placed], area: Area) -> Bool {
+  is_swept = survey.gate_sweep() is some(sweep) and sweep.overlaps(area)
+  not is_swept and is_unobstructed(survey, ramp, area)
+}
+
 // What's wrong with the site itself, which no ramp could put right.
-pub fn site_faults(survey: Survey, limits: Limits) -> List<Fault> {
+pub fn site_faults(survey: Survey, limits: Limits, has_pad: Bool) -> List<Fault> {
   claim if result.is_empty() { has_usable_gate(survey, limits) }
 
   (yard, door, gate) = (survey.ground.area(), survey.door, survey.gate)
@@ -66,6 +71,9 @@ pub fn site_faults(survey: Survey, limits: Limits) -> List<Fault> {
     faults.push(:gate_too_narrow)
   } else if not is_unobstructed(survey, [], standing) {
     faults.push(:gate_obstructed)
+  } else if has_pad {
+    lip = lip_at_gate(survey, limits)
+    if lip > limits.lip { faults.push(:lip_at_gate(lip)) }
   } else if not survey.ground.is_gentle(standing, limits.ground_ratio) {
     faults.push(:steep_at_gate)
   }

@@ -1,4 +1,5 @@
 // The ways in which a ramp can be wrong. A piece is named by its position in the ramp, from 0.
+import ./path { Hitch }
 import ./stock { Part }
 
 // The sections from `from` up to, but not including, `to`.
@@ -25,11 +26,15 @@ pub type Fault =
   | no_room_at_foot
   | steep_at_foot
   | no_way_to_gate
+  | pad_dug_too_deep(depth: Int)
+  | pad_filled_too_high(height: Int)
+  | no_path(hitch: Hitch)
   | door_off_wall
   | gate_off_fence
   | gate_too_narrow
   | gate_obstructed
   | steep_at_gate
+  | lip_at_gate(height: Int)
 
 // Whether carrying the ramp on to somewhere else might put this right.
 pub fn Fault.is_about_the_ending(self) -> Bool {
@@ -38,6 +43,9 @@ pub fn Fault.is_about_the_ending(self) -> Bool {
     | :no_room_at_foot
     | :steep_at_foot
     | :no_way_to_gate
+    | :pad_dug_too_deep(_)
+    | :pad_filled_too_high(_)
+    | :no_path(_)
 }
 
 // Whether other sections and drops, between the same landings, might put this right.

@@ -25,6 +25,9 @@ pub fn Finish.length(self) -> Int { total_length(@pieces) }
 
 pub fn Finish.turns(self) -> Int { @pieces.count(piece => piece.turn() != :straight) }
 
+// The job as it would be once this was accepted.
+pub fn Finish.applied_to(self, job: Job) -> Job { Job { ..job.with_pad(none), pieces: @pieces } }
+
 // Whether this has the same parts as `pieces`, in the same places, and only their drops differ.
 pub fn Finish.only_regrades(self, pieces: [Piece]) -> Bool {
   @pieces.map(piece => piece.with_drop(0)) == pieces.map(piece => piece.with_drop(0))
@@ -46,7 +49,7 @@ export fn first_look(job: Job, ratio: Ratio) -> Outcome {
   // Each obeys every slope and landing limit, uses only parts in stock, and ends on the ground.
   claim every finish in result.finishes { keeps_promises(job, finish) }
 
-  found = proposals(job, ratio)
+  found = proposals(job.with_pad(none), ratio)
   Outcome { finishes: accepted(job, found.proposals), bookmarks: found.bookmarks }
 }
 
@@ -54,7 +57,7 @@ export fn further_look(job: Job, ratio: Ratio, bookmarks: List<Bookmark>) -> Out
   claim every finish in result.finishes { keeps_promises(job, finish) }
 
   var found = Gathered {}
-  found.sweep(job, ratio, bookmarks)
+  found.sweep(job.with_pad(none), ratio, bookmarks)
   Outcome { finishes: accepted(job, found.proposals), bookmarks: found.bookmarks }
 }
 
@@ -67,7 +70,7 @@ pub fn find_finishes(job: Job, ratio: Ratio) -> List<Finish> {
 
 // What could be built if nothing were out of stock. It's the same whatever the job's stock is.
 export fn finishes_from_full_depot(job: Job, ratio: Ratio) -> List<Finish> {
-  full = Job { ..job, stock: Stock { counts: Map.of(catalogue, part => (part, 999)) } }
+  full = Job { ..job.with_pad(none), stock: Stock { counts: Map.of(catalogue, part => (part, 999)) } }
   accepted(full, continuations(full, ratio).proposals)
 }
 
@@ -105,7 +108,7 @@ fn checked(job: Job, pieces: [Piece], kept: Size) -> Finish? {
     return none
   }
 
-  found = review(job, pieces)
+  found = review(job.with_pad(none), pieces)
   if not found.is_finished() or found.layout.drop_remaining() != 0 { return none }
   Finish { pieces, kept, way: try found.way }
 }

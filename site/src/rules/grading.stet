@@ -74,11 +74,12 @@ pub fn graded(
 }
 
 // A section to snap on by hand. It slopes at 1 in `ratio`, or less steeply if its flight's limit
-// says so or it would otherwise go into the ground.
+// says so or it would otherwise go into the ground or below the pad.
 pub fn next_section(job: Job, section: Section, ratio: Ratio) -> Piece {
   pieces = job.pieces + [Piece.section(section, 0)]
   steepest = job.limits.steepest_for(total_length(open_flight(pieces))) else ratio
-  to_ground = lay_out(job.survey, pieces).drop_remaining()
+  layout = lay_out(job.survey, pieces, pad: job.pad())
+  to_ground = layout.deck - max(layout.ground, layout.surface())
   :section(section, to_ground.clamp(0, section.length / max(steepest, ratio)))
 }
 

@@ -21,3 +21,16 @@ pub data Job {
 }
 
 pub Job is Json
+
+pub fn Job.pad(self) -> PadLevel? {
+  if @groundworks is :pad(level) { level } else { none }
+}
+
+// Taking the pad away leaves the switch as it is.
+pub fn Job.with_pad(self, pad: PadLevel?) -> Job {
+  claim result.pad() == pad and identical(result, Job { ..self, groundworks: result.groundworks })
+  claim (result.groundworks == :off) == (@groundworks == :off and pad is none)
+
+  if pad is some(level) { return Job { ..self, groundworks: :pad(level) } }
+  Job { ..self, groundworks: if @groundworks == :off { :off } else { :allowed } }
+}

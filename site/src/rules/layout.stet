@@ -1,5 +1,6 @@
 // Snaps the pieces together from the door, and carries the height down them.
 import ./geometry { Area, Point, Pose }
+import ./job { PadLevel }
 import ./parts { Piece, ramp_width, total_drop }
 import ./places { ahead_of, has_turned, is_in, is_under, right_of }
 import ./survey { Survey }
@@ -46,23 +47,32 @@ pub fn Placed.deck_at(self, point: Point) -> Int {
 }
 
 // `end` is the middle of the ramp's open edge, and `deck` and `ground` are the levels there.
-pub data Layout { placed: List<Placed>, threshold: Int, end: Pose, deck: Int, ground: Int }
+// If there's a `pad`, it begins at that edge.
+pub data Layout { placed: List<Placed>, threshold: Int, end: Pose, deck: Int, ground: Int, pad: PadLevel? }
+
+// The level that the ramp has to come down to.
+pub fn Layout.surface(self) -> Int {
+  if @pad is some(level) { level } else { @ground }
+}
 
 pub fn Layout.height_lost(self) -> Int { @threshold - @deck }
 
-// This is negative if the ramp has gone below the ground.
-pub fn Layout.drop_remaining(self) -> Int { @deck - @ground }
+// This is negative if the ramp has gone below that.
+pub fn Layout.drop_remaining(self) -> Int { @deck - @surface() }
 
-pub fn lay_out(survey: Survey, pieces: [Piece]) -> Layout {
+pub fn lay_out(survey: Survey, pieces: [Piece], pad: PadLevel? = none) -> Layout {
   // The section drops add up exactly to the height lost.
   claim result.threshold == survey.threshold()
   claim result.height_lost() == total_drop(pieces)
 
-  // The remaining drop is measured to the ground where the ramp actually ends.
+  // The remaining drop is measured to the pad, or else to the ground where the ramp actually ends.
   claim result.end
     == if result.placed.last() is some(last) { last.exit() } else { survey.door.pose() }
-  claim result.drop_remaining()
-    == survey.threshold() - total_drop(pieces) - survey.ground.level_at(result.end.at)
+  claim result.pad == pad
+  claim result.drop_remaining() == survey.threshold() - total_drop(pieces) - match pad {
+    some(level) => level
+    none => survey.ground.level_at(result.end.at)
+  }
 
   // The ramp is made of these pieces, and has no gap or step at the door or at any joint.
   claim result.placed.map(placed => placed.piece) == pieces
@@ -77,7 +87,7 @@ pub fn lay_out(survey: Survey, pieces: [Piece]) -> Layout {
     placed.push(next)
   }
 
-  Layout { placed, threshold, end, deck, ground: survey.ground.level_at(end.at) }
+  Layout { placed, threshold, end, deck, ground: survey.ground.level_at(end.at), pad }
 }
 
 spec fn is_joined(survey: Survey, placed: [Placed]) -> Bool {

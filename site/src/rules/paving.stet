@@ -1,5 +1,6 @@
 // Checks a pad, and a path that's laid from it to the gate.
-import ./arrival { lip_along }
+import ./arrival { has_room_at_foot, lip_along }
+import ./fault { Fault }
 import ./geometry { Point, Pose }
 import ./layout { Placed }
 import ./limits { Limits }
@@ -14,6 +15,19 @@ pub data LaidPath { way: Way, slabs: List<Slab> }
 pub fn pad_at(foot: Pose, limits: Limits, level: Int) -> Slab {
   width = max(ramp_width, limits.turning_circle)
   Slab { entry: foot, width, run: max(width, limits.landing_length), start: level, end: level }
+}
+
+pub fn pad_faults(survey: Survey, limits: Limits, ramp: [Placed], pad: Slab) -> List<Fault> {
+  if not has_room_at_foot(survey, ramp, pad.area()) { return [:no_room_at_foot] }
+
+  digs = pad.key_digs(survey.ground)
+  var faults = List<Fault>()
+  if digs.max() is some(most) and most > limits.deepest_dig { faults.push(:pad_dug_too_deep(most)) }
+  if digs.min() is some(least) and -least > limits.highest_fill {
+    faults.push(:pad_filled_too_high(-least))
+  }
+
+  faults
 }
 
 // How far the ground at the fence misses the end of a laid path.

@@ -7,18 +7,23 @@ import ./landings { ending_faults, landing_faults }
 import ./layout { Layout, lay_out }
 import ./legs { Leg, legs_under }
 import ./parts { Piece }
+import ./path { find_path, why_no_path }
+import ./paving { pad_at, pad_faults }
 import ./promises { are_legs_of, is_sound_ramp }
 import ./room { room_faults }
+import ./slab { Slab }
 import ./slopes { slope_faults }
 import ./stock { stock_faults }
 import ./way { Way, find_way }
 
 // The last landing, the foot and the way to the gate are only checked once the ramp `has_landed`.
+// A pad and its path are checked at once. The `paving` is the pad, and then each stretch of the path.
 pub data Review {
   layout: Layout,
   legs: List<Leg>,
   has_landed: Bool,
   way: Way?,
+  paving: List<Slab> = [],
   faults: List<Fault>,
 }
 
@@ -26,25 +31,37 @@ pub fn Review.is_finished(self) -> Bool { @has_landed and @faults.is_empty() }
 
 // Reviews these pieces in place of the job's own.
 pub fn review(job: Job, pieces: [Piece]) -> Review {
-  claim result.layout == lay_out(job.survey, pieces)
+  claim result.layout == lay_out(job.survey, pieces, pad: job.pad())
   claim are_legs_of(job.survey.ground, result.layout.placed, result.legs)
   claim if result.is_finished() { is_sound_ramp(job, pieces, result.way) }
 
   (survey, limits) = (job.survey, job.limits)
-  layout = lay_out(survey, pieces)
+  layout = lay_out(survey, pieces, pad: job.pad())
   legs = legs_under(survey.ground, layout.placed)
-  var faults = site_faults(survey, limits)
+  var faults = site_faults(survey, limits, job.pad() is not none)
     + slope_faults(pieces, limits)
     + landing_faults(pieces, survey.door, limits)
     + room_faults(survey, layout.placed, limits.lip)
     + stock_faults(pieces, legs, job.stock)
 
   has_landed = not pieces.is_empty() and layout.drop_remaining().abs() <= limits.lip
+  if has_landed { faults.append(ending_faults(pieces, survey.door, limits)) }
+
+  if job.pad() is some(level) {
+    pad = pad_at(layout.end, limits, level)
+    faults.append(pad_faults(survey, limits, layout.placed, pad))
+    if find_path(survey, limits, layout.placed, pad) is some(path) {
+      return Review { layout, legs, has_landed, way: path.way, paving: [pad] + path.slabs, faults }
+    }
+
+    faults.push(:no_path(why_no_path(survey, limits, layout.placed, pad)))
+    return Review { layout, legs, has_landed, way: none, paving: [pad], faults }
+  }
+
   if not has_landed {
     return Review { layout, legs, has_landed, way: none, faults }
   }
 
-  faults.append(ending_faults(pieces, survey.door, limits))
   faults.append(foot_faults(survey, limits, layout))
   way = find_way(survey, limits, layout.placed, foot_area(layout.end, limits).centre())
   if way is none { faults.push(:no_way_to_gate) }

@@ -83,7 +83,7 @@ fn line_to_spare(job: Job, ratio: Ratio, order: [Shortage], first: Size) -> Size
 // The fewest extra parts among the finishes that a full depot would allow.
 fn full_depot_order(job: Job, ratio: Ratio) -> List<Shortage> {
   orders = finishes_from_full_depot(job, ratio).map(finish => {
-    review(job, finish.pieces).faults.filter_map(fault => {
+    review(finish.applied_to(job), finish.pieces).faults.filter_map(fault => {
       :short_of(part, needed) = fault else return none
       Shortage { part, count: needed - job.stock.count(part) }
     })
