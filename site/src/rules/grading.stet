@@ -1,6 +1,7 @@
 // Chooses each section's drop, in whole millimetres.
 import ./job { Job }
 import ./layout { lay_out }
+import ./levels { Levels }
 import ./limits { Limits, Ratio }
 import ./parts { Drop, Piece, Section, total_drop, total_length }
 import ./slopes { flight_from }
@@ -53,8 +54,16 @@ fn capacities(pieces: [Piece], kept: Size, limits: Limits, ratio: Ratio) -> List
   most
 }
 
-// Leaves the first `kept` pieces alone, and slopes the rest so that the ramp just meets the ground.
-// Returns none if they can't drop that far, or would have to climb.
+// The levels at which the ramp can end, if its first `kept` pieces are left alone.
+pub fn foot_levels(job: Job, pieces: [Piece], kept: Size, ratio: Ratio) -> Levels {
+  require kept <= pieces.size
+
+  high = job.survey.threshold() - total_drop(pieces[..kept])
+  Levels { low: high - capacities(pieces, kept, job.limits, ratio).sum(), high }
+}
+
+// Leaves the first `kept` pieces alone, and slopes the rest so that the ramp just meets the ground,
+// or the pad if there is one. Returns none if they can't drop that far, or would have to climb.
 pub fn graded(
   job: Job,
   pieces: [Piece],
@@ -64,8 +73,8 @@ pub fn graded(
 ) -> List<Piece>? {
   require kept <= pieces.size
 
-  layout = lay_out(job.survey, pieces)
-  to_lose = layout.threshold - total_drop(pieces[..kept]) - layout.ground
+  layout = lay_out(job.survey, pieces, pad: job.pad())
+  to_lose = layout.threshold - total_drop(pieces[..kept]) - layout.surface()
   most = capacities(pieces, kept, job.limits, ratio)
   if not (0 <= to_lose <= most.sum()) { return none }
 

@@ -2,6 +2,7 @@
 import ./earth { Earth }
 import ./geometry { Area, Point }
 import ./layout { Placed }
+import ./levels { Levels, common }
 import ./limits { Limits }
 import ./paving { LaidPath, is_laid_well }
 import ./route { Allowance, Route }
@@ -55,6 +56,41 @@ pub fn why_no_path(survey: Survey, limits: Limits, ramp: [Placed], pad: Slab) ->
   })
 
   hitches.max_by(hitch => Int(hitch)) else panic("there's always a way to try")
+}
+
+// The `wanted` levels at which this pad could have a path. There's a range for each route that adds
+// to those before it, from the shortest, up to so many ranges.
+pub fn pad_levels(survey: Survey, limits: Limits, ramp: [Placed], pad: Area, wanted: Levels, up_to: Int = Int.max_value()) -> List<Levels> {
+  needed = least_length(survey, limits, wanted)
+  var found = List<Levels>()
+  for way in ways_from(survey, limits, ramp, pad) {
+    if way.length() < needed { continue }
+    route = open_route(survey, limits, ramp, pad, way) else continue
+    if route.most_fall() * limits.ground_ratio < needed { continue }
+
+    choices = route.choices(survey, Allowance.of(limits)) else continue
+    levels = common(wanted, choices[0]) else continue
+    if not found.any(earlier => common(earlier, levels) == levels) { found.push(levels) }
+    if levels == wanted or found.size == up_to { break }
+  }
+
+  found
+}
+
+// A quick test of whether even a path that goes round by a fence could be gentle enough.
+pub fn is_in_reach(survey: Survey, limits: Limits, pad: Area, wanted: Levels) -> Bool {
+  between = Area.between(pad.centre(), gateway(survey, limits))
+  to_fence = max(
+    max(between.left, survey.ground.width - between.right),
+    max(between.near, survey.ground.depth - between.far),
+  )
+
+  between.right - between.left + between.far - between.near + 2 * to_fence >= least_length(survey, limits, wanted)
+}
+
+fn least_length(survey: Survey, limits: Limits, wanted: Levels) -> Int {
+  gate = survey.gate_level()
+  (wanted.nearest(gate) - gate).abs() * limits.ground_ratio
 }
 
 fn open_route(survey: Survey, limits: Limits, ramp: [Placed], pad: Area, way: Way) -> Route? {

@@ -1,13 +1,13 @@
 // Cuts a ramp's flights into other sections, and gives them other drops, to suit the legs in stock.
 // The landings and the foot stay where they are. Nothing here needs to be trusted, since whatever
 // it proposes is checked before it's offered.
+import ./footing { Footing }
 import ./grading { open_flight }
 import ./job { Job }
 import ./layout { lay_out }
 import ./legs { LegSize, legs_under }
 import ./levels { Levels, common }
 import ./parts { Piece, Section, total_drop, total_length }
-import ./review { review }
 import ./slopes { flight_from }
 import ./stock { needed }
 
@@ -46,17 +46,26 @@ type Refit {
   flight_drop: Int,
   steps: List<Step> = [],
   tried: Set<Progress> = Set(),
+  // The levels that the foot may be at, and then those that the steps allow.
+  foot: Levels,
 }
 
 // A ramp that passes every check, and differs from this one only in the sections after the first
 // `kept` pieces. It gives up when its `work` is spent, or if the first ramp that suits the legs
-// runs into the ground between them.
-pub fn refitted(job: Job, pieces: [Piece], kept: Size, ratio: Int, edit work: Int) -> List<Piece>? {
+// runs into the ground between them. It ends on a `pad` at one of those levels, if any are given.
+pub fn refitted(
+  job: Job,
+  pieces: [Piece],
+  kept: Size,
+  ratio: Int,
+  edit work: Int,
+  pad: Levels? = none,
+) -> List<Piece>? {
   require kept <= pieces.size
 
   begun = pieces[..kept]
   start = lay_out(job.survey, begun)
-  (top, foot) = (start.deck, lay_out(job.survey, pieces).ground)
+  (top, foot) = (start.deck, pad else Levels.only(lay_out(job.survey, pieces).ground))
   var stations = try stations_along(job, begun + in_units(pieces[kept..]), kept, ratio)
   work -= stations.size * work_of_station
 
@@ -65,10 +74,10 @@ pub fn refitted(job: Job, pieces: [Piece], kept: Size, ratio: Int, edit work: In
   spare_legs = counts(i => job.stock.count(:leg(sizes[i])) - needed(:leg(sizes[i]), [], legs))
   spare_sections =
     counts(i => job.stock.count(:section(sections[i])) - needed(:section(sections[i]), begun, []))
-  add_choices(edit stations, Levels { low: foot, high: top }, job.limits.lip, spare_sections)
+  add_choices(edit stations, top, foot, job.limits.lip, spare_sections)
 
   flight_drop = job.limits.flight_drop
-  var refit = Refit { stations, flight_drop }
+  var refit = Refit { stations, flight_drop, foot }
   at_start = Progress {
     station: 0,
     levels: Levels { low: top, high: top },
@@ -78,8 +87,15 @@ pub fn refitted(job: Job, pieces: [Piece], kept: Size, ratio: Int, edit work: In
   }
 
   if not refit.reaches_foot(at_start, edit work) { return none }
-  ramp = begun + refit.pieces(foot)
-  if review(job, ramp).is_finished() { ramp } else { none }
+
+  // The lowest pad needs least fill, but the highest keeps the deck furthest out of the ground.
+  footing = if pad is none { Footing.ground } else { Footing.pad }
+  for level in Set.of([refit.foot.low, refit.foot.high]) {
+    ramp = begun + refit.pieces(level)
+    if footing.review(job, ramp).is_finished() { return ramp }
+  }
+
+  none
 }
 
 fn counts(of: fn(Size) -> Int) -> Counts { [of(0), of(1), of(2), of(3)] }
@@ -127,12 +143,12 @@ fn sections_from(stations: [Station], from: Size, spare: Counts) -> List<Section
 }
 
 // Works back from the foot, and leaves out the levels from which there's no way down to it.
-fn add_choices(edit stations: List<Station>, ends: Levels, lip: Int, spare: Counts) {
+fn add_choices(edit stations: List<Station>, top: Int, foot: Levels, lip: Int, spare: Counts) {
   most_drops = stations.map(station => unit.length.ceil_div(station.ratio))
   for at in reverse 0..stations.size {
     grounds = copy stations[at].grounds
-    var low = max(ends.low, ends.high - most_drops[1..at + 1].sum())
-    var high = min(ends.high, ends.low + most_drops[at + 1..].sum())
+    var low = max(foot.low, top - most_drops[1..at + 1].sum())
+    var high = min(top, foot.high + most_drops[at + 1..].sum())
     for ground in grounds {
       (low, high) = (max(low, ground - lip), min(high, ground + LegSize.tall.tallest))
     }
@@ -185,7 +201,10 @@ fn Refit.reaches_foot(edit self, at: Progress, edit work: Int) -> Bool {
   for choice in station.choices {
     levels = common(at.levels, choice.levels) else continue
     if LegSize.all.any(size => choice.fewest[Int(size)] > at.legs[Int(size)]) { continue }
-    if at.station == @stations.size - 1 { return true }
+    if at.station == @stations.size - 1 {
+      @foot = levels
+      return true
+    }
 
     var flight_floor = levels.low - @flight_drop
     if station.landings.is_empty() { flight_floor = max(flight_floor, at.flight_floor) }

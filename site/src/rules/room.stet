@@ -46,7 +46,7 @@ pub fn room_fault(survey: Survey, earlier: [Placed], placed: Placed, lip: Int) -
 }
 
 // How far the ground rises above the deck. It's negative if the deck is clear of the ground.
-fn depth_in_ground(ground: Ground, placed: Placed) -> Int {
+pub fn depth_in_ground(ground: Ground, placed: Placed) -> Int {
   depths =
     ground.key_points(placed.area()).map(point => ground.level_at(point) - placed.deck_at(point))
   depths.max() else panic("an area has nine key points")
