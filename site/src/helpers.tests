@@ -21,7 +21,11 @@ pub fn open_job(job: Job) -> BrowserTab {
 
 // A 2 m yard that's level, and a ramp that stops 100 above it.
 pub fn short_ramp(groundworks: Groundworks) -> Job {
-  Job { ..level_job(2000, 8000, 300, 1000, 1000), pieces: [:landing(:rest, :straight), :section(:s2400, 200)], groundworks }
+  Job {
+    ..level_job(2000, 8000, 300, 1000, 1000),
+    pieces: [:landing(:rest, :straight), :section(:s2400, 200)],
+    groundworks,
+  }
 }
 
 // A finished job whose path is dug through a crest.
@@ -34,7 +38,11 @@ pub fn over_a_crest() -> Job {
 
 // A finished job whose path runs across the fall, to one bend by the gate.
 pub fn across_a_slope() -> Job {
-  Job { ..steep_job(), pieces: [:landing(:rest, :straight), :section(:s2400, 200), :section(:s2400, 200)], groundworks: :pad(-300) }
+  Job {
+    ..steep_job(),
+    pieces: [:landing(:rest, :straight), :section(:s2400, 200), :section(:s2400, 200)],
+    groundworks: :pad(-300),
+  }
 }
 
 // Types in a field and leaves it.

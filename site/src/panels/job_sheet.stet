@@ -60,7 +60,9 @@ view Standing() {
   } else {
     <p class="standing">
       "Not ready to build."
-      if not desk.reviewed.has_landed { " The ramp doesn't end at the {words.surface_name(desk.reviewed.layout)}." }
+      if not desk.reviewed.has_landed {
+        " The ramp doesn't end at the {words.surface_name(desk.reviewed.layout)}."
+      }
       for i, fault in desk.reviewed.faults key i { " {checks.explain(fault, desk.job)}" }
     </p>
   }

@@ -11,7 +11,13 @@ pub view PadForm() {
   <div class="pad-form" tabindex="-1">
     if desk.job.pad() is some(level) {
       "Pad level"
-      <Number label="Pad level" unit="mm" is_signed={true} amount={level} on.enter={lay_pad(value)}/>
+      <Number
+        label="Pad level"
+        unit="mm"
+        is_signed={true}
+        amount={level}
+        on.enter={lay_pad(value)}
+      />
       <button
         class="ghost icon small"
         aria-label="Remove the pad"

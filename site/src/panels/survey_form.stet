@@ -38,7 +38,9 @@ pub view SurveyForm() {
   <Levels/>
   <GateFields gate={desk.survey.gate}/>
   <h2>"Groundworks"</h2>
-  <p class="hint">"On steep ground, a crew can level a pad at the foot and lay a path to the gate."</p>
+  <p class="hint">
+    "On steep ground, a crew can level a pad at the foot and lay a path to the gate."
+  </p>
   <label>
     <input
       type="checkbox"

@@ -70,11 +70,12 @@ pub fn Searched.answer(self, job: Job, ratio: Ratio) -> Answer {
   if @finishes.is_empty() { :nothing(@to_order) } else { :found(@finishes) }
 }
 
-// The job with this finish as its ramp, or none if the finish isn't on offer for it.
+// The job with this finish as its ramp and its pad, or none if the finish isn't on offer for it.
 pub fn Searched.accept(self, job: Job, ratio: Ratio, finish: Finish) -> Job? {
   claim (result is not none) == (@answer(job, ratio) is :found(finishes) and finishes.has(finish))
   claim if result is some(finished) {
-    keeps_promises(job, finish) and identical(finished, Job { ..job.with_pad(none), pieces: finish.pieces })
+    keeps_promises(job, finish)
+      and identical(finished, Job { ..job.with_pad(finish.pad), pieces: finish.pieces })
   }
 
   :found(finishes) = @answer(job, ratio) else return none

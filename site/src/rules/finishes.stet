@@ -1,12 +1,16 @@
 // The finishes that the page offers. The search proposes them, and a proved check decides.
+import ./earth { Earth }
+import ./footing { Footing }
 import ./grading { graded }
-import ./job { Job }
+import ./job { Job, PadLevel }
 import ./layout { lay_out }
 import ./limits { Ratio }
+import ./pad_ending { graded_to_pad }
 import ./parts { Piece, total_length }
 import ./promises { is_sound_ramp }
 import ./review { review }
 import ./search { propose }
+import ./slab { Slab }
 import ./stock { Stock, catalogue }
 import ./sweep { Bookmark, sweep_from }
 import ./way { Way }
@@ -19,14 +23,21 @@ const retreats = 3
 const last_resort_work = 1_000_000
 
 // `pieces` is the whole ramp from the door, and its first `kept` are the job's own, unchanged.
-pub data Finish { pieces: List<Piece>, kept: Size, way: Way }
+pub data Finish {
+  pieces: List<Piece>,
+  kept: Size,
+  way: Way,
+  pad: PadLevel? = none,
+  paving: List<Slab> = [],
+  earth: Earth = Earth {},
+}
 
 pub fn Finish.length(self) -> Int { total_length(@pieces) }
 
 pub fn Finish.turns(self) -> Int { @pieces.count(piece => piece.turn() != :straight) }
 
 // The job as it would be once this was accepted.
-pub fn Finish.applied_to(self, job: Job) -> Job { Job { ..job.with_pad(none), pieces: @pieces } }
+pub fn Finish.applied_to(self, job: Job) -> Job { Job { ..job.with_pad(@pad), pieces: @pieces } }
 
 // Whether this has the same parts as `pieces`, in the same places, and only their drops differ.
 pub fn Finish.only_regrades(self, pieces: [Piece]) -> Bool {
@@ -35,8 +46,10 @@ pub fn Finish.only_regrades(self, pieces: [Piece]) -> Bool {
 
 pub spec fn keeps_promises(job: Job, finish: Finish) -> Bool {
   opaque
-  is_sound_ramp(job, finish.pieces, finish.way)
-    and lay_out(job.survey, finish.pieces).drop_remaining() == 0
+  is_sound_ramp(job.with_pad(finish.pad), finish.pieces, finish.way)
+    and lay_out(job.survey, finish.pieces, pad: finish.pad).drop_remaining() == 0
+    and (finish.pad is none or job.groundworks != :off)
+    and finish.earth == Earth.under(job.survey.ground, finish.paving)
     and finish.kept <= min(finish.pieces.size, job.pieces.size)
     and finish.pieces[..finish.kept] == job.pieces[..finish.kept]
 }
@@ -46,19 +59,38 @@ pub data Outcome { finishes: List<Finish>, bookmarks: List<Bookmark> }
 
 // Ways to finish the job's ramp, whose new sections are no steeper than 1 in `ratio`.
 export fn first_look(job: Job, ratio: Ratio) -> Outcome {
-  // Each obeys every slope and landing limit, uses only parts in stock, and ends on the ground.
+  // Each obeys every slope and landing limit, uses only parts in stock, and ends on the ground or
+  // on a pad.
   claim every finish in result.finishes { keeps_promises(job, finish) }
 
-  found = proposals(job.with_pad(none), ratio)
-  Outcome { finishes: accepted(job, found.proposals), bookmarks: found.bookmarks }
+  on_ground = look(Job { ..job, groundworks: :off }, ratio, :ground)
+  if job.groundworks == :off or not on_ground.finishes.is_empty() { return on_ground }
+
+  on_pad = look(job.with_pad(none), ratio, :pad)
+  Outcome { ..on_pad, bookmarks: on_ground.bookmarks + on_pad.bookmarks }
 }
 
+fn look(job: Job, ratio: Ratio, footing: Footing) -> Outcome {
+  claim every finish in result.finishes { keeps_promises(job, finish) }
+
+  found = proposals(job, ratio, footing)
+  Outcome { finishes: accepted(job, footing, found.proposals), bookmarks: found.bookmarks }
+}
+
+// Each footing gets its turn, since the sweep for the first may never end.
 export fn further_look(job: Job, ratio: Ratio, bookmarks: List<Bookmark>) -> Outcome {
   claim every finish in result.finishes { keeps_promises(job, finish) }
 
-  var found = Gathered {}
-  found.sweep(job.with_pad(none), ratio, bookmarks)
-  Outcome { finishes: accepted(job, found.proposals), bookmarks: found.bookmarks }
+  var left = List<Bookmark>()
+  for footing in Footing.all {
+    var found = Gathered {}
+    found.sweep(job.with_pad(none), ratio, bookmarks.filter(it => it.footing == footing))
+    finishes = accepted(job, footing, found.proposals)
+    if not finishes.is_empty() { return Outcome { finishes, bookmarks: [] } }
+    left.extend(found.bookmarks)
+  }
+
+  Outcome { finishes: [], bookmarks: left }
 }
 
 // What's found without Keep looking.
@@ -69,15 +101,21 @@ pub fn find_finishes(job: Job, ratio: Ratio) -> List<Finish> {
 }
 
 // What could be built if nothing were out of stock. It's the same whatever the job's stock is.
-export fn finishes_from_full_depot(job: Job, ratio: Ratio) -> List<Finish> {
-  full = Job { ..job.with_pad(none), stock: Stock { counts: Map.of(catalogue, part => (part, 999)) } }
-  accepted(full, continuations(full, ratio).proposals)
+export fn finishes_from_full_depot(job: Job, ratio: Ratio, footing: Footing) -> List<Finish> {
+  if footing == :pad and job.groundworks == :off { return [] }
+
+  full = Job {
+    ..job.with_pad(none),
+    stock: Stock { counts: Map.of(catalogue, part => (part, 999)) },
+  }
+
+  accepted(full, footing, continuations(full, ratio, footing).proposals)
 }
 
 // A whole ramp, and how many of the job's pieces it's meant to keep.
 data Proposal { pieces: List<Piece>, kept: Size }
 
-fn accepted(job: Job, proposed: [Proposal]) -> List<Finish> {
+fn accepted(job: Job, footing: Footing, proposed: [Proposal]) -> List<Finish> {
   claim every finish in result { keeps_promises(job, finish) }
 
   var finishes = List<Finish>()
@@ -85,7 +123,8 @@ fn accepted(job: Job, proposed: [Proposal]) -> List<Finish> {
     // The prover can find this by itself, but only after a long search.
     invariant every done in finishes { keeps_promises(job, done) }
 
-    finish = checked(job, proposal.pieces, proposal.kept) else continue
+    pad = footing.pad_for(job, proposal.pieces)
+    finish = checked(job, proposal.pieces, proposal.kept, pad) else continue
     offer(job, edit finishes, finish)
   }
 
@@ -101,16 +140,19 @@ fn offer(job: Job, edit finishes: List<Finish>, take finish: Finish) {
   finishes.push(finish)
 }
 
-fn checked(job: Job, pieces: [Piece], kept: Size) -> Finish? {
+fn checked(job: Job, pieces: [Piece], kept: Size, pad: PadLevel?) -> Finish? {
   claim if result is some(finish) { keeps_promises(job, finish) }
 
   if kept > min(pieces.size, job.pieces.size) or pieces[..kept] != job.pieces[..kept] {
     return none
   }
 
-  found = review(job.with_pad(none), pieces)
+  if pad is not none and job.groundworks == :off { return none }
+
+  found = review(job.with_pad(pad), pieces)
   if not found.is_finished() or found.layout.drop_remaining() != 0 { return none }
-  Finish { pieces, kept, way: try found.way }
+  earth = Earth.under(job.survey.ground, found.paving)
+  Finish { pieces, kept, way: try found.way, pad, paving: found.paving, earth }
 }
 
 // Getting round a shortage of legs can make a ramp much longer. So the search isn't settled by a
@@ -146,39 +188,43 @@ fn Gathered.sweep(edit self, job: Job, ratio: Ratio, bookmarks: [Bookmark]) {
   }
 }
 
-fn proposals(job: Job, ratio: Ratio) -> Gathered {
-  var found = continuations(job, ratio)
+fn proposals(job: Job, ratio: Ratio, footing: Footing) -> Gathered {
+  var found = continuations(job, ratio, footing)
   if found.is_settled { return found }
 
   // The search takes other turns with other stock. An order is for one of these, so they have to be
   // tried once it has come.
-  in_stock =
-    finishes_from_full_depot(job, ratio).filter(finish => review(job, finish.pieces).is_finished())
+  in_stock = finishes_from_full_depot(job, ratio, footing)
+    .filter(finish => footing.review(job, finish.pieces).is_finished())
   found.add_shorter(in_stock.map(finish => Proposal { pieces: finish.pieces, kept: finish.kept }))
-  if in_stock.is_empty() { found.sweep(job, ratio, last_resorts(job, ratio)) }
+  if in_stock.is_empty() { found.sweep(job, ratio, last_resorts(job, ratio, footing)) }
   found
 }
 
 // A sweep from the door comes to every ramp, but for those that keep a piece that's steeper than
 // it would choose. There are none of these if the site itself is at fault.
-fn last_resorts(job: Job, ratio: Ratio) -> List<Bookmark> {
-  beginnings(job)
+fn last_resorts(job: Job, ratio: Ratio, footing: Footing) -> List<Bookmark> {
+  beginnings(job, footing)
     .reversed()
     .filter(
       kept => kept == 0 or job.pieces[..kept].any(piece => piece.drop() * ratio > piece.length())
     )
-    .map(kept => Bookmark { kept })
+    .map(kept => Bookmark { kept, footing })
 }
 
 // Pieces are only taken off while the search isn't settled.
-fn continuations(job: Job, ratio: Ratio) -> Gathered {
-  if graded(job, job.pieces, 0, ratio) is some(regraded) and review(job, regraded).is_finished() {
+fn continuations(job: Job, ratio: Ratio, footing: Footing) -> Gathered {
+  if footing == :pad {
+    padded = with_every_part(job, ratio)
+    if not padded.is_empty() { return Gathered { proposals: padded, is_settled: true } }
+  } else if graded(job, job.pieces, 0, ratio) is some(regraded)
+      and review(job, regraded).is_finished() {
     return Gathered { proposals: [Proposal { pieces: regraded, kept: 0 }], is_settled: true }
   }
 
   var found = Gathered {}
-  for kept in beginnings(job) {
-    proposed = propose(job, kept, ratio)
+  for kept in beginnings(job, footing) {
+    proposed = propose(job, kept, ratio, footing: footing)
     found.add_shorter(proposed.ramps.map(pieces => Proposal { pieces, kept }))
     found.is_settled = not proposed.are_all_refitted
     if found.is_settled { break }
@@ -187,15 +233,34 @@ fn continuations(job: Job, ratio: Ratio) -> Gathered {
   found
 }
 
-// The numbers of pieces that are worth keeping, from the most. The last resort is to start again.
-fn beginnings(job: Job) -> List<Size> {
-  var sizes = List<Size>()
-  for kept in reverse 0..=job.pieces.size {
-    if sizes.size > retreats and kept > 0 { continue }
-    if review(job, job.pieces[..kept]).faults.all(fault => fault.is_about_the_ending()) {
-      sizes.push(kept)
+// If a pad can finish the parts that are there, then more of them may still save some digging.
+fn with_every_part(job: Job, ratio: Ratio) -> List<Proposal> {
+  all = job.pieces.size
+  var found = List<Proposal>()
+  for kept in [all, 0] {
+    pieces = graded_to_pad(job, job.pieces, kept, ratio) else continue
+    if Footing.pad.review(job, pieces).is_finished()
+        and found.all(other => other.pieces != pieces) {
+      found.push(Proposal { pieces, kept })
     }
   }
 
+  if found.is_empty() or not can_keep(job, all, :pad) { return found }
+  found
+    + propose(job, all, ratio, footing: :pad).ramps.map(pieces => Proposal { pieces, kept: all })
+}
+
+// The numbers of pieces that are worth keeping, from the most. The last resort is to start again.
+fn beginnings(job: Job, footing: Footing) -> List<Size> {
+  var sizes = List<Size>()
+  for kept in reverse 0..=job.pieces.size {
+    if sizes.size > retreats and kept > 0 { continue }
+    if can_keep(job, kept, footing) { sizes.push(kept) }
+  }
+
   sizes
+}
+
+fn can_keep(job: Job, kept: Size, footing: Footing) -> Bool {
+  footing.review(job, job.pieces[..kept]).faults.all(fault => fault.is_about_the_ending())
 }

@@ -46,8 +46,8 @@ test "a refit that keeps her pieces doesn't hide a shorter finish that takes one
 
 test "the search hasn't ended until it has tried keeping pieces that are steeper than it would choose" {
   job = Job { ..falling_job(step: 400), pieces: [top, :section(:s600, 40), :section(:s600, 50)] }
-  expect last_resorts(job, 12).map(bookmark => bookmark.kept) == [0]
-  expect last_resorts(job, 15).map(bookmark => bookmark.kept) == [0, 3]
+  expect last_resorts(job, 12, :ground).map(bookmark => bookmark.kept) == [0]
+  expect last_resorts(job, 15, :ground).map(bookmark => bookmark.kept) == [0, 3]
 }
 
 test "nothing is offered where no ramp would help" {

@@ -90,7 +90,8 @@ pub fn Area.around(self, other: Area) -> Area {
 // The points that are in both, which may be no more than an edge or a corner.
 pub fn Area.shared_with(self, other: Area) -> Area? {
   claim every point: Point {
-    (result is some(shared) and is_in(shared, point)) == (is_in(self, point) and is_in(other, point))
+    (result is some(shared) and is_in(shared, point))
+      == (is_in(self, point) and is_in(other, point))
   }
 
   (left, right) = (max(@left, other.left), min(@right, other.right))

@@ -48,7 +48,14 @@ pub fn Placed.deck_at(self, point: Point) -> Int {
 
 // `end` is the middle of the ramp's open edge, and `deck` and `ground` are the levels there.
 // If there's a `pad`, it begins at that edge.
-pub data Layout { placed: List<Placed>, threshold: Int, end: Pose, deck: Int, ground: Int, pad: PadLevel? }
+pub data Layout {
+  placed: List<Placed>,
+  threshold: Int,
+  end: Pose,
+  deck: Int,
+  ground: Int,
+  pad: PadLevel?,
+}
 
 // The level that the ramp has to come down to.
 pub fn Layout.surface(self) -> Int {
@@ -69,10 +76,11 @@ pub fn lay_out(survey: Survey, pieces: [Piece], pad: PadLevel? = none) -> Layout
   claim result.end
     == if result.placed.last() is some(last) { last.exit() } else { survey.door.pose() }
   claim result.pad == pad
-  claim result.drop_remaining() == survey.threshold() - total_drop(pieces) - match pad {
-    some(level) => level
-    none => survey.ground.level_at(result.end.at)
-  }
+  claim result.drop_remaining()
+    == survey.threshold() - total_drop(pieces) - match pad {
+      some(level) => level
+      none => survey.ground.level_at(result.end.at)
+    }
 
   // The ramp is made of these pieces, and has no gap or step at the door or at any joint.
   claim result.placed.map(placed => placed.piece) == pieces

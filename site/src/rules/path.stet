@@ -60,7 +60,14 @@ pub fn why_no_path(survey: Survey, limits: Limits, ramp: [Placed], pad: Slab) ->
 
 // The `wanted` levels at which this pad could have a path. There's a range for each route that adds
 // to those before it, from the shortest, up to so many ranges.
-pub fn pad_levels(survey: Survey, limits: Limits, ramp: [Placed], pad: Area, wanted: Levels, up_to: Int = Int.max_value()) -> List<Levels> {
+pub fn pad_levels(
+  survey: Survey,
+  limits: Limits,
+  ramp: [Placed],
+  pad: Area,
+  wanted: Levels,
+  up_to: Int = Int.max_value(),
+) -> List<Levels> {
   needed = least_length(survey, limits, wanted)
   var found = List<Levels>()
   for way in ways_from(survey, limits, ramp, pad) {
@@ -85,7 +92,8 @@ pub fn is_in_reach(survey: Survey, limits: Limits, pad: Area, wanted: Levels) ->
     max(between.near, survey.ground.depth - between.far),
   )
 
-  between.right - between.left + between.far - between.near + 2 * to_fence >= least_length(survey, limits, wanted)
+  between.right - between.left + between.far - between.near + 2 * to_fence
+    >= least_length(survey, limits, wanted)
 }
 
 fn least_length(survey: Survey, limits: Limits, wanted: Levels) -> Int {

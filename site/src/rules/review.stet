@@ -17,7 +17,8 @@ import ./stock { stock_faults }
 import ./way { Way, find_way }
 
 // The last landing, the foot and the way to the gate are only checked once the ramp `has_landed`.
-// A pad and its path are checked at once. The `paving` is the pad, and then each stretch of the path.
+// A pad and its path are checked at once. The `paving` is the pad, and then each stretch of the
+// path.
 pub data Review {
   layout: Layout,
   legs: List<Leg>,

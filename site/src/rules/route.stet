@@ -29,11 +29,14 @@ pub type Route { way: Way, stretches: List<Slab> }
 // This is none if one of its slopes would run into the pad or another stretch.
 pub fn Route.along(way: Way, pad: Area, limits: Limits) -> Route? {
   corners = way.points
-  stretches = List.filled_by(corners.size - 1, i => stretch_between(corners[i], corners[i + 1], pad, limits))
+  stretches =
+    List.filled_by(corners.size - 1, i => stretch_between(corners[i], corners[i + 1], pad, limits))
   paved = stretches.map(stretch => stretch.area()) + [pad]
   for i, stretch in stretches {
     for j, other in paved {
-      if i != j and paved[i].shared_with(other) is some(shared) and stretch.level_over(shared) is none {
+      if i != j
+          and paved[i].shared_with(other) is some(shared)
+          and stretch.level_over(shared) is none {
         return none
       }
     }
@@ -107,8 +110,14 @@ fn levels_after(stretch: Slab, before: Levels, ground: Ground, allowance: Allowa
     least = (natural - run).floor_div(2) + 1 - allowance.dig * run
     most = (natural + run).floor_div(2) + allowance.fill * run
     left = run - done
-    low = max(low, max((least - starts.high * left).ceil_div(done), (least - fall * left).ceil_div(run)))
-    high = min(high, min((most - starts.low * left).floor_div(done), (most + fall * left).floor_div(run)))
+    low = max(
+      low,
+      max((least - starts.high * left).ceil_div(done), (least - fall * left).ceil_div(run)),
+    )
+    high = min(
+      high,
+      min((most - starts.low * left).floor_div(done), (most + fall * left).floor_div(run)),
+    )
   }
 
   common(Levels { low, high }, try allowance.levels_for(ground, trail))

@@ -4,13 +4,17 @@
 // checked before it's offered.
 import ./arrival { foot_area }
 import ./branch { Branch, Joint, joints_after }
+import ./earth { Earth }
+import ./footing { Footing }
 import ./geometry { Pose, Turn }
 import ./grading { graded }
 import ./job { Job }
+import ./layout { lay_out }
+import ./levels { Levels }
 import ./limits { Ratio }
+import ./pad_ending { graded_to_pad, refitted_to_pad, suited_to_pad }
 import ./parts { Piece, total_length }
 import ./refit { refitted }
-import ./review { review }
 import ./sweep { shortest_under }
 
 const max_flights = 7
@@ -37,20 +41,25 @@ type Search {
   job: Job,
   kept: Size,
   ratio: Ratio,
+  footing: Footing,
   found: Map<List<Turn>, List<Piece>> = Map(),
   bound: Int = Int.max_value(),
   // Ramps that were short of legs, and that other sections and drops may put right.
   misfits: List<List<Piece>> = [],
+  // A longer ramp may move less earth. So one is tried for each place that a pad can be, and this
+  // has the earth for each of those that are `found`.
+  earth: Map<List<Turn>, Int> = Map(),
+  padded: Set<Pose> = Set(),
 }
 
 pub data Proposed { ramps: List<List<Piece>>, are_all_refitted: Bool }
 
 // Whole ramps that begin with the job's first `kept` pieces, and are no steeper than 1 in `ratio`
 // after that. No two make the same turns.
-pub fn propose(job: Job, kept: Size, ratio: Ratio) -> Proposed {
+pub fn propose(job: Job, kept: Size, ratio: Ratio, footing: Footing = :ground) -> Proposed {
   require kept <= job.pieces.size
 
-  var search = Search { job, kept, ratio }
+  var search = Search { job, kept, ratio, footing }
   start = Branch.start(job, job.pieces[..kept])
   var branches =
     joints_after(job, start.pieces, first_turns).filter_map(joint => start.with_joint(job, joint))
@@ -66,8 +75,13 @@ pub fn propose(job: Job, kept: Size, ratio: Ratio) -> Proposed {
   var are_all_refitted = search.found.is_empty()
   search.refit_misfits()
 
+  // A shorter ramp seldom moves less earth, so it isn't worth a sweep.
+  if footing == :pad and not search.found.is_empty() {
+    return Proposed { ramps: search.found.values(), are_all_refitted }
+  }
+
   to_beat = search.found.values().map(pieces => total_length(pieces)).min() else Int.max_value()
-  swept = shortest_under(job, kept, ratio, to_beat)
+  swept = shortest_under(job, kept, ratio, to_beat, footing: footing)
   if swept.best is some(pieces) {
     search.record(pieces)
     if not swept.is_refitted { are_all_refitted = false }
@@ -103,9 +117,9 @@ fn Search.try_endings(edit self, branches: [Branch]) {
     if branch.length > @bound or reviews == reviews_per_round { break }
     if @has_rival(branch.pieces) { continue }
 
-    pieces = graded(@job, branch.pieces, @kept, @ratio) else continue
+    pieces = @graded(branch.pieces) else continue
     reviews += 1
-    found = review(@job, pieces)
+    found = @footing.review(@job, pieces)
     if found.is_finished() {
       @record(pieces)
     } else if found.faults.any(fault => fault is :short_of(:leg(_), _))
@@ -115,23 +129,46 @@ fn Search.try_endings(edit self, branches: [Branch]) {
   }
 }
 
+fn Search.graded(self, flat: [Piece]) -> List<Piece>? {
+  match @footing {
+    :ground => graded(@job, flat, @kept, @ratio)
+    :pad => graded_to_pad(@job, flat, @kept, @ratio)
+  }
+}
+
 fn Search.refit_misfits(edit self) {
   var work = refit_work
   for misfit in @misfits.sorted_by(pieces => total_length(pieces)) {
     if total_length(misfit) > @bound or work <= 0 { break }
     if @has_rival(misfit) { continue }
-    if refitted(@job, misfit, @kept, @ratio, edit work) is some(pieces) { @record(pieces) }
+    refit = match @footing {
+      :ground => refitted(@job, misfit, @kept, @ratio, edit work)
+      :pad => refitted_to_pad(@job, misfit, @kept, @ratio, edit work)
+    }
+
+    if refit is some(pieces) { @record(pieces) }
   }
 }
 
-// Whether a ramp has been found that makes the same turns, and is no longer.
+// Whether a ramp has been found that makes the same turns, and is no longer, or that has its pad
+// in the same place.
 fn Search.has_rival(self, pieces: [Piece]) -> Bool {
+  if @footing == :pad { return @padded.has(lay_out(@job.survey, pieces).end) }
   @found.get(turns_of(pieces)) is some(rival) and total_length(rival) <= total_length(pieces)
 }
 
 fn Search.record(edit self, pieces: [Piece]) {
-  @found[turns_of(pieces)] = pieces
+  turns = turns_of(pieces)
   @bound = min(@bound, total_length(pieces) + longest_detour)
+  if @footing == :pad {
+    reviewed = @footing.review(@job, pieces)
+    moved = Earth.under(@job.survey.ground, reviewed.paving).moved()
+    @padded.add(reviewed.layout.end)
+    if @earth.get(turns) is some(least) and least <= moved { return }
+    @earth[turns] = moved
+  }
+
+  @found[turns] = pieces
 }
 
 fn turns_of(pieces: [Piece]) -> List<Turn> {
@@ -141,6 +178,15 @@ fn turns_of(pieces: [Piece]) -> List<Turn> {
 // A quick test, which saves reviewing most of the branches.
 fn Search.could_end(self, branch: Branch) -> Bool {
   foot = foot_area(branch.end, @job.limits)
+  if @footing == :pad {
+    return branch.pieces.size > @kept
+      and branch.has_room_for(@job, foot)
+      and suited_to_pad(@job, branch.end, Levels {
+        low: branch.lowest,
+        high: @job.survey.threshold(),
+      }) is not none
+  }
+
   branch.pieces.size > @kept
     and branch.shortfall(@job) <= 0
     and branch.has_room_for(@job, foot)

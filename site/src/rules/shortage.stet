@@ -1,5 +1,6 @@
 // Works out whether it's the depot that stands in the way, when no finish is found.
 import ./finishes { find_finishes, finishes_from_full_depot }
+import ./footing { Footing }
 import ./job { Job }
 import ./limits { Ratio }
 import ./review { review }
@@ -82,7 +83,8 @@ fn line_to_spare(job: Job, ratio: Ratio, order: [Shortage], first: Size) -> Size
 
 // The fewest extra parts among the finishes that a full depot would allow.
 fn full_depot_order(job: Job, ratio: Ratio) -> List<Shortage> {
-  orders = finishes_from_full_depot(job, ratio).map(finish => {
+  finishes = Footing.all.flat_map(footing => finishes_from_full_depot(job, ratio, footing))
+  orders = finishes.map(finish => {
     review(finish.applied_to(job), finish.pieces).faults.filter_map(fault => {
       :short_of(part, needed) = fault else return none
       Shortage { part, count: needed - job.stock.count(part) }

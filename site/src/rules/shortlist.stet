@@ -4,6 +4,7 @@ import ./finishes { Finish }
 const most_offers = 3
 
 pub table Merit | label: Str {
+  least_earth   | "Least earth"
   shortest      | "Shortest"
   fewest_turns  | "Fewest turns"
   nearest_gate  | "Nearest the gate"
@@ -12,24 +13,31 @@ pub table Merit | label: Str {
 
 // Less is better.
 table cost(merit: Merit, finish: Finish) -> Int {
+  :least_earth  | _ => finish.earth.moved()
   :shortest     | _ => finish.length()
   :fewest_turns | _ => finish.turns()
   :nearest_gate | _ => finish.way.length()
   :most_kept    | _ => -finish.kept
 }
 
-// The best finish for each merit, topped up with the next shortest. The shortest comes first.
+// The best finish for each merit, topped up with the next best. The one that moves least earth
+// comes first, which is the shortest if none has a pad.
 pub fn shortlist(finishes: [Finish]) -> List<Finish> {
   claim every finish in result { finishes.has(finish) }
   claim result.is_empty() == finishes.is_empty()
   claim if result.first() is some(first) {
-    every finish in finishes { first.length() <= finish.length() }
+    every finish in finishes {
+      first.earth.moved() < finish.earth.moved()
+        or (first.earth.moved() == finish.earth.moved() and first.length() <= finish.length())
+    }
   }
 
-  ranked = finishes.sorted_by(finish => (finish.length(), finish.pieces.size, finish.way.length()))
+  ranked = finishes.sorted_by(
+    finish => (finish.earth.moved(), finish.length(), finish.pieces.size, finish.way.length())
+  )
   var chosen = Set<Size>()
 
-  // The shortest is always offered, whatever the merits are.
+  // The first is always offered, whatever the merits are.
   if not ranked.is_empty() { chosen.add(0) }
   for merit in Merit.all {
     least = ranked.map(finish => cost(merit, finish)).min() else break

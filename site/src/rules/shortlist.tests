@@ -1,3 +1,4 @@
+import ./earth { Earth }
 import ./geometry { Point }
 import ./parts { Piece }
 import ./way { Way }
@@ -30,4 +31,13 @@ test "a finish that keeps more of the surveyor's pieces is offered, though it's 
   keeping = Finish { ..finish(5, 1, 900), kept: 2 }
   picked = shortlist([keeping, finish(3, 1, 900), finish(2, 1, 900), finish(1, 1, 900)])
   expect picked.last() == keeping and merits(keeping, picked) == [:most_kept]
+}
+
+test "of finishes with pads, the one that moves least earth comes first, though it's the longest" {
+  short = Finish { ..finish(1, 1, 900), earth: Earth { filled: 50 } }
+  middle = Finish { ..finish(2, 1, 900), earth: Earth { dug: 50 } }
+  long = Finish { ..finish(3, 1, 900), earth: Earth { dug: 20, filled: 20 } }
+  picked = shortlist([short, middle, long])
+  expect picked == [long, short, middle]
+  expect picked.map(one => merits(one, picked)) == [[:least_earth], [:shortest], []]
 }

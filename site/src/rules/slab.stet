@@ -5,8 +5,8 @@ import ./limits { Limits }
 
 pub type Run = Int where it > 0
 
-// It's level across its width. From its `entry` it stays at the level `start` for the length `lead`,
-// slopes evenly for the length `run`, and then stays at `end` for the length `trail`.
+// It's level across its width. From its `entry` it stays at the level `start` for the length
+// `lead`, slopes evenly for the length `run`, and then stays at `end` for the length `trail`.
 pub data Slab {
   entry: Pose,
   width: Size,

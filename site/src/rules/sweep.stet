@@ -3,13 +3,16 @@
 // proposes is checked before it's offered.
 import ./arrival { foot_area }
 import ./branch { Branch }
+import ./footing { Footing }
 import ./geometry { Area, Pose, Turn }
 import ./grading { Spread, graded }
 import ./ground { Ground }
 import ./job { Job }
 import ./landings { faults_at }
 import ./layout { Placed }
+import ./levels { Levels }
 import ./limits { Ratio }
+import ./pad_ending { graded_to_pad, refitted_to_pad, suited_to_pad }
 import ./parts { Landing, Piece, Section, ramp_width }
 import ./refit { refitted }
 import ./review { review }
@@ -18,6 +21,7 @@ import ./review { review }
 const usual_work = 50_000
 const work_of_grading = 10
 const work_of_review = 50
+const work_of_path = 500
 
 // Each pass allows this much more length than the last.
 const widening = 900
@@ -29,6 +33,9 @@ type Sweep {
   job: Job,
   kept: Size,
   ratio: Ratio,
+  footing: Footing,
+  // The level at which the kept pieces end.
+  top: Int,
   // The most that a flight can drop, by its number of units.
   drops: List<Int>,
   highest_ground: Int,
@@ -58,6 +65,7 @@ type Sweep {
 // had come to this `arrangement` in its next pass.
 pub data Bookmark {
   kept: Size,
+  footing: Footing = :ground,
   done: Int = 0,
   arrangement: List<Piece>? = none,
   was_cut_short: Bool = false,
@@ -77,8 +85,9 @@ pub fn shortest_under(
   ratio: Ratio,
   to_beat: Int,
   work: Int = usual_work,
+  footing: Footing = :ground,
 ) -> Swept {
-  sweep_from(Bookmark { kept }, job, ratio, to_beat, work)
+  sweep_from(Bookmark { kept, footing }, job, ratio, to_beat, work)
 }
 
 pub fn sweep_from(bookmark: Bookmark, job: Job, ratio: Ratio, to_beat: Int, work: Int) -> Swept {
@@ -91,6 +100,8 @@ pub fn sweep_from(bookmark: Bookmark, job: Job, ratio: Ratio, to_beat: Int, work
     job,
     kept,
     ratio,
+    footing: bookmark.footing,
+    top: start.lowest,
     drops: flight_drops(job, ratio),
     highest_ground: job.survey.ground.levels.max() else panic("there are nine pegs"),
     ground_rise: most_rise_in_a_metre(job.survey.ground),
@@ -211,6 +222,7 @@ fn Sweep.visit(edit self, tip: Tip) -> Bool {
   if (@work_left <= 0 or @refit_work_left <= 0) and @stopped_at is none {
     @stopped_at = Bookmark {
       kept: @kept,
+      footing: @footing,
       done: @done,
       arrangement: @pieces,
       was_cut_short: @was_cut_short,
@@ -241,15 +253,22 @@ fn Sweep.try_tip(edit self, tip: Tip) -> Bool {
   }
 
   level = @job.survey.ground.level_at(tip.end.at)
-  if tip.lowest <= level {
-    if @suits_a_foot(tip.end, level) { @try_ending(tip.length) }
+
+  // This is the lowest ground that it could end over.
+  lowest = tip.lowest - if @footing == :pad { @job.limits.highest_fill } else { 0 }
+  if lowest <= level {
+    match @footing {
+      :ground => if @suits_a_foot(tip.end, level) { @try_ending(tip.length) }
+      :pad => if tip.length > @done and @suits_a_pad(tip) { @try_pad(tip.length) }
+    }
+
     return true
   }
 
   // At best, the deck goes on falling at its full slope, and the ground rises to meet it. Rounding
   // may save it a millimetre.
-  to_meet = (tip.lowest - level - 1) * @ratio * 1000 / (1000 + @ground_rise * @ratio)
-  to_highest = (tip.lowest - @highest_ground) * @ratio
+  to_meet = (lowest - level - 1) * @ratio * 1000 / (1000 + @ground_rise * @ratio)
+  to_highest = (lowest - @highest_ground) * @ratio
   to_highest <= @spare_units * unit.length and @allows(tip.length + max(to_meet, to_highest))
 }
 
@@ -283,6 +302,25 @@ fn Sweep.try_ending(edit self, length: Int) {
   if not may_refit or length <= @done or @refit_work_left <= 0 { return }
   if refitted(@job, flat, @kept, @ratio, edit @refit_work_left) is some(pieces) {
     (@best, @is_refitted, @longest) = (pieces, true, length - 1)
+  }
+}
+
+fn Sweep.suits_a_pad(self, tip: Tip) -> Bool {
+  @has_room_for(foot_area(tip.end, @job.limits))
+    and suited_to_pad(@job, tip.end, Levels { low: tip.lowest, high: @top }) is not none
+}
+
+fn Sweep.try_pad(edit self, length: Int) {
+  @work_left -= work_of_path
+  added = from_stock(@pieces[@kept..], @spare_sections, Section.all.size) else return
+  pieces = graded_to_pad(@job, @pieces[..@kept] + added, @kept, @ratio) else return
+  found = @footing.review(@job, pieces)
+  if found.is_finished() {
+    (@best, @is_refitted, @longest) = (pieces, false, length - 1)
+  } else if found.faults.all(fault => fault.is_about_heights())
+      and @refit_work_left > 0
+      and refitted_to_pad(@job, pieces, @kept, @ratio, edit @refit_work_left) is some(refit) {
+    (@best, @is_refitted, @longest) = (refit, true, length - 1)
   }
 }
 
