@@ -35,7 +35,7 @@ fn check_for(fault: Fault) -> Check {
     :short_of(_, _) | :leg_too_tall(_, _) => :stock
     :lip_at_foot(_) | :no_room_at_foot | :steep_at_foot => :foot
     :pad_dug_too_deep(_) | :pad_filled_too_high(_) => :foot
-    :no_path(_) | :lip_at_gate(_) => :gate
+    :no_path(_) | :lip_at_gate(_) | :gate_dug_too_deep(_) | :gate_filled_too_high(_) => :gate
     :no_way_to_gate | :gate_off_fence | :gate_too_narrow | :gate_obstructed | :steep_at_gate =>
       :gate
   }
@@ -107,6 +107,8 @@ pub fn explain(fault: Fault, job: Job) -> Text {
     :steep_at_gate if job.groundworks != :off => "The ground at the gate is steeper than 1:{limits.ground_ratio}, so it needs a pad and a laid path."
     :steep_at_gate => "The ground at the gate is steeper than 1:{limits.ground_ratio}."
     :lip_at_gate(height) => "The ground across the gate misses a level path by {mm(height)}, and the largest lip is {mm(limits.lip)}."
+    :gate_dug_too_deep(depth) => "A path needs {mm(depth)} of dig just inside the gate, and the limit is {mm(limits.deepest_dig)}."
+    :gate_filled_too_high(height) => "A path needs {mm(height)} of fill just inside the gate, and the limit is {mm(limits.highest_fill)}."
   }
 }
 

@@ -3,8 +3,10 @@ import json
 import test_tabs { BrowserTab, css, open_blank_tab, open_tab }
 import ./examples
 import ./helpers {
-  across_a_slope, checks_that, enter, headline, open_job, over_a_crest, problems, short_ramp,
+  accept_first_offer, across_a_slope, checks_that, enter, headline, offered, open_job, over_a_crest,
+  problems, short_ramp,
 }
+import ./rules/helpers as yards { level_job, steep_job }
 
 with test_tabs
 
@@ -133,4 +135,74 @@ test "a pad is saved, follows the foot, goes with the switch and comes back with
 
   for _ in 0..2 { tab.click("Allow groundworks") }
   expect headline(tab) == "100 mm left to drop"
+}
+
+test "a steep yard is told to try groundworks, and is then offered a finish at once" {
+  var job = steep_job()
+  job.groundworks = :off
+  tab = open_job(job)
+  expect offered(tab) == [] and tab.has_text(css(".no-finish"), "allow groundworks")
+
+  tab.click("Survey")
+  tab.click("Allow groundworks")
+  expect offered(tab).size == 3 and tab.has_text(css(".offer:first-of-type"), "Least earth")
+  accept_first_offer(tab)
+  tab.click("Build")
+  expect is_finished(tab) and headline(tab) == "0 mm left to drop" and tab.is_visible("Pad level")
+  tab.click("Undo")
+  expect tab.is_visible("Lay a pad")
+}
+
+test "groundworks are suggested too when the search stopped early" {
+  tab = open_job(level_job(6000, 6000, 700, 3000, 3000))
+  expect offered(tab) == [] and tab.is_visible("Keep looking")
+  expect tab.has_text(css(".no-finish"), "allow groundworks")
+}
+
+test "the page says so if no path can end at the gate" {
+  var job = steep_job()
+  reason = match each(0..3) {
+    0 => {
+      job.survey.gate.fence = :right
+      "The ground across the gate misses a level path by 27 mm, and the largest lip is 15 mm."
+    }
+    1 => {
+      job.limits.deepest_dig = 53
+      "A path needs 54 mm of dig just inside the gate, and the limit is 53 mm."
+    }
+    else => {
+      for edit level in job.survey.ground.levels { level = -level }
+      job.limits.highest_fill = 53
+      "A path needs 54 mm of fill just inside the gate, and the limit is 53 mm."
+    }
+  }
+
+  tab = open_job(job)
+  expect offered(tab) == [] and tab.texts(css(".no-finish .groundworks")) == [reason]
+  expect tab.has_text(css(".no-finish"), "ran to its end")
+}
+
+test "a card gives the dig, the fill and the earth, and says if it replaces her pad" {
+  (pad, title, warnings) =
+    each((none, "Just lay a pad", 0), (some(-360), "Just change the pad's level", 1))
+  tab = open_job(across_a_slope().with_pad(pad))
+  place = offered(tab).find(title) else panic("a pad is all that it needs")
+  card = ".offer:nth-of-type({place + 1})"
+  expect tab.texts(css("{card} small"))[2..] == [
+    "Pad at −300, and a laid path",
+    "Deepest dig 102 mm",
+    "Highest fill 150 mm",
+    "Moves 0.5 m³ of earth",
+  ]
+  expect tab.count(css("{card} .warning", text: "Replaces your pad")) == warnings
+  tab.click(css(card))
+  expect is_finished(tab) and tab.value("Pad level") == "-300"
+}
+
+test "a finish that needs no pad says that it removes hers, and does" {
+  tab = open_job(short_ramp(:pad(50)))
+  expect not offered(tab).is_empty()
+  expect tab.texts(css(".offer:first-of-type .warning")) == ["Removes your pad"]
+  accept_first_offer(tab)
+  expect is_finished(tab) and tab.is_visible("Lay a pad")
 }

@@ -1,6 +1,7 @@
 // What the drawings show. That's the job's own ramp, unless the pointer is on a part or a finish,
 // when it's the ramp that a click would make.
 import ./desk
+import ./rules/job { PadLevel }
 import ./rules/limits { Limits }
 import ./rules/parts { Piece }
 import ./rules/review { Review, review }
@@ -9,7 +10,7 @@ import ./rules/survey { Survey }
 // The first `solid` pieces are really there, and any others are drawn as ghosts.
 pub data Scene { survey: Survey, limits: Limits, reviewed: Review, solid: Size }
 
-data Preview { pieces: List<Piece>, kept: Size }
+data Preview { pieces: List<Piece>, kept: Size, pad: PadLevel? }
 
 var preview: Preview? = none
 
@@ -21,12 +22,14 @@ pub live own = Scene {
 }
 
 pub live shown = if @preview is some(trial) {
-  Scene { ..@own, reviewed: review(desk.job, trial.pieces), solid: trial.kept }
+  Scene { ..@own, reviewed: review(desk.job.with_pad(trial.pad), trial.pieces), solid: trial.kept }
 } else {
   @own
 }
 
-pub fn try_out(pieces: [Piece], kept: Size) { @preview = Preview { pieces, kept } }
+pub fn try_out(pieces: [Piece], kept: Size, pad: PadLevel?) {
+  @preview = Preview { pieces, kept, pad }
+}
 
 pub fn end_preview() { @preview = none }
 

@@ -1,11 +1,14 @@
 // The ways to finish the ramp, or the news that it's finished.
 import icons { Icon }
+import ../checks
 import ../desk
 import ../drawing/thumbnail { Thumbnail }
 import ../offers
 import ../ride
 import ../rules/finishes { Finish }
+import ../rules/job { PadLevel }
 import ../rules/parts { Piece, total_length }
+import ../rules/paving { last_square_faults }
 import ../rules/shortage { Shortage }
 import ../rules/shortlist { merits }
 import ../scene
@@ -68,6 +71,7 @@ view NothingYet(to_order: List<Shortage>) {
       </span>
     </div>
     <Order to_order={to_order}/>
+    <AboutGroundworks/>
   </div>
 }
 
@@ -82,7 +86,21 @@ view Nothing(to_order: List<Shortage>) {
       </p>
     }
     <Order to_order={to_order}/>
+    <AboutGroundworks/>
   </div>
+}
+
+// Once there's a pad, what rules out every path is among the job's own problems.
+view AboutGroundworks() {
+  if desk.job.groundworks == :off {
+    <p class="groundworks">
+      "A level pad and a laid path may help. To try them, allow groundworks under Survey."
+    </p>
+  } else if desk.job.groundworks == :allowed {
+    for i, fault in last_square_faults(desk.survey, desk.limits) key i {
+      <p class="groundworks">{checks.explain(fault, desk.job)}</p>
+    }
+  }
 }
 
 view Order(to_order: List<Shortage>) {
@@ -109,14 +127,18 @@ view Offer(finish: Finish, rivals: [Finish]) {
   <button
     class="plain offer"
     on.click={accept()}
-    on.pointerenter={scene.try_out(finish.pieces, finish.kept)}
+    on.pointerenter={scene.try_out(finish.pieces, finish.kept, finish.pad)}
     on.pointerleave={scene.end_preview()}
-    on.focus={scene.try_out(finish.pieces, finish.kept)}
+    on.focus={scene.try_out(finish.pieces, finish.kept, finish.pad)}
     on.blur={scene.end_preview()}
   >
     <Thumbnail survey={desk.survey} finish={finish}/>
     <span class="about">
-      if @only_regrades {
+      if finish.pieces == desk.pieces {
+        <strong>"Just {pad_change(desk.job.pad(), finish.pad)}"</strong>
+      } else if @only_regrades and finish.pad != desk.job.pad() {
+        <strong>"Reset the legs, and {pad_change(desk.job.pad(), finish.pad)}"</strong>
+      } else if @only_regrades {
         <strong>"Just reset the legs"</strong>
       } else {
         <strong>
@@ -126,13 +148,35 @@ view Offer(finish: Finish, rivals: [Finish]) {
           <span class="warning">"Takes off {last_pieces(@removed, finish.kept)} first"</span>
         }
       }
+      if desk.job.pad() is some(level) and finish.pad != level {
+        <span class="warning">
+          if finish.pad is none { "Removes your pad" } else { "Replaces your pad" }
+        </span>
+      }
       <small>{steepness(finish.pieces)}</small>
       <small>"Then {words.metres(finish.way.length())} to the gate"</small>
+      if finish.pad is some(level) {
+        earth = finish.earth
+        <small>"Pad at {words.level(level)}, and a laid path"</small>
+        <small>"Deepest dig {words.mm(earth.deepest_dig)}"</small>
+        <small>"Highest fill {words.mm(earth.highest_fill)}"</small>
+        <small>"Moves {words.volume(earth.moved())} of earth"</small>
+      }
       <span class="merits">
         for merit in merits(finish, rivals) { <span class="badge primary">{merit.label}</span> }
       </span>
     </span>
   </button>
+}
+
+fn pad_change(before: PadLevel?, after: PadLevel?) -> Text {
+  if after is none {
+    "remove the pad"
+  } else if before is none {
+    "lay a pad"
+  } else {
+    "change the pad's level"
+  }
 }
 
 fn last_pieces(count: Int, kept: Int) -> Text {

@@ -76,7 +76,7 @@ view LandingButton(landing: Landing, turn: Turn) {
 view SnapButton(piece: Piece, children: view(), ...button) {
   <button
     on.click={desk.change(job => job.pieces.push(piece))}
-    on.pointerenter={scene.try_out(desk.pieces + [piece], desk.pieces.size)}
+    on.pointerenter={scene.try_out(desk.pieces + [piece], desk.pieces.size, desk.job.pad())}
     on.pointerleave={scene.end_preview()}
     ...
   >

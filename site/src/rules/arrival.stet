@@ -5,7 +5,7 @@ import ./ground { Ground, stays_between_key_points }
 import ./layout { Layout, Placed }
 import ./limits { Limits }
 import ./parts { ramp_width }
-import ./paving { lip_at_gate }
+import ./paving { last_square_faults }
 import ./places { is_in, is_in_strip, right_of }
 import ./promises { has_landing_at_foot, has_usable_gate, meets_the_ground }
 import ./survey { Survey }
@@ -72,8 +72,7 @@ pub fn site_faults(survey: Survey, limits: Limits, has_pad: Bool) -> List<Fault>
   } else if not is_unobstructed(survey, [], standing) {
     faults.push(:gate_obstructed)
   } else if has_pad {
-    lip = lip_at_gate(survey, limits)
-    if lip > limits.lip { faults.push(:lip_at_gate(lip)) }
+    faults.append(last_square_faults(survey, limits))
   } else if not survey.ground.is_gentle(standing, limits.ground_ratio) {
     faults.push(:steep_at_gate)
   }

@@ -19,9 +19,10 @@ pub fn Earth.moved(self) -> Int { @dug + @filled }
 
 pub fn Earth.under(ground: Ground, paving: [Slab]) -> Earth {
   var earth = Earth {}
-  for dig in paving.flat_map(slab => slab.key_digs(ground)) {
+  for slab in paving {
+    (dig, fill) = slab.most_dig_and_fill(ground)
     earth.deepest_dig = max(earth.deepest_dig, dig)
-    earth.highest_fill = max(earth.highest_fill, -dig)
+    earth.highest_fill = max(earth.highest_fill, fill)
   }
 
   for patch in patches(ground, paving) {

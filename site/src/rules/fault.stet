@@ -35,6 +35,8 @@ pub type Fault =
   | gate_obstructed
   | steep_at_gate
   | lip_at_gate(height: Int)
+  | gate_dug_too_deep(depth: Int)
+  | gate_filled_too_high(height: Int)
 
 // Whether carrying the ramp on to somewhere else might put this right.
 pub fn Fault.is_about_the_ending(self) -> Bool {

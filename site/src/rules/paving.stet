@@ -20,18 +20,29 @@ pub fn pad_at(foot: Pose, limits: Limits, level: Int) -> Slab {
 pub fn pad_faults(survey: Survey, limits: Limits, ramp: [Placed], pad: Slab) -> List<Fault> {
   if not has_room_at_foot(survey, ramp, pad.area()) { return [:no_room_at_foot] }
 
-  digs = pad.key_digs(survey.ground)
+  (dig, fill) = pad.most_dig_and_fill(survey.ground)
   var faults = List<Fault>()
-  if digs.max() is some(most) and most > limits.deepest_dig { faults.push(:pad_dug_too_deep(most)) }
-  if digs.min() is some(least) and -least > limits.highest_fill {
-    faults.push(:pad_filled_too_high(-least))
-  }
+  if dig > limits.deepest_dig { faults.push(:pad_dug_too_deep(dig)) }
+  if fill > limits.highest_fill { faults.push(:pad_filled_too_high(fill)) }
+  faults
+}
 
+// Every path ends on the same square inside the gate, so no ramp or route can put these right.
+pub fn last_square_faults(survey: Survey, limits: Limits) -> List<Fault> {
+  var faults = List<Fault>()
+  lip = lip_at_gate(survey, limits)
+  if lip > limits.lip { faults.push(:lip_at_gate(lip)) }
+
+  (level, side) = (survey.gate_level(), 2 * limits.path_width.ceil_div(2))
+  square = Slab { entry: survey.gate_pose(), width: side, run: side, start: level, end: level }
+  (dig, fill) = square.most_dig_and_fill(survey.ground)
+  if dig > limits.deepest_dig { faults.push(:gate_dug_too_deep(dig)) }
+  if fill > limits.highest_fill { faults.push(:gate_filled_too_high(fill)) }
   faults
 }
 
 // How far the ground at the fence misses the end of a laid path.
-pub fn lip_at_gate(survey: Survey, limits: Limits) -> Int {
+fn lip_at_gate(survey: Survey, limits: Limits) -> Int {
   lip_along(survey.ground, survey.gate_pose().area_ahead(0, limits.path_width), survey.gate_level())
 }
 

@@ -58,11 +58,14 @@ pub fn Slab.dig_at(self, ground: Ground, point: Point) -> Int {
   (ground.fine_level_at(point, 2 * @run) - 2 * @height_at(point) + @run).floor_div(2 * @run)
 }
 
-// The deepest dig and the highest fill are among these.
-pub fn Slab.key_digs(self, ground: Ground) -> List<Int> {
-  @parts().flat_map(part => ground.key_points(part).map(point => @dig_at(ground, point)))
+// Either is negative if there's none of it.
+pub fn Slab.most_dig_and_fill(self, ground: Ground) -> (Int, Int) {
+  digs = @parts().flat_map(part => ground.key_points(part)).map(point => @dig_at(ground, point))
+  (some(most), some(least)) = (digs.max(), digs.min()) else panic("an area has nine key points")
+  (most, -least)
 }
 
 pub fn Slab.is_within(self, ground: Ground, limits: Limits) -> Bool {
-  @key_digs(ground).all(dig => -limits.highest_fill <= dig <= limits.deepest_dig)
+  (dig, fill) = @most_dig_and_fill(ground)
+  dig <= limits.deepest_dig and fill <= limits.highest_fill
 }
