@@ -1,9 +1,11 @@
-// The rows of the job sheet's two tables.
+// The rows of the job sheet's tables.
 import fields { Fields }
+import ./rules/geometry { Point }
 import ./rules/job { Job }
 import ./rules/legs { Corner, Leg }
 import ./rules/review { Review }
 import ./rules/stock { catalogue, needed }
+import ./rules/way { swathe }
 import ./words
 
 pub data PartRow { part: Text, size: Text, needed: Int, stocked: Int, short: Int }
@@ -63,4 +65,35 @@ fn leg_text(legs: [Leg], corner: Corner) -> Text {
   if leg.height < 0 { return "{-leg.height} dug in" }
   if leg.is_too_tall() { return "{leg.height} too tall" }
   "{leg.height} {leg.size()?.name else "bedded"}"
+}
+
+pub data CornerRow { corner: Text, from_left: Int, from_house: Int, level: Text, work: Text }
+pub CornerRow is Fields
+
+// The corners of the pad, and then of the level square at the end of each stretch.
+pub fn corner_rows(job: Job, reviewed: Review) -> List<CornerRow> {
+  var rows = List<CornerRow>()
+  for index, slab in reviewed.paving {
+    (name, area) = if index > 0 and reviewed.way is some(way) {
+      square = swathe(way.points[index], way.points[index], job.limits)
+      (if index == reviewed.paving.size - 1 { "Gate" } else { "Bend {index}" }, square)
+    } else {
+      ("Pad", slab.area())
+    }
+
+    for (edge, y) in [("near", area.near), ("far", area.far)] {
+      for (side, x) in [("left", area.left), ("right", area.right)] {
+        dig = slab.dig_at(job.survey.ground, Point { x, y })
+        rows.push(CornerRow {
+          corner: "{name}, {edge} {side}",
+          from_left: x,
+          from_house: y,
+          level: words.level(slab.end),
+          work: if dig > 0 { "dig {dig}" } else if dig < 0 { "fill {-dig}" } else { "none" },
+        })
+      }
+    }
+  }
+
+  rows
 }

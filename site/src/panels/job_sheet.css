@@ -8,7 +8,11 @@ h3 { margin: 1rem 0 0.5rem; font-size: 1rem; }
 .tables { display: flex; flex-wrap: wrap; gap: 0 2rem; }
 .parts { flex: 1 1 24rem; min-width: 0; }
 .legs { flex: 2 1 48rem; min-width: 0; }
-.legs p { margin: 0.5rem 0 0; }
+.legs p, .works p { margin: 0.5rem 0 0; }
+.works { flex: 0 1 52rem; min-width: 0; }
+dl { display: flex; flex-wrap: wrap; gap: 0.5rem 2rem; margin: 0 0 0.5rem; }
+dt, dd { margin: 0; }
+dd { font-size: 1.1rem; font-weight: 600; }
 .parts :global(td) { white-space: normal; }
 small { color: var(--muted-foreground); }
 
@@ -22,6 +26,6 @@ small { color: var(--muted-foreground); }
   .sheet { padding: 0.5rem 0 0; }
   button { display: none; }
   .tables { display: block; }
-  .parts { break-inside: avoid; }
+  .parts, .works { break-inside: avoid; }
   .sheet :global(:is(th, td)) { height: auto; padding-block: 0.2rem; font-size: 9pt; }
 }

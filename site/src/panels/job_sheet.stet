@@ -5,6 +5,7 @@ import ../checks
 import ../desk
 import ../drawing/plan { Plan }
 import ../drawing/profile { Profile }
+import ../rules/earth { Earth }
 import ../scene
 import ../sheet_rows
 import ../words
@@ -27,6 +28,14 @@ const piece_columns = [
   column("end_right", "End right", sortable: false, numeric: true),
 ]
 
+const corner_columns = [
+  column("corner", "Corner", sortable: false),
+  column("from_left", "From left fence", sortable: false, numeric: true),
+  column("from_house", "From house", sortable: false, numeric: true),
+  column("level", "Finished level", sortable: false, numeric: true),
+  column("work", "Dig or fill", sortable: false, numeric: true),
+]
+
 // A sheet is printed whole, so its tables have no second page.
 const one_page = data_table.Query { page_size: 1000 }
 
@@ -47,6 +56,7 @@ pub view JobSheet() {
     <div class="tables">
       <Parts/>
       <Legs/>
+      if not desk.reviewed.paving.is_empty() { <Groundworks/> }
     </div>
   </section>
 }
@@ -119,6 +129,30 @@ view Legs() {
     </p>
     <p class="muted">
       "Heights are in mm, from the ground to the top of the deck. Left and right are as you go down. A section hooks on to the piece above, so it only has legs at its end."
+    </p>
+  </div>
+}
+
+view Groundworks() {
+  live earth = Earth.under(desk.survey.ground, desk.reviewed.paving)
+  live rows = sheet_rows.corner_rows(desk.job, desk.reviewed)
+  live table = data_table.table(@rows, row => row.corner, corner_columns, one_page)
+
+  <div class="works">
+    <h3>"Groundworks"</h3>
+    if desk.reviewed.way is none {
+      <p class="danger">"There's no path yet, so this is only the pad."</p>
+    }
+    <dl>
+      <div><dt>"Deepest dig"</dt><dd>{words.mm(@earth.deepest_dig)}</dd></div>
+      <div><dt>"Highest fill"</dt><dd>{words.mm(@earth.highest_fill)}</dd></div>
+      <div><dt>"To pave"</dt><dd>{words.area(@earth.paved)}</dd></div>
+      <div><dt>"To dig"</dt><dd>{words.volume(@earth.dug)}</dd></div>
+      <div><dt>"To fill"</dt><dd>{words.volume(@earth.filled)}</dd></div>
+    </dl>
+    <data_table.Table table={@table} label="Corners to set out"/>
+    <p class="muted">
+      "Distances and levels are in mm, and near is nearer the house. The path is {words.mm(desk.limits.path_width)} wide. It's level over each square and wherever it meets the pad, and slopes evenly between them."
     </p>
   </div>
 }

@@ -1,5 +1,7 @@
 import test_tabs { BoundingBox, BrowserTab, css, open_tab, wait }
-import ../helpers { accept_first_offer, enter, open_plan }
+import ../helpers {
+  accept_first_offer, across_a_slope, enter, open_job, open_plan, over_a_crest, short_ramp,
+}
 
 with test_tabs
 
@@ -58,6 +60,43 @@ test "with no ramp, the tables say that they're empty" {
   tab = open_tab("/")
   tab.click("Clear")
   expect tab.is_visible("There are no parts yet.") and tab.is_visible("There are no pieces yet.")
+}
+
+test "the sheet sets out the pad and the last square, and follows the foot" {
+  expect open_job(short_ramp(:allowed)).count(css(".works")) == 0
+  tab = open_job(short_ramp(:pad(100)))
+  expect rows(tab, "works") == [
+    "Pad, near left 250 3600 +100 fill 100",
+    "Pad, near right 1750 3600 +100 fill 100",
+    "Pad, far left 250 5100 +100 fill 100",
+    "Pad, far right 1750 5100 +100 fill 100",
+    "Gate, near left 550 7100 0 none",
+    "Gate, near right 1450 7100 0 none",
+    "Gate, far left 550 8000 0 none",
+    "Gate, far right 1450 8000 0 none",
+  ]
+  expect tab.texts(css(".works dd")) == ["0 mm", "100 mm", "4.9 m²", "0.0 m³", "0.3 m³"]
+
+  tab.click("Add 600 section")
+  expect rows(tab, "works").size == 4
+    and rows(tab, "works")[0] == "Pad, near left 250 4200 +100 fill 100"
+  expect tab.has_text(css(".works"), "this is only the pad")
+}
+
+test "the sheet gives the deepest dig, though it's at no corner" {
+  tab = open_job(over_a_crest())
+  expect tab.texts(css(".works dd")) == ["85 mm", "16 mm", "5.9 m²", "0.3 m³", "0.0 m³"]
+}
+
+test "the sheet sets out each bend" {
+  tab = open_job(across_a_slope())
+  expect tab.texts(css(".works dd"))[..2] == ["102 mm", "150 mm"] and rows(tab, "works").size == 12
+  expect rows(tab, "works")[4..8] == [
+    "Bend 1, near left 6050 6300 −480 dig 102",
+    "Bend 1, near right 6950 6300 −480 dig 102",
+    "Bend 1, far left 6050 7200 −480 dig 48",
+    "Bend 1, far right 6950 7200 −480 dig 48",
+  ]
 }
 
 test "a long ramp is listed whole" {
