@@ -27,7 +27,14 @@
   --marker: #ffb71b;
   --path: light-dark(rgb(255 253 240 / 0.55), rgb(255 253 240 / 0.14));
   --steel: light-dark(#44566a, #b7c4d1);
+  --paving: light-dark(#dedbd3, #55544f);
+  --dig: light-dark(#b391d0, #5b3d80);
+  --fill: light-dark(#fad9a0, #94682a);
 }
+
+/* Dig is the darker, so that the two can be told apart on paper. */
+.is-dig { fill: var(--dig); }
+.is-fill { fill: var(--fill); }
 
 .top {
   display: flex;

@@ -58,7 +58,7 @@ fn cell(ground: Ground, column: Int, row: Int) -> List<Spot> {
 }
 
 // Cuts off whatever part of a shape is above the level.
-fn part_below(corners: [Spot], level: F64) -> List<Spot> {
+pub fn part_below(corners: [Spot], level: F64) -> List<Spot> {
   var kept = List<Spot>()
   for i, from in corners {
     to = corners[(i + 1) % corners.size]

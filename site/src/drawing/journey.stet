@@ -3,6 +3,7 @@ import ../rules/review { Review }
 import ../rules/survey { Survey }
 import ./contours { Spot }
 import ./deck { on_deck }
+import ./earthworks { centre_line }
 import ./scenery { on_ground }
 
 // A wheelchair's middle stops this far from the door.
@@ -15,7 +16,12 @@ pub fn Journey.over(survey: Survey, reviewed: Review) -> Journey? {
   if not reviewed.is_finished() { return none }
 
   points = [survey.gate_pose().at] + (try reviewed.way).points.reversed()
-  var spots = points.map(point => on_ground(survey.ground, point))
+  var spots = if reviewed.paving.is_empty() {
+    points.map(point => on_ground(survey.ground, point))
+  } else {
+    centre_line(survey, reviewed).reversed().map(point => Spot.of(point.at, point.level))
+  }
+
   for index, placed in reverse reviewed.layout.placed {
     top = placed.entry.offset(if index == 0 { stop_short } else { 0 })
     for point in [placed.exit().at, placed.pivot().at, top] { spots.push(on_deck(placed, point)) }

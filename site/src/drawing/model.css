@@ -4,6 +4,8 @@ text { text-anchor: middle; dominant-baseline: central; }
 
 .foot { fill: var(--path); }
 .way { fill: none; stroke: var(--good); stroke-width: 70; stroke-linecap: round; stroke-dasharray: 0 180; }
+.bank { fill: var(--timber); }
+.paved { fill: var(--paving); }
 .shadow { fill: black; fill-opacity: 0.17; }
 
 .block path { fill: var(--obstacle); stroke: var(--timber); stroke-width: 14; }

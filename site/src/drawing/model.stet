@@ -1,14 +1,17 @@
 // The yard and the ramp in three dimensions, to scale.
 import ../rules/arrival { foot_area }
+import ../rules/earth { patches }
 import ../rules/ground { Ground }
 import ../rules/layout { Layout }
 import ../rules/parts { ramp_width }
+import ../rules/slab { Slab }
 import ../rules/survey { Obstacle }
 import ../scene { Scene }
 import ../words
 import ./camera { Camera, corners }
 import ./contours { Spot }
 import ./deck { Deck }
+import ./earthworks { Work, on_slab }
 import ./scenery { Facade, Pickets, Terrain, footprint, on_ground }
 
 const obstacle_height = 220
@@ -31,7 +34,9 @@ pub view Model(scene: Scene, camera: Camera, children: view(), ...svg) {
     <Terrain ground={@ground} camera={camera}/>
     <Facade survey={@survey} camera={camera}/>
     <Pickets survey={@survey} fence={camera.far_fence()} camera={camera}/>
-    if scene.reviewed.way is some(way) {
+    if not scene.reviewed.paving.is_empty() {
+      <Paving paving={scene.reviewed.paving} ground={@ground} camera={camera}/>
+    } else if scene.reviewed.way is some(way) {
       <path
         class="foot"
         d={camera.shape(footprint(@ground, foot_area(scene.reviewed.layout.end, scene.limits)))}
@@ -81,6 +86,24 @@ fn bounds(scene: Scene) -> List<Spot> {
     + solid.flat_map(placed => footprint(scene.survey.ground, placed.area()))
 }
 
+view Paving(paving: List<Slab>, ground: Ground, camera: Camera) {
+  live tops = patches(ground, paving)
+    .map(patch => corners(patch.area).map(corner => on_slab(patch.slab, corner)))
+
+  <g class="paving">
+    for i, bank in Work.all.flat_map(work => work.banks(ground, paving)) key i {
+      <path class="bank" d={camera.shape(bank)}/>
+    }
+    <path class="paved" d={@tops.map(top => camera.shape(top)).join("")}/>
+    for work in Work.all {
+      <path
+        class="is-{work.name}"
+        d={work.surfaces(ground, paving).map(shape => camera.shape(shape)).join("")}
+      />
+    }
+  </g>
+}
+
 // The survey doesn't give an obstacle's height, so it's drawn as a low block.
 view Block(obstacle: Obstacle, ground: Ground, camera: Camera) {
   live top =
@@ -92,13 +115,13 @@ view Block(obstacle: Obstacle, ground: Ground, camera: Camera) {
   </g>
 }
 
-// The gap between the end of the ramp and the ground, with its height.
+// The gap between the end of the ramp and the ground or the pad, with its height.
 view OpenEnd(layout: Layout, size: F64, camera: Camera) {
   live ends = [-ramp_width / 2, ramp_width / 2].map(side => layout.end.offset(0, right: side))
   live gap = @ends.map(end => Spot.of(end, layout.deck))
-    + @ends.reversed().map(end => Spot.of(end, layout.ground))
-  live x = camera.x(Spot.of(layout.end.at, layout.ground))
-  live y = camera.y(Spot.of(layout.end.at, layout.ground)) + size * 2.2
+    + @ends.reversed().map(end => Spot.of(end, layout.surface()))
+  live x = camera.x(Spot.of(layout.end.at, layout.surface()))
+  live y = camera.y(Spot.of(layout.end.at, layout.surface())) + size * 2.2
 
   <g class="open-end">
     <path d={camera.shape(@gap)}/>

@@ -32,3 +32,9 @@ text { text-anchor: middle; dominant-baseline: central; fill: var(--ink); }
 .foot.faulty { fill: var(--faulty-deck); fill-opacity: 0.6; stroke: var(--bad); }
 .swathe { fill: none; stroke: var(--path); stroke-linecap: square; stroke-linejoin: miter; vector-effect: none; }
 .way { fill: none; stroke: var(--good); stroke-width: 3; stroke-linecap: round; stroke-dasharray: 0 8; }
+
+.kerb { stroke: var(--steel); stroke-width: 2; }
+.paved { fill: var(--paving); }
+.pad { fill: none; stroke: var(--steel); stroke-width: 1.5; }
+.pad.faulty { stroke: var(--bad); stroke-width: 3; }
+.paving text { font-size: 220px; font-weight: 700; }

@@ -10,6 +10,7 @@ import ../rules/survey { Survey }
 import ../scene { Scene }
 import ../words
 import ./contours
+import ./earthworks { Work }
 import ./shapes
 
 const wall_thickness = 220
@@ -32,6 +33,7 @@ pub view Plan(scene: Scene) {
     font-size={@text_size}
   >
     <Lawn ground={@ground}/>
+    if not @reviewed.paving.is_empty() { <Paving reviewed={@reviewed} ground={@ground}/> }
     <Boundary survey={@survey}/>
     for i, obstacle in @survey.obstacles key i {
       centre = obstacle.area().centre()
@@ -42,7 +44,9 @@ pub view Plan(scene: Scene) {
     }
     <House survey={@survey} bottom={@frame.near}/>
     <Pegs ground={@ground} text_size={@text_size}/>
-    if @reviewed.has_landed { <Arrival reviewed={@reviewed} limits={scene.limits}/> }
+    if @reviewed.has_landed and @reviewed.paving.is_empty() {
+      <Arrival reviewed={@reviewed} limits={scene.limits}/>
+    }
     for i, placed in @reviewed.layout.placed key i {
       <Piece
         placed={placed}
@@ -168,6 +172,31 @@ view Arrival(reviewed: Review, limits: Limits) {
     d={shapes.outline(foot_area(reviewed.layout.end, limits))}
   />
   if reviewed.way is some(way) { <path class="way" d={shapes.line(way.points)}/> }
+}
+
+// The pad and its path, with the finished level of the pad and of each level square.
+view Paving(reviewed: Review, ground: Ground) {
+  live pad = reviewed.paving[0]
+  live outline = reviewed.paving.map(slab => shapes.outline(slab.area())).join("")
+  live is_faulty = reviewed.faults.any(
+    fault => fault is :no_room_at_foot | :pad_dug_too_deep(_) | :pad_filled_too_high(_)
+  )
+
+  // The pad's is at its far end, clear of the drop that remains.
+  live labels = [@pad.entry.offset(@pad.length() - 350)]
+    + if reviewed.way is some(way) { way.points[1..] } else { [] }
+
+  <g class="paving">
+    <path class="kerb" d={@outline}/>
+    <path class="paved" d={@outline}/>
+    for work in Work.all {
+      <path class="is-{work.name}" d={shapes.patches(work.surfaces(ground, reviewed.paving))}/>
+    }
+    <path class="pad" class.faulty={@is_faulty} d={shapes.outline(@pad.area())}/>
+    for i, at in @labels key i {
+      <text x={at.x} y={-at.y}>{words.level(reviewed.paving[i].end)}</text>
+    }
+  </g>
 }
 
 // Shallow arrowheads, which point down the slope.

@@ -9,6 +9,9 @@ text { fill: var(--ink); text-anchor: middle; }
 .faulty .deck { stroke: var(--bad); }
 .remaining path { stroke: var(--marker); stroke-width: 4; }
 .remaining text { text-anchor: start; dominant-baseline: central; font-weight: 700; }
+.paved { fill: none; stroke: var(--steel); stroke-width: 2; }
+.paving rect { stroke: var(--steel); stroke-width: 0.5; }
+.paving text { text-anchor: start; }
 .caption { text-anchor: end; font-size: 0.875em; fill: var(--lawn-ink); }
 
 @media screen and (width < 66rem) {

@@ -1,8 +1,10 @@
 // The ramp from the side, as if it were straightened out, above the ground along its centre line.
+import ../rules/geometry { Point }
 import ../rules/ground { Ground }
 import ../rules/layout { Placed }
 import ../scene { Scene }
 import ../words
+import ./earthworks { Work, centre_line }
 
 // The drawing's own size, and the room round the ramp for labels.
 const width = 640
@@ -48,6 +50,30 @@ fn stations_by_piece(scene: Scene) -> List<List<Station>> {
   all
 }
 
+// Carries the line on over the pad and its path, where the paving is the deck.
+fn paved_stations(scene: Scene, start: Int) -> List<Station> {
+  line = centre_line(scene.survey, scene.reviewed)
+  var along = start, found = List<Station>()
+  for i in 1..line.size {
+    (from, to) = (line[i - 1], line[i])
+    (dx, dy) = (to.at.x - from.at.x, to.at.y - from.at.y)
+    length = dx.abs() + dy.abs()
+    steps = length / 150 + 1
+    for step in 0..=steps {
+      point = Point { x: from.at.x + dx * step / steps, y: from.at.y + dy * step / steps }
+      found.push(Station {
+        along: along + length * step / steps,
+        deck: from.level + (to.level - from.level) * step / steps,
+        ground: scene.survey.ground.level_at(point),
+      })
+    }
+
+    along += length
+  }
+
+  found
+}
+
 data Scale { length: Int, lowest: Int, highest: Int }
 
 fn Scale.fitting(line: [Station]) -> Scale {
@@ -83,7 +109,8 @@ pub view Profile(scene: Scene) {
 
   live line = [@door] + @pieces.flat_map(piece => piece)
   live end = @line[@line.size - 1]
-  live scale = Scale.fitting(@line)
+  live paved = paved_stations(scene, @end.along)
+  live scale = Scale.fitting(@line + @paved)
 
   <svg
     class="profile"
@@ -91,7 +118,8 @@ pub view Profile(scene: Scene) {
     role="img"
     aria-label="The ramp from the side"
   >
-    <path class="earth" d={earth(@line, @scale)}/>
+    <path class="earth" d={earth(@line + @paved, @scale)}/>
+    if not @paved.is_empty() { <Paving line={@paved} scale={@scale}/> }
     <path
       class="wall"
       d="M{-bleed} {@scale.y(@door.deck)}H{margin_left}V{@scale.y(@door.ground)}H{-bleed}Z"
@@ -107,11 +135,11 @@ pub view Profile(scene: Scene) {
         class.faulty={scene.reviewed.faults.any(fault => fault.blames(i))}
       />
     }
-    if @end.deck != @end.ground {
-      (x, top, bottom) = (@scale.x(@end.along), @scale.y(@end.deck), @scale.y(@end.ground))
+    if @layout.drop_remaining() != 0 {
+      (x, top, bottom) = (@scale.x(@end.along), @scale.y(@end.deck), @scale.y(@layout.surface()))
       <g class="remaining">
         <path d="M{x} {top}V{bottom}"/>
-        <text x={x + 8.0} y={(top + bottom) / 2.0}>{words.mm(@end.deck - @end.ground)}</text>
+        <text x={x + 8.0} y={(top + bottom) / 2.0}>{words.mm(@layout.drop_remaining())}</text>
       </g>
     }
     <text class="caption" x={width - 8} y={height - 6}>
@@ -124,6 +152,32 @@ pub view Profile(scene: Scene) {
 fn earth(line: [Station], scale: Scale) -> Text {
   surface = line.map(station => "L{scale.x(station.along)} {scale.y(station.ground)}").join("")
   "M{-bleed} {height}V{scale.y(line[0].ground)}{surface}H{width + bleed}V{height}Z"
+}
+
+// What lies between the paving and the ground, where that takes this work.
+fn worked(work: Work, line: [Station], scale: Scale) -> Text {
+  back = line.reversed().map(it => Station {
+    ..it,
+    deck: if work == :dig { max(it.deck, it.ground) } else { min(it.deck, it.ground) },
+  })
+
+  along_deck(line + back, scale) + "Z"
+}
+
+fn along_deck(line: [Station], scale: Scale) -> Text {
+  "M" + line.map(station => "{scale.x(station.along)} {scale.y(station.deck)}").join("L")
+}
+
+// Its key also serves the plan and the model, which are always drawn above it.
+view Paving(line: List<Station>, scale: Scale) {
+  <g class="paving">
+    for i, work in Work.all key i {
+      <path class="is-{work.name}" d={worked(work, line, scale)}/>
+      <rect class="is-{work.name}" x={margin_left + i * 56} y={height - 17} width="12" height="12"/>
+      <text x={margin_left + i * 56 + 17} y={height - 6}>{work.label}</text>
+    }
+    <path class="paved" d={along_deck(line, scale)}/>
+  </g>
 }
 
 view Span(from: Station, to: Station, scale: Scale, number: Int, ...g) {

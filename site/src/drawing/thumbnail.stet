@@ -12,6 +12,7 @@ pub view Thumbnail(survey: Survey, finish: Finish) {
     for i, obstacle in survey.obstacles key i {
       <path class="obstacle" d={shapes.outline(obstacle.area())}/>
     }
+    for i, slab in finish.paving key i { <path class="paved" d={shapes.outline(slab.area())}/> }
     <path class="way" d={shapes.line(finish.way.points)}/>
     for i, placed in lay_out(survey, finish.pieces).placed key i {
       <path class="deck" class.added={i >= finish.kept} d={shapes.outline(placed.area())}/>
