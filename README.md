@@ -12,7 +12,8 @@ A planner for modular wheelchair ramps. It snaps stock sections and landings tog
 1. Enter the **Survey** (door, nine ground levels, gate, things to keep clear), the council's **Limits** and the **Depot**'s stock. **New job** has a blank survey and three examples.
 2. Under **Build**, snap on sections and landings. The page shows the drop that's left, and says what's wrong with which piece.
 3. Or pick one of the **Ways to finish**. Pointing at one previews it. A finish keeps your pieces if it can, and says so if it has to take some off or reset their legs. If the depot is what's lacking, the page says what to order. If it offers nothing and the search stopped early, press **Keep looking**.
-4. Print the **job sheet**, which has the plan, the parts to load and each leg's height.
+4. On steep ground, switch on **Allow groundworks** under Survey. Then **Lay a pad** under Build and set its level, or pick a finish that has one.
+5. Print the **job sheet**, which has the plan, the parts to load, each leg's height and any groundworks.
 
 The job is saved in the browser, and can be downloaded and opened as a file. Ctrl+Z undoes any change to it, except in a text field, where it undoes the typing. An entry is taken on Enter, or when its field is left.
 
@@ -45,22 +46,32 @@ An *arrangement* is a ramp's landings and the lengths of its flights. The search
 - **If that's short of legs, it's refitted.** A refit tries every way of cutting the new flights into the sections in stock, with every drop in whole millimetres, from level to the chosen slope. It keeps the deck as high as the legs allow, so the slope may be uneven.
 - **The limit of that.** A refit leaves the kept pieces alone, and only judges the ground at the legs. If the first ramp that suits the legs runs into a crest between two of them, that arrangement is given up. Refits also stop after a set amount of work, and take the shortest arrangements first.
 - **Keeping your pieces.** If they can only be kept by a refit, shorter finishes that take some off are offered too, and the one that keeps most says so.
-- **When nothing is offered,** the page says whether the search ran to its end or stopped early. At its end, it has tried every arrangement from the door at the chosen slope, and those that keep your steeper pieces, taking up to three off. It only looks for ramps that end exactly on the ground.
+- **When nothing is offered,** the page says whether the search ran to its end or stopped early. At its end, it has tried every arrangement from the door at the chosen slope, and those that keep your steeper pieces, taking up to three off. It only looks for ramps that end exactly on the ground, or on a pad if groundworks are allowed.
 - **Keep looking** carries on until it finds a finish, runs to its end or you press **Stop**, and after Stop it picks up where it was. In a large yard its end may be hours away. A change to the job or the slope ends it, and drops what it found.
+
+With groundworks:
+
+- **A path's route.** Its middle stretch is tried in line with each end, beside each piece, obstacle and fence, and every 100 mm across the yard. A route that only works between those is missed. It takes the shortest, then the one with fewest bends, and then the one that moves least earth. Each bend is as near the natural level as it can be. With no path, the reason given is that of the route that came nearest.
+- **A pad's level.** Every level that an arrangement can reach is considered. The pad gets the shortest path that any of them allows, and is then as near the natural level at its middle as it can be. A refit may move it to suit the legs. Sections aren't cut differently just to clear a crest.
+- **Least earth** compares only the finishes that were found, which are seldom more than 4.5 m longer than the shortest. Another ramp, level or route may move less.
+- **Keep looking** takes turns between ramps that end on the ground and on a pad, and has only run to its end when both have. An order starts from whichever kind lacks fewer parts.
 
 ## What's proved
 
 The proofs are about the code in site/src/rules, for any call that returns. promises.stet there states the rules above, and harm.stet what must never happen. surface.stet and places.stet say what the ground is and where things lie, without calling the code that works those out.
 
-- **An offered finish obeys all of those rules,** so it meets every entered slope and landing limit and uses only parts in stock. It ends exactly on the ground, and leaves the pieces that it keeps unchanged. The search itself isn't proved: each thing that it proposes is checked on every call, by a check that is.
-- **That holds for the list that the page is given, and for what it accepts.** A finish is withdrawn once the job or the slope differs from the one that was searched. Accepting one changes only the open job's pieces, and does nothing if it isn't on offer. The list starts with the shortest finish that was found.
+- **An offered finish obeys all of those rules,** so it meets every entered slope and landing limit and uses only parts in stock. It ends exactly on the ground or its pad, only has a pad if groundworks are allowed, and leaves the pieces that it keeps unchanged. The search itself isn't proved: each thing that it proposes is checked on every call, by a check that is.
+- **That holds for the list that the page is given, and for what it accepts.** A finish is withdrawn once the job or the slope differs from the one that was searched. Accepting one changes only the open job's pieces and pad, and does nothing if it isn't on offer. The list starts with the finish whose figure for earth moved is least, and among those the shortest.
 - **An order is enough, and has nothing to spare.** With it added to the stock the search finds a finish, and with any one item fewer it finds none, both without Keep looking. That's checked on every call, by searching again. It needn't be the smallest such order.
 - **A job that's replaced goes to the top of the earlier jobs,** and is listed once. The others keep their order, and only the oldest is dropped, when there would be eleven. That the buttons do this, and that it's saved, is only tested.
 - **The section drops add up exactly to the height lost,** and there's no step or gap at the door or at any joint.
-- **The remaining drop is measured to the ground where the ramp actually ends,** at the middle of its open edge.
-- A ramp that's built by hand is only called finished if it obeys the same rules. The checks on slopes, landings, room, the foot's landing and stock are also proved to find fault only where a rule is broken.
+- **The remaining drop is measured to the pad, or with no pad to the ground where the ramp actually ends,** at the middle of its open edge.
+- **In a finished job, no point of the pad or the path is dug or filled beyond the limits,** to the nearest millimetre.
+- **From the foot to the gate, no paving is too steep, and no step exceeds the lip.** The foot is within the lip of the pad. The pad and the stretches have the same level wherever they meet, and the last square is within the lip of the ground all along its edge at the fence.
+- **Digging is a last resort.** If the first search finds a finish with the switch off, it finds the same ones with it on.
+- A ramp that's built by hand is only called finished if it obeys the same rules. The checks on slopes, landings, room, the foot's landing on natural ground and stock are also proved to find fault only where a rule is broken.
 - **A landing that stands alone is the entered length,** from above and from below, even if it ends the ramp. For landings side by side, the rule above is proved, and a test runs a tape over them.
-- **No point of the foot's edge misses the ground by more than the lip,** in whole millimetres.
+- **No point of the foot's edge misses the ground or the pad by more than the lip,** in whole millimetres.
 - **Each piece has its own legs:** one at each corner of a landing, one at each lower corner of a section, and no others. Each is as tall as the deck is above the ground there. Stock is counted from that list, and every height from 30 to 1199 takes exactly one size of leg.
 - **The ground's level** anywhere in the yard is the even blend of the four pegs around it, to the nearest millimetre. It agrees with the survey at each peg, and is never higher or lower than all of them. An area is called gentle just when no point of it in the yard is too steep down its line of fall.
 - **Where things lie.** The fences, obstacles, pieces, the foot's landing, the path and the gate's swing each cover just the points that they should, and two of them overlap just when they share some ground. No point of a finish is over a fence, on an obstacle or another piece, or where the gate would hit it from either post. The door opens over level deck, and nothing stands on the turning circle at the foot or on the way to the gate.
@@ -76,13 +87,16 @@ The promises still share the catalogue with the code (each part's size, each leg
 - That a search that ran to its end has missed nothing. The tests wind ramps of about 20 m at random, fence them in, and expect a finish at once or after Keep looking.
 - That it gets round a shortage of legs. The tests cut and slope ramps at random, leave just the legs for one, and expect an offer that's as short, up to 8.4 m. In a longer run with no limit on length, 5 of 2038 got no first offer that was as short, and none was refused for good.
 - That the way to the gate is found, which may have two bends at most. The plain search uses the same code for that. Also that an order is given when the depot is what's lacking, and that a finish's new sections are no steeper than the slope that was chosen under Build.
+- That a laid path is found, and the reason when it isn't. Also the volumes, the area to pave and the other figures for groundworks on the cards and the sheet.
+- That a finish with a pad is found. The tests lay pads at random, leave no part, dig or fill to spare, and expect a finish at once or after Keep looking. In a longer run, none of 4074 was refused for good.
 - The page: its fields, figures, drawings, job sheet, printout, saving, undo, Keep looking and Stop, and that its cards show and accept the finishes in that list. After every event in a page test, each finish on offer is reviewed against the open job.
 
 ## What it assumes
 
 - The brief gives no catalogue, so the sizes in parts.stet and legs.stet are made up, as is the starting stock. Sections are 1200 wide on adjustable legs, and rails are taken to come with each piece. The starting limits are only typical, and aren't any council's.
 - The yard is a rectangle along the house, and its ground changes evenly between nine pegs. A step or a bank between them isn't seen, so check the legs on site.
-- A ramp has to give a way to the gate. So if the gate is too narrow, or the ground there is steeper than the limit, nothing is offered, and the page says why.
+- A ramp has to give a way to the gate. So if the gate is too narrow, or the ground there is steeper than the limit and no laid path can end there, nothing is offered, and the page says why.
+- Dig and fill are measured straight down, from the finished level to the natural ground. Nothing is allowed for the paving's thickness, or for banks or kerbs at its sides. The gate's swing isn't checked against the height of a path that rises under it.
 - Parts that break a limit or have run out can still be snapped on by hand. They're reported, and the job sheet says that it isn't ready to build.
 
 ## The code

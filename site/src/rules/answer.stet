@@ -1,6 +1,6 @@
 // What the page offers and accepts. A search takes a while, and the job may have changed by the
 // time it ends, so its finishes are kept with the job that they were found for.
-import ./finishes { Finish, find_finishes, first_look, further_look, keeps_promises }
+import ./finishes { Finish, carries_over, find_finishes, first_look, further_look, keeps_promises }
 import ./job { Job }
 import ./limits { Ratio }
 import ./shortage { Shortage, parts_to_order }
@@ -51,7 +51,16 @@ fn best_of(job: Job, found: [Finish]) -> List<Finish> {
   proved require every finish in found { keeps_promises(job, finish) }
   claim every finish in result { keeps_promises(job, finish) }
 
-  shortlist(found)
+  best = shortlist(found)
+  prove every finish in found {
+    every same in best {
+      if same == finish { keeps_promises(job, same) }
+    }
+  } by {
+    carries_over(job, job, finish, same)
+  }
+
+  best
 }
 
 // What to show beside this job and slope, which may not be the ones that were searched.
@@ -66,6 +75,10 @@ pub fn Searched.answer(self, job: Job, ratio: Ratio) -> Answer {
   claim if result is :nothing_yet(to_order) | :nothing(to_order) { to_order == @to_order }
 
   if job != @job or ratio != @ratio { return :searching }
+  prove every finish in @finishes { keeps_promises(job, finish) } by {
+    carries_over(@job, job, finish, finish)
+  }
+
   if @can_go_on() { return :nothing_yet(@to_order) }
   if @finishes.is_empty() { :nothing(@to_order) } else { :found(@finishes) }
 }
@@ -79,5 +92,7 @@ pub fn Searched.accept(self, job: Job, ratio: Ratio, finish: Finish) -> Job? {
   }
 
   :found(finishes) = @answer(job, ratio) else return none
-  if finishes.has(finish) { finish.applied_to(job) } else { none }
+  index = try finishes.find(finish)
+  proof carries_over(job, job, finishes[index], finish)
+  finish.applied_to(job)
 }

@@ -7,7 +7,7 @@ import ./limits { Limits }
 import ./parts { ramp_width }
 import ./paving { last_square_faults }
 import ./places { is_in, is_in_strip, right_of }
-import ./promises { has_landing_at_foot, has_usable_gate, meets_the_ground }
+import ./promises { has_landing_at_foot, has_usable_gate, meets_the_ground, meets_the_street }
 import ./survey { Survey }
 import ./way { gateway, is_unobstructed, swathe }
 
@@ -58,6 +58,7 @@ pub fn has_room_at_foot(survey: Survey, ramp: [Placed], area: Area) -> Bool {
 // What's wrong with the site itself, which no ramp could put right.
 pub fn site_faults(survey: Survey, limits: Limits, has_pad: Bool) -> List<Fault> {
   claim if result.is_empty() { has_usable_gate(survey, limits) }
+  claim if result.is_empty() and has_pad { meets_the_street(survey, limits) }
 
   (yard, door, gate) = (survey.ground.area(), survey.door, survey.gate)
   var faults = List<Fault>()

@@ -7,13 +7,18 @@ import ./layout { lay_out }
 import ./limits { Ratio }
 import ./pad_ending { graded_to_pad }
 import ./parts { Piece, total_length }
-import ./promises { is_sound_ramp }
+import ./promises {
+  ends_on_a_pad, ends_on_the_ground, has_sound_pieces, is_laid_path, is_level_pad, is_paved_to_gate,
+  is_sound_ramp,
+}
 import ./review { review }
 import ./search { propose }
 import ./slab { Slab }
 import ./stock { Stock, catalogue }
 import ./sweep { Bookmark, sweep_from }
 import ./way { Way }
+
+part proofs/finishes
 
 // How many shorter beginnings are tried when a ramp has led into a dead end.
 const retreats = 3
@@ -46,10 +51,9 @@ pub fn Finish.only_regrades(self, pieces: [Piece]) -> Bool {
 
 pub spec fn keeps_promises(job: Job, finish: Finish) -> Bool {
   opaque
-  is_sound_ramp(job.with_pad(finish.pad), finish.pieces, finish.way)
+  is_sound_ramp(job, finish.pieces, finish.pad, finish.way, finish.paving)
     and lay_out(job.survey, finish.pieces, pad: finish.pad).drop_remaining() == 0
     and (finish.pad is none or job.groundworks != :off)
-    and finish.earth == Earth.under(job.survey.ground, finish.paving)
     and finish.kept <= min(finish.pieces.size, job.pieces.size)
     and finish.pieces[..finish.kept] == job.pieces[..finish.kept]
 }
@@ -62,6 +66,12 @@ export fn first_look(job: Job, ratio: Ratio) -> Outcome {
   // Each obeys every slope and landing limit, uses only parts in stock, and ends on the ground or
   // on a pad.
   claim every finish in result.finishes { keeps_promises(job, finish) }
+
+  // Digging is a last resort.
+  spec switched_off = look(Job { ..job, groundworks: :off }, ratio, :ground)
+  claim if job.groundworks == :off or not switched_off.finishes.is_empty() {
+    result == switched_off
+  }
 
   on_ground = look(Job { ..job, groundworks: :off }, ratio, :ground)
   if job.groundworks == :off or not on_ground.finishes.is_empty() { return on_ground }
@@ -137,7 +147,12 @@ fn offer(job: Job, edit finishes: List<Finish>, take finish: Finish) {
   proved require every done in finishes { keeps_promises(job, done) }
   claim every done in finishes { keeps_promises(job, done) }
 
+  spec (before, added) = (finishes, finish)
   finishes.push(finish)
+  prove identical(finishes[before.size], added)
+  prove every i in 0..finishes.size { keeps_promises(job, finishes[i]) } by {
+    carries_over(job, job, if i < before.size { before[i] } else { added }, finishes[i])
+  }
 }
 
 fn checked(job: Job, pieces: [Piece], kept: Size, pad: PadLevel?) -> Finish? {

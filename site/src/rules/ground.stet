@@ -4,7 +4,7 @@
 import ./geometry { Area, Point }
 import ./limits { Ratio }
 import ./places { is_in }
-import ./surface { Quarter, is_level_at, is_nowhere_steep, quarter }
+import ./surface { Quarter, is_fine_level_at, is_level_at, is_nowhere_steep, quarter }
 
 part proofs/ground
 
@@ -63,10 +63,18 @@ pub fn Ground.level_at(self, point: Point) -> Int {
 
 // The level in units of which a millimetre has so many `parts`, rounded down.
 pub fn Ground.fine_level_at(self, point: Point, parts: Int) -> Int {
+  claim is_fine_level_at(self, point.x, point.y, parts, result)
+
   (x, y) = (locate(point.x, @width), locate(point.y, @depth))
   corners = @corners(x.half, y.half)
   total = y.blend(x.blend(corners[0], corners[1]), x.blend(corners[2], corners[3]))
-  (total * parts).floor_div(x.span() * y.span())
+  level = (total * parts).floor_div(x.span() * y.span())
+  if 0 <= point.x <= @width and 0 <= point.y <= @depth {
+    proof floors(quarter(self, x.half, y.half), point, x, y, corners, parts, level)
+    proof quarters_agree_finely(self, x.half, y.half, point.x, point.y, parts, level)
+  }
+
+  level
 }
 
 // The levels around a quarter of the yard: the near pair of pegs, and then the far pair.

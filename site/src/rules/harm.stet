@@ -3,24 +3,29 @@
 import ./arrival { foot_area }
 import ./finishes { Finish, keeps_promises }
 import ./geometry { Area, Point }
-import ./job { Job }
-import ./layout { Placed, lay_out }
+import ./job { Job, PadLevel }
+import ./layout { Layout, Placed, lay_out }
 import ./limits { Limits }
 import ./parts { Piece, total_drop }
 import ./places {
   ahead_of, along_from_gate, in_from_gate, is_in, is_in_yard, is_inside_obstacle, is_under,
-  is_inside_piece, is_beside, right_of,
+  is_inside_piece, is_beside, is_all_worked_within, is_on, is_worked_within, paved_height, right_of,
 }
-import ./promises { has_room, is_open, is_flight, obeys_slope_limits }
+import ./promises {
+  has_room, is_open, is_flight, is_laid_stretch, is_paved_to_gate, is_sound_ramp,
+  obeys_slope_limits,
+}
+import ./slab { Slab }
 import ./stock { part_for }
+import ./surface { quarter }
 import ./survey { Survey }
-import ./way { swathe }
+import ./way { Way, swathe }
 
 pub proof fn does_no_harm(job: Job, finish: Finish, index: Int) {
   require keeps_promises(job, finish) and 0 <= index < finish.pieces.size
 
   spec (survey, piece) = (job.survey, finish.pieces[index])
-  spec end = lay_out(survey, finish.pieces).end.at
+  spec end = lay_out(survey, finish.pieces, pad: finish.pad).end.at
 
   // She never meets a slope that's steeper than the council allows anywhere, or one at the door.
   claim any band in job.limits.bands { piece.drop() * band.ratio <= piece.length() }
@@ -30,7 +35,11 @@ pub proof fn does_no_harm(job: Job, finish: Finish, index: Int) {
   claim if piece.turn() != :straight { piece.width() >= job.limits.turning_circle }
 
   // There's no step left at the bottom.
-  claim total_drop(finish.pieces) == survey.threshold() - survey.ground.level_at(end)
+  claim total_drop(finish.pieces)
+    == survey.threshold() - match finish.pad {
+      some(level) => level
+      none => survey.ground.level_at(end)
+    }
 
   // The fitters are never sent for a part that the depot has none of.
   claim job.stock.count(part_for(piece)) > 0
@@ -63,7 +72,7 @@ pub proof fn has_room_to_stop(job: Job, finish: Finish, index: Int) {
 // The door never swings out over a slope or an edge.
 pub proof fn door_opens_over_level_deck(job: Job, finish: Finish, point: Point) {
   spec door = job.survey.door
-  spec ramp = lay_out(job.survey, finish.pieces).placed
+  spec ramp = lay_out(job.survey, finish.pieces, pad: finish.pad).placed
 
   require keeps_promises(job, finish)
   require 0 <= point.y <= door.width and 2 * (point.x - door.centre).abs() <= door.width
@@ -76,7 +85,7 @@ pub proof fn door_opens_over_level_deck(job: Job, finish: Finish, point: Point) 
 // The deck is never over a fence, on a drain, on another piece or where the gate would hit it.
 pub proof fn stands_clear(job: Job, finish: Finish, index: Int, point: Point) {
   spec survey = job.survey
-  spec ramp = lay_out(survey, finish.pieces).placed
+  spec ramp = lay_out(survey, finish.pieces, pad: finish.pad).placed
 
   require keeps_promises(job, finish) and 0 <= index < ramp.size
   require ramp.all(placed => placed.area() returns _) and survey.gate_sweep() returns _
@@ -97,7 +106,7 @@ pub proof fn stands_clear(job: Job, finish: Finish, index: Int, point: Point) {
 
 // She can turn right round at the foot, and nothing stands on her way from there to the gate.
 pub proof fn gets_to_the_gate(job: Job, finish: Finish, point: Point) {
-  spec layout = lay_out(job.survey, finish.pieces)
+  spec layout = lay_out(job.survey, finish.pieces, pad: finish.pad)
   spec corners = finish.way.points
   spec circle = job.limits.turning_circle
 
@@ -123,7 +132,114 @@ pub proof fn gets_to_the_gate(job: Job, finish: Finish, point: Point) {
       is_free(job.survey, layout.placed, point)
     }
   } by {
+    stretch_is_open(job, finish, i)
     open_is_free(job.survey, layout.placed, swathe(corners[i - 1], corners[i], job.limits), point)
+  }
+}
+
+// In a finished job, the crew never digs or fills more than the council allows, at any point.
+pub proof fn digs_and_fills_within_limits(
+  job: Job,
+  pad: PadLevel,
+  way: Way,
+  paving: [Slab],
+  index: Int,
+  point: Point,
+  column: Int,
+  row: Int,
+) {
+  require is_sound_ramp(job, job.pieces, pad, way, paving) and 0 <= index < paving.size
+  require 0 <= column < 2 and 0 <= row < 2
+
+  spec patch = quarter(job.survey.ground, column, row)
+  spec (dig, fill) = (job.limits.deepest_dig, job.limits.highest_fill)
+
+  require is_on(paving[index], point) and patch.has(point.x, point.y)
+
+  claim is_worked_within(patch, paving[index], dig, fill, point)
+
+  spec layout = lay_out(job.survey, job.pieces, pad: pad)
+  each_slab_is_sound(job.survey, job.limits, layout, pad, way, paving, index)
+}
+
+// Whichever way she rolls on the paving, a millimetre never takes her up or down too steeply.
+pub proof fn paving_is_gentle(
+  job: Job,
+  pad: PadLevel,
+  way: Way,
+  paving: [Slab],
+  index: Int,
+  from: Point,
+  to: Point,
+) {
+  require is_sound_ramp(job, job.pieces, pad, way, paving) and 0 <= index < paving.size
+  require (to.x - from.x).abs() <= 1 and (to.y - from.y).abs() <= 1
+
+  spec slab = paving[index]
+  spec rise = paved_height(slab, to) - paved_height(slab, from)
+  claim rise.abs() * job.limits.ground_ratio <= slab.run
+
+  spec layout = lay_out(job.survey, job.pieces, pad: pad)
+  each_slab_is_sound(job.survey, job.limits, layout, pad, way, paving, index)
+  rises_evenly(slab, from, to)
+}
+
+proof fn rises_evenly(slab: Slab, from: Point, to: Point) {
+  require (to.x - from.x).abs() <= 1 and (to.y - from.y).abs() <= 1
+
+  spec rise = paved_height(slab, to) - paved_height(slab, from)
+  claim rise == 0 or rise == slab.end - slab.start or rise == slab.start - slab.end
+
+  spec gone = ahead_of(slab.entry, to) - ahead_of(slab.entry, from)
+  prove gone == 0 or gone == 1 or gone == -1
+}
+
+proof fn each_slab_is_sound(
+  survey: Survey,
+  limits: Limits,
+  layout: Layout,
+  pad: Int,
+  way: Way,
+  paving: [Slab],
+  index: Int,
+) {
+  require is_paved_to_gate(survey, limits, layout, pad, way, paving) and 0 <= index < paving.size
+
+  spec (slab, corners) = (paving[index], way.points)
+  claim is_all_worked_within(survey.ground, slab, limits.deepest_dig, limits.highest_fill)
+  claim (slab.end - slab.start).abs() * limits.ground_ratio <= slab.run
+
+  if index > 0 {
+    prove is_laid_stretch(
+      survey,
+      limits,
+      layout.placed,
+      paving[1..][index - 1],
+      corners[index - 1],
+      corners[index],
+    )
+  }
+}
+
+// A laid path has the same room as a way over the ground.
+proof fn stretch_is_open(job: Job, finish: Finish, index: Int) {
+  spec layout = lay_out(job.survey, finish.pieces, pad: finish.pad)
+  spec corners = finish.way.points
+
+  require keeps_promises(job, finish) and 1 <= index < corners.size
+
+  claim is_open(job.survey, layout.placed, swathe(corners[index - 1], corners[index], job.limits))
+
+  if finish.pad is some(pad) {
+    prove is_paved_to_gate(job.survey, job.limits, layout, pad, finish.way, finish.paving)
+    prove is_laid_stretch(
+      job.survey,
+      job.limits,
+      layout.placed,
+      finish.paving[1..][index - 1],
+      corners[index - 1],
+      corners[index],
+    )
   }
 }
 

@@ -5,6 +5,7 @@ import ./layout { Placed }
 import ./levels { Levels, common }
 import ./limits { Limits }
 import ./paving { LaidPath, is_laid_well }
+import ./promises { is_laid_path }
 import ./route { Allowance, Route }
 import ./slab { Slab }
 import ./survey { Survey }
@@ -22,6 +23,10 @@ pub type Hitch = room | steepness | dig_and_fill | dig | fill
 
 // Finds the shortest, and of those the one with the fewest bends, and then the least earth to move.
 pub fn find_path(survey: Survey, limits: Limits, ramp: [Placed], pad: Slab) -> LaidPath? {
+  claim if result is some(path) {
+    is_laid_path(survey, limits, ramp, pad, path.way.points, path.slabs)
+  }
+
   shortest_paths(survey, limits, ramp, pad)
     .sorted_by(path => Earth.under(survey.ground, [pad] + path.slabs).moved())
     .first_where(path => is_laid_well(survey, limits, ramp, pad, path))

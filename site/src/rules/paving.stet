@@ -1,23 +1,38 @@
 // Checks a pad, and a path that's laid from it to the gate.
-import ./arrival { has_room_at_foot, lip_along }
+import ./arrival { foot_area, has_room_at_foot, lip_along }
 import ./fault { Fault }
 import ./geometry { Point, Pose }
+import ./ground { stays_between_key_points }
 import ./layout { Placed }
 import ./limits { Limits }
-import ./parts { ramp_width }
+import ./places { is_all_worked_within, is_in_strip }
+import ./promises {
+  has_usable_gate, is_laid_path, is_laid_stretch, is_open, lets_the_gate_open, meets_the_street,
+}
 import ./slab { Slab }
 import ./survey { Survey }
 import ./way { Way, gateway, is_unobstructed, swathe }
+
+const most_bends = 2
 
 // There's a slab for each stretch of the way.
 pub data LaidPath { way: Way, slabs: List<Slab> }
 
 pub fn pad_at(foot: Pose, limits: Limits, level: Int) -> Slab {
-  width = max(ramp_width, limits.turning_circle)
-  Slab { entry: foot, width, run: max(width, limits.landing_length), start: level, end: level }
+  claim result.area() == foot_area(foot, limits) and result.start == level == result.end
+
+  area = foot_area(foot, limits)
+  (left, right) = foot.turn(:right).extent_of(area)
+  Slab { entry: foot, width: right - left, run: foot.extent_of(area).1, start: level, end: level }
 }
 
 pub fn pad_faults(survey: Survey, limits: Limits, ramp: [Placed], pad: Slab) -> List<Fault> {
+  claim if result.is_empty() {
+    is_open(survey, ramp, pad.area())
+      and lets_the_gate_open(survey, pad.area())
+      and is_all_worked_within(survey.ground, pad, limits.deepest_dig, limits.highest_fill)
+  }
+
   if not has_room_at_foot(survey, ramp, pad.area()) { return [:no_room_at_foot] }
 
   (dig, fill) = pad.most_dig_and_fill(survey.ground)
@@ -29,6 +44,10 @@ pub fn pad_faults(survey: Survey, limits: Limits, ramp: [Placed], pad: Slab) -> 
 
 // Every path ends on the same square inside the gate, so no ramp or route can put these right.
 pub fn last_square_faults(survey: Survey, limits: Limits) -> List<Fault> {
+  claim if result.is_empty() and has_usable_gate(survey, limits) {
+    meets_the_street(survey, limits)
+  }
+
   var faults = List<Fault>()
   lip = lip_at_gate(survey, limits)
   if lip > limits.lip { faults.push(:lip_at_gate(lip)) }
@@ -43,7 +62,22 @@ pub fn last_square_faults(survey: Survey, limits: Limits) -> List<Fault> {
 
 // How far the ground at the fence misses the end of a laid path.
 fn lip_at_gate(survey: Survey, limits: Limits) -> Int {
-  lip_along(survey.ground, survey.gate_pose().area_ahead(0, limits.path_width), survey.gate_level())
+  claim if result <= limits.lip and has_usable_gate(survey, limits) {
+    meets_the_street(survey, limits)
+  }
+
+  (edge, level) = (survey.gate_pose().area_ahead(0, limits.path_width), survey.gate_level())
+  lip = lip_along(survey.ground, edge, level)
+  prove every point: Point {
+    if has_usable_gate(survey, limits)
+        and is_in_strip(survey.gate_pose(), 0, limits.path_width, point) {
+      -lip <= level - survey.ground.level_at(point) <= lip
+    }
+  } by {
+    stays_between_key_points(survey.ground, edge, point, level - lip, level + lip)
+  }
+
+  lip
 }
 
 pub fn is_laid_well(
@@ -53,12 +87,15 @@ pub fn is_laid_well(
   pad: Slab,
   path: LaidPath,
 ) -> Bool {
+  claim if result {
+    is_laid_path(survey, limits, ramp, pad, path.way.points, path.slabs)
+  }
+
   (corners, slabs) = (path.way.points, path.slabs)
   stop = gateway(survey, limits)
   last = slabs.last() else return false
-  if corners.size != slabs.size + 1 or corners[0] != pad.area().centre() or corners.last() != stop {
-    return false
-  }
+  if corners.size != slabs.size + 1 or slabs.size > most_bends + 1 { return false }
+  if corners[0] != pad.area().centre() or corners.last() != stop { return false }
 
   for i, slab in slabs {
     if not is_good_stretch(survey, limits, ramp, slab, corners[i], corners[i + 1]) { return false }
@@ -78,6 +115,8 @@ fn is_good_stretch(
   from: Point,
   to: Point,
 ) -> Bool {
+  claim if result { is_laid_stretch(survey, limits, ramp, slab, from, to) }
+
   half = limits.path_width.ceil_div(2)
   slab.entry.offset(half) == from
     and slab.entry.offset(slab.length() - half) == to

@@ -3,6 +3,7 @@
 import ./geometry { Area, Point, Pose, Turn }
 import ./ground { Ground }
 import ./layout { Placed }
+import ./slab { Slab }
 import ./surface { Quarter, quarter }
 import ./survey { Obstacle, Survey }
 
@@ -88,6 +89,66 @@ pub spec fn is_above_ground(ground: Ground, placed: Placed, lip: Int) -> Bool {
       every point: Point {
         if is_under(placed, point) and quarter(ground, column, row).has(point.x, point.y) {
           is_shallow(quarter(ground, column, row), placed, lip, point)
+        }
+      }
+    }
+  }
+}
+
+pub spec fn is_on(slab: Slab, point: Point) -> Bool {
+  is_in_strip(slab.entry, slab.lead + slab.run + slab.trail, slab.width, point)
+}
+
+pub spec fn is_inside_fences(ground: Ground, slab: Slab) -> Bool {
+  every point: Point {
+    if is_on(slab, point) {
+      0 <= point.x <= ground.width and 0 <= point.y <= ground.depth
+    }
+  }
+}
+
+// The finished level of the paving, multiplied by its run. It's the same all across its width.
+pub spec fn paved_height(slab: Slab, point: Point) -> Int {
+  opaque
+  along = ahead_of(slab.entry, point) - slab.lead
+  if along <= 0 { return slab.start * slab.run }
+  if along >= slab.run { return slab.end * slab.run }
+  slab.start * (slab.run - along) + slab.end * along
+}
+
+pub spec fn is_paved_at(slab: Slab, point: Point, level: Int) -> Bool {
+  opaque
+  paved_height(slab, point) == level * slab.run
+}
+
+// How far the ground is above the paving with nothing rounded, multiplied by the quarter's size and
+// the slab's run.
+pub spec fn overburden(patch: Quarter, slab: Slab, point: Point) -> Int {
+  opaque
+  patch.height(point.x, point.y) * slab.run - paved_height(slab, point) * patch.size()
+}
+
+// To the nearest millimetre, the ground here is dug no more than `dig`, and filled no more than
+// `fill`.
+pub spec fn is_worked_within(
+  patch: Quarter,
+  slab: Slab,
+  dig: Int,
+  fill: Int,
+  point: Point,
+) -> Bool {
+  opaque
+  scale = patch.size() * slab.run
+  -(2 * fill + 1) * scale <= 2 * overburden(patch, slab, point) < (2 * dig + 1) * scale
+}
+
+pub spec fn is_all_worked_within(ground: Ground, slab: Slab, dig: Int, fill: Int) -> Bool {
+  opaque
+  every column in 0..2 {
+    every row in 0..2 {
+      every point: Point {
+        if is_on(slab, point) and quarter(ground, column, row).has(point.x, point.y) {
+          is_worked_within(quarter(ground, column, row), slab, dig, fill, point)
         }
       }
     }

@@ -1,14 +1,18 @@
 // What it means for a ramp to obey the limits. These definitions never run. They're written apart
 // from the checks, which are proved to agree with them.
 import ./arrival { foot_area }
-import ./geometry { Area, Point }
+import ./geometry { Area, Point, Pose }
 import ./ground { Ground }
-import ./job { Job }
+import ./job { Job, PadLevel }
 import ./layout { Layout, Placed, lay_out }
 import ./legs { Corner, Leg, LegSize, legs_under }
 import ./limits { Limits }
 import ./parts { Landing, Piece, Section, ramp_width }
-import ./places { ahead_of, is_above_ground, right_of }
+import ./places {
+  ahead_of, is_above_ground, is_all_worked_within, is_beside, is_in_strip, is_on, is_paved_at,
+  right_of,
+}
+import ./slab { Slab }
 import ./stock { Stock }
 import ./surface { is_level_at, is_nowhere_steep }
 import ./survey { Door, Survey }
@@ -208,6 +212,130 @@ pub spec fn is_clear_way(
     }
 }
 
+// Wherever two slabs share a point, both have the same level there, which is one of the first's
+// ends'.
+pub spec fn has_no_step(slab: Slab, other: Slab) -> Bool {
+  opaque
+  every point: Point {
+    if is_on(slab, point) and is_on(other, point) {
+      (is_paved_at(slab, point, slab.start) and is_paved_at(other, point, slab.start))
+        or (is_paved_at(slab, point, slab.end) and is_paved_at(other, point, slab.end))
+    }
+  }
+}
+
+// A slab covers just the stretch between two corners, and lies along it.
+pub spec fn covers_stretch(slab: Slab, from: Point, to: Point, width: Int) -> Bool {
+  opaque
+  (every point: Point { is_on(slab, point) == is_beside(from, to, width, point) })
+    and right_of(slab.entry, from) == 0 == right_of(slab.entry, to)
+}
+
+pub spec fn has_level_square(slab: Slab, middle: Point, width: Int, level: Int) -> Bool {
+  opaque
+  every point: Point {
+    if is_beside(middle, middle, width, point) { is_paved_at(slab, point, level) }
+  }
+}
+
+pub spec fn slopes_gently(slab: Slab, ratio: Int) -> Bool {
+  opaque
+  (slab.end - slab.start).abs() * ratio <= slab.run
+}
+
+// A slab is gentle enough, and is dug and filled within the limits.
+pub spec fn is_sound_slab(ground: Ground, limits: Limits, slab: Slab) -> Bool {
+  slopes_gently(slab, limits.ground_ratio)
+    and is_all_worked_within(ground, slab, limits.deepest_dig, limits.highest_fill)
+}
+
+// The pad is the area beyond the foot, with the same room, made level.
+pub spec fn is_level_pad(
+  survey: Survey,
+  limits: Limits,
+  layout: Layout,
+  level: Int,
+  pad: Slab,
+) -> Bool {
+  area = foot_area(layout.end, limits)
+  pad.area() == area
+    and pad.start == level == pad.end
+    and is_open(survey, layout.placed, area)
+    and lets_the_gate_open(survey, area)
+    and is_sound_slab(survey.ground, limits, pad)
+}
+
+pub spec fn is_laid_stretch(
+  survey: Survey,
+  limits: Limits,
+  ramp: [Placed],
+  slab: Slab,
+  from: Point,
+  to: Point,
+) -> Bool {
+  covers_stretch(slab, from, to, limits.path_width)
+    and is_open(survey, ramp, swathe(from, to, limits))
+    and is_sound_slab(survey.ground, limits, slab)
+}
+
+// A path leads from the middle of the pad to the gate, with two bends at most and with no step, and
+// its last square is at the natural level at the middle of the gate.
+pub spec fn is_laid_path(
+  survey: Survey,
+  limits: Limits,
+  ramp: [Placed],
+  pad: Slab,
+  corners: [Point],
+  slabs: [Slab],
+) -> Bool {
+  stop = gateway(survey, limits)
+  1 <= slabs.size <= 3
+    and corners.size == slabs.size + 1
+    and corners[0] == pad.area().centre()
+    and corners.last() == stop
+    and (every i in 1..corners.size {
+      is_laid_stretch(survey, limits, ramp, slabs[i - 1], corners[i - 1], corners[i])
+    })
+    and (every slab in slabs {
+      has_no_step(slab, pad) and every other in slabs { other == slab or has_no_step(slab, other) }
+    })
+    and has_level_square(
+      slabs[slabs.size - 1],
+      stop,
+      limits.path_width,
+      survey.ground.level_at(survey.gate_pose().at),
+    )
+}
+
+// At the fence, the ground is within the lip of its level at the middle of the gate, right across a
+// path.
+pub spec fn meets_the_street(survey: Survey, limits: Limits) -> Bool {
+  is_nearly_level_across(survey.ground, survey.gate_pose(), limits.path_width, limits.lip)
+}
+
+spec fn is_nearly_level_across(ground: Ground, middle: Pose, width: Int, lip: Int) -> Bool {
+  opaque
+  every point: Point {
+    if is_in_strip(middle, 0, width, point) {
+      -lip <= ground.level_at(middle.at) - ground.level_at(point) <= lip
+    }
+  }
+}
+
+// There's a pad at this level, and a path is laid from there to the gate.
+pub spec fn is_paved_to_gate(
+  survey: Survey,
+  limits: Limits,
+  layout: Layout,
+  level: Int,
+  way: Way,
+  paving: [Slab],
+) -> Bool {
+  paving.size >= 1
+    and is_level_pad(survey, limits, layout, level, paving[0])
+    and is_laid_path(survey, limits, layout.placed, paving[0], way.points, paving[1..])
+}
+
 // The gateway is wide enough, and all of it is in the fence.
 pub spec fn has_usable_gate(survey: Survey, limits: Limits) -> Bool {
   gate = survey.gate
@@ -215,13 +343,12 @@ pub spec fn has_usable_gate(survey: Survey, limits: Limits) -> Bool {
   gate.width >= limits.path_width and gate.width <= 2 * gate.centre <= 2 * fence - gate.width
 }
 
-// All of the above, for a ramp that goes from the door to the ground.
-pub spec fn is_sound_ramp(job: Job, pieces: [Piece], way: Way?) -> Bool {
+// The pieces obey the limits, fit the yard and are in stock.
+pub spec fn has_sound_pieces(job: Job, pieces: [Piece], pad: PadLevel?) -> Bool {
   opaque
   (survey, limits) = (job.survey, job.limits)
-  layout = lay_out(survey, pieces)
+  layout = lay_out(survey, pieces, pad: pad)
   legs = legs_under(survey.ground, layout.placed)
-  some(found) = way else return false
   not pieces.is_empty()
     and obeys_slope_limits(pieces, limits)
     and obeys_landing_limits(pieces, survey.door, limits)
@@ -229,13 +356,47 @@ pub spec fn is_sound_ramp(job: Job, pieces: [Piece], way: Way?) -> Bool {
     and are_legs_of(survey.ground, layout.placed, legs)
     and is_in_stock(pieces, legs, job.stock)
     and fits_the_yard(survey, layout.placed, limits.lip)
-    and has_landing_at_foot(survey, limits, layout)
+}
+
+pub spec fn ends_on_a_pad(
+  job: Job,
+  pieces: [Piece],
+  level: PadLevel,
+  way: Way,
+  paving: [Slab],
+) -> Bool {
+  opaque
+  (survey, limits) = (job.survey, job.limits)
+  layout = lay_out(survey, pieces, pad: level)
+  -limits.lip <= layout.deck - level <= limits.lip
+    and is_paved_to_gate(survey, limits, layout, level, way, paving)
+    and meets_the_street(survey, limits)
+}
+
+pub spec fn ends_on_the_ground(job: Job, pieces: [Piece], way: Way) -> Bool {
+  opaque
+  (survey, limits) = (job.survey, job.limits)
+  layout = lay_out(survey, pieces)
+  has_landing_at_foot(survey, limits, layout)
     and is_clear_way(
       survey,
       limits,
       layout.placed,
       foot_area(layout.end, limits).centre(),
-      found.points,
+      way.points,
     )
-    and has_usable_gate(survey, limits)
+}
+
+// All of the above, for a ramp that goes from the door to the ground or a pad.
+pub spec fn is_sound_ramp(
+  job: Job,
+  pieces: [Piece],
+  pad: PadLevel?,
+  way: Way,
+  paving: [Slab],
+) -> Bool {
+  has_sound_pieces(job, pieces, pad) and has_usable_gate(job.survey, job.limits) and match pad {
+    some(level) => ends_on_a_pad(job, pieces, level, way, paving)
+    none => paving.is_empty() and ends_on_the_ground(job, pieces, way)
+  }
 }

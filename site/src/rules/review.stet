@@ -6,14 +6,16 @@ import ./job { Job }
 import ./landings { ending_faults, landing_faults }
 import ./layout { Layout, lay_out }
 import ./legs { Leg, legs_under }
+import ./limits { Limits }
 import ./parts { Piece }
 import ./path { find_path, why_no_path }
 import ./paving { pad_at, pad_faults }
-import ./promises { are_legs_of, is_sound_ramp }
+import ./promises { are_legs_of, is_level_pad, is_paved_to_gate, is_sound_ramp }
 import ./room { room_faults }
 import ./slab { Slab }
 import ./slopes { slope_faults }
 import ./stock { stock_faults }
+import ./survey { Survey }
 import ./way { Way, find_way }
 
 // The last landing, the foot and the way to the gate are only checked once the ramp `has_landed`.
@@ -34,7 +36,9 @@ pub fn Review.is_finished(self) -> Bool { @has_landed and @faults.is_empty() }
 pub fn review(job: Job, pieces: [Piece]) -> Review {
   claim result.layout == lay_out(job.survey, pieces, pad: job.pad())
   claim are_legs_of(job.survey.ground, result.layout.placed, result.legs)
-  claim if result.is_finished() { is_sound_ramp(job, pieces, result.way) }
+  claim if result.is_finished() {
+    result.way is some(way) and is_sound_ramp(job, pieces, job.pad(), way, result.paving)
+  }
 
   (survey, limits) = (job.survey, job.limits)
   layout = lay_out(survey, pieces, pad: job.pad())
@@ -49,14 +53,8 @@ pub fn review(job: Job, pieces: [Piece]) -> Review {
   if has_landed { faults.append(ending_faults(pieces, survey.door, limits)) }
 
   if job.pad() is some(level) {
-    pad = pad_at(layout.end, limits, level)
-    faults.append(pad_faults(survey, limits, layout.placed, pad))
-    if find_path(survey, limits, layout.placed, pad) is some(path) {
-      return Review { layout, legs, has_landed, way: path.way, paving: [pad] + path.slabs, faults }
-    }
-
-    faults.push(:no_path(why_no_path(survey, limits, layout.placed, pad)))
-    return Review { layout, legs, has_landed, way: none, paving: [pad], faults }
+    (way, paving, more) = review_pad(survey, limits, layout, level)
+    return Review { layout, legs, has_landed, way, paving, faults: faults + more }
   }
 
   if not has_landed {
@@ -67,4 +65,31 @@ pub fn review(job: Job, pieces: [Piece]) -> Review {
   way = find_way(survey, limits, layout.placed, foot_area(layout.end, limits).centre())
   if way is none { faults.push(:no_way_to_gate) }
   Review { layout, legs, has_landed, way, faults }
+}
+
+// The way to the gate, the paving, and what's wrong with them.
+fn review_pad(
+  survey: Survey,
+  limits: Limits,
+  layout: Layout,
+  level: Int,
+) -> (Way?, List<Slab>, List<Fault>) {
+  claim if result.2.is_empty() {
+    result.0 is some(way) and is_paved_to_gate(survey, limits, layout, level, way, result.1)
+  }
+
+  pad = pad_at(layout.end, limits, level)
+  faults = pad_faults(survey, limits, layout.placed, pad)
+  prove if faults.is_empty() { is_level_pad(survey, limits, layout, level, pad) }
+  path = find_path(survey, limits, layout.placed, pad)
+    else return (
+      none,
+      [pad],
+      faults + [Fault.no_path(why_no_path(survey, limits, layout.placed, pad))],
+    )
+
+  spec slabs = path.slabs
+  paving = [pad] + path.slabs
+  prove paving[0] == pad and paving[1..] == slabs
+  (path.way, paving, faults)
 }

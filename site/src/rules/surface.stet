@@ -64,6 +64,23 @@ pub spec fn is_level_at(ground: Ground, x: Int, y: Int, level: Int) -> Bool {
   }
 }
 
+// This is the level in units of which a millimetre has so many `parts`, rounded down.
+pub spec fn Quarter.floors_to(self, x: Int, y: Int, parts: Int, level: Int) -> Bool {
+  opaque
+  0 <= @height(x, y) * parts - level * @size() < @size()
+}
+
+pub spec fn is_fine_level_at(ground: Ground, x: Int, y: Int, parts: Int, level: Int) -> Bool {
+  opaque
+  every column in 0..2 {
+    every row in 0..2 {
+      if quarter(ground, column, row).has(x, y) {
+        quarter(ground, column, row).floors_to(x, y, parts, level)
+      }
+    }
+  }
+}
+
 // The rise in a millimetre along the house and in one away from it give, by Pythagoras, the rise in
 // a millimetre up the line of fall.
 pub spec fn Quarter.is_gentle_at(self, x: Int, y: Int, ratio: Int) -> Bool {

@@ -88,6 +88,88 @@ proof fn scales(patch: Quarter, x: Int, y: Int, level: Int, factor: Int, error: 
   claim patch.rounds_to(x, y, level) == (-side < 2 * error <= side)
 }
 
+proof fn floors(
+  patch: Quarter,
+  point: Point,
+  x: Between,
+  y: Between,
+  corners: [Level; 4],
+  parts: Int,
+  level: Int,
+) {
+  spec total = y.blend(x.blend(corners[0], corners[1]), x.blend(corners[2], corners[3]))
+
+  require is_located(patch, point.x, point.y, x, y) and has_corners(patch, corners)
+  require x.span() > 0 and y.span() > 0
+  require level == (total * parts).floor_div(x.span() * y.span())
+
+  claim patch.floors_to(point.x, point.y, parts, level)
+
+  prove patch.size() == x.span() * y.span()
+  prove patch.height(point.x, point.y) == total
+}
+
+proof fn quarters_agree_finely(
+  ground: Ground,
+  column: Half,
+  row: Half,
+  x: Int,
+  y: Int,
+  parts: Int,
+  level: Int,
+) {
+  require quarter(ground, column, row).has(x, y)
+  require quarter(ground, column, row).floors_to(x, y, parts, level)
+  claim is_fine_level_at(ground, x, y, parts, level)
+
+  if x == ground.width / 2 {
+    floor_side_by_side(quarter(ground, 0, 0), quarter(ground, 1, 0), x, y, parts, level)
+    floor_side_by_side(quarter(ground, 0, 1), quarter(ground, 1, 1), x, y, parts, level)
+  }
+
+  if y == ground.depth / 2 {
+    floor_end_to_end(quarter(ground, 0, 0), quarter(ground, 0, 1), x, y, parts, level)
+    floor_end_to_end(quarter(ground, 1, 0), quarter(ground, 1, 1), x, y, parts, level)
+  }
+}
+
+proof fn floor_side_by_side(a: Quarter, b: Quarter, x: Int, y: Int, parts: Int, level: Int) {
+  require a.left < x < b.right and a.right == x == b.left and a.near == b.near and a.far == b.far
+  require a.near_right == b.near_left and a.far_right == b.far_left
+  claim a.floors_to(x, y, parts, level) == b.floors_to(x, y, parts, level)
+
+  spec depth = a.far - a.near
+  spec error = (a.near_right * (a.far - y) + a.far_right * (y - a.near)) * parts - level * depth
+  scales_finely(a, x, y, parts, level, a.right - a.left, error, depth)
+  scales_finely(b, x, y, parts, level, b.right - b.left, error, depth)
+}
+
+proof fn floor_end_to_end(a: Quarter, b: Quarter, x: Int, y: Int, parts: Int, level: Int) {
+  require a.near < y < b.far and a.far == y == b.near and a.left == b.left and a.right == b.right
+  require a.far_left == b.near_left and a.far_right == b.near_right
+  claim a.floors_to(x, y, parts, level) == b.floors_to(x, y, parts, level)
+
+  spec width = a.right - a.left
+  spec error = (a.far_left * (a.right - x) + a.far_right * (x - a.left)) * parts - level * width
+  scales_finely(a, x, y, parts, level, a.far - a.near, error, width)
+  scales_finely(b, x, y, parts, level, b.far - b.near, error, width)
+}
+
+proof fn scales_finely(
+  patch: Quarter,
+  x: Int,
+  y: Int,
+  parts: Int,
+  level: Int,
+  factor: Int,
+  error: Int,
+  side: Int,
+) {
+  require factor > 0 and patch.size() == factor * side
+  require patch.height(x, y) * parts - level * patch.size() == factor * error
+  claim patch.floors_to(x, y, parts, level) == (0 <= error < side)
+}
+
 proof fn corners_decide(
   patch: Quarter,
   area: Area,
