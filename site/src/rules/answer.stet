@@ -1,6 +1,8 @@
 // What the page offers and accepts. A search takes a while, and the job may have changed by the
 // time it ends, so its finishes are kept with the job that they were found for.
-import ./finishes { Finish, carries_over, find_finishes, first_look, further_look, keeps_promises }
+import ./finishes {
+  Finish, carries_over, find_finishes, first_look, further_look, keeps_promises, offer,
+}
 import ./job { Job }
 import ./limits { Ratio }
 import ./shortage { Shortage, parts_to_order }
@@ -46,18 +48,20 @@ pub fn Searched.gone_on(self) -> Searched {
   Searched { ..self, finishes: best_of(@job, outcome.finishes), bookmarks: outcome.bookmarks }
 }
 
-// As a function of its own, this step is much quicker to prove.
+// The shortlist, copied from the finishes that were checked, so that the proof can follow each one.
 fn best_of(job: Job, found: [Finish]) -> List<Finish> {
   proved require every finish in found { keeps_promises(job, finish) }
   claim every finish in result { keeps_promises(job, finish) }
+  claim result == shortlist(found)
 
-  best = shortlist(found)
-  prove every finish in found {
-    every same in best {
-      if same == finish { keeps_promises(job, same) }
-    }
-  } by {
-    carries_over(job, job, finish, same)
+  picked = shortlist(found)
+  var best = List<Finish>()
+  for i, finish in picked {
+    invariant best == picked[..i]
+    invariant every done in best { keeps_promises(job, done) }
+
+    index = found.find(finish) else panic("it was picked from these")
+    offer(job, edit best, found[index])
   }
 
   best
@@ -93,6 +97,7 @@ pub fn Searched.accept(self, job: Job, ratio: Ratio, finish: Finish) -> Job? {
 
   :found(finishes) = @answer(job, ratio) else return none
   index = try finishes.find(finish)
-  proof carries_over(job, job, finishes[index], finish)
+  prove identical(finishes[index], finish)
+  prove keeps_promises(job, finish) by { carries_over(@job, job, @finishes[index], finish) }
   finish.applied_to(job)
 }

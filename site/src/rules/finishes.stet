@@ -142,7 +142,7 @@ fn accepted(job: Job, footing: Footing, proposed: [Proposal]) -> List<Finish> {
 }
 
 // As a function of its own, this step is much quicker to prove.
-fn offer(job: Job, edit finishes: List<Finish>, take finish: Finish) {
+pub fn offer(job: Job, edit finishes: List<Finish>, take finish: Finish) {
   proved require keeps_promises(job, finish)
   proved require every done in finishes { keeps_promises(job, done) }
   claim every done in finishes { keeps_promises(job, done) }

@@ -25,7 +25,6 @@ pub proof fn does_no_harm(job: Job, finish: Finish, index: Int) {
   require keeps_promises(job, finish) and 0 <= index < finish.pieces.size
 
   spec (survey, piece) = (job.survey, finish.pieces[index])
-  spec end = lay_out(survey, finish.pieces, pad: finish.pad).end.at
 
   // She never meets a slope that's steeper than the council allows anywhere, or one at the door.
   claim any band in job.limits.bands { piece.drop() * band.ratio <= piece.length() }
@@ -34,19 +33,24 @@ pub proof fn does_no_harm(job: Job, finish: Finish, index: Int) {
   // She never has to turn on a landing that's narrower than the turning circle.
   claim if piece.turn() != :straight { piece.width() >= job.limits.turning_circle }
 
-  // There's no step left at the bottom.
-  claim total_drop(finish.pieces)
-    == survey.threshold() - match finish.pad {
-      some(level) => level
-      none => survey.ground.level_at(end)
-    }
-
   // The fitters are never sent for a part that the depot has none of.
   claim job.stock.count(part_for(piece)) > 0
 
   if piece.is_section() {
     section_is_allowed(finish.pieces, job.limits, index, index, index + 1)
   }
+}
+
+// There's no step left at the bottom, whether she rolls on to a pad or the ground.
+pub proof fn leaves_no_step(job: Job, finish: Finish) {
+  spec survey = job.survey
+  spec layout = lay_out(survey, finish.pieces, pad: finish.pad)
+
+  require keeps_promises(job, finish) and layout.drop_remaining() returns _
+
+  spec foot = survey.threshold() - total_drop(finish.pieces)
+  claim if finish.pad is some(level) { foot == level }
+  claim if finish.pad is none { foot == survey.ground.level_at(layout.end.at) }
 }
 
 // A landing with no other beside it gives her the council's length to stop on, whether she comes
@@ -229,18 +233,6 @@ proof fn stretch_is_open(job: Job, finish: Finish, index: Int) {
   require keeps_promises(job, finish) and 1 <= index < corners.size
 
   claim is_open(job.survey, layout.placed, swathe(corners[index - 1], corners[index], job.limits))
-
-  if finish.pad is some(pad) {
-    prove is_paved_to_gate(job.survey, job.limits, layout, pad, finish.way, finish.paving)
-    prove is_laid_stretch(
-      job.survey,
-      job.limits,
-      layout.placed,
-      finish.paving[1..][index - 1],
-      corners[index - 1],
-      corners[index],
-    )
-  }
 }
 
 // A point is in the yard, and there's no obstacle and none of these pieces on it.

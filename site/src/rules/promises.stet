@@ -395,6 +395,7 @@ pub spec fn is_sound_ramp(
   way: Way,
   paving: [Slab],
 ) -> Bool {
+  opaque
   has_sound_pieces(job, pieces, pad) and has_usable_gate(job.survey, job.limits) and match pad {
     some(level) => ends_on_a_pad(job, pieces, level, way, paving)
     none => paving.is_empty() and ends_on_the_ground(job, pieces, way)

@@ -10,7 +10,9 @@ import ./limits { Limits }
 import ./parts { Piece }
 import ./path { find_path, why_no_path }
 import ./paving { pad_at, pad_faults }
-import ./promises { are_legs_of, is_level_pad, is_paved_to_gate, is_sound_ramp }
+import ./promises {
+  are_legs_of, ends_on_the_ground, has_sound_pieces, is_level_pad, is_paved_to_gate, is_sound_ramp,
+}
 import ./room { room_faults }
 import ./slab { Slab }
 import ./slopes { slope_faults }
@@ -51,6 +53,7 @@ pub fn review(job: Job, pieces: [Piece]) -> Review {
 
   has_landed = not pieces.is_empty() and layout.drop_remaining().abs() <= limits.lip
   if has_landed { faults.append(ending_faults(pieces, survey.door, limits)) }
+  prove if has_landed and faults.is_empty() { has_sound_pieces(job, pieces, job.pad()) }
 
   if job.pad() is some(level) {
     (way, paving, more) = review_pad(survey, limits, layout, level)
@@ -64,6 +67,7 @@ pub fn review(job: Job, pieces: [Piece]) -> Review {
   faults.append(foot_faults(survey, limits, layout))
   way = find_way(survey, limits, layout.placed, foot_area(layout.end, limits).centre())
   if way is none { faults.push(:no_way_to_gate) }
+  prove if faults.is_empty() and way is some(found) { ends_on_the_ground(job, pieces, found) }
   Review { layout, legs, has_landed, way, faults }
 }
 
