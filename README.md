@@ -87,7 +87,7 @@ The promises still share the catalogue with the code (each part's size, each leg
 - That a search that ran to its end has missed nothing. The tests wind ramps of about 20 m at random, fence them in, and expect a finish at once or after Keep looking.
 - That it gets round a shortage of legs. The tests cut and slope ramps at random, leave just the legs for one, and expect an offer that's as short, up to 8.4 m. In a longer run with no limit on length, 5 of 2038 got no first offer that was as short, and none was refused for good.
 - That the way to the gate is found, which may have two bends at most. The plain search uses the same code for that. Also that an order is given when the depot is what's lacking, and that a finish's new sections are no steeper than the slope that was chosen under Build.
-- That a laid path is found, and the reason when it isn't. Also the volumes, the area to pave and the other figures for groundworks on the cards and the sheet.
+- That a laid path is found, and the reason when it isn't. Also the volumes, the area to pave and the other figures for groundworks on the cards and the sheet. A test measures those again, 20 mm at a time.
 - That a finish with a pad is found. The tests lay pads at random, leave no part, dig or fill to spare, and expect a finish at once or after Keep looking. In a longer run, none of 4074 was refused for good.
 - The page: its fields, figures, drawings, job sheet, printout, saving, undo, Keep looking and Stop, and that its cards show and accept the finishes in that list. After every event in a page test, each finish on offer is reviewed against the open job.
 

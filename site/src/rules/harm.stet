@@ -24,7 +24,7 @@ import ./way { Way, swathe }
 pub proof fn does_no_harm(job: Job, finish: Finish, index: Int) {
   require keeps_promises(job, finish) and 0 <= index < finish.pieces.size
 
-  spec (survey, piece) = (job.survey, finish.pieces[index])
+  spec piece = finish.pieces[index]
 
   // She never meets a slope that's steeper than the council allows anywhere, or one at the door.
   claim any band in job.limits.bands { piece.drop() * band.ratio <= piece.length() }
