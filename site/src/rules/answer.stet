@@ -58,7 +58,6 @@ fn best_of(job: Job, found: [Finish]) -> List<Finish> {
   var best = List<Finish>()
   for i, finish in picked {
     invariant best == picked[..i]
-    invariant every done in best { keeps_promises(job, done) }
 
     index = found.find(finish) else panic("it was picked from these")
     offer(job, edit best, found[index])
@@ -97,7 +96,6 @@ pub fn Searched.accept(self, job: Job, ratio: Ratio, finish: Finish) -> Job? {
 
   :found(finishes) = @answer(job, ratio) else return none
   index = try finishes.find(finish)
-  prove identical(finishes[index], finish)
   prove keeps_promises(job, finish) by { carries_over(@job, job, @finishes[index], finish) }
   finish.applied_to(job)
 }

@@ -161,9 +161,6 @@ pub proof fn digs_and_fills_within_limits(
   require is_on(paving[index], point) and patch.has(point.x, point.y)
 
   claim is_worked_within(patch, paving[index], dig, fill, point)
-
-  spec layout = lay_out(job.survey, job.pieces, pad: pad)
-  each_slab_is_sound(job.survey, job.limits, layout, pad, way, paving, index)
 }
 
 // Whichever way she rolls on the paving, a millimetre never takes her up or down too steeply.

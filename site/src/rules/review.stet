@@ -92,8 +92,6 @@ fn review_pad(
       faults + [Fault.no_path(why_no_path(survey, limits, layout.placed, pad))],
     )
 
-  spec slabs = path.slabs
   paving = [pad] + path.slabs
-  prove paving[0] == pad and paving[1..] == slabs
   (path.way, paving, faults)
 }

@@ -39,9 +39,7 @@ proof fn pad_carries_over(job: Job, other: Job, finish: Finish, same: Finish, le
   claim ends_on_a_pad(other, same.pieces, level, same.way, same.paving)
 
   spec layout = lay_out(other.survey, same.pieces, pad: level)
-  prove layout == lay_out(job.survey, finish.pieces, pad: level)
   prove same.paving[0] == finish.paving[0] and same.paving[1..] == finish.paving[1..]
-  prove is_level_pad(other.survey, other.limits, layout, level, same.paving[0])
   prove is_laid_path(
     other.survey,
     other.limits,
@@ -50,5 +48,4 @@ proof fn pad_carries_over(job: Job, other: Job, finish: Finish, same: Finish, le
     same.way.points,
     same.paving[1..],
   )
-  prove is_paved_to_gate(other.survey, other.limits, layout, level, same.way, same.paving)
 }

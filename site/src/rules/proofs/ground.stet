@@ -104,9 +104,6 @@ proof fn floors(
   require level == (total * parts).floor_div(x.span() * y.span())
 
   claim patch.floors_to(point.x, point.y, parts, level)
-
-  prove patch.size() == x.span() * y.span()
-  prove patch.height(point.x, point.y) == total
 }
 
 proof fn quarters_agree_finely(

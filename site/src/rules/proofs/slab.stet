@@ -37,7 +37,6 @@ proof fn rounds_in(patch: Quarter, slab: Slab, point: Point, natural: Int, dig: 
   }
 
   keeps_order(0, left_over, patch.size())
-  keeps_order(left_over + 1, 2 * slab.run, patch.size())
 }
 
 proof fn keeps_order(less: Int, more: Int, factor: Int) {
@@ -48,10 +47,6 @@ proof fn allows_more(patch: Quarter, slab: Slab, point: Point, dug: Int, dig: In
   require patch.left < patch.right and patch.near < patch.far
   require is_worked_within(patch, slab, dug, -dug, point) and -fill <= dug <= dig
   claim is_worked_within(patch, slab, dig, fill, point)
-
-  keeps_order(0, patch.size(), slab.run)
-  keeps_order(dug, dig, patch.size() * slab.run)
-  keeps_order(-fill, dug, patch.size() * slab.run)
 }
 
 spec fn passes_at_key_points(ground: Ground, slab: Slab, area: Area, dig: Int, fill: Int) -> Bool {
@@ -160,6 +155,8 @@ proof fn within_in_quarter(
   spec (near, far) = (max(area.near, patch.near), min(area.far, patch.far))
   spec (near_left, near_right) = (Point { x: left, y: near }, Point { x: right, y: near })
   spec (far_left, far_right) = (Point { x: left, y: far }, Point { x: right, y: far })
+
+  // The four corners of the part in this quarter are all key points.
   prove ground.key_points(area)[3 * row + column] == near_left
   prove ground.key_points(area)[3 * row + column + 1] == near_right
   prove ground.key_points(area)[3 * row + column + 3] == far_left
@@ -228,6 +225,7 @@ proof fn holds_between(
   spec before = middle.x - first.x + middle.y - first.y
   spec after = last.x - middle.x + last.y - middle.y
   if before > 0 {
+    // The ground and the paving both change evenly, and so the gap between them does.
     ground_is_even(patch, first, middle, last, before, after)
     paving_is_even(slab, stage, first, middle, last, before, after)
     gap_is_even(patch, slab, first, middle, last, before, after)
@@ -238,8 +236,6 @@ proof fn holds_between(
       before,
       after,
     )
-  } else {
-    prove middle == first
   }
 }
 
