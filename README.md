@@ -10,7 +10,7 @@ A planner for modular wheelchair ramps. It snaps stock sections and landings tog
 ## Using it
 
 1. Enter the **Survey** (door, nine ground levels, gate, things to keep clear), the council's **Limits** and the **Depot**'s stock. **New job** has a blank survey and three examples.
-2. Under **Build**, snap on sections and landings. The page shows the drop that's left, and says what's wrong with which piece.
+2. Under **Build**, snap on sections and landings. The page shows the drop that's left, and says what's wrong with which piece. To miss a fence or a drain, set **Shift along the wall**.
 3. Or pick one of the **Ways to finish**. Pointing at one previews it. A finish keeps your pieces if it can, and says so if it has to take some off or reset their legs. If the depot is what's lacking, the page says what to order. If it offers nothing and the search stopped early, press **Keep looking**.
 4. On steep ground, switch on **Allow groundworks** under Survey. Then **Lay a pad** under Build and set its level, or pick a finish that has one.
 5. Print the **job sheet**, which has the plan, the parts to load, each leg's height and any groundworks.
@@ -24,10 +24,19 @@ The job is saved in the browser, and can be downloaded and opened as a file. Ctr
 Everything is in whole millimetres. Left and right are as you see them on the way out of the house.
 
 - **Slopes.** A flight is a run of sections between landings. Its length and every section's slope have to meet one of the entered slopes, and it mustn't drop more than the limit.
-- **Landings.** The door opens on to one. There's the entered length of level deck on the way in to each turn, and behind each flight, so a landing that turns between two flights has to be that long both ways. A landing that ends the ramp needs it too. What an outward door sweeps doesn't count. Landings in a straight line count together, but not round a corner. A turn also needs room for the turning circle.
+- **Landings.** The door opens on to one, which spans the whole doorway. There's the entered length of level deck on the way in to each turn, and behind each flight, so a landing that turns between two flights has to be that long both ways. A landing that ends the ramp needs it too. What an outward door sweeps doesn't count. Landings in a straight line count together, but not round a corner. A turn also needs room for the turning circle.
 - **Room.** Each piece is inside the yard, and clear of obstacles, other pieces and the gate's swing. It may be bedded into the ground by no more than the entered lip.
 - **The foot.** It meets the ground to within the lip, all along the 1200 of its edge. Beyond it is clear, gentle ground to stop and turn on, and a path of the entered width leads from there to the gate. The ground's steepness is taken down its line of fall, whichever way that runs.
 - **Stock.** Sections, landings and legs all count.
+
+### Shift along the wall
+
+The shift is how far the middle of the first piece is from the middle of the door, from −600 to 600, and plus is to the right. It's 0 in a new job, and in one that was saved before there was a shift. **Clear** leaves it alone.
+
+- **The whole ramp moves,** and so does any pad, which keeps its level. The door and its threshold stay where they were surveyed. Everything is checked, measured and drawn where it now stands. With no pieces, the remaining drop is measured where the first would start.
+- **The top landing still has to span the doorway,** or she could roll out of the door and off an edge. So with a 900 door, a rest landing can shift by 150, a turning or long one by 300, and a large one by 450. A larger shift can be entered, but it's reported, the job isn't finished, and no finish with that top landing is offered. If no landing is wide enough, the page says how far the shift can go.
+- **Finishes, Keep looking and orders** all start from your shift. The page never picks or changes it.
+- **The job sheet** gives any shift but 0, and how far the top landing's left edge is from the left fence.
 
 ### Groundworks
 
