@@ -74,7 +74,7 @@ pub fn lay_out(survey: Survey, pieces: [Piece], pad: PadLevel? = none) -> Layout
 
   // The remaining drop is measured to the pad, or else to the ground where the ramp actually ends.
   claim result.end
-    == if result.placed.last() is some(last) { last.exit() } else { survey.door.pose() }
+    == if result.placed.last() is some(last) { last.exit() } else { survey.ramp_start() }
   claim result.pad == pad
   claim result.drop_remaining()
     == survey.threshold() - total_drop(pieces) - match pad {
@@ -88,7 +88,7 @@ pub fn lay_out(survey: Survey, pieces: [Piece], pad: PadLevel? = none) -> Layout
   claim if result.placed.last() is some(last) { last.bottom() == result.deck }
 
   threshold = survey.threshold()
-  var placed = List<Placed>(), end = survey.door.pose(), deck = threshold
+  var placed = List<Placed>(), end = survey.ramp_start(), deck = threshold
   for piece in pieces {
     next = Placed { piece, entry: end, top: deck }
     (end, deck) = (next.exit(), next.bottom())
@@ -101,7 +101,7 @@ pub fn lay_out(survey: Survey, pieces: [Piece], pad: PadLevel? = none) -> Layout
 spec fn is_joined(survey: Survey, placed: [Placed]) -> Bool {
   every i in 0..placed.size {
     if i == 0 {
-      placed[i].entry == survey.door.pose() and placed[i].top == survey.threshold()
+      placed[i].entry == survey.ramp_start() and placed[i].top == survey.threshold()
     } else {
       placed[i].entry == placed[i - 1].exit() and placed[i].top == placed[i - 1].bottom()
     }

@@ -1,4 +1,5 @@
 import ./helpers { falling_yard }
+import ./survey { Shift }
 
 test "with no pieces, the whole doorstep remains" {
   layout = lay_out(falling_yard(), [])
@@ -33,4 +34,21 @@ test "the doorstep is measured from the ground at the door, whatever the datum" 
   for edit level in survey.ground.levels { level += 1000 }
   layout = lay_out(survey, [])
   expect (layout.threshold, layout.drop_remaining()) == (1300, 300)
+}
+
+test "a shift moves every piece along the wall, and changes no level" (
+  survey: Survey,
+  pieces: List<Piece>,
+  shift: Shift,
+) {
+  var expected = lay_out(Survey { ..survey, shift: 0 }, pieces).placed
+  for edit placed in expected { placed.entry.at.x += shift }
+  expect lay_out(Survey { ..survey, shift }, pieces).placed == expected
+}
+
+test "with no pieces, the drop is measured where a shifted ramp would start" {
+  var survey = Survey { ..falling_yard(), shift: 400 }
+  survey.ground.levels = [0, -100, -200, 0, -100, -200, 0, -100, -200]
+  layout = lay_out(survey, [])
+  expect (layout.threshold, layout.end.at.x, layout.drop_remaining()) == (220, 4400, 308)
 }

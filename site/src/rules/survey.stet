@@ -1,4 +1,4 @@
-// What the surveyor measures on site, in millimetres.
+// What the surveyor measures on site, and where she starts the ramp, in millimetres.
 import ./geometry { Area, Point, Pose }
 import ./ground { Ground }
 import ./places { along_from_gate, in_from_gate, is_in }
@@ -9,6 +9,7 @@ pub type Extent = Int where 100 <= it <= 30_000, "Enter from 100 to 30000 mm."
 pub type StepHeight = Int where 0 <= it <= 2000, "Enter from 0 to 2000 mm."
 pub type DoorWidth = Int where 600 <= it <= 1200, "Enter from 600 to 1200 mm."
 pub type GateWidth = Int where 600 <= it <= 4000, "Enter from 600 to 4000 mm."
+pub type Shift = Int where -600 <= it <= 600, "Enter from -600 to 600 mm."
 
 pub type Swing = inward | outward
 pub type Hinge = left | right
@@ -27,7 +28,9 @@ pub data Gate { fence: Fence, centre: Distance, width: GateWidth, swing: Swing }
 // from the left fence and from the house.
 pub data Obstacle { name: Text, left: Distance, near: Distance, width: Extent, depth: Extent }
 
-pub data Survey { ground: Ground, door: Door, gate: Gate, obstacles: List<Obstacle> = [] }
+// `shift` is how far the middle of the first piece is to the right of the middle of the door. It's
+// chosen and not measured, but it's kept here so that no ramp can be laid out without it.
+pub data Survey { ground: Ground, door: Door, gate: Gate, obstacles: List<Obstacle> = [], shift: Shift = 0 }
 
 // The middle of the threshold, facing out.
 pub fn Door.pose(self) -> Pose {
@@ -47,7 +50,14 @@ pub fn Obstacle.area(self) -> Area {
   Area { left: @left, near: @near, right: @left + @width, far: @near + @depth }
 }
 
-// The level of the threshold, which is where the ramp starts.
+// Where the first piece snaps on to the wall, facing out.
+pub fn Survey.ramp_start(self) -> Pose {
+  claim result.at.x == @door.centre + @shift and result.at.y == 0 and result.heading == :streetward
+
+  Pose { ..@door.pose(), at: @door.pose().offset(0, right: @shift) }
+}
+
+// The level of the threshold, which the ramp starts at whatever its shift.
 pub fn Survey.threshold(self) -> Int {
   claim is_level_at(@ground, @door.centre, 0, result - @door.step)
 
