@@ -28,6 +28,7 @@ fn check_for(fault: Fault) -> Check {
     :too_steep(_, _) | :flight_too_long(_, _) | :flight_drops_too_far(_, _) => :slopes
     :no_top_landing | :landing_too_short(_, _) => :landings
     :landing_too_narrow(_, _) | :last_landing_too_short(_, _) => :landings
+    :doorway_uncovered(_) | :shifted_too_far(_) => :landings
     :door_swings_over(_, _, _) => :door
     :no_room_to_turn(_, _) => :turning
     :outside_yard(_) | :hits_obstacle(_, _) | :crosses(_, _) | :blocks_gate(_) => :yard
@@ -47,9 +48,11 @@ pub fn outcome(check: Check, reviewed: Review) -> Outcome {
 
   pieces = reviewed.layout.placed.map(placed => placed.piece)
   has_left_top = pieces.any(piece => piece.is_section() or piece.turn() != :straight)
+  opens_on_landing =
+    not reviewed.faults.any(fault => fault is :no_top_landing | :doorway_uncovered(_))
   is_judged = match check {
     :slopes => pieces.any(piece => piece.is_section())
-    :landings | :door => has_left_top and not reviewed.faults.has(:no_top_landing)
+    :landings | :door => has_left_top and opens_on_landing
     :turning | :yard | :stock => not pieces.is_empty()
     :foot | :gate => false
   }
@@ -58,11 +61,7 @@ pub fn outcome(check: Check, reviewed: Review) -> Outcome {
   ends_short = reviewed.faults.any(fault => fault is :last_landing_too_short(_, _))
   if check == :door and ends_short and not has_left_top { return :waiting }
 
-  if is_judged or (reviewed.has_landed and not reviewed.faults.has(:no_top_landing)) {
-    :passes
-  } else {
-    :waiting
-  }
+  if is_judged or (reviewed.has_landed and opens_on_landing) { :passes } else { :waiting }
 }
 
 pub fn explain(fault: Fault, job: Job) -> Text {
@@ -73,6 +72,10 @@ pub fn explain(fault: Fault, job: Job) -> Text {
     :flight_drops_too_far(flight, drop) =>
       "{flight_name(flight)} drops {mm(drop)}, and needs a landing within {mm(limits.flight_drop)}."
     :no_top_landing => "The door has to open on to a level landing."
+    :doorway_uncovered(gap) =>
+      "{piece(0)} leaves {mm(gap)} of the doorway with no landing outside it."
+    :shifted_too_far(furthest) =>
+      "No landing is wide enough to span the doorway with a shift of more than {mm(furthest)}."
     :landing_too_short(at, level) => "{piece(at)} gives {mm(level)} of level deck, and a landing needs {mm(limits.landing_length)}."
     :landing_too_narrow(at, width) => "{piece(at)} gives {mm(width)} of level deck in line with the flight below it, and a landing needs {mm(limits.landing_length)}."
     :last_landing_too_short(at, level) => "{piece(at)} ends the ramp with {mm(level)} of clear, level deck, and a landing needs {mm(limits.landing_length)}."

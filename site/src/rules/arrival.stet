@@ -4,7 +4,7 @@ import ./geometry { Area, Point, Pose }
 import ./ground { Ground, stays_between_key_points }
 import ./layout { Layout, Placed }
 import ./limits { Limits }
-import ./parts { ramp_width }
+import ./parts { ramp_width, widest_landing }
 import ./paving { last_square_faults }
 import ./places { is_in, is_in_strip, right_of }
 import ./promises { has_landing_at_foot, has_usable_gate, meets_the_ground, meets_the_street }
@@ -55,7 +55,7 @@ pub fn has_room_at_foot(survey: Survey, ramp: [Placed], area: Area) -> Bool {
   not is_swept and is_unobstructed(survey, ramp, area)
 }
 
-// What's wrong with the site itself, which no ramp could put right.
+// What's wrong with the site itself or the shift, which no ramp could put right.
 pub fn site_faults(survey: Survey, limits: Limits, has_pad: Bool) -> List<Fault> {
   claim if result.is_empty() { has_usable_gate(survey, limits) }
   claim if result.is_empty() and has_pad { meets_the_street(survey, limits) }
@@ -63,6 +63,9 @@ pub fn site_faults(survey: Survey, limits: Limits, has_pad: Bool) -> List<Fault>
   (yard, door, gate) = (survey.ground.area(), survey.door, survey.gate)
   var faults = List<Fault>()
   if not yard.contains(door.pose().area_ahead(0, door.width)) { faults.push(:door_off_wall) }
+
+  furthest = door.furthest_shift(widest_landing)
+  if survey.shift.abs() > furthest { faults.push(:shifted_too_far(furthest)) }
 
   stop = gateway(survey, limits)
   standing = swathe(stop, stop, limits)

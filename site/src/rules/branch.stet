@@ -106,9 +106,9 @@ fn widened(job: Job, landings: [Piece]) -> List<List<Piece>> {
 
 // A joint isn't blamed for what's wrong already, so `before` may be just the end of a ramp.
 fn can_follow(job: Job, before: [Piece], landings: [Piece]) -> Bool {
-  (door, limits) = (job.survey.door, job.limits)
-  landing_faults(before + landings + [Piece.section(:s600, 0)], door, limits)
-    == landing_faults(before, door, limits)
+  (door, shift, limits) = (job.survey.door, job.survey.shift, job.limits)
+  landing_faults(before + landings + [Piece.section(:s600, 0)], door, shift, limits)
+    == landing_faults(before, door, shift, limits)
 }
 
 fn landings_for(turns: [Turn]) -> List<List<Piece>> {

@@ -43,7 +43,7 @@ fn is_hopeless(job: Job, ratio: Int, pieces: [Piece], layout: Layout, to_spare: 
   sloping = total_length(pieces[job.pieces.size..].filter(piece => piece.is_section())) + to_spare
   job.survey.ground.levels.all(level => level < layout.deck - sloping / ratio)
     or not is_unobstructed(job.survey, layout.placed[..last], layout.placed[last].area())
-    or not landing_faults(pieces, job.survey.door, job.limits).is_empty()
+    or not landing_faults(pieces, job.survey.door, job.survey.shift, job.limits).is_empty()
     or not stock_faults(pieces, [], job.stock).is_empty()
 }
 

@@ -10,6 +10,7 @@ pub type Fault =
   | flight_too_long(flight: Flight, length: Int)
   | flight_drops_too_far(flight: Flight, drop: Int)
   | no_top_landing
+  | doorway_uncovered(gap: Int)
   | landing_too_short(piece: Size, level: Int)
   | landing_too_narrow(piece: Size, width: Int)
   | last_landing_too_short(piece: Size, level: Int)
@@ -30,6 +31,7 @@ pub type Fault =
   | pad_filled_too_high(height: Int)
   | no_path(hitch: Hitch)
   | door_off_wall
+  | shifted_too_far(furthest: Int)
   | gate_off_fence
   | gate_too_narrow
   | gate_obstructed
@@ -68,7 +70,7 @@ pub fn Fault.blames(self, index: Size) -> Bool {
       | :crosses(piece, _)
       | :blocks_gate(piece)
       | :in_the_ground(piece, _) => piece == index
-    :no_top_landing => index == 0
+    :no_top_landing | :doorway_uncovered(_) => index == 0
     else => false
   }
 }

@@ -1,32 +1,41 @@
-// Checks the landings for their length, the door's swing and room to turn.
+// Checks the landings for their length, the doorway, the door's swing and room to turn.
 import ./fault { Fault }
 import ./limits { Limits }
 import ./parts { Piece }
 import ./promises { has_allowed_ending, is_allowed_landing, level_length, obeys_landing_limits }
-import ./survey { Door }
+import ./survey { Door, Shift }
 
-pub fn landing_faults(pieces: [Piece], door: Door, limits: Limits) -> List<Fault> {
-  claim result.is_empty() == obeys_landing_limits(pieces, door, limits)
+pub fn landing_faults(pieces: [Piece], door: Door, shift: Shift, limits: Limits) -> List<Fault> {
+  claim result.is_empty() == obeys_landing_limits(pieces, door, shift, limits)
 
   var faults = List<Fault>()
   if pieces.first() is some(:section(_, _)) { faults.push(:no_top_landing) }
-  for index in 0..pieces.size { faults.append(faults_at(pieces, index, door, limits)) }
+  for index in 0..pieces.size { faults.append(faults_at(pieces, index, door, shift, limits)) }
 
   faults
 }
 
-pub fn faults_at(pieces: [Piece], index: Size, door: Door, limits: Limits) -> List<Fault> {
+pub fn faults_at(
+  pieces: [Piece],
+  index: Size,
+  door: Door,
+  shift: Shift,
+  limits: Limits,
+) -> List<Fault> {
   require index < pieces.size
-  claim result.is_empty() == is_allowed_landing(pieces, door, limits, index)
+  claim result.is_empty() == is_allowed_landing(pieces, door, shift, limits, index)
 
   :landing(landing, turn) = pieces[index] else return []
   turns = turn != :straight
   starts_down = pieces.get(index + 1) is some(:section(_, _))
 
-  // Landings in a line count as one, which is judged where it ends.
-  if not turns and not starts_down { return [] }
-
   var faults = List<Fault>()
+  gap = shift.abs() - door.furthest_shift(landing.width)
+  if index == 0 and gap > 0 { faults.push(:doorway_uncovered(gap)) }
+
+  // Landings in a line count as one, which is judged where it ends.
+  if not turns and not starts_down { return faults }
+
   (length, swept) = line_of_landings(pieces, index, door)
   if length < limits.landing_length {
     faults.push(:landing_too_short(index, length))

@@ -70,9 +70,14 @@ pub spec fn level_behind_exit(pieces: [Piece], door: Door, index: Int) -> Int {
   }
 }
 
+// Each side of a top landing is at least as far out as that side of the doorway.
+pub spec fn spans_doorway(landing: Landing, door: Door, shift: Int) -> Bool {
+  2 * shift - landing.width <= -door.width and door.width <= 2 * shift + landing.width
+}
+
 // A landing is long enough on the way in to a turn and on the way out to a flight, and a turn has
-// room for the turning circle, clear of the door.
-pub spec fn is_allowed_landing(pieces: [Piece], door: Door, limits: Limits, index: Int) -> Bool {
+// room for the turning circle, clear of the door. The top one spans the doorway.
+pub spec fn is_allowed_landing(pieces: [Piece], door: Door, shift: Int, limits: Limits, index: Int) -> Bool {
   require 0 <= index < pieces.size
 
   :landing(landing, turn) = pieces[index] else return true
@@ -82,7 +87,8 @@ pub spec fn is_allowed_landing(pieces: [Piece], door: Door, limits: Limits, inde
     and landing.length >= limits.turning_circle
     and landing.width >= limits.turning_circle
   starts_down = index + 1 < pieces.size and pieces[index + 1].is_section()
-  (turn == :straight or can_turn)
+  (index > 0 or spans_doorway(landing, door, shift))
+    and (turn == :straight or can_turn)
     and (not starts_down or level_behind_exit(pieces, door, index) >= limits.landing_length)
 }
 
@@ -93,9 +99,9 @@ pub spec fn has_allowed_ending(pieces: [Piece], door: Door, limits: Limits) -> B
 }
 
 // The door opens on to a landing, and every landing is allowed.
-pub spec fn obeys_landing_limits(pieces: [Piece], door: Door, limits: Limits) -> Bool {
+pub spec fn obeys_landing_limits(pieces: [Piece], door: Door, shift: Int, limits: Limits) -> Bool {
   (pieces.is_empty() or not pieces[0].is_section())
-    and every index in 0..pieces.size { is_allowed_landing(pieces, door, limits, index) }
+    and every index in 0..pieces.size { is_allowed_landing(pieces, door, shift, limits, index) }
 }
 
 // A section hooks on to the piece above it, and every other corner stands on a leg.
@@ -351,7 +357,7 @@ pub spec fn has_sound_pieces(job: Job, pieces: [Piece], pad: PadLevel?) -> Bool 
   legs = legs_under(survey.ground, layout.placed)
   not pieces.is_empty()
     and obeys_slope_limits(pieces, limits)
-    and obeys_landing_limits(pieces, survey.door, limits)
+    and obeys_landing_limits(pieces, survey.door, survey.shift, limits)
     and has_allowed_ending(pieces, survey.door, limits)
     and are_legs_of(survey.ground, layout.placed, legs)
     and is_in_stock(pieces, legs, job.stock)

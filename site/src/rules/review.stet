@@ -47,7 +47,7 @@ pub fn review(job: Job, pieces: [Piece]) -> Review {
   legs = legs_under(survey.ground, layout.placed)
   var faults = site_faults(survey, limits, job.pad() is not none)
     + slope_faults(pieces, limits)
-    + landing_faults(pieces, survey.door, limits)
+    + landing_faults(pieces, survey.door, survey.shift, limits)
     + room_faults(survey, layout.placed, limits.lip)
     + stock_faults(pieces, legs, job.stock)
 

@@ -42,6 +42,9 @@ pub fn Door.reach(self) -> Int {
   if @swing == :outward { @width } else { 0 }
 }
 
+// How far a landing of this width can be shifted either way, and still span the doorway.
+pub fn Door.furthest_shift(self, landing_width: Int) -> Int { (landing_width - @width) / 2 }
+
 pub fn Obstacle.area(self) -> Area {
   claim every point: Point {
     is_in(result, point) == (0 <= point.x - @left <= @width and 0 <= point.y - @near <= @depth)

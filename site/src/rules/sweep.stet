@@ -207,7 +207,7 @@ fn Sweep.allows(edit self, length: Int) -> Bool {
 }
 
 fn Sweep.is_allowed(self, index: Size) -> Bool {
-  faults_at(@pieces, index, @job.survey.door, @job.limits).is_empty()
+  faults_at(@pieces, index, @job.survey.door, @job.survey.shift, @job.limits).is_empty()
 }
 
 fn Sweep.has_room_for(self, area: Area) -> Bool {
