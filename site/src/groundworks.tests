@@ -3,7 +3,7 @@ import json
 import test_tabs { BrowserTab, css, open_blank_tab, open_tab }
 import ./examples
 import ./helpers {
-  accept_first_offer, across_a_slope, checks_that, enter, headline, offered, open_job, over_a_crest,
+  accept_first_offer, across_a_slope, enter, headline, is_finished, offered, open_job, over_a_crest,
   problems, short_ramp,
 }
 import ./rules/helpers as yards { level_job, steep_job }
@@ -44,10 +44,6 @@ test "the switch and the limits are saved, and a new job keeps only the limits" 
   tab.click("New job")
   tab.click("A blank survey")
   expect not tab.is_checked("Allow groundworks") and earth_limits(tab) == ["600", "0"]
-}
-
-fn is_finished(tab: BrowserTab) -> Bool {
-  checks_that(tab, "passes").size == 8 and tab.count(css(".done")) == 1
 }
 
 const no_path = "No path from the pad to the gate was found."

@@ -62,6 +62,15 @@ pub fn checks_that(tab: BrowserTab, outcome: Str) -> List<Text> {
   tab.texts(css(".checks .is-{outcome} span:not(.sr-only)"))
 }
 
+pub fn is_finished(tab: BrowserTab) -> Bool {
+  checks_that(tab, "passes").size == 8 and tab.count(css(".done")) == 1
+}
+
+// The rows of the job sheet's "parts", "legs" or "works".
+pub fn rows(tab: BrowserTab, table: Str) -> List<Text> {
+  tab.texts(css(".{table} tbody tr:has(td + td)"))
+}
+
 // What each finish on offer says, once the search has caught up.
 pub fn offered(tab: BrowserTab) -> List<Text> {
   wait(1s)

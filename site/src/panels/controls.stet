@@ -7,6 +7,7 @@ import ./depot_form { DepotForm }
 import ./limits_form { LimitsForm }
 import ./pad_form { PadForm }
 import ./piece_list { PieceList }
+import ./shift_form { ShiftForm }
 import ./stage
 import ./survey_form { SurveyForm }
 import ./tray { Tray }
@@ -47,6 +48,7 @@ pub view Controls() {
       :depot => <DepotForm/>
       :build => {
         <Tray/>
+        <ShiftForm/>
         <PieceList/>
         if desk.job.groundworks != :off { <PadForm/> }
       }

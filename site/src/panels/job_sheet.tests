@@ -1,13 +1,9 @@
 import test_tabs { BoundingBox, BrowserTab, css, open_tab, wait }
 import ../helpers {
-  accept_first_offer, across_a_slope, enter, open_job, open_plan, over_a_crest, short_ramp,
+  accept_first_offer, across_a_slope, enter, open_job, open_plan, over_a_crest, rows, short_ramp,
 }
 
 with test_tabs
-
-fn rows(tab: BrowserTab, table: Str) -> List<Text> {
-  tab.texts(css(".{table} tbody tr:has(td + td)"))
-}
 
 test "the sheet lists each piece's drop and legs, and the drops add up to the height lost" {
   tab = open_tab("/")

@@ -1,0 +1,161 @@
+// Sliding the ramp along the wall, on the page.
+import json
+import test_tabs { css, open_blank_tab, role, wait }
+import ./helpers {
+  checks_that, enter, headline, is_finished, offered, open_job, problems, rows, short_ramp,
+}
+import ./rules/helpers as yards { level_job }
+import ./rules/job { Job }
+import ./rules/parts { Piece }
+import ./rules/survey { Obstacle }
+
+with test_tabs
+
+const field = "Shift along the wall"
+
+const straight_out: List<Piece> = [
+  :landing(:rest, :straight), :section(:s2400, 200), :section(:s1200, 100),
+]
+
+// "A blank survey", with these pieces.
+fn blank(pieces: [Piece], door: Int = 4000) -> Job {
+  Job { ..level_job(8000, 8000, 300, door, 4000), pieces }
+}
+
+fn falling_to_the_right(pieces: [Piece]) -> Job {
+  var job = blank(pieces)
+  job.survey.ground.levels = [0, -80, -160, 0, -80, -160, 0, -80, -160]
+  job
+}
+
+fn by_a_drain() -> Job {
+  var job = blank(straight_out)
+  job.survey.obstacles = [Obstacle { name: "Drain", left: 3000, near: 200, width: 500, depth: 500 }]
+  job
+}
+
+test "a door by the fence is offered finishes once it's shifted, and none changes the shift" {
+  tab = open_job(blank([], door: 600))
+  expect tab.has_text(css(".step"), "Plus is to the right, on the way out of the house.")
+  expect offered(tab) == [] and tab.value(field) == "0"
+
+  enter(tab, field, "+150")
+  count = offered(tab).size
+  expect count > 0
+  for place in 1..=count {
+    wait(1s)
+    tab.click(css(".offer:nth-of-type({place})"))
+    expect is_finished(tab) and tab.value(field) == "150"
+    tab.click("Undo")
+  }
+}
+
+test "the legs and the drop are measured where the ramp stands, and the threshold stays" {
+  tab = open_job(falling_to_the_right(straight_out[..2]))
+  for (shift, left) in [("0", 100), ("−150", 97), ("150", 103)] {
+    enter(tab, field, shift)
+    expect headline(tab) == "{left} mm left to drop"
+    expect tab.has_text(css(".total"), "from +220 at the threshold")
+  }
+
+  expect rows(tab, "legs") == [
+    "1 Rest landing straight on 0 +220 291 short 315 medium 291 short 315 medium",
+    "2 2400 section 1:12 200 +20 91 stub 115 stub",
+  ]
+  expect tab.texts(css(".sum dd")) == ["300", "+ 3", "− 200"]
+}
+
+test "a shift can just miss a drain" {
+  tab = open_job(by_a_drain())
+  for shift in ["0", "99"] {
+    enter(tab, field, shift)
+    expect problems(tab) == ["Piece 1 runs into “Drain”."]
+  }
+
+  enter(tab, field, "100")
+  expect is_finished(tab)
+}
+
+fn by_the_right_fence() -> Job {
+  blank([Piece.landing(:turning, :left)] + straight_out[1..], door: 7500)
+}
+
+test "a shift to the left can just bring a landing inside the fence" {
+  tab = open_job(by_the_right_fence())
+  enter(tab, field, "-249")
+  expect problems(tab) == ["Piece 1 goes outside the yard."]
+  enter(tab, field, "-250")
+  expect is_finished(tab)
+}
+
+test "a pad moves with the ramp, and keeps its level" {
+  var job = short_ramp(:pad(100))
+  job.survey.gate.centre = 1100
+  tab = open_job(job)
+  enter(tab, field, "100")
+  expect is_finished(tab) and tab.value("Pad level") == "100"
+  expect rows(tab, "works")[..2]
+    == ["Pad, near left 350 3600 +100 fill 100", "Pad, near right 1850 3600 +100 fill 100"]
+}
+
+test "a landing that's shifted off the doorway is reported, and the job isn't finished" {
+  tab = open_job(blank(straight_out))
+  enter(tab, field, "151")
+  expect problems(tab) == ["Piece 1 leaves 1 mm of the doorway with no landing outside it."]
+  expect checks_that(tab, "broken") == ["Landings"]
+    and checks_that(tab, "waiting").has("Door swing")
+  expect tab.count(css(".stage .plan .landing.faulty")) == 1
+    and tab.count(css(".standing.ready")) == 0
+  expect not offered(tab).is_empty()
+
+  enter(tab, field, "-600")
+  expect offered(tab) == []
+    and problems(tab) == [
+      "No landing is wide enough to span the doorway with a shift of more than 450 mm.",
+      "Piece 1 leaves 450 mm of the doorway with no landing outside it.",
+    ]
+}
+
+test "the shift is saved and undone with the job, outlasts Clear, and is 0 in a new job" {
+  tab = open_job(by_a_drain())
+  enter(tab, field, "100")
+  tab.reload()
+  for refused in ["601", "−601", "1.5", ""] {
+    enter(tab, field, refused)
+    expect tab.value(field) == "100" and is_finished(tab) and tab.is_disabled("Undo")
+  }
+
+  enter(tab, field, "50")
+  tab.click("Undo")
+  expect tab.value(field) == "100"
+  tab.click("Clear")
+  expect tab.value(field) == "100"
+
+  for button in ["New job", "A blank survey", "Build"] { tab.click(button) }
+  expect tab.value(field) == "0"
+  tab.click("Earlier jobs")
+  tab.click(role(:menuitem, "No address"))
+  expect tab.value(field) == "100"
+}
+
+test "a downloaded job keeps its shift" {
+  tab = open_job(by_a_drain())
+  enter(tab, field, "100")
+  tab.click("Download")
+  tab.click("Undo")
+  tab.add_file("job.json", "application/json", tab.downloads()[0].body)
+  tab.type(css("input[type=file]"), "job.json")
+  wait(1s)
+  expect tab.value(field) == "100" and is_finished(tab)
+}
+
+test "a job from before there was a shift opens with 0" {
+  saved = json.encode(blank(straight_out)).replace(`,"shift":0`, "")
+  expect not saved.contains("shift")
+
+  tab = open_blank_tab()
+  tab.store(:local, "job", saved)
+  tab.store(:local, "earlier", "[{saved}]")
+  tab.visit("/")
+  expect tab.value(field) == "0" and is_finished(tab) and tab.count(css(".unreadable")) == 0
+}
