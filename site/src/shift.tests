@@ -159,3 +159,26 @@ test "a job from before there was a shift opens with 0" {
   tab.visit("/")
   expect tab.value(field) == "0" and is_finished(tab) and tab.count(css(".unreadable")) == 0
 }
+
+test "the job sheet says how far and which way, and where the top landing's left edge is" {
+  (job, shift, how_far, edge) = each(
+    (blank(straight_out, door: 600), "150", "150 mm to the right", "150 mm from"),
+    (by_the_right_fence(), "-250", "250 mm to the left", "6500 mm from"),
+    (blank(straight_out, door: 600), "-20", "20 mm to the left", "20 mm beyond"),
+  )
+
+  tab = open_job(job)
+  expect tab.count(css(".shifted")) == 0
+  enter(tab, field, shift)
+  expect tab.texts(css(".sheet .shifted")) == [
+    "The ramp is shifted {how_far} of the door's middle, on the way out of the house. The top landing's left edge is {edge} the left fence.",
+  ]
+  expect is_finished(tab) == edge.ends_with("from")
+}
+
+test "with no top landing, the job sheet only gives the shift" {
+  tab = open_job(blank(straight_out[each(1, 3)..]))
+  enter(tab, field, "40")
+  expect tab.texts(css(".sheet .shifted"))
+    == ["The ramp is shifted 40 mm to the right of the door's middle, on the way out of the house."]
+}

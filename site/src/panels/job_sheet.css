@@ -4,6 +4,7 @@ h2 { margin: 0; font-size: 1.4rem; overflow-wrap: anywhere; }
 h3 { margin: 1rem 0 0.5rem; font-size: 1rem; }
 .standing { margin: 0.25rem 0 0; color: var(--bad); }
 .standing.ready { color: var(--good); }
+.shifted { margin: 0.25rem 0 0; }
 
 .tables { display: flex; flex-wrap: wrap; gap: 0 2rem; }
 .parts { flex: 1 1 24rem; min-width: 0; }

@@ -48,6 +48,7 @@ pub view JobSheet() {
       <button on.click={Window.print()}><Icon name={icons.printer}/>"Print"</button>
     </header>
     <Standing/>
+    if desk.survey.shift != 0 { <Shifted shift={desk.survey.shift}/> }
     // Paper has drawings of its own, since those on the screen may be zoomed or show a preview.
     <div class="drawings">
       <div class="from-above"><Plan scene={scene.own}/></div>
@@ -76,6 +77,19 @@ view Standing() {
       for i, fault in desk.reviewed.faults key i { " {checks.explain(fault, desk.job)}" }
     </p>
   }
+}
+
+view Shifted(shift: Int) {
+  live side = if shift > 0 { "right" } else { "left" }
+
+  <p class="shifted">
+    "The ramp is shifted {words.mm(shift.abs())} to the {@side} of the door's middle, on the way out of the house."
+    if desk.reviewed.layout.placed.first() is some(top) and not top.piece.is_section() {
+      edge = top.area().left
+      relation = if edge < 0 { "beyond" } else { "from" }
+      " The top landing's left edge is {words.mm(edge.abs())} {relation} the left fence."
+    }
+  </p>
 }
 
 view Parts() {
