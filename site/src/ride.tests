@@ -1,5 +1,6 @@
 import test_tabs { BrowserTab, css, wait }
-import ./helpers { accept_first_offer, enter, open_plan }
+import ./helpers { accept_first_offer, enter, open_plan, short_ramp }
+import ./rules/review { review }
 
 with test_tabs
 
@@ -37,4 +38,12 @@ test "changing the ramp ends the ride, and there's none until it's finished agai
   tab.click("Undo")
   wait(2s)
   expect across(tab) == "-2000"
+}
+
+test "the ride goes up the middle of a shifted ramp, and then lines up with the door" {
+  var job = short_ramp(:pad(100))
+  (job.survey.shift, job.survey.gate.centre) = (100, 1100)
+  journey = Journey.over(job.survey, review(job, job.pieces)) else panic("it's finished")
+  expect journey.spots.all(spot => spot.x == if spot.y >= 1200.0 { 1100.0 } else { 1000.0 })
+  expect journey.spot_at(journey.length()).y == 550.0
 }

@@ -182,3 +182,25 @@ test "with no top landing, the job sheet only gives the shift" {
   expect tab.texts(css(".sheet .shifted"))
     == ["The ramp is shifted 40 mm to the right of the door's middle, on the way out of the house."]
 }
+
+test "the plan, the model and the cards move the ramp, and leave the door where it is" {
+  tab = open_job(blank(straight_out[..2]))
+  tab.type("Turn the model", "0")
+  doors = [".stage .sweep.door", ".model .door"]
+  surveyed = doors.map(door => tab.attribute(css(door), "d"))
+  enter(tab, field, "150")
+  wait(1s)
+
+  landing = "M3550 0H4750V-1200H3550Z"
+  expect tab.attribute(css(".stage .plan .landing .deck"), "d") == landing
+  expect tab.attribute(css(".offer:first-of-type .way + .deck"), "d") == landing
+  expect tab.attribute(css(".model .landing text"), "x") == "-4150"
+  expect doors.map(door => tab.attribute(css(door), "d")) == surveyed
+}
+
+test "the side view starts from the ground under the shifted ramp" {
+  tab = open_job(falling_to_the_right([]))
+  enter(tab, field, "450")
+  expect tab.texts(css(".stage .remaining")) == ["309 mm"]
+  expect tab.attribute(css(".stage .remaining path"), "d") == "M44 26V108"
+}

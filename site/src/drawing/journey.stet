@@ -23,8 +23,10 @@ pub fn Journey.over(survey: Survey, reviewed: Review) -> Journey? {
   }
 
   for index, placed in reverse reviewed.layout.placed {
-    top = placed.entry.offset(if index == 0 { stop_short } else { 0 })
-    for point in [placed.exit().at, placed.pivot().at, top] { spots.push(on_deck(placed, point)) }
+    // On the top landing, she lines up with the door.
+    (ahead, right) = if index == 0 { (stop_short, -survey.shift) } else { (0, 0) }
+    (pivot, top) = (placed.pivot().offset(0, right: right), placed.entry.offset(ahead, right: right))
+    for point in [placed.exit().at, pivot, top] { spots.push(on_deck(placed, point)) }
   }
 
   Journey { spots }

@@ -104,7 +104,7 @@ pub view Profile(scene: Scene) {
   live door = Station {
     along: 0,
     deck: @layout.threshold,
-    ground: @layout.threshold - scene.survey.door.step,
+    ground: scene.survey.ground.level_at(scene.survey.ramp_start().at),
   }
 
   live line = [@door] + @pieces.flat_map(piece => piece)
