@@ -70,10 +70,11 @@ With groundworks:
 The proofs are about the code in site/src/rules, for any call that returns. promises.stet there states the rules above, and harm.stet what must never happen. surface.stet and places.stet say what the ground is and where things lie, without calling the code that works those out.
 
 - **An offered finish obeys all of those rules,** so it meets every entered slope and landing limit and uses only parts in stock. It ends exactly on the ground or its pad, only has a pad if groundworks are allowed, and leaves the pieces that it keeps unchanged. The search itself isn't proved: each thing that it proposes is checked on every call, by a check that is.
-- **That holds for the list that the page is given, and for what it accepts.** A finish is withdrawn once the job or the slope differs from the one that was searched. Accepting one changes only the open job's pieces and pad, and does nothing if it isn't on offer. The list starts with the finish whose figure for earth moved is least, and among those the shortest.
+- **That holds for the list that the page is given, and for what it accepts.** A finish is withdrawn once the job or the slope differs from the one that was searched. Accepting one changes only the open job's pieces and pad, so never its shift, and does nothing if it isn't on offer. The list starts with the finish whose figure for earth moved is least, and among those the shortest.
 - **An order is enough, and has nothing to spare.** With it added to the stock the search finds a finish, and with any one item fewer it finds none, both without Keep looking. That's checked on every call, by searching again. It needn't be the smallest such order.
 - **A job that's replaced goes to the top of the earlier jobs,** and is listed once. The others keep their order, and only the oldest is dropped, when there would be eleven. That the buttons do this, and that it's saved, is only tested.
 - **The section drops add up exactly to the height lost,** and there's no step or gap at the door or at any joint.
+- **The ramp starts the shift's distance from the middle of the door,** at the level of the surveyed threshold. What's said here of the drop, the legs and the room is of the ramp where it then stands. With a shift of 0 it starts at the middle of the door, and every landing spans the doorway.
 - **The remaining drop is measured to the pad, or with no pad to the ground where the ramp actually ends,** at the middle of its open edge.
 - **In a finished job, no point of the pad or the path is dug or filled beyond the limits,** to the nearest millimetre.
 - **From the foot to the gate, no paving is too steep, and no step exceeds the lip.** The foot is within the lip of the pad. The pad and the stretches have the same level wherever they meet, and the last square is within the lip of the ground all along its edge at the fence.
@@ -83,16 +84,17 @@ The proofs are about the code in site/src/rules, for any call that returns. prom
 - **No point of the foot's edge misses the ground or the pad by more than the lip,** in whole millimetres.
 - **Each piece has its own legs:** one at each corner of a landing, one at each lower corner of a section, and no others. Each is as tall as the deck is above the ground there. Stock is counted from that list, and every height from 30 to 1199 takes exactly one size of leg.
 - **The ground's level** anywhere in the yard is the even blend of the four pegs around it, to the nearest millimetre. It agrees with the survey at each peg, and is never higher or lower than all of them. An area is called gentle just when no point of it in the yard is too steep down its line of fall.
-- **Where things lie.** The fences, obstacles, pieces, the foot's landing, the path and the gate's swing each cover just the points that they should, and two of them overlap just when they share some ground. No point of a finish is over a fence, on an obstacle or another piece, or where the gate would hit it from either post. The door opens over level deck, and nothing stands on the turning circle at the foot or on the way to the gate.
+- **Where things lie.** The fences, obstacles, pieces, the foot's landing, the path and the gate's swing each cover just the points that they should, and two of them overlap just when they share some ground. No point of a finish is over a fence, on an obstacle or another piece, or where the gate would hit it from either post. The door opens over level deck, across its whole width and whatever the shift, and nothing stands on the turning circle at the foot or on the way to the gate.
 - **No point of a deck is too far into the ground.** Nine points under each piece are held to the lip in whole millimetres. With nothing rounded, every point is then less than the lip plus 1.5 mm into it.
 
 The promises still share the catalogue with the code (each part's size, each leg's range), and the lookups of a piece's size, drop and turn and of a part's count. The proof about accepting a finish rests on Stet's experimental model of a page, and stops where the job is handed to desk.stet to be saved.
 
 ## What's only tested
 
-- **That the search finds a finish, and the shortest.** The tests compare it with a plain search of every ramp up to 8.4 m, in made-up jobs, some with little stock, strict limits or a ramp already begun. It can still miss one, and "Shortest" compares only those that it found:
+- **That the search finds a finish, and the shortest.** The tests compare it with a plain search of every ramp up to 8.4 m, in made-up jobs, some with little stock, strict limits, a shift or a ramp already begun. It can still miss one, and "Shortest" compares only those that it found:
   - It stops trying every arrangement after a set amount of work, which happens mostly with ramps over 9 m. In one longer run, 1252 made-up jobs had a ramp of up to 9.6 m, and it missed the shortest in 2.
   - Before it offers nothing, it tries from the door for twenty times as long. The tests check that no made-up job that's then offered nothing has a ramp of up to 12 m.
+- That a shift of 0 gives the answers that the page gave before it had one. The tests from then still expect the same.
 - That a search that ran to its end has missed nothing. The tests wind ramps of about 20 m at random, fence them in, and expect a finish at once or after Keep looking.
 - That it gets round a shortage of legs. The tests cut and slope ramps at random, leave just the legs for one, and expect an offer that's as short, up to 8.4 m. In a longer run with no limit on length, 5 of 2038 got no first offer that was as short, and none was refused for good.
 - That the way to the gate is found, which may have two bends at most. The plain search uses the same code for that. Also that an order is given when the depot is what's lacking, and that a finish's new sections are no steeper than the slope that was chosen under Build.

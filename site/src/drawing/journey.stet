@@ -25,7 +25,8 @@ pub fn Journey.over(survey: Survey, reviewed: Review) -> Journey? {
   for index, placed in reverse reviewed.layout.placed {
     // On the top landing, she lines up with the door.
     (ahead, right) = if index == 0 { (stop_short, -survey.shift) } else { (0, 0) }
-    (pivot, top) = (placed.pivot().offset(0, right: right), placed.entry.offset(ahead, right: right))
+    (pivot, top) =
+      (placed.pivot().offset(0, right: right), placed.entry.offset(ahead, right: right))
     for point in [placed.exit().at, pivot, top] { spots.push(on_deck(placed, point)) }
   }
 

@@ -94,6 +94,9 @@ pub fn Searched.accept(self, job: Job, ratio: Ratio, finish: Finish) -> Job? {
       and identical(finished, Job { ..job.with_pad(finish.pad), pieces: finish.pieces })
   }
 
+  // Accepting a finish never changes the shift.
+  claim if result is some(finished) { finished.survey.shift == job.survey.shift }
+
   :found(finishes) = @answer(job, ratio) else return none
   index = try finishes.find(finish)
   prove keeps_promises(job, finish) by { carries_over(@job, job, @finishes[index], finish) }

@@ -4,10 +4,12 @@ import ./geometry { Area, Point, Pose }
 import ./ground { Ground, stays_between_key_points }
 import ./layout { Layout, Placed }
 import ./limits { Limits }
-import ./parts { ramp_width, widest_landing }
+import ./parts { Landing, ramp_width, widest_landing }
 import ./paving { last_square_faults }
 import ./places { is_in, is_in_strip, right_of }
-import ./promises { has_landing_at_foot, has_usable_gate, meets_the_ground, meets_the_street }
+import ./promises {
+  has_landing_at_foot, has_usable_gate, meets_the_ground, meets_the_street, spans_doorway,
+}
 import ./survey { Survey }
 import ./way { gateway, is_unobstructed, swathe }
 
@@ -82,4 +84,10 @@ pub fn site_faults(survey: Survey, limits: Limits, has_pad: Bool) -> List<Fault>
   }
 
   faults
+}
+
+// A shift is only ruled out if no landing would do.
+pub proof fn widest_shifts_furthest(survey: Survey, landing: Landing) {
+  require spans_doorway(landing, survey.door, survey.shift)
+  claim survey.shift.abs() <= survey.door.furthest_shift(widest_landing)
 }

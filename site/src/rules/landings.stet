@@ -1,9 +1,11 @@
 // Checks the landings for their length, the doorway, the door's swing and room to turn.
 import ./fault { Fault }
 import ./limits { Limits }
-import ./parts { Piece }
-import ./promises { has_allowed_ending, is_allowed_landing, level_length, obeys_landing_limits }
-import ./survey { Door, Shift }
+import ./parts { Landing, Piece }
+import ./promises {
+  has_allowed_ending, is_allowed_landing, level_length, obeys_landing_limits, spans_doorway,
+}
+import ./survey { Door, Shift, Survey }
 
 pub fn landing_faults(pieces: [Piece], door: Door, shift: Shift, limits: Limits) -> List<Fault> {
   claim result.is_empty() == obeys_landing_limits(pieces, door, shift, limits)
@@ -52,6 +54,13 @@ pub fn faults_at(
   }
 
   faults
+}
+
+// With no shift, the ramp starts at the middle of the door, and any landing spans any doorway.
+pub proof fn unshifted_is_centred(survey: Survey, landing: Landing) {
+  require survey.shift == 0
+  claim survey.ramp_start() == survey.door.pose()
+  claim spans_doorway(landing, survey.door, survey.shift)
 }
 
 // This is for a ramp that's on the ground. Until then, its last landing may still be added to.

@@ -17,7 +17,8 @@ pub table Landing | width: Int | length: Int | label: Str {
   long            | 1500       | 2400        | "Long landing"
 }
 
-pub const widest_landing = Landing.all.map(landing => landing.width).max() else panic("there are landings")
+pub const widest_landing =
+  Landing.all.map(landing => landing.width).max() else panic("there are landings")
 
 // A section's legs are adjustable, so its drop is chosen on site.
 pub type Drop = Int where 0 <= it <= 600, "Enter from 0 to 600 mm."

@@ -77,7 +77,13 @@ pub spec fn spans_doorway(landing: Landing, door: Door, shift: Int) -> Bool {
 
 // A landing is long enough on the way in to a turn and on the way out to a flight, and a turn has
 // room for the turning circle, clear of the door. The top one spans the doorway.
-pub spec fn is_allowed_landing(pieces: [Piece], door: Door, shift: Int, limits: Limits, index: Int) -> Bool {
+pub spec fn is_allowed_landing(
+  pieces: [Piece],
+  door: Door,
+  shift: Int,
+  limits: Limits,
+  index: Int,
+) -> Bool {
   require 0 <= index < pieces.size
 
   :landing(landing, turn) = pieces[index] else return true

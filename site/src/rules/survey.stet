@@ -30,7 +30,13 @@ pub data Obstacle { name: Text, left: Distance, near: Distance, width: Extent, d
 
 // `shift` is how far the middle of the first piece is to the right of the middle of the door. It's
 // chosen and not measured, but it's kept here so that no ramp can be laid out without it.
-pub data Survey { ground: Ground, door: Door, gate: Gate, obstacles: List<Obstacle> = [], shift: Shift = 0 }
+pub data Survey {
+  ground: Ground,
+  door: Door,
+  gate: Gate,
+  obstacles: List<Obstacle> = [],
+  shift: Shift = 0,
+}
 
 // The middle of the threshold, facing out.
 pub fn Door.pose(self) -> Pose {
