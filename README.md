@@ -67,27 +67,47 @@ With groundworks:
 
 ## What's proved
 
-The proofs are about the code in site/src/rules, for any call that returns. promises.stet there states the rules above, and harm.stet what must never happen. surface.stet and places.stet say what the ground is and where things lie, without calling the code that works those out.
+The proofs are about the code in site/src/rules, for any call that returns. There, promises.stet states what's under "The rules" above, and harm.stet what must never happen.
 
-- **An offered finish obeys all of those rules,** so it meets every entered slope and landing limit and uses only parts in stock. It ends exactly on the ground or its pad, only has a pad if groundworks are allowed, and leaves the pieces that it keeps unchanged. The search itself isn't proved: each thing that it proposes is checked on every call, by a check that is.
-- **That holds for the list that the page is given, and for what it accepts.** A finish is withdrawn once the job or the slope differs from the one that was searched. Accepting one changes only the open job's pieces and pad, so never its shift, and does nothing if it isn't on offer. The list starts with the finish whose figure for earth moved is least, and among those the shortest.
-- **An order is enough, and has nothing to spare.** With it added to the stock the search finds a finish, and with any one item fewer it finds none, both without Keep looking. That's checked on every call, by searching again. It needn't be the smallest such order.
-- **A job that's replaced goes to the top of the earlier jobs,** and is listed once. The others keep their order, and only the oldest is dropped, when there would be eleven. That the buttons do this, and that it's saved, is only tested.
-- **The section drops add up exactly to the height lost,** and there's no step or gap at the door or at any joint.
-- **The ramp starts the shift's distance from the middle of the door,** at the level of the surveyed threshold. What's said here of the drop, the legs and the room is of the ramp where it then stands. With a shift of 0 it starts at the middle of the door, and every landing spans the doorway.
+### Finishes and orders
+
+It isn't proved that a finish or an order is found when there is one. The page can miss both, and then wrongly blame the yard: see REVIEWS.md.
+
+- **An offered finish obeys the rules,** so it meets every entered slope and landing limit and uses only parts in stock. It ends exactly on the ground or its pad, only has a pad if groundworks are allowed, and leaves the pieces that it keeps unchanged. Whatever the search proposes is checked on every call, and it's that check that is proved.
+- **A finish is withdrawn once the job or the slope changes.** Accepting one changes only the open job's pieces and pad, so never its shift, and does nothing if it isn't on offer.
+- **The first on the list moves least earth** of those that were found, and is the shortest if they tie. The figure for earth moved is only tested.
+- **An order that's given is enough, and has nothing to spare.** With it added to the stock the search finds a finish, and with any one item fewer it finds none, both without Keep looking. That's checked on every call, by searching again. It needn't be the smallest such order.
+- **Digging is a last resort.** If finishes are found at once with the switch off, the same ones are found with it on.
+
+### A finished ramp
+
+These hold for an offered finish. A ramp that's built by hand is only called finished if it obeys the same rules, though it may end up to the lip above or below the ground or its pad.
+
+- **The door opens over level deck,** across its whole width and whatever the shift.
+- **A landing that stands alone is at least the entered length,** from above and from below, even if it ends the ramp. Landings in a straight line count together.
+- **No piece is over a fence, on an obstacle or another piece, or where the gate would hit it** from either post.
+- **No piece, obstacle or fence is on the turning circle at the foot, or on the way to the gate.** The open gate itself may stand across the way, and an obstacle may stop it opening. Neither is checked.
+- **The foot meets the ground or the pad to within the lip,** all along the middle 1200 of its edge. If a wider landing ends the ramp, the rest of its edge may be further above the ground.
+- **No point of a deck is too far into the ground.** It's less than the lip plus 1.5 mm, which allows for rounding.
+- **No point of a pad or its path is dug or filled beyond the limits,** to the nearest millimetre.
+- **From a pad to the gate, no paving is too steep, and there's no step along it.** At the fence, it's within the lip of the ground. The drop off its sides is only limited by the dig and the fill.
+
+### Any ramp, finished or not
+
+- **It starts the shift's distance from the middle of the door,** at the level of the surveyed threshold, and is measured where it then stands. With a shift of 0, any top landing spans the doorway.
+- **The section drops add up exactly to the height lost,** and each piece starts where the last one ends, at the same level.
 - **The remaining drop is measured to the pad, or with no pad to the ground where the ramp actually ends,** at the middle of its open edge.
-- **In a finished job, no point of the pad or the path is dug or filled beyond the limits,** to the nearest millimetre.
-- **From the foot to the gate, no paving is too steep, and no step exceeds the lip.** The foot is within the lip of the pad. The pad and the stretches have the same level wherever they meet, and the last square is within the lip of the ground all along its edge at the fence.
-- **Digging is a last resort.** If the first search finds a finish with the switch off, it finds the same ones with it on.
-- A ramp that's built by hand is only called finished if it obeys the same rules. The checks on slopes, landings, room, the foot's landing on natural ground and stock are also proved to find fault only where a rule is broken.
-- **A landing that stands alone is the entered length,** from above and from below, even if it ends the ramp. For landings side by side, the rule above is proved, and a test runs a tape over them.
-- **No point of the foot's edge misses the ground or the pad by more than the lip,** in whole millimetres.
 - **Each piece has its own legs:** one at each corner of a landing, one at each lower corner of a section, and no others. Each is as tall as the deck is above the ground there. Stock is counted from that list, and every height from 30 to 1199 takes exactly one size of leg.
-- **The ground's level** anywhere in the yard is the even blend of the four pegs around it, to the nearest millimetre. It agrees with the survey at each peg, and is never higher or lower than all of them. An area is called gentle just when no point of it in the yard is too steep down its line of fall.
-- **Where things lie.** The fences, obstacles, pieces, the foot's landing, the path and the gate's swing each cover just the points that they should, and two of them overlap just when they share some ground. No point of a finish is over a fence, on an obstacle or another piece, or where the gate would hit it from either post. The door opens over level deck, across its whole width and whatever the shift, and nothing stands on the turning circle at the foot or on the way to the gate.
-- **No point of a deck is too far into the ground.** Nine points under each piece are held to the lip in whole millimetres. With nothing rounded, every point is then less than the lip plus 1.5 mm into it.
+- **Slopes, landings, room, stock and a foot on natural ground are only faulted if a rule is broken.** What the message then says is only tested.
+- **The ground's level** anywhere in the yard is the even blend of the four pegs around it, to the nearest millimetre. It agrees with the survey at each peg, and is never higher or lower than all of them. Ground is called gentle just when no point of it is too steep down its line of fall.
 
-The promises still share the catalogue with the code (each part's size, each leg's range), and the lookups of a piece's size, drop and turn and of a part's count. The proof about accepting a finish rests on Stet's experimental model of a page, and stops where the job is handed to desk.stet to be saved.
+### Earlier jobs
+
+**A job that's replaced goes to the top of the list,** and is listed once. The others keep their order, and only the oldest is dropped, when there would be eleven. That the buttons do this, and that it's saved, is only tested.
+
+### What the proofs rest on
+
+surface.stet and places.stet say what the ground is and where things lie, without calling the code that works those out, and that code is proved to agree with them. The promises still share the catalogue with the code (each part's size, each leg's range), and the lookups of a piece's size, drop and turn and of a part's count. The proof about accepting a finish rests on Stet's experimental model of a page, and stops where the job is handed to desk.stet to be saved.
 
 ## What's only tested
 
