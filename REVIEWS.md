@@ -48,7 +48,7 @@ Inputs are given as above. Levels are in rows from the house to the street, each
 **1. On uneven ground a good way to the gate is missed, so a sound ramp is refused.**
 
 - Input: yard 7000 wide and 11000 to the street, doorstep 100, door and gate both at 2000. Levels −120, 0, 30; −290, −140, −110; −330, −370, −260. Build a turning landing turning right and a 2400 section, which drops 54 and meets the ground.
-- Right answer: finished, with 3.9 m of ramp. A way with two bends is clear and no steeper than 1:20. It goes straight out from the foot, left at anywhere from 7520 to 9580 from the house, and then out to the gate. The page agrees once the yard has *less* room: add a drain, 100 by 100, 6800 from the left fence and 9000 from the house, and it calls the same ramp finished.
+- Right answer: finished, with 3.9 m of ramp. A way with two bends is clear and no steeper than 1:20. From the foot it runs toward the street, turns left anywhere between 7520 and 9580 from the house, and then turns right to the gate. The page agrees once the yard has *less* room: add a drain, 100 by 100, 6800 from the left fence and 9000 from the house, and it calls the same ramp finished.
 - What it did: "No way to the gate was found that's 900 mm wide and no steeper than 1:20." Every offer takes off piece 2, and the one marked "Shortest" makes 9 m of ramp.
 - It can also rule out a whole yard. Take one 5000 wide and 7000 to the street, doorstep 300, door at 3000, and the gate in the left fence, 6000 from the house. Levels −200, 0, −10; −160, −10, 70; −180, −100, −20. The page says "The search ran to its end … The yard may be too small or too steep", and with groundworks allowed, every offer digs. Yet with a drain, 100 by 100, 4900 from the left fence and 5600 from the house, it offers 8.1 m of ramp with no digging. Accept that and remove the drain, and it's refused.
 - It's rare among all ramps, but not among those that get this message. Of about 182,000 short ramps on uneven ground, 636 had it as their only problem, and 135 of those had a way with two bends at most. It was also behind at least 5 of 1590 searches that offered nothing.
