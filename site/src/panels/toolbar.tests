@@ -1,6 +1,8 @@
 import random
 import test_tabs { BrowserTab, css, open_blank_tab, open_tab, role, wait }
-import ../helpers { accept_first_offer, across_a_slope, enter, headline, open_job, piece_names }
+import ../helpers {
+  accept_first_offer, across_a_slope, enter, headline, offered, open_job, piece_names,
+}
 
 with test_tabs
 
@@ -287,4 +289,58 @@ test "the page says so if what was saved can't be read" {
 
 test "nothing is said to be unreadable on a first visit" {
   expect open_tab("/").count(css(".unreadable")) == 0
+}
+
+// The open job's rest landings, turning landings and first slope.
+fn figures(tab: BrowserTab) -> List<Text> {
+  tab.click("Depot")
+  landings = ["Rest", "Turning"].map(kind => tab.value("{kind} landings in stock"))
+  tab.click("Limits")
+  landings + [tab.value("Ratio of slope 1")]
+}
+
+// The depot has run out of turning landings, and the council has eased its slope.
+fn look_back_at_larch_road(is_from_file: Bool) -> BrowserTab {
+  tab = open_tab("/")
+  tab.click("Download")
+  start_job(tab, :blank)
+  tab.click("Depot")
+  enter(tab, "Turning landings in stock", "0")
+  tab.click("Limits")
+  enter(tab, "Ratio of slope 1", "15")
+  if is_from_file {
+    open(tab, tab.downloads()[0].body)
+  } else {
+    choose_earlier(tab, "14 Larch Road")
+  }
+
+  expect figures(tab) == ["2", "4", "12"]
+  tab
+}
+
+test "a look at an old job doesn't bring its stock and limits back" {
+  tab = look_back_at_larch_road(each(false, true))
+  tab.reload()
+  start_job(tab, :blank)
+  expect figures(tab) == ["2", "0", "15"]
+
+  tab.click("Build")
+  count = offered(tab).size
+  expect count > 0
+  for place in 1..=count {
+    wait(1s)
+    tab.click(css(".offer:nth-of-type({place})"))
+    expect not piece_names(tab).any(name => name.contains("Turning"))
+    tab.click("Undo")
+  }
+}
+
+test "a change to an old job's depot counts for the whole depot, unless it's undone" {
+  tab = look_back_at_larch_road(false)
+  tab.click("Depot")
+  enter(tab, "Rest landings in stock", "7")
+  is_undone = each(false, true)
+  if is_undone { tab.click("Undo") }
+  start_job(tab, :blank)
+  expect figures(tab) == if is_undone { ["2", "0", "15"] } else { ["7", "4", "15"] }
 }
