@@ -344,3 +344,65 @@ test "a change to an old job's depot counts for the whole depot, unless it's und
   start_job(tab, :blank)
   expect figures(tab) == if is_undone { ["2", "0", "15"] } else { ["7", "4", "15"] }
 }
+
+type Deed = start | look | open | count_rests | count_turns | set_slope | undo | redo | reload
+
+// The figures that were on the screen when she last changed each form.
+data Remembered { depot: List<Text>? = none, slope: Text? = none }
+
+test "whatever was looked at, undone or reloaded, a new job has what was last entered" {
+  set_time_limit(2m)
+  var rng = random.new(each(0..8))
+  tab = open_tab("/")
+  var last = Remembered {}, past = List<Remembered>(), future = List<Remembered>()
+  for turn in 0..16 {
+    deed = if turn % 4 == 3 { Deed.start } else { Deed.all[rng.between(1, Deed.all.size - 1)] }
+    (before, shown, fresh) = (copy last, figures(tab), "{20 + turn}")
+    match deed {
+      :start => {
+        start_job(tab, Example.all[turn / 4])
+        expect figures(tab) == (last.depot else shown[..2]) + [last.slope else shown[2]]
+      }
+      :look => {
+        listed = earlier_jobs(tab)
+        name = listed.last_where(it => listed.count(other => other == it) == 1) else continue
+        choose_earlier(tab, name)
+      }
+      :open => {
+        var job = job_at(fresh)
+        (job.stock.counts[:landing(:rest)], job.limits.bands[0].ratio) = (50 + turn, 50 + turn)
+        open(tab, json.encode(job).bytes)
+      }
+      :count_rests | :count_turns => {
+        tab.click("Depot")
+        enter(
+          tab,
+          "{if deed == :count_rests { "Rest" } else { "Turning" }} landings in stock",
+          fresh,
+        )
+        last.depot = figures(tab)[..2]
+      }
+      :set_slope => {
+        enter(tab, "Ratio of slope 1", fresh)
+        last.slope = fresh
+      }
+      :undo => if past.pop() is some(previous) {
+        tab.click("Undo")
+        future.push(replace(edit last, previous))
+      }
+      :redo => if future.pop() is some(next) {
+        tab.click("Redo")
+        past.push(replace(edit last, next))
+      }
+      :reload => {
+        tab.reload()
+        (past, future) = ([], [])
+      }
+    }
+
+    if deed is not :undo | :redo | :reload {
+      past.push(before)
+      future.clear()
+    }
+  }
+}
