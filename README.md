@@ -19,6 +19,8 @@ The job is saved in the browser, and can be downloaded and opened as a file. Ctr
 
 **New job** and **Open** keep the job that they replace. The last ten are under **Earlier jobs**, newest first, and identical ones are listed once. Choosing one opens it with its own limits and stock, takes it off the list, and keeps the one that it replaces. Undo puts the list back too. If the browser can't save the list, it leaves the saved job alone until it can, so a reload then goes back to that one. If the saved job or the list can't be read, the page says so until a new one is saved. All of a browser's tabs share the job and the list, and a browser that's killed can lose its last minute of changes.
 
+**A new job takes the whole Depot as it stood when you last changed it,** in whichever job, and the same goes, separately, for the Limits. Until you've changed one in this browser, it comes from the open job. Opening a file or an earlier job isn't a change, and nor is one that's undone. This outlasts a reload, and New job's message says where each came from.
+
 ## The rules
 
 Everything is in whole millimetres. Left and right are as you see them on the way out of the house.
@@ -101,9 +103,13 @@ These hold for an offered finish. A ramp that's built by hand is only called fin
 - **Slopes, landings, room, stock and a foot on natural ground are only faulted if a rule is broken.** What the message then says is only tested.
 - **The ground's level** anywhere in the yard is the even blend of the four pegs around it, to the nearest millimetre. It agrees with the survey at each peg, and is never higher or lower than all of them. Ground is called gentle just when no point of it is too steep down its line of fall.
 
-### Earlier jobs
+### Earlier jobs and new ones
 
-**A job that's replaced goes to the top of the list,** and is listed once. The others keep their order, and only the oldest is dropped, when there would be eleven. That the buttons do this, and that it's saved, is only tested.
+**A job that's replaced goes to the top of the list,** and is listed once. The others keep their order, and only the oldest is dropped, when there would be eleven.
+
+**A new job gets the stock and the limits that were last changed,** or the open job's if they never have been, and opening a job doesn't alter which those are.
+
+That the buttons do all this, and that it's saved and undone, is only tested.
 
 ### What the proofs rest on
 

@@ -4,9 +4,11 @@ import storage
 import extra/undo
 import ./examples
 import ./rules/job { Job }
-import ./rules/jobs { Jobs }
-import ./rules/limits { Ratio }
+import ./rules/jobs { Entered, Jobs }
+import ./rules/limits { Limits, Ratio }
 import ./rules/review
+import ./rules/stock { Stock }
+import ./rules/survey { Survey }
 
 // The list is undone with the job, or undoing the choice of an earlier job would lose that one.
 var history = undo.History<Jobs>.new(max_steps: 200)
@@ -17,8 +19,13 @@ var unsaved: Job? = none
 live store = storage.slot("job", examples.first_job(), on.outside_change: follow_other_tab())
 live earlier_store = storage.slot("earlier", List<Job>(), on.outside_change: follow_other_tab())
 
+// These are saved apart, so that a tab that's out of date can't put one back by changing the other.
+live stock_store = storage.slot<Stock?>("stock", none, on.outside_change: follow_other_tab())
+live limits_store = storage.slot<Limits?>("limits", none, on.outside_change: follow_other_tab())
+
 pub live job = @unsaved else @store.value
 pub live earlier = @earlier_store.value
+pub live entered = Entered { stock: @stock_store.value, limits: @limits_store.value }
 pub live is_job_unreadable = @store.is_unreadable
 pub live is_list_unreadable = @earlier_store.is_unreadable
 pub live survey = @job.survey
@@ -34,9 +41,17 @@ fn follow_other_tab() {
   @unsaved = none
 }
 
-fn all_jobs() -> Jobs { Jobs { open: @job, earlier: @earlier } }
+fn all_jobs() -> Jobs { Jobs { open: @job, earlier: @earlier, entered: @entered } }
 
 fn save(jobs: Jobs) {
+  if jobs.entered.stock != @entered.stock or @stock_store.has_failed {
+    @stock_store.set(jobs.entered.stock)
+  }
+
+  if jobs.entered.limits != @entered.limits or @limits_store.has_failed {
+    @limits_store.set(jobs.entered.limits)
+  }
+
   if jobs.earlier != @earlier or @earlier_store.has_failed { @earlier_store.set(jobs.earlier) }
   @unsaved = if @earlier_store.has_failed { jobs.open } else { none }
   if @unsaved is none { @store.set(jobs.open) }
@@ -48,10 +63,19 @@ fn change_jobs(make_change: fn(edit Jobs)) {
   save(changed)
 }
 
-pub fn change(make_change: fn(edit Job)) { change_jobs(jobs => make_change(edit jobs.open)) }
+pub fn change(make_change: fn(edit Job)) {
+  var changed = copy @job
+  make_change(edit changed)
+  revise(changed)
+}
 
 // For another version of the open job, which doesn't put this one among the earlier jobs.
-pub fn revise(revised: Job) { change(job => job = revised) }
+pub fn revise(revised: Job) { change_jobs(jobs => jobs.revise(revised)) }
+
+pub fn start(address: Str, surveyed: Survey) {
+  catch_up()
+  change_jobs(jobs => jobs.start(address, surveyed))
+}
 
 pub fn open(opened: Job) {
   catch_up()
@@ -67,6 +91,8 @@ pub fn return_to(chosen: Job) {
 fn catch_up() {
   @store.read_again()
   @earlier_store.read_again()
+  @stock_store.read_again()
+  @limits_store.read_again()
 }
 
 pub fn undo_change() {

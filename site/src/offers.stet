@@ -58,7 +58,8 @@ pub fn accept(finish: Finish) {
     }
   }
 
-  claim never uses desk.change except [desk.revise]
+  claim never uses desk.change
+  claim never uses desk.start
   claim never uses desk.open
   claim never uses desk.return_to
 

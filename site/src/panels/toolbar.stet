@@ -15,12 +15,19 @@ const largest_file = 100_000
 
 const news_of_opening = "Opened the job, with the limits and the stock that were saved in it."
 
-// The limits and the stock belong to the team, and so carry over from one address to the next.
+// By whether the stock and the limits have ever been changed.
+table news_of_figures(has_stock: Bool, has_limits: Bool) -> Str {
+  true  | true  => "the stock and the limits that you last entered"
+  true  | false => "the stock that you last entered and the last job's limits"
+  false | true  => "the last job's stock and the limits that you last entered"
+  false | false => "the last job's stock and limits"
+}
+
 fn start(example: Example) {
-  survey = examples.survey_of(example)
-  desk.open(Job { ..desk.job, address: example.address, survey, pieces: [], groundworks: :off })
+  desk.start(example.address, examples.survey_of(example))
   controls.show(if example == :blank { :survey } else { :build })
-  toasts.show("Started a new job. The last one is under Earlier jobs.")
+  figures = news_of_figures(desk.entered.stock is not none, desk.entered.limits is not none)
+  toasts.show("Started a new job, with {figures}. The last job is under Earlier jobs.")
 }
 
 action open_file(file: File) {

@@ -406,3 +406,56 @@ test "whatever was looked at, undone or reloaded, a new job has what was last en
     }
   }
 }
+
+test "New job says where its stock and its limits came from" {
+  (has_stock, has_limits, source) = each(
+    (false, false, "the last job's stock and limits"),
+    (true, false, "the stock that you last entered and the last job's limits"),
+    (false, true, "the last job's stock and the limits that you last entered"),
+    (true, true, "the stock and the limits that you last entered"),
+  )
+
+  tab = open_tab("/")
+  tab.click("Depot")
+  if has_stock { enter(tab, "Tall legs in stock", "3") }
+  tab.click("Limits")
+  if has_limits { tab.click("Remove slope 2") }
+  start_job(tab, :blank)
+  expect tab.is_visible("Started a new job, with {source}. The last job is under Earlier jobs.")
+}
+
+test "a new job has the stock from one tab and the limits from another" {
+  (first, second) = (open_tab("/"), open_tab("/"))
+  first.click("Depot")
+  enter(first, "Turning landings in stock", "0")
+  open(second, json.encode(job_at("ash")).bytes)
+  second.click("Limits")
+  enter(second, "Ratio of slope 1", "15")
+  start_job(first, :blank)
+  expect figures(first) == ["2", "0", "15"] and figures(second) == ["2", "0", "15"]
+}
+
+test "a tab that missed another's count of the depot doesn't lose it" {
+  var counted = job_at("ash").stock
+  counted.counts[:landing(:turning)] = 0
+  tab = open_tab("/")
+  tab.store(:local, "stock", json.encode(counted), is_heard: false)
+  tab.click("Limits")
+  enter(tab, "Ratio of slope 1", "15")
+  start_job(tab, :blank)
+  expect figures(tab) == ["2", "0", "15"]
+}
+
+test "figures that couldn't be saved are saved with the next change" {
+  tab = open_tab("/")
+  tab.set_storage_full(true)
+  tab.click("Depot")
+  enter(tab, "Turning landings in stock", "0")
+  tab.click("Limits")
+  enter(tab, "Ratio of slope 1", "15")
+  tab.set_storage_full(false)
+  open(tab, json.encode(job_at("ash")).bytes)
+  tab.reload()
+  start_job(tab, :blank)
+  expect figures(tab) == ["2", "0", "15"]
+}

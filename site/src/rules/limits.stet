@@ -1,4 +1,5 @@
 // The council's limits. Sizes are in millimetres, and a ratio of 12 is a slope of 1 in 12.
+import json { Json }
 
 pub const max_bands = 4
 
@@ -28,6 +29,8 @@ pub data Limits {
   deepest_dig: EarthDepth = 300,
   highest_fill: EarthDepth = 300,
 } where 1 <= bands.size <= max_bands
+
+pub Limits is Json
 
 // A starting point, which the surveyor replaces with her own council's figures.
 pub fn Limits.usual() -> Limits {

@@ -1,4 +1,5 @@
 // What the depot has, and what a ramp takes from it.
+import json { Json }
 import ./fault { Fault }
 import ./legs { Leg, LegSize }
 import ./parts { Landing, Piece, Section }
@@ -14,6 +15,8 @@ pub const catalogue: List<Part> = [
 ]
 
 pub data Stock { counts: Map<Part, Count> }
+
+pub Stock is Json
 
 pub fn Stock.count(self, part: Part) -> Count { @counts.get(part) else 0 }
 
