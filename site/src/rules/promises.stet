@@ -224,6 +224,18 @@ pub spec fn is_clear_way(
     }
 }
 
+// Some way with two bends at most is clear. Its middle stretch may run along the house or away from
+// it, anywhere in the yard, and any stretch may have no length.
+pub spec fn has_clear_way(survey: Survey, limits: Limits, ramp: [Placed], from: Point) -> Bool {
+  opaque
+  to = gateway(survey, limits)
+  (any x in 0..=survey.ground.width {
+    is_clear_way(survey, limits, ramp, from, [from, Point { ..from, x }, Point { ..to, x }, to])
+  }) or any y in 0..=survey.ground.depth {
+    is_clear_way(survey, limits, ramp, from, [from, Point { ..from, y }, Point { ..to, y }, to])
+  }
+}
+
 // Wherever two slabs share a point, both have the same level there, which is one of the first's
 // ends'.
 pub spec fn has_no_step(slab: Slab, other: Slab) -> Bool {

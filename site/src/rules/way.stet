@@ -3,7 +3,7 @@ import ./geometry { Area, Point }
 import ./layout { Placed }
 import ./limits { Limits }
 import ./places { along_from_gate, in_from_gate, is_beside, is_in }
-import ./promises { is_clear_way }
+import ./promises { has_clear_way, is_clear_way }
 import ./survey { Survey }
 
 // The corners of a path's centre line. Each stretch runs along the house or away from it.
@@ -46,6 +46,7 @@ pub fn is_unobstructed(survey: Survey, ramp: [Placed], area: Area) -> Bool {
 // Finds a short way with no more than two bends.
 pub fn find_way(survey: Survey, limits: Limits, ramp: [Placed], from: Point) -> Way? {
   claim if result is some(way) { is_clear_way(survey, limits, ramp, from, way.points) }
+  claim (result is not none) == has_clear_way(survey, limits, ramp, from)
 
   to = gateway(survey, limits)
   ways_to_try(survey, limits, ramp, from, to).first_where(way => {

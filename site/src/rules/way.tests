@@ -1,5 +1,6 @@
+import random
 import ./finishes { find_finishes }
-import ./helpers { level_job }
+import ./helpers { level_job, made_up_job }
 import ./job { Job }
 import ./parts { Piece }
 import ./review { review }
@@ -39,4 +40,40 @@ test "a yard whose only way is near the street is neither refused nor dug" {
   finishes = find_finishes(job, 12)
   expect finishes.any(finish => finish.length() <= 8100)
     and finishes.all(finish => finish.pad is none)
+}
+
+// Walks the middle stretch across the yard both ways, and gives the length of the shortest.
+fn shortest_by_walking(job: Job, from: Point) -> Int? {
+  (ground, to) = (job.survey.ground, gateway(job.survey, job.limits))
+  var ways = List<Way>()
+  for x in 0..=ground.width by 20 {
+    ways.push(Way { points: [from, Point { ..from, x }, Point { ..to, x }, to] })
+  }
+
+  for y in 0..=ground.depth by 20 {
+    ways.push(Way { points: [from, Point { ..from, y }, Point { ..to, y }, to] })
+  }
+
+  ways.filter(way => is_passable(job.survey, job.limits, [], way)).map(way => way.length()).min()
+}
+
+test "on lumpy ground, a way is found wherever walking the yard finds one" {
+  set_time_limit(2m)
+  var compared = 0
+  for seed in 0..1500 {
+    var rng = random.new(seed), job = made_up_job(seed, :plain)
+    for peg in 0..9 { job.survey.ground.levels[peg] += rng.between(-120, 120) }
+    from = Point { x: rng.below(job.survey.ground.width), y: rng.below(job.survey.ground.depth) }
+    ends = [from, gateway(job.survey, job.limits)]
+    if not ends.all(end => is_passable(job.survey, job.limits, [], Way { points: [end, end] })) {
+      continue
+    }
+
+    if shortest_by_walking(job, from) is none { continue }
+
+    compared += 1
+    expect (seed, find_way(job.survey, job.limits, [], from) is none) == (seed, false)
+  }
+
+  expect compared >= 100
 }
