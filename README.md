@@ -28,7 +28,7 @@ Everything is in whole millimetres. Left and right are as you see them on the wa
 - **Slopes.** A flight is a run of sections between landings. Its length and every section's slope have to meet one of the entered slopes, and it mustn't drop more than the limit.
 - **Landings.** The door opens on to one, which spans the whole doorway. There's the entered length of level deck on the way in to each turn, and behind each flight, so a landing that turns between two flights has to be that long both ways. A landing that ends the ramp needs it too. What an outward door sweeps doesn't count. Landings in a straight line count together, but not round a corner. A turn also needs room for the turning circle.
 - **Room.** Each piece is inside the yard, and clear of obstacles, other pieces and the gate's swing. It may be bedded into the ground by no more than the entered lip.
-- **The foot.** It meets the ground to within the lip, all along the 1200 of its edge. Beyond it is clear, gentle ground to stop and turn on, and a path of the entered width leads from there to the gate. The ground's steepness is taken down its line of fall, whichever way that runs.
+- **The foot.** It meets the ground to within the lip, all along the 1200 of its edge. Beyond it is clear, gentle ground to stop and turn on, and a path of the entered width leads from the middle of that to the gate. It runs square to the house, with two bends at most. The ground's steepness is taken down its line of fall, whichever way that runs.
 - **Stock.** Sections, landings and legs all count.
 
 ### Shift along the wall
@@ -90,6 +90,7 @@ These hold for an offered finish. A ramp that's built by hand is only called fin
 - **No piece is over a fence, on an obstacle or another piece, or where the gate would hit it** from either post.
 - **No piece, obstacle or fence is on the turning circle at the foot, or on the way to the gate.** The open gate itself may stand across the way, and an obstacle may stop it opening. Neither is checked.
 - **The foot meets the ground or the pad to within the lip,** all along the middle 1200 of its edge. If a wider landing ends the ramp, the rest of its edge may be further above the ground.
+- **Removing an obstacle never spoils one that ends on the ground.**
 - **No point of a deck is too far into the ground.** It's less than the lip plus 1.5 mm, which allows for rounding.
 - **No point of a pad or its path is dug or filled beyond the limits,** to the nearest millimetre.
 - **From a pad to the gate, no paving is too steep, and there's no step along it.** At the fence, it's within the lip of the ground. The drop off its sides is only limited by the dig and the fill.
@@ -101,6 +102,7 @@ These hold for an offered finish. A ramp that's built by hand is only called fin
 - **The remaining drop is measured to the pad, or with no pad to the ground where the ramp actually ends,** at the middle of its open edge.
 - **Each piece has its own legs:** one at each corner of a landing, one at each lower corner of a section, and no others. Each is as tall as the deck is above the ground there. Stock is counted from that list, and every height from 30 to 1199 takes exactly one size of leg.
 - **Slopes, landings, room, stock and a foot on natural ground are only faulted if a rule is broken.** What the message then says is only tested.
+- **A way over natural ground is found whenever there is one** that's clear and gentle, and runs square to the house with two bends at most. It needn't be the shortest.
 - **The ground's level** anywhere in the yard is the even blend of the four pegs around it, to the nearest millimetre. It agrees with the survey at each peg, and is never higher or lower than all of them. Ground is called gentle just when no point of it is too steep down its line of fall.
 
 ### Earlier jobs and new ones
@@ -123,7 +125,7 @@ surface.stet and places.stet say what the ground is and where things lie, withou
 - That a shift of 0 gives the answers that the page gave before it had one. The tests from then still expect the same.
 - That a search that ran to its end has missed nothing. The tests wind ramps of about 20 m at random, fence them in, and expect a finish at once or after Keep looking.
 - That it gets round a shortage of legs. The tests cut and slope ramps at random, leave just the legs for one, and expect an offer that's as short, up to 8.4 m. In a longer run with no limit on length, 5 of 2038 got no first offer that was as short, and none was refused for good.
-- That the way to the gate is found, which may have two bends at most. The plain search uses the same code for that. Also that an order is given when the depot is what's lacking, and that a finish's new sections are no steeper than the slope that was chosen under Build.
+- That an order is given when the depot is what's lacking, and that a finish's new sections are no steeper than the slope that was chosen under Build.
 - That a laid path is found, and the reason when it isn't. Also the volumes, the area to pave and the other figures for groundworks on the cards and the sheet. A test measures those again, 20 mm at a time.
 - That a finish with a pad is found. The tests lay pads at random, leave no part, dig or fill to spare, and expect a finish at once or after Keep looking. In a longer run, none of 4074 was refused for good.
 - The page: its fields, figures, drawings, job sheet, printout, saving, undo, Keep looking and Stop, and that its cards show and accept the finishes in that list. After every event in a page test, each finish on offer is reviewed against the open job.

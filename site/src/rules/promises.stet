@@ -231,9 +231,10 @@ pub spec fn has_clear_way(survey: Survey, limits: Limits, ramp: [Placed], from: 
   to = gateway(survey, limits)
   (any x in 0..=survey.ground.width {
     is_clear_way(survey, limits, ramp, from, [from, Point { ..from, x }, Point { ..to, x }, to])
-  }) or any y in 0..=survey.ground.depth {
-    is_clear_way(survey, limits, ramp, from, [from, Point { ..from, y }, Point { ..to, y }, to])
-  }
+  })
+    or any y in 0..=survey.ground.depth {
+      is_clear_way(survey, limits, ramp, from, [from, Point { ..from, y }, Point { ..to, y }, to])
+    }
 }
 
 // Wherever two slabs share a point, both have the same level there, which is one of the first's

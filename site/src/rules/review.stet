@@ -11,7 +11,9 @@ import ./parts { Piece }
 import ./path { find_path, why_no_path }
 import ./paving { pad_at, pad_faults }
 import ./promises {
-  are_legs_of, ends_on_the_ground, has_sound_pieces, is_level_pad, is_paved_to_gate, is_sound_ramp,
+  are_legs_of, ends_on_the_ground, fits_the_yard, has_allowed_ending, has_clear_way,
+  has_landing_at_foot, has_sound_pieces, is_in_stock, is_level_pad, is_paved_to_gate, is_sound_ramp,
+  obeys_landing_limits, obeys_slope_limits,
 }
 import ./room { room_faults }
 import ./slab { Slab }
@@ -34,12 +36,32 @@ pub data Review {
 
 pub fn Review.is_finished(self) -> Bool { @has_landed and @faults.is_empty() }
 
+pub spec fn passes_on_the_ground(job: Job, pieces: [Piece], layout: Layout, legs: [Leg]) -> Bool {
+  (survey, limits) = (job.survey, job.limits)
+  not pieces.is_empty()
+    and layout.drop_remaining().abs() <= limits.lip
+    and site_faults(survey, limits, false).is_empty()
+    and obeys_slope_limits(pieces, limits)
+    and obeys_landing_limits(pieces, survey.door, survey.shift, limits)
+    and has_allowed_ending(pieces, survey.door, limits)
+    and is_in_stock(pieces, legs, job.stock)
+    and fits_the_yard(survey, layout.placed, limits.lip)
+    and has_landing_at_foot(survey, limits, layout)
+    and has_clear_way(survey, limits, layout.placed, foot_area(layout.end, limits).centre())
+}
+
 // Reviews these pieces in place of the job's own.
 pub fn review(job: Job, pieces: [Piece]) -> Review {
   claim result.layout == lay_out(job.survey, pieces, pad: job.pad())
   claim are_legs_of(job.survey.ground, result.layout.placed, result.legs)
+  claim result.legs == legs_under(job.survey.ground, result.layout.placed)
   claim if result.is_finished() {
     result.way is some(way) and is_sound_ramp(job, pieces, job.pad(), way, result.paving)
+  }
+
+  // A sound ramp that ends on the ground is never refused.
+  claim if job.pad() is none {
+    result.is_finished() == passes_on_the_ground(job, pieces, result.layout, result.legs)
   }
 
   (survey, limits) = (job.survey, job.limits)
@@ -66,6 +88,7 @@ pub fn review(job: Job, pieces: [Piece]) -> Review {
 
   faults.append(foot_faults(survey, limits, layout))
   way = find_way(survey, limits, layout.placed, foot_area(layout.end, limits).centre())
+  prove (faults.is_empty() and way is not none) == passes_on_the_ground(job, pieces, layout, legs)
   if way is none { faults.push(:no_way_to_gate) }
   prove if faults.is_empty() and way is some(found) { ends_on_the_ground(job, pieces, found) }
   Review { layout, legs, has_landed, way, faults }

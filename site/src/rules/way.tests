@@ -69,10 +69,10 @@ test "on lumpy ground, a way is found wherever walking the yard finds one" {
       continue
     }
 
-    if shortest_by_walking(job, from) is none { continue }
-
+    walked = shortest_by_walking(job, from) else continue
     compared += 1
     expect (seed, find_way(job.survey, job.limits, [], from) is none) == (seed, false)
+    expect shortest_way(job.survey, job.limits, [], from) is some(way) and way.length() <= walked
   }
 
   expect compared >= 100
