@@ -3,6 +3,7 @@ import ../helpers {
   accept_first_offer, checks_that, enter, headline, open_job, open_plan, offered, piece_names,
 }
 import ../rules/helpers as yards { cramped_job, level_job }
+import ../rules/job { Job }
 import ../rules/stock { catalogue }
 
 with test_tabs
@@ -222,4 +223,15 @@ test "when Keep looking runs to its end, the page says so and the button goes" {
   tab.click("Keep looking")
   expect offered(tab) == [] and tab.has_text(css(".no-finish"), "ran to its end")
   expect not is_looking(tab) and not tab.is_visible("Keep looking")
+}
+
+test "a piece that a finish would put straight back is counted as kept" {
+  job = Job { ..level_job(5500, 7000, 700, 4500, 2000), pieces: [:landing(:rest, :straight)] }
+  tab = open_job(job)
+  expect offered(tab) == ["Add 9 pieces, 14.4 m"] and tab.count(css(".offer .warning")) == 0
+  expect tab.count(css(".offer .added")) == 9
+
+  tab.click("Plan")
+  tab.hover(css(".offer"))
+  expect tab.texts(css(".plan .ghost .number")) == List.filled_by(9, i => "{i + 2}")
 }
