@@ -54,8 +54,14 @@ pub spec fn keeps_promises(job: Job, finish: Finish) -> Bool {
   is_sound_ramp(job, finish.pieces, finish.pad, finish.way, finish.paving)
     and lay_out(job.survey, finish.pieces, pad: finish.pad).drop_remaining() == 0
     and (finish.pad is none or job.groundworks != :off)
-    and finish.kept <= min(finish.pieces.size, job.pieces.size)
-    and finish.pieces[..finish.kept] == job.pieces[..finish.kept]
+    and is_shared_start(finish.pieces, job.pieces, finish.kept)
+}
+
+// Two ramps begin with this many of the same pieces, and no more.
+spec fn is_shared_start(pieces: [Piece], others: [Piece], size: Int) -> Bool {
+  0 <= size <= min(pieces.size, others.size)
+    and pieces[..size] == others[..size]
+    and (size == min(pieces.size, others.size) or pieces[size] != others[size])
 }
 
 // If there are no `finishes`, the search can go on from its `bookmarks`, or else it ran to its end.
