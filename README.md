@@ -11,7 +11,7 @@ A planner for modular wheelchair ramps. It snaps stock sections and landings tog
 
 1. Enter the **Survey** (door, nine ground levels, gate, things to keep clear), the council's **Limits** and the **Depot**'s stock. **New job** has a blank survey and three examples.
 2. Under **Build**, snap on sections and landings. The page shows the drop that's left, and says what's wrong with which piece. To miss a fence or a drain, set **Shift along the wall**.
-3. Or pick one of the **Ways to finish**. Pointing at one previews it. A finish keeps your pieces if it can, and says so if it has to take some off or reset their legs. If the depot is what's lacking, the page says what to order. If it offers nothing and the search stopped early, press **Keep looking**.
+3. Or pick one of the **Ways to finish**. Pointing at one previews it. The search tries to keep your pieces, and a finish says so if it takes some off or resets their legs. If the depot is what's lacking, the page says what to order. If it offers nothing and the search stopped early, press **Keep looking**.
 4. On steep ground, switch on **Allow groundworks** under Survey. Then **Lay a pad** under Build and set its level, or pick a finish that has one.
 5. Print the **job sheet**, which has the plan, the parts to load, each leg's height and any groundworks.
 
@@ -56,7 +56,7 @@ An *arrangement* is a ramp's landings and the lengths of its flights. The search
 
 - **If that's short of legs, it's refitted.** A refit tries every way of cutting the new flights into the sections in stock, with every drop in whole millimetres, from level to the chosen slope. It keeps the deck as high as the legs allow, so the slope may be uneven.
 - **The limit of that.** A refit leaves the kept pieces alone, and only judges the ground at the legs. If the first ramp that suits the legs runs into a crest between two of them, that arrangement is given up. Refits also stop after a set amount of work, and take the shortest arrangements first.
-- **Keeping your pieces.** If they can only be kept by a refit, shorter finishes that take some off are offered too, and the one that keeps most says so.
+- **Keeping your pieces.** Where a finish begins with your pieces unchanged, they count as kept. The search can miss a ramp that would keep more of them, mostly when it's a long one in a small yard. If they can only be kept by a refit, shorter finishes that take some off are offered too, and the one that keeps most says so.
 - **When nothing is offered,** the page says whether the search ran to its end or stopped early. At its end, it has tried every arrangement from the door at the chosen slope, and those that keep your steeper pieces, taking up to three off. It only looks for ramps that end exactly on the ground, or on a pad if groundworks are allowed.
 - **Keep looking** carries on until it finds a finish, runs to its end or you press **Stop**, and after Stop it picks up where it was. In a large yard its end may be hours away. A change to the job or the slope ends it, and drops what it found.
 
@@ -75,7 +75,7 @@ The proofs are about the code in site/src/rules, for any call that returns. Ther
 
 It isn't proved that a finish or an order is found when there is one. The page can miss both, and then wrongly blame the yard: see REVIEWS.md.
 
-- **An offered finish obeys the rules,** so it meets every entered slope and landing limit and uses only parts in stock. It ends exactly on the ground or its pad, only has a pad if groundworks are allowed, and leaves the pieces that it keeps unchanged. Whatever the search proposes is checked on every call, and it's that check that is proved.
+- **An offered finish obeys the rules,** so it meets every entered slope and landing limit and uses only parts in stock. It ends exactly on the ground or its pad, only has a pad if groundworks are allowed, and counts as kept just those of your pieces that it begins with, unchanged. Whatever the search proposes is checked on every call, and it's that check that is proved.
 - **A finish is withdrawn once the job or the slope changes.** Accepting one changes only the open job's pieces and pad, so never its shift, and does nothing if it isn't on offer.
 - **The first on the list moves least earth** of those that were found, and is the shortest if they tie. The figure for earth moved is only tested.
 - **An order that's given is enough, and has nothing to spare.** With it added to the stock the search finds a finish, and with any one item fewer it finds none, both without Keep looking. That's checked on every call, by searching again. It needn't be the smallest such order.

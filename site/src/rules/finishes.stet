@@ -27,7 +27,8 @@ const retreats = 3
 // It gets as much again each time that it's asked to look further.
 const last_resort_work = 1_000_000
 
-// `pieces` is the whole ramp from the door, and its first `kept` are the job's own, unchanged.
+// `pieces` is the whole ramp from the door, and `kept` is how many it begins with that are the
+// job's own, unchanged.
 pub data Finish {
   pieces: List<Piece>,
   kept: Size,
@@ -128,19 +129,15 @@ export fn finishes_from_full_depot(job: Job, ratio: Ratio, footing: Footing) -> 
   accepted(full, footing, continuations(full, ratio, footing).proposals)
 }
 
-// A whole ramp, and how many of the job's pieces it's meant to keep.
-data Proposal { pieces: List<Piece>, kept: Size }
-
-fn accepted(job: Job, footing: Footing, proposed: [Proposal]) -> List<Finish> {
+fn accepted(job: Job, footing: Footing, proposed: [List<Piece>]) -> List<Finish> {
   claim every finish in result { keeps_promises(job, finish) }
 
   var finishes = List<Finish>()
-  for proposal in proposed {
+  for pieces in proposed {
     // The prover can find this by itself, but only after a long search.
     invariant every done in finishes { keeps_promises(job, done) }
 
-    pad = footing.pad_for(job, proposal.pieces)
-    finish = checked(job, proposal.pieces, proposal.kept, pad) else continue
+    finish = checked(job, pieces, footing.pad_for(job, pieces)) else continue
     offer(job, edit finishes, finish)
   }
 
@@ -161,36 +158,45 @@ pub fn offer(job: Job, edit finishes: List<Finish>, take finish: Finish) {
   }
 }
 
-fn checked(job: Job, pieces: [Piece], kept: Size, pad: PadLevel?) -> Finish? {
+fn checked(job: Job, pieces: [Piece], pad: PadLevel?) -> Finish? {
   claim if result is some(finish) { keeps_promises(job, finish) }
-
-  if kept > min(pieces.size, job.pieces.size) or pieces[..kept] != job.pieces[..kept] {
-    return none
-  }
 
   if pad is not none and job.groundworks == :off { return none }
 
   found = review(job.with_pad(pad), pieces)
   if not found.is_finished() or found.layout.drop_remaining() != 0 { return none }
   earth = Earth.under(job.survey.ground, found.paving)
+  kept = shared_start(pieces, job.pieces)
   Finish { pieces, kept, way: try found.way, pad, paving: found.paving, earth }
+}
+
+// A search that takes pieces off may put the same ones back.
+fn shared_start(pieces: [Piece], others: [Piece]) -> Size {
+  claim is_shared_start(pieces, others, result)
+
+  most = min(pieces.size, others.size)
+  for i in 0..most {
+    if pieces[i] != others[i] { return i }
+  }
+
+  most
 }
 
 // Getting round a shortage of legs can make a ramp much longer. So the search isn't settled by a
 // ramp that had to be refitted, and goes on to look for a shorter one.
 type Gathered {
-  proposals: List<Proposal> = [],
+  proposals: List<List<Piece>> = [],
   is_settled: Bool = false,
   bookmarks: List<Bookmark> = [],
 }
 
 fn Gathered.to_beat(self) -> Int {
-  @proposals.map(proposal => total_length(proposal.pieces)).min() else Int.max_value()
+  @proposals.map(pieces => total_length(pieces)).min() else Int.max_value()
 }
 
-fn Gathered.add_shorter(edit self, more: [Proposal]) {
+fn Gathered.add_shorter(edit self, more: [List<Piece>]) {
   to_beat = @to_beat()
-  @proposals.append(more.filter(proposal => total_length(proposal.pieces) < to_beat))
+  @proposals.append(more.filter(pieces => total_length(pieces) < to_beat))
 }
 
 // Takes these sweeps in turn, until one finds a ramp or stops early.
@@ -198,7 +204,7 @@ fn Gathered.sweep(edit self, job: Job, ratio: Ratio, bookmarks: [Bookmark]) {
   for index, bookmark in bookmarks {
     swept = sweep_from(bookmark, job, ratio, @to_beat(), last_resort_work)
     if swept.best is some(pieces) {
-      @proposals.push(Proposal { pieces, kept: bookmark.kept })
+      @proposals.push(pieces)
       return
     }
 
@@ -217,7 +223,7 @@ fn proposals(job: Job, ratio: Ratio, footing: Footing) -> Gathered {
   // tried once it has come.
   in_stock = finishes_from_full_depot(job, ratio, footing)
     .filter(finish => footing.review(job, finish.pieces).is_finished())
-  found.add_shorter(in_stock.map(finish => Proposal { pieces: finish.pieces, kept: finish.kept }))
+  found.add_shorter(in_stock.map(finish => finish.pieces))
   if in_stock.is_empty() { found.sweep(job, ratio, last_resorts(job, ratio, footing)) }
   found
 }
@@ -240,13 +246,13 @@ fn continuations(job: Job, ratio: Ratio, footing: Footing) -> Gathered {
     if not padded.is_empty() { return Gathered { proposals: padded, is_settled: true } }
   } else if graded(job, job.pieces, 0, ratio) is some(regraded)
       and review(job, regraded).is_finished() {
-    return Gathered { proposals: [Proposal { pieces: regraded, kept: 0 }], is_settled: true }
+    return Gathered { proposals: [regraded], is_settled: true }
   }
 
   var found = Gathered {}
   for kept in beginnings(job, footing) {
     proposed = propose(job, kept, ratio, footing: footing)
-    found.add_shorter(proposed.ramps.map(pieces => Proposal { pieces, kept }))
+    found.add_shorter(proposed.ramps)
     found.is_settled = not proposed.are_all_refitted
     if found.is_settled { break }
   }
@@ -255,20 +261,18 @@ fn continuations(job: Job, ratio: Ratio, footing: Footing) -> Gathered {
 }
 
 // If a pad can finish the parts that are there, then more of them may still save some digging.
-fn with_every_part(job: Job, ratio: Ratio) -> List<Proposal> {
+fn with_every_part(job: Job, ratio: Ratio) -> List<List<Piece>> {
   all = job.pieces.size
-  var found = List<Proposal>()
+  var found = List<List<Piece>>()
   for kept in [all, 0] {
     pieces = graded_to_pad(job, job.pieces, kept, ratio) else continue
-    if Footing.pad.review(job, pieces).is_finished()
-        and found.all(other => other.pieces != pieces) {
-      found.push(Proposal { pieces, kept })
+    if Footing.pad.review(job, pieces).is_finished() and not found.has(pieces) {
+      found.push(pieces)
     }
   }
 
   if found.is_empty() or not can_keep(job, all, :pad) { return found }
-  found
-    + propose(job, all, ratio, footing: :pad).ramps.map(pieces => Proposal { pieces, kept: all })
+  found + propose(job, all, ratio, footing: :pad).ramps
 }
 
 // The numbers of pieces that are worth keeping, from the most. The last resort is to start again.
