@@ -1,6 +1,7 @@
 import test_tabs { BrowserTab, becomes_true, css, wait }
 import ../helpers {
-  accept_first_offer, checks_that, enter, headline, open_job, open_plan, offered, piece_names,
+  accept_first_offer, checks_that, enter, headline, is_finished, open_job, open_plan, offered,
+  piece_names,
 }
 import ../rules/helpers as yards { cramped_job, level_job }
 import ../rules/job { Job }
@@ -234,4 +235,33 @@ test "a piece that a finish would put straight back is counted as kept" {
   tab.click("Plan")
   tab.hover(css(".offer"))
   expect tab.texts(css(".plan .ghost .number")) == List.filled_by(9, i => "{i + 2}")
+}
+
+// On level ground with a step of 300, these are a finished ramp.
+const down_300: List<Piece> = [
+  :landing(:rest, :straight), :section(:s2400, 200), :section(:s1200, 100),
+]
+
+test "spare pieces are just taken off, whatever slope is chosen" {
+  (spare, card) = each((1, "Just take off piece 4"), (2, "Just take off pieces 4 to 5"))
+  extras: List<Piece> = [:section(:s600, 50), :landing(:turning, :left)]
+  tab = open_job(Job {
+    ..level_job(4000, 7500, 300, 2000, 2000),
+    pieces: down_300 + extras[..spare],
+  })
+
+  tab.click(each("1:12", "1:15"))
+  expect offered(tab) == [card] and tab.has_text(css(".offer"), "Nothing is added")
+  expect tab.count(css(".offer .added")) == 0
+
+  accept_first_offer(tab)
+  expect piece_names(tab).size == 3
+  expect [2, 3].map(number => tab.value("Drop of piece {number}")) == ["200", "100"]
+  expect is_finished(tab) and tab.has_text(css(".done"), "4.8 m of ramp")
+}
+
+test "a spare landing isn't swapped for a piece that isn't needed" {
+  pieces = down_300 + [Piece.landing(:rest, :straight)]
+  tab = open_job(Job { ..level_job(8000, 8000, 300, 4000, 4000), pieces })
+  expect offered(tab) == ["Just take off piece 4"]
 }
