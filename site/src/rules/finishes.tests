@@ -1,5 +1,7 @@
+import random
 import ../examples
-import ./helpers { falling_job, level_job }
+import ./exhaustive { every_piece }
+import ./helpers { Twist, falling_job, level_job, made_up_job }
 import ./stock { catalogue }
 import ./survey { DoorWidth, Swing }
 
@@ -33,6 +35,28 @@ test "a dead end is backed out of" {
 
   finishes = find_finishes(job, 12)
   expect not finishes.is_empty() and finishes.all(finish => finish.kept == 1)
+}
+
+test "a finished ramp with up to three more pieces either keeps them, or just loses some" {
+  set_time_limit(2m)
+  spare = each(1..=3)
+  var trimmed = 0
+  for seed in 0..60 {
+    var rng = random.stream(seed, spare), job = made_up_job(seed, Twist.all[seed % 4])
+    ramp = find_finishes(job, 12).first()?.pieces else continue
+    extras =
+      List.filled_by(spare, _ => every_piece[rng.below(every_piece.size)].with_drop(rng.below(60)))
+    job.pieces = ramp + extras
+    job.groundworks = if seed % 3 == 0 { :pad(0) } else { :off }
+
+    finishes = find_finishes(job, [12, 15, 25][rng.below(3)])
+    if finishes.any(it => it.kept == job.pieces.size or it.only_regrades(job.pieces)) { continue }
+    trimmed += 1
+    expect (seed, finishes.any(finish => finish.pieces == ramp)) == (seed, true)
+    expect finishes.all(finish => finish.kept == finish.pieces.size and finish.pad is none)
+  }
+
+  expect trimmed >= 15
 }
 
 test "a refit that keeps her pieces doesn't hide a shorter finish that takes one off" {
