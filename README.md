@@ -57,6 +57,7 @@ An *arrangement* is a ramp's landings and the lengths of its flights. The search
 - **If that's short of legs, it's refitted.** A refit tries every way of cutting the new flights into the sections in stock, with every drop in whole millimetres, from level to the chosen slope. It keeps the deck as high as the legs allow, so the slope may be uneven.
 - **The limit of that.** A refit leaves the kept pieces alone, and only judges the ground at the legs. If the first ramp that suits the legs runs into a crest between two of them, that arrangement is given up. Refits also stop after a set amount of work, and take the shortest arrangements first.
 - **Keeping your pieces.** Where a finish begins with your pieces unchanged, they count as kept. The search can miss a ramp that would keep more of them, mostly when it's a long one in a small yard. If they can only be kept by a refit, shorter finishes that take some off are offered too, and the one that keeps most says so.
+- **Spare pieces.** If no finish is found that keeps all your parts, and taking one to three off the end leaves a finished ramp exactly on the ground, just that is offered, whatever slope is chosen. Resetting the legs counts as keeping them, and so does just removing a pad.
 - **When nothing is offered,** the page says whether the search ran to its end or stopped early. At its end, it has tried every arrangement from the door at the chosen slope, and those that keep your steeper pieces, taking up to three off. It only looks for ramps that end exactly on the ground, or on a pad if groundworks are allowed.
 - **Keep looking** carries on until it finds a finish, runs to its end or you press **Stop**, and after Stop it picks up where it was. In a large yard its end may be hours away. A change to the job or the slope ends it, and drops what it found.
 
@@ -122,6 +123,7 @@ surface.stet and places.stet say what the ground is and where things lie, withou
 - **That the search finds a finish, and the shortest.** The tests compare it with a plain search of every ramp up to 8.4 m, in made-up jobs, some with little stock, strict limits, a shift or a ramp already begun. It can still miss one, and "Shortest" compares only those that it found:
   - It stops trying every arrangement after a set amount of work, which happens mostly with ramps over 9 m. In one longer run, 1252 made-up jobs had a ramp of up to 9.6 m, and it missed the shortest in 2.
   - Before it offers nothing, it tries from the door for twenty times as long. The tests check that no made-up job that's then offered nothing has a ramp of up to 12 m.
+- That just taking off spare pieces is offered. The tests add one to three at random to finished ramps.
 - That a shift of 0 gives the answers that the page gave before it had one. The tests from then still expect the same.
 - That a search that ran to its end has missed nothing. The tests wind ramps of about 20 m at random, fence them in, and expect a finish at once or after Keep looking.
 - That it gets round a shortage of legs. The tests cut and slope ramps at random, leave just the legs for one, and expect an offer that's as short, up to 8.4 m. In a longer run with no limit on length, 5 of 2038 got no first offer that was as short, and none was refused for good.

@@ -136,6 +136,14 @@ view Offer(finish: Finish, rivals: [Finish]) {
     <span class="about">
       if finish.pieces == desk.pieces {
         <strong>"Just {pad_change(desk.job.pad(), finish.pad)}"</strong>
+      } else if @added.is_empty() {
+        spare = last_pieces(@removed, finish.kept)
+        if finish.pad == desk.job.pad() {
+          <strong>"Just take off {spare}"</strong>
+        } else {
+          <strong>"Take off {spare}, and {pad_change(desk.job.pad(), finish.pad)}"</strong>
+        }
+        <small>"Nothing is added to the ramp"</small>
       } else if @only_regrades and finish.pad != desk.job.pad() {
         <strong>"Reset the legs, and {pad_change(desk.job.pad(), finish.pad)}"</strong>
       } else if @only_regrades {

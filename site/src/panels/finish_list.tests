@@ -265,3 +265,18 @@ test "a spare landing isn't swapped for a piece that isn't needed" {
   tab = open_job(Job { ..level_job(8000, 8000, 300, 4000, 4000), pieces })
   expect offered(tab) == ["Just take off piece 4"]
 }
+
+test "taking off a spare piece says so if it removes the pad too" {
+  pieces = down_300 + [Piece.section(:s600, 50)]
+  tab = open_job(Job { ..level_job(4000, 7500, 300, 2000, 2000), pieces, groundworks: :pad(-50) })
+  expect offered(tab) == ["Take off piece 4, and remove the pad"]
+  accept_first_offer(tab)
+  expect is_finished(tab) and not tab.is_visible("Pad level")
+}
+
+test "no piece is taken off a ramp that only has a pad to spare" {
+  pieces = down_300 + [Piece.landing(:rest, :straight)]
+  tab = open_job(Job { ..level_job(2000, 8500, 300, 1000, 1000), pieces, groundworks: :pad(-50) })
+  tab.click("1:20")
+  expect offered(tab) == ["Just remove the pad"]
+}

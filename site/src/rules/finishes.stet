@@ -50,6 +50,10 @@ pub fn Finish.only_regrades(self, pieces: [Piece]) -> Bool {
   @pieces.map(piece => piece.with_drop(0)) == pieces.map(piece => piece.with_drop(0))
 }
 
+fn Finish.keeps_every_part(self, pieces: [Piece]) -> Bool {
+  @kept == pieces.size or @only_regrades(pieces)
+}
+
 pub spec fn keeps_promises(job: Job, finish: Finish) -> Bool {
   opaque
   is_sound_ramp(job, finish.pieces, finish.pad, finish.way, finish.paving)
@@ -91,7 +95,25 @@ fn look(job: Job, ratio: Ratio, footing: Footing) -> Outcome {
   claim every finish in result.finishes { keeps_promises(job, finish) }
 
   found = proposals(job, ratio, footing)
-  Outcome { finishes: accepted(job, footing, found.proposals), bookmarks: found.bookmarks }
+  finishes = accepted(job, footing, found.proposals)
+  if footing == :ground and not finishes.any(finish => finish.keeps_every_part(job.pieces)) {
+    built = with_nothing_added(job)
+    if not built.is_empty() { return Outcome { finishes: built, bookmarks: [] } }
+  }
+
+  Outcome { finishes, bookmarks: found.bookmarks }
+}
+
+// The searches always add a piece, so they miss a ramp that only has a pad or a few pieces to
+// spare.
+fn with_nothing_added(job: Job) -> List<Finish> {
+  claim every finish in result { keeps_promises(job, finish) }
+
+  whole = accepted(job, :ground, [job.pieces])
+  if not whole.is_empty() { return whole }
+
+  size = job.pieces.size
+  accepted(job, :ground, List.filled_by(min(retreats, size), i => job.pieces[..size - 1 - i]))
 }
 
 // Each footing gets its turn, since the sweep for the first may never end.
