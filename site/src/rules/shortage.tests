@@ -1,7 +1,7 @@
 import random
 import ./finishes { find_finishes }
 import ./ground { Ground }
-import ./helpers { Twist, falling_job, made_up_job }
+import ./helpers { Twist, falling_job, level_job, made_up_job }
 import ./legs { LegSize }
 import ./stock { catalogue }
 import ./survey { Door, Gate, Obstacle, Survey }
@@ -35,6 +35,37 @@ test "a long ramp that was only short of legs is offered once they've come" {
   order = parts_to_order(job, 12)
   expect order == [Shortage { part: :leg(:short), count: 2 }]
   expect not find_finishes(with_order(job, order), 12).is_empty()
+}
+
+fn is_just_enough(job: Job, order: [Shortage]) -> Bool {
+  stocked = with_order(job, order)
+  not find_finishes(stocked, 12).is_empty() and order.all(shortage => {
+    fewer = with_order(stocked, [Shortage { ..shortage, count: -1 }])
+    shortage.count > 0 and find_finishes(fewer, 12).is_empty()
+  })
+}
+
+fn short_of_a_landing() -> Job {
+  var job = level_job(4500, 8500, 500, 2500, 2500)
+  job.stock.counts[:landing(:turning)] = 2
+  job
+}
+
+test "a small yard that's a landing short gets an order" {
+  job = short_of_a_landing()
+  expect find_finishes(job, 12) == []
+  order = parts_to_order(job, 12)
+  expect order != [] and is_just_enough(job, order)
+}
+
+test "a small yard that's short of legs gets an order" {
+  var job = level_job(7000, 5000, 500, 3500, 1500)
+  expect find_finishes(job, 12).any(finish => finish.length() == 13_800)
+
+  job.stock.counts[:leg(:medium)] = 12
+  expect find_finishes(job, 12) == []
+  order = parts_to_order(job, 12)
+  expect order != [] and is_just_enough(job, order)
 }
 
 test "whatever the depot lacks, there's a finish once the order has come" {
