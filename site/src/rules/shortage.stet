@@ -4,7 +4,7 @@ import ./footing { Footing }
 import ./job { Job }
 import ./limits { Ratio }
 import ./review { review }
-import ./stock { Part }
+import ./stock { Part, catalogue }
 
 pub data Shortage { part: Part, count: Int }
 
@@ -25,6 +25,24 @@ fn restocked(job: Job, order: [Shortage]) -> Job {
   }
 
   more
+}
+
+// The order that would leave the depot with 999 of every part.
+fn top_up(job: Job) -> List<Shortage> {
+  claim every part: Part { job.stock.count(part) + count_of(part, result) == 999 }
+
+  var order = List<Shortage>()
+  for i, part in catalogue {
+    invariant every other: Part {
+      count_of(other, order)
+        == if catalogue[..i].has(other) { 999 - job.stock.count(other) } else { 0 }
+    }
+
+    count = 999 - job.stock.count(part)
+    if count > 0 { order.push(Shortage { part, count }) }
+  }
+
+  order
 }
 
 // The order with one item taken off this line.
@@ -49,6 +67,9 @@ pub fn parts_to_order(job: Job, ratio: Ratio) -> List<Shortage> {
   // An order is enough, and has nothing to spare.
   claim result.is_empty() or is_enough(job, ratio, result)
   claim every line in 0..result.size { not is_enough(job, ratio, one_fewer(result, line)) }
+
+  // If a full depot would get a finish at once, there's a finish already or an order.
+  claim if is_enough(job, ratio, top_up(job)) { is_enough(job, ratio, result) }
 
   var order = full_depot_order(job, ratio), line: Size = 0
   if order.is_empty() or not is_enough(job, ratio, order) { return [] }

@@ -3,7 +3,7 @@ import ./finishes { find_finishes }
 import ./ground { Ground }
 import ./helpers { Twist, falling_job, level_job, made_up_job }
 import ./legs { LegSize }
-import ./stock { catalogue }
+import ./stock { catalogue, needed }
 import ./survey { Door, Gate, Obstacle, Survey }
 
 fn with_order(job: Job, order: [Shortage]) -> Job {
@@ -66,6 +66,33 @@ test "a small yard that's short of legs gets an order" {
   expect find_finishes(job, 12) == []
   order = parts_to_order(job, 12)
   expect order != [] and is_just_enough(job, order)
+}
+
+// These yards are cramped, so their ramps take the search longest to find.
+test "if a full depot would get a finish at once, there's a finish or an order" {
+  set_time_limit(5m)
+  var orders = 0
+  for seed in 0..40 {
+    var rng = random.new(seed)
+    (width, depth) = (rng.between(4000, 7000), rng.between(5000, 8000))
+    (door, gate) = (rng.between(1000, width - 1000), rng.between(1000, width - 1000))
+    var full = level_job(width, depth, rng.between(400, 600), door, gate)
+    for part in catalogue { full.stock.counts[part] = 999 }
+    finish = find_finishes(full, 12).first() else continue
+
+    // It has the usual stock, but for one part that this finish has too many of.
+    var job = Job { ..full, stock: falling_job().stock }
+    legs = review(full, finish.pieces).legs
+    used = catalogue.filter(part => needed(part, finish.pieces, legs) > 0)
+    scarce = used[rng.below(used.size)]
+    job.stock.counts[scarce] = needed(scarce, finish.pieces, legs) / 2
+    if not find_finishes(job, 12).is_empty() { continue }
+
+    orders += 1
+    expect (seed, is_just_enough(job, parts_to_order(job, 12))) == (seed, true)
+  }
+
+  expect orders >= 5
 }
 
 test "whatever the depot lacks, there's a finish once the order has come" {
