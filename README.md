@@ -11,7 +11,7 @@ A planner for modular wheelchair ramps. It snaps stock sections and landings tog
 
 1. Enter the **Survey** (door, nine ground levels, gate, things to keep clear), the council's **Limits** and the **Depot**'s stock. **New job** has a blank survey and three examples.
 2. Under **Build**, snap on sections and landings. The page shows the drop that's left, and says what's wrong with which piece. To miss a fence or a drain, set **Shift along the wall**.
-3. Or pick one of the **Ways to finish**. Pointing at one previews it. The search tries to keep your pieces, and a finish says so if it takes some off or resets their legs. If the depot is what's lacking, the page says what to order. If it offers nothing and the search stopped early, press **Keep looking**.
+3. Or pick one of the **Ways to finish**. Pointing at one previews it. The search tries to keep your pieces, and a finish says so if it takes some off or resets their legs. If nothing is offered, and a full depot would bring a finish at once, the page says what to order. If it offers nothing and the search stopped early, press **Keep looking**.
 4. On steep ground, switch on **Allow groundworks** under Survey. Then **Lay a pad** under Build and set its level, or pick a finish that has one.
 5. Print the **job sheet**, which has the plan, the parts to load, each leg's height and any groundworks.
 
@@ -74,12 +74,13 @@ The proofs are about the code in site/src/rules, for any call that returns. Ther
 
 ### Finishes and orders
 
-It isn't proved that a finish or an order is found when there is one. The page can miss both, and then wrongly blame the yard: see REVIEWS.md.
+It isn't proved that a finish is found when there is one.
 
 - **An offered finish obeys the rules,** so it meets every entered slope and landing limit and uses only parts in stock. It ends exactly on the ground or its pad, only has a pad if groundworks are allowed, and counts as kept just those of your pieces that it begins with, unchanged. Whatever the search proposes is checked on every call, and it's that check that is proved.
 - **A finish is withdrawn once the job or the slope changes.** Accepting one changes only the open job's pieces and pad, so never its shift, and does nothing if it isn't on offer.
 - **The first on the list moves least earth** of those that were found, and is the shortest if they tie. The figure for earth moved is only tested.
 - **An order that's given is enough, and has nothing to spare.** With it added to the stock the search finds a finish, and with any one item fewer it finds none, both without Keep looking. That's checked on every call, by searching again. It needn't be the smallest such order.
+- **If 999 of every part would bring a finish without Keep looking, there's a finish or an order.**
 - **Digging is a last resort.** If finishes are found at once with the switch off, the same ones are found with it on.
 
 ### A finished ramp
@@ -127,7 +128,7 @@ surface.stet and places.stet say what the ground is and where things lie, withou
 - That a shift of 0 gives the answers that the page gave before it had one. The tests from then still expect the same.
 - That a search that ran to its end has missed nothing. The tests wind ramps of about 20 m at random, fence them in, and expect a finish at once or after Keep looking.
 - That it gets round a shortage of legs. The tests cut and slope ramps at random, leave just the legs for one, and expect an offer that's as short, up to 8.4 m. In a longer run with no limit on length, 5 of 2038 got no first offer that was as short, and none was refused for good.
-- That an order is given when the depot is what's lacking, and that a finish's new sections are no steeper than the slope that was chosen under Build.
+- That a finish's new sections are no steeper than the slope that was chosen under Build.
 - That a laid path is found, and the reason when it isn't. Also the volumes, the area to pave and the other figures for groundworks on the cards and the sheet. A test measures those again, 20 mm at a time.
 - That a finish with a pad is found. The tests lay pads at random, leave no part, dig or fill to spare, and expect a finish at once or after Keep looking. In a longer run, none of 4074 was refused for good.
 - The page: its fields, figures, drawings, job sheet, printout, saving, undo, Keep looking and Stop, and that its cards show and accept the finishes in that list. After every event in a page test, each finish on offer is reviewed against the open job.

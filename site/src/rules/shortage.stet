@@ -1,5 +1,5 @@
 // Works out whether it's the depot that stands in the way, when no finish is found.
-import ./finishes { find_finishes, finishes_from_full_depot }
+import ./finishes { Finish, find_finishes, finishes_from_full_depot }
 import ./footing { Footing }
 import ./job { Job }
 import ./limits { Ratio }
@@ -61,8 +61,8 @@ spec fn count_of(part: Part, order: [Shortage]) -> Int {
   order.sum(shortage => if shortage.part == part { shortage.count } else { 0 })
 }
 
-// It starts from what's lacking for a ramp that a full depot would build, and takes items off for
-// as long as the rest would do. It's empty if even a full depot has no finish.
+// It takes items off an ample order for as long as the rest would do. It's empty if even a full
+// depot has no finish.
 pub fn parts_to_order(job: Job, ratio: Ratio) -> List<Shortage> {
   // An order is enough, and has nothing to spare.
   claim result.is_empty() or is_enough(job, ratio, result)
@@ -71,9 +71,8 @@ pub fn parts_to_order(job: Job, ratio: Ratio) -> List<Shortage> {
   // If a full depot would get a finish at once, there's a finish already or an order.
   claim if is_enough(job, ratio, top_up(job)) { is_enough(job, ratio, result) }
 
-  var order = full_depot_order(job, ratio), line: Size = 0
-  if order.is_empty() or not is_enough(job, ratio, order) { return [] }
-
+  var order = ample_order(job, ratio) else return []
+  var line: Size = 0
   loop {
     invariant is_enough(job, ratio, order)
 
@@ -102,9 +101,31 @@ fn line_to_spare(job: Job, ratio: Ratio, order: [Shortage], first: Size) -> Size
   none
 }
 
-// The fewest extra parts among the finishes that a full depot would allow.
-fn full_depot_order(job: Job, ratio: Ratio) -> List<Shortage> {
-  finishes = Footing.all.flat_map(footing => finishes_from_full_depot(job, ratio, footing))
+// An order that's enough, though it may have items to spare. It's usually what's lacking for a ramp
+// that a full depot would build.
+fn ample_order(job: Job, ratio: Ratio) -> List<Shortage>? {
+  claim if result is some(order) {
+    is_enough(job, ratio, order)
+  } else {
+    not is_enough(job, ratio, top_up(job))
+  }
+
+  quickly_found = Footing.all.flat_map(footing => finishes_from_full_depot(job, ratio, footing))
+  if least_lacking(job, quickly_found) is some(order) and is_enough(job, ratio, order) {
+    return order
+  }
+
+  everything = top_up(job)
+  lacking = try least_lacking(job, find_finishes(restocked(job, everything), ratio))
+
+  // With less than everything, the search may spend its work before it comes to that ramp.
+  if is_enough(job, ratio, lacking) { lacking } else { pared(job, ratio, everything) }
+}
+
+// The fewest extra parts that would build one of these.
+fn least_lacking(job: Job, finishes: [Finish]) -> List<Shortage>? {
+  claim (result is none) == finishes.is_empty()
+
   orders = finishes.map(finish => {
     review(finish.applied_to(job), finish.pieces).faults.filter_map(fault => {
       :short_of(part, needed) = fault else return none
@@ -112,5 +133,33 @@ fn full_depot_order(job: Job, ratio: Ratio) -> List<Shortage> {
     })
   })
 
-  orders.min_by(order => order.sum(shortage => shortage.count)) else []
+  orders.min_by(order => order.sum(shortage => shortage.count))
+}
+
+// Cuts each line to the first of 0, 1, 2, 4 and so on that would do, since taking off hundreds of
+// items one at a time would need a search for each.
+fn pared(job: Job, ratio: Ratio, ample: [Shortage]) -> List<Shortage> {
+  proved require is_enough(job, ratio, ample)
+  claim is_enough(job, ratio, result)
+
+  var order: List<Shortage> = ample
+  for line in ample {
+    invariant is_enough(job, ratio, order)
+
+    var count = 0
+    while count < line.count {
+      invariant is_enough(job, ratio, order)
+
+      var cut = order.filter(other => other.part != line.part)
+      if count > 0 { cut.push(Shortage { ..line, count }) }
+      if is_enough(job, ratio, cut) {
+        order = cut
+        break
+      }
+
+      count = max(1, 2 * count)
+    }
+  }
+
+  order
 }

@@ -68,6 +68,12 @@ test "a small yard that's short of legs gets an order" {
   expect order != [] and is_just_enough(job, order)
 }
 
+test "an order for everything is pared to the one landing that's needed" {
+  job = short_of_a_landing()
+  order = pared(job, 12, top_up(job))
+  expect order.map(shortage => shortage.count) == [1] and is_just_enough(job, order)
+}
+
 // These yards are cramped, so their ramps take the search longest to find.
 test "if a full depot would get a finish at once, there's a finish or an order" {
   set_time_limit(5m)
