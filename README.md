@@ -70,7 +70,7 @@ With groundworks:
 
 ## What's proved
 
-The proofs are about the code in site/src/rules, for any call that returns. There, promises.stet states what's under "The rules" above, and harm.stet what must never happen.
+The proofs are about the code in site/src/rules, for any call that returns. There, promises.stet states what's under "The rules" above, and harm.stet and clearing.stet what must never happen.
 
 ### Finishes and orders
 
@@ -138,8 +138,22 @@ surface.stet and places.stet say what the ground is and where things lie, withou
 - The brief gives no catalogue, so the sizes in parts.stet and legs.stet are made up, as is the starting stock. Sections are 1200 wide on adjustable legs, and rails are taken to come with each piece. The starting limits are only typical, and aren't any council's.
 - The yard is a rectangle along the house, and its ground changes evenly between nine pegs. A step or a bank between them isn't seen, so check the legs on site.
 - A ramp has to give a way to the gate. So if the gate is too narrow, or the ground there is steeper than the limit and no laid path can end there, nothing is offered, and the page says why.
-- Dig and fill are measured straight down, from the finished level to the natural ground. Nothing is allowed for the paving's thickness, or for banks or kerbs at its sides. The gate's swing isn't checked against the height of a path that rises under it.
+- Dig and fill are measured straight down, from the finished level to the natural ground. Nothing is allowed for the paving's thickness, or for banks or kerbs at its sides.
 - Parts that break a limit or have run out can still be snapped on by hand. They're reported, and the job sheet says that it isn't ready to build.
+
+## Known limits
+
+These were raised in REVIEWS.md, and the owner has chosen to leave them. Check them on site.
+
+- **Only the top landing counts toward spanning the doorway,** and that outranks the shift's range. So a 900 door can't shift by more than 450, even where a second landing along the wall would cover the rest. The page then says that part of the doorway has no landing, and may suggest groundworks, which can't help.
+- **An outward door can stand across the edge of a flight** that leaves the top landing by its side. That has only been seen with a turning circle of 1200 or less.
+- **The open gate may stand across the way to it,** since its hinge side isn't asked for.
+- **An obstacle in the gate's swing isn't reported,** though it may stop the gate opening.
+- **The gate can hit a laid path** that rises under its swing. A raised pad's edges aren't guarded either.
+- **A path or a pad may be dug right beside a leg,** as deep as the limit allows.
+- **The lip is only checked along the middle 1200 of the foot.** The corners of a wider landing that ends the ramp may be further above the ground.
+- **A ramp that ends within the lip, but not exactly on the ground, is never offered,** even when nothing else fits. The page then blames the yard, though the same ramp built by hand is called finished.
+- **The page doesn't say when no leg is tall enough.** On level ground that's a doorstep of 1200 or more. It blames the yard, and may suggest groundworks, which can't help.
 
 ## The code
 

@@ -1,5 +1,7 @@
 # Reviews
 
+The four bugs below have since been fixed, and a new job no longer takes its stock and limits from one that was only looked at. The search can still miss a ramp that would keep more pieces. README.md gives that, and the other questions, as limits.
+
 ## 2027-01-09, after Shift along the wall
 
 Two bugs, both seen on the built page in Chromium. In each, the page says that no ramp fits when one does. No offered finish broke a rule, and no saved work was lost.
