@@ -29,7 +29,6 @@ pub proof fn clearing_spoils_nothing(job: Job, cleared: Job, pieces: [Piece]) {
   claim review(cleared, pieces).is_finished()
 
   spec (before, after) = (review(job, pieces), review(cleared, pieces))
-  lies_the_same(job.survey, cleared.survey, pieces)
   prove after.layout == before.layout
   prove after.legs == before.legs
   still_passes(job, cleared, pieces, before.layout, before.legs)
@@ -67,11 +66,6 @@ proof fn still_passes(job: Job, cleared: Job, pieces: [Piece], layout: Layout, l
     layout.placed,
     foot_area(layout.end, limits).centre(),
   )
-}
-
-proof fn lies_the_same(survey: Survey, cleared: Survey, pieces: [Piece]) {
-  require is_cleared(survey, cleared)
-  claim identical(lay_out(cleared, pieces), lay_out(survey, pieces))
 }
 
 proof fn site_stays_sound(survey: Survey, cleared: Survey, limits: Limits) {

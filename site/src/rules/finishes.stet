@@ -139,8 +139,8 @@ pub fn find_finishes(job: Job, ratio: Ratio) -> List<Finish> {
   first_look(job, ratio).finishes
 }
 
-// What could be built if nothing were out of stock, as far as can be found with no last resort. It's
-// the same whatever the job's stock is.
+// What could be built if nothing were out of stock, as far as can be found with no last resort.
+// It's the same whatever the job's stock is.
 export fn finishes_from_full_depot(job: Job, ratio: Ratio, footing: Footing) -> List<Finish> {
   if footing == :pad and job.groundworks == :off { return [] }
 

@@ -36,6 +36,7 @@ pub data Review {
 
 pub fn Review.is_finished(self) -> Bool { @has_landed and @faults.is_empty() }
 
+// Every check on a ramp with no pad.
 pub spec fn passes_on_the_ground(job: Job, pieces: [Piece], layout: Layout, legs: [Leg]) -> Bool {
   (survey, limits) = (job.survey, job.limits)
   not pieces.is_empty()

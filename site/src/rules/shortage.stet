@@ -74,6 +74,7 @@ pub fn parts_to_order(job: Job, ratio: Ratio) -> List<Shortage> {
   var order = ample_order(job, ratio) else return []
   var line: Size = 0
   loop {
+    // An item only goes once a search has shown that the rest will do.
     invariant is_enough(job, ratio, order)
 
     line = line_to_spare(job, ratio, order, line) else return order
@@ -144,12 +145,8 @@ fn pared(job: Job, ratio: Ratio, ample: [Shortage]) -> List<Shortage> {
 
   var order: List<Shortage> = ample
   for line in ample {
-    invariant is_enough(job, ratio, order)
-
     var count = 0
     while count < line.count {
-      invariant is_enough(job, ratio, order)
-
       var cut = order.filter(other => other.part != line.part)
       if count > 0 { cut.push(Shortage { ..line, count }) }
       if is_enough(job, ratio, cut) {

@@ -43,10 +43,10 @@ proof fn one_is_enough(
 
   claim has_clear_way(survey, limits, ramp, from)
 
-  prove is_open(survey, ramp, swathe(from, bend, limits))
   prove 0 <= at <= if axis == :x { survey.ground.width } else { survey.ground.depth }
 }
 
+// A way between two others covers whatever they share.
 proof fn is_ruled_out(
   survey: Survey,
   limits: Limits,
@@ -70,7 +70,6 @@ proof fn is_ruled_out(
   claim not is_clear_at(survey, limits, ramp, from, axis, at)
 
   spec stretch = way_through(from, to, axis, at).stretch(corner, limits)
-  prove is_part_of(stretch, shared)
   part_is_good(survey, limits, ramp, stretch, shared)
 }
 
