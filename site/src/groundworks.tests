@@ -4,7 +4,7 @@ import test_tabs { BrowserTab, css, open_blank_tab, open_tab }
 import ./examples
 import ./helpers {
   accept_first_offer, across_a_slope, enter, headline, is_finished, offered, open_job, over_a_crest,
-  problems, short_ramp,
+  problems, short_ramp, start_job,
 }
 import ./rules/helpers as yards { level_job, steep_job }
 
@@ -41,8 +41,7 @@ test "the switch and the limits are saved, and a new job keeps only the limits" 
   tab.click("Survey")
   expect tab.is_checked("Allow groundworks")
 
-  tab.click("New job")
-  tab.click("A blank survey")
+  start_job(tab, :blank)
   expect not tab.is_checked("Allow groundworks") and earth_limits(tab) == ["600", "0"]
 }
 

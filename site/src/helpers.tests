@@ -1,8 +1,9 @@
 // Steps and questions that the page tests share. The first job is 14 Larch Road, whose threshold is
 // at level +427, since the ground at its door is at +7.
 import json
-import test_tabs { BrowserTab, css, open_blank_tab, open_tab, wait }
-import ./rules/helpers as yards { level_job, steep_job }
+import test_tabs { BrowserTab, css, open_blank_tab, open_tab, role, wait }
+import ./examples { Example }
+import ./rules/helpers as yards { down_the_slope, level_job, steep_job }
 import ./rules/job { Groundworks, Job }
 
 pub fn open_plan() -> BrowserTab {
@@ -38,17 +39,37 @@ pub fn over_a_crest() -> Job {
 
 // A finished job whose path runs across the fall, to one bend by the gate.
 pub fn across_a_slope() -> Job {
-  Job {
-    ..steep_job(),
-    pieces: [:landing(:rest, :straight), :section(:s2400, 200), :section(:s2400, 200)],
-    groundworks: :pad(-300),
-  }
+  Job { ..steep_job(), pieces: down_the_slope, groundworks: :pad(-300) }
 }
 
 // Types in a field and leaves it.
 pub fn enter(tab: BrowserTab, label: Str, text: Str) {
   tab.type(label, text)
   tab.press_in(label, "enter")
+}
+
+pub fn start_job(tab: BrowserTab, example: Example) {
+  tab.click("New job")
+  tab.click(example.title)
+}
+
+pub fn open_file(tab: BrowserTab, bytes: [u8]) {
+  tab.add_file("job.json", "application/json", bytes)
+  tab.type(css("input[type=file]"), "job.json")
+  wait(1s)
+}
+
+// What's listed under Earlier jobs.
+pub fn earlier_jobs(tab: BrowserTab) -> List<Text> {
+  tab.click("Earlier jobs")
+  listed = tab.texts(role(:menuitem))
+  tab.press("escape")
+  listed
+}
+
+pub fn choose_earlier(tab: BrowserTab, name: Str) {
+  tab.click("Earlier jobs")
+  tab.click(role(:menuitem, name))
 }
 
 pub fn headline(tab: BrowserTab) -> Text { tab.texts(css(".headline")).join("") }
@@ -77,7 +98,10 @@ pub fn offered(tab: BrowserTab) -> List<Text> {
   tab.texts(css(".offer strong"))
 }
 
-pub fn accept_first_offer(tab: BrowserTab) {
+// The first is at place 1.
+pub fn accept_offer(tab: BrowserTab, place: Int) {
   wait(1s)
-  tab.click(css(".offer:first-of-type"))
+  tab.click(css(".offer:nth-of-type({place})"))
 }
+
+pub fn accept_first_offer(tab: BrowserTab) { accept_offer(tab, 1) }

@@ -1,10 +1,11 @@
 // Sliding the ramp along the wall, on the page.
 import json
-import test_tabs { css, open_blank_tab, role, wait }
+import test_tabs { css, open_blank_tab, wait }
 import ./helpers {
-  checks_that, enter, headline, is_finished, offered, open_job, problems, rows, short_ramp,
+  accept_offer, checks_that, choose_earlier, enter, headline, is_finished, offered, open_file,
+  open_job, problems, rows, short_ramp, start_job,
 }
-import ./rules/helpers as yards { level_job }
+import ./rules/helpers as yards { blank_job, down_300 }
 import ./rules/job { Job }
 import ./rules/parts { Piece }
 import ./rules/survey { Obstacle }
@@ -13,29 +14,20 @@ with test_tabs
 
 const field = "Shift along the wall"
 
-const straight_out: List<Piece> = [
-  :landing(:rest, :straight), :section(:s2400, 200), :section(:s1200, 100),
-]
-
-// "A blank survey", with these pieces.
-fn blank(pieces: [Piece], door: Int = 4000) -> Job {
-  Job { ..level_job(8000, 8000, 300, door, 4000), pieces }
-}
-
 fn falling_to_the_right(pieces: [Piece]) -> Job {
-  var job = blank(pieces)
+  var job = blank_job(pieces: pieces)
   job.survey.ground.levels = [0, -80, -160, 0, -80, -160, 0, -80, -160]
   job
 }
 
 fn by_a_drain() -> Job {
-  var job = blank(straight_out)
+  var job = blank_job(pieces: down_300)
   job.survey.obstacles = [Obstacle { name: "Drain", left: 3000, near: 200, width: 500, depth: 500 }]
   job
 }
 
 test "a door by the fence is offered finishes once it's shifted, and none changes the shift" {
-  tab = open_job(blank([], door: 600))
+  tab = open_job(blank_job(door: 600))
   expect tab.has_text(css(".step"), "Plus is to the right, on the way out of the house.")
   expect offered(tab) == [] and tab.value(field) == "0"
 
@@ -43,15 +35,14 @@ test "a door by the fence is offered finishes once it's shifted, and none change
   count = offered(tab).size
   expect count > 0
   for place in 1..=count {
-    wait(1s)
-    tab.click(css(".offer:nth-of-type({place})"))
+    accept_offer(tab, place)
     expect is_finished(tab) and tab.value(field) == "150"
     tab.click("Undo")
   }
 }
 
 test "the legs and the drop are measured where the ramp stands, and the threshold stays" {
-  tab = open_job(falling_to_the_right(straight_out[..2]))
+  tab = open_job(falling_to_the_right(down_300[..2]))
   for (shift, left) in [("0", 100), ("−150", 97), ("150", 103)] {
     enter(tab, field, shift)
     expect headline(tab) == "{left} mm left to drop"
@@ -77,7 +68,7 @@ test "a shift can just miss a drain" {
 }
 
 fn by_the_right_fence() -> Job {
-  blank([Piece.landing(:turning, :left)] + straight_out[1..], door: 7500)
+  blank_job(door: 7500, pieces: [Piece.landing(:turning, :left)] + down_300[1..])
 }
 
 test "a shift to the left can just bring a landing inside the fence" {
@@ -99,7 +90,7 @@ test "a pad moves with the ramp, and keeps its level" {
 }
 
 test "a landing that's shifted off the doorway is reported, and the job isn't finished" {
-  tab = open_job(blank(straight_out))
+  tab = open_job(blank_job(pieces: down_300))
   enter(tab, field, "151")
   expect problems(tab) == ["Piece 1 leaves 1 mm of the doorway with no landing outside it."]
   expect checks_that(tab, "broken") == ["Landings"]
@@ -131,10 +122,10 @@ test "the shift is saved and undone with the job, outlasts Clear, and is 0 in a 
   tab.click("Clear")
   expect tab.value(field) == "100"
 
-  for button in ["New job", "A blank survey", "Build"] { tab.click(button) }
+  start_job(tab, :blank)
+  tab.click("Build")
   expect tab.value(field) == "0"
-  tab.click("Earlier jobs")
-  tab.click(role(:menuitem, "No address"))
+  choose_earlier(tab, "No address")
   expect tab.value(field) == "100"
 }
 
@@ -143,14 +134,12 @@ test "a downloaded job keeps its shift" {
   enter(tab, field, "100")
   tab.click("Download")
   tab.click("Undo")
-  tab.add_file("job.json", "application/json", tab.downloads()[0].body)
-  tab.type(css("input[type=file]"), "job.json")
-  wait(1s)
+  open_file(tab, tab.downloads()[0].body)
   expect tab.value(field) == "100" and is_finished(tab)
 }
 
 test "a job from before there was a shift opens with 0" {
-  saved = json.encode(blank(straight_out)).replace(`,"shift":0`, "")
+  saved = json.encode(blank_job(pieces: down_300)).replace(`,"shift":0`, "")
   expect not saved.contains("shift")
 
   tab = open_blank_tab()
@@ -162,9 +151,9 @@ test "a job from before there was a shift opens with 0" {
 
 test "the job sheet says how far and which way, and where the top landing's left edge is" {
   (job, shift, how_far, edge) = each(
-    (blank(straight_out, door: 600), "150", "150 mm to the right", "150 mm from"),
+    (blank_job(door: 600, pieces: down_300), "150", "150 mm to the right", "150 mm from"),
     (by_the_right_fence(), "-250", "250 mm to the left", "6500 mm from"),
-    (blank(straight_out, door: 600), "-20", "20 mm to the left", "20 mm beyond"),
+    (blank_job(door: 600, pieces: down_300), "-20", "20 mm to the left", "20 mm beyond"),
   )
 
   tab = open_job(job)
@@ -177,14 +166,14 @@ test "the job sheet says how far and which way, and where the top landing's left
 }
 
 test "with no top landing, the job sheet only gives the shift" {
-  tab = open_job(blank(straight_out[each(1, 3)..]))
+  tab = open_job(blank_job(pieces: down_300[each(1, 3)..]))
   enter(tab, field, "40")
   expect tab.texts(css(".sheet .shifted"))
     == ["The ramp is shifted 40 mm to the right of the door's middle, on the way out of the house."]
 }
 
 test "the plan, the model and the cards move the ramp, and leave the door where it is" {
-  tab = open_job(blank(straight_out[..2]))
+  tab = open_job(blank_job(pieces: down_300[..2]))
   tab.type("Turn the model", "0")
   doors = [".stage .sweep.door", ".model .door"]
   surveyed = doors.map(door => tab.attribute(css(door), "d"))

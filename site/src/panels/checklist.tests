@@ -1,5 +1,5 @@
 import test_tabs { css }
-import ../helpers { checks_that, enter, headline, offered, open_plan, problems }
+import ../helpers { checks_that, enter, headline, offered, open_plan, problems, start_job }
 
 with test_tabs
 
@@ -85,8 +85,7 @@ test "a landing that's too narrow for the flight that leaves it is named" {
 
 test "a landing on the ground isn't said to clear a door that sweeps it, and can be added to" {
   tab = open_plan()
-  tab.click("New job")
-  tab.click("A blank survey")
+  start_job(tab, :blank)
   enter(tab, "Doorstep height", "0")
   tab.type("Door opens", "outward")
   tab.click("Build")

@@ -3,7 +3,7 @@ import ../helpers {
   accept_first_offer, checks_that, enter, headline, is_finished, open_job, open_plan, offered,
   piece_names,
 }
-import ../rules/helpers as yards { cramped_job, level_job }
+import ../rules/helpers as yards { blank_job, cramped_job, down_300, level_job }
 import ../rules/job { Job }
 import ../rules/stock { catalogue }
 
@@ -126,7 +126,7 @@ test "when stock is what's lacking, ordering what the page says makes a finish p
 }
 
 test "no landing is ordered when the one on the shelf would do" {
-  var job = level_job(8000, 8000, 200, 4000, 4000)
+  var job = blank_job(step: 200)
   for part in catalogue {
     if part is not :leg(_) {
       job.stock.counts[part] = if part == :landing(:large) { 1 } else { 0 }
@@ -179,7 +179,7 @@ fn is_looking(tab: BrowserTab) -> Bool {
 
 // It would take minutes to try every ramp in this yard.
 fn start_long_look() -> BrowserTab {
-  tab = open_job(level_job(8000, 8000, 1100, 4000, 4000))
+  tab = open_job(blank_job(step: 1100))
   expect offered(tab) == [] and not is_looking(tab)
   tab.click("Keep looking")
   wait(50ms)
@@ -237,11 +237,6 @@ test "a piece that a finish would put straight back is counted as kept" {
   expect tab.texts(css(".plan .ghost .number")) == List.filled_by(9, i => "{i + 2}")
 }
 
-// On level ground with a step of 300, these are a finished ramp.
-const down_300: List<Piece> = [
-  :landing(:rest, :straight), :section(:s2400, 200), :section(:s1200, 100),
-]
-
 test "spare pieces are just taken off, whatever slope is chosen" {
   (spare, card) = each((1, "Just take off piece 4"), (2, "Just take off pieces 4 to 5"))
   extras: List<Piece> = [:section(:s600, 50), :landing(:turning, :left)]
@@ -262,7 +257,7 @@ test "spare pieces are just taken off, whatever slope is chosen" {
 
 test "a spare landing isn't swapped for a piece that isn't needed" {
   pieces = down_300 + [Piece.landing(:rest, :straight)]
-  tab = open_job(Job { ..level_job(8000, 8000, 300, 4000, 4000), pieces })
+  tab = open_job(blank_job(pieces: pieces))
   expect offered(tab) == ["Just take off piece 4"]
 }
 

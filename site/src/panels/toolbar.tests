@@ -1,34 +1,12 @@
 import random
-import test_tabs { BrowserTab, css, open_blank_tab, open_tab, role, wait }
+import test_tabs { BrowserTab, css, open_blank_tab, open_tab }
 import ../helpers {
-  accept_first_offer, across_a_slope, enter, headline, offered, open_job, piece_names,
+  accept_first_offer, accept_offer, across_a_slope, choose_earlier, earlier_jobs, enter, headline,
+  offered, open_file, open_job, piece_names, start_job,
 }
+import ../rules/helpers as yards { blank_job }
 
 with test_tabs
-
-fn start_job(tab: BrowserTab, example: Example) {
-  tab.click("New job")
-  tab.click(example.title)
-}
-
-fn open(tab: BrowserTab, bytes: [u8]) {
-  tab.add_file("job.json", "application/json", bytes)
-  tab.type(css("input[type=file]"), "job.json")
-  wait(1s)
-}
-
-// What's listed under Earlier jobs.
-fn earlier_jobs(tab: BrowserTab) -> List<Text> {
-  tab.click("Earlier jobs")
-  listed = tab.texts(role(:menuitem))
-  tab.press("escape")
-  listed
-}
-
-fn choose_earlier(tab: BrowserTab, name: Str) {
-  tab.click("Earlier jobs")
-  tab.click(role(:menuitem, name))
-}
 
 test "the job is still there after a reload" {
   tab = open_tab("/")
@@ -91,7 +69,7 @@ test "a downloaded job opens again" {
   [saved] = tab.downloads() else panic("there should be one download")
   expect saved.name == "14 Larch Road.json"
   start_job(tab, :mill_lane)
-  open(tab, saved.body)
+  open_file(tab, saved.body)
   expect headline(tab) == "153 mm left to drop"
 }
 
@@ -100,14 +78,14 @@ test "a new job has no pad, and a downloaded one keeps its own" {
   tab.click("Download")
   start_job(tab, :larch_road)
   expect not tab.is_visible("Pad level")
-  open(tab, tab.downloads()[0].body)
+  open_file(tab, tab.downloads()[0].body)
   expect tab.value("Pad level") == "-300" and headline(tab) == "0 mm left to drop"
 }
 
 test "a file that isn't a job, or is out of range, changes nothing" {
   tab = open_tab("/")
   too_high = json.encode(examples.first_job()).replace(`"step":420`, `"step":42000`)
-  for text in ["", "a shopping list", "\{}", too_high] { open(tab, text.bytes) }
+  for text in ["", "a shopping list", "\{}", too_high] { open_file(tab, text.bytes) }
   expect tab.is_visible("That file isn't a job that was saved from this page.")
   expect tab.is_disabled("Undo")
 }
@@ -144,9 +122,7 @@ type Name = ash | elm | oak
 type Act = start | open(Name) | choose(Size) | rename(Name) | undo | redo | reload
 data Model { open: Text, earlier: List<Text> = [] }
 
-fn job_at(address: Str) -> Job {
-  Job { ..examples.first_job(), address, survey: examples.survey_of(:blank), pieces: [] }
-}
+fn job_at(address: Str) -> Job { Job { ..blank_job(), address } }
 
 fn drawn_acts(seed: Int) -> List<Act> {
   var rng = random.new(seed)
@@ -182,7 +158,7 @@ test "whatever is started, opened, chosen or undone, no job is lost or listed tw
         model = replaced(model, "No address")
       }
       :open(name) => {
-        open(tab, json.encode(job_at(name.name)).bytes)
+        open_file(tab, json.encode(job_at(name.name)).bytes)
         model = replaced(model, name.name)
       }
       :choose(place) => if not model.earlier.is_empty() {
@@ -222,7 +198,7 @@ test "whatever is started, opened, chosen or undone, no job is lost or listed tw
 
 test "choosing from a full list drops no other job" {
   tab = open_job(job_at("0"))
-  for number in 1..=10 { open(tab, json.encode(job_at("{number}")).bytes) }
+  for number in 1..=10 { open_file(tab, json.encode(job_at("{number}")).bytes) }
   choose_earlier(tab, "5")
   expect earlier_jobs(tab) == ["10", "9", "8", "7", "6", "4", "3", "2", "1", "0"]
 }
@@ -309,7 +285,7 @@ fn look_back_at_larch_road(is_from_file: Bool) -> BrowserTab {
   tab.click("Limits")
   enter(tab, "Ratio of slope 1", "15")
   if is_from_file {
-    open(tab, tab.downloads()[0].body)
+    open_file(tab, tab.downloads()[0].body)
   } else {
     choose_earlier(tab, "14 Larch Road")
   }
@@ -328,8 +304,7 @@ test "a look at an old job doesn't bring its stock and limits back" {
   count = offered(tab).size
   expect count > 0
   for place in 1..=count {
-    wait(1s)
-    tab.click(css(".offer:nth-of-type({place})"))
+    accept_offer(tab, place)
     expect not piece_names(tab).any(name => name.contains("Turning"))
     tab.click("Undo")
   }
@@ -371,7 +346,7 @@ test "whatever was looked at, undone or reloaded, a new job has what was last en
       :open => {
         var job = job_at(fresh)
         (job.stock.counts[:landing(:rest)], job.limits.bands[0].ratio) = (50 + turn, 50 + turn)
-        open(tab, json.encode(job).bytes)
+        open_file(tab, json.encode(job).bytes)
       }
       :count_rests | :count_turns => {
         tab.click("Depot")
@@ -428,7 +403,7 @@ test "a new job has the stock from one tab and the limits from another" {
   (first, second) = (open_tab("/"), open_tab("/"))
   first.click("Depot")
   enter(first, "Turning landings in stock", "0")
-  open(second, json.encode(job_at("ash")).bytes)
+  open_file(second, json.encode(job_at("ash")).bytes)
   second.click("Limits")
   enter(second, "Ratio of slope 1", "15")
   start_job(first, :blank)
@@ -454,7 +429,7 @@ test "figures that couldn't be saved are saved with the next change" {
   tab.click("Limits")
   enter(tab, "Ratio of slope 1", "15")
   tab.set_storage_full(false)
-  open(tab, json.encode(job_at("ash")).bytes)
+  open_file(tab, json.encode(job_at("ash")).bytes)
   tab.reload()
   start_job(tab, :blank)
   expect figures(tab) == ["2", "0", "15"]

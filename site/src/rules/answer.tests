@@ -1,14 +1,10 @@
-import ./helpers { falling_job }
-
-fn offers(searched: Searched, job: Job) -> List<Finish> {
-  if searched.answer(job, 12) is :found(finishes) { finishes } else { [] }
-}
+import ./helpers { falling_job, offers }
 
 test "a finish that's on offer becomes the job's ramp" {
   job = falling_job()
   searched = Searched(job, 12)
-  expect offers(searched, job).size == 3
-  for finish in offers(searched, job) {
+  expect offers(job).size == 3
+  for finish in offers(job) {
     expect searched.accept(job, 12, finish) == Job { ..job, pieces: finish.pieces }
   }
 }
@@ -16,7 +12,7 @@ test "a finish that's on offer becomes the job's ramp" {
 test "a finish is neither shown nor accepted once the job or the slope has changed" {
   job = falling_job()
   searched = Searched(job, 12)
-  finish = offers(searched, job)[0]
+  finish = offers(job)[0]
   expect searched.answer(job, 15) == :searching and searched.accept(job, 15, finish) is none
 
   var changed = copy job
@@ -33,7 +29,7 @@ test "a finish is neither shown nor accepted once the job or the slope has chang
 test "a finish that wasn't offered isn't accepted" {
   job = falling_job()
   searched = Searched(job, 12)
-  var finish = copy offers(searched, job)[0]
+  var finish = copy offers(job)[0]
   finish.pieces.push(:section(:s600, 600))
   expect searched.accept(job, 12, finish) is none
 }

@@ -1,6 +1,4 @@
-import ./geometry { Pose }
-
-fn from_house(y: Int) -> Pose { Pose { at: Point { x: 1000, y }, heading: :streetward } }
+import ./helpers { from_house }
 
 // A pad that begins this far from the house, and a straight path that falls to 0 at 7100.
 fn pad_and_path(foot: Int, level: Int) -> List<Slab> {

@@ -1,7 +1,6 @@
 import random
-import ../examples
 import ./exhaustive { every_piece }
-import ./helpers { Twist, falling_job, level_job, made_up_job }
+import ./helpers { Twist, blank_job, falling_job, level_job, made_up_job }
 import ./stock { catalogue }
 import ./survey { DoorWidth, Swing }
 
@@ -82,8 +81,7 @@ test "nothing is offered where no ramp would help" {
 
 test "nothing is offered on ground that's only too steep on the diagonal" {
   // It's 1:41 along the house and 1:20 away from it, but 1:18 down its line of fall.
-  var job = Job { ..falling_job(), survey: examples.survey_of(:blank) }
-  job.survey.door.step = 150
+  var job = blank_job(step: 150)
   job.survey.ground.levels = [0, -96, -192, -200, -296, -392, -400, -496, -592]
   expect find_finishes(job, 12) == []
   expect review(job, []).faults == [:steep_at_gate]

@@ -1,5 +1,5 @@
-// The proofs share the ground's shape and the geometry with the code. So these tests walk over each
-// finish with a tape and a level of their own, in yards that are made up.
+// These tests walk over finishes in made-up yards with a tape and a level of their own. A proof is
+// only as good as the definitions that it uses, and they would notice a slip in one of those.
 import ./exhaustive { every_piece }
 import ./finishes { find_finishes }
 import ./geometry { Pose }

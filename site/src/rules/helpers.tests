@@ -1,9 +1,14 @@
-// Yards for the tests of the rules: one that's easy to work out by hand, and many that are made up.
+// The yards and ramps that the tests share. Some are easy to work out by hand, and many are made
+// up.
 import random
-import ./geometry { Turn }
+import ../examples
+import ./answer { Searched }
+import ./finishes { Finish }
+import ./geometry { Point, Pose, Turn }
 import ./ground { Ground }
 import ./job { Job }
 import ./limits { Band, Limits }
+import ./parts { Piece }
 import ./stock { Stock, catalogue }
 import ./survey { Door, Fence, Gate, Obstacle, Survey, Swing }
 
@@ -24,20 +29,32 @@ pub fn falling_job(step: Int = 300) -> Job {
   Job { survey: falling_yard(step: step), limits: Limits.usual(), stock: Stock.usual() }
 }
 
-// "A blank survey" with these sizes. The door and the gate are measured from the left fence.
-pub fn level_job(width: Int, depth: Int, step: Int, door: Int, gate: Int) -> Job {
-  var job = falling_job(step: step)
-  job.survey.ground = Ground { width, depth, levels: [0; 9] }
-  (job.survey.door.centre, job.survey.gate.centre) = (door, gate)
+// The page's "A blank survey", which is level and 8 m square. The door and the gate are measured
+// from the left fence.
+pub fn blank_job(step: Int = 300, door: Int = 4000, gate: Int = 4000, pieces: [Piece] = []) -> Job {
+  var job = Job { ..falling_job(), survey: examples.survey_of(:blank), pieces }
+  (job.survey.door.step, job.survey.door.centre, job.survey.gate.centre) = (step, door, gate)
   job
 }
+
+// A blank survey of another size.
+pub fn level_job(width: Int, depth: Int, step: Int, door: Int, gate: Int) -> Job {
+  var job = blank_job(step: step, door: door, gate: gate)
+  (job.survey.ground.width, job.survey.ground.depth) = (width, depth)
+  job
+}
+
+// On level ground with a step of 300, these are a finished ramp.
+pub const down_300: List<Piece> = [
+  :landing(:rest, :straight), :section(:s2400, 200), :section(:s1200, 100),
+]
 
 // Each has a ramp of over 17 m in stock, which takes a long search to find.
 pub fn cramped_job(is_shallow: Bool) -> Job {
   var job = if is_shallow {
     level_job(8500, 6500, 700, 1500, 1000)
   } else {
-    level_job(8000, 8000, 800, 3500, 5500)
+    blank_job(step: 800, door: 3500, gate: 5500)
   }
 
   job.survey.door.swing = :outward
@@ -83,12 +100,17 @@ pub fn made_up_job(seed: Int, twist: Twist) -> Job {
   job
 }
 
-// "A blank survey" that falls 1 in 16.7 to the street, with groundworks allowed.
+// A blank survey that falls 1 in 16.7 to the street, with groundworks allowed.
 pub fn steep_job() -> Job {
-  var job = Job { ..level_job(8000, 8000, 100, 1500, 6500), groundworks: :allowed }
+  var job = Job { ..blank_job(step: 100, door: 1500, gate: 6500), groundworks: :allowed }
   job.survey.ground.levels = [0, 0, 0, -240, -240, -240, -480, -480, -480]
   job
 }
+
+// In `steep_job`, these only lack a pad at −300.
+pub const down_the_slope: List<Piece> = [
+  :landing(:rest, :straight), :section(:s2400, 200), :section(:s2400, 200),
+]
 
 // A made-up yard that's tilted by between 1:20 and 1:12, mostly down to its gate.
 pub fn made_up_steep_job(seed: Int, twist: Twist) -> Job {
@@ -111,3 +133,11 @@ pub fn made_up_steep_job(seed: Int, twist: Twist) -> Job {
   job.limits.path_width = rng.between(800, 1000)
   job
 }
+
+// What the page would offer at 1:12, without Keep looking.
+pub fn offers(job: Job) -> List<Finish> {
+  if Searched(job, 12).answer(job, 12) is :found(finishes) { finishes } else { [] }
+}
+
+// Facing the street, 1000 from the left fence.
+pub fn from_house(y: Int) -> Pose { Pose { at: Point { x: 1000, y }, heading: :streetward } }

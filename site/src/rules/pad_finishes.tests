@@ -3,26 +3,19 @@ import random
 import ./answer { Searched }
 import ./earth { Earth }
 import ./exhaustive { every_piece }
-import ./finishes { Finish, find_finishes, first_look, further_look }
-import ./helpers { Twist, level_job, made_up_job, made_up_steep_job, steep_job }
+import ./finishes { find_finishes, first_look, further_look }
+import ./helpers {
+  Twist, blank_job, down_the_slope, level_job, made_up_job, made_up_steep_job, offers, steep_job,
+}
 import ./job { Job }
 import ./layout { lay_out }
-import ./parts { Piece }
 import ./review { review }
 import ./shortage { Shortage }
 import ./stock { catalogue, needed }
 import ./sweep { Bookmark }
 
-const down_the_slope: List<Piece> = [
-  :landing(:rest, :straight), :section(:s2400, 200), :section(:s2400, 200),
-]
-
-fn offers(job: Job) -> List<Finish> {
-  if Searched(job, 12).answer(job, 12) is :found(finishes) { finishes } else { [] }
-}
-
 test "a yard that tilts both ways is only finished by a pad, and least earth comes first" {
-  var job = level_job(8000, 8000, 200, 4000, 4000)
+  var job = blank_job(step: 200)
   job.survey.ground.levels = [0, -112, -224, -112, -224, -336, -224, -336, -448]
   expect offers(job) == []
 
@@ -72,7 +65,7 @@ test "an order is for a finish with a pad, if that needs fewer parts or is the o
 }
 
 test "a long look for a ramp on the ground doesn't hold up the look for one on a pad" {
-  job = Job { ..level_job(8000, 8000, 1100, 4000, 4000), groundworks: :allowed }
+  job = Job { ..blank_job(step: 1100), groundworks: :allowed }
   start = [Bookmark { kept: 0 }, Bookmark { kept: 0, footing: :pad }]
   after = further_look(job, 12, start).bookmarks
   expect after.map(it => it.footing) == [:ground, :pad] and after.all(it => it.done > 0)

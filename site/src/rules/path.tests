@@ -1,5 +1,5 @@
-import ./geometry { Heading, Pose }
-import ./helpers { level_job, steep_job }
+import ./geometry { Pose }
+import ./helpers { blank_job, level_job, steep_job }
 import ./job { Job }
 import ./paving { pad_at }
 import ./survey { Obstacle }
@@ -27,7 +27,7 @@ test "of two routes that are as short, the path takes the one that moves less ea
 }
 
 test "a path goes out of its way if the straight one is too steep" {
-  job = level_job(8000, 8000, 300, 1000, 1000)
+  job = blank_job(door: 1000, gate: 1000)
   expect corners(job, pad_in(job, 1000, 3600, 100)) == [(1000, 7550, 0)]
 
   // It falls 42 in 850, 115 in 2300, and could fall 57 in the last 1150.

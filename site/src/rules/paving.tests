@@ -1,7 +1,5 @@
-import ./helpers { falling_job, level_job }
+import ./helpers { falling_job, from_house, level_job }
 import ./survey { Obstacle }
-
-fn from_house(y: Int) -> Pose { Pose { at: Point { x: 1000, y }, heading: :streetward } }
 
 test "a path is refused if it's out by a millimetre in any way" {
   var job = level_job(2000, 8000, 300, 1000, 1000)

@@ -3,12 +3,12 @@ import ./helpers { falling_job }
 import ./survey { Obstacle }
 
 // This ends 6.3 m from the house, where the ground has fallen by 126.
-const straight_out: List<Piece> = [
+const down_326: List<Piece> = [
   :landing(:turning, :straight), :section(:s2400, 163), :section(:s2400, 163),
 ]
 
 test "a ramp that meets the ground has a way to the gate" {
-  found = review(falling_job(step: 200), straight_out)
+  found = review(falling_job(step: 200), down_326)
   expect found.is_finished() and found.layout.drop_remaining() == 0
 
   // It's from the middle of the foot's landing, at (4000, 7050), to (8000, 9550).
@@ -16,9 +16,9 @@ test "a ramp that meets the ground has a way to the gate" {
 }
 
 test "a ramp that's still in the air, or hasn't been started, isn't finished" {
-  found = review(falling_job(step: 216), straight_out)
+  found = review(falling_job(step: 216), down_326)
   expect found.faults == [] and not found.is_finished()
-  expect review(falling_job(step: 215), straight_out).is_finished()
+  expect review(falling_job(step: 215), down_326).is_finished()
   expect not review(falling_job(step: 0), []).is_finished()
 }
 
@@ -42,13 +42,13 @@ test "a dip under the foot leaves a lip between its corners" {
 test "the foot needs room to stop and turn" {
   var job = falling_job(step: 200)
   job.survey.obstacles = [Obstacle { name: "Post", left: 4700, near: 7700, width: 100, depth: 100 }]
-  expect review(job, straight_out).faults == [:no_room_at_foot]
+  expect review(job, down_326).faults == [:no_room_at_foot]
 }
 
 test "the way goes round an obstacle, and there's none through a gap that's too narrow" {
   var job = falling_job(step: 200)
   job.survey.obstacles = [Obstacle { name: "Wall", left: 5000, near: 900, width: 200, depth: 9100 }]
-  expect review(job, straight_out).faults == [:no_way_to_gate]
+  expect review(job, down_326).faults == [:no_way_to_gate]
 
   job.survey.obstacles[0] = Obstacle {
     name: "Wall",
@@ -58,13 +58,13 @@ test "the way goes round an obstacle, and there's none through a gap that's too 
     depth: 2500,
   }
 
-  expect review(job, straight_out).way?.points.has(Point { x: 8000, y: 7050 }) == true
+  expect review(job, down_326).way?.points.has(Point { x: 8000, y: 7050 }) == true
 }
 
 test "ground that's too steep is no place to end" {
   var job = falling_job(step: 200)
   job.limits.ground_ratio = 51
-  expect review(job, straight_out).faults == [:steep_at_gate, :steep_at_foot, :no_way_to_gate]
+  expect review(job, down_326).faults == [:steep_at_gate, :steep_at_foot, :no_way_to_gate]
 }
 
 test "a survey that no ramp could suit says why" {
@@ -88,9 +88,9 @@ test "the way may go through a gap that's exactly the narrowest path" {
     Obstacle { name: "Wall", left: 6000, near: 0, width: 200, depth: 8000 },
     Obstacle { name: "Wall", left: 6000, near: 8900, width: 200, depth: 1100 },
   ]
-  expect review(job, straight_out).is_finished()
+  expect review(job, down_326).is_finished()
   job.survey.obstacles[1].near = 8899
-  expect review(job, straight_out).faults == [:no_way_to_gate]
+  expect review(job, down_326).faults == [:no_way_to_gate]
 }
 
 test "a landing that's long enough on the way in has to be long enough for the flight that leaves it" {

@@ -3,7 +3,7 @@ import random
 import ./answer { Searched }
 import ./exhaustive { shortest_of_all }
 import ./finishes { find_finishes, further_look }
-import ./helpers { level_job, made_up_job, steep_job }
+import ./helpers { blank_job, down_300, down_the_slope, made_up_job, steep_job }
 import ./job { Job }
 import ./parts { total_length }
 import ./review { review }
@@ -13,38 +13,34 @@ import ./sweep { Bookmark }
 
 fn shifted(job: Job, shift: Shift) -> Job { Job { ..job, survey: Survey { ..job.survey, shift } } }
 
-fn blank_job(door: Int) -> Job { level_job(8000, 8000, 300, door, 4000) }
-
 test "a door by the fence gets a finish once she shifts the ramp, at once or by looking further" {
-  job = shifted(blank_job(600), each(-150, 150))
+  job = shifted(blank_job(door: 600), each(-150, 150))
   fits = job.survey.shift > 0
   expect find_finishes(job, 12).is_empty() != fits
   expect further_look(job, 12, [Bookmark { kept: 0 }]).finishes.is_empty() != fits
 }
 
 test "a top landing that's been shifted off the doorway is swapped for a wider one" {
-  var job = shifted(blank_job(4000), 301)
-  job.pieces = [:landing(:rest, :straight), :section(:s2400, 200), :section(:s1200, 100)]
+  job = shifted(blank_job(pieces: down_300), 301)
   found = find_finishes(job, 12)
   expect not found.is_empty()
   expect found.all(finish => finish.kept == 0 and finish.pieces[0] is :landing(:large, _))
 }
 
 test "an order has the landing that the shift needs" {
-  var job = shifted(blank_job(4000), -450)
+  var job = shifted(blank_job(), -450)
   job.stock.counts[:landing(:large)] = 0
   expect parts_to_order(job, 12) == [Shortage { part: :landing(:large), count: 1 }]
 }
 
 test "a shift that no landing could span ends the search, with nothing to order" {
-  job = Job { ..shifted(blank_job(4000), each(-451, 600)), groundworks: each(:off, :allowed) }
+  job = Job { ..shifted(blank_job(), each(-451, 600)), groundworks: each(:off, :allowed) }
   expect review(job, []).faults == [:shifted_too_far(450)]
   expect Searched(job, 12).answer(job, 12) == :nothing([])
 }
 
 test "a finish's pad is at the foot of the shifted ramp" {
-  var job = shifted(steep_job(), 120)
-  job.pieces = [:landing(:rest, :straight), :section(:s2400, 200), :section(:s2400, 200)]
+  job = Job { ..shifted(steep_job(), 120), pieces: down_the_slope }
   finish = find_finishes(job, 12).first_where(it => it.pieces == job.pieces)
     else panic("it only lacks a pad")
   expect finish.pad == -300 and finish.paving[0].area().centre().x == 1620

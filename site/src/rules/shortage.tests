@@ -140,14 +140,7 @@ test "with any one item taken off an order, nothing is offered" {
     if order.is_empty() { continue }
 
     orders += 1
-    stocked = with_order(job, order)
-    expect (seed, find_finishes(stocked, 12).is_empty()) == (seed, false)
-    for shortage in order {
-      var fewer = copy stocked
-      fewer.stock.counts[shortage.part] = stocked.stock.count(shortage.part) - 1
-      expect shortage.count > 0
-      expect (seed, shortage.part, find_finishes(fewer, 12).size) == (seed, shortage.part, 0)
-    }
+    expect (seed, is_just_enough(job, order)) == (seed, true)
   }
 
   expect orders >= 5
