@@ -3,7 +3,7 @@
 import json
 import test_tabs { BrowserTab, css, open_blank_tab, open_tab, role, wait }
 import ./examples { Example }
-import ./rules/helpers as yards { down_the_slope, level_job, steep_job }
+import ./rules/helpers as yards { blank_job, down_the_slope, level_job, steep_job }
 import ./rules/job { Groundworks, Job }
 
 pub fn open_plan() -> BrowserTab {
@@ -19,6 +19,9 @@ pub fn open_job(job: Job) -> BrowserTab {
   tab.visit("/")
   tab
 }
+
+// These jobs differ only in their addresses, so a test can know each by its name.
+pub fn job_at(address: Str) -> Job { Job { ..blank_job(), address } }
 
 // A 2 m yard that's level, and a ramp that stops 100 above it.
 pub fn short_ramp(groundworks: Groundworks) -> Job {
@@ -105,3 +108,29 @@ pub fn accept_offer(tab: BrowserTab, place: Int) {
 }
 
 pub fn accept_first_offer(tab: BrowserTab) { accept_offer(tab, 1) }
+
+// What a test expects the page to hold `now`, and what Undo and Redo should bring back.
+pub data Timeline<T> { now: T, past: List<T> = [], future: List<T> = [] }
+
+pub fn Timeline.advance(edit self, take next: T) {
+  @past.push(replace(edit @now, next))
+  @future.clear()
+}
+
+// These three take their step on the page too. Undo and Redo aren't pressed if they'd do nothing.
+pub fn Timeline.undo(edit self, tab: BrowserTab) {
+  previous = @past.pop() else return
+  tab.click("Undo")
+  @future.push(replace(edit @now, previous))
+}
+
+pub fn Timeline.redo(edit self, tab: BrowserTab) {
+  next = @future.pop() else return
+  tab.click("Redo")
+  @past.push(replace(edit @now, next))
+}
+
+pub fn Timeline.reload(edit self, tab: BrowserTab) {
+  tab.reload()
+  (@past, @future) = ([], [])
+}
