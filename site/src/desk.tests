@@ -1,7 +1,11 @@
 // Saving the open job in the browser.
 import json
 import test_tabs { css, open_blank_tab, open_tab }
-import ./helpers { enter, headline, job_at, piece_names, start_job }
+import ./examples
+import ./helpers {
+  earth_limits, enter, headline, is_finished, job_at, piece_names, shift_field, start_job,
+}
+import ./rules/helpers as yards { blank_job, down_300 }
 
 with test_tabs
 
@@ -48,4 +52,30 @@ test "the page says so if what was saved can't be read" {
 
 test "nothing is said to be unreadable on a first visit" {
   expect open_tab("/").count(css(".unreadable")) == 0
+}
+
+test "a job from before groundworks opens with them off, and both limits at 300" {
+  saved = json.encode(examples.first_job())
+    .replace(`,"deepest_dig":300,"highest_fill":300`, "")
+    .replace(`,"groundworks":"off"`, "")
+    .replace(`"step":420`, `"step":430`)
+  expect not saved.contains("dig") and not saved.contains("groundworks")
+
+  tab = open_blank_tab()
+  tab.store(:local, "job", saved)
+  tab.visit("/")
+  tab.click("Survey")
+  expect headline(tab) == "257 mm left to drop" and not tab.is_checked("Allow groundworks")
+  expect earth_limits(tab) == ["300", "300"]
+}
+
+test "a job from before there was a shift opens with 0" {
+  saved = json.encode(blank_job(pieces: down_300)).replace(`,"shift":0`, "")
+  expect not saved.contains("shift")
+
+  tab = open_blank_tab()
+  tab.store(:local, "job", saved)
+  tab.store(:local, "earlier", "[{saved}]")
+  tab.visit("/")
+  expect tab.value(shift_field) == "0" and is_finished(tab) and tab.count(css(".unreadable")) == 0
 }

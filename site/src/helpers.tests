@@ -3,8 +3,10 @@
 import json
 import test_tabs { BrowserTab, css, open_blank_tab, open_tab, role, wait }
 import ./examples { Example }
-import ./rules/helpers as yards { blank_job, down_the_slope, level_job, steep_job }
+import ./rules/helpers as yards { blank_job, down_300, down_the_slope, level_job, steep_job }
 import ./rules/job { Groundworks, Job }
+import ./rules/parts { Piece }
+import ./rules/survey { Obstacle }
 
 pub fn open_plan() -> BrowserTab {
   tab = open_tab("/")
@@ -45,6 +47,27 @@ pub fn across_a_slope() -> Job {
   Job { ..steep_job(), pieces: down_the_slope, groundworks: :pad(-300) }
 }
 
+// The ground falls 1 in 50 along the house.
+pub fn falling_to_the_right(pieces: [Piece]) -> Job {
+  var job = blank_job(pieces: pieces)
+  job.survey.ground.levels = [0, -80, -160, 0, -80, -160, 0, -80, -160]
+  job
+}
+
+// A ramp that needs a shift of 100 to miss a drain.
+pub fn by_a_drain() -> Job {
+  var job = blank_job(pieces: down_300)
+  job.survey.obstacles = [Obstacle { name: "Drain", left: 3000, near: 200, width: 500, depth: 500 }]
+  job
+}
+
+// A ramp that needs a shift of −250 to be inside the fence.
+pub fn by_the_right_fence() -> Job {
+  blank_job(door: 7500, pieces: [Piece.landing(:turning, :left)] + down_300[1..])
+}
+
+pub const shift_field = "Shift along the wall"
+
 // Types in a field and leaves it.
 pub fn enter(tab: BrowserTab, label: Str, text: Str) {
   tab.type(label, text)
@@ -80,6 +103,12 @@ pub fn headline(tab: BrowserTab) -> Text { tab.texts(css(".headline")).join("") 
 pub fn piece_names(tab: BrowserTab) -> List<Text> { tab.texts(css(".pieces .name")) }
 
 pub fn problems(tab: BrowserTab) -> List<Text> { tab.texts(css(".problems li")) }
+
+// The deepest dig and the highest fill that are allowed.
+pub fn earth_limits(tab: BrowserTab) -> List<Text> {
+  tab.click("Limits")
+  ["Deepest dig", "Highest fill"].map(label => tab.value(label))
+}
 
 // The names of the checks whose outcome is "passes", "broken" or "waiting".
 pub fn checks_that(tab: BrowserTab, outcome: Str) -> List<Text> {

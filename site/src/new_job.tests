@@ -4,8 +4,8 @@ import random
 import test_tabs { BrowserTab, open_tab }
 import ./examples { Example }
 import ./helpers {
-  Timeline, accept_offer, choose_earlier, earlier_jobs, enter, headline, job_at, offered, open_file,
-  piece_names, start_job,
+  Timeline, accept_offer, choose_earlier, earlier_jobs, earth_limits, enter, headline, job_at,
+  offered, open_file, piece_names, start_job,
 }
 
 with test_tabs
@@ -177,4 +177,19 @@ test "figures that couldn't be saved are saved with the next change" {
   tab.reload()
   start_job(tab, :blank)
   expect figures(tab) == ["2", "0", "15"]
+}
+
+test "the switch and the limits are saved, and a new job keeps only the limits" {
+  tab = open_tab("/")
+  tab.click("Limits")
+  for depth in ["600", "601"] { enter(tab, "Deepest dig", depth) }
+  for depth in ["0", "-1"] { enter(tab, "Highest fill", depth) }
+  tab.click("Survey")
+  tab.click("Allow groundworks")
+  tab.reload()
+  tab.click("Survey")
+  expect tab.is_checked("Allow groundworks")
+
+  start_job(tab, :blank)
+  expect not tab.is_checked("Allow groundworks") and earth_limits(tab) == ["600", "0"]
 }

@@ -1,5 +1,5 @@
 import test_tabs { css, open_tab }
-import ../helpers { accept_first_offer }
+import ../helpers { accept_first_offer, enter, falling_to_the_right, open_job, shift_field }
 
 with test_tabs
 
@@ -24,4 +24,11 @@ test "with no ramp, the side view shows the whole doorstep" {
   tab.click("Clear")
   expect tab.attribute(css(".stage .remaining path"), "d") == "M44 26V108"
   expect tab.texts(css(".remaining")) == ["420 mm"]
+}
+
+test "the side view starts from the ground under the shifted ramp" {
+  tab = open_job(falling_to_the_right([]))
+  enter(tab, shift_field, "450")
+  expect tab.texts(css(".stage .remaining")) == ["309 mm"]
+  expect tab.attribute(css(".stage .remaining path"), "d") == "M44 26V108"
 }

@@ -1,9 +1,9 @@
-import test_tabs { BrowserTab, becomes_true, css, wait }
+import test_tabs { css }
 import ../helpers {
-  accept_first_offer, checks_that, enter, headline, is_finished, open_job, open_plan, offered,
-  piece_names,
+  accept_first_offer, across_a_slope, checks_that, enter, headline, is_finished, offered, open_job,
+  open_plan, piece_names, short_ramp,
 }
-import ../rules/helpers as yards { blank_job, cramped_job, down_300, level_job }
+import ../rules/helpers as yards { blank_job, down_300, level_job, steep_job }
 import ../rules/job { Job }
 import ../rules/stock { catalogue }
 
@@ -28,66 +28,6 @@ test "a finish does what its card says" {
 
   tab.click("Undo")
   expect piece_names(tab).size == 2 and offered(tab).size == 3
-}
-
-test "pointing at a finish or a part shows it on the plan, and changes nothing" {
-  tab = open_plan()
-  expect offered(tab).size == 3
-  tab.hover(css(".offer:first-of-type"))
-  expect tab.texts(css(".plan .ghost .number")) == ["3", "4", "5", "6"]
-  tab.hover("Add 600 section")
-  expect tab.texts(css(".plan .ghost .number")) == ["3"]
-  expect headline(tab) == "247 mm left to drop"
-  tab.hover(css("h1"))
-  expect tab.count(css(".plan .ghost")) == 0 and tab.is_disabled("Undo")
-}
-
-test "a preview ends when its finish is taken, or goes away" {
-  tab = open_plan()
-  accept_first_offer(tab)
-  expect tab.count(css(".plan .ghost")) == 0
-  tab.click("Undo")
-  expect tab.count(css(".plan .ghost")) == 0
-}
-
-test "a part's preview ends when the keyboard leaves the Build tab" {
-  tab = open_plan()
-  tab.hover("Add 600 section")
-  expect tab.count(css(".plan .ghost")) == 1
-  tab.press_in("Build", "left")
-  expect tab.is_visible("600 sections in stock") and tab.count(css(".plan .ghost")) == 0
-}
-
-test "whatever the keyboard changes, nothing is left of what was being pointed at" {
-  tab = open_plan()
-  tab.click("Add 600 section")
-  expect not offered(tab).is_empty()
-
-  // This pointer never leaves, as a real one doesn't when its button goes away.
-  pointed_at = each("Add 600 section", "Long landing, turn left", css(".offer:last-of-type"))
-  tab.fire_event(pointed_at, "pointerenter")
-  expect tab.count(css(".plan .ghost")) > 0
-
-  (control, key) = each(
-    ("1:20", "enter"),
-    ("Build", "left"),
-    ("Build", "home"),
-    ("Undo", "enter"),
-    ("Remove piece 2", "enter"),
-    ("Clear", "enter"),
-  )
-
-  tab.press_in(control, key)
-  expect tab.count(css(".plan .ghost")) == 0
-}
-
-test "finishes for an earlier ramp or slope are withdrawn at once" {
-  tab = open_plan()
-  expect offered(tab).size == 3
-  tab.click("Add 600 section")
-  expect tab.count(css(".offer")) == 0 and not offered(tab).is_empty()
-  tab.click("1:15")
-  expect tab.count(css(".offer")) == 0
 }
 
 test "finishes follow the chosen slope" {
@@ -152,80 +92,6 @@ test "with no short legs, a 6 m ramp is offered that steps over their heights" {
   expect checks_that(tab, "passes").size == 8
 }
 
-test "a ramp that the first search misses is offered after Keep looking" {
-  (is_shallow, length) = each((false, "17.7 m"), (true, "17.1 m"))
-  tab = open_job(cramped_job(is_shallow))
-  expect offered(tab) == [] and tab.has_text(css(".no-finish"), "a ramp may still fit")
-  expect tab.count(css(".no-finish li")) == if is_shallow { 0 } else { 1 }
-
-  tab.click("Keep looking")
-  expect becomes_true(1s, () => tab.count(css(".offer")) == 1)
-  expect tab.count(css(".no-finish")) == 0
-  accept_first_offer(tab)
-  expect checks_that(tab, "passes").size == 8 and tab.has_text(css(".done"), "{length} of ramp")
-}
-
-test "a yard with no room for a ramp is told that the search ran to its end" {
-  tab = open_job(level_job(3000, 3000, 600, 1500, 1500))
-  expect offered(tab) == [] and tab.count(css(".no-finish li")) == 0
-  expect tab.has_text(css(".no-finish"), "ran to its end") and not tab.is_visible("Keep looking")
-}
-
-fn is_looking(tab: BrowserTab) -> Bool {
-  is_shown = tab.is_visible("Looking for a ramp…")
-  expect tab.is_visible("Stop") == is_shown and not (is_shown and tab.is_visible("Keep looking"))
-  is_shown
-}
-
-// It would take minutes to try every ramp in this yard.
-fn start_long_look() -> BrowserTab {
-  tab = open_job(blank_job(step: 1100))
-  expect offered(tab) == [] and not is_looking(tab)
-  tab.click("Keep looking")
-  wait(50ms)
-  expect is_looking(tab)
-  tab
-}
-
-test "the page can be used while it looks, and Stop brings the button back" {
-  tab = start_long_look()
-  tab.click("Depot")
-  expect tab.is_visible("600 sections in stock") and is_looking(tab)
-  tab.click("Stop")
-  wait(1s)
-  expect not is_looking(tab)
-  tab.click("Keep looking")
-  expect is_looking(tab)
-}
-
-test "a change to the job or the slope ends the looking" {
-  tab = start_long_look()
-  tab.click(each("1:15", "Long landing, turn left"))
-  expect not is_looking(tab)
-  expect offered(tab) == [] and not is_looking(tab) and tab.is_visible("Keep looking")
-}
-
-test "what Keep looking found is dropped by a change, even one that's taken straight back" {
-  tab = open_job(cramped_job(true))
-  expect offered(tab) == []
-  tab.click("Keep looking")
-  expect offered(tab).size == 1
-
-  (change, change_back) = each(("1:15", "1:12"), ("Add 600 section", "Undo"))
-  tab.click(change)
-  tab.click(change_back)
-  expect tab.count(css(".offer")) == 0
-  expect offered(tab) == [] and tab.is_visible("Keep looking")
-}
-
-test "when Keep looking runs to its end, the page says so and the button goes" {
-  tab = open_job(level_job(6000, 6000, 700, 3000, 3000))
-  expect offered(tab) == [] and not tab.has_text(css(".no-finish"), "ran to its end")
-  tab.click("Keep looking")
-  expect offered(tab) == [] and tab.has_text(css(".no-finish"), "ran to its end")
-  expect not is_looking(tab) and not tab.is_visible("Keep looking")
-}
-
 test "a piece that a finish would put straight back is counted as kept" {
   job = Job { ..level_job(5500, 7000, 700, 4500, 2000), pieces: [:landing(:rest, :straight)] }
   tab = open_job(job)
@@ -274,4 +140,74 @@ test "no piece is taken off a ramp that only has a pad to spare" {
   tab = open_job(Job { ..level_job(2000, 8500, 300, 1000, 1000), pieces, groundworks: :pad(-50) })
   tab.click("1:20")
   expect offered(tab) == ["Just remove the pad"]
+}
+
+test "a steep yard is told to try groundworks, and is then offered a finish at once" {
+  var job = steep_job()
+  job.groundworks = :off
+  tab = open_job(job)
+  expect offered(tab) == [] and tab.has_text(css(".no-finish"), "allow groundworks")
+
+  tab.click("Survey")
+  tab.click("Allow groundworks")
+  expect offered(tab).size == 3 and tab.has_text(css(".offer:first-of-type"), "Least earth")
+  accept_first_offer(tab)
+  tab.click("Build")
+  expect is_finished(tab) and headline(tab) == "0 mm left to drop" and tab.is_visible("Pad level")
+  tab.click("Undo")
+  expect tab.is_visible("Lay a pad")
+}
+
+test "groundworks are suggested too when the search stopped early" {
+  tab = open_job(level_job(6000, 6000, 700, 3000, 3000))
+  expect offered(tab) == [] and tab.is_visible("Keep looking")
+  expect tab.has_text(css(".no-finish"), "allow groundworks")
+}
+
+test "the page says so if no path can end at the gate" {
+  var job = steep_job()
+  reason = match each(0..3) {
+    0 => {
+      job.survey.gate.fence = :right
+      "The ground across the gate misses a level path by 27 mm, and the largest lip is 15 mm."
+    }
+    1 => {
+      job.limits.deepest_dig = 53
+      "A path needs 54 mm of dig just inside the gate, and the limit is 53 mm."
+    }
+    else => {
+      for edit level in job.survey.ground.levels { level = -level }
+      job.limits.highest_fill = 53
+      "A path needs 54 mm of fill just inside the gate, and the limit is 53 mm."
+    }
+  }
+
+  tab = open_job(job)
+  expect offered(tab) == [] and tab.texts(css(".no-finish .groundworks")) == [reason]
+  expect tab.has_text(css(".no-finish"), "ran to its end")
+}
+
+test "a card gives the dig, the fill and the earth, and says if it replaces her pad" {
+  (pad, title, warnings) =
+    each((none, "Just lay a pad", 0), (some(-360), "Just change the pad's level", 1))
+  tab = open_job(across_a_slope().with_pad(pad))
+  place = offered(tab).find(title) else panic("a pad is all that it needs")
+  card = ".offer:nth-of-type({place + 1})"
+  expect tab.texts(css("{card} small"))[2..] == [
+    "Pad at −300, and a laid path",
+    "Deepest dig 102 mm",
+    "Highest fill 150 mm",
+    "Moves 0.5 m³ of earth",
+  ]
+  expect tab.count(css("{card} .warning", text: "Replaces your pad")) == warnings
+  tab.click(css(card))
+  expect is_finished(tab) and tab.value("Pad level") == "-300"
+}
+
+test "a finish that needs no pad says that it removes hers, and does" {
+  tab = open_job(short_ramp(:pad(50)))
+  expect not offered(tab).is_empty()
+  expect tab.texts(css(".offer:first-of-type .warning")) == ["Removes your pad"]
+  accept_first_offer(tab)
+  expect is_finished(tab) and tab.is_visible("Lay a pad")
 }

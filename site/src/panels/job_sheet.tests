@@ -1,7 +1,9 @@
 import test_tabs { BoundingBox, BrowserTab, css, open_tab, wait }
 import ../helpers {
-  accept_first_offer, across_a_slope, enter, open_job, open_plan, over_a_crest, rows, short_ramp,
+  accept_first_offer, across_a_slope, by_the_right_fence, enter, is_finished, open_job, open_plan,
+  over_a_crest, rows, shift_field, short_ramp,
 }
+import ../rules/helpers as yards { blank_job, down_300 }
 
 with test_tabs
 
@@ -93,6 +95,29 @@ test "the sheet sets out each bend" {
     "Bend 1, far left 6050 7200 −480 dig 48",
     "Bend 1, far right 6950 7200 −480 dig 48",
   ]
+}
+
+test "the job sheet says how far and which way, and where the top landing's left edge is" {
+  (job, shift, how_far, edge) = each(
+    (blank_job(door: 600, pieces: down_300), "150", "150 mm to the right", "150 mm from"),
+    (by_the_right_fence(), "-250", "250 mm to the left", "6500 mm from"),
+    (blank_job(door: 600, pieces: down_300), "-20", "20 mm to the left", "20 mm beyond"),
+  )
+
+  tab = open_job(job)
+  expect tab.count(css(".shifted")) == 0
+  enter(tab, shift_field, shift)
+  expect tab.texts(css(".sheet .shifted")) == [
+    "The ramp is shifted {how_far} of the door's middle, on the way out of the house. The top landing's left edge is {edge} the left fence.",
+  ]
+  expect is_finished(tab) == edge.ends_with("from")
+}
+
+test "with no top landing, the job sheet only gives the shift" {
+  tab = open_job(blank_job(pieces: down_300[each(1, 3)..]))
+  enter(tab, shift_field, "40")
+  expect tab.texts(css(".sheet .shifted"))
+    == ["The ramp is shifted 40 mm to the right of the door's middle, on the way out of the house."]
 }
 
 test "a long ramp is listed whole" {

@@ -1,4 +1,6 @@
-import test_tabs { css, open_tab }
+import test_tabs { css, open_tab, wait }
+import ../helpers { enter, open_job, shift_field }
+import ../rules/helpers as yards { blank_job, down_300 }
 
 with test_tabs
 
@@ -39,4 +41,19 @@ test "the survey brings up the plan" {
   expect tab.is_visible(css(".model")) and not tab.is_visible(css(".plan"))
   tab.click("Survey")
   expect tab.is_visible(css(".plan")) and not tab.is_visible(css(".model"))
+}
+
+test "the plan, the model and the cards move the ramp, and leave the door where it is" {
+  tab = open_job(blank_job(pieces: down_300[..2]))
+  tab.type("Turn the model", "0")
+  doors = [".stage .sweep.door", ".model .door"]
+  surveyed = doors.map(door => tab.attribute(css(door), "d"))
+  enter(tab, shift_field, "150")
+  wait(1s)
+
+  landing = "M3550 0H4750V-1200H3550Z"
+  expect tab.attribute(css(".stage .plan .landing .deck"), "d") == landing
+  expect tab.attribute(css(".offer:first-of-type .way + .deck"), "d") == landing
+  expect tab.attribute(css(".model .landing text"), "x") == "-4150"
+  expect doors.map(door => tab.attribute(css(door), "d")) == surveyed
 }

@@ -1,6 +1,7 @@
 import test_tabs { css, open_tab }
 import ../helpers {
-  accept_first_offer, across_a_slope, headline, open_file, open_job, piece_names, start_job,
+  accept_first_offer, across_a_slope, by_a_drain, enter, headline, is_finished, open_file, open_job,
+  piece_names, shift_field, start_job,
 }
 
 with test_tabs
@@ -41,6 +42,15 @@ test "a new job has no pad, and a downloaded one keeps its own" {
   expect not tab.is_visible("Pad level")
   open_file(tab, tab.downloads()[0].body)
   expect tab.value("Pad level") == "-300" and headline(tab) == "0 mm left to drop"
+}
+
+test "a downloaded job keeps its shift" {
+  tab = open_job(by_a_drain())
+  enter(tab, shift_field, "100")
+  tab.click("Download")
+  tab.click("Undo")
+  open_file(tab, tab.downloads()[0].body)
+  expect tab.value(shift_field) == "100" and is_finished(tab)
 }
 
 test "a file that isn't a job, or is out of range, changes nothing" {
