@@ -1,16 +1,19 @@
-// Ramps that a surveyor might build by hand, with no leg or no room to spare. They're made by
+// Ramps that a surveyor might build by hand, with no leg, room or dig to spare. They're made by
 // chance, so they show what a search has to be able to match.
 import random
 import ./answer { Searched }
 import ./arrival { foot_area }
-import ./finishes { find_finishes }
+import ./earth { Earth }
+import ./exhaustive { every_piece }
+import ./finishes { find_finishes, first_look, further_look }
 import ./geometry { Turn }
-import ./helpers { Twist, level_job, made_up_job }
+import ./helpers { Twist, level_job, made_up_job, made_up_steep_job }
 import ./job { Job }
 import ./layout { lay_out }
 import ./legs { LegSize }
 import ./parts { Landing, Piece, Section, total_drop, total_length }
 import ./review { review }
+import ./stock { catalogue, needed }
 
 // `ramp` passes every check, and begins with the job's own pieces.
 pub data ByHand { job: Job, ramp: List<Piece> }
@@ -100,6 +103,35 @@ pub fn fenced_in(seed: Int) -> ByHand? {
   if review(job, ramp).is_finished() { ByHand { job, ramp } } else { none }
 }
 
+// Pieces and drops are drawn at random, with a pad wherever they end. If that's a finished job,
+// this is the same job with no ramp, and with no part, no dig and no fill to spare.
+fn with_one_way_out(seed: Int) -> Job? {
+  var rng = random.new(seed), job = made_up_steep_job(seed, :plain)
+  (job.limits.deepest_dig, job.limits.highest_fill) = (600, 600)
+  for _ in 0..60 {
+    ramp = List.filled_by(rng.between(2, 6), i => {
+      piece =
+        every_piece[if i > 0 and rng.below(3) > 0 { rng.below(4) } else { rng.between(4, 15) }]
+      piece.with_drop(piece.length() / rng.between(12, 16))
+    })
+
+    layout = lay_out(job.survey, ramp)
+    if layout.placed.any(placed => not job.survey.ground.area().contains(placed.area())) {
+      continue
+    }
+
+    reviewed = review(job.with_pad(layout.deck), ramp)
+    if not reviewed.is_finished() { continue }
+
+    earth = Earth.under(job.survey.ground, reviewed.paving)
+    (job.limits.deepest_dig, job.limits.highest_fill) = (earth.deepest_dig, earth.highest_fill)
+    for part in catalogue { job.stock.counts[part] = needed(part, ramp, reviewed.legs) }
+    return job
+  }
+
+  none
+}
+
 test "with just the legs for a ramp that was built by hand, one as short is offered" {
   set_time_limit(3m)
   twist = each(Twist.all)
@@ -132,4 +164,21 @@ test "a yard with a ramp that was built by hand is never refused for good" {
   }
 
   expect compared >= 30
+}
+
+test "a yard with a pad that was laid by hand is never refused for good" {
+  set_time_limit(5m)
+  var compared = 0
+  for seed in 0..300 {
+    job = with_one_way_out(seed) else continue
+    compared += 1
+    var outcome = first_look(job, 12)
+    while outcome.finishes.is_empty() and not outcome.bookmarks.is_empty() {
+      outcome = further_look(job, 12, outcome.bookmarks)
+    }
+
+    expect (seed, outcome.finishes.is_empty()) == (seed, false)
+  }
+
+  expect compared >= 50
 }

@@ -1,6 +1,9 @@
 import random
 import ./exhaustive { every_piece }
-import ./helpers { Twist, blank_job, falling_job, level_job, made_up_job }
+import ./helpers {
+  Twist, blank_job, down_300, down_the_slope, falling_job, level_job, made_up_job, offers, shifted,
+  steep_job,
+}
 import ./stock { catalogue }
 import ./survey { DoorWidth, Swing }
 
@@ -134,4 +137,67 @@ test "with room and parts to spare, there's a finish whatever the door and the l
   job.limits.landing_length = landing_length
   for part in catalogue { job.stock.counts[part] = 99 }
   expect not find_finishes(job, 12).is_empty()
+}
+
+test "a door by the fence gets a finish once she shifts the ramp, at once or by looking further" {
+  job = shifted(blank_job(door: 600), each(-150, 150))
+  fits = job.survey.shift > 0
+  expect find_finishes(job, 12).is_empty() != fits
+  expect further_look(job, 12, [Bookmark { kept: 0 }]).finishes.is_empty() != fits
+}
+
+test "a top landing that's been shifted off the doorway is swapped for a wider one" {
+  job = shifted(blank_job(pieces: down_300), 301)
+  found = find_finishes(job, 12)
+  expect not found.is_empty()
+  expect found.all(finish => finish.kept == 0 and finish.pieces[0] is :landing(:large, _))
+}
+
+test "a finish's pad is at the foot of the shifted ramp" {
+  job = Job { ..shifted(steep_job(), 120), pieces: down_the_slope }
+  finish = find_finishes(job, 12).first_where(it => it.pieces == job.pieces)
+    else panic("it only lacks a pad")
+  expect finish.pad == -300 and finish.paving[0].area().centre().x == 1620
+}
+
+test "a yard that tilts both ways is only finished by a pad, and least earth comes first" {
+  var job = blank_job(step: 200)
+  job.survey.ground.levels = [0, -112, -224, -112, -224, -336, -224, -336, -448]
+  expect offers(job) == []
+
+  job.groundworks = :allowed
+  expect offers(job)[0].earth.moved() == find_finishes(job, 12).map(it => it.earth.moved()).min()
+
+  by_hand = review(job.with_pad(-12), [:landing(:turning, :left), :section(:s1200, 100)])
+  expect by_hand.is_finished()
+  expect by_hand.way?.points.map(it => (it.x, it.y)) == [(1300, 750), (1300, 7550), (4000, 7550)]
+}
+
+test "where there's a finish without digging, the switch and a pad change no offer" {
+  var compared = 0
+  for seed in 0..12 {
+    job = made_up_job(seed, Twist.all[seed % 4])
+    without = offers(job)
+    if without.is_empty() { continue }
+
+    compared += 1
+    expect offers(Job { ..job, groundworks: :allowed }) == without
+      and offers(job.with_pad(70)) == without
+  }
+
+  expect compared >= 5
+}
+
+test "pieces that only lack a pad are kept, and more are offered if they'd save digging" {
+  job = Job { ..steep_job(), pieces: down_the_slope, groundworks: each(:allowed, :pad(-360)) }
+  found = offers(job)
+  expect found.all(finish => finish.kept == 3) and found[0].pieces.size > 3
+  expect found.any(finish => finish.pieces == job.pieces and finish.pad == -300)
+}
+
+test "a long look for a ramp on the ground doesn't hold up the look for one on a pad" {
+  job = Job { ..blank_job(step: 1100), groundworks: :allowed }
+  start = [Bookmark { kept: 0 }, Bookmark { kept: 0, footing: :pad }]
+  after = further_look(job, 12, start).bookmarks
+  expect after.map(it => it.footing) == [:ground, :pad] and after.all(it => it.done > 0)
 }

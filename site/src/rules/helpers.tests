@@ -10,7 +10,7 @@ import ./job { Job }
 import ./limits { Band, Limits }
 import ./parts { Piece }
 import ./stock { Stock, catalogue }
-import ./survey { Door, Fence, Gate, Obstacle, Survey, Swing }
+import ./survey { Door, Fence, Gate, Obstacle, Shift, Survey, Swing }
 
 // It's 10 m square, and falls 1 in 50 toward the street. The door is 4 m from the left fence.
 pub fn falling_yard(step: Int = 300) -> Survey {
@@ -42,6 +42,10 @@ pub fn level_job(width: Int, depth: Int, step: Int, door: Int, gate: Int) -> Job
   var job = blank_job(step: step, door: door, gate: gate)
   (job.survey.ground.width, job.survey.ground.depth) = (width, depth)
   job
+}
+
+pub fn shifted(job: Job, shift: Shift) -> Job {
+  Job { ..job, survey: Survey { ..job.survey, shift } }
 }
 
 // On level ground with a step of 300, these are a finished ramp.

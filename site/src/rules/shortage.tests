@@ -1,7 +1,8 @@
 import random
+import ./answer { Searched }
 import ./finishes { find_finishes }
 import ./ground { Ground }
-import ./helpers { Twist, falling_job, level_job, made_up_job }
+import ./helpers { Twist, blank_job, falling_job, level_job, made_up_job, shifted, steep_job }
 import ./legs { LegSize }
 import ./stock { catalogue, needed }
 import ./survey { Door, Gate, Obstacle, Survey }
@@ -144,4 +145,31 @@ test "with any one item taken off an order, nothing is offered" {
   }
 
   expect orders >= 5
+}
+
+test "an order has the landing that the shift needs" {
+  var job = shifted(blank_job(), -450)
+  job.stock.counts[:landing(:large)] = 0
+  expect parts_to_order(job, 12) == [Shortage { part: :landing(:large), count: 1 }]
+}
+
+test "a shift that no landing could span ends the search, with nothing to order" {
+  job = Job { ..shifted(blank_job(), each(-451, 600)), groundworks: each(:off, :allowed) }
+  expect review(job, []).faults == [:shifted_too_far(450)]
+  expect Searched(job, 12).answer(job, 12) == :nothing([])
+}
+
+test "an order is for a finish with a pad, if that needs fewer parts or is the only kind" {
+  (is_steep, sections) = each((true, 1), (false, 0))
+  var job = if is_steep { steep_job() } else { level_job(2000, 8000, 300, 1000, 1000) }
+  job.groundworks = :allowed
+  for part in catalogue {
+    if part is not :leg(_) { job.stock.counts[part] = 0 }
+  }
+
+  job.stock.counts[:landing(:rest)] = 1
+  job.stock.counts[:section(:s2400)] = sections
+  job.limits.highest_fill = 150
+  expect Searched(job, 12).answer(job, 12)
+    == :nothing([Shortage { part: :section(:s2400), count: 1 }])
 }

@@ -1,7 +1,8 @@
+import random
 import ./by_hand { built_by_hand }
 import ./exhaustive { shortest_of_all }
 import ./finishes { find_finishes }
-import ./helpers { Twist, falling_job, level_job, made_up_job }
+import ./helpers { Twist, falling_job, level_job, made_up_job, shifted }
 import ./parts { total_length }
 import ./survey { Door, Gate, Obstacle, Survey }
 
@@ -160,6 +161,31 @@ test "the shortest offer is as short as any ramp that passes the checks" {
   }
 
   expect with_a_ramp >= 10
+}
+
+test "with any shift, offers span the doorway, and the shortest is as short as any ramp" {
+  set_time_limit(5m)
+  var with_a_ramp = 0
+  for seed in 0..80 {
+    var rng = random.new(seed)
+    job = shifted(
+      made_up_job(seed, if seed % 3 == 0 { :scarce } else { :plain }),
+      rng.between(-500, 500),
+    )
+    found = find_finishes(job, 12)
+    for finish in found {
+      top = review(job, finish.pieces).layout.placed[0].area()
+      expect top.left <= job.survey.door.centre - 450 and job.survey.door.centre + 450 <= top.right
+    }
+
+    expected = shortest_of_all(job, 12, longest_compared).map(pieces => total_length(pieces))
+    offered =
+      found.map(finish => finish.length()).filter(length => length <= longest_compared).min()
+    expect (seed, offered) == (seed, expected)
+    if expected is not none { with_a_ramp += 1 }
+  }
+
+  expect with_a_ramp >= 15
 }
 
 // The sweep agrees with the plain search, and with no limit on its work it can go further.
