@@ -1,9 +1,9 @@
 import test_tabs { css }
 import ../helpers {
-  accept_first_offer, across_a_slope, checks_that, enter, headline, is_finished, offered, open_job,
-  open_plan, piece_names, short_ramp,
+  accept_first_offer, accept_offer, across_a_slope, checks_that, enter, headline, is_finished,
+  offered, open_job, open_plan, piece_names, short_ramp,
 }
-import ../rules/helpers as yards { blank_job, down_300, level_job, steep_job }
+import ../rules/helpers as yards { blank_job, down_300, down_the_slope, level_job, steep_job }
 import ../rules/job { Job }
 import ../rules/stock { catalogue }
 
@@ -30,6 +30,12 @@ test "a finish does what its card says" {
   expect piece_names(tab).size == 2 and offered(tab).size == 3
 }
 
+test "with no doorstep, a landing alone is offered" {
+  tab = open_job(blank_job(step: 0))
+  expect offered(tab)[0] == "Add 1 piece, 1.2 m"
+  expect tab.texts(css(".offer:first-of-type small")) == ["all level", "Then 5.6 m to the gate"]
+}
+
 test "finishes follow the chosen slope" {
   tab = open_plan()
   tab.click("Clear")
@@ -46,6 +52,17 @@ test "a finish says so if it takes a piece off" {
   expect tab.texts(css(".offer:first-of-type .warning")) == ["Takes off piece 3 first"]
 }
 
+test "a longer finish that takes nothing off is offered too, and says that it keeps most" {
+  var job = level_job(8000, 9000, 400, 4000, 4000)
+  job.pieces = [:landing(:rest, :straight), :section(:s1200, 40)]
+  job.stock.counts[:leg(:short)] = 0
+  tab = open_job(job)
+  expect offered(tab)[0] == "Add 3 pieces, 4.8 m" and offered(tab)[2] == "Add 4 pieces, 6.3 m"
+  expect tab.texts(css(".offer:first-of-type .warning")) == ["Takes off piece 2 first"]
+  expect tab.count(css(".offer:nth-of-type(3) .warning")) == 0
+    and tab.has_text(css(".offer:nth-of-type(3) .merits"), "Keeps most of yours")
+}
+
 test "a ramp that's only a little out has its legs reset" {
   tab = open_plan()
   accept_first_offer(tab)
@@ -56,6 +73,27 @@ test "a ramp that's only a little out has its legs reset" {
   expect headline(tab) == "0 mm left to drop" and piece_names(tab).size == parts
 }
 
+test "resetting the legs can do away with a pad" {
+  pieces = down_300[..2] + [Piece.section(:s1200, 50)]
+  tab = open_job(blank_job(pieces: pieces).with_pad(20))
+  expect offered(tab) == ["Reset the legs, and remove the pad"]
+  expect tab.texts(css(".offer .warning")) == ["Removes your pad"]
+
+  accept_first_offer(tab)
+  expect [2, 3].map(number => tab.value("Drop of piece {number}")) == ["200", "100"]
+  expect is_finished(tab) and tab.is_visible("Lay a pad")
+}
+
+test "resetting the legs can bring a ramp down to a new pad" {
+  tab = open_job(Job { ..steep_job(), pieces: down_the_slope.map(piece => piece.with_drop(100)) })
+  expect offered(tab)[1] == "Reset the legs, and lay a pad"
+  expect tab.texts(css(".offer:nth-of-type(2) small"))[2..5]
+    == ["Pad at −300, and a laid path", "Deepest dig 102 mm", "Highest fill 150 mm"]
+
+  accept_offer(tab, 2)
+  expect [2, 3].map(number => tab.value("Drop of piece {number}")) == ["200", "200"]
+}
+
 test "when stock is what's lacking, ordering what the page says makes a finish possible" {
   tab = open_plan()
   tab.click("Depot")
@@ -63,6 +101,28 @@ test "when stock is what's lacking, ordering what the page says makes a finish p
   expect offered(tab) == [] and tab.texts(css(".no-finish li")) == ["3 × Medium leg"]
   enter(tab, "Medium legs in stock", "4")
   expect not offered(tab).is_empty()
+}
+
+test "an order lists each part that's lacking" {
+  var job = blank_job()
+  for part in catalogue {
+    if part is :landing(_) | :leg(:medium) { job.stock.counts[part] = 0 }
+  }
+
+  tab = open_job(job)
+  expect offered(tab) == []
+  expect tab.texts(css(".no-finish li")) == ["1 × Rest landing", "4 × Medium leg"]
+}
+
+test "a ramp that misses the lip by a millimetre isn't finished, and no stock would help it" {
+  tab = open_job(Job { ..level_job(3000, 7500, 315, 1500, 1500), pieces: down_300 })
+  expect is_finished(tab)
+
+  tab.click("Survey")
+  enter(tab, "Doorstep height", "316")
+  expect not is_finished(tab) and offered(tab) == []
+  expect tab.has_text(css(".no-finish"), "The search ran to its end.")
+    and tab.has_text(css(".no-finish"), "Nothing was found with more stock either.")
 }
 
 test "no landing is ordered when the one on the shelf would do" {
