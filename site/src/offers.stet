@@ -2,7 +2,7 @@
 import worker
 import ./desk
 import ./rules/answer { Answer, Searched }
-import ./rules/finishes { Finish }
+import ./rules/finish { Finish }
 import ./rules/review { review }
 
 var latest: Searched? = none

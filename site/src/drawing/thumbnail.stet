@@ -1,5 +1,5 @@
 // A small plan of a finish.
-import ../rules/finishes { Finish }
+import ../rules/finish { Finish }
 import ../rules/layout { lay_out }
 import ../rules/survey { Survey }
 import ./shapes

@@ -5,7 +5,7 @@ import ../desk
 import ../drawing/thumbnail { Thumbnail }
 import ../offers
 import ../ride
-import ../rules/finishes { Finish }
+import ../rules/finish { Finish }
 import ../rules/job { PadLevel }
 import ../rules/parts { Piece, total_length }
 import ../rules/paving { last_square_faults }

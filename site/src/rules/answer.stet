@@ -1,10 +1,10 @@
 // What the page offers and accepts. A search takes a while, and the job may have changed by the
 // time it ends, so its finishes are kept with the job that they were found for.
-import ./finishes {
-  Finish, carries_over, find_finishes, first_look, further_look, keeps_promises, offer,
-}
+import ./finish { Finish, carries_over, push_checked }
+import ./finishes { find_finishes, first_look, further_look }
 import ./job { Job }
 import ./limits { Ratio }
+import ./promises { keeps_promises }
 import ./shortage { Shortage, parts_to_order }
 import ./shortlist { shortlist }
 import ./sweep { Bookmark }
@@ -31,10 +31,10 @@ pub fn Searched.new(job: Job, ratio: Ratio) -> Searched {
   claim result.finishes == shortlist(find_finishes(job, ratio))
   claim if result.finishes.is_empty() { result.to_order == parts_to_order(job, ratio) }
 
-  outcome = first_look(job, ratio)
-  finishes = best_of(job, outcome.finishes)
+  findings = first_look(job, ratio)
+  finishes = best_of(job, findings.finishes)
   to_order = if finishes.is_empty() { parts_to_order(job, ratio) } else { [] }
-  Searched { job, ratio, finishes, bookmarks: outcome.bookmarks, to_order }
+  Searched { job, ratio, finishes, bookmarks: findings.bookmarks, to_order }
 }
 
 pub fn Searched.can_go_on(self) -> Bool { @finishes.is_empty() and not @bookmarks.is_empty() }
@@ -44,8 +44,8 @@ pub fn Searched.gone_on(self) -> Searched {
   require @can_go_on()
   claim result.job == @job and result.ratio == @ratio and result.to_order == @to_order
 
-  outcome = further_look(@job, @ratio, @bookmarks)
-  Searched { ..self, finishes: best_of(@job, outcome.finishes), bookmarks: outcome.bookmarks }
+  findings = further_look(@job, @ratio, @bookmarks)
+  Searched { ..self, finishes: best_of(@job, findings.finishes), bookmarks: findings.bookmarks }
 }
 
 // The shortlist, copied from the finishes that were checked, so that the proof can follow each one.
@@ -60,7 +60,7 @@ fn best_of(job: Job, found: [Finish]) -> List<Finish> {
     invariant best == picked[..i]
 
     index = found.find(finish) else panic("it was picked from these")
-    offer(job, edit best, found[index])
+    push_checked(job, edit best, found[index])
   }
 
   best

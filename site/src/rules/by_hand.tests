@@ -172,12 +172,12 @@ test "a yard with a pad that was laid by hand is never refused for good" {
   for seed in 0..300 {
     job = with_one_way_out(seed) else continue
     compared += 1
-    var outcome = first_look(job, 12)
-    while outcome.finishes.is_empty() and not outcome.bookmarks.is_empty() {
-      outcome = further_look(job, 12, outcome.bookmarks)
+    var findings = first_look(job, 12)
+    while findings.finishes.is_empty() and not findings.bookmarks.is_empty() {
+      findings = further_look(job, 12, findings.bookmarks)
     }
 
-    expect (seed, outcome.finishes.is_empty()) == (seed, false)
+    expect (seed, findings.finishes.is_empty()) == (seed, false)
   }
 
   expect compared >= 50

@@ -1,7 +1,7 @@
 // What would hurt the tenant or the fitters, said without the words of the checks. No finish that
 // keeps the promises does any of it, and so none that's offered does.
 import ./arrival { foot_area }
-import ./finishes { Finish, keeps_promises }
+import ./finish { Finish }
 import ./geometry { Area, Point }
 import ./job { Job, PadLevel }
 import ./layout { Layout, Placed, lay_out }
@@ -12,7 +12,7 @@ import ./places {
   is_inside_piece, is_beside, is_all_worked_within, is_on, is_worked_within, paved_height, right_of,
 }
 import ./promises {
-  has_room, is_open, is_flight, is_laid_stretch, is_paved_to_gate, is_sound_ramp,
+  has_room, is_flight, is_laid_stretch, is_open, is_paved_to_gate, is_sound_ramp, keeps_promises,
   obeys_slope_limits,
 }
 import ./slab { Slab }

@@ -3,7 +3,7 @@
 import random
 import ../examples
 import ./answer { Searched }
-import ./finishes { Finish }
+import ./finish { Finish }
 import ./geometry { Point, Pose, Turn }
 import ./ground { Ground }
 import ./job { Job }

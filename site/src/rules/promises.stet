@@ -1,6 +1,7 @@
 // What it means for a ramp to obey the limits. These definitions never run. They're written apart
 // from the checks, which are proved to agree with them.
 import ./arrival { foot_area }
+import ./finish { Finish }
 import ./geometry { Area, Point, Pose }
 import ./ground { Ground }
 import ./job { Job, PadLevel }
@@ -425,4 +426,21 @@ pub spec fn is_sound_ramp(
     some(level) => ends_on_a_pad(job, pieces, level, way, paving)
     none => paving.is_empty() and ends_on_the_ground(job, pieces, way)
   }
+}
+
+// An offered finish is a sound ramp that ends exactly on the ground, or on a pad where groundworks
+// are allowed. It counts as kept just those of the job's pieces that it begins with.
+pub spec fn keeps_promises(job: Job, finish: Finish) -> Bool {
+  opaque
+  is_sound_ramp(job, finish.pieces, finish.pad, finish.way, finish.paving)
+    and lay_out(job.survey, finish.pieces, pad: finish.pad).drop_remaining() == 0
+    and (finish.pad is none or job.groundworks != :off)
+    and is_shared_start(finish.pieces, job.pieces, finish.kept)
+}
+
+// Two ramps begin with this many of the same pieces, and no more.
+pub spec fn is_shared_start(pieces: [Piece], others: [Piece], size: Int) -> Bool {
+  0 <= size <= min(pieces.size, others.size)
+    and pieces[..size] == others[..size]
+    and (size == min(pieces.size, others.size) or pieces[size] != others[size])
 }

@@ -1,5 +1,6 @@
 // Works out whether it's the depot that stands in the way, when no finish is found.
-import ./finishes { Finish, find_finishes, finishes_from_full_depot }
+import ./finish { Finish }
+import ./finishes { find_finishes, finishes_from_full_depot }
 import ./footing { Footing }
 import ./job { Job }
 import ./limits { Ratio }

@@ -1,5 +1,5 @@
 // Picks a few finishes that differ in ways that matter.
-import ./finishes { Finish }
+import ./finish { Finish }
 
 const most_offers = 3
 

@@ -1,5 +1,5 @@
 // Why an equal finish keeps the promises in a like job. It's too much to prove in one step.
-part of finishes
+part of finish
 
 spec fn are_alike(job: Job, other: Job) -> Bool {
   other.survey == job.survey and other.limits == job.limits and other.stock == job.stock
