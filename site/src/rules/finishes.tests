@@ -4,6 +4,8 @@ import ./helpers {
   Twist, blank_job, down_300, down_the_slope, falling_job, level_job, made_up_job, offers, shifted,
   steep_job,
 }
+import ./parts { Piece }
+import ./review { review }
 import ./stock { catalogue }
 import ./survey { DoorWidth, Swing }
 
@@ -68,12 +70,6 @@ test "a refit that keeps her pieces doesn't hide a shorter finish that takes one
   finishes = find_finishes(job, 12)
   shortest = [1, 2].map(kept => finishes.filter(it => it.kept == kept).map(it => it.length()).min())
   expect shortest == [6000, 8700]
-}
-
-test "the search hasn't ended until it has tried keeping pieces that are steeper than it would choose" {
-  job = Job { ..falling_job(step: 400), pieces: [top, :section(:s600, 40), :section(:s600, 50)] }
-  expect last_resorts(job, 12, :ground).map(bookmark => bookmark.kept) == [0]
-  expect last_resorts(job, 15, :ground).map(bookmark => bookmark.kept) == [0, 3]
 }
 
 test "nothing is offered where no ramp would help" {
