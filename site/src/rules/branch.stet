@@ -6,29 +6,39 @@ import ./job { Job }
 import ./landings { landing_faults }
 import ./layout { Placed, lay_out }
 import ./limits { Ratio }
-import ./parts { Landing, Piece, Section, ramp_width, total_drop, total_length }
+import ./parts { Landing, Piece, Section, ramp_width, total_drop, total_length, unit }
+import ./space { Space }
 import ./stock { Part, needed, part_for }
 
-// Every section is a multiple of this length.
-const step = 600
+// Where a ramp has got to. The deck would be at `lowest` if each new section were as steep as it
+// may be, and at `highest` if they all stayed flat.
+pub data Tip { end: Pose, length: Int, lowest: Int, highest: Int }
 
-// `lowest` is where the deck would be if each new section were as steep as it may be. `taken`
-// has everything that it can't run into, its own pieces included.
-pub data Branch { pieces: List<Piece>, taken: List<Area>, end: Pose, length: Int, lowest: Int }
+// How far above the ground it would still be, at best.
+pub fn Tip.shortfall(self, job: Job) -> Int { @lowest - job.survey.ground.level_at(@end.at) }
+
+// The tip once this piece has been added, still flat.
+pub fn Tip.after(self, piece: Piece) -> Tip {
+  placed = Placed { piece, entry: @end, top: @lowest }
+  Tip { ..self, end: placed.exit(), length: @length + piece.length() }
+}
+
+pub fn Tip.area_for(self, piece: Piece) -> Area { @end.area_ahead(piece.length(), piece.width()) }
+
+pub data Branch { pieces: List<Piece>, space: Space, tip: Tip }
 
 pub fn Branch.start(job: Job, pieces: [Piece]) -> Branch {
   layout = lay_out(job.survey, pieces)
-  var taken = layout.placed.map(placed => placed.area())
-    + job.survey.obstacles.map(obstacle => obstacle.area())
-  if job.survey.gate_sweep() is some(swing) { taken.push(swing) }
-  Branch { pieces, taken, end: layout.end, length: total_length(pieces), lowest: layout.deck }
-}
-
-// How far above the ground it would still be, at best.
-pub fn Branch.shortfall(self, job: Job) -> Int { @lowest - job.survey.ground.level_at(@end.at) }
-
-pub fn Branch.has_room_for(self, job: Job, area: Area) -> Bool {
-  job.survey.ground.area().contains(area) and not @taken.any(other => other.overlaps(area))
+  Branch {
+    pieces,
+    space: Space.around(job.survey, layout.placed),
+    tip: Tip {
+      end: layout.end,
+      length: total_length(pieces),
+      lowest: layout.deck,
+      highest: layout.deck,
+    },
+  }
 }
 
 pub fn Branch.spare(self, job: Job, part: Part) -> Int {
@@ -36,11 +46,9 @@ pub fn Branch.spare(self, job: Job, part: Part) -> Int {
 }
 
 fn Branch.add(edit self, piece: Piece) {
-  placed = Placed { piece, entry: @end, top: @lowest }
-  @end = placed.exit()
-  @length += piece.length()
   @pieces.push(piece)
-  @taken.push(placed.area())
+  @space.occupy(@tip.area_for(piece))
+  @tip = @tip.after(piece)
 }
 
 // This branch with a flight of each length that fits, is allowed and is in stock. None is
@@ -49,16 +57,16 @@ pub fn Branch.with_flights(self, job: Job, ratio: Ratio, bound: Int) -> List<Bra
   begun = open_flight(@pieces)
   spare = Section.all.map(section => @spare(job, :section(section)))
   var branches = List<Branch>()
-  for length in step..=min(job.limits.longest_flight(), bound - @length) by step {
+  for length in unit.length..=min(job.limits.longest_flight(), bound - @tip.length) by unit.length {
     steepest = job.limits.steepest_for(total_length(begun) + length) else break
     if begun.any(piece => piece.drop() * steepest > piece.length()) { break }
-    if not @has_room_for(job, @end.area_ahead(length, ramp_width)) { break }
+    if not @space.has_room_for(@tip.end.area_ahead(length, ramp_width)) { break }
 
     sections = sections_for(length, spare) else continue
     var branch = copy self
     for section in sections { branch.add(:section(section, 0)) }
     by_slope = sections.sum(section => section.length / max(steepest, ratio))
-    branch.lowest -= min(by_slope, job.limits.flight_drop - total_drop(begun))
+    branch.tip.lowest -= min(by_slope, job.limits.flight_drop - total_drop(begun))
     branches.push(branch)
   }
 
@@ -107,7 +115,7 @@ fn widened(job: Job, landings: [Piece]) -> List<List<Piece>> {
 // A joint isn't blamed for what's wrong already, so `before` may be just the end of a ramp.
 fn can_follow(job: Job, before: [Piece], landings: [Piece]) -> Bool {
   (door, shift, limits) = (job.survey.door, job.survey.shift, job.limits)
-  landing_faults(before + landings + [Piece.section(:s600, 0)], door, shift, limits)
+  landing_faults(before + landings + [Piece.section(unit, 0)], door, shift, limits)
     == landing_faults(before, door, shift, limits)
 }
 
@@ -126,15 +134,12 @@ pub fn Branch.with_joint(self, job: Job, joint: Joint) -> Branch? {
 }
 
 fn Branch.can_take(self, job: Job, landings: [Piece]) -> Bool {
-  var entry = @end
+  var tip = @tip
   for piece in landings {
     part = part_for(piece)
-    placed = Placed { piece, entry, top: @lowest }
-    if needed(part, landings, []) > @spare(job, part) or not @has_room_for(job, placed.area()) {
-      return false
-    }
-
-    entry = placed.exit()
+    if needed(part, landings, []) > @spare(job, part) { return false }
+    if not @space.has_room_for(tip.area_for(piece)) { return false }
+    tip = tip.after(piece)
   }
 
   true

@@ -10,6 +10,12 @@ pub table Section | length: Int {
   s2400           | 2400
 }
 
+// The shortest section. Every other is a whole number of these, so a flight can be laid out in
+// units before it's made up from stock.
+pub const unit = Section.s600
+
+pub fn Section.units(self) -> Size { @length / unit.length }
+
 pub table Landing | width: Int | length: Int | label: Str {
   rest            | 1200       | 1200        | "Rest landing"
   turning         | 1500       | 1500        | "Turning landing"

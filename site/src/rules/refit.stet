@@ -7,12 +7,9 @@ import ./job { Job }
 import ./layout { lay_out }
 import ./legs { LegSize, legs_under }
 import ./levels { Levels, common }
-import ./parts { Piece, Section, total_drop, total_length }
+import ./parts { Piece, Section, total_drop, total_length, unit }
 import ./slopes { flight_from }
 import ./stock { needed }
-
-// Every section is a whole number of these.
-const unit = Section.s600
 
 // Work is counted as the sweep counts it.
 const work_of_station = 10
@@ -100,12 +97,10 @@ pub fn refitted(
 
 fn counts(of: fn(Size) -> Int) -> Counts { [of(0), of(1), of(2), of(3)] }
 
-fn units_in(section: Section) -> Size { section.length / unit.length }
-
 fn in_units(pieces: [Piece]) -> List<Piece> {
   pieces.flat_map(piece => {
     :section(section, _) = piece else return [piece]
-    List.filled(units_in(section), Piece.section(unit, 0))
+    List.filled(section.units(), Piece.section(unit, 0))
   })
 }
 
@@ -135,7 +130,7 @@ fn stations_along(job: Job, flat: [Piece], kept: Size, ratio: Int) -> List<Stati
 // from the longest.
 fn sections_from(stations: [Station], from: Size, spare: Counts) -> List<Section> {
   Section.all.reversed().filter(section => {
-    to = from + units_in(section)
+    to = from + section.units()
     spare[Int(section)] > 0
       and to < stations.size
       and stations[from + 1..to].all(station => station.landings.is_empty())
@@ -180,7 +175,7 @@ fn fewest_after(stations: [Station], at: Size, levels: Levels, spare: Counts) ->
 
   var fewest: Counts? = none
   for section in sections_from(stations, at, spare) {
-    next = stations[at + units_in(section)]
+    next = stations[at + section.units()]
     reached = Levels { ..levels, low: levels.low - section.length / next.ratio }
     for choice in next.choices {
       if common(reached, choice.levels) is none { continue }
@@ -209,7 +204,7 @@ fn Refit.reaches_foot(edit self, at: Progress, edit work: Int) -> Bool {
     var flight_floor = levels.low - @flight_drop
     if station.landings.is_empty() { flight_floor = max(flight_floor, at.flight_floor) }
     for section in sections_from(@stations, at.station, at.sections) {
-      to = at.station + units_in(section)
+      to = at.station + section.units()
       low = max(flight_floor, levels.low - section.length / @stations[to].ratio)
       legs = counts(i => at.legs[i] - choice.legs[i])
       sections = counts(i => at.sections[i] - if i == Int(section) { 1 } else { 0 })
@@ -236,7 +231,7 @@ fn Refit.reaches_foot(edit self, at: Progress, edit work: Int) -> Bool {
 fn Refit.pieces(self, foot: Int) -> List<Piece> {
   var pieces = List<Piece>(), level = foot, flight_foot = foot
   for step in @steps {
-    below = @stations[step.from + units_in(step.section)]
+    below = @stations[step.from + step.section.units()]
     if not below.landings.is_empty() { flight_foot = level }
     top = min(step.highest, flight_foot + @flight_drop)
     drop = min(top - level, step.section.length / below.ratio)

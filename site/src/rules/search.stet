@@ -13,7 +13,7 @@ import ./layout { lay_out }
 import ./levels { Levels }
 import ./limits { Ratio }
 import ./pad_ending { graded_to_pad, refitted_to_pad, suited_to_pad }
-import ./parts { Piece, total_length }
+import ./parts { Piece, total_length, unit }
 import ./refit { refitted }
 import ./sweep { shortest_under }
 
@@ -65,7 +65,7 @@ pub fn propose(job: Job, kept: Size, ratio: Ratio, footing: Footing = :ground) -
     joints_after(job, start.pieces, first_turns).filter_map(joint => start.with_joint(job, joint))
   search.try_endings(branches)
 
-  joints = joints_after(job, [:section(:s600, 0)], usual_turns)
+  joints = joints_after(job, [:section(unit, 0)], usual_turns)
   for _ in 0..max_flights {
     flown = branches.flat_map(branch => branch.with_flights(job, ratio, search.bound))
     search.try_endings(flown)
@@ -97,13 +97,13 @@ fn Search.join(self, branches: [Branch], joints: [Joint]) -> List<Branch> {
 
 // Keeps one branch for each place, which spreads the search over the yard.
 fn Search.most_promising(self, take branches: List<Branch>) -> List<Branch> {
-  branches.retain(branch => branch.length < @bound)
-  branches.sort_by(branch => branch.length + max(0, branch.shortfall(@job)) * @ratio)
+  branches.retain(branch => branch.tip.length < @bound)
+  branches.sort_by(branch => branch.tip.length + max(0, branch.tip.shortfall(@job)) * @ratio)
   var places = Set<Pose>(), best = List<Branch>()
   for branch in take branches {
     if best.size == branches_kept { break }
-    if places.has(branch.end) { continue }
-    places.add(branch.end)
+    if places.has(branch.tip.end) { continue }
+    places.add(branch.tip.end)
     best.push(branch)
   }
 
@@ -113,8 +113,8 @@ fn Search.most_promising(self, take branches: List<Branch>) -> List<Branch> {
 // Grades and reviews the branches that could end where they are, from the shortest.
 fn Search.try_endings(edit self, branches: [Branch]) {
   var reviews = 0
-  for branch in branches.filter(it => @could_end(it)).sorted_by(it => it.length) {
-    if branch.length > @bound or reviews == reviews_per_round { break }
+  for branch in branches.filter(it => @could_end(it)).sorted_by(it => it.tip.length) {
+    if branch.tip.length > @bound or reviews == reviews_per_round { break }
     if @has_rival(branch.pieces) { continue }
 
     pieces = @graded(branch.pieces) else continue
@@ -177,18 +177,18 @@ fn turns_of(pieces: [Piece]) -> List<Turn> {
 
 // A quick test, which saves reviewing most of the branches.
 fn Search.could_end(self, branch: Branch) -> Bool {
-  foot = foot_area(branch.end, @job.limits)
+  foot = foot_area(branch.tip.end, @job.limits)
   if @footing == :pad {
     return branch.pieces.size > @kept
-      and branch.has_room_for(@job, foot)
-      and suited_to_pad(@job, branch.end, Levels {
-        low: branch.lowest,
+      and branch.space.has_room_for(foot)
+      and suited_to_pad(@job, branch.tip.end, Levels {
+        low: branch.tip.lowest,
         high: @job.survey.threshold(),
       }) is not none
   }
 
   branch.pieces.size > @kept
-    and branch.shortfall(@job) <= 0
-    and branch.has_room_for(@job, foot)
+    and branch.tip.shortfall(@job) <= 0
+    and branch.space.has_room_for(foot)
     and @job.survey.ground.is_gentle(foot, @job.limits.ground_ratio)
 }

@@ -2,20 +2,20 @@
 // ramp, so it stops after a set amount of work, and leaves a bookmark to carry on from. Whatever it
 // proposes is checked before it's offered.
 import ./arrival { foot_area }
-import ./branch { Branch }
+import ./branch { Branch, Tip }
 import ./footing { Footing }
-import ./geometry { Area, Pose, Turn }
+import ./geometry { Pose, Turn }
 import ./grading { Spread, graded }
 import ./ground { Ground }
 import ./job { Job }
 import ./landings { faults_at }
-import ./layout { Placed }
 import ./levels { Levels }
 import ./limits { Ratio }
 import ./pad_ending { graded_to_pad, refitted_to_pad, suited_to_pad }
-import ./parts { Landing, Piece, Section, ramp_width }
+import ./parts { Landing, Piece, Section, ramp_width, unit }
 import ./refit { refitted }
 import ./review { review }
+import ./space { Space }
 
 // Work is counted in arrangements. Grading or reviewing one takes as long as trying several.
 const usual_work = 50_000
@@ -26,16 +26,11 @@ const work_of_path = 500
 // Each pass allows this much more length than the last.
 const widening = 900
 
-// A flight is laid out in the shortest sections, and only made up from stock if it may end a ramp.
-const unit = Section.s600
-
 type Sweep {
   job: Job,
   kept: Size,
   ratio: Ratio,
   footing: Footing,
-  // The level at which the kept pieces end.
-  top: Int,
   // The most that a flight can drop, by its number of units.
   drops: List<Int>,
   highest_ground: Int,
@@ -43,7 +38,7 @@ type Sweep {
   spare_sections: List<Int>,
   // These four follow the arrangement that's being tried.
   pieces: List<Piece>,
-  taken: List<Area>,
+  space: Space,
   spare_landings: List<Int>,
   spare_units: Int,
   work_left: Int,
@@ -74,10 +69,6 @@ pub data Bookmark {
 // If there's neither a ramp nor a bookmark, it has tried every arrangement.
 pub data Swept { best: List<Piece>?, is_refitted: Bool, stopped_at: Bookmark? }
 
-// Where an arrangement has got to. `lowest` is where the deck would be if each new section were as
-// steep as it may be.
-data Tip { end: Pose, length: Int, lowest: Int }
-
 // The shortest ramp that adds to the job's first `kept` pieces, and is shorter than `to_beat`.
 pub fn shortest_under(
   job: Job,
@@ -101,23 +92,22 @@ pub fn sweep_from(bookmark: Bookmark, job: Job, ratio: Ratio, to_beat: Int, work
     kept,
     ratio,
     footing: bookmark.footing,
-    top: start.lowest,
     drops: flight_drops(job, ratio),
     highest_ground: job.survey.ground.levels.max() else panic("there are nine pegs"),
     ground_rise: most_rise_in_a_metre(job.survey.ground),
     spare_sections: sections,
     pieces: start.pieces,
-    taken: start.taken,
+    space: start.space,
     spare_landings: Landing.all.map(landing => start.spare(job, :landing(landing))),
-    spare_units: Section.all.sum(section => sections[Int(section)] * section.length / unit.length),
+    spare_units: Section.all.sum(section => sections[Int(section)] * section.units()),
     work_left: work,
     refit_work_left: work,
-    done: max(start.length, bookmark.done),
+    done: max(start.tip.length, bookmark.done),
     was_cut_short: bookmark.was_cut_short,
     skip_to: bookmark.arrangement,
   }
 
-  tip = Tip { end: start.end, length: start.length, lowest: start.lowest }
+  tip = start.tip
   while sweep.best is none and sweep.work_left > 0 and sweep.done < to_beat - 1 {
     reach = min(sweep.done + widening, to_beat - 1)
     sweep.longest = reach
@@ -155,14 +145,14 @@ fn Sweep.add_landings(edit self, tip: Tip) {
   for index, landing in Landing.all {
     if @spare_landings[index] <= 0 or not @allows(tip.length + landing.length) { continue }
     area = tip.end.area_ahead(landing.length, landing.width)
-    if not @has_room_for(area) { continue }
+    if not @space.has_room_for(area) { continue }
 
     @spare_landings[index] -= 1
-    @taken.push(area)
+    @space.occupy(area)
     for turn in Turn.all {
-      placed = Placed { piece: :landing(landing, turn), entry: tip.end, top: tip.lowest }
-      next = Tip { ..tip, end: placed.exit(), length: tip.length + landing.length }
-      @pieces.push(placed.piece)
+      piece = Piece.landing(landing, turn)
+      next = tip.after(piece)
+      @pieces.push(piece)
       if @is_allowed(@pieces.size - 1) and @visit(next) {
         @add_flights(next)
         @add_landings(next)
@@ -171,7 +161,7 @@ fn Sweep.add_landings(edit self, tip: Tip) {
       _ = @pieces.pop()
     }
 
-    _ = @taken.pop()
+    @space.vacate_last()
     @spare_landings[index] += 1
   }
 }
@@ -183,18 +173,19 @@ fn Sweep.add_flights(edit self, tip: Tip) {
     if not @allows(tip.length + length) { break }
     area = tip.end.area_ahead(length, ramp_width)
     @pieces.push(:section(unit, 0))
-    if not @has_room_for(area) or (units == 1 and not @is_allowed(before - 1)) { break }
+    if not @space.has_room_for(area) or (units == 1 and not @is_allowed(before - 1)) { break }
 
     next = Tip {
+      ..tip,
       end: tip.end.forward(length),
       length: tip.length + length,
       lowest: tip.lowest - @drops[units],
     }
 
     @spare_units -= units
-    @taken.push(area)
+    @space.occupy(area)
     if @visit(next) { @add_landings(next) }
-    _ = @taken.pop()
+    @space.vacate_last()
     @spare_units += units
   }
 
@@ -208,10 +199,6 @@ fn Sweep.allows(edit self, length: Int) -> Bool {
 
 fn Sweep.is_allowed(self, index: Size) -> Bool {
   faults_at(@pieces, index, @job.survey.door, @job.survey.shift, @job.limits).is_empty()
-}
-
-fn Sweep.has_room_for(self, area: Area) -> Bool {
-  @job.survey.ground.area().contains(area) and not @taken.any(other => other.overlaps(area))
 }
 
 // Tries ending the ramp here, and says whether it's worth carrying on.
@@ -275,7 +262,7 @@ fn Sweep.try_tip(edit self, tip: Tip) -> Bool {
 // A quick test, which saves reviewing most of the arrangements.
 fn Sweep.suits_a_foot(self, end: Pose, level: Int) -> Bool {
   area = foot_area(end, @job.limits)
-  @has_room_for(area)
+  @space.has_room_for(area)
     and @job.survey.ground.is_gentle(area, @job.limits.ground_ratio)
     and [-ramp_width / 2, ramp_width / 2].all(side => {
       (@job.survey.ground.level_at(end.offset(0, right: side)) - level).abs() <= @job.limits.lip
@@ -306,8 +293,8 @@ fn Sweep.try_ending(edit self, length: Int) {
 }
 
 fn Sweep.suits_a_pad(self, tip: Tip) -> Bool {
-  @has_room_for(foot_area(tip.end, @job.limits))
-    and suited_to_pad(@job, tip.end, Levels { low: tip.lowest, high: @top }) is not none
+  @space.has_room_for(foot_area(tip.end, @job.limits))
+    and suited_to_pad(@job, tip.end, Levels { low: tip.lowest, high: tip.highest }) is not none
 }
 
 fn Sweep.try_pad(edit self, length: Int) {
@@ -335,7 +322,7 @@ fn from_stock(shape: [Piece], spare: [Int], sizes: Size) -> List<Piece>? {
   flight = shape.find_where(piece => not piece.is_section()) else shape.size
   for size in reverse 0..sizes {
     section = Section.all[size]
-    units = section.length / unit.length
+    units = section.units()
     if spare[size] <= 0 or units > flight { continue }
 
     var left = copy spare
