@@ -74,7 +74,8 @@ pub fn Branch.with_flights(self, job: Job, ratio: Ratio, bound: Int) -> List<Bra
 }
 
 // Makes up a length, using long sections where it can. `spare` has a count for each of the shortest
-// so many sizes.
+// so many sizes. A branch has no later flights yet, so unlike `from_stock` this saves none for
+// them.
 fn sections_for(length: Int, spare: [Int]) -> List<Section>? {
   if length == 0 { return [] }
   available = try spare.last()

@@ -80,7 +80,7 @@ pub fn find_finishes(job: Job, ratio: Ratio) -> List<Finish> {
 // What could be built if nothing were out of stock, by her own parts or else by the quick search.
 // It's the same whatever the job's stock is.
 export fn finishes_from_full_depot(job: Job, ratio: Ratio, footing: Footing) -> List<Finish> {
-  if footing == :pad and job.groundworks == :off { return [] }
+  if not footing.is_allowed_in(job) { return [] }
 
   full = Job {
     ..job.with_pad(none),

@@ -1,44 +1,35 @@
 // Finishing with the parts that are already there, which the searches miss because they always add
 // a piece. `look` in finishes.stet says when these win. They're checked before they're offered.
 import ./footing { Footing }
-import ./grading { graded }
+import ./goal { Goal }
 import ./job { Job }
 import ./limits { Ratio }
-import ./pad_ending { graded_to_pad }
 import ./parts { Piece }
 import ./proposals { can_keep, most_taken_off }
 import ./search { propose }
 
 // Her parts where they stand, with whatever drops make them a finished ramp.
 pub fn regraded(job: Job, ratio: Ratio, footing: Footing) -> List<List<Piece>> {
-  all = job.pieces.size
-  match footing {
-    :ground => finished(job, :ground, [graded(job, job.pieces, 0, ratio)])
-    :pad => {
-      // A pad can come up to meet her own drops, so those are tried too.
-      ramps = finished(job, :pad, [all, 0].map(kept => graded_to_pad(job, job.pieces, kept, ratio)))
-      if ramps.is_empty() or not can_keep(job, all, :pad) { return ramps }
+  reset = finished(Goal { job, kept: 0, ratio, footing })
+  if not footing.moves_earth() { return reset }
 
-      // More parts may still save some digging.
-      ramps + propose(job, all, ratio, footing: :pad).ramps
-    }
-  }
+  // A pad can also come up to meet her own drops, and more parts may still save some digging.
+  keeping_all = Goal { job, kept: job.pieces.size, ratio, footing }
+  as_built = finished(keeping_all)
+  ramps = if as_built == reset { reset } else { as_built + reset }
+  if ramps.is_empty() or not can_keep(job, job.pieces.size, footing) { return ramps }
+  ramps + propose(keeping_all).ramps
 }
 
-fn finished(job: Job, footing: Footing, ramps: [List<Piece>?]) -> List<List<Piece>> {
-  var found = List<List<Piece>>()
-  for ramp in ramps {
-    pieces = ramp else continue
-    if footing.review(job, pieces).is_finished() and not found.has(pieces) { found.push(pieces) }
-  }
-
-  found
+// Her parts with new drops after the kept ones, if that finishes the ramp.
+fn finished(goal: Goal) -> List<List<Piece>> {
+  if goal.attempt(goal.job.pieces) is :finished(pieces) { [pieces] } else { [] }
 }
 
 // Her ramp as it is, if it ends on the ground and so only has a pad to spare, and otherwise with
 // each few pieces off its end. Pieces are never taken off just to lay a pad.
 pub fn trimmed(job: Job, footing: Footing) -> List<List<Piece>> {
-  if footing == :pad { return [] }
+  if footing.moves_earth() { return [] }
 
   whole = footing.review(job, job.pieces)
   if whole.is_finished() and whole.layout.drop_remaining() == 0 { return [job.pieces] }

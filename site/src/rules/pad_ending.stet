@@ -5,11 +5,10 @@ import ./geometry { Pose }
 import ./grading { foot_levels, graded }
 import ./job { Job }
 import ./layout { lay_out }
-import ./levels { Levels, common, merged }
+import ./levels { Levels, common }
 import ./limits { Ratio }
 import ./parts { Piece }
 import ./path { is_in_reach, pad_levels }
-import ./refit { refitted }
 import ./room { depth_in_ground }
 import ./route { Allowance }
 
@@ -36,22 +35,9 @@ pub fn graded_to_pad(job: Job, pieces: [Piece], kept: Size, ratio: Ratio) -> Lis
   }
 }
 
-// This tries the pad at every level that has a path.
-pub fn refitted_to_pad(
-  job: Job,
-  pieces: [Piece],
-  kept: Size,
-  ratio: Ratio,
-  edit work: Int,
-) -> List<Piece>? {
-  for levels in merged(levels_with_path(job, pieces, kept, ratio, Int.max_value())) {
-    if refitted(job, pieces, kept, ratio, edit work, pad: levels) is some(ramp) { return ramp }
-  }
-
-  none
-}
-
-fn levels_with_path(
+// The levels that the ramp can come down to, at which a pad would have a path. There's a range for
+// each route, from the shortest, up to so many ranges.
+pub fn levels_with_path(
   job: Job,
   pieces: [Piece],
   kept: Size,

@@ -25,12 +25,3 @@ test "the pad is raised until the ramp clears a crest" {
   // The crest is two thirds of the way down the last section, which may have dropped 15 by then.
   expect pad_under(job, graded_to_pad(job, [top, long, :section(:s1800, 0)], 0, 12)) == 277
 }
-
-test "a refit raises the pad to suit the legs in stock" {
-  var job = level_job(2000, 12_000, 290, 1000, 1000)
-  job.stock.counts[:leg(:stub)] = 0
-  var work = 100_000
-  expect pad_under(job, refitted_to_pad(job, [top, long], 0, 12, edit work)) == 150
-  job.limits.highest_fill = 149
-  expect refitted_to_pad(job, [top, long], 0, 12, edit work) is none
-}

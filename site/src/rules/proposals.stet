@@ -2,6 +2,7 @@
 // proved, since whatever it proposes is checked before it's offered.
 import ./finishes { finishes_from_full_depot }
 import ./footing { Footing }
+import ./goal { Goal }
 import ./job { Job }
 import ./limits { Ratio }
 import ./parts { Piece, total_length }
@@ -42,7 +43,7 @@ pub fn thorough_search(job: Job, ratio: Ratio, footing: Footing) -> Proposals {
 pub fn continuations(job: Job, ratio: Ratio, footing: Footing) -> Proposals {
   var found = Proposals {}
   for kept in beginnings(job, footing) {
-    proposed = propose(job, kept, ratio, footing: footing)
+    proposed = propose(Goal { job, kept, ratio, footing })
     found.add_shorter(proposed.ramps)
     found.is_settled = not proposed.are_all_refitted
     if found.is_settled { break }

@@ -1,7 +1,7 @@
 // Cuts a ramp's flights into other sections, and gives them other drops, to suit the legs in stock.
 // The landings and the foot stay where they are. Nothing here needs to be trusted, since whatever
 // it proposes is checked before it's offered.
-import ./footing { Footing }
+import ./goal { Goal }
 import ./grading { open_flight }
 import ./job { Job }
 import ./layout { lay_out }
@@ -47,22 +47,26 @@ type Refit {
   foot: Levels,
 }
 
-// A ramp that passes every check, and differs from this one only in the sections after the first
-// `kept` pieces. It gives up when its `work` is spent, or if the first ramp that suits the legs
-// runs into the ground between them. It ends on a `pad` at one of those levels, if any are given.
-pub fn refitted(
-  job: Job,
-  pieces: [Piece],
-  kept: Size,
-  ratio: Int,
-  edit work: Int,
-  pad: Levels? = none,
-) -> List<Piece>? {
-  require kept <= pieces.size
+// A ramp that passes every check, and differs from this one only in the sections after the kept
+// pieces. It gives up when its `work` is spent.
+pub fn refitted(goal: Goal, pieces: [Piece], edit work: Int) -> List<Piece>? {
+  require goal.kept <= pieces.size
 
+  for foot in goal.footing.levels(goal.job, pieces, goal.kept, goal.ratio) {
+    if refitted_to(foot, goal, pieces, edit work) is some(ramp) { return ramp }
+  }
+
+  none
+}
+
+// It ends at one of the `foot`'s levels. It gives up if the first ramp that suits the legs runs
+// into the ground between them.
+fn refitted_to(foot: Levels, goal: Goal, pieces: [Piece], edit work: Int) -> List<Piece>? {
+  job = goal.job
+  (kept, ratio) = (goal.kept, goal.ratio)
   begun = pieces[..kept]
   start = lay_out(job.survey, begun)
-  (top, foot) = (start.deck, pad else Levels.only(lay_out(job.survey, pieces).ground))
+  top = start.deck
   var stations = try stations_along(job, begun + in_units(pieces[kept..]), kept, ratio)
   work -= stations.size * work_of_station
 
@@ -86,10 +90,9 @@ pub fn refitted(
   if not refit.reaches_foot(at_start, edit work) { return none }
 
   // The lowest pad needs least fill, but the highest keeps the deck furthest out of the ground.
-  footing = if pad is none { Footing.ground } else { Footing.pad }
   for level in Set.of([refit.foot.low, refit.foot.high]) {
     ramp = begun + refit.pieces(level)
-    if footing.review(job, ramp).is_finished() { return ramp }
+    if goal.footing.review(job, ramp).is_finished() { return ramp }
   }
 
   none

@@ -1,5 +1,7 @@
 import ./by_hand { built_by_hand }
+import ./footing { Footing }
 import ./helpers { Twist, level_job }
+import ./job { Job }
 
 const top = Piece.landing(:rest, :straight)
 const long = Piece.section(:s2400, 0)
@@ -10,9 +12,16 @@ fn without_short_legs() -> Job {
   job
 }
 
-fn refit(job: Job, pieces: [Piece], kept: Size, work: Int = 100_000) -> List<Piece>? {
+fn refit(
+  job: Job,
+  pieces: [Piece],
+  kept: Size,
+  footing: Footing = :ground,
+  work: Int = 100_000,
+) -> List<Piece>? {
   var left = work
-  refitted(job, pieces, kept, 12, edit left)
+  begun = Job { ..job, pieces: pieces[..kept] }
+  refitted(Goal { job: begun, kept, ratio: 12, footing }, pieces, edit left)
 }
 
 test "only a 2400 section can step over the heights of a short leg" {
@@ -35,6 +44,17 @@ test "kept pieces stay as they are, and their legs, sections and drop all count"
   }
 
   expect refit(job, pieces, 2) is none
+}
+
+test "a refit raises the pad to suit the legs in stock" {
+  var job = level_job(2000, 12_000, 290, 1000, 1000)
+  job.stock.counts[:leg(:stub)] = 0
+  ramp = refit(job, [top, long], 0, footing: :pad) else panic("a higher pad needs no stub leg")
+  reviewed = Footing.pad.review(job, ramp)
+  expect reviewed.is_finished() and reviewed.layout.deck == 150
+
+  job.limits.highest_fill = 149
+  expect refit(job, [top, long], 0, footing: :pad) is none
 }
 
 test "a refit gives up once its work is spent" {

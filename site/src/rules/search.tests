@@ -1,8 +1,10 @@
 import ./helpers { falling_job }
+import ./job { Job }
+import ./limits { Ratio }
 import ./stock { Stock }
 
 fn shortest(job: Job, ratio: Ratio = 12) -> List<Piece>? {
-  propose(job, job.pieces.size, ratio).ramps.min_by(pieces => total_length(pieces))
+  propose(Goal { job, kept: job.pieces.size, ratio }).ramps.min_by(pieces => total_length(pieces))
 }
 
 test "a low step takes one short flight along the house" {

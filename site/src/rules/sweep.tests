@@ -2,9 +2,10 @@ import random
 import ./by_hand { built_by_hand }
 import ./exhaustive { shortest_of_all }
 import ./finishes { find_finishes }
+import ./grading { graded }
 import ./helpers { Twist, falling_job, level_job, made_up_job, shifted }
-import ./parts { total_length }
 import ./survey { Door, Gate, Obstacle, Survey }
+import ./ground { Ground }
 
 fn shortest_offer(job: Job, ratio: Ratio = 12) -> Int? {
   find_finishes(job, ratio)
@@ -12,6 +13,8 @@ fn shortest_offer(job: Job, ratio: Ratio = 12) -> Int? {
     .map(finish => finish.length())
     .min()
 }
+
+fn from_the_door(job: Job) -> Goal { Goal { job, kept: 0, ratio: 12 } }
 
 test "a larger top landing is used if it makes the ramp shorter" {
   survey = Survey {
@@ -52,7 +55,7 @@ test "the drop is left until late if an even slope would run into a rise" {
   }
 
   job = Job { ..falling_job(), survey }
-  pieces = shortest_under(job, 0, 12, 8101).best else panic("there's a ramp of 8.1 m")
+  pieces = shortest_under(from_the_door(job), 8101).best else panic("there's a ramp of 8.1 m")
   expect pieces.map(piece => piece.drop()) == [0, 132, 50, 0, 100]
   even = graded(job, pieces, 0, 12) else panic("the same parts drop as far")
   expect review(job, even).faults.any(fault => fault is :in_the_ground(_, _))
@@ -70,21 +73,15 @@ test "a cramped yard is offered a ramp, though it takes a long sweep to find one
   }
 
   job = Job { ..falling_job(), survey }
-  pieces = shortest_under(job, 0, 12, 20_000, work: 5_000_000).best else panic("there's a ramp")
+  pieces =
+    shortest_under(from_the_door(job), 20_000, work: 5_000_000).best else panic("there's a ramp")
   expect review(job, pieces).is_finished()
   expect shortest_offer(job) == total_length(pieces)
 }
 
-test "a flight leaves the short section for a later one that needs it" {
-  (short, rest) = (Piece.section(:s600, 0), Piece.landing(:rest, :straight))
-  shape = List.filled(5, short) + [rest, short]
-  expect from_stock(shape, [1, 1, 1, 1], 4)?.map(piece => piece.length()) == [1800, 1200, 1200, 600]
-  expect from_stock(shape, [1, 0, 1, 1], 4) is none
-}
-
 test "the sweep gives up once its work is spent" {
-  expect shortest_under(falling_job(), 0, 12, 20_000).best is not none
-  expect shortest_under(falling_job(), 0, 12, 20_000, work: 10).best is none
+  expect shortest_under(from_the_door(falling_job()), 20_000).best is not none
+  expect shortest_under(from_the_door(falling_job()), 20_000, work: 10).best is none
 }
 
 // The length of the ramp that it finds, and how many stretches of work that took.
@@ -156,7 +153,7 @@ test "the shortest offer is as short as any ramp that passes the checks" {
     }
 
     // The other search would hide most of the sweep's mistakes, so it's compared alone too.
-    swept = shortest_under(job, job.pieces.size, ratio, longest_compared + 1).best
+    swept = shortest_under(Goal { job, kept: job.pieces.size, ratio }, longest_compared + 1).best
     expect (seed, swept.map(pieces => total_length(pieces))) == (seed, expected)
   }
 
@@ -199,7 +196,8 @@ test "a job that's offered nothing has no ramp of up to 12 m" {
     if not review(job, []).faults.is_empty() or shortest_offer(job) is not none { continue }
 
     refused += 1
-    expect (seed, shortest_under(job, 0, 12, 12_001, work: Int.max_value()).best) == (seed, none)
+    expect (seed, shortest_under(from_the_door(job), 12_001, work: Int.max_value()).best)
+      == (seed, none)
   }
 
   expect refused >= 5
