@@ -7,9 +7,9 @@ import ../offers
 import ../ride
 import ../rules/finish { Finish }
 import ../rules/job { PadLevel }
+import ../rules/order { Shortage }
 import ../rules/parts { Piece, total_length }
 import ../rules/paving { last_square_faults }
-import ../rules/shortage { Shortage }
 import ../rules/shortlist { merits }
 import ../scene
 import ../words

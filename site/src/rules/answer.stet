@@ -4,8 +4,9 @@ import ./finish { Finish, carries_over, push_checked }
 import ./finishes { find_finishes, first_look, further_look }
 import ./job { Job }
 import ./limits { Ratio }
+import ./order { Shortage }
 import ./promises { keeps_promises }
-import ./shortage { Shortage, parts_to_order }
+import ./shortage { parts_to_order }
 import ./shortlist { shortlist }
 import ./sweep { Bookmark }
 

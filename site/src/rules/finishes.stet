@@ -4,10 +4,10 @@ import ./finish { Finish, all_that_pass }
 import ./footing { Footing }
 import ./job { Job }
 import ./limits { Ratio }
+import ./order { with_full_depot }
 import ./own_parts
 import ./promises { keeps_promises }
 import ./proposals { continuations, resumed_sweeps, thorough_search }
-import ./stock { Stock, catalogue }
 import ./sweep { Bookmark }
 
 // If there are no `finishes`, the search can go on from its `bookmarks`, or else it ran to its end.
@@ -82,11 +82,7 @@ pub fn find_finishes(job: Job, ratio: Ratio) -> List<Finish> {
 export fn finishes_from_full_depot(job: Job, ratio: Ratio, footing: Footing) -> List<Finish> {
   if not footing.is_allowed_in(job) { return [] }
 
-  full = Job {
-    ..job.with_pad(none),
-    stock: Stock { counts: Map.of(catalogue, part => (part, 999)) },
-  }
-
+  full = with_full_depot(job.with_pad(none))
   regraded = all_that_pass(full, footing, own_parts.regraded(full, ratio, footing))
   if not regraded.is_empty() { return regraded }
   all_that_pass(full, footing, continuations(full, ratio, footing).ramps)

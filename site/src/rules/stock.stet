@@ -5,7 +5,10 @@ import ./legs { Leg, LegSize }
 import ./parts { Landing, Piece, Section }
 import ./promises { is_in_stock }
 
-pub type Count = Int where 0 <= it <= 999, "Enter from 0 to 999."
+// The most of a part that can be entered. A full depot has this many of each.
+pub const full_count = 999
+
+pub type Count = Int where 0 <= it <= full_count, "Enter from 0 to 999."
 pub type Part = section(Section) | landing(Landing) | leg(LegSize)
 
 pub const catalogue: List<Part> = [
