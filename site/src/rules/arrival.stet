@@ -8,7 +8,8 @@ import ./parts { Landing, ramp_width, widest_landing }
 import ./paving { last_square_faults }
 import ./places { is_in, is_in_strip, right_of }
 import ./promises {
-  has_landing_at_foot, has_usable_gate, meets_the_ground, meets_the_street, spans_doorway,
+  has_landing_at_foot, has_usable_gate, is_sound_site, meets_the_ground, meets_the_street,
+  spans_doorway,
 }
 import ./survey { Survey }
 import ./way { gateway, is_unobstructed, swathe }
@@ -17,8 +18,6 @@ part proofs/arrival
 
 // The ground beyond the foot is the last landing, and a wheelchair has to be able to turn there.
 pub fn foot_area(foot: Pose, limits: Limits) -> Area {
-  claim result.contains(foot.area_ahead(limits.landing_length, ramp_width))
-  claim result.contains(foot.area_ahead(limits.turning_circle, limits.turning_circle))
   spec across = max(ramp_width, limits.turning_circle)
   claim every point: Point {
     is_in(result, point) == is_in_strip(foot, max(across, limits.landing_length), across, point)
@@ -61,6 +60,7 @@ pub fn has_room_at_foot(survey: Survey, ramp: [Placed], area: Area) -> Bool {
 pub fn site_faults(survey: Survey, limits: Limits, has_pad: Bool) -> List<Fault> {
   claim if result.is_empty() { has_usable_gate(survey, limits) }
   claim if result.is_empty() and has_pad { meets_the_street(survey, limits) }
+  claim if not has_pad { result.is_empty() == is_sound_site(survey, limits) }
 
   (yard, door, gate) = (survey.ground.area(), survey.door, survey.gate)
   var faults = List<Fault>()

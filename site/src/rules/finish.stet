@@ -6,7 +6,7 @@ import ./job { Job, PadLevel }
 import ./layout { lay_out }
 import ./parts { Piece, total_length }
 import ./promises {
-  ends_on_a_pad, ends_on_the_ground, has_sound_pieces, is_laid_path, is_shared_start,
+  ends_on_a_pad, ends_on_the_ground, has_sound_pieces, is_laid_path, is_shared_start, is_sound_ramp,
   keeps_promises,
 }
 import ./review { review }
@@ -81,7 +81,17 @@ fn checked(job: Job, pieces: [Piece], pad: PadLevel?) -> Finish? {
   if not found.is_finished() or found.layout.drop_remaining() != 0 { return none }
   earth = Earth.under(job.survey.ground, found.paving)
   kept = shared_start(pieces, job.pieces)
-  Finish { pieces, kept, way: try found.way, pad, paving: found.paving, earth }
+  way = try found.way
+  prove is_sound_ramp(job.with_pad(pad), pieces, pad, way, found.paving)
+  prove has_sound_pieces(job, pieces, pad)
+  prove if pad is some(level) {
+    ends_on_a_pad(job.with_pad(pad), pieces, level, way, found.paving)
+  }
+
+  prove if pad is some(level) { ends_on_a_pad(job, pieces, level, way, found.paving) }
+  prove if pad is none { ends_on_the_ground(job, pieces, way) }
+  prove is_sound_ramp(job, pieces, pad, way, found.paving)
+  Finish { pieces, kept, way, pad, paving: found.paving, earth }
 }
 
 // A search that takes pieces off may put the same ones back.

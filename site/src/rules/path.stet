@@ -9,7 +9,7 @@ import ./promises { is_laid_path }
 import ./route { Allowance, Route }
 import ./slab { Slab }
 import ./survey { Survey }
-import ./way { Way, gateway, is_unobstructed, swathe, ways_to_try }
+import ./way { Way, gateway, is_unobstructed, ways_to_try }
 
 // A path may have to go out of its way, to gain length or to follow the ground. So its middle
 // stretch is tried this far apart, all over the yard.
@@ -108,9 +108,7 @@ fn least_length(survey: Survey, limits: Limits, wanted: Levels) -> Int {
 
 fn open_route(survey: Survey, limits: Limits, ramp: [Placed], pad: Area, way: Way) -> Route? {
   for i in 1..way.points.size {
-    if not is_unobstructed(survey, ramp, swathe(way.points[i - 1], way.points[i], limits)) {
-      return none
-    }
+    if not is_unobstructed(survey, ramp, way.stretch(i, limits)) { return none }
   }
 
   Route.along(way, pad, limits)

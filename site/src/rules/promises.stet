@@ -369,6 +369,18 @@ pub spec fn has_usable_gate(survey: Survey, limits: Limits) -> Bool {
   gate.width >= limits.path_width and gate.width <= 2 * gate.centre <= 2 * fence - gate.width
 }
 
+// Nothing about the site rules out every ramp with no pad. The door is in the wall, some landing
+// spans it at this shift, and there's open, gentle ground to stand on inside the gate.
+pub spec fn is_sound_site(survey: Survey, limits: Limits) -> Bool {
+  door = survey.door
+  standing = swathe(gateway(survey, limits), gateway(survey, limits), limits)
+  door.width <= 2 * door.centre <= 2 * survey.ground.width - door.width
+    and (any landing: Landing { spans_doorway(landing, door, survey.shift) })
+    and has_usable_gate(survey, limits)
+    and is_open(survey, [], standing)
+    and is_nowhere_steep(survey.ground, standing, limits.ground_ratio)
+}
+
 // The pieces obey the limits, fit the yard and are in stock.
 pub spec fn has_sound_pieces(job: Job, pieces: [Piece], pad: PadLevel?) -> Bool {
   opaque
@@ -426,6 +438,21 @@ pub spec fn is_sound_ramp(
     some(level) => ends_on_a_pad(job, pieces, level, way, paving)
     none => paving.is_empty() and ends_on_the_ground(job, pieces, way)
   }
+}
+
+// Every rule for a ramp with no pad.
+pub spec fn passes_on_the_ground(job: Job, pieces: [Piece], layout: Layout, legs: [Leg]) -> Bool {
+  (survey, limits) = (job.survey, job.limits)
+  not pieces.is_empty()
+    and layout.drop_remaining().abs() <= limits.lip
+    and is_sound_site(survey, limits)
+    and obeys_slope_limits(pieces, limits)
+    and obeys_landing_limits(pieces, survey.door, survey.shift, limits)
+    and has_allowed_ending(pieces, survey.door, limits)
+    and is_in_stock(pieces, legs, job.stock)
+    and fits_the_yard(survey, layout.placed, limits.lip)
+    and has_landing_at_foot(survey, limits, layout)
+    and has_clear_way(survey, limits, layout.placed, foot_area(layout.end, limits).centre())
 }
 
 // An offered finish is a sound ramp that ends exactly on the ground, or on a pad where groundworks

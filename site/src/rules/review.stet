@@ -11,9 +11,8 @@ import ./parts { Piece }
 import ./path { find_path, why_no_path }
 import ./paving { pad_at, pad_faults }
 import ./promises {
-  are_legs_of, ends_on_the_ground, fits_the_yard, has_allowed_ending, has_clear_way,
-  has_landing_at_foot, has_sound_pieces, is_in_stock, is_level_pad, is_paved_to_gate, is_sound_ramp,
-  obeys_landing_limits, obeys_slope_limits,
+  are_legs_of, ends_on_the_ground, has_clear_way, has_landing_at_foot, has_sound_pieces,
+  is_clear_way, is_level_pad, is_paved_to_gate, is_sound_ramp, passes_on_the_ground,
 }
 import ./room { room_faults }
 import ./slab { Slab }
@@ -35,21 +34,6 @@ pub data Review {
 }
 
 pub fn Review.is_finished(self) -> Bool { @has_landed and @faults.is_empty() }
-
-// Every check on a ramp with no pad.
-pub spec fn passes_on_the_ground(job: Job, pieces: [Piece], layout: Layout, legs: [Leg]) -> Bool {
-  (survey, limits) = (job.survey, job.limits)
-  not pieces.is_empty()
-    and layout.drop_remaining().abs() <= limits.lip
-    and site_faults(survey, limits, false).is_empty()
-    and obeys_slope_limits(pieces, limits)
-    and obeys_landing_limits(pieces, survey.door, survey.shift, limits)
-    and has_allowed_ending(pieces, survey.door, limits)
-    and is_in_stock(pieces, legs, job.stock)
-    and fits_the_yard(survey, layout.placed, limits.lip)
-    and has_landing_at_foot(survey, limits, layout)
-    and has_clear_way(survey, limits, layout.placed, foot_area(layout.end, limits).centre())
-}
 
 // Reviews these pieces in place of the job's own.
 pub fn review(job: Job, pieces: [Piece]) -> Review {
@@ -78,44 +62,51 @@ pub fn review(job: Job, pieces: [Piece]) -> Review {
   if has_landed { faults.append(ending_faults(pieces, survey.door, limits)) }
   prove if has_landed and faults.is_empty() { has_sound_pieces(job, pieces, job.pad()) }
 
-  if job.pad() is some(level) {
-    (way, paving, more) = review_pad(survey, limits, layout, level)
-    return Review { layout, legs, has_landed, way, paving, faults: faults + more }
+  beyond = match job.pad() {
+    some(level) => on_a_pad(survey, limits, layout, level)
+    none => if has_landed { on_the_ground(survey, limits, layout) } else { Beyond {} }
   }
 
-  if not has_landed {
-    return Review { layout, legs, has_landed, way: none, faults }
+  faults.extend(beyond.faults)
+  prove if job.pad() is none and has_landed and faults.is_empty() and beyond.way is some(way) {
+    ends_on_the_ground(job, pieces, way)
   }
 
-  faults.append(foot_faults(survey, limits, layout))
-  way = find_way(survey, limits, layout.placed, foot_area(layout.end, limits).centre())
-  prove (faults.is_empty() and way is not none) == passes_on_the_ground(job, pieces, layout, legs)
-  if way is none { faults.push(:no_way_to_gate) }
-  prove if faults.is_empty() and way is some(found) { ends_on_the_ground(job, pieces, found) }
-  Review { layout, legs, has_landed, way, faults }
+  Review { layout, legs, has_landed, way: beyond.way, paving: beyond.paving, faults }
 }
 
-// The way to the gate, the paving, and what's wrong with them.
-fn review_pad(
-  survey: Survey,
-  limits: Limits,
-  layout: Layout,
-  level: Int,
-) -> (Way?, List<Slab>, List<Fault>) {
-  claim if result.2.is_empty() {
-    result.0 is some(way) and is_paved_to_gate(survey, limits, layout, level, way, result.1)
+// What lies between the foot and the gate, and what's wrong with it.
+data Beyond { way: Way? = none, paving: List<Slab> = [], faults: List<Fault> = [] }
+
+fn on_the_ground(survey: Survey, limits: Limits, layout: Layout) -> Beyond {
+  spec from = foot_area(layout.end, limits).centre()
+  claim result.faults.is_empty()
+    == (has_landing_at_foot(survey, limits, layout)
+      and has_clear_way(survey, limits, layout.placed, from))
+  claim if result.faults.is_empty() {
+    result.way is some(way) and is_clear_way(survey, limits, layout.placed, from, way.points)
+  }
+
+  claim result.paving.is_empty()
+
+  var faults = foot_faults(survey, limits, layout)
+  way = find_way(survey, limits, layout.placed, foot_area(layout.end, limits).centre())
+  if way is none { faults.push(:no_way_to_gate) }
+  Beyond { way, faults }
+}
+
+fn on_a_pad(survey: Survey, limits: Limits, layout: Layout, level: Int) -> Beyond {
+  claim if result.faults.is_empty() {
+    result.way is some(way) and is_paved_to_gate(survey, limits, layout, level, way, result.paving)
   }
 
   pad = pad_at(layout.end, limits, level)
-  faults = pad_faults(survey, limits, layout.placed, pad)
+  var faults = pad_faults(survey, limits, layout.placed, pad)
   prove if faults.is_empty() { is_level_pad(survey, limits, layout, level, pad) }
-  path = find_path(survey, limits, layout.placed, pad)
-    else return (
-      none,
-      [pad],
-      faults + [Fault.no_path(why_no_path(survey, limits, layout.placed, pad))],
-    )
+  if find_path(survey, limits, layout.placed, pad) is some(path) {
+    return Beyond { way: path.way, paving: [pad] + path.slabs, faults }
+  }
 
-  paving = [pad] + path.slabs
-  (path.way, paving, faults)
+  faults.push(:no_path(why_no_path(survey, limits, layout.placed, pad)))
+  Beyond { paving: [pad], faults }
 }

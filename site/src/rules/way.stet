@@ -23,8 +23,6 @@ pub fn Way.length(self) -> Int {
 
 // The ground that a wheelchair covers between two corners of a path.
 pub fn swathe(from: Point, to: Point, limits: Limits) -> Area {
-  claim result.right - result.left >= (to.x - from.x).abs() + limits.path_width
-  claim result.far - result.near >= (to.y - from.y).abs() + limits.path_width
   claim every point: Point {
     is_in(result, point) == is_beside(from, to, limits.path_width, point)
   }
@@ -137,7 +135,7 @@ fn first_clear(
 }
 
 // The ground that's covered on the way to this corner.
-fn Way.stretch(self, corner: Size, limits: Limits) -> Area {
+pub fn Way.stretch(self, corner: Size, limits: Limits) -> Area {
   swathe(@points[corner - 1], @points[corner], limits)
 }
 
@@ -169,6 +167,8 @@ pub fn ways_to_try(
   to: Point,
   more: [Point] = [],
 ) -> List<Way> {
+  // The ground's slope changes at the lines of pegs that cross in the middle of the yard. A way
+  // just beside one of those stays off a steep quarter on its other side.
   middle = survey.ground.area().centre()
   edges = ramp.map(placed => placed.area())
     + survey.obstacles.map(obstacle => obstacle.area())
