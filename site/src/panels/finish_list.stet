@@ -1,12 +1,12 @@
 // The ways to finish the ramp, or the news that it's finished.
 import icons { Icon }
+import ../changes { Changes }
 import ../checks
 import ../desk
 import ../drawing/thumbnail { Thumbnail }
 import ../offers
 import ../ride
 import ../rules/finish { Finish }
-import ../rules/job { PadLevel }
 import ../rules/order { Shortage }
 import ../rules/parts { Piece, total_length }
 import ../rules/paving { last_square_faults }
@@ -115,9 +115,7 @@ view Order(to_order: List<Shortage>) {
 }
 
 view Offer(finish: Finish, rivals: [Finish]) {
-  live only_regrades = finish.only_regrades(desk.pieces)
-  live added = finish.pieces[finish.kept..]
-  live removed = desk.pieces.size - finish.kept
+  live changes = Changes.of(finish, desk.job)
 
   fn accept() {
     offers.accept(finish)
@@ -134,33 +132,9 @@ view Offer(finish: Finish, rivals: [Finish]) {
   >
     <Thumbnail survey={desk.survey} finish={finish}/>
     <span class="about">
-      if finish.pieces == desk.pieces {
-        <strong>"Just {pad_change(desk.job.pad(), finish.pad)}"</strong>
-      } else if @added.is_empty() {
-        spare = last_pieces(@removed, finish.kept)
-        if finish.pad == desk.job.pad() {
-          <strong>"Just take off {spare}"</strong>
-        } else {
-          <strong>"Take off {spare}, and {pad_change(desk.job.pad(), finish.pad)}"</strong>
-        }
-        <small>"Nothing is added to the ramp"</small>
-      } else if @only_regrades and finish.pad != desk.job.pad() {
-        <strong>"Reset the legs, and {pad_change(desk.job.pad(), finish.pad)}"</strong>
-      } else if @only_regrades {
-        <strong>"Just reset the legs"</strong>
-      } else {
-        <strong>
-          "Add {@added.size.with_noun("piece", "pieces")}, {words.metres(total_length(@added))}"
-        </strong>
-        if @removed > 0 {
-          <span class="warning">"Takes off {last_pieces(@removed, finish.kept)} first"</span>
-        }
-      }
-      if desk.job.pad() is some(level) and finish.pad != level {
-        <span class="warning">
-          if finish.pad is none { "Removes your pad" } else { "Replaces your pad" }
-        </span>
-      }
+      <strong>{@changes.title()}</strong>
+      if @changes.note() is some(note) { <small>{note}</small> }
+      for warning in @changes.warnings() { <span class="warning">{warning}</span> }
       <small>{steepness(finish.pieces)}</small>
       <small>"Then {words.metres(finish.way.length())} to the gate"</small>
       if finish.pad is some(level) {
@@ -175,20 +149,6 @@ view Offer(finish: Finish, rivals: [Finish]) {
       </span>
     </span>
   </button>
-}
-
-fn pad_change(before: PadLevel?, after: PadLevel?) -> Text {
-  if after is none {
-    "remove the pad"
-  } else if before is none {
-    "lay a pad"
-  } else {
-    "change the pad's level"
-  }
-}
-
-fn last_pieces(count: Int, kept: Int) -> Text {
-  if count == 1 { "piece {kept + 1}" } else { "pieces {kept + 1} to {kept + count}" }
 }
 
 fn steepness(pieces: [Piece]) -> Text {
