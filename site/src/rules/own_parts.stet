@@ -26,8 +26,8 @@ fn finished(goal: Goal) -> List<List<Piece>> {
   if goal.attempt(goal.job.pieces) is :finished(pieces) { [pieces] } else { [] }
 }
 
-// Her ramp as it is, if it ends on the ground and so only has a pad to spare, and otherwise with
-// each few pieces off its end. Pieces are never taken off just to lay a pad.
+// Her ramp as it is, if it meets the ground and so only has a pad to spare. Otherwise, the ramps
+// that are left as its last pieces come off one by one. That's never done just to lay a pad.
 pub fn trimmed(job: Job, footing: Footing) -> List<List<Piece>> {
   if footing.moves_earth() { return [] }
 
