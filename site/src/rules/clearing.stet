@@ -7,9 +7,7 @@ import ./legs { Leg }
 import ./limits { Limits }
 import ./parts { Piece }
 import ./places { is_in }
-import ./promises {
-  fits_the_yard, has_clear_way, has_landing_at_foot, is_sound_site, passes_on_the_ground,
-}
+import ./promises { fits_the_yard, has_clear_way, has_landing_at_foot, passes_on_the_ground }
 import ./review { review }
 import ./survey { Survey }
 

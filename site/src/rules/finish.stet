@@ -82,6 +82,8 @@ fn checked(job: Job, pieces: [Piece], pad: PadLevel?) -> Finish? {
   earth = Earth.under(job.survey.ground, found.paving)
   kept = shared_start(pieces, job.pieces)
   way = try found.way
+
+  // The review was of the job with this pad, which has the same survey, limits and stock.
   prove is_sound_ramp(job.with_pad(pad), pieces, pad, way, found.paving)
   prove has_sound_pieces(job, pieces, pad)
   prove if pad is some(level) {
@@ -90,7 +92,6 @@ fn checked(job: Job, pieces: [Piece], pad: PadLevel?) -> Finish? {
 
   prove if pad is some(level) { ends_on_a_pad(job, pieces, level, way, found.paving) }
   prove if pad is none { ends_on_the_ground(job, pieces, way) }
-  prove is_sound_ramp(job, pieces, pad, way, found.paving)
   Finish { pieces, kept, way, pad, paving: found.paving, earth }
 }
 

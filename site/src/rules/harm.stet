@@ -138,6 +138,7 @@ pub proof fn gets_to_the_gate(job: Job, finish: Finish, point: Point) {
       is_free(job.survey, layout.placed, point)
     }
   } by {
+    // This holds whether the stretch is laid or on natural ground.
     stretch_is_open(job, finish, i)
     open_is_free(job.survey, layout.placed, swathe(corners[i - 1], corners[i], job.limits), point)
   }

@@ -67,7 +67,7 @@ fn least_lacking(job: Job, finishes: [Finish]) -> List<Shortage>? {
   orders.min_by(order => order.sum(shortage => shortage.count))
 }
 
-// Takes items off an order for as long as a search shows that the rest would do.
+// Takes items off an order for as long as the rest would do.
 fn pared(job: Job, ratio: Ratio, ample: [Shortage]) -> List<Shortage> {
   proved require is_enough(job, ratio, ample)
   claim is_enough(job, ratio, result)
@@ -78,6 +78,7 @@ fn pared(job: Job, ratio: Ratio, ample: [Shortage]) -> List<Shortage> {
   var order: List<Shortage> = ample
   var first: Size = 0
   loop {
+    // A cut is only made once a search has shown that the rest will do.
     invariant is_enough(job, ratio, order)
 
     cuts = deep_cuts(job, order) + single_cuts(order, first)

@@ -10,7 +10,6 @@ proof fn still_passes(job: Job, cleared: Job, pieces: [Piece], layout: Layout, l
   claim passes_on_the_ground(cleared, pieces, layout, legs)
 
   spec limits = job.limits
-  site_stays_sound(job.survey, cleared.survey, limits)
   room_stays(job.survey, cleared.survey, layout.placed, limits.lip)
   foot_stays_clear(job.survey, cleared.survey, limits, layout)
   way_stays_clear(
@@ -20,11 +19,6 @@ proof fn still_passes(job: Job, cleared: Job, pieces: [Piece], layout: Layout, l
     layout.placed,
     foot_area(layout.end, limits).centre(),
   )
-}
-
-proof fn site_stays_sound(survey: Survey, cleared: Survey, limits: Limits) {
-  require is_cleared(survey, cleared)
-  claim if is_sound_site(survey, limits) { is_sound_site(cleared, limits) }
 }
 
 proof fn room_stays(survey: Survey, cleared: Survey, ramp: [Placed], lip: Int) {
